@@ -1,0 +1,37 @@
+# Notes
+
+## Open questions
+The brief is silent on these, so each has the answer that the app gives today.
+
+- **Can a share be a quarter?** No. An order is one whole side, since the brief has the pounds add up to a side's usable weight.
+- **Where does the usable weight come from?** The butcher enters the side's hanging weight, and the percentage of it that they expect to be usable.
+- **Should a change to the chart reach orders that are already open?** Not by itself. Each order keeps the chart that it was opened with, until the butcher brings it up to date.
+- **Does the cutting date lock an order?** No. Only the butcher does.
+
+## Rules that must always hold
+**The meat**
+- No section is used by two chosen cuts.
+- The estimated pounds add up to the side's usable weight. Whatever isn't chosen is ground beef, and that's never less than nothing.
+- A cut is only ever ruled out by a chosen cut that uses one of its sections.
+- A swap never takes away a cut that I wasn't told about.
+- No side is promised to two customers at once.
+
+**Customers**
+- I see my own orders and the butcher's chart. I can't see or change anyone else's order, or tell that it exists.
+- On my own order, I can change the cuts, the packing and my note, and send it to the butcher. I can't change anything else.
+- Once the butcher has locked my order, a change to it is refused, however old the screen that it came from.
+
+**Butchers**
+- Only a butcher changes the chart, opens, cancels, locks or unlocks an order, or enters real weights.
+- A butcher sees every order, and can choose cuts for a customer who phones in.
+- I never lock an order that has changed since I looked at it.
+- What's to be cut never changes while an order is locked, even for a butcher.
+- An order isn't ready until every line has its real weight, and those never come to more than the side weighed.
+
+**The admin** is a butcher who also gives out roles. Anyone can join as a customer.
+
+## Other rules
+- Each section has a share of the usable weight, and together they come to 100% at most. The rest is trim, which is always ground. A cut's share can't be more than its sections' shares together.
+- A section that a cut uses can't be removed. No two sections, and no two cuts, have the same name.
+- Weights are in tenths of a pound. The usable weight and each cut's estimate are rounded down, and ground beef gets what the cuts' rounding leaves.
+- Packages are rounded up, so the last one may be light.
