@@ -1,0 +1,71 @@
+// The butcher's chart: the sections of a side of beef, and the cuts that can be taken from them.
+import json { Json }
+import ./measures { Name, Portion, Share, whole }
+
+// The parts of the animal, from the shoulder to the tail and then along the belly. Each section is
+// in one, which is where it's listed and drawn.
+pub table Primal | title: Str {
+  chuck          | "Chuck"
+  rib            | "Rib"
+  short_loin     | "Short loin"
+  sirloin        | "Sirloin"
+  round          | "Round"
+  brisket        | "Brisket"
+  plate          | "Plate"
+  flank          | "Flank"
+  shank          | "Shank"
+}
+
+// A piece of meat that can go to only one cut. Its share is of the side's usable weight.
+pub data Section { key id: Text, name: Name, primal: Primal, share: Share }
+
+// How a cut is portioned, which decides what a customer is asked about packing it.
+pub table Style | title: Str {
+  steaks        | "Steaks"
+  roasts        | "Roasts"
+  packs         | "Packs"
+}
+
+pub type Description = Text where it.char_count() <= 200, "Keep this to 200 characters."
+
+pub data Cut {
+  key id: Text,
+  name: Name,
+  description: Description,
+  section_ids: List<Text>,
+  share: Share,  // of the side's usable weight
+  style: Style,
+  portion: Portion,  // one steak that's an inch thick, or the usual roast or pack
+}
+
+// These two conditions are why no choice of cuts can weigh more than the side.
+pub data Chart { sections: List<Section> = [], cuts: List<Cut> = [] }
+  where total_share(sections) <= whole, cuts.all(cut => cut.fits(sections))
+
+// All of a chart is meant for customers to read.
+pub Chart is Json
+
+// In tenths of a percent.
+pub fn total_share(sections: [Section]) -> Int { sections.sum(section => section.share.units) }
+
+pub fn Cut.takes(self, section: Section) -> Bool { @section_ids.has(section.id) }
+
+// The most that this cut could yield, which is all of its sections, in tenths of a percent.
+pub fn Cut.room_in(self, sections: [Section]) -> Int {
+  sections.sum(section => if @takes(section) { section.share.units } else { 0 })
+}
+
+pub fn Cut.fits(self, sections: [Section]) -> Bool { @share.units <= @room_in(sections) }
+
+pub fn Chart.sections_of(self, cut: Cut) -> List<Section> {
+  @sections.filter(section => cut.takes(section))
+}
+
+pub fn Chart.compete(self, one: Cut, other: Cut) -> Bool {
+  @sections.any(section => one.takes(section) and other.takes(section))
+}
+
+// The cuts that choosing this one rules out.
+pub fn Chart.rivals_of(self, cut: Cut) -> List<Cut> {
+  @cuts.filter(other => other.id != cut.id and @compete(cut, other))
+}

@@ -1,0 +1,44 @@
+// A chart that's small enough to work out by hand. The tests of other files use it too.
+
+pub const strip_loin = Section {
+  id: "strip-loin",
+  name: "Strip loin",
+  primal: :short_loin,
+  share: 6,
+}
+
+pub const tenderloin = Section {
+  id: "tenderloin",
+  name: "Tenderloin",
+  primal: :short_loin,
+  share: 2,
+}
+
+pub const shoulder = Section { id: "shoulder", name: "Shoulder", primal: :chuck, share: 20 }
+
+pub const t_bone = steaks("T-bone", ["strip-loin", "tenderloin"], 7.5, 1.2)
+pub const strip = steaks("Strip", ["strip-loin"], 4.5, 0.8)
+pub const filet = steaks("Filet", ["tenderloin"], 1.5, 0.4)
+pub const pot_roast = Cut { ..steaks("Pot roast", ["shoulder"], 15, 3), style: :roasts }
+
+pub const small_chart = Chart {
+  sections: [strip_loin, tenderloin, shoulder],
+  cuts: [t_bone, strip, filet, pot_roast],
+}
+
+// A cut whose id is its name.
+pub fn steaks(name: Name, section_ids: List<Text>, share: Share, portion: Portion) -> Cut {
+  Cut { id: name, name, description: "", section_ids, share, style: :steaks, portion }
+}
+
+test "cuts are rivals when they use the same section" {
+  expect small_chart.rivals_of(t_bone) == [strip, filet]
+  expect small_chart.rivals_of(strip) == [t_bone]
+  expect small_chart.rivals_of(pot_roast).is_empty()
+}
+
+test "a cut fits if its sections weigh enough" {
+  expect Cut { ..t_bone, share: 8 }.fits(small_chart.sections)
+  expect not Cut { ..t_bone, share: 8.1 }.fits(small_chart.sections)
+  expect not Cut { ..t_bone, section_ids: ["tail"] }.fits(small_chart.sections)
+}
