@@ -1,6 +1,66 @@
-// The shop's chart, which everyone may read and only butchers may change.
-import server/backend { User }
-import ../share/chart { Chart }
+// The shop's chart, which everyone may read and only butchers may change. An order has a copy of
+// its own, so nothing here changes one.
+import calls { Edit, Seen }
+import server/backend { Staff, Tx, User }
+import ../share/chart { Chart, Cut, Section }
+import ../share/chart_details { CutDetails, SectionDetails }
+import ./chart_edits
 import ./state { State }
 
 export query current(_user: User, db: State) -> Chart { db.chart }
+
+// ## Sections
+
+export mutation add_section(_: Staff, edit db: State, edit tx: Tx, details: SectionDetails) {
+  db.chart = chart_edits.with_section(db.chart, details.with_id(tx.new_id()))
+}
+
+export mutation change_section(
+  _: Staff,
+  edit db: State,
+  id: Text,
+  change: Edit<SectionDetails>,
+) -> SectionDetails {
+  details = change.over(SectionDetails(find_section(db, id)))
+  db.chart = chart_edits.with_section(db.chart, details.with_id(id))
+  details
+}
+
+export mutation remove_section(_: Staff, edit db: State, id: Text, seen: Seen<SectionDetails>) {
+  section = find_section(db, id)
+  seen.check_unchanged(SectionDetails(section))
+  db.chart = chart_edits.without_section(db.chart, section)
+}
+
+fn find_section(db: State, id: Str) -> Section {
+  db.chart.sections.first_where(section => section.id == id)
+    else fail calls.not_found("That section has been removed from the chart.")
+}
+
+// ## Cuts
+
+export mutation add_cut(_: Staff, edit db: State, edit tx: Tx, details: CutDetails) {
+  db.chart = chart_edits.with_cut(db.chart, details.with_id(tx.new_id()))
+}
+
+export mutation change_cut(
+  _: Staff,
+  edit db: State,
+  id: Text,
+  change: Edit<CutDetails>,
+) -> CutDetails {
+  details = change.over(CutDetails(find_cut(db, id)))
+  db.chart = chart_edits.with_cut(db.chart, details.with_id(id))
+  details
+}
+
+export mutation remove_cut(_: Staff, edit db: State, id: Text, seen: Seen<CutDetails>) {
+  cut = find_cut(db, id)
+  seen.check_unchanged(CutDetails(cut))
+  db.chart = chart_edits.without_cut(db.chart, cut)
+}
+
+fn find_cut(db: State, id: Str) -> Cut {
+  db.chart.cuts.first_where(cut => cut.id == id)
+    else fail calls.not_found("That cut has been removed from the chart.")
+}

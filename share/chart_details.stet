@@ -1,0 +1,32 @@
+// What a butcher fills in for a section or a cut, which is all of it but the id.
+import ./chart { Cut, Description, Primal, Section, Style }
+import ./measures { Name, Portion, Share }
+
+pub data SectionDetails { name: Name, primal: Primal, share: Share }
+
+pub fn SectionDetails.new(section: Section) -> SectionDetails {
+  SectionDetails { name: section.name, primal: section.primal, share: section.share }
+}
+
+pub fn SectionDetails.with_id(self, id: Str) -> Section {
+  Section { id, name: @name, primal: @primal, share: @share }
+}
+
+pub data CutDetails {
+  name: Name,
+  description: Description = "",
+  section_ids: List<Text> = [],
+  share: Share,
+  style: Style = :steaks,
+  portion: Portion,
+}
+
+pub fn CutDetails.new(cut: Cut) -> CutDetails {
+  Cut { name, description, section_ids, share, style, portion, .. } = cut
+  CutDetails { name, description, section_ids, share, style, portion }
+}
+
+pub fn CutDetails.with_id(self, id: Str) -> Cut {
+  CutDetails { name, description, section_ids, share, style, portion } = self
+  Cut { id, name, description, section_ids, share, style, portion }
+}

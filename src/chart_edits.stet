@@ -1,0 +1,74 @@
+// Each of these returns the chart with one edit made, or tells the butcher why it can't be.
+import calls
+import unicode
+import ../share/chart { Chart, Cut, Section, total_share }
+import ../share/measures { Percent, whole }
+
+// Adds the section, or replaces the one that has its id.
+pub fn with_section(take old_chart: Chart, section: Section) -> Chart {
+  others = old_chart.sections.filter(other => other.id != section.id)
+  if others.any(other => is_same_name(other.name, section.name)) {
+    fail calls.invalid("Another section has that name.", field: "name")
+  }
+
+  sections = put(old_chart.sections, section, other => other.id == section.id)
+  if total_share(sections) > whole {
+    left = Percent.units(whole - total_share(others))
+    fail calls.invalid("The other sections leave only {left}% of the side.", field: "share")
+  }
+
+  if old_chart.cuts.first_where(cut => not cut.fits(sections)) is some(cut) {
+    fail calls.invalid(
+      "That's too little for {cut.name}, at {cut.share}%. Lower that cut's share first.",
+      field: "share",
+    )
+  }
+
+  Chart { sections, cuts: old_chart.cuts }
+}
+
+pub fn without_section(take old_chart: Chart, section: Section) -> Chart {
+  sections = old_chart.sections.filter(other => other.id != section.id)
+  if old_chart.cuts.first_where(cut => cut.takes(section) or not cut.fits(sections)) is some(cut) {
+    fail calls.invalid("{section.name} is used by {cut.name}. Change or remove that cut first.")
+  }
+
+  Chart { sections, cuts: old_chart.cuts }
+}
+
+// Adds the cut, or replaces the one that has its id.
+pub fn with_cut(old_chart: Chart, cut: Cut) -> Chart {
+  Chart { sections, cuts } = old_chart
+  if cuts.any(other => other.id != cut.id and is_same_name(other.name, cut.name)) {
+    fail calls.invalid("Another cut has that name.", field: "name")
+  }
+
+  if cut.section_ids.is_empty() {
+    fail calls.invalid("Tick each section that this cut uses.", field: "section_ids")
+  }
+
+  if not cut.section_ids.all(id => sections.any(section => section.id == id)) {
+    fail calls.invalid("One of those sections has been removed from the chart.")
+  }
+
+  if not cut.fits(sections) {
+    room = Percent.units(cut.room_in(sections))
+    fail calls.invalid("Its sections come to only {room}% of the side.", field: "share")
+  }
+
+  Chart { sections, cuts: put(cuts, cut, other => other.id == cut.id) }
+}
+
+pub fn without_cut(take old_chart: Chart, cut: Cut) -> Chart {
+  Chart { ..old_chart, cuts: old_chart.cuts.filter(other => other.id != cut.id) }
+}
+
+fn is_same_name(one: Str, other: Str) -> Bool { unicode.name_key(one) == unicode.name_key(other) }
+
+// An edited item keeps its place, and a new one goes last.
+fn put<T: Copy>(items: [T], item: T, is_replaced: fn(T) -> Bool) -> List<T> {
+  var changed = List<T>()
+  changed.extend(items)
+  if items.find_where(is_replaced) is some(at) { changed[at] = item } else { changed.push(item) }
+  changed
+}

@@ -1,0 +1,59 @@
+import server/scenarios { TestClient, anonymous }
+import ../share/chart { small_chart }
+import ./account { joined, signed_in }
+import ./main { play }
+
+with scenarios
+
+// Enters the small chart as a butcher would, so the server gives out its own ids.
+pub fn enter_small_chart(butcher: TestClient) {
+  for section in small_chart.sections {
+    butcher.send(Server.charts.add_section(SectionDetails(section)))
+  }
+
+  saved = butcher.send(Server.charts.current()).sections
+  for cut in small_chart.cuts {
+    names = small_chart.sections_of(cut).map(section => section.name)
+    section_ids = saved.filter(section => names.has(section.name)).map(section => section.id)
+    butcher.send(Server.charts.add_cut(CutDetails { ..CutDetails(cut), section_ids }))
+  }
+}
+
+pub fn cut_named(client: TestClient, name: Str) -> Cut {
+  client.send(Server.charts.current()).cuts.first_where(cut => cut.name == name)
+    else panic("that cut isn't on the chart")
+}
+
+test "a customer can read the chart, but can't change it" {
+  play(() => {
+    enter_small_chart(signed_in("admin"))
+    ann = joined("ann")
+    (cut, section) = (cut_named(ann, "Filet"), ann.send(Server.charts.current()).sections[0])
+    for call in [
+      Server.charts.add_cut(CutDetails(cut)),
+      Server.charts.remove_cut(cut.id, Seen.of(CutDetails(cut))),
+      Server.charts.add_section(SectionDetails(section)),
+      Server.charts.remove_section(section.id, Seen.of(SectionDetails(section))),
+    ] {
+      expect ann.send(call) fails e and e.kind is :forbidden
+    }
+
+    expect anonymous().send(Server.charts.current()) fails e and e.kind is :signed_out
+  })
+}
+
+test "a butcher's old screen can't overwrite or remove a cut that has changed" {
+  play(() => {
+    butcher = signed_in("admin")
+    enter_small_chart(butcher)
+    filet = cut_named(butcher, "Filet")
+    seen = CutDetails(filet)
+    leaner = Server.charts.change_cut(filet.id, Edit.of(seen, CutDetails { ..seen, share: 1.2 }))
+    fatter = Server.charts.change_cut(filet.id, Edit.of(seen, CutDetails { ..seen, share: 1.8 }))
+    _ = butcher.send(leaner)
+    expect butcher.send(fatter) fails e and e.code == "changed_elsewhere"
+    expect butcher.send(Server.charts.remove_cut(filet.id, Seen.of(seen))) fails e
+      and e.code == "changed_elsewhere"
+    expect cut_named(butcher, "Filet").share == 1.2
+  })
+}
