@@ -5,9 +5,18 @@ import server/backend { Staff, Tx, User }
 import ../share/chart { Chart, Cut, Section }
 import ../share/chart_details { CutDetails, SectionDetails }
 import ./chart_edits
+import ./standard_chart { standard_chart }
 import ./state { State }
 
 export query current(_user: User, db: State) -> Chart { db.chart }
+
+export mutation load_standard(_: Staff, edit db: State) {
+  if not db.chart.sections.is_empty() {
+    fail calls.invalid("The chart has already been started, so it wasn't replaced.")
+  }
+
+  db.chart = standard_chart
+}
 
 // ## Sections
 

@@ -30,6 +30,7 @@ test "a customer can read the chart, but can't change it" {
     ann = joined("ann")
     (cut, section) = (cut_named(ann, "Filet"), ann.send(Server.charts.current()).sections[0])
     for call in [
+      Server.charts.load_standard(),
       Server.charts.add_cut(CutDetails(cut)),
       Server.charts.remove_cut(cut.id, Seen.of(CutDetails(cut))),
       Server.charts.add_section(SectionDetails(section)),
@@ -55,5 +56,14 @@ test "a butcher's old screen can't overwrite or remove a cut that has changed" {
     expect butcher.send(Server.charts.remove_cut(filet.id, Seen.of(seen))) fails e
       and e.code == "changed_elsewhere"
     expect cut_named(butcher, "Filet").share == 1.2
+  })
+}
+
+test "the standard chart never replaces a butcher's own" {
+  play(() => {
+    butcher = signed_in("admin")
+    enter_small_chart(butcher)
+    expect butcher.send(Server.charts.load_standard()) fails e and e.message.contains("already")
+    expect butcher.send(Server.charts.current()).cuts.size == 4
   })
 }
