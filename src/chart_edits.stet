@@ -5,7 +5,7 @@ import ../share/chart { Chart, Cut, Section, total_share }
 import ../share/measures { Percent, whole }
 
 // Adds the section, or replaces the one that has its id.
-pub fn with_section(take old_chart: Chart, section: Section) -> Chart {
+pub fn with_section(old_chart: Chart, section: Section) -> Chart {
   others = old_chart.sections.filter(other => other.id != section.id)
   if others.any(other => is_same_name(other.name, section.name)) {
     fail calls.invalid("Another section has that name.", field: "name")
@@ -24,16 +24,16 @@ pub fn with_section(take old_chart: Chart, section: Section) -> Chart {
     )
   }
 
-  Chart { sections, cuts: old_chart.cuts }
+  Chart { sections, cuts: copy old_chart.cuts }
 }
 
-pub fn without_section(take old_chart: Chart, section: Section) -> Chart {
+pub fn without_section(old_chart: Chart, section: Section) -> Chart {
   sections = old_chart.sections.filter(other => other.id != section.id)
   if old_chart.cuts.first_where(cut => cut.takes(section) or not cut.fits(sections)) is some(cut) {
     fail calls.invalid("{section.name} is used by {cut.name}. Change or remove that cut first.")
   }
 
-  Chart { sections, cuts: old_chart.cuts }
+  Chart { sections, cuts: copy old_chart.cuts }
 }
 
 // Adds the cut, or replaces the one that has its id.
@@ -59,8 +59,8 @@ pub fn with_cut(old_chart: Chart, cut: Cut) -> Chart {
   Chart { sections, cuts: put(cuts, cut, other => other.id == cut.id) }
 }
 
-pub fn without_cut(take old_chart: Chart, cut: Cut) -> Chart {
-  Chart { ..old_chart, cuts: old_chart.cuts.filter(other => other.id != cut.id) }
+pub fn without_cut(old_chart: Chart, cut: Cut) -> Chart {
+  Chart { ..copy old_chart, cuts: old_chart.cuts.filter(other => other.id != cut.id) }
 }
 
 fn is_same_name(one: Str, other: Str) -> Bool { unicode.name_key(one) == unicode.name_key(other) }
