@@ -1,0 +1,98 @@
+// A cut sheet: what a customer has chosen from a chart. The server and the page both change one
+// with `Sheet.after`, so a screen can show a choice before it has been saved.
+import calls
+import json { Json }
+import ./chart { Chart, Cut, Section }
+import ./measures { Portion }
+import ./packing { Packing }
+
+pub data Choice { cut: Cut, packing: Packing }
+
+// A sheet that breaks these conditions can't be made, saved or read back.
+pub data Sheet { chart: Chart, choices: List<Choice> = [], ground_package: Portion = 1 }
+  where choices.all(choice => choice.cut.fits(chart.sections)),
+    chart.sections.all(section => times_used(choices, section) <= 1)
+
+// All of a sheet is meant for whoever may see its order.
+pub Sheet is Json
+
+pub fn times_used(choices: [Choice], section: Section) -> Int {
+  choices.count(choice => choice.cut.takes(section))
+}
+
+// Making one of these twice is the same as making it once.
+pub type Change =
+  // `replacing` has the ids of the chosen cuts that the person agreed to give up for this one.
+  | choose(cut_id: Text, replacing: List<Text>)
+  | remove(cut_id: Text)
+  | repack(cut_id: Text, packing: Packing)
+  | repack_ground(Portion)
+
+pub fn Sheet.choice_of(self, cut_id: Str) -> Choice? {
+  @choices.first_where(choice => choice.cut.id == cut_id)
+}
+
+// The chosen cuts that rule this one out.
+pub fn Sheet.ruling_out(self, cut: Cut) -> List<Cut> {
+  @choices
+    .map(choice => choice.cut)
+    .filter(other => other.id != cut.id and @chart.compete(cut, other))
+}
+
+pub fn Sheet.after(self, change: Change) -> Sheet {
+  match change {
+    :choose(cut_id, replacing) => {
+      cut = @chart.cuts.first_where(cut => cut.id == cut_id)
+        else fail calls.invalid("That cut is no longer offered.")
+      if @choice_of(cut_id) is none { @with_cut(cut, replacing) } else { self }
+    }
+    :remove(cut_id) => @without(cut_id)
+    :repack(cut_id, packing) => @repacked(cut_id, packing)
+    :repack_ground(ground_package) => Sheet { ..self, ground_package }
+  }
+}
+
+fn Sheet.with_cut(self, cut: Cut, replacing: [Text]) -> Sheet {
+  require cut.fits(@chart.sections)
+
+  // A cut is only refused for a chosen one that wants the same meat, and that they'd keep.
+  claim fails == any other in @choices {
+    @chart.compete(cut, other.cut) and not replacing.has(other.cut.id)
+  }
+
+  claim if succeeds { result.choices.last()?.cut == cut }
+
+  // Nothing is lost but what had to go, and what they agreed to lose.
+  claim if succeeds {
+    every other in @choices {
+      result.choices.has(other) or (@chart.compete(cut, other.cut) and replacing.has(other.cut.id))
+    }
+  }
+
+  for other in @choices {
+    if @chart.compete(cut, other.cut) and not replacing.has(other.cut.id) {
+      fail calls.invalid(
+        "{cut.name} can't be added, since the same meat is now going to {other.cut.name}."
+      )
+    }
+  }
+
+  var choices = @choices.filter(other => not @chart.compete(cut, other.cut))
+  choices.push(Choice { cut, packing: Packing.usual_for(cut) })
+  Sheet { ..self, choices }
+}
+
+fn Sheet.without(self, cut_id: Str) -> Sheet {
+  Sheet { ..self, choices: @choices.filter(choice => choice.cut.id != cut_id) }
+}
+
+fn Sheet.repacked(self, cut_id: Str, packing: Packing) -> Sheet {
+  at = @choices.find_where(choice => choice.cut.id == cut_id)
+    else fail calls.invalid("That cut is no longer on this order.")
+  cut = @choices[at].cut
+  if not packing.suits(cut) { fail calls.invalid("{cut.name} can't be packed that way.") }
+
+  var choices = @choices
+  choices[at] = Choice { cut, packing }
+  Sheet { ..self, choices }
+}

@@ -1,0 +1,63 @@
+import ./chart { filet, small_chart, t_bone }
+
+// A sheet from the small chart, with these cuts chosen.
+pub fn sheet_with(cut_ids: [Str]) -> Sheet {
+  var made = Sheet { chart: small_chart }
+  for id in cut_ids { made = made.after(:choose(id, [])) }
+  made
+}
+
+fn chosen(from: Sheet) -> List<Text> { from.choices.map(choice => choice.cut.id) }
+
+test "T-bones rule out strip and filet, and either of those rules out T-bones" {
+  expect sheet_with(["T-bone"]).ruling_out(filet) == [t_bone]
+  expect sheet_with(["T-bone"]).ruling_out(t_bone).is_empty()
+  expect sheet_with(["T-bone", each("Strip", "Filet")]) fails e and e.message.contains("T-bone")
+  expect sheet_with([each("Strip", "Filet"), "T-bone"]) fails _
+  expect chosen(sheet_with(["Strip", "Filet"])) == ["Strip", "Filet"]
+}
+
+test "a swap takes only the cuts that were agreed to, and that are in the way" {
+  before = sheet_with(["Strip", "Pot roast", "Filet"])
+  expect before.after(:choose("T-bone", ["Strip"])) fails e
+    and e.message == "T-bone can't be added, since the same meat is now going to Filet."
+  expect chosen(before.after(:choose("T-bone", ["Strip", "Filet", "Pot roast"])))
+    == ["Pot roast", "T-bone"]
+}
+
+test "choosing a cut again keeps its packing" {
+  thick = sheet_with(["Strip"]).after(:repack("Strip", :steaks(:two, 1)))
+  expect thick.choices[0].packing == :steaks(:two, 1)
+  expect thick.after(:choose("Strip", [])) == thick
+}
+
+test "only a cut that's chosen can be packed, and only in its own way" {
+  before = sheet_with(["Strip", "Pot roast"])
+  expect before.after(:repack("Filet", :steaks(:one, 2))) fails e
+    and e.message.contains("no longer")
+  expect before.after(:repack("Strip", :by_weight(2))) fails e and e.message.contains("that way")
+  expect before.after(:repack("Pot roast", :steaks(:one, 2))) fails _
+  expect before.after(:choose("Wings", [])) fails e and e.message.contains("no longer offered")
+}
+
+type CutNumber = Int where 0 <= it < 4
+
+test "any run of swaps and removals leaves what a plain model does" (
+  steps: List<(CutNumber, Bool)>,
+) {
+  var actual = sheet_with([]), model = List<Cut>()
+  for (number, is_wanted) in steps {
+    cut = small_chart.cuts[number]
+    rivals = actual.ruling_out(cut).map(rival => rival.id)
+    actual = actual.after(if is_wanted { :choose(cut.id, rivals) } else { :remove(cut.id) })
+
+    if not is_wanted {
+      model.retain(other => other != cut)
+    } else if not model.has(cut) {
+      model.retain(other => not other.section_ids.any(id => cut.section_ids.has(id)))
+      model.push(cut)
+    }
+
+    expect chosen(actual) == model.map(other => other.id)
+  }
+}
