@@ -1,0 +1,90 @@
+// What a cut sheet is expected to yield from a side, in pounds and packages.
+import ./chart { Chart, Cut, Section, total_share }
+import ./measures { Pounds, Share, whole }
+import ./packing { Packing }
+import ./sheet { Choice, Sheet, times_used }
+
+pub type Usable = Pounds where 0 <= it <= 2000
+
+pub data Line { key id: Text, name: Text, packing: Packing, pounds: Pounds, packages: Int }
+
+// The id of the last line, which no cut has.
+pub const ground_id = "ground"
+
+// A line for each chosen cut, and then one for the ground beef.
+pub fn lines(from: Sheet, usable: Usable) -> List<Line> {
+  claim result.sum(line => line.pounds.units) == usable.units
+  claim every line in result { line.pounds >= 0 }
+  claim result.size == from.choices.size + 1
+  claim every i, choice in from.choices {
+    result[i].id == choice.cut.id and result[i].pounds == part_of(usable, choice.cut.share)
+  }
+
+  proof cuts_fit_in_the_side(from, usable)
+  var found = from.choices.map(choice => line_for(choice.cut, choice.packing, usable))
+  left = Pounds.units(usable.units - found.sum(line => line.pounds.units))
+  packing = Packing.by_weight(from.ground_package)
+  packages = packing.package_count(from.ground_package, left)
+  found.push(Line { id: ground_id, name: "Ground beef", packing, pounds: left, packages })
+  found
+}
+
+pub fn line_for(cut: Cut, packing: Packing, usable: Usable) -> Line {
+  pounds = part_of(usable, cut.share)
+  packages = packing.package_count(cut.portion, pounds)
+  Line { id: cut.id, name: cut.name, packing, pounds, packages }
+}
+
+// This rounds down, so that the cuts can't be rounded up to more than the side.
+pub fn part_of(weight: Usable, share: Share) -> Pounds {
+  claim result.units * 1000 <= weight.units * share.units < (result.units + 1) * 1000
+
+  Pounds.units(weight.units * share.units / whole)
+}
+
+// ## Why the ground beef is never less than nothing
+
+proof fn cuts_fit_in_the_side(from: Sheet, usable: Usable) {
+  claim from.choices.sum(choice => part_of(usable, choice.cut.share).units) <= usable.units
+
+  shares_fit_in_the_sections(from.choices, from.chart.sections)
+  parts_are_in_proportion(from.choices, usable)
+}
+
+// Each cut fits in its sections, and no section is counted twice.
+proof fn shares_fit_in_the_sections(choices: [Choice], sections: [Section]) {
+  require every choice in choices { choice.cut.fits(sections) }
+  require every section in sections { times_used(choices, section) <= 1 }
+  claim choices.sum(choice => choice.cut.share.units) <= total_share(sections)
+
+  sum_le(choices, choice => choice.cut.share.units, choice => choice.cut.room_in(sections))
+  prove every section in sections {
+    section.share.units * times_used(choices, section)
+      == choices.sum(choice => if choice.cut.takes(section) { section.share.units } else { 0 })
+  } by {
+    counted_once_for_each_use(choices, section)
+  }
+
+  sum_by_rows_or_columns(
+    choices,
+    sections,
+    (choice, section) => if choice.cut.takes(section) { section.share.units } else { 0 },
+    choice => choice.cut.room_in(sections),
+    section => section.share.units * times_used(choices, section),
+  )
+  sum_le(
+    sections,
+    section => section.share.units * times_used(choices, section),
+    section => section.share.units,
+  )
+}
+
+proof fn counted_once_for_each_use(choices: [Choice], section: Section) {
+  claim section.share.units * times_used(choices, section)
+    == choices.sum(choice => if choice.cut.takes(section) { section.share.units } else { 0 })
+}
+
+proof fn parts_are_in_proportion(choices: [Choice], usable: Usable) {
+  claim choices.sum(choice => part_of(usable, choice.cut.share).units) * whole
+    <= usable.units * choices.sum(choice => choice.cut.share.units)
+}
