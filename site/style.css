@@ -6,7 +6,6 @@
 :root { --font-heading: "Iowan Old Style", "Palatino Linotype", Palatino, Georgia, serif }
 
 .brand { font-family: var(--font-heading); font-size: 1.15rem }
-.brand svg { color: var(--primary-text) }
 .account-link { display: flex; align-items: center; gap: .5rem; color: inherit; text-decoration: none }
 .short-form { max-width: 30rem }
 
@@ -17,3 +16,19 @@
 .sign-in-again > .row { order: -1 }
 .sign-in-again::backdrop { background: var(--background) }
 fieldset[name=code] { display: contents }
+
+/* The drawing's colors, which its legend and the cuts' cards share. */
+:root {
+  --hide: light-dark(#efe6da, #3a332e);
+  --hide-edge: light-dark(#c9b8a3, #5c5148);
+  --meat-ground: light-dark(#f0c9c0, #6e504b);
+  --meat-kept: light-dark(#a4262c, #d9484e);
+  --meat-lit: light-dark(#e9a820, #f0b93f);
+}
+
+/* A long list, beside a panel that stays in view. */
+.workbench { display: grid; gap: 2rem; grid-template-columns: minmax(0, 1fr); align-items: start }
+@media screen and (min-width: 60rem) {
+  .workbench { grid-template-columns: minmax(0, 1fr) 26rem }
+  .workbench > aside { position: sticky; top: calc(var(--look-bars) + 1rem) }
+}

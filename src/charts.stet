@@ -10,6 +10,9 @@ import ./state { State }
 
 export query current(_user: User, db: State) -> Chart { db.chart }
 
+// The same, but refusing a customer keeps them off the screen that edits it.
+export query to_edit(_: Staff, db: State) -> Chart { db.chart }
+
 export mutation load_standard(_: Staff, edit db: State) {
   if not db.chart.sections.is_empty() {
     fail calls.invalid("The chart has already been started, so it wasn't replaced.")

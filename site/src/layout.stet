@@ -36,6 +36,7 @@ pub view Shell(children: view()) in Layout {
       <a class="brand" href="/"><Icon name={icons.beef}/>"My Half of the Beef"</a>
       <nav>
         if @me.is_butcher {
+          <a href="/chart" aria-current={mark_if_at("chart")}><Icon name={icons.map}/>"Chart"</a>
           <a href="/people" aria-current={mark_if_at("people")}>
             <Icon name={icons.users}/>"People"
           </a>

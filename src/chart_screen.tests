@@ -1,0 +1,64 @@
+// Scenes on the screen where a butcher keeps the chart.
+import test_tabs { css }
+import server/scenarios
+import ./account { joined, signed_in }
+import ./charts { enter_small_chart }
+import ./main { play }
+
+with scenarios, test_tabs
+
+test "a butcher adds, changes and removes a section" {
+  play(() => {
+    tab = signed_in("admin").open_tab("/chart")
+    tab.click("Add a section")
+    tab.type("Name", "Brisket flat")
+    tab.type("Part of the animal", "brisket")
+    tab.type("Share of the usable weight (%)", "101")
+    tab.click("Save")
+    expect tab.is_visible("Enter a percentage from 0.1 to 100.")
+    tab.type("Share of the usable weight (%)", "2.8")
+    tab.click("Save")
+    expect tab.texts(css("tbody td"))[..3] == ["Brisket flat", "Brisket", "2.8%"]
+
+    tab.click("Edit Brisket flat")
+    tab.type("Share of the usable weight (%)", "3")
+    tab.click("Save")
+    expect tab.has_text(css("aside"), "are 3.0% of the usable weight. The other 97.0% is trim")
+
+    tab.click("Remove Brisket flat")
+    tab.click("Remove")
+    expect tab.is_visible("There are no sections yet.")
+  })
+}
+
+test "a butcher is told which cut still needs a section" {
+  play(() => {
+    butcher = signed_in("admin")
+    enter_small_chart(butcher)
+    tab = butcher.open_tab("/chart")
+    tab.click("Remove Shoulder")
+    tab.click("Remove")
+    expect tab.is_visible("Shoulder is used by Pot roast. Change or remove that cut first.")
+  })
+}
+
+test "the drawing divides a primal by its sections' shares" {
+  play(() => {
+    butcher = signed_in("admin")
+    enter_small_chart(butcher)
+    tab = butcher.open_tab("/chart")
+
+    // The short loin is 122 high from 48, and the strip loin is three quarters of it.
+    (strip_loin, tenderloin) =
+      (css("rect[aria-label='Strip loin']"), css("rect[aria-label=Tenderloin]"))
+    expect tab.attribute(strip_loin, "y") == "48" and tab.attribute(strip_loin, "height") == "91"
+    expect tab.attribute(tenderloin, "y") == "139" and tab.attribute(tenderloin, "height") == "31"
+  })
+}
+
+test "a customer isn't shown the screen" {
+  play(() => {
+    tab = joined("ann").open_tab("/chart")
+    expect not tab.is_visible("Add a section") and tab.is_visible("Back to the orders")
+  })
+}
