@@ -69,3 +69,13 @@ pub fn Chart.compete(self, one: Cut, other: Cut) -> Bool {
 pub fn Chart.rivals_of(self, cut: Cut) -> List<Cut> {
   @cuts.filter(other => other.id != cut.id and @compete(cut, other))
 }
+
+// A cut is listed under the first of its sections, which puts most rivals next to each other.
+pub fn Chart.place_of(self, cut: Cut) -> (Int, Int) {
+  at = @sections.find_where(section => cut.takes(section)) else return (0, 0)
+  (Int(@sections[at].primal), at)
+}
+
+pub fn Chart.cuts_in(self, primal: Primal) -> List<Cut> {
+  @cuts.filter(cut => @place_of(cut).0 == Int(primal)).sorted_by(cut => @place_of(cut))
+}

@@ -42,3 +42,11 @@ test "a cut fits if its sections weigh enough" {
   expect not Cut { ..t_bone, share: 8.1 }.fits(small_chart.sections)
   expect not Cut { ..t_bone, section_ids: ["tail"] }.fits(small_chart.sections)
 }
+
+test "each cut is listed once, under its first section" {
+  straddling = steaks("Odd", ["shoulder", "tenderloin"], 1, 1)
+  mixed = Chart { ..small_chart, cuts: [filet, pot_roast, straddling, t_bone, strip] }
+  expect mixed.cuts_in(:short_loin) == [t_bone, strip, filet, straddling]
+  expect mixed.cuts_in(:chuck) == [pot_roast]
+  expect mixed.cuts_in(:rib).is_empty()
+}

@@ -32,3 +32,6 @@ fieldset[name=code] { display: contents }
   .workbench { grid-template-columns: minmax(0, 1fr) 26rem }
   .workbench > aside { position: sticky; top: calc(var(--look-bars) + 1rem) }
 }
+
+dialog.roomy { width: 50rem }
+.cut-name { font-weight: 600 }

@@ -10,6 +10,7 @@ with scenarios, test_tabs
 test "a butcher adds, changes and removes a section" {
   play(() => {
     tab = signed_in("admin").open_tab("/chart")
+    tab.click("Sections")
     tab.click("Add a section")
     tab.type("Name", "Brisket flat")
     tab.type("Part of the animal", "brisket")
@@ -35,7 +36,7 @@ test "a butcher is told which cut still needs a section" {
   play(() => {
     butcher = signed_in("admin")
     enter_small_chart(butcher)
-    tab = butcher.open_tab("/chart")
+    tab = butcher.open_tab("/chart?show=sections")
     tab.click("Remove Shoulder")
     tab.click("Remove")
     expect tab.is_visible("Shoulder is used by Pot roast. Change or remove that cut first.")
@@ -46,7 +47,7 @@ test "the drawing divides a primal by its sections' shares" {
   play(() => {
     butcher = signed_in("admin")
     enter_small_chart(butcher)
-    tab = butcher.open_tab("/chart")
+    tab = butcher.open_tab("/chart?show=sections")
 
     // The short loin is 122 high from 48, and the strip loin is three quarters of it.
     (strip_loin, tenderloin) =
@@ -56,9 +57,64 @@ test "the drawing divides a primal by its sections' shares" {
   })
 }
 
+test "the standard chart is one press away" {
+  play(() => {
+    tab = signed_in("admin").open_tab("/chart")
+    tab.click("Load the standard chart")
+    expect tab.count(css("tbody .cut-name")) == 30 and not tab.is_visible("Load the standard chart")
+  })
+}
+
+test "a butcher adds a cut, and sees what it competes with" {
+  play(() => {
+    butcher = signed_in("admin")
+    enter_small_chart(butcher)
+    tab = butcher.open_tab("/chart")
+    tab.click("Add a cut")
+    tab.type("Name", "Chateaubriand")
+    tab.type("Share of the usable weight (%)", "2.5")
+    tab.type("Sold as", "roasts")
+    tab.type("Pounds in a usual roast", "2")
+    tab.click("Save")
+    expect tab.has_text(css("dialog"), "Tick each section that this cut uses.")
+    tab.click("Tenderloin 2.0%")
+    expect tab.is_visible("Competes with T-bone and Filet.")
+    tab.click("Save")
+    expect tab.has_text(css("dialog"), "Its sections come to only 2.0% of the side.")
+    tab.type("Share of the usable weight (%)", "1.8")
+    tab.click("Save")
+
+    expect tab.texts(css("tbody .cut-name"))
+      == ["Pot roast", "T-bone", "Strip", "Filet", "Chateaubriand"]
+    expect tab.texts(css("tbody td"))[6..11] == [
+      "T-bone",
+      "Strip loin + Tenderloin",
+      "Strip, Filet, Chateaubriand",
+      "7.5%",
+      "1.2 lb steaks",
+    ]
+  })
+}
+
+test "a butcher changes a cut's sections, and removes a cut" {
+  play(() => {
+    butcher = signed_in("admin")
+    enter_small_chart(butcher)
+    tab = butcher.open_tab("/chart")
+    tab.click("Edit T-bone")
+    tab.click("Tenderloin 2.0%")
+    tab.type("Share of the usable weight (%)", "5")
+    tab.click("Save")
+    expect tab.texts(css("tbody td"))[6..10] == ["T-bone", "Strip loin", "Strip", "5.0%"]
+    tab.click("Remove Strip")
+    tab.click("Remove")
+    expect tab.texts(css("tbody .cut-name")) == ["Pot roast", "T-bone", "Filet"]
+  })
+}
+
 test "a customer isn't shown the screen" {
   play(() => {
     tab = joined("ann").open_tab("/chart")
-    expect not tab.is_visible("Add a section") and tab.is_visible("Back to the orders")
+    expect not tab.is_visible("Add a cut") and tab.is_visible("Back to the orders")
   })
 }

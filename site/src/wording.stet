@@ -1,0 +1,11 @@
+// How things are put into words, wherever they're shown.
+import locale
+import ../../share/chart { Chart, Cut }
+
+// As in "Strip steaks and Filet mignon".
+pub fn names_of(cuts: [Cut]) -> Text { locale.list(cuts.map(cut => Text(cut.name))) }
+
+// As in "Strip loin + Tenderloin".
+pub fn sections_text(offered: Chart, cut: Cut) -> Text {
+  offered.sections_of(cut).map(section => Text(section.name)).join(" + ")
+}
