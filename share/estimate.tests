@@ -12,7 +12,7 @@ test "a side with nothing chosen is all ground beef" {
 test "each cut gets its share, rounded down, and the ground beef gets the rest" {
   // 7.5% of 248.3 is 18.62, and 15% is 37.245. Two T-bones weigh 2.4 pounds, and a roast 3.
   expect summary(sheet_with(["T-bone", "Pot roast"]).after(:repack_ground(2)), 248.3)
-    == ["T-bone: 18.6 lb in 8", "Pot roast: 37.2 lb in 13", "Ground beef: 192.5 lb in 97"]
+    == ["Pot roast: 37.2 lb in 13", "T-bone: 18.6 lb in 8", "Ground beef: 192.5 lb in 97"]
 }
 
 test "cuts can take the whole side" {

@@ -8,7 +8,8 @@ import ./packing { Packing }
 
 pub data Choice { cut: Cut, packing: Packing }
 
-// A sheet that breaks these conditions can't be made, saved or read back.
+// The choices are in the chart's order. A sheet that breaks these conditions can't be made, saved
+// or read back.
 pub data Sheet { chart: Chart, choices: List<Choice> = [], ground_package: Portion = 1 }
   where choices.all(choice => choice.cut.fits(chart.sections)),
     chart.sections.all(section => times_used(choices, section) <= 1)
@@ -60,7 +61,9 @@ fn Sheet.with_cut(self, cut: Cut, replacing: [Text]) -> Sheet {
     @chart.compete(cut, other.cut) and not replacing.has(other.cut.id)
   }
 
-  claim if succeeds { result.choices.last()?.cut == cut }
+  claim if succeeds {
+    any choice in result.choices { choice.cut == cut }
+  }
 
   // Nothing is lost but what had to go, and what they agreed to lose.
   claim if succeeds {
@@ -79,6 +82,7 @@ fn Sheet.with_cut(self, cut: Cut, replacing: [Text]) -> Sheet {
 
   var choices = @choices.filter(other => not @chart.compete(cut, other.cut))
   choices.push(Choice { cut, packing: Packing.usual_for(cut) })
+  choices.sort_by(choice => @chart.place_of(choice.cut))
   Sheet { ..self, choices }
 }
 

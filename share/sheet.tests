@@ -45,6 +45,7 @@ type CutNumber = Int where 0 <= it < 4
 test "any run of swaps and removals leaves what a plain model does" (
   steps: List<(CutNumber, Bool)>,
 ) {
+  in_order: List<Text> = ["Pot roast", "T-bone", "Strip", "Filet"]
   var actual = sheet_with([]), model = List<Cut>()
   for (number, is_wanted) in steps {
     cut = small_chart.cuts[number]
@@ -58,6 +59,6 @@ test "any run of swaps and removals leaves what a plain model does" (
       model.push(cut)
     }
 
-    expect chosen(actual) == model.map(other => other.id)
+    expect chosen(actual) == in_order.filter(id => model.any(other => other.id == id))
   }
 }

@@ -30,7 +30,7 @@ fieldset[name=code] { display: contents }
 .workbench { display: grid; gap: 2rem; grid-template-columns: minmax(0, 1fr); align-items: start }
 @media screen and (min-width: 60rem) {
   .workbench { grid-template-columns: minmax(0, 1fr) 26rem }
-  .workbench > aside { position: sticky; top: calc(var(--look-bars) + 1rem) }
+  .workbench > aside { order: 1; position: sticky; top: calc(var(--look-bars) + 1rem) }
 }
 
 dialog.roomy { width: 50rem }

@@ -7,6 +7,7 @@ import ./account_screen
 import ./chart_screen
 import ./home_screen
 import ./people_screen
+import ./practice_screen
 import ./reset_screens
 import ./sign_in { SignInForm }
 

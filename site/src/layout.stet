@@ -35,6 +35,9 @@ pub view Shell(children: view()) in Layout {
     <header>
       <a class="brand" href="/"><Icon name={icons.beef}/>"My Half of the Beef"</a>
       <nav>
+        <a href="/try" aria-current={mark_if_at("try")}>
+          <Icon name={icons.chef_hat}/>"Try the cuts"
+        </a>
         if @me.is_butcher {
           <a href="/chart" aria-current={mark_if_at("chart")}><Icon name={icons.map}/>"Chart"</a>
           <a href="/people" aria-current={mark_if_at("people")}>
