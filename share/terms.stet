@@ -1,0 +1,43 @@
+// The parts of an order that both the server and the page work with.
+import json { Json }
+import time
+import ./estimate { Usable, part_of }
+import ./measures { Name, Pounds, Share }
+
+pub type Half = left | right
+
+pub type HangingWeight = Pounds where 10 <= it <= 1500, "Enter a weight from 10 to 1,500 pounds."
+
+// The half of an animal that an order is for. The farm and the tag identify the animal.
+pub data Side {
+  farm: Name,
+  tag: Name,
+  half: Half = :left,
+  hanging: HangingWeight,
+  usable_share: Share = 62,  // of the hanging weight
+  cut_on: time.Date,
+}
+
+pub Side is Json
+
+pub fn Side.usable(self) -> Usable { part_of(@hanging, @usable_share) }
+
+// An order goes through these from top to bottom.
+pub table Status | title: Str {
+  choosing       | "Choosing"
+  sent           | "Sent"
+  locked         | "Locked"
+  ready          | "Ready"
+  collected      | "Picked up"
+}
+
+pub fn Status.is_open(self) -> Bool { self is :choosing | :sent }
+
+pub type Note = Text where it.char_count() <= 1_000, "Keep the note to 1,000 characters."
+
+pub type Step = opened | changed | sent | locked | unlocked
+
+// A line of an order's history. `by` is the person's name.
+pub data Event { step: Step, by: Text, at: Moment }
+
+pub Event is Json

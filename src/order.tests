@@ -1,0 +1,55 @@
+import time
+import ../share/chart { small_chart }
+import ../share/measures { Pounds }
+
+// 62% of 400.6 pounds is 248.372, so 248.3 are usable.
+pub fn side_tagged(tag: Str) -> Side {
+  cut_on = time.Date.of(2027, 3, 12) else panic("that's a date")
+  Side { farm: "Hill Farm", tag, hanging: 400.6, cut_on }
+}
+
+pub fn by(name: Str) -> Stamp { Stamp { by: name, at: Moment.epoch() } }
+
+pub fn t_bone_order() -> Order {
+  var made = Order(side_tagged("41"), small_chart, by("Sam"))
+  made.change_sheet(:choose("T-bone", []), by("Ann"))
+  made
+}
+
+test "a side's usable weight is rounded down" { expect side_tagged("41").usable() == 248.3 }
+
+test "a sent order has to be sent again after a change, but not after one that changes nothing" {
+  var sent = t_bone_order()
+  sent.send("Bones for the dog", by("Ann"))
+  sent.change_sheet(:choose("T-bone", []), by("Ann"))
+  expect sent.status is :sent
+  sent.change_sheet(:repack_ground(2), by("Ann"))
+  expect sent.status is :choosing and sent.note == "Bones for the dog"
+}
+
+test "a locked order refuses every change, until it's unlocked" (change: Change) {
+  var locked = t_bone_order()
+  locked.lock(by("Sam"))
+  before = copy locked
+  expect locked.change_sheet(change, by("Ann")) fails e and e.code == "locked"
+  expect locked.send("", by("Ann")) fails e and e.code == "locked"
+  expect locked.lock(by("Sam")) fails e and e.message == "This order is already locked."
+  expect locked == before
+
+  locked.unlock(by("Sam"))
+  expect locked.unlock(by("Sam")) fails _
+  locked.change_sheet(:remove("T-bone"), by("Ann"))
+  expect locked.sheet.choices.is_empty()
+}
+
+test "the history keeps each person's latest change, however many they make" {
+  var busy = t_bone_order()
+  busy.change_sheet(:choose("Pot roast", []), by("Sam"))
+  for size in [2, 3, 5] {
+    busy.change_sheet(:repack_ground(Pounds(size)), by("Ann"))
+    busy.send("", by("Ann"))
+  }
+
+  expect busy.history.map(event => "{event.by} {event.step.name}")
+    == ["Sam opened", "Sam changed", "Ann changed", "Ann sent"]
+}
