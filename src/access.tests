@@ -2,14 +2,17 @@ import server/access_test { Customer }
 import server/scenarios { anonymous }
 import server/two_worlds
 import ./account { joined, signed_in }
+import ./charts { enter_small_chart }
 import ./main { play }
+import ./orders { open_for }
 import ./people { invited }
+import ./charts
 
 // This fails if a user can see or change what's another's, or use what's only for staff. It finds
 // each export by itself, and what's meant to be shared is listed here.
 test "each route keeps users apart" with scenarios {
   set_time_limit(5m)
-  access_test.run(play, set_up_users, [
+  access_test.run(play_with_chart, set_up_users, [
     :shared("/_calls/account/join"),
     :shared("/_calls/reset/*"),
     :shared("/_calls/charts/current"),
@@ -32,6 +35,13 @@ test "only staff can tell what a member's email address is" with scenarios {
   })
 }
 
+fn play_with_chart(scene: fn()) {
+  play(() => {
+    enter_small_chart(signed_in("admin"))
+    scene()
+  })
+}
+
 // List what a lower role may use after `except`, so that a route that's added later is refused too.
 const only_for_admins = """
   /_calls/people/* except /_calls/people/list /_calls/people/invite /_calls/people/withdraw
@@ -45,10 +55,15 @@ fn set_up_users(name: Str) -> Customer {
   expect signed_out.post("/_calls/sign_out", "").status() == 204
   ((clerk, _), (leaver, leaver_id)) =
     (invited("clerk-{name}", :butcher), invited("left-{name}", :butcher))
+  for customer in [name, "left-{name}"] { _ = open_for(admin, customer, tag: customer) }
   Customer {
     people: [user],
     staff: [copy admin, copy clerk],  // They may see every user's data.
-    staff_only: ["/_calls/people/*", "/_calls/charts/* except /_calls/charts/current"],
+    staff_only: [
+      "/_calls/people/*",
+      "/_calls/shop/*",
+      "/_calls/charts/* except /_calls/charts/current",
+    ],
     refused: [(signed_out, "/_calls/account/me"), (clerk, only_for_admins)],
     leavers: [(leaver, admin.new_call(Server.people.set_disabled(leaver_id, true)))],
   }

@@ -1,8 +1,10 @@
 // Joining, signing in, and a user's own account.
 import calls
-import server/backend { Password, Session, User }
+import server/backend { Password, Session, Tx, User }
 import ../share/joining { anyone_may_join }
+import ./access
 import ./account_mail
+import ./order { Stamp }
 import ./roles { Role }
 import ./state { database, State }
 
@@ -10,12 +12,14 @@ pub type UserName = state.UserName
 
 pub fn name_of(db: State, user_id: Str) -> Text { db.names.get(user_id) else "" }
 
+pub fn stamp(db: State, tx: Tx) -> Stamp { Stamp { by: name_of(db, tx.user_id), at: tx.now } }
+
 pub data Me { name: Text, is_butcher: Bool, is_admin: Bool }
 
 export query me(user: User, db: State) -> Me {
   Me {
     name: name_of(db, user.id),
-    is_butcher: user.role >= Role.butcher.rank(),
+    is_butcher: access.is_butcher(user),
     is_admin: user.role >= Role.admin.rank(),
   }
 }

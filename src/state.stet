@@ -1,9 +1,13 @@
 // What the server saves, and the rules that it follows. Rows are held in memory, and each change is
 // synced to a log on disk before the reply is sent.
+import unicode
 import server/members
+import server/private_rows { Private }
 import server/saved_state
 import server/store
 import ../share/chart { Chart }
+import ../share/terms { Side }
+import ./order { Order }
 import ./roles { Role }
 
 // A form shows the message that follows each `where`.
@@ -14,9 +18,27 @@ pub type State {
   // By user id. Show these to others, and not email addresses.
   pub names: store.Table<Text, UserName> = store.Table(),
   pub chart: Chart = Chart {},
+  // By id. Each one's owner is its customer.
+  pub orders: store.Table<Text, Private<Order>, store.InMemory, OrderIndexes> = store.Table(),
 }
 
 pub State is store.Tables
+
+pub data OrderIndexes { customer: store.Index<Text>, side: store.Index<Text> }
+
+pub OrderIndexes is store.Indexes<Text, Private<Order>> {
+  fn add_keys(edit self, _id: Text, stored: Private<Order>) {
+    @customer.add(stored.owner)
+
+    // No side is promised twice. Farms reuse their tags, so one that has left the shop is let go.
+    saved = stored.read_for_index(@side)
+    if saved.status is not :collected { @side.add_unique(side_key(saved.side)) }
+  }
+}
+
+pub fn side_key(side: Side) -> Text {
+  "{unicode.name_key(side.farm)}\n{unicode.name_key(side.tag)}\n{side.half.name}"
+}
 
 pub const database = saved_state.Database<State>.new()
 
@@ -39,7 +61,7 @@ pub State is saved_state.Stored {
   // This runs after every change, whichever mutation, job or sign-up made it. If a rule is broken,
   // nothing is saved. `stet prove` shows that no change breaks a rule that has a `proved require`.
   fn rules(before: State, after: State, edit tx: saved_state.Tx) {
-    State { names, chart: new_chart } = after
+    State { names, chart: new_chart, orders } = after
     is_butcher = tx.role >= Role.butcher.rank()
 
     only_own_name = names.all_changes(before.names, (member_id, _, _) => member_id == tx.user_id)
@@ -48,5 +70,52 @@ pub State is saved_state.Stored {
     kept_chart =
       tx.keeps_rule("only a butcher changes the chart", is_butcher or new_chart == before.chart)
     proved require kept_chart
+
+    same_customer = orders.all_changes(before.orders, (_, old_row, new_row) => {
+      old_row is none or new_row is none or old_row?.owner == new_row?.owner
+    })
+
+    kept_customer = tx.keeps_rule("an order never passes to another customer", same_customer)
+    proved require kept_customer
+
+    only_own_choices = orders.all_changes(before.orders, (_, old_row, new_row) => {
+      (some(was), some(now)) = (old_row, new_row) else return false
+      was.owner == tx.user_id
+        and is_only_choosing(
+          was.read(private_rows.read_as(was.owner)) else never,
+          now.read(private_rows.read_as(now.owner)) else never,
+        )
+    })
+
+    kept_own_choices = tx.keeps_rule(
+      "a customer changes only the choices and the note on their own open order",
+      is_butcher or only_own_choices,
+    )
+    proved require kept_own_choices
+
+    locks_hold = orders.all_changes(before.orders, (_, old_row, new_row) => {
+      was = old_row else return true
+      respects_lock(
+        was.read(private_rows.read_as(was.owner)) else never,
+        if new_row is some(now) { now.read(private_rows.read_as(now.owner)) } else { none },
+      )
+    })
+
+    kept_locks =
+      tx.keeps_rule("what's to be cut never changes while an order is locked", locks_hold)
+    proved require kept_locks
   }
+}
+
+// These two spell the statuses out, so that they don't share a mistake with the code they check.
+fn is_only_choosing(was: Order, now: Order) -> Bool {
+  (was.status is :choosing | :sent)
+    and (now.status is :choosing | :sent)
+    and now.side == was.side
+    and now.sheet.chart == was.sheet.chart
+}
+
+fn respects_lock(was: Order, kept: read Order?) -> Bool {
+  if was.status is :choosing | :sent { return true }
+  kept is some(now) and now.sheet == was.sheet and now.note == was.note
 }

@@ -1,6 +1,8 @@
 // These tests break each rule in `State.rules` on purpose. The mutations never do, so nothing else
 // would notice if a rule were weakened or removed.
 import ../share/chart { small_chart }
+import ../share/terms { Status }
+import ./order { t_bone_order }
 
 // Returns whether the rules let this user make the edit. Only "butcher" is one.
 fn is_allowed(user_id: Str, before: State, make_edit: fn(edit State)) -> Bool {
@@ -19,4 +21,46 @@ test "only a butcher can set someone else's name" {
 test "only a butcher changes the chart" {
   expect is_allowed("butcher", State {}, db => { db.chart = small_chart })
   expect not is_allowed("ann", State {}, db => { db.chart = small_chart })
+}
+
+// A State in which Ann has one order.
+fn with_order(status: Status) -> State {
+  var db = State {}
+  db.orders.insert("1", Private("ann", Order { ..t_bone_order(), status }))
+  db
+}
+
+fn may_edit_order(user_id: Str, status: Status, make_edit: fn(edit Order)) -> Bool {
+  var edited = Order { ..t_bone_order(), status }
+  make_edit(edit edited)
+  is_allowed(user_id, with_order(status), db => db.orders.put("1", Private("ann", edited)))
+}
+
+test "an order never passes to another customer" {
+  moved = Private("bo", t_bone_order())
+  expect not is_allowed(
+    each("ann", "bo", "butcher"),
+    with_order(:choosing),
+    db => db.orders.put("1", moved),
+  )
+}
+
+test "a customer changes only the choices and the note on their own open order" {
+  expect may_edit_order("ann", :sent, it => { it.sheet.choices = [] })
+  expect may_edit_order("ann", :choosing, it => { it.status = :sent })
+  expect not may_edit_order("bo", :choosing, it => { it.note = "Hello" })
+  expect not may_edit_order("ann", :sent, it => { it.status = :locked })
+  expect not may_edit_order("ann", :locked, it => { it.status = :choosing })
+  expect not may_edit_order("ann", :choosing, it => { it.side.hanging = 900 })
+  expect not may_edit_order("ann", :choosing, it => { it.sheet.chart.cuts = [] })
+  expect not is_allowed("ann", with_order(:choosing), db => db.orders.remove("1"))
+  expect not is_allowed("ann", State {}, db => db.orders.put("1", Private("ann", t_bone_order())))
+}
+
+test "what's to be cut never changes while an order is locked" {
+  user_id = each("ann", "butcher")
+  expect not may_edit_order(user_id, :locked, it => { it.sheet.choices = [] })
+  expect not may_edit_order(user_id, :locked, it => { it.note = "Thicker" })
+  expect not is_allowed(user_id, with_order(:locked), db => db.orders.remove("1"))
+  expect may_edit_order("butcher", :locked, it => { it.status = :choosing })
 }

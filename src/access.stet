@@ -1,0 +1,43 @@
+// Who may see an order. Queries and mutations get their orders from here, and don't test the user
+// themselves. What only butchers may do takes `Staff`, and `State.rules` checks that again.
+import calls
+import server/backend { User }
+import server/private_rows { Private }
+import ./order { Order }
+import ./roles { Role }
+import ./state { State }
+
+pub fn is_butcher(user: User) -> Bool {
+  claim result == (user.role >= 1)
+
+  user.role >= Role.butcher.rank()
+}
+
+// This is the only way to look inside a saved order.
+pub fn visible_to(user: User, stored: Private<Order>) -> read Order? {
+  from stored
+
+  claim (result is not none) == (stored.owner == user.id or is_butcher(user))
+
+  stored.read(private_rows.read_as(if is_butcher(user) { stored.owner } else { user.id }))
+}
+
+pub data Found { id: Text, customer_id: Text, order: Order }
+
+// Someone else's order gets the same answer as one that doesn't exist.
+pub fn find(db: State, user: User, id: Str) -> Found {
+  if db.orders.get(id) is some(stored) and visible_to(user, stored) is some(saved) {
+    return Found { id, customer_id: stored.owner, order: saved }
+  }
+
+  fail calls.not_found("There's no such order. It may have been canceled.")
+}
+
+pub fn save(edit db: State, take found: Found) {
+  db.orders.put(found.id, Private(found.customer_id, found.order))
+}
+
+// Newest first.
+pub fn own_orders(db: State, user: User) -> List<Found> {
+  db.orders.all_with_key(it => it.customer, user.id).keys().reversed().map(id => find(db, user, id))
+}

@@ -1,0 +1,41 @@
+// What only a butcher can do with orders.
+import calls
+import server/backend { Staff, Tx }
+import ../share/terms { Side }
+import ./access { Found }
+import ./account
+import ./order { Order }
+import ./state { State, side_key }
+
+// Returns the new order's id.
+export mutation open(
+  _: Staff,
+  edit db: State,
+  edit tx: Tx,
+  customer_id: Text,
+  // allow(mass-assignment): A butcher may set all of a side.
+  side: Side,
+) -> Text {
+  if db.chart.cuts.is_empty() {
+    fail calls.invalid("Put some cuts on the chart first, so that there's something to choose.")
+  }
+
+  if tx.members.get(customer_id)?.disabled != false {
+    fail calls.invalid("Choose a customer whose account is in use.", field: "customer_id")
+  }
+
+  id = tx.new_id()
+  check_side_is_free(db, id, side)
+  opened = Order(side, db.chart, account.stamp(db, tx))
+  access.save(edit db, Found { id, customer_id, order: opened })
+  id
+}
+
+fn check_side_is_free(db: State, id: Str, side: Side) {
+  if db.orders.find(it => it.side, side_key(side)) is some((other_id, other)) and other_id != id {
+    customer = account.name_of(db, other.owner)
+    fail calls.invalid(
+      "The {side.half.name} side of that animal is already promised to {customer}."
+    )
+  }
+}
