@@ -1,12 +1,17 @@
+import calls { Edit }
 import server/access_test { Customer }
-import server/scenarios { anonymous }
+import server/scenarios { TestClient, anonymous }
 import server/two_worlds
+import ../share/chart { t_bone }
+import ../share/chart_details { CutDetails }
 import ./account { joined, signed_in }
 import ./charts { enter_small_chart }
 import ./main { play }
-import ./orders { open_for }
-import ./people { invited }
+import ./order { side_tagged }
+import ./orders { Scene, open_for }
+import ./people { id_of, invited }
 import ./charts
+import ./shop
 
 // This fails if a user can see or change what's another's, or use what's only for staff. It finds
 // each export by itself, and what's meant to be shared is listed here.
@@ -20,19 +25,44 @@ test "each route keeps users apart" with scenarios {
 }
 
 // The test above lets a `:shared` route send anything. This one plays a scene twice, changing only
-// a secret, and fails if any route then sends an outsider something different. Copy it for each
-// thing that your app hides, such as a private title or a bid.
-test "only staff can tell what a member's email address is" with scenarios {
+// a secret, and fails if any route then sends an outsider something different.
+test "only a butcher can tell what a customer's email address is" with scenarios {
   set_time_limit(5m)
   two_worlds.run(play, worlds => {
-    (admin, (bo, _)) = (signed_in("admin"), invited("bo"))
+    (admin, (bo, bo_id)) = (signed_in("admin"), invited("bo"))
     _ = worlds.secretly_either(
       owner: admin,
       outsiders: [bo, anonymous()],
       () => admin.post_call(Server.people.invite("Ann", "ann@example.com", :customer)),
       () => admin.post_call(Server.people.invite("Ann", "amy@example.com", :customer)),
     )
+    try_butchers_calls([bo, anonymous()], bo_id)
   })
+}
+
+test "no customer can tell that another has an order, or what they've chosen" with scenarios {
+  set_time_limit(5m)
+  two_worlds.run(play, worlds => {
+    (scene, (bo, bo_id)) = (Scene(), invited("bo"))
+    _ = open_for(scene.sam, "bo", tag: "42")
+    (ann_id, choosing) = (id_of(scene.sam, "ann"), scene.choosing("T-bone"))
+    _ = worlds.secretly(owner: scene.ann, outsiders: [bo, anonymous()], () => {
+      _ = scene.sam.send(Server.shop.open(ann_id, side_tagged("43")))
+      scene.ann.post_call(choosing)
+    })
+
+    try_butchers_calls([bo, anonymous()], bo_id)
+  })
+}
+
+// two_worlds makes up every other call, but can't find arguments that fit these.
+fn try_butchers_calls(outsiders: [TestClient], customer_id: Str) {
+  details = CutDetails(t_bone)
+  for outsider in outsiders {
+    _ = outsider.post_call(Server.charts.add_cut(details))
+    _ = outsider.post_call(Server.charts.change_cut(t_bone.id, Edit.of(details, details)))
+    _ = outsider.post_call(Server.shop.open(customer_id, side_tagged("43")))
+  }
 }
 
 fn play_with_chart(scene: fn()) {

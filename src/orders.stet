@@ -1,6 +1,7 @@
 // What a customer can see of their orders, and do to them. A butcher can do the same to anyone's.
-import server/backend { User }
-import ../share/sheet { Sheet }
+import calls { Edit, Seen }
+import server/backend { Tx, User }
+import ../share/sheet { Change, Sheet }
 import ../share/terms { Event, Note, Side, Status }
 import ./access { Found }
 import ./account
@@ -37,4 +38,28 @@ export query mine(user: User, db: State) -> List<OrderView> {
 
 export query one(user: User, db: State, id: Text) -> OrderView {
   shown(db, access.find(db, user, id))
+}
+
+// This needs no revision. Each change names just what it touches, so those from two devices merge.
+export mutation change(user: User, edit db: State, edit tx: Tx, id: Text, change: Change) {
+  var found = access.find(db, user, id)
+  found.order.change_sheet(change, account.stamp(db, tx))
+  access.save(edit db, found)
+}
+
+export mutation send(
+  user: User,
+  edit db: State,
+  edit tx: Tx,
+  id: Text,
+  seen_revision: Seen<Int>,
+  note: Edit<Note>,
+) -> Note {
+  var found = access.find(db, user, id)
+  found.order.check_open()  // This comes first, since a lock is the more useful thing to be told.
+  seen_revision.check_unchanged(found.order.revision)
+  new_note = note.over(found.order.note)
+  found.order.send(new_note, account.stamp(db, tx))
+  access.save(edit db, found)
+  new_note
 }

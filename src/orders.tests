@@ -1,7 +1,9 @@
 // Scenes that call the server directly, as anyone could.
-import server/scenarios { TestClient, anonymous }
+import calls { ExportCall }
+import tasks
+import server/scenarios { TestClient, anonymous, kill, start }
 import ./account { joined, signed_in }
-import ./charts { enter_small_chart }
+import ./charts { cut_named, enter_small_chart }
 import ./main { play }
 import ./order { side_tagged }
 import ./people { id_of, invited }
@@ -25,6 +27,16 @@ pub fn Scene.new() -> Scene {
 }
 
 pub fn Scene.saved(self) -> OrderView { @sam.send(Server.orders.one(@id)) }
+pub fn Scene.seen(self) -> Seen<Int> { Seen.of(@saved().revision) }
+pub fn Scene.lock(self) { @sam.send(Server.shop.lock(@id, @seen())) }
+
+pub fn Scene.choosing(self, cut_name: Str) -> ExportCall<()> {
+  Server.orders.change(@id, :choose(cut_named(@sam, cut_name).id, []))
+}
+
+pub fn Scene.chosen(self) -> List<Text> {
+  @saved().sheet.choices.map(choice => Text(choice.cut.name))
+}
 
 test "a customer sees only their own orders, and a butcher sees anyone's" {
   play(() => {
@@ -61,5 +73,84 @@ test "a side isn't promised twice, however its tag is typed" {
       and e.message == "The left side of that animal is already promised to ann."
     _ = sam.send(Server.shop.open(bo_id, Side { ..same, half: :right }))
     _ = sam.send(Server.shop.open(bo_id, Side { ..same, farm: "Dale Farm" }))
+  })
+}
+
+test "nobody else can change or send an order, and its customer can't lock or unlock it" {
+  play(() => {
+    (scene, bo) = (Scene(), joined("bo"))
+    Scene { ann, id, .. } = scene
+    expect bo.send(scene.choosing("T-bone")) fails e and e.kind is :not_found
+    expect bo.send(Server.orders.send(id, scene.seen(), Edit.of("", "Hi"))) fails e
+      and e.kind is :not_found
+    expect ann.send(Server.shop.lock(id, scene.seen())) fails e and e.kind is :forbidden
+    scene.lock()
+    expect ann.send(Server.shop.unlock(id, scene.seen())) fails e and e.kind is :forbidden
+  })
+}
+
+test "a locked order refuses a change from anyone, even after a restart" {
+  play(() => {
+    scene = Scene()
+    scene.ann.send(scene.choosing("T-bone"))
+    old_screen = Server.orders.send(scene.id, scene.seen(), Edit.of("", "Thicker, please"))
+    scene.lock()
+    kill()
+    start([])
+    for client in [copy scene.ann, copy scene.sam] {
+      expect client.send(scene.choosing("Pot roast")) fails e and e.code == "locked"
+      expect client.send(old_screen) fails e and e.code == "locked"
+    }
+
+    expect scene.chosen() == ["T-bone"] and scene.saved().note == ""
+  })
+}
+
+test "nobody locks or sends choices that they haven't seen" {
+  play(() => {
+    scene = Scene()
+    Scene { sam, ann, id } = scene
+    old_screen = scene.seen()
+    ann.send(scene.choosing("T-bone"))
+    expect sam.send(Server.shop.lock(id, old_screen)) fails e and e.code == "changed_elsewhere"
+    expect ann.send(Server.orders.send(id, old_screen, Edit.of("", ""))) fails e
+      and e.code == "changed_elsewhere"
+    expect scene.saved().status is :choosing
+  })
+}
+
+test "when rival cuts are chosen at the same moment, only one of them is saved" {
+  play(() => {
+    scene = Scene()
+    racing = [(copy scene.ann, scene.choosing("T-bone")), (copy scene.sam, scene.choosing("Filet"))]
+    replies = simulate(only: [], () => tasks.map_index(2, i => racing[i].0.post_call(racing[i].1)))
+    expect replies.count(reply => reply.status() == 200) == 1
+    expect scene.chosen() == [if replies[0].status() == 200 { "T-bone" } else { "Filet" }]
+  })
+}
+
+test "when a change races a lock, exactly one of them is saved" {
+  play(() => {
+    scene = Scene()
+    racing = [
+      (copy scene.ann, scene.choosing("T-bone")),
+      (copy scene.sam, Server.shop.lock(scene.id, scene.seen())),
+    ]
+
+    replies = simulate(only: [], () => tasks.map_index(2, i => racing[i].0.post_call(racing[i].1)))
+    (is_changed, is_locked) = (replies[0].status() == 200, replies[1].status() == 200)
+    expect is_changed != is_locked
+    expect (scene.saved().status is :locked) == is_locked and scene.chosen().is_empty() == is_locked
+  })
+}
+
+test "an order is opened once, even if the server crashes or its disk fails" {
+  play(() => {
+    Scene { sam, ann, .. } = Scene()
+    same_call = sam.with_header("idempotency-key", "second-order")
+    opening = Server.shop.open(id_of(sam, "ann"), side_tagged("42"))
+    _ = simulate(() => same_call.post_call(opening))
+    _ = same_call.send(opening)
+    expect ann.send(Server.orders.mine()).size == 2
   })
 }

@@ -1,6 +1,6 @@
 // What only a butcher can do with orders.
-import calls
-import server/backend { Staff, Tx }
+import calls { Seen }
+import server/backend { Staff, Tx, User }
 import ../share/terms { Side }
 import ./access { Found }
 import ./account
@@ -29,6 +29,37 @@ export mutation open(
   opened = Order(side, db.chart, account.stamp(db, tx))
   access.save(edit db, Found { id, customer_id, order: opened })
   id
+}
+
+export mutation lock(
+  staff: Staff,
+  edit db: State,
+  edit tx: Tx,
+  id: Text,
+  seen_revision: Seen<Int>,
+) {
+  var found = as_seen(db, staff, id, seen_revision)
+  found.order.lock(account.stamp(db, tx))
+  access.save(edit db, found)
+}
+
+export mutation unlock(
+  staff: Staff,
+  edit db: State,
+  edit tx: Tx,
+  id: Text,
+  seen_revision: Seen<Int>,
+) {
+  var found = as_seen(db, staff, id, seen_revision)
+  found.order.unlock(account.stamp(db, tx))
+  access.save(edit db, found)
+}
+
+// Returns the order, unless it has changed since the butcher's screen showed it.
+fn as_seen(db: State, staff: Staff, id: Str, seen_revision: Seen<Int>) -> Found {
+  found = access.find(db, User.of_staff(staff), id)
+  seen_revision.check_unchanged(found.order.revision)
+  found
 }
 
 fn check_side_is_free(db: State, id: Str, side: Side) {
