@@ -1,11 +1,12 @@
-import calls { Edit }
+import calls { Edit, Seen }
 import server/access_test { Customer }
 import server/scenarios { TestClient, anonymous }
 import server/two_worlds
 import ../share/chart { t_bone }
 import ../share/chart_details { CutDetails }
+import ../share/sheet { Change }
 import ./account { joined, signed_in }
-import ./charts { enter_small_chart }
+import ./charts { cut_named, enter_small_chart }
 import ./main { play }
 import ./order { side_tagged }
 import ./orders { Scene, open_for }
@@ -36,7 +37,7 @@ test "only a butcher can tell what a customer's email address is" with scenarios
       () => admin.post_call(Server.people.invite("Ann", "ann@example.com", :customer)),
       () => admin.post_call(Server.people.invite("Ann", "amy@example.com", :customer)),
     )
-    try_butchers_calls([bo, anonymous()], bo_id)
+    try_the_rest([bo, anonymous()], bo_id)
   })
 }
 
@@ -51,16 +52,17 @@ test "no customer can tell that another has an order, or what they've chosen" wi
       scene.ann.post_call(choosing)
     })
 
-    try_butchers_calls([bo, anonymous()], bo_id)
+    try_the_rest([bo, anonymous()], bo_id, order_id: scene.id)
   })
 }
 
 // two_worlds makes up every other call, but can't find arguments that fit these.
-fn try_butchers_calls(outsiders: [TestClient], customer_id: Str) {
+fn try_the_rest(outsiders: [TestClient], customer_id: Str, order_id: Str = "") {
   details = CutDetails(t_bone)
   for outsider in outsiders {
     _ = outsider.post_call(Server.charts.add_cut(details))
     _ = outsider.post_call(Server.charts.change_cut(t_bone.id, Edit.of(details, details)))
+    _ = outsider.post_call(Server.orders.change(order_id, :remove(t_bone.id)))
     _ = outsider.post_call(Server.shop.open(customer_id, side_tagged("43")))
   }
 }
@@ -85,7 +87,8 @@ fn set_up_users(name: Str) -> Customer {
   expect signed_out.post("/_calls/sign_out", "").status() == 204
   ((clerk, _), (leaver, leaver_id)) =
     (invited("clerk-{name}", :butcher), invited("left-{name}", :butcher))
-  for customer in [name, "left-{name}"] { _ = open_for(admin, customer, tag: customer) }
+  _ = open_for(admin, "left-{name}", tag: "left-{name}")
+  fill_in_order(user, open_for(admin, name, tag: name))
   Customer {
     people: [user],
     staff: [copy admin, copy clerk],  // They may see every user's data.
@@ -97,4 +100,21 @@ fn set_up_users(name: Str) -> Customer {
     refused: [(signed_out, "/_calls/account/me"), (clerk, only_for_admins)],
     leavers: [(leaver, admin.new_call(Server.people.set_disabled(leaver_id, true)))],
   }
+}
+
+// The test can't make up these calls, since their ids and revisions have to agree.
+fn fill_in_order(user: TestClient, id: Str) {
+  strip = cut_named(user, "Strip").id
+  changes: List<Change> = [
+    :choose(strip, []),
+    :repack(strip, :steaks(:two, 1)),
+    :repack_ground(2),
+    :remove(strip),
+  ]
+  for change in changes { user.send(Server.orders.change(id, change)) }
+  _ = user.send(Server.orders.send(id, seen(user, id), Edit.of("", "Thank you")))
+}
+
+fn seen(user: TestClient, id: Str) -> Seen<Int> {
+  Seen.of(user.send(Server.orders.one(id)).revision)
 }

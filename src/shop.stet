@@ -1,6 +1,7 @@
 // What only a butcher can do with orders.
 import calls { Seen }
 import server/backend { Staff, Tx, User }
+import server/private_rows { Private }
 import ../share/terms { Side }
 import ./access { Found }
 import ./account
@@ -27,7 +28,7 @@ export mutation open(
   id = tx.new_id()
   check_side_is_free(db, id, side)
   opened = Order(side, db.chart, account.stamp(db, tx))
-  access.save(edit db, Found { id, customer_id, order: opened })
+  db.orders.insert(id, Private(customer_id, opened))
   id
 }
 
