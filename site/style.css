@@ -35,3 +35,9 @@ fieldset[name=code] { display: contents }
 
 dialog.roomy { width: 50rem }
 .cut-name { font-weight: 600 }
+h2.serif { font-family: var(--font-heading); font-size: 1.35rem }
+#review { scroll-margin-top: calc(var(--look-bars) + 1rem) }
+.sheet-table tr:has(.total) { font-weight: 700 }
+.sheet-table .cut-name { margin-inline-end: .4rem }
+
+@media print { .screen-only { display: none } }

@@ -6,6 +6,7 @@ import ./layout { Layout }
 import ./account_screen
 import ./chart_screen
 import ./home_screen
+import ./order_screen
 import ./people_screen
 import ./practice_screen
 import ./reset_screens

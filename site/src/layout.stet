@@ -5,6 +5,7 @@ import router
 import widgets/dialog
 import widgets/toasts
 import ../../src/account
+import ./calendar
 import ./sign_in { SignInAgain }
 
 // Goes around every screen.
@@ -30,11 +31,15 @@ pub view Shell(children: view()) in Layout {
 
   // A customer sees the lock, and a butcher the latest choices, without reloading.
   task live { await Server.follow_changes() }
+  task date { await calendar.follow_the_date() }
 
   <div class="shell">
     <header>
       <a class="brand" href="/"><Icon name={icons.beef}/>"My Half of the Beef"</a>
       <nav>
+        <a href="/" aria-current={mark_if_at("orders")}>
+          <Icon name={icons.clipboard_list}/>"Orders"
+        </a>
         <a href="/try" aria-current={mark_if_at("try")}>
           <Icon name={icons.chef_hat}/>"Try the cuts"
         </a>
@@ -58,7 +63,7 @@ pub view Shell(children: view()) in Layout {
 }
 
 fn mark_if_at(screen: Str) -> Literal? {
-  if router.segments().first() == screen { "page" } else { none }
+  if (router.segments().first() else "orders") == screen { "page" } else { none }
 }
 
 // An input and its label. If what's typed is refused, Stet puts the reason after the label, inside

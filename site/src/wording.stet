@@ -2,6 +2,7 @@
 import locale
 import ../../share/chart { Chart, Cut }
 import ../../share/packing { Packing }
+import ../../share/terms { Side }
 
 // As in "Strip steaks and Filet mignon".
 pub fn names_of(cuts: [Cut]) -> Text { locale.list(cuts.map(cut => Text(cut.name))) }
@@ -19,3 +20,8 @@ pub fn packing_text(packed: Packing) -> Text {
 }
 
 pub fn packages_text(count: Int) -> Text { count.with_noun("package", "packages") }
+
+// As in "Left side of tag 41, from Hill Farm".
+pub fn side_text(side: Side) -> Text {
+  "{if side.half is :left { "Left" } else { "Right" }} side of tag {side.tag}, from {side.farm}"
+}

@@ -1,0 +1,75 @@
+// An open order: the picker, which saves each choice as it's made, and then the form that sends it.
+import calls
+import editing { Draft }
+import widgets/toasts
+import ../../share/sheet { Change, Sheet }
+import ../../src/orders { OrderView }
+import ./picker { Picker }
+import ./sheet_table { SheetTable }
+
+pub view Choosing(order: OrderView) {
+  live unsaved = Server.orders.change.pending
+    .filter(call => call.args.id == order.id)
+    .map(call => call.args.change)
+  live current = with_changes(order.sheet, @unsaved)
+
+  <Picker
+    current={@current}
+    usable={order.side.usable()}
+    on.change={Server.orders.change(order.id, value)}
+  >
+    view actions() {
+      <div class="row">
+        <a class="button" href="#review">"Review and send"</a>
+        <small class="muted end" role="status">
+          if @unsaved.is_empty() { "Choices saved" } else { "Saving…" }
+        </small>
+      </div>
+    }
+    <section id="review" class="card stack">
+      <h2 class="serif">"Review and send"</h2>
+      <SheetTable current={@current} usable={order.side.usable()}/>
+      <SendForm order={order} is_saving={not @unsaved.is_empty()}/>
+    </section>
+  </Picker>
+}
+
+// A change that no longer applies is skipped here. The server will refuse it, and say why.
+fn with_changes(saved: Sheet, changes: [Change]) -> Sheet {
+  var current = saved
+  for change in changes {
+    current = current.after(change) catch _ { continue }
+  }
+
+  current
+}
+
+// The note goes with the order, so that there's no second button to forget.
+view SendForm(order: OrderView, is_saving: Bool) {
+  var draft = Draft.of(order.note)
+  live decision = calls.deciding_on(order.revision)
+  live is_sent = order.status is :sent and @draft.text() == order.note
+
+  <form
+    edits={edit @draft}
+    key={order.id}
+    on.submit={
+      await Server.orders.send(order.id, @decision.seen, form)
+      toasts.show("The order has been sent.", kind: :success)
+    }
+  >
+    <label>
+      "Note for the butcher"
+      <textarea
+        rows="3"
+        placeholder="Soup bones, liver, anything else"
+        value={edit @draft}
+      ></textarea>
+    </label>
+    <footer>
+      <button class="primary" disabled={is_saving or @is_sent}>
+        if @is_sent { "Sent to the butcher" } else { "Send to the butcher" }
+      </button>
+    </footer>
+  </form>
+}

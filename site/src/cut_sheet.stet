@@ -1,0 +1,39 @@
+// An order as it's read at the cutting table, with what has happened to it.
+import locale
+import ../../share/terms { Event, Step }
+import ../../src/orders { OrderView }
+import ./overview { Overview }
+import ./sheet_table { SheetTable }
+
+pub view CutSheet(order: OrderView) {
+  <div class="workbench">
+    <div class="stack">
+      if not order.note.is_blank() {
+        <blockquote><small>"Note for the butcher"</small><p>{order.note}</p></blockquote>
+      }
+      <SheetTable current={order.sheet} usable={order.side.usable()}/>
+    </div>
+    <div class="stack screen-only">
+      <div class="card stack"><Overview current={order.sheet} usable={order.side.usable()}/></div>
+      <History events={order.history}/>
+    </div>
+  </div>
+}
+
+view History(events: [Event]) {
+  <ol class="list history" aria-label="History">
+    for i, event in reverse events key i {
+      <li>
+        <div>"{event.by} {deed(event.step)}"<small>{locale.date_time(event.at)}</small></div>
+      </li>
+    }
+  </ol>
+}
+
+table deed(step: Step) -> Text {
+  :opened   => "opened the order"
+  :changed  => "changed the cuts"
+  :sent     => "sent it to the butcher"
+  :locked   => "locked it"
+  :unlocked => "unlocked it"
+}

@@ -1,0 +1,33 @@
+// One order. Its customer chooses cuts here until it's locked, and then follows it.
+import locale
+import ../../src/orders { OrderView }
+import ./choosing { Choosing }
+import ./cut_sheet { CutSheet }
+import ./layout { Shell }
+import ./progress { NextStep, Progress }
+import ./wording
+
+view OrderScreen(id: Text) at "/orders/{id}" in Shell {
+  live order = await Server.orders.one(id)
+
+  <title>"Tag {@order.side.tag}, for {@order.customer}"</title>
+  <header>
+    <hgroup><h1>"Your half of the beef"</h1><p>{wording.side_text(@order.side)}</p></hgroup>
+  </header>
+  <div class="workbench order-summary">
+    <div class="stack">
+      <Progress status={@order.status}/>
+      <NextStep order={@order}/>
+    </div>
+    <Facts order={@order}/>
+  </div>
+  if @order.status.is_open() { <Choosing order={@order}/> } else { <CutSheet order={@order}/> }
+}
+
+view Facts(order: OrderView) {
+  <dl class="facts">
+    <div><dt>"Hanging"</dt><dd>"{order.side.hanging} lb"</dd></div>
+    <div><dt>"Usable, at {order.side.usable_share}%"</dt><dd>"{order.side.usable()} lb"</dd></div>
+    <div><dt>"Cutting day"</dt><dd>{locale.date(order.side.cut_on)}</dd></div>
+  </dl>
+}

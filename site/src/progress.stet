@@ -1,0 +1,36 @@
+// How far an order has come, and what happens next.
+import icons { Icon }
+import locale
+import ../../share/terms { Status }
+import ../../src/orders { OrderView }
+import ./calendar
+
+pub view Progress(status: Status) {
+  <ol aria-label="Progress">
+    for step in Status.all {
+      <li class.reached={Int(step) <= Int(status)} aria-current={if step == status { "step" }}>
+        {step.title}
+      </li>
+    }
+  </ol>
+}
+
+// This is worded for the customer.
+pub view NextStep(order: OrderView) {
+  live day = locale.date(order.side.cut_on, :month_and_day)
+
+  <p class="next-step">
+    if order.status is :locked { <Icon name={icons.lock}/> }
+    match order.status {
+      :choosing
+        if calendar.has_passed(
+          order.side.cut_on
+        ) => "This was due to be cut on {@day}, so please send your choices soon."
+      :choosing => "Choose your cuts, and send them before the butcher starts on {@day}."
+      :sent => "The butcher has your order. If you change it before it's locked, send it again."
+      :locked => "The butcher has locked this order, so it can't be changed."
+      :ready => "Your beef is cut, weighed and ready to pick up."
+      :collected => "You've picked this up. Enjoy!"
+    }
+  </p>
+}
