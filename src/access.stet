@@ -1,11 +1,11 @@
 // Who may see an order. Queries and mutations get their orders from here, and don't test the user
 // themselves. What only butchers may do takes `Staff`, and `State.rules` checks that again.
 import calls
-import server/backend { User }
+import server/backend { Staff, User }
 import server/private_rows { Private }
 import ./order { Order }
 import ./roles { Role }
-import ./state { State }
+import ./state { State, place_key }
 
 pub fn is_butcher(user: User) -> Bool {
   claim result == (user.role >= 1)
@@ -40,4 +40,10 @@ pub fn save(edit db: State, take found: Found) {
 // Newest first.
 pub fn own_orders(db: State, user: User) -> List<Found> {
   db.orders.all_with_key(it => it.customer, user.id).keys().reversed().map(id => find(db, user, id))
+}
+
+// Every customer's orders that have been picked up, or else all those that haven't.
+pub fn shops_orders(db: State, staff: Staff, is_collected: Bool) -> List<Found> {
+  ids = db.orders.all_with_key(it => it.place, place_key(is_collected)).keys()
+  ids.map(id => find(db, User.of_staff(staff), id))
 }

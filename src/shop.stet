@@ -2,11 +2,23 @@
 import calls { Seen }
 import server/backend { Staff, Tx, User }
 import server/private_rows { Private }
-import ../share/terms { Side }
+import ../share/terms { Side, Status }
 import ./access { Found }
 import ./account
 import ./order { Order }
 import ./state { State, side_key }
+
+pub data Listed { key id: Text, customer: Text, side: Side, cut_count: Int, status: Status }
+
+export query board(staff: Staff, db: State, is_collected: Bool) -> List<Listed> {
+  access.shops_orders(db, staff, is_collected).map(found => Listed {
+    id: found.id,
+    customer: account.name_of(db, found.customer_id),
+    side: found.order.side,
+    cut_count: found.order.sheet.choices.size,
+    status: found.order.status,
+  })
+}
 
 // Returns the new order's id.
 export mutation open(

@@ -24,16 +24,27 @@ pub type State {
 
 pub State is store.Tables
 
-pub data OrderIndexes { customer: store.Index<Text>, side: store.Index<Text> }
+pub data OrderIndexes {
+  customer: store.Index<Text>,
+  side: store.Index<Text>,
+  place: store.Index<Text>,
+}
 
 pub OrderIndexes is store.Indexes<Text, Private<Order>> {
   fn add_keys(edit self, _id: Text, stored: Private<Order>) {
     @customer.add(stored.owner)
+    is_collected = stored.read_for_index(@place).status is :collected
+    @place.add(place_key(is_collected))
 
     // No side is promised twice. Farms reuse their tags, so one that has left the shop is let go.
-    saved = stored.read_for_index(@side)
-    if saved.status is not :collected { @side.add_unique(side_key(saved.side)) }
+    if not is_collected {
+      @side.add_unique(side_key(stored.read_for_index(@side).side))
+    }
   }
+}
+
+pub fn place_key(is_collected: Bool) -> Text {
+  if is_collected { "home" } else { "shop" }
 }
 
 pub fn side_key(side: Side) -> Text {

@@ -1,24 +1,31 @@
-// The first screen, which lists a customer's orders.
+// The first screen, which lists a customer's own orders, or all of them for a butcher.
 import icons { Icon }
 import ../../share/terms { Status }
+import ../../src/account
 import ../../src/orders { OrderView }
+import ./board { Board }
 import ./layout { Shell }
 import ./progress { NextStep, Progress }
 import ./steer { Steer }
 import ./wording
 
 view Home() at "/" in Shell {
+  live me = await Server.account.me()
   live mine = await Server.orders.mine()
 
+  if @me.is_butcher { <Board/> } else { <OwnOrders mine={@mine}/> }
+}
+
+view OwnOrders(mine: [OrderView]) {
   <h1>"Your beef"</h1>
-  if @mine.is_empty() {
+  if mine.is_empty() {
     <div class="empty">
       <Icon name={icons.beef}/>
       <p>"Once the butcher has weighed your side, its order will be here for you to fill in."</p>
       <a class="button" href="/try">"Try the cuts meanwhile"</a>
     </div>
   }
-  for order in @mine { <OrderCard order={order}/> }
+  for order in mine { <OrderCard order={order}/> }
 }
 
 view OrderCard(order: OrderView) {

@@ -1,27 +1,46 @@
 // One order. Its customer chooses cuts here until it's locked, and then follows it.
 import locale
+import ../../src/account
 import ../../src/orders { OrderView }
+import ./butchers_order { OrderButtons, OrderTabs }
 import ./choosing { Choosing }
 import ./cut_sheet { CutSheet }
 import ./layout { Shell }
-import ./progress { NextStep, Progress }
+import ./progress { ButchersNextStep, NextStep, Progress }
 import ./wording
 
 view OrderScreen(id: Text) at "/orders/{id}" in Shell {
+  live me = await Server.account.me()
   live order = await Server.orders.one(id)
 
   <title>"Tag {@order.side.tag}, for {@order.customer}"</title>
   <header>
-    <hgroup><h1>"Your half of the beef"</h1><p>{wording.side_text(@order.side)}</p></hgroup>
+    <hgroup>
+      <h1>
+        if @me.is_butcher { "{@order.customer}" } else { "Your half of the beef" }
+      </h1>
+      <p>{wording.side_text(@order.side)}</p>
+    </hgroup>
+    if @me.is_butcher { <OrderButtons order={@order}/> }
   </header>
   <div class="workbench order-summary">
-    <div class="stack">
+    <div class="stack screen-only">
       <Progress status={@order.status}/>
-      <NextStep order={@order}/>
+      if @me.is_butcher {
+        <ButchersNextStep status={@order.status}/>
+      } else {
+        <NextStep order={@order}/>
+      }
     </div>
     <Facts order={@order}/>
   </div>
-  if @order.status.is_open() { <Choosing order={@order}/> } else { <CutSheet order={@order}/> }
+  if @me.is_butcher {
+    <OrderTabs order={@order}/>
+  } else if @order.status.is_open() {
+    <Choosing order={@order}/>
+  } else {
+    <CutSheet order={@order}/>
+  }
 }
 
 view Facts(order: OrderView) {

@@ -34,3 +34,15 @@ pub view NextStep(order: OrderView) {
     }
   </p>
 }
+
+pub view ButchersNextStep(status: Status) {
+  <p class="next-step">
+    match status {
+      :choosing => "The customer is still choosing, so this may change."
+      :sent => "The customer has sent this. Lock it before you start cutting."
+      :locked => "This can't change now. Cut it, and then enter the real weights."
+      :ready => "This is cut and weighed, and waiting to be picked up."
+      :collected => "The customer has picked this up."
+    }
+  </p>
+}

@@ -1,0 +1,72 @@
+// What a butcher can do on an order's screen.
+import calls
+import icons { Icon }
+import widgets/dialog
+import widgets/tabs
+import ../../share/terms { Status }
+import ../../src/orders { OrderView }
+import ../../src/shop
+import ./choosing { Choosing }
+import ./cut_sheet { CutSheet }
+
+pub view OrderButtons(order: OrderView) {
+  live decision = calls.deciding_on(order.revision)
+
+  fn lock() {
+    if order.status is :choosing {
+      detail = "{order.customer} hasn't sent it yet, and whatever isn't chosen will be ground."
+      if not await dialog.confirm("Lock this order?", detail, accept: "Lock it") { return }
+    }
+
+    await Server.shop.lock(order.id, @decision.seen)
+  }
+
+  <div class="row screen-only">
+    <button class="ghost" on.click={Window.print()}><Icon name={icons.printer}/>"Print"</button>
+    match order.status {
+      :choosing | :sent => <button class="primary" on.click={await lock()}>
+        <Icon name={icons.lock}/>"Lock the order"
+      </button>
+      :locked => <button on.click={await Server.shop.unlock(order.id, @decision.seen)}>
+        <Icon name={icons.lock_open}/>
+        "Unlock"
+      </button>
+      else => {}
+    }
+  </div>
+}
+
+table Tab   | title: Str {
+  cut_sheet | "Cut sheet"
+  choices   | "Choose for them"
+}
+
+table tabs_for(status: Status) -> List<Tab> {
+  :choosing or :sent => [:cut_sheet, :choices]
+  else               => [:cut_sheet]
+}
+
+pub view OrderTabs(order: OrderView) {
+  var picked = Tab.cut_sheet
+
+  // The tab that was picked may have gone, as when another butcher locks the order.
+  live offered = tabs_for(order.status)
+  live shown = if @offered.has(@picked) { @picked } else { Tab.cut_sheet }
+
+  <tabs.Tabs
+    id="order"
+    class="screen-only"
+    aria-label="This order"
+    items={@offered}
+    selected={@shown}
+    on.select={@picked = value}
+  >
+    view label(tab) { {tab.title} }
+  </tabs.Tabs>
+  <tabs.Panel id="order">
+    match @shown {
+      :cut_sheet => <CutSheet order={order}/>
+      :choices => <Choosing order={order}/>
+    }
+  </tabs.Panel>
+}

@@ -1,0 +1,2 @@
+.pairs { display: grid; grid-template-columns: repeat(2, minmax(0, 1fr)); gap: 1rem; align-items: start }
+label[for] { margin-bottom: .35rem }

@@ -1,0 +1,82 @@
+// The dialog that opens an order, where a butcher describes the side.
+import editing { Draft }
+import router
+import text_search
+import widgets/combobox { Option, SearchableSelect }
+import widgets/dialog
+import ../../share/estimate { part_of }
+import ../../share/terms { Side }
+import ../../src/people
+import ../../src/shop
+import ./layout { Field }
+
+pub view NewOrder(on.close) {
+  var draft = Draft<Side>.blank()
+  var search = ""
+
+  live everyone = Server.people.list()
+  live matches = @everyone.map(
+    all => all
+      .filter(person => not person.is_disabled)
+      .map(person => Option { value: person.id, label: "{person.name} ({person.email})" })
+      .filter(option => text_search.contains(option.label, @search))
+  )
+
+  <dialog.Dialog aria-label="Open an order" on.close={on.close()}>
+    <h2>"Open an order"</h2>
+    <form
+      edits={edit @draft}
+      key={1}
+      on.submit={
+        id = await Server.shop.open(form)
+        router.push("/orders/{id}")
+      }
+    >
+      <div>
+        <label for="customer">"Customer"</label>
+        <SearchableSelect
+          id="customer"
+          name="customer_id"
+          options={@matches}
+          mode={:auto_highlight}
+          no_options="Nobody matches. Invite them from People."
+          on.search={@search = value}
+          required
+        />
+      </div>
+      <SideFields draft={edit @draft}/>
+      <footer>
+        <button type="button" on.click={on.close()}>"Cancel"</button>
+        <button class="primary">"Open the order"</button>
+      </footer>
+    </form>
+  </dialog.Dialog>
+}
+
+view SideFields(edit draft: Draft<Side>) {
+  live usable = match (@draft.hanging.value(), @draft.usable_share.value()) {
+    (some(hanging), some(share)) => "That's {part_of(hanging, share)} usable pounds."
+    else => ""
+  }
+
+  <div class="pairs">
+    <Field label="Farm" value={edit @draft.farm} required/>
+    <Field label="Animal's tag" value={edit @draft.tag} required/>
+    <label>
+      "Side"
+      <select value={edit @draft.half}>
+        <option value="left">"Left"</option>
+        <option value="right">"Right"</option>
+      </select>
+    </label>
+    <Field label="Cutting day" type="date" value={edit @draft.cut_on} required/>
+    <Field label="Hanging weight (lb)" inputmode="decimal" value={edit @draft.hanging} required/>
+    <Field
+      label="Usable share (%)"
+      hint={@usable}
+      inputmode="decimal"
+      value={edit @draft.usable_share}
+      required
+    />
+  </div>
+}

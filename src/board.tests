@@ -1,0 +1,104 @@
+// Scenes on a butcher's screens.
+import test_tabs { BrowserTab, css }
+import server/scenarios { wait }
+import ./account { joined, signed_in }
+import ./main { play }
+import ./order_screen { sheet_rows }
+import ./orders { Scene, open_for }
+
+with scenarios, test_tabs
+
+pub fn board_rows(tab: BrowserTab) -> List<Text> {
+  tab.texts(css("tbody td")).chunks(6).map(row => row.join(" | "))
+}
+
+test "a new shop is sent to its chart first" {
+  play(() => {
+    tab = signed_in("admin").open_tab("/")
+    expect tab.is_disabled("Open an order") and tab.is_visible("There are no orders here.")
+    tab.click("set up your chart")
+    expect tab.address() == "/chart"
+  })
+}
+
+test "a butcher opens an order, and is stopped from promising a side twice" {
+  play(() => {
+    (scene, bo) = (Scene(), joined("bo").open_tab("/"))
+    tab = scene.sam.open_tab("/")
+    tab.click("Open an order")
+    tab.type("Customer", "bo@")
+    tab.click("bo (bo@example.com)")
+    tab.type("Farm", "Hill Farm")
+    tab.type("Animal's tag", "41")
+    tab.type("Cutting day", "2027-03-05")
+    tab.type("Hanging weight (lb)", "395.5")
+    tab.type("Usable share (%)", "60")
+    expect tab.is_visible("That's 237.3 usable pounds.")
+    tab.click("Open the order")
+    expect tab.is_visible("The left side of that animal is already promised to ann.")
+    tab.type("Side", "right")
+    tab.click("Open the order")
+    expect tab.texts(css("h1")) == ["bo"]
+
+    wait(5s)
+    expect bo.is_visible("Right side of tag 41, from Hill Farm")
+    tab.click("Orders")
+    expect board_rows(tab) == [
+      "bo | Hill Farm 41, right | Mar 5, 2027 | Choosing | 0 | 237.3",
+      "ann | Hill Farm 41, left | Mar 12, 2027 | Choosing | 0 | 248.3",
+    ]
+  })
+}
+
+test "the board counts the orders at each step, and marks those that are late" {
+  play(() => {
+    scene = Scene()
+    for tag in ["42", "43"] { _ = open_for(scene.sam, "ann", tag: tag) }
+    scene.ann.send(scene.choosing("T-bone"))
+    scene.lock()
+    wait(11 * 24h)
+    tab = scene.sam.open_tab("/")
+    expect tab.texts(css(".stats dd")) == ["2", "0", "1", "0"] and not tab.is_visible("Late")
+    tab.close()
+
+    wait(24h)
+    expect board_rows(scene.sam.open_tab("/"))[0]
+      == "ann | Hill Farm 41, left | Mar 12, 2027 Late | Locked | 1 | 248.3"
+  })
+}
+
+test "a butcher takes an order by phone, locks it, and unlocks it" {
+  play(() => {
+    scene = Scene()
+    (tab, ann) = (scene.sam.open_tab("/"), scene.ann.open_tab("/orders/{scene.id}"))
+    tab.click("ann")
+    tab.click("Choose for them")
+    tab.click("Choose T-bone")
+    tab.click("Lock the order")
+    expect tab.has_text(css("dialog"), "ann hasn't sent it yet")
+    tab.click("Lock it")
+    wait(5s)
+    expect sheet_rows(tab)[0] == "T-bone 1 inch, 2 per package | 18.6 | 8"
+    expect sheet_rows(ann) == sheet_rows(tab) and not ann.is_visible("Choose T-bone")
+    expect ann.texts(css(".history li"))[1].starts_with("sam changed the cuts")
+
+    tab.click("Unlock")
+    wait(5s)
+    expect ann.is_visible("Choose T-bone") and not ann.is_visible("Lock the order")
+  })
+}
+
+test "a lock is stopped once if the customer has just changed the order" {
+  play(() => {
+    scene = Scene()
+    tab = scene.sam.open_tab("/orders/{scene.id}")
+    tab.click("Lock the order")
+    scene.ann.send(scene.choosing("Filet"))
+    wait(5s)
+    tab.click("Lock it")
+    expect tab.has_text(css("body"), "has changed since") and scene.saved().status is :choosing
+    tab.click("Lock the order")
+    tab.click("Lock it")
+    expect scene.saved().status is :locked
+  })
+}
