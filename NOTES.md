@@ -35,3 +35,8 @@ The brief is silent on these, so each has the answer that the app gives today.
 - A section that a cut uses can't be removed. No two sections, and no two cuts, have the same name.
 - Weights are in tenths of a pound. The usable weight and each cut's estimate are rounded down, and ground beef gets what the cuts' rounding leaves.
 - Packages are rounded up, so the last one may be light.
+- A customer can change a sent order until it's locked. Any change to its cuts or packing makes it unsent again. The note is saved when the order is sent.
+- A butcher can lock an order that hasn't been sent, and can unlock one as long as no real weight is entered. It then has to be sent again.
+- A butcher can correct the real weights until the order is picked up, and can undo a pickup.
+- A side is known by its farm, its tag and its half. Those can be used again once it has been picked up.
+- An order's history keeps only each person's latest change, sending and weighing, and all of its other steps.

@@ -33,9 +33,20 @@ pub table Status | title: Str {
 
 pub fn Status.is_open(self) -> Bool { self is :choosing | :sent }
 
+pub fn Status.is_weighed(self) -> Bool { self is :ready | :collected }
+
 pub type Note = Text where it.char_count() <= 1_000, "Keep the note to 1,000 characters."
 
-pub type Step = opened | changed | sent | locked | unlocked
+pub type Step =
+  | opened
+  | changed
+  | sent
+  | locked
+  | unlocked
+  | weighed
+  | ready
+  | collected
+  | uncollected
 
 // A line of an order's history. `by` is the person's name.
 pub data Event { step: Step, by: Text, at: Moment }

@@ -1,18 +1,25 @@
 // An order as it's saved, and what can be done to one. Who may do each thing is in access.stet.
 import calls
 import ../share/chart { Chart }
+import ../share/estimate { ground_id }
 import ../share/sheet { Change, Sheet }
 import ../share/terms { Event, Note, Side, Status, Step }
+import ../share/weights { Weighed, total_pounds }
 
 pub data Order {
   side: Side,
   sheet: Sheet,
   note: Note = "",
   status: Status = :choosing,
+  // From when it's locked, this has an entry for each chosen cut, and then for the ground beef.
+  weights: List<Weighed> = [],
   history: List<Event> = [],
   // This goes up with each change, so that nobody sends or locks an order that they haven't seen.
   revision: Int = 0,
 }
+  where total_pounds(weights) <= side.hanging,
+    not status.is_weighed()
+      or (weights.size == sheet.choices.size + 1 and weights.all(it => it.is_complete()))
 
 // Who is changing an order, and when, for its history.
 pub data Stamp { by: Text, at: Moment }
@@ -52,19 +59,76 @@ pub fn Order.send(edit self, note: Note, stamp: Stamp) {
 // A butcher needn't wait for the customer to send it, since the meat can't wait either.
 pub fn Order.lock(edit self, stamp: Stamp) {
   if not @status.is_open() { fail calls.invalid("This order is already locked.") }
+  @weights = @sheet.choices.map(choice => Weighed { id: choice.cut.id })
+  @weights.push(Weighed { id: ground_id })
   @status = :locked
   @log(:locked, stamp)
 }
 
 pub fn Order.unlock(edit self, stamp: Stamp) {
   if @status is not :locked { fail calls.invalid("Only a locked order can be unlocked.") }
+  if not @weights.all(entry => entry.is_blank()) {
+    fail calls.invalid(
+      "Some of this order has been cut and weighed. To unlock it, clear its real weights first."
+    )
+  }
+
+  @weights = []
   @status = :choosing
   @log(:unlocked, stamp)
 }
 
-// A customer may change their mind hundreds of times, so only the latest of those is kept.
+// Saves the weights so far, or corrects those of an order that's ready.
+pub fn Order.weigh(edit self, entries: [Weighed], is_finished: Bool, stamp: Stamp) {
+  @check_weighable()
+  if entries.map(entry => entry.id) != @weights.map(entry => entry.id) {
+    fail calls.invalid("Those weights aren't for this order's cuts.")
+  }
+
+  total = total_pounds(entries)
+  if total > @side.hanging {
+    fail calls.invalid("That comes to {total} lb, but the whole side weighed {@side.hanging} lb.")
+  }
+
+  is_ready = is_finished or @status is :ready
+  if is_ready and not entries.all(entry => entry.is_complete()) {
+    fail calls.invalid(
+      "An order that's ready needs pounds and packages on every line. Enter 0 for a cut that yielded nothing."
+    )
+  }
+
+  step: Step = if is_ready and @status is :locked { :ready } else { :weighed }
+  @weights = entries
+  if is_ready { @status = :ready }
+  @log(step, stamp)
+}
+
+pub fn Order.check_weighable(self) {
+  if @status.is_open() {
+    fail calls.invalid("Lock this order before you enter its weights.")
+  }
+
+  if @status is :collected { fail calls.invalid("This order has been picked up.") }
+}
+
+pub fn Order.collect(edit self, stamp: Stamp) {
+  if @status is not :ready {
+    fail calls.invalid("Only an order that's ready can be picked up.")
+  }
+
+  @status = :collected
+  @log(:collected, stamp)
+}
+
+pub fn Order.undo_collect(edit self, stamp: Stamp) {
+  if @status is not :collected { fail calls.invalid("This order hasn't been picked up.") }
+  @status = :ready
+  @log(:uncollected, stamp)
+}
+
+// Some steps may be repeated hundreds of times, so only each person's latest is kept.
 fn Order.log(edit self, step: Step, stamp: Stamp) {
-  if step is :changed | :sent {
+  if step is :changed | :sent | :weighed {
     @history.retain(event => event.step != step or event.by != stamp.by)
   }
 

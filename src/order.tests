@@ -1,6 +1,7 @@
 import time
 import ../share/chart { small_chart }
 import ../share/measures { Pounds }
+import ../share/weights { RealPounds }
 
 // 62% of 400.6 pounds is 248.372, so 248.3 are usable.
 pub fn side_tagged(tag: Str) -> Side {
@@ -52,4 +53,63 @@ test "the history keeps each person's latest change, however many they make" {
 
   expect busy.history.map(event => "{event.by} {event.step.name}")
     == ["Sam opened", "Sam changed", "Ann changed", "Ann sent"]
+}
+
+fn locked_order() -> Order {
+  var locked = t_bone_order()
+  locked.lock(by("Sam"))
+  locked
+}
+
+fn entries(t_bone: RealPounds?, ground: RealPounds?) -> List<Weighed> {
+  [
+    Weighed { id: "T-bone", pounds: t_bone, packages: 8 },
+    Weighed { id: ground_id, pounds: ground, packages: 200 },
+  ]
+}
+
+test "an order isn't ready until every line is weighed, and then stays so" {
+  var cutting = locked_order()
+  cutting.weigh(entries(19, none), false, by("Sam"))
+  expect cutting.status is :locked
+  expect cutting.weigh(entries(19, none), true, by("Sam")) fails e
+    and e.message.contains("every line")
+  expect cutting.collect(by("Sam")) fails _
+
+  cutting.weigh(entries(19, 0), true, by("Sam"))
+  expect cutting.weigh(entries(none, 220), false, by("Sam")) fails e
+    and e.message.contains("every line")
+  cutting.weigh(entries(19, 220), false, by("Sam"))
+  expect cutting.status is :ready and total_pounds(cutting.weights) == 239
+  expect cutting.unlock(by("Sam")) fails _
+}
+
+test "the real weights can't come to more than the side weighed" {
+  var cutting = locked_order()
+  cutting.weigh(entries(20, 380.6), false, by("Sam"))
+  expect cutting.weigh(entries(20, 380.7), false, by("Sam")) fails e
+    and e.message == "That comes to 400.7 lb, but the whole side weighed 400.6 lb."
+}
+
+test "weights are only taken for the order's own lines, between locking and pickup" {
+  var open = t_bone_order(), cutting = locked_order()
+  expect open.weigh([], true, by("Sam")) fails e and e.message.contains("Lock this order")
+  expect cutting.weigh(entries(1, 2).reversed(), true, by("Sam")) fails e
+    and e.message.contains("aren't for")
+  expect cutting.weigh(entries(1, 2)[..1], true, by("Sam")) fails e
+    and e.message.contains("aren't for")
+
+  cutting.weigh(entries(1, 2), true, by("Sam"))
+  expect cutting.undo_collect(by("Sam")) fails _
+  cutting.collect(by("Sam"))
+  expect cutting.weigh(entries(3, 4), true, by("Sam")) fails e and e.message.contains("picked up")
+}
+
+test "an order can't be unlocked once its cutting has begun" {
+  var cutting = locked_order()
+  blank = copy cutting.weights
+  cutting.weigh(entries(19, none), false, by("Sam"))
+  expect cutting.unlock(by("Sam")) fails e and e.message.contains("clear its real weights")
+  cutting.weigh(blank, false, by("Sam"))
+  cutting.unlock(by("Sam"))
 }

@@ -3,6 +3,7 @@ import calls { Edit, Seen }
 import server/backend { Tx, User }
 import ../share/sheet { Change, Sheet }
 import ../share/terms { Event, Note, Side, Status }
+import ../share/weights { Weighed }
 import ./access { Found }
 import ./account
 import ./state { State }
@@ -15,6 +16,7 @@ pub data OrderView {
   sheet: Sheet,
   note: Note,
   status: Status,
+  weights: List<Weighed>,
   history: List<Event>,
 }
 
@@ -28,6 +30,7 @@ fn shown(db: State, found: Found) -> OrderView {
     sheet: saved.sheet,
     note: saved.note,
     status: saved.status,
+    weights: saved.weights,
     history: saved.history,
   }
 }

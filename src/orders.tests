@@ -38,6 +38,13 @@ pub fn Scene.chosen(self) -> List<Text> {
   @saved().sheet.choices.map(choice => Text(choice.cut.name))
 }
 
+// Gives each line ten pounds in five packages, and marks the order ready.
+pub fn Scene.finishing(self) -> ExportCall<List<Weighed>> {
+  blank = @saved().weights
+  filled = blank.map(entry => Weighed { id: entry.id, pounds: 10, packages: 5 })
+  Server.shop.weigh(@id, Edit.of(blank, filled), true)
+}
+
 test "a customer sees only their own orders, and a butcher sees anyone's" {
   play(() => {
     (scene, bo) = (Scene(), joined("bo"))
@@ -152,5 +159,35 @@ test "an order is opened once, even if the server crashes or its disk fails" {
     _ = simulate(() => same_call.post_call(opening))
     _ = same_call.send(opening)
     expect ann.send(Server.orders.mine()).size == 2
+  })
+}
+
+test "only a butcher enters weights, or marks an order as picked up" {
+  play(() => {
+    scene = Scene()
+    Scene { sam, ann, id } = scene
+    scene.lock()
+    expect ann.send(scene.finishing()) fails e and e.kind is :forbidden
+    _ = sam.send(scene.finishing())
+    expect ann.send(Server.shop.collect(id, scene.seen())) fails e and e.kind is :forbidden
+    sam.send(Server.shop.collect(id, scene.seen()))
+    expect ann.send(Server.shop.undo_collect(id, scene.seen())) fails e and e.kind is :forbidden
+    expect ann.send(scene.choosing("Filet")) fails e and e.code == "locked"
+  })
+}
+
+test "a tag can be used again once its side has been picked up" {
+  play(() => {
+    scene = Scene()
+    Scene { sam, id, .. } = scene
+    scene.lock()
+    _ = sam.send(scene.finishing())
+    expect open_for(sam, "ann") fails e and e.message.contains("already promised")
+    sam.send(Server.shop.collect(id, scene.seen()))
+    next = open_for(sam, "ann")
+    expect sam.send(Server.shop.undo_collect(id, scene.seen())) fails e
+      and e.message.contains("already promised")
+    expect sam.send(Server.shop.board(false)).map(it => it.id) == [next]
+    expect sam.send(Server.shop.board(true)).map(it => it.id) == [id]
   })
 }

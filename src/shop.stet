@@ -1,8 +1,9 @@
 // What only a butcher can do with orders.
-import calls { Seen }
+import calls { Edit, Seen }
 import server/backend { Staff, Tx, User }
 import server/private_rows { Private }
 import ../share/terms { Side, Status }
+import ../share/weights { Weighed }
 import ./access { Found }
 import ./account
 import ./order { Order }
@@ -65,6 +66,48 @@ export mutation unlock(
 ) {
   var found = as_seen(db, staff, id, seen_revision)
   found.order.unlock(account.stamp(db, tx))
+  access.save(edit db, found)
+}
+
+export mutation weigh(
+  staff: Staff,
+  edit db: State,
+  edit tx: Tx,
+  id: Text,
+  // allow(mass-assignment): A butcher may set the figures, and `Order.weigh` checks the ids.
+  change: Edit<List<Weighed>>,
+  is_finished: Bool,
+) -> List<Weighed> {
+  var found = access.find(db, User.of_staff(staff), id)
+  found.order.check_weighable()
+  entries = change.over(found.order.weights)
+  found.order.weigh(entries, is_finished, account.stamp(db, tx))
+  access.save(edit db, found)
+  entries
+}
+
+export mutation collect(
+  staff: Staff,
+  edit db: State,
+  edit tx: Tx,
+  id: Text,
+  seen_revision: Seen<Int>,
+) {
+  var found = as_seen(db, staff, id, seen_revision)
+  found.order.collect(account.stamp(db, tx))
+  access.save(edit db, found)
+}
+
+export mutation undo_collect(
+  staff: Staff,
+  edit db: State,
+  edit tx: Tx,
+  id: Text,
+  seen_revision: Seen<Int>,
+) {
+  var found = as_seen(db, staff, id, seen_revision)
+  check_side_is_free(db, id, found.order.side)
+  found.order.undo_collect(account.stamp(db, tx))
   access.save(edit db, found)
 }
 

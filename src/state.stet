@@ -123,6 +123,7 @@ fn is_only_choosing(was: Order, now: Order) -> Bool {
   (was.status is :choosing | :sent)
     and (now.status is :choosing | :sent)
     and now.side == was.side
+    and now.weights == was.weights
     and now.sheet.chart == was.sheet.chart
 }
 

@@ -114,7 +114,7 @@ view OrderTable(listed: List<Listed>?, is_collected: Bool) {
         "customer" => <a class="row-link" href="/orders/{row.id}">{row.customer}</a>
         "cut_on" => {
           {locale.date(row.cut_on)}
-          if Int(row.status) < Int(Status.ready) and calendar.has_passed(row.cut_on) {
+          if not row.status.is_weighed() and calendar.has_passed(row.cut_on) {
             " " <span class="badge danger">"Late"</span>
           }
         }

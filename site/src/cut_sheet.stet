@@ -31,9 +31,13 @@ view History(events: [Event]) {
 }
 
 table deed(step: Step) -> Text {
-  :opened   => "opened the order"
-  :changed  => "changed the cuts"
-  :sent     => "sent it to the butcher"
-  :locked   => "locked it"
-  :unlocked => "unlocked it"
+  :opened      => "opened the order"
+  :changed     => "changed the cuts"
+  :sent        => "sent it to the butcher"
+  :locked      => "locked it"
+  :unlocked    => "unlocked it"
+  :weighed     => "entered real weights"
+  :ready       => "marked it ready"
+  :collected   => "marked it picked up"
+  :uncollected => "marked it not picked up"
 }
