@@ -39,5 +39,6 @@ h2.serif { font-family: var(--font-heading); font-size: 1.35rem }
 #review { scroll-margin-top: calc(var(--look-bars) + 1rem) }
 .sheet-table tr:has(.total) { font-weight: 700 }
 .sheet-table .cut-name { margin-inline-end: .4rem }
+.sheet-table .real { font-weight: 600 }
 
 @media print { .screen-only { display: none } }

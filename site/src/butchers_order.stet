@@ -8,6 +8,7 @@ import ../../src/orders { OrderView }
 import ../../src/shop
 import ./choosing { Choosing }
 import ./cut_sheet { CutSheet }
+import ./weights_form { WeightsForm }
 
 pub view OrderButtons(order: OrderView) {
   live decision = calls.deciding_on(order.revision)
@@ -31,7 +32,16 @@ pub view OrderButtons(order: OrderView) {
         <Icon name={icons.lock_open}/>
         "Unlock"
       </button>
-      else => {}
+      :ready => <button
+        class="primary"
+        on.click={await Server.shop.collect(order.id, @decision.seen)}
+      >
+        <Icon name={icons.package_check}/>
+        "Mark as picked up"
+      </button>
+      :collected => <button on.click={await Server.shop.undo_collect(order.id, @decision.seen)}>
+        "Undo the pickup"
+      </button>
     }
   </div>
 }
@@ -39,11 +49,13 @@ pub view OrderButtons(order: OrderView) {
 table Tab   | title: Str {
   cut_sheet | "Cut sheet"
   choices   | "Choose for them"
+  weights   | "Real weights"
 }
 
 table tabs_for(status: Status) -> List<Tab> {
   :choosing or :sent => [:cut_sheet, :choices]
-  else               => [:cut_sheet]
+  :locked or :ready  => [:cut_sheet, :weights]
+  :collected         => [:cut_sheet]
 }
 
 pub view OrderTabs(order: OrderView) {
@@ -67,6 +79,7 @@ pub view OrderTabs(order: OrderView) {
     match @shown {
       :cut_sheet => <CutSheet order={order}/>
       :choices => <Choosing order={order}/>
+      :weights => <WeightsForm order={order}/>
     }
   </tabs.Panel>
 }

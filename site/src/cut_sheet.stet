@@ -6,15 +6,19 @@ import ./overview { Overview }
 import ./sheet_table { SheetTable }
 
 pub view CutSheet(order: OrderView) {
+  live real = order.weights.filter(_ => order.status.is_weighed())
+
   <div class="workbench">
     <div class="stack">
       if not order.note.is_blank() {
         <blockquote><small>"Note for the butcher"</small><p>{order.note}</p></blockquote>
       }
-      <SheetTable current={order.sheet} usable={order.side.usable()}/>
+      <SheetTable current={order.sheet} usable={order.side.usable()} real={@real}/>
     </div>
     <div class="stack screen-only">
-      <div class="card stack"><Overview current={order.sheet} usable={order.side.usable()}/></div>
+      <div class="card stack">
+        <h2>"The estimate"</h2><Overview current={order.sheet} usable={order.side.usable()}/>
+      </div>
       <History events={order.history}/>
     </div>
   </div>

@@ -1,0 +1,90 @@
+// Scenes from the cutting table to the pickup.
+import test_tabs { BrowserTab, css }
+import server/scenarios { wait }
+import ./account { signed_in }
+import ./board { board_rows }
+import ./main { play }
+import ./order_screen { sheet_rows }
+import ./orders { Scene }
+
+with scenarios, test_tabs
+
+fn locked_scene() -> Scene {
+  scene = Scene()
+  scene.ann.send(scene.choosing("T-bone"))
+  scene.lock()
+  scene
+}
+
+fn enter(tab: BrowserTab, line: Str, pounds: Str, packages: Str) {
+  tab.type("Pounds of {line}", pounds)
+  tab.type("Packages of {line}", packages)
+}
+
+test "a butcher enters the real weights, and the customer sees them once they're all in" {
+  play(() => {
+    scene = locked_scene()
+    (tab, ann) =
+      (scene.sam.open_tab("/orders/{scene.id}"), scene.ann.open_tab("/orders/{scene.id}"))
+    tab.click("Real weights")
+    expect tab.is_visible("1 inch, 2 per package. Expect 18.6 lb in 8 packages.")
+    enter(tab, "T-bone", "19.4", "9")
+    tab.click("Save and mark ready")
+    expect tab.has_text(css("form"), "needs pounds and packages on every line")
+    tab.click("Save")
+    wait(5s)
+    expect sheet_rows(ann)[0] == "T-bone 1 inch, 2 per package | 18.6 | 8"
+
+    enter(tab, "Ground beef", "2210", "220")
+    tab.click("Save and mark ready")
+    expect tab.is_visible("Enter a weight from 0 to 1,500 pounds.")
+    tab.type("Pounds of Ground beef", "221")
+    expect tab.is_visible("240.4 lb entered, of 248.3 lb expected")
+    tab.click("Save and mark ready")
+    wait(5s)
+    expect ann.is_visible("Your beef is cut, weighed and ready to pick up.")
+    expect sheet_rows(ann) == [
+      "T-bone 1 inch, 2 per package | 18.6 | 19.4 | 9",
+      "Ground beef 1.0 lb each | 229.7 | 221.0 | 220",
+      "Total | 248.3 | 240.4 | 229",
+    ]
+  })
+}
+
+test "two butchers weigh different lines at once, and both are kept" {
+  play(() => {
+    scene = locked_scene()
+    address = "/orders/{scene.id}"
+    (saw, grinder) = (scene.sam.open_tab(address), signed_in("admin").open_tab(address))
+    saw.click("Real weights")
+    grinder.click("Real weights")
+    enter(saw, "T-bone", "19.4", "9")
+    enter(grinder, "Ground beef", "221", "220")
+    saw.click("Save")
+    wait(5s)
+
+    // The first press only points out the other butcher's figures.
+    grinder.click("Save and mark ready")
+    expect scene.saved().status is :locked and grinder.value("Pounds of T-bone") == "19.4"
+    grinder.click("Save and mark ready")
+    expect scene.saved().weights.map(entry => entry.packages else 0) == [9, 220]
+  })
+}
+
+test "an order that's picked up leaves the board, and a mistaken pickup can be undone" {
+  play(() => {
+    scene = locked_scene()
+    _ = scene.sam.send(scene.finishing())
+    tab = scene.sam.open_tab("/orders/{scene.id}")
+    tab.click("Mark as picked up")
+    tab.click("Orders")
+    expect tab.texts(css(".stats dd")) == ["0", "0", "0", "0"]
+      and tab.is_visible("There are no orders here.")
+    tab.click("Picked up")
+    expect board_rows(tab) == ["ann | Hill Farm 41, left | Mar 12, 2027 | Picked up | 1 | 248.3"]
+    tab.click("ann")
+    tab.click("Undo the pickup")
+    tab.click("Orders")
+    expect tab.texts(css(".stats dd")) == ["0", "0", "0", "1"]
+  })
+}
