@@ -53,6 +53,23 @@ pub fn Sheet.after(self, change: Change) -> Sheet {
   }
 }
 
+// The same choices on a newer chart, as far as it allows. A cut is lost if it's no longer offered,
+// or now competes with one that's listed before it.
+pub fn Sheet.moved_to(self, newer: Chart) -> Sheet {
+  var moved = Sheet { chart: newer, ground_package: @ground_package }
+  for Choice { cut, packing } in @choices {
+    moved = moved.after(:choose(cut.id, [])) catch _ { continue }
+    moved = moved.after(:repack(cut.id, packing)) catch _ { continue }
+  }
+
+  moved
+}
+
+// The chosen cuts that the other sheet doesn't have.
+pub fn Sheet.lost_in(self, other: Sheet) -> List<Cut> {
+  @choices.map(choice => choice.cut).filter(cut => other.choice_of(cut.id) is none)
+}
+
 fn Sheet.with_cut(self, cut: Cut, replacing: [Text]) -> Sheet {
   require cut.fits(@chart.sections)
 

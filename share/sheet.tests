@@ -1,4 +1,4 @@
-import ./chart { filet, small_chart, t_bone }
+import ./chart { filet, pot_roast, small_chart, strip, t_bone }
 
 // A sheet from the small chart, with these cuts chosen.
 pub fn sheet_with(cut_ids: [Str]) -> Sheet {
@@ -38,6 +38,24 @@ test "only a cut that's chosen can be packed, and only in its own way" {
   expect before.after(:repack("Strip", :by_weight(2))) fails e and e.message.contains("that way")
   expect before.after(:repack("Pot roast", :steaks(:one, 2))) fails _
   expect before.after(:choose("Wings", [])) fails e and e.message.contains("no longer offered")
+}
+
+test "a newer chart keeps the choices and packing that it still allows" {
+  before = sheet_with(["Strip", "Filet", "Pot roast"])
+    .after(:repack("Strip", :steaks(:two, 1)))
+    .after(:repack_ground(2))
+  expect before.moved_to(small_chart) == before
+
+  // The roast has gone, and the filet now needs the strip's section too.
+  greedy = Cut { ..filet, section_ids: t_bone.section_ids }
+  moved = before.moved_to(Chart { ..small_chart, cuts: [Cut { ..strip, share: 5 }, greedy] })
+  expect before.lost_in(moved) == [pot_roast, filet]
+  expect moved.choices == [Choice { cut: Cut { ..strip, share: 5 }, packing: :steaks(:two, 1) }]
+}
+
+test "a cut that's now sold another way gets that way's usual packing" {
+  as_roast = Chart { ..small_chart, cuts: [Cut { ..strip, style: :roasts, portion: 4 }] }
+  expect sheet_with(["Strip"]).moved_to(as_roast).choices[0].packing == :by_weight(4)
 }
 
 type CutNumber = Int where 0 <= it < 4

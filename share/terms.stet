@@ -39,6 +39,8 @@ pub type Note = Text where it.char_count() <= 1_000, "Keep the note to 1,000 cha
 
 pub type Step =
   | opened
+  | corrected
+  | chart_updated(lost_cuts: List<Text>)
   | changed
   | sent
   | locked

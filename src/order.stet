@@ -56,6 +56,34 @@ pub fn Order.send(edit self, note: Note, stamp: Stamp) {
   @log(:sent, stamp)
 }
 
+pub fn Order.update_chart(edit self, newer: Chart, stamp: Stamp) {
+  @check_open()
+  if newer == @sheet.chart { return }
+  moved = @sheet.moved_to(newer)
+  lost_cuts = @sheet.lost_in(moved).map(cut => Text(cut.name))
+  if moved.choices != @sheet.choices { @status = :choosing }
+  @sheet = moved
+  @log(:chart_updated(lost_cuts), stamp)
+}
+
+// This works on a locked order too, since a slip may only come to light at the cutting table.
+pub fn Order.correct_side(edit self, side: Side, stamp: Stamp) {
+  if @status.is_weighed() {
+    fail calls.invalid("This side has already been cut and weighed.")
+  }
+
+  if total_pounds(@weights) > side.hanging {
+    fail calls.invalid(
+      "{total_pounds(@weights)} lb have already been cut from this side.",
+      field: "hanging",
+    )
+  }
+
+  if side == @side { return }
+  @side = side
+  @log(:corrected, stamp)
+}
+
 // A butcher needn't wait for the customer to send it, since the meat can't wait either.
 pub fn Order.lock(edit self, stamp: Stamp) {
   if not @status.is_open() { fail calls.invalid("This order is already locked.") }

@@ -34,6 +34,7 @@ test "a locked order refuses every change, until it's unlocked" (change: Change)
   before = copy locked
   expect locked.change_sheet(change, by("Ann")) fails e and e.code == "locked"
   expect locked.send("", by("Ann")) fails e and e.code == "locked"
+  expect locked.update_chart(Chart {}, by("Sam")) fails e and e.code == "locked"
   expect locked.lock(by("Sam")) fails e and e.message == "This order is already locked."
   expect locked == before
 
@@ -51,8 +52,8 @@ test "the history keeps each person's latest change, however many they make" {
     busy.send("", by("Ann"))
   }
 
-  expect busy.history.map(event => "{event.by} {event.step.name}")
-    == ["Sam opened", "Sam changed", "Ann changed", "Ann sent"]
+  expect busy.history.map(event => (event.by, event.step))
+    == [("Sam", Step.opened), ("Sam", Step.changed), ("Ann", Step.changed), ("Ann", Step.sent)]
 }
 
 fn locked_order() -> Order {
@@ -112,4 +113,24 @@ test "an order can't be unlocked once its cutting has begun" {
   expect cutting.unlock(by("Sam")) fails e and e.message.contains("clear its real weights")
   cutting.weigh(blank, false, by("Sam"))
   cutting.unlock(by("Sam"))
+}
+
+test "a newer chart only unsends an order whose own cuts it changes" {
+  var sent = t_bone_order()
+  sent.send("", by("Ann"))
+  sent.update_chart(Chart { ..small_chart, cuts: small_chart.cuts[..1] }, by("Sam"))
+  expect sent.status is :sent and sent.sheet.chart.cuts.size == 1
+  sent.update_chart(Chart { ..small_chart, cuts: [] }, by("Sam"))
+  expect sent.status is :choosing and sent.history.last()?.step == :chart_updated(["T-bone"])
+}
+
+test "a side can be corrected until it's weighed, but not to less than has been cut from it" {
+  var cutting = locked_order()
+  cutting.weigh(entries(20, 280), false, by("Sam"))
+  cutting.correct_side(Side { ..cutting.side, hanging: 300 }, by("Sam"))
+  expect cutting.correct_side(Side { ..cutting.side, hanging: 299.9 }, by("Sam")) fails e
+    and e.message == "300.0 lb have already been cut from this side."
+  cutting.weigh(entries(20, 280), true, by("Sam"))
+  expect cutting.correct_side(side_tagged("42"), by("Sam")) fails e
+    and e.message.contains("already been cut and")
 }

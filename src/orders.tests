@@ -191,3 +191,37 @@ test "a tag can be used again once its side has been picked up" {
     expect sam.send(Server.shop.board(true)).map(it => it.id) == [id]
   })
 }
+
+test "only a butcher corrects, updates or cancels an order, and a locked one isn't canceled" {
+  play(() => {
+    scene = Scene()
+    Scene { sam, ann, id } = scene
+    heavier = Edit.of(side_tagged("41"), Side { ..side_tagged("41"), hanging: 900 })
+    expect ann.send(Server.shop.correct_side(id, heavier)) fails e and e.kind is :forbidden
+    expect ann.send(Server.shop.update_chart(id, scene.seen())) fails e and e.kind is :forbidden
+    expect ann.send(Server.shop.cancel(id, scene.seen())) fails e and e.kind is :forbidden
+    scene.lock()
+    expect sam.send(Server.shop.cancel(id, scene.seen())) fails e
+      and e.message == "A locked order can't be canceled."
+  })
+}
+
+test "a correction can't take a side that's promised to someone else" {
+  play(() => {
+    Scene { sam, id, .. } = Scene()
+    _ = open_for(sam, "admin", tag: "42")
+    expect sam.send(
+      Server.shop.correct_side(id, Edit.of(side_tagged("41"), side_tagged("42")))
+    ) fails e and e.message.contains("already promised to Admin")
+  })
+}
+
+test "someone who is only invited can be given an order, and then can't be deleted" {
+  play(() => {
+    sam = Scene().sam
+    sam.send(Server.people.invite("cy", "cy@example.com", :customer))
+    _ = open_for(sam, "cy", tag: "42")
+    expect sam.send(Server.people.withdraw(id_of(sam, "cy"))) fails e
+      and e.message.contains("have an order")
+  })
+}

@@ -45,6 +45,42 @@ export mutation open(
   id
 }
 
+export mutation correct_side(
+  staff: Staff,
+  edit db: State,
+  edit tx: Tx,
+  id: Text,
+  // allow(mass-assignment): A butcher may set all of a side.
+  change: Edit<Side>,
+) -> Side {
+  var found = access.find(db, User.of_staff(staff), id)
+  side = change.over(found.order.side)
+  check_side_is_free(db, id, side)
+  found.order.correct_side(side, account.stamp(db, tx))
+  access.save(edit db, found)
+  side
+}
+
+export mutation update_chart(
+  staff: Staff,
+  edit db: State,
+  edit tx: Tx,
+  id: Text,
+  seen_revision: Seen<Int>,
+) {
+  var found = as_seen(db, staff, id, seen_revision)
+  found.order.update_chart(db.chart, account.stamp(db, tx))
+  access.save(edit db, found)
+}
+
+export mutation cancel(staff: Staff, edit db: State, id: Text, seen_revision: Seen<Int>) {
+  if not as_seen(db, staff, id, seen_revision).order.status.is_open() {
+    fail calls.invalid("A locked order can't be canceled.")
+  }
+
+  db.orders.remove(id)
+}
+
 export mutation lock(
   staff: Staff,
   edit db: State,
