@@ -49,7 +49,7 @@ pub fn Sheet.after(self, change: Change) -> Sheet {
     }
     :remove(cut_id) => @without(cut_id)
     :repack(cut_id, packing) => @repacked(cut_id, packing)
-    :repack_ground(ground_package) => Sheet { ..self, ground_package }
+    :repack_ground(ground_package) => Sheet { ..copy self, ground_package }
   }
 }
 
@@ -100,11 +100,11 @@ fn Sheet.with_cut(self, cut: Cut, replacing: [Text]) -> Sheet {
   var choices = @choices.filter(other => not @chart.compete(cut, other.cut))
   choices.push(Choice { cut, packing: Packing.usual_for(cut) })
   choices.sort_by(choice => @chart.place_of(choice.cut))
-  Sheet { ..self, choices }
+  Sheet { ..copy self, choices }
 }
 
 fn Sheet.without(self, cut_id: Str) -> Sheet {
-  Sheet { ..self, choices: @choices.filter(choice => choice.cut.id != cut_id) }
+  Sheet { ..copy self, choices: @choices.filter(choice => choice.cut.id != cut_id) }
 }
 
 fn Sheet.repacked(self, cut_id: Str, packing: Packing) -> Sheet {
@@ -113,7 +113,7 @@ fn Sheet.repacked(self, cut_id: Str, packing: Packing) -> Sheet {
   cut = @choices[at].cut
   if not packing.suits(cut) { fail calls.invalid("{cut.name} can't be packed that way.") }
 
-  var choices = @choices
+  var choices = copy @choices
   choices[at] = Choice { cut, packing }
-  Sheet { ..self, choices }
+  Sheet { ..copy self, choices }
 }

@@ -8,6 +8,7 @@ import ../../src/orders { OrderView }
 import ../../src/shop
 import ./choosing { Choosing }
 import ./cut_sheet { CutSheet }
+import ./order_menu { ChartUpdate, OrderMenu }
 import ./weights_form { WeightsForm }
 
 pub view OrderButtons(order: OrderView) {
@@ -23,6 +24,7 @@ pub view OrderButtons(order: OrderView) {
   }
 
   <div class="row screen-only">
+    if not order.status.is_weighed() { <OrderMenu order={order}/> }
     <button class="ghost" on.click={Window.print()}><Icon name={icons.printer}/>"Print"</button>
     match order.status {
       :choosing | :sent => <button class="primary" on.click={await lock()}>
@@ -65,6 +67,7 @@ pub view OrderTabs(order: OrderView) {
   live offered = tabs_for(order.status)
   live shown = if @offered.has(@picked) { @picked } else { Tab.cut_sheet }
 
+  if order.status.is_open() { <ChartUpdate order={order}/> }
   <tabs.Tabs
     id="order"
     class="screen-only"

@@ -1,6 +1,7 @@
 // An open order: the picker, which saves each choice as it's made, and then the form that sends it.
 import calls
 import editing { Draft }
+import locale
 import widgets/toasts
 import ../../share/sheet { Change, Sheet }
 import ../../src/orders { OrderView }
@@ -13,6 +14,7 @@ pub view Choosing(order: OrderView) {
     .map(call => call.args.change)
   live current = with_changes(order.sheet, @unsaved)
 
+  <LostCuts order={order}/>
   <Picker
     current={@current}
     usable={order.side.usable()}
@@ -32,6 +34,22 @@ pub view Choosing(order: OrderView) {
       <SendForm order={order} is_saving={not @unsaved.is_empty()}/>
     </section>
   </Picker>
+}
+
+// Tells the customer what a newer chart has taken off their order, until they send it again.
+view LostCuts(order: OrderView) {
+  live since = order.history.find_last_where(event => event.step is :sent) else 0
+  live lost = order.history[@since..].flat_map(event => if event.step is :chart_updated(names) {
+    names
+  } else {
+    []
+  })
+
+  if not @lost.is_empty() {
+    <p class="alert warning">
+      "The butcher's chart has changed, which took {locale.list(@lost)} off this order."
+    </p>
+  }
 }
 
 // A change that no longer applies is skipped here. The server will refuse it, and say why.

@@ -1,4 +1,4 @@
-// The dialog that opens an order, where a butcher describes the side.
+// The dialogs where a butcher describes a side, to open an order or to correct one.
 import editing { Draft }
 import router
 import text_search
@@ -6,6 +6,7 @@ import widgets/combobox { Option, SearchableSelect }
 import widgets/dialog
 import ../../share/estimate { part_of }
 import ../../share/terms { Side }
+import ../../src/orders { OrderView }
 import ../../src/people
 import ../../src/shop
 import ./layout { Field }
@@ -48,6 +49,28 @@ pub view NewOrder(on.close) {
       <footer>
         <button type="button" on.click={on.close()}>"Cancel"</button>
         <button class="primary">"Open the order"</button>
+      </footer>
+    </form>
+  </dialog.Dialog>
+}
+
+pub view SideEditor(order: OrderView, on.close) {
+  var draft = Draft.of(order.side)
+
+  <dialog.Dialog aria-label="Correct the side" on.close={on.close()}>
+    <h2>"Correct the side"</h2>
+    <form
+      edits={edit @draft}
+      key={order.id}
+      on.submit={
+        await Server.shop.correct_side(order.id, form)
+        await on.close()
+      }
+    >
+      <SideFields draft={edit @draft}/>
+      <footer>
+        <button type="button" on.click={on.close()}>"Cancel"</button>
+        <button class="primary">"Save"</button>
       </footer>
     </form>
   </dialog.Dialog>
