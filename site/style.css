@@ -33,12 +33,15 @@ fieldset[name=code] { display: contents }
   .workbench > aside { order: 1; position: sticky; top: calc(var(--look-bars) + 1rem) }
 }
 
+td .badge.late { margin-inline-start: .4rem }
 dialog.roomy { width: 50rem }
 .cut-name { font-weight: 600 }
 h2.serif { font-family: var(--font-heading); font-size: 1.35rem }
 #review { scroll-margin-top: calc(var(--look-bars) + 1rem) }
 .sheet-table tr:has(.total) { font-weight: 700 }
 .sheet-table .cut-name { margin-inline-end: .4rem }
+.sheet-table .muted { display: inline-block }
+.sheet-table td:first-child { width: 55% }
 .sheet-table .real { font-weight: 600 }
 
-@media print { .screen-only { display: none } }
+@media print { .screen-only { display: none !important } }

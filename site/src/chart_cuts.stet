@@ -34,7 +34,7 @@ pub view CutList(offered: Chart) {
   live columns = [
     column("name", "Cut", cell_class: "cut-name"),
     column("uses", "Uses", cell_class: "wrap"),
-    column("rivals", "Rules out", cell_class: "wrap"),
+    column("rivals", "Rules out", width: 380, cell_class: "wrap"),
     column("share", "Share"),
     column("sold_as", "Sold as", sortable: false),
     data_table.actions_column("Actions", width: 96),

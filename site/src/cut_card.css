@@ -19,4 +19,5 @@ h3 { font-size: 1.08rem; overflow-wrap: anywhere }
 .ruled-out h3, .ruled-out .yield { color: var(--muted-foreground) }
 .ruled-out h3 { text-decoration: line-through; text-decoration-thickness: 1px }
 .ruled-out .conflict { color: var(--primary-text) }
-.rival { border-color: var(--meat-lit); background: color-mix(in srgb, var(--meat-lit) 10%, transparent) }
+.rival:not(.chosen) { border-color: var(--meat-lit) }
+.rival { background: color-mix(in srgb, var(--meat-lit) 10%, transparent) }

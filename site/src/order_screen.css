@@ -1,4 +1,4 @@
-.order-summary { row-gap: 1rem }
+.order-summary { row-gap: 1rem; margin-bottom: 1rem }
 .facts { display: flex; flex-wrap: wrap; justify-content: space-between; gap: .5rem 1rem; margin: 0 }
 dt { font-size: .85rem; font-weight: normal; color: var(--muted-foreground) }
 dd { margin: 0; font-size: 1.15rem; font-weight: 600 }

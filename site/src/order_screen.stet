@@ -24,7 +24,7 @@ view OrderScreen(id: Text) at "/orders/{id}" in Shell {
     if @me.is_butcher { <OrderButtons order={@order}/> }
   </header>
   <div class="workbench order-summary">
-    <div class="stack screen-only">
+    <div class="stack">
       <Progress status={@order.status}/>
       if @me.is_butcher {
         <ButchersNextStep status={@order.status}/>

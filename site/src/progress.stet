@@ -6,7 +6,7 @@ import ../../src/orders { OrderView }
 import ./calendar
 
 pub view Progress(status: Status) {
-  <ol aria-label="Progress">
+  <ol class="screen-only" aria-label="Progress">
     for step in Status.all {
       <li class.reached={Int(step) <= Int(status)} aria-current={if step == status { "step" }}>
         {step.title}

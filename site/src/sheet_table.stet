@@ -56,7 +56,8 @@ pub view SheetTable(current: Sheet, usable: Usable, real: [Weighed] = []) {
     view cell(row, field) {
       if field == "name" {
         <span class="cut-name" class.total={row.id == "total"}>{row.name}</span>
-        <span class="muted">" {row.packing}"</span>
+        " "
+        <span class="muted">{row.packing}</span>
       } else {
         "{@table.cell_text(row, field)}"
       }
