@@ -33,7 +33,7 @@ fieldset[name=code] { display: contents }
   .workbench > aside { order: 1; position: sticky; top: calc(var(--look-bars) + 1rem) }
 }
 
-td .badge.late { margin-inline-start: .4rem }
+td .badge.beside { margin-inline-start: .4rem }
 dialog.roomy { width: 50rem }
 .cut-name { font-weight: 600 }
 h2.serif { font-family: var(--font-heading); font-size: 1.35rem }

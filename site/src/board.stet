@@ -115,7 +115,7 @@ view OrderTable(listed: List<Listed>?, is_collected: Bool) {
         "cut_on" => {
           {locale.date(row.cut_on)}
           if not row.status.is_weighed() and calendar.has_passed(row.cut_on) {
-            " " <span class="badge danger late">"Late"</span>
+            " " <span class="badge danger beside">"Late"</span>
           }
         }
         "status" => <span class="badge {tone(row.status)}">{row.status.title}</span>
