@@ -43,3 +43,4 @@ The brief is silent on these, so each has the answer that the app gives today.
 - Bringing an order up to date with the chart takes off any cut that's no longer offered, or that now competes with one listed before it. The customer is told which.
 - A butcher can correct a side's details until the order is ready, even while it's locked. Canceling an order deletes it, and only works while it isn't locked.
 - Someone who has an order can be disabled, but not deleted.
+- A customer is emailed a link when their order is opened, unlocked or ready.

@@ -34,6 +34,7 @@ fieldset[name=code] { display: contents }
 }
 
 td .badge.beside { margin-inline-start: .4rem }
+td .row-buttons { display: inline-flex; gap: .25rem }
 dialog.roomy { width: 50rem }
 .cut-name { font-weight: 600 }
 h2.serif { font-family: var(--font-heading); font-size: 1.35rem }
@@ -41,7 +42,13 @@ h2.serif { font-family: var(--font-heading); font-size: 1.35rem }
 .sheet-table tr:has(.total) { font-weight: 700 }
 .sheet-table .cut-name { margin-inline-end: .4rem }
 .sheet-table .muted { display: inline-block }
+.sheet-table table { table-layout: auto; width: 100%; min-width: 0 }
 .sheet-table td:first-child { width: 55% }
+@media screen and (max-width: 40rem) {
+  .sheet-table :is(th, th *) { white-space: normal }
+  .sheet-table :is(th, td) { min-width: 0; padding-inline: .5rem }
+  .sheet-table td { padding-block: .4rem }
+}
 .sheet-table .real { font-weight: 600 }
 
 @media print { .screen-only { display: none !important } }

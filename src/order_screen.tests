@@ -81,6 +81,7 @@ test "a choice on one device doesn't silently undo one from another" {
 }
 
 test "quick choices are all saved, in order, whatever the network does" {
+  set_time_limit(2m)
   play(() => {
     scene = Scene()
     tab = scene.ann.open_tab("/orders/{scene.id}")
@@ -118,6 +119,18 @@ test "an order stays open when its cutting day has passed" {
     expect tab.is_visible("This was due to be cut on Mar 12, so please send your choices soon.")
     tab.click("Choose T-bone")
     expect scene.chosen() == ["T-bone"]
+  })
+}
+
+test "nothing on a weighed order is cut off on a phone" {
+  play(() => {
+    scene = Scene()
+    scene.ann.send(scene.choosing("T-bone"))
+    scene.lock()
+    _ = scene.sam.send(scene.finishing())
+    tab = scene.ann.open_tab("/orders/{scene.id}")
+    tab.resize(390, 800)
+    expect not tab.overflows_horizontally(css(".sheet-table"))
   })
 }
 

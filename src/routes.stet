@@ -4,6 +4,7 @@ import server/http
 import ./account
 import ./account_mail
 import ./charts
+import ./order_mail
 import ./orders
 import ./people
 import ./reset
@@ -28,6 +29,7 @@ pub fn add(edit router: backend.Router) {
   backend.add_sign_out(edit router, database)
   router.background(() => account_mail.send_codes(database))
   router.background(() => account_mail.send_links(database))
+  router.background(() => order_mail.send_letters())
 }
 
 // Says who sent each request.

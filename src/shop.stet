@@ -7,6 +7,7 @@ import ../share/weights { Weighed }
 import ./access { Found }
 import ./account
 import ./order { Order }
+import ./order_mail
 import ./state { State, side_key }
 
 pub data Listed { key id: Text, customer: Text, side: Side, cut_count: Int, status: Status }
@@ -42,6 +43,7 @@ export mutation open(
   check_side_is_free(db, id, side)
   opened = Order(side, db.chart, account.stamp(db, tx))
   db.orders.insert(id, Private(customer_id, opened))
+  order_mail.tell(edit tx, customer_id, id, :opened)
   id
 }
 
@@ -102,6 +104,7 @@ export mutation unlock(
 ) {
   var found = as_seen(db, staff, id, seen_revision)
   found.order.unlock(account.stamp(db, tx))
+  order_mail.tell(edit tx, found.customer_id, id, :unlocked)
   access.save(edit db, found)
 }
 
@@ -117,6 +120,10 @@ export mutation weigh(
   var found = access.find(db, User.of_staff(staff), id)
   found.order.check_weighable()
   entries = change.over(found.order.weights)
+  if is_finished and found.order.status is :locked {
+    order_mail.tell(edit tx, found.customer_id, id, :ready)
+  }
+
   found.order.weigh(entries, is_finished, account.stamp(db, tx))
   access.save(edit db, found)
   entries

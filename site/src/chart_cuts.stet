@@ -69,24 +69,26 @@ pub view CutList(offered: Chart) {
 view CutButtons(cut: Cut, on.open) {
   live decision = calls.deciding_on(CutDetails(cut))
 
-  <button class="ghost icon small" aria-label="Edit {cut.name}" on.click={on.open()}>
-    <Icon name={icons.pencil}/>
-  </button>
-  <button
-    class="ghost icon small"
-    aria-label="Remove {cut.name}"
-    on.click={
-      detail = "Orders that are already open will keep it."
-      if await dialog.confirm(
-        "Remove {cut.name}?",
-        detail,
-        accept: "Remove",
-        is_destructive: true,
-      ) {
-        await Server.charts.remove_cut(cut.id, @decision.seen)
+  <div class="row-buttons">
+    <button class="ghost icon small" aria-label="Edit {cut.name}" on.click={on.open()}>
+      <Icon name={icons.pencil}/>
+    </button>
+    <button
+      class="ghost icon small"
+      aria-label="Remove {cut.name}"
+      on.click={
+        detail = "Orders that are already open will keep it."
+        if await dialog.confirm(
+          "Remove {cut.name}?",
+          detail,
+          accept: "Remove",
+          is_destructive: true,
+        ) {
+          await Server.charts.remove_cut(cut.id, @decision.seen)
+        }
       }
-    }
-  >
-    <Icon name={icons.trash}/>
-  </button>
+    >
+      <Icon name={icons.trash}/>
+    </button>
+  </div>
 }

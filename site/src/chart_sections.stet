@@ -72,20 +72,22 @@ pub view SectionList(offered: Chart) {
 view SectionButtons(section: Section, on.open) {
   live decision = calls.deciding_on(SectionDetails(section))
 
-  <button class="ghost icon small" aria-label="Edit {section.name}" on.click={on.open()}>
-    <Icon name={icons.pencil}/>
-  </button>
-  <button
-    class="ghost icon small"
-    aria-label="Remove {section.name}"
-    on.click={
-      if await dialog.confirm("Remove {section.name}?", accept: "Remove", is_destructive: true) {
-        await Server.charts.remove_section(section.id, @decision.seen)
+  <div class="row-buttons">
+    <button class="ghost icon small" aria-label="Edit {section.name}" on.click={on.open()}>
+      <Icon name={icons.pencil}/>
+    </button>
+    <button
+      class="ghost icon small"
+      aria-label="Remove {section.name}"
+      on.click={
+        if await dialog.confirm("Remove {section.name}?", accept: "Remove", is_destructive: true) {
+          await Server.charts.remove_section(section.id, @decision.seen)
+        }
       }
-    }
-  >
-    <Icon name={icons.trash}/>
-  </button>
+    >
+      <Icon name={icons.trash}/>
+    </button>
+  </div>
 }
 
 view NewSection(on.close) {

@@ -1,2 +1,3 @@
 .pairs { display: grid; grid-template-columns: repeat(2, minmax(0, 1fr)); gap: 1rem; align-items: start }
-label[for] { margin-bottom: .35rem }
+.customer { display: grid; gap: .35rem }
+.customer :global(input) { width: 100% }

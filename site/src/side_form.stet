@@ -33,11 +33,12 @@ pub view NewOrder(on.close) {
         router.push("/orders/{id}")
       }
     >
-      <div>
+      <div class="customer">
         <label for="customer">"Customer"</label>
         <SearchableSelect
           id="customer"
           name="customer_id"
+          placeholder="Search by name or email"
           options={@matches}
           mode={:auto_highlight}
           no_options="Nobody matches. Invite them from People."
