@@ -62,6 +62,10 @@ pub fn Chart.sections_of(self, cut: Cut) -> List<Section> {
 }
 
 pub fn Chart.compete(self, one: Cut, other: Cut) -> Bool {
+  claim result == any section in @sections {
+    one.section_ids.has(section.id) and other.section_ids.has(section.id)
+  }
+
   @sections.any(section => one.takes(section) and other.takes(section))
 }
 

@@ -13,6 +13,7 @@ pub const ground_id = "ground"
 
 // A line for each chosen cut, and then one for the ground beef.
 pub fn lines(from: Sheet, usable: Usable) -> List<Line> {
+  claim never panics
   claim result.sum(line => line.pounds.units) == usable.units
   claim every line in result { line.pounds >= 0 }
   claim result.size == from.choices.size + 1

@@ -21,6 +21,13 @@ pub fn times_used(choices: [Choice], section: Section) -> Int {
   choices.count(choice => choice.cut.takes(section))
 }
 
+// The brief's rule, said without the helpers that the conditions above use.
+pub proof fn no_section_is_used_twice(sheet: Sheet, section: Section, one: Int, other: Int) {
+  require sheet.chart.sections.has(section) and 0 <= one < other < sheet.choices.size
+  claim not (sheet.choices[one].cut.section_ids.has(section.id)
+    and sheet.choices[other].cut.section_ids.has(section.id))
+}
+
 // Making one of these twice is the same as making it once.
 pub type Change =
   // `replacing` has the ids of the chosen cuts that the person agreed to give up for this one.
@@ -41,6 +48,15 @@ pub fn Sheet.ruling_out(self, cut: Cut) -> List<Cut> {
 }
 
 pub fn Sheet.after(self, change: Change) -> Sheet {
+  // So no change ever gets as far as a sheet that breaks its conditions.
+  claim never panics
+  claim if succeeds { identical(result.chart, @chart) }
+
+  // Choosing one cut never costs another that the person didn't agree to give up.
+  claim if succeeds and change is :choose(_, replacing) {
+    every other in @choices { result.choices.has(other) or replacing.has(other.cut.id) }
+  }
+
   match change {
     :choose(cut_id, replacing) => {
       cut = @chart.cuts.first_where(cut => cut.id == cut_id)
@@ -98,7 +114,12 @@ fn Sheet.with_cut(self, cut: Cut, replacing: [Text]) -> Sheet {
   }
 
   var choices = @choices.filter(other => not @chart.compete(cut, other.cut))
+  prove every section in @chart.sections {
+    times_used(choices, section) <= if cut.takes(section) { 0 } else { 1 }
+  }
+
   choices.push(Choice { cut, packing: Packing.usual_for(cut) })
+  prove every section in @chart.sections { times_used(choices, section) <= 1 }
   choices.sort_by(choice => @chart.place_of(choice.cut))
   Sheet { ..copy self, choices }
 }

@@ -104,12 +104,14 @@ fn set_up_users(name: Str) -> Customer {
 
 // The test can't make up these calls, since their ids and revisions have to agree.
 fn fill_in_order(user: TestClient, id: Str) {
-  strip = cut_named(user, "Strip").id
+  (strip, roast) = (cut_named(user, "Strip").id, cut_named(user, "Pot roast").id)
   changes: List<Change> = [
     :choose(strip, []),
     :repack(strip, :steaks(:two, 1)),
     :repack_ground(2),
-    :remove(strip),
+    :choose(roast, []),
+    :repack(roast, :by_weight(2)),
+    :remove(roast),
   ]
   for change in changes { user.send(Server.orders.change(id, change)) }
   _ = user.send(Server.orders.send(id, seen(user, id), Edit.of("", "Thank you")))
