@@ -66,6 +66,23 @@ test "a choice from an old screen is refused once the order is locked" {
   })
 }
 
+test "a note that a lock cuts short isn't saved, but can still be read" {
+  play(() => {
+    scene = Scene()
+    tab = scene.ann.open_tab("/orders/{scene.id}")
+    tab.type("Note for the butcher", "Keep the oxtail")
+    tab.set_network(:late_request(2s))
+    tab.click("Send to the butcher")
+    scene.lock()
+    wait(15s)
+    expect tab.has_text(
+      css("body"),
+      "The butcher has locked this order, so that change wasn't saved.",
+    )
+    expect scene.saved().note == "" and tab.screen().contains("Keep the oxtail")
+  })
+}
+
 test "a choice on one device doesn't silently undo one from another" {
   play(() => {
     scene = Scene()

@@ -68,6 +68,21 @@ test "the totals follow the cuts and their packing" {
   })
 }
 
+test "steaks, roasts and other cuts are totaled apart, in figures and in the bar" {
+  play(() => {
+    signed_in("admin").send(Server.charts.load_standard())
+    tab = joined("ann").open_tab("/try")
+    for name in ["Stew meat", "Short ribs", "Chuck roasts", "T-bone steaks"] {
+      tab.click("Choose {name}")
+    }
+
+    // Those are 5%, 2.8%, 9.5% and 7.2% of the side.
+    expect tab.texts(css(".totals dd:last-child"))
+      == ["18.0 lb", "23.7 lb", "19.5 lb", "188.8 lb", "250.0 lb"]
+    expect tab.attribute(css(".bar .packs"), "style") == "flex-grow: 195;"
+  })
+}
+
 test "there's nothing to try until the butcher has listed a cut" {
   play(() => {
     expect joined("ann").open_tab("/try").is_visible("The butcher hasn't listed any cuts yet.")

@@ -51,6 +51,21 @@ test "a butcher enters the real weights, and the customer sees them once they're
   })
 }
 
+test "weights that aren't saved yet survive a look at the cut sheet, and a reload" {
+  play(() => {
+    scene = locked_scene()
+    tab = scene.sam.open_tab("/orders/{scene.id}")
+    tab.click("Real weights")
+    enter(tab, "T-bone", "19.4", "9")
+    tab.click("Cut sheet")
+    tab.click("Real weights")
+    expect tab.value("Pounds of T-bone") == "19.4"
+    tab.reload()
+    tab.click("Real weights")
+    expect tab.value("Packages of T-bone") == "9"
+  })
+}
+
 test "two butchers weigh different lines at once, and both are kept" {
   play(() => {
     scene = locked_scene()

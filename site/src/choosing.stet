@@ -1,5 +1,6 @@
 // An open order: the picker, which saves each choice as it's made, and then the form that sends it.
 import calls
+import drafts
 import editing { Draft }
 import locale
 import widgets/toasts
@@ -84,6 +85,7 @@ view SendForm(order: OrderView, is_saving: Bool) {
         value={edit @draft}
       ></textarea>
     </label>
+    <drafts.Autosave name="note"/>
     <footer>
       <button class="primary" disabled={is_saving or @is_sent}>
         if @is_sent { "Sent to the butcher" } else { "Send to the butcher" }

@@ -1,4 +1,5 @@
 // Where a butcher enters what each line really came to.
+import drafts
 import editing { Draft }
 import widgets/toasts
 import ../../share/estimate { Line }
@@ -28,6 +29,7 @@ pub view WeightsForm(order: OrderView) {
         <Entry line={line} entry={edit @draft[i]}/>
       }
     </ul>
+    <drafts.Autosave name="real weights"/>
     <footer>
       <output>"{@total} lb entered, of {order.side.usable()} lb expected"</output>
       // Enter presses the first of these, so it never tells the customer too soon.
