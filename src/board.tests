@@ -64,6 +64,9 @@ test "the board counts the orders at each step, and marks those that are late" {
     wait(24h)
     expect board_rows(scene.sam.open_tab("/"))[0]
       == "ann | Hill Farm 41, left | Mar 12, 2027 Late | Locked | 1 | 248.3"
+    _ = scene.sam.send(scene.finishing())
+    expect board_rows(scene.sam.open_tab("/"))[0]
+      == "ann | Hill Farm 41, left | Mar 12, 2027 | Ready | 1 | 248.3"
   })
 }
 

@@ -3,7 +3,7 @@ import test_tabs { BrowserTab, css }
 import server/scenarios { becomes_true, wait }
 import ./account { joined }
 import ./main { play }
-import ./orders { Scene }
+import ./orders { Scene, open_for }
 import ./picker { drawn }
 
 with scenarios, test_tabs
@@ -15,6 +15,7 @@ pub fn sheet_rows(tab: BrowserTab) -> List<Text> {
 }
 
 test "a customer fills in their order and sends it" {
+  set_time_limit(2m)
   play(() => {
     scene = Scene()
     tab = scene.ann.open_tab("/")
@@ -113,6 +114,21 @@ test "quick choices are all saved, in order, whatever the network does" {
     expect scene.chosen() == ["Strip"]
       and scene.saved().sheet.choices[0].packing == :steaks(:two, 1)
     expect scene.saved().status is :sent
+  })
+}
+
+test "a choice that's still being saved doesn't show on another order" {
+  play(() => {
+    scene = Scene()
+    other = open_for(scene.sam, "ann", tag: "42")
+    tab = scene.ann.open_tab("/orders/{scene.id}")
+    tab.set_network(:late_request(10s), only: "/_calls/orders/change")
+    tab.click("Choose T-bone")
+    tab.click("Orders")
+    tab.click(css("a[href='/orders/{other}']"))
+    expect tab.is_visible("Choose T-bone") and tab.count(css(".chosen")) == 0
+    wait(15s)
+    expect scene.chosen() == ["T-bone"] and tab.count(css(".chosen")) == 0
   })
 }
 
