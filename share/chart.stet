@@ -1,4 +1,5 @@
 // The butcher's chart: the sections of a side of beef, and the cuts that can be taken from them.
+import bytes { Bytes }
 import json { Json }
 import ./measures { Name, Portion, Share, whole }
 
@@ -38,12 +39,37 @@ pub data Cut {
   portion: Portion,  // one steak that's an inch thick, or the usual roast or pack
 }
 
-// These two conditions are why no choice of cuts can weigh more than the side.
-pub data Chart { sections: List<Section> = [], cuts: List<Cut> = [] }
+// The id of an order's last line, which is the ground beef.
+pub const ground_id = "ground"
+
+// The conditions after `where` are why no choice of cuts can weigh more than the side.
+pub type Chart { pub readonly sections: List<Section> = [], pub readonly cuts: List<Cut> = [] }
   where total_share(sections) <= whole, cuts.all(cut => cut.fits(sections))
+  claim ids_are_sound(@sections, @cuts)
 
 // All of a chart is meant for customers to read.
 pub Chart is Json
+pub Chart is Bytes<bytes.InStore>  // This is `store.Row`, by a name that the page can import.
+
+pub fn Chart.new(take sections: List<Section>, take cuts: List<Cut>) -> Chart {
+  require total_share(sections) <= whole and cuts.all(cut => cut.fits(sections))
+  require ids_are_sound(sections, cuts)
+
+  Chart { sections, cuts }
+}
+
+pub const empty_chart = Chart {}
+
+// An id means exactly one thing, whether it's in a cut, a choice, an estimate or a real weight.
+fn ids_are_sound(sections: [Section], cuts: [Cut]) -> Bool {
+  (every i in 0..sections.size {
+    every j in 0..i { sections[i].id != sections[j].id }
+  })
+    and (every i in 0..cuts.size {
+      every j in 0..i { cuts[i].id != cuts[j].id }
+    })
+    and cuts.all(cut => cut.id != ground_id and cut.is_from(sections))
+}
 
 // In tenths of a percent.
 pub fn total_share(sections: [Section]) -> Int { sections.sum(section => section.share.units) }
@@ -56,6 +82,11 @@ pub fn Cut.room_in(self, sections: [Section]) -> Int {
 }
 
 pub fn Cut.fits(self, sections: [Section]) -> Bool { @share.units <= @room_in(sections) }
+
+// Whether it uses at least one section, and only these.
+pub fn Cut.is_from(self, sections: [Section]) -> Bool {
+  not @section_ids.is_empty() and @section_ids.all(id => sections.any(section => section.id == id))
+}
 
 pub fn Chart.sections_of(self, cut: Cut) -> List<Section> {
   @sections.filter(section => cut.takes(section))

@@ -1,5 +1,5 @@
 // What a cut sheet is expected to yield from a side, in pounds and packages.
-import ./chart { Chart, Cut, Section, total_share }
+import ./chart { Chart, Cut, Section, ground_id, total_share }
 import ./measures { Pounds, Share, whole }
 import ./packing { Packing }
 import ./sheet { Choice, Sheet, times_used }
@@ -7,9 +7,6 @@ import ./sheet { Choice, Sheet, times_used }
 pub type Usable = Pounds where 0 <= it <= 2000
 
 pub data Line { key id: Text, name: Text, packing: Packing, pounds: Pounds, packages: Int }
-
-// The id of the last line, which no cut has.
-pub const ground_id = "ground"
 
 // A line for each chosen cut, and then one for the ground beef.
 pub fn lines(from: Sheet, usable: Usable) -> List<Line> {

@@ -1,4 +1,4 @@
-import ./chart { filet, pot_roast, small_chart, strip, t_bone }
+import ./chart { chart_of, filet, pot_roast, small_chart, strip, t_bone }
 
 // A sheet from the small chart, with these cuts chosen.
 pub fn sheet_with(cut_ids: [Str]) -> Sheet {
@@ -48,13 +48,13 @@ test "a newer chart keeps the choices and packing that it still allows" {
 
   // The roast has gone, and the filet now needs the strip's section too.
   greedy = Cut { ..filet, section_ids: t_bone.section_ids }
-  moved = before.moved_to(Chart { ..small_chart, cuts: [Cut { ..strip, share: 5 }, greedy] })
+  moved = before.moved_to(chart_of([Cut { ..strip, share: 5 }, greedy]))
   expect before.lost_in(moved) == [pot_roast, filet]
   expect moved.choices == [Choice { cut: Cut { ..strip, share: 5 }, packing: :steaks(:two, 1) }]
 }
 
 test "a cut that's now sold another way gets that way's usual packing" {
-  as_roast = Chart { ..small_chart, cuts: [Cut { ..strip, style: :roasts, portion: 4 }] }
+  as_roast = chart_of([Cut { ..strip, style: :roasts, portion: 4 }])
   expect sheet_with(["Strip"]).moved_to(as_roast).choices[0].packing == :by_weight(4)
 }
 

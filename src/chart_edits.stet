@@ -1,11 +1,17 @@
-// Each of these returns the chart with one edit made, or tells the butcher why it can't be.
+// Each of these returns the chart with one edit made, or tells the butcher why it can't be. They
+// never panic, so none of them gets as far as a chart that breaks its conditions.
 import calls
 import unicode
-import ../share/chart { Chart, Cut, Section, total_share }
+import ../share/chart { Chart, Cut, Section, ground_id, total_share }
 import ../share/measures { Percent, whole }
 
 // Adds the section, or replaces the one that has its id.
 pub fn with_section(old_chart: Chart, section: Section) -> Chart {
+  claim never panics
+  claim if succeeds {
+    result.sections.has(section) and result.cuts == old_chart.cuts
+  }
+
   others = old_chart.sections.filter(other => other.id != section.id)
   if others.any(other => is_same_name(other.name, section.name)) {
     fail calls.invalid("Another section has that name.", field: "name")
@@ -24,20 +30,31 @@ pub fn with_section(old_chart: Chart, section: Section) -> Chart {
     )
   }
 
-  Chart { sections, cuts: copy old_chart.cuts }
+  Chart(sections, copy old_chart.cuts)
 }
 
 pub fn without_section(old_chart: Chart, section: Section) -> Chart {
+  claim never panics
+  claim if succeeds {
+    every cut in old_chart.cuts { not cut.section_ids.has(section.id) }
+  }
+
   sections = old_chart.sections.filter(other => other.id != section.id)
   if old_chart.cuts.first_where(cut => cut.takes(section) or not cut.fits(sections)) is some(cut) {
     fail calls.invalid("{section.name} is used by {cut.name}. Change or remove that cut first.")
   }
 
-  Chart { sections, cuts: copy old_chart.cuts }
+  Chart(sections, copy old_chart.cuts)
 }
 
 // Adds the cut, or replaces the one that has its id.
 pub fn with_cut(old_chart: Chart, cut: Cut) -> Chart {
+  require cut.id != ground_id  // The server makes the ids, so only a bug could break this.
+  claim never panics
+  claim if succeeds {
+    result.cuts.has(cut) and result.sections == old_chart.sections
+  }
+
   Chart { sections, cuts } = old_chart
   if cuts.any(other => other.id != cut.id and is_same_name(other.name, cut.name)) {
     fail calls.invalid("Another cut has that name.", field: "name")
@@ -47,7 +64,7 @@ pub fn with_cut(old_chart: Chart, cut: Cut) -> Chart {
     fail calls.invalid("Tick each section that this cut uses.", field: "section_ids")
   }
 
-  if not cut.section_ids.all(id => sections.any(section => section.id == id)) {
+  if not cut.is_from(sections) {
     fail calls.invalid("One of those sections has been removed from the chart.")
   }
 
@@ -56,11 +73,13 @@ pub fn with_cut(old_chart: Chart, cut: Cut) -> Chart {
     fail calls.invalid("Its sections come to only {room}% of the side.", field: "share")
   }
 
-  Chart { sections, cuts: put(cuts, cut, other => other.id == cut.id) }
+  Chart(sections, put(cuts, cut, other => other.id == cut.id))
 }
 
 pub fn without_cut(old_chart: Chart, cut: Cut) -> Chart {
-  Chart { ..copy old_chart, cuts: old_chart.cuts.filter(other => other.id != cut.id) }
+  claim never panics
+
+  Chart(copy old_chart.sections, old_chart.cuts.filter(other => other.id != cut.id))
 }
 
 fn is_same_name(one: Str, other: Str) -> Bool { unicode.name_key(one) == unicode.name_key(other) }

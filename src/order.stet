@@ -1,7 +1,6 @@
 // An order as it's saved, and what can be done to one. Who may do each thing is in access.stet.
 import calls
-import ../share/chart { Chart }
-import ../share/estimate { ground_id }
+import ../share/chart { Chart, ground_id }
 import ../share/sheet { Change, Sheet }
 import ../share/terms { Event, Note, Side, Status, Step }
 import ../share/weights { Weighed, total_pounds }

@@ -1,5 +1,5 @@
 import time
-import ../share/chart { small_chart }
+import ../share/chart { chart_of, small_chart }
 import ../share/measures { Pounds }
 import ../share/weights { RealPounds }
 
@@ -34,7 +34,7 @@ test "a locked order refuses every change, until it's unlocked" (change: Change)
   before = copy locked
   expect locked.change_sheet(change, by("Ann")) fails e and e.code == "locked"
   expect locked.send("", by("Ann")) fails e and e.code == "locked"
-  expect locked.update_chart(Chart {}, by("Sam")) fails e and e.code == "locked"
+  expect locked.update_chart(chart_of([]), by("Sam")) fails e and e.code == "locked"
   expect locked.lock(by("Sam")) fails e and e.message == "This order is already locked."
   expect locked == before
 
@@ -118,9 +118,9 @@ test "an order can't be unlocked once its cutting has begun" {
 test "a newer chart only unsends an order whose own cuts it changes" {
   var sent = t_bone_order()
   sent.send("", by("Ann"))
-  sent.update_chart(Chart { ..small_chart, cuts: small_chart.cuts[..1] }, by("Sam"))
+  sent.update_chart(chart_of(small_chart.cuts[..1]), by("Sam"))
   expect sent.status is :sent and sent.sheet.chart.cuts.size == 1
-  sent.update_chart(Chart { ..small_chart, cuts: [] }, by("Sam"))
+  sent.update_chart(chart_of([]), by("Sam"))
   expect sent.status is :choosing and sent.history.last()?.step == :chart_updated(["T-bone"])
 }
 

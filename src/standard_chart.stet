@@ -3,7 +3,7 @@
 import ../share/chart { Chart, Cut, Description, Primal, Section, Style }
 import ../share/measures { Name, Portion, Share }
 
-pub const standard_chart = Chart { sections, cuts }
+pub const standard_chart = Chart(sections, cuts)
 
 const sections: List<Section> = [
   section("chuck-roll", "Chuck roll", :chuck, 11),

@@ -5,7 +5,7 @@ import server/members
 import server/private_rows { Private }
 import server/saved_state
 import server/store
-import ../share/chart { Chart }
+import ../share/chart { Chart, empty_chart }
 import ../share/terms { Side }
 import ./order { Order }
 import ./roles { Role }
@@ -17,7 +17,7 @@ pub type UserName = Text
 pub type State {
   // By user id. Show these to others, and not email addresses.
   pub names: store.Table<Text, UserName> = store.Table(),
-  pub chart: Chart = Chart {},
+  pub chart: Chart = empty_chart,
   // By id. Each one's owner is its customer.
   pub orders: store.Table<Text, Private<Order>, store.InMemory, OrderIndexes> = store.Table(),
 }

@@ -1,6 +1,6 @@
 // These tests break each rule in `State.rules` on purpose. The mutations never do, so nothing else
 // would notice if a rule were weakened or removed.
-import ../share/chart { small_chart }
+import ../share/chart { chart_of, small_chart, t_bone }
 import ../share/terms { Status }
 import ../share/weights { Weighed }
 import ./order { t_bone_order }
@@ -54,7 +54,7 @@ test "a customer changes only the choices and the note on their own open order" 
   expect not may_edit_order("ann", :locked, it => { it.status = :choosing })
   expect not may_edit_order("ann", :choosing, it => { it.side.hanging = 900 })
   expect not may_edit_order("ann", :choosing, it => it.weights.push(Weighed { id: "ground" }))
-  expect not may_edit_order("ann", :choosing, it => { it.sheet.chart.cuts = [] })
+  expect not may_edit_order("ann", :choosing, it => { it.sheet.chart = chart_of([t_bone]) })
   expect not is_allowed("ann", with_order(:choosing), db => db.orders.remove("1"))
   expect not is_allowed("ann", State {}, db => db.orders.put("1", Private("ann", t_bone_order())))
 }
