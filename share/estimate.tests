@@ -21,7 +21,7 @@ test "cuts can take the whole side" {
     steaks("B", ["b"], 50, 1),
   ])
 
-  both = Sheet { chart: halves }.after(:choose("A", [])).after(:choose("B", []))
+  both = Sheet(halves).after(:choose("A", [])).after(:choose("B", []))
   expect summary(both, 200).last() == "Ground beef: 0.0 lb in 0"
   expect summary(both, 200.1).last() == "Ground beef: 0.1 lb in 1"
 }

@@ -1,5 +1,6 @@
 // A cut sheet: what a customer has chosen from a chart. The server and the page both change one
 // with `Sheet.after`, so a screen can show a choice before it has been saved.
+import bytes { Bytes }
 import calls
 import json { Json }
 import ./chart { Chart, Cut, Section }
@@ -10,22 +11,37 @@ pub data Choice { cut: Cut, packing: Packing }
 
 // The choices are in the chart's order. A sheet that breaks these conditions can't be made, saved
 // or read back.
-pub data Sheet { chart: Chart, choices: List<Choice> = [], ground_package: Portion = 1 }
+pub type Sheet {
+  pub readonly chart: Chart,
+  pub readonly choices: List<Choice> = [],
+  pub readonly ground_package: Portion = 1,
+}
   where choices.all(choice => choice.cut.fits(chart.sections)),
     chart.sections.all(section => times_used(choices, section) <= 1)
+  // allow(slow-guard): A chart has a few dozen cuts, and only a butcher adds one.
+  claim @choices.all(choice => @chart.cuts.has(choice.cut))
+  claim @choices.all(choice => choice.packing.suits(choice.cut))
+  // allow(slow-guard): There are no more choices than sections.
+  claim every i in 0..@choices.size {
+    every j in 0..i { @choices[i].cut.id != @choices[j].cut.id }
+  }
 
 // All of a sheet is meant for whoever may see its order.
 pub Sheet is Json
+pub Sheet is Bytes<bytes.InStore>
+
+// A sheet with nothing chosen.
+pub fn Sheet.new(offered: Chart) -> Sheet { Sheet { chart: offered } }
 
 pub fn times_used(choices: [Choice], section: Section) -> Int {
   choices.count(choice => choice.cut.takes(section))
 }
 
 // The brief's rule, said without the helpers that the conditions above use.
-pub proof fn no_section_is_used_twice(sheet: Sheet, section: Section, one: Int, other: Int) {
-  require sheet.chart.sections.has(section) and 0 <= one < other < sheet.choices.size
-  claim not (sheet.choices[one].cut.section_ids.has(section.id)
-    and sheet.choices[other].cut.section_ids.has(section.id))
+pub proof fn no_section_is_used_twice(sheet: Sheet, section_id: Text, one: Int, other: Int) {
+  require 0 <= one < other < sheet.choices.size
+  claim not (sheet.choices[one].cut.section_ids.has(section_id)
+    and sheet.choices[other].cut.section_ids.has(section_id))
 }
 
 // Making one of these twice is the same as making it once.
@@ -87,7 +103,7 @@ pub fn Sheet.lost_in(self, other: Sheet) -> List<Cut> {
 }
 
 fn Sheet.with_cut(self, cut: Cut, replacing: [Text]) -> Sheet {
-  require cut.fits(@chart.sections)
+  proved require @chart.cuts.has(cut) and @choice_of(cut.id) is none
 
   // A cut is only refused for a chosen one that wants the same meat, and that they'd keep.
   claim fails == any other in @choices {

@@ -2,7 +2,7 @@ import ./chart { chart_of, filet, pot_roast, small_chart, strip, t_bone }
 
 // A sheet from the small chart, with these cuts chosen.
 pub fn sheet_with(cut_ids: [Str]) -> Sheet {
-  var made = Sheet { chart: small_chart }
+  var made = Sheet(small_chart)
   for id in cut_ids { made = made.after(:choose(id, [])) }
   made
 }
@@ -56,6 +56,23 @@ test "a newer chart keeps the choices and packing that it still allows" {
 test "a cut that's now sold another way gets that way's usual packing" {
   as_roast = chart_of([Cut { ..strip, style: :roasts, portion: 4 }])
   expect sheet_with(["Strip"]).moved_to(as_roast).choices[0].packing == :by_weight(4)
+}
+
+// A sheet's fields, without its conditions.
+data Unchecked { chart: Chart, choices: List<Choice> }
+Unchecked is Json
+
+fn is_read_back(cuts: [Cut], packing: Packing = :steaks(:one, 2)) -> Bool {
+  written = Unchecked { chart: small_chart, choices: cuts.map(cut => Choice { cut, packing }) }
+  json.try_decode<Sheet>(json.encode(written)) is not none
+}
+
+test "a sheet isn't read back with rivals, a cut that's not on its chart, or the wrong packing" {
+  expect is_read_back([strip, filet])
+  expect not is_read_back([strip, each(t_bone, strip)])
+  expect not is_read_back([Cut { ..strip, share: 5 }])
+  expect not is_read_back([strip], packing: :by_weight(2))
+  expect not is_read_back([pot_roast])
 }
 
 type CutNumber = Int where 0 <= it < 4

@@ -24,7 +24,7 @@ pub data Order {
 pub data Stamp { by: Text, at: Moment }
 
 pub fn Order.new(side: Side, offered: Chart, stamp: Stamp) -> Order {
-  var opened = Order { side, sheet: Sheet { chart: offered } }
+  var opened = Order { side, sheet: Sheet(offered) }
   opened.log(:opened, stamp)
   opened
 }

@@ -1,6 +1,7 @@
 // These tests break each rule in `State.rules` on purpose. The mutations never do, so nothing else
 // would notice if a rule were weakened or removed.
 import ../share/chart { chart_of, small_chart, t_bone }
+import ../share/sheet { Sheet }
 import ../share/terms { Status }
 import ../share/weights { Weighed }
 import ./order { t_bone_order }
@@ -47,21 +48,24 @@ test "an order never passes to another customer" {
 }
 
 test "a customer changes only the choices and the note on their own open order" {
-  expect may_edit_order("ann", :sent, it => { it.sheet.choices = [] })
+  expect may_edit_order("ann", :sent, it => { it.sheet = Sheet(small_chart) })
   expect may_edit_order("ann", :choosing, it => { it.status = :sent })
   expect not may_edit_order("bo", :choosing, it => { it.note = "Hello" })
   expect not may_edit_order("ann", :sent, it => { it.status = :locked })
   expect not may_edit_order("ann", :locked, it => { it.status = :choosing })
   expect not may_edit_order("ann", :choosing, it => { it.side.hanging = 900 })
   expect not may_edit_order("ann", :choosing, it => it.weights.push(Weighed { id: "ground" }))
-  expect not may_edit_order("ann", :choosing, it => { it.sheet.chart = chart_of([t_bone]) })
+  expect not may_edit_order("ann", :choosing, it => {
+    it.sheet = it.sheet.moved_to(chart_of([t_bone]))
+  })
+
   expect not is_allowed("ann", with_order(:choosing), db => db.orders.remove("1"))
   expect not is_allowed("ann", State {}, db => db.orders.put("1", Private("ann", t_bone_order())))
 }
 
 test "what's to be cut never changes while an order is locked" {
   user_id = each("ann", "butcher")
-  expect not may_edit_order(user_id, :locked, it => { it.sheet.choices = [] })
+  expect not may_edit_order(user_id, :locked, it => { it.sheet = Sheet(small_chart) })
   expect not may_edit_order(user_id, :locked, it => { it.note = "Thicker" })
   expect not is_allowed(user_id, with_order(:locked), db => db.orders.remove("1"))
   expect may_edit_order("butcher", :locked, it => { it.status = :choosing })

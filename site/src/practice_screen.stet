@@ -28,11 +28,11 @@ view PracticeScreen() at "/try" in Shell {
 }
 
 view Practice(offered: Chart) {
-  var trial = Sheet { chart: offered }
+  var trial = Sheet(offered)
 
   <Picker current={@trial} usable={typical_side} on.change={@trial = @trial.after(value)}>
     view actions() {
-      <button on.click={@trial = Sheet { chart: offered }}>"Start over"</button>
+      <button on.click={@trial = Sheet(offered)}>"Start over"</button>
     }
   </Picker>
 }
