@@ -97,11 +97,22 @@ pub fn Chart.compete(self, one: Cut, other: Cut) -> Bool {
     one.section_ids.has(section.id) and other.section_ids.has(section.id)
   }
 
+  claim if @cuts.has(one) or @cuts.has(other) { result == share_a_section(one, other) }
+
   @sections.any(section => one.takes(section) and other.takes(section))
+}
+
+// What competing means, for claims. The code doesn't use this, so the two can't share a mistake.
+pub spec fn share_a_section(one: Cut, other: Cut) -> Bool {
+  any id in one.section_ids { other.section_ids.has(id) }
 }
 
 // The cuts that choosing this one rules out.
 pub fn Chart.rivals_of(self, cut: Cut) -> List<Cut> {
+  claim every other: Cut {
+    result.has(other) == (@cuts.has(other) and other.id != cut.id and share_a_section(cut, other))
+  }
+
   @cuts.filter(other => other.id != cut.id and @compete(cut, other))
 }
 

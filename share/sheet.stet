@@ -1,9 +1,11 @@
 // A cut sheet: what a customer has chosen from a chart. The server and the page both change one
 // with `Sheet.after`, so a screen can show a choice before it has been saved.
+part sheet_promises
+
 import bytes { Bytes }
 import calls
 import json { Json }
-import ./chart { Chart, Cut, Section }
+import ./chart { Chart, Cut, Section, share_a_section }
 import ./measures { Portion }
 import ./packing { Packing }
 
@@ -37,13 +39,6 @@ pub fn times_used(choices: [Choice], section: Section) -> Int {
   choices.count(choice => choice.cut.takes(section))
 }
 
-// The brief's rule, said without the helpers that the conditions above use.
-pub proof fn no_section_is_used_twice(sheet: Sheet, section_id: Text, one: Int, other: Int) {
-  require 0 <= one < other < sheet.choices.size
-  claim not (sheet.choices[one].cut.section_ids.has(section_id)
-    and sheet.choices[other].cut.section_ids.has(section_id))
-}
-
 // Making one of these twice is the same as making it once.
 pub type Change =
   // `replacing` has the ids of the chosen cuts that the person agreed to give up for this one.
@@ -58,6 +53,10 @@ pub fn Sheet.choice_of(self, cut_id: Str) -> Choice? {
 
 // The chosen cuts that rule this one out.
 pub fn Sheet.ruling_out(self, cut: Cut) -> List<Cut> {
+  claim every other: Cut {
+    result.has(other) == (@has_cut(other) and other.id != cut.id and share_a_section(cut, other))
+  }
+
   @choices
     .map(choice => choice.cut)
     .filter(other => other.id != cut.id and @chart.compete(cut, other))
@@ -73,6 +72,16 @@ pub fn Sheet.after(self, change: Change) -> Sheet {
     every other in @choices { result.choices.has(other) or replacing.has(other.cut.id) }
   }
 
+  claim succeeds == @allows(change)
+  claim if succeeds {
+    every choice: Choice { result.choices.has(choice) == @leaves(change, choice) }
+  }
+
+  claim if succeeds {
+    result.ground_package == if change is :repack_ground(size) { size } else { @ground_package }
+  }
+
+  proof chosen_cuts_are_apart(self)
   match change {
     :choose(cut_id, replacing) => {
       cut = @chart.cuts.first_where(cut => cut.id == cut_id)
@@ -107,7 +116,7 @@ fn Sheet.with_cut(self, cut: Cut, replacing: [Text]) -> Sheet {
 
   // A cut is only refused for a chosen one that wants the same meat, and that they'd keep.
   claim fails == any other in @choices {
-    @chart.compete(cut, other.cut) and not replacing.has(other.cut.id)
+    share_a_section(cut, other.cut) and not replacing.has(other.cut.id)
   }
 
   claim if succeeds {
@@ -118,6 +127,14 @@ fn Sheet.with_cut(self, cut: Cut, replacing: [Text]) -> Sheet {
   claim if succeeds {
     every other in @choices {
       result.choices.has(other) or (@chart.compete(cut, other.cut) and replacing.has(other.cut.id))
+    }
+  }
+
+  claim if succeeds {
+    every choice: Choice {
+      result.choices.has(choice)
+        == (choice == Choice { cut, packing: Packing.usual_for(cut) }
+          or (@choices.has(choice) and not share_a_section(cut, choice.cut)))
     }
   }
 

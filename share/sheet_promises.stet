@@ -1,0 +1,96 @@
+// What a customer can rely on as they fill in a sheet. Only the prover uses this file.
+part of sheet
+
+// The brief's rule, said without the helpers that a Sheet's conditions use.
+pub proof fn no_section_is_used_twice(sheet: Sheet, section_id: Text, one: Int, other: Int) {
+  require 0 <= one < other < sheet.choices.size
+  claim not (sheet.choices[one].cut.section_ids.has(section_id)
+    and sheet.choices[other].cut.section_ids.has(section_id))
+}
+
+proof fn chosen_cuts_are_apart(sheet: Sheet) {
+  claim every one in sheet.choices {
+    every other in sheet.choices {
+      one == other or (one.cut.id != other.cut.id and not share_a_section(one.cut, other.cut))
+    }
+  }
+}
+
+spec fn Sheet.has_cut(self, cut: Cut) -> Bool {
+  any choice in @choices { choice.cut == cut }
+}
+
+// ## What each change does
+
+// Whether `Sheet.after` accepts this change.
+spec fn Sheet.allows(self, change: Change) -> Bool {
+  match change {
+    :choose(cut_id, replacing) => any cut in @chart.cuts {
+      cut.id == cut_id and every other in @choices {
+        other.cut.id == cut_id or not share_a_section(cut, other.cut) or replacing.has(other.cut.id)
+      }
+    }
+    :repack(cut_id, packing) => any choice in @choices {
+      choice.cut.id == cut_id and packing.suits(choice.cut)
+    }
+    :remove(_) | :repack_ground(_) => true
+  }
+}
+
+// Whether this cut, packed in this way, is on the sheet once the change has been accepted.
+spec fn Sheet.leaves(self, change: Change, choice: Choice) -> Bool {
+  was_there = @choices.has(choice)
+  match change {
+    :choose(cut_id, _) => if any chosen in @choices { chosen.cut.id == cut_id } {
+      was_there
+    } else if choice.cut.id == cut_id {
+      @chart.cuts.has(choice.cut) and choice.packing == Packing.usual_for(choice.cut)
+    } else {
+      was_there
+        and every cut in @chart.cuts { cut.id != cut_id or not share_a_section(cut, choice.cut) }
+    }
+    :remove(cut_id) => was_there and choice.cut.id != cut_id
+    :repack(cut_id, packing) => if choice.cut.id == cut_id {
+      @has_cut(choice.cut) and choice.packing == packing
+    } else {
+      was_there
+    }
+    :repack_ground(_) => was_there
+  }
+}
+
+// ## What a cut's card says is what happens
+
+// "Rules out Strip and Filet": once a cut is chosen, it's in the way of just those cuts.
+pub proof fn a_chosen_cut_rules_out_its_rivals(sheet: Sheet, chosen: Cut, other: Cut) {
+  require sheet.has_cut(chosen) and sheet.chart.cuts.has(other)
+  claim sheet.chart.rivals_of(chosen).has(other) == sheet.ruling_out(other).has(chosen)
+}
+
+// "Ruled out by T-bone": a cut is refused unless all of those are given up, and for nothing else.
+pub proof fn only_the_named_cuts_are_in_the_way(sheet: Sheet, cut: Cut, replacing: List<Text>) {
+  require sheet.chart.cuts.has(cut)
+  claim sheet.allows(:choose(cut.id, replacing))
+    == every other in sheet.ruling_out(cut) { replacing.has(other.id) }
+}
+
+// "Swap" takes off just those cuts, even if an old screen offers more, and leaves the others'
+// packing.
+pub proof fn a_swap_takes_off_the_named_cuts(sheet: Sheet, cut: Cut, replacing: List<Text>) {
+  require sheet.chart.cuts.has(cut)
+  claim if sheet.after(:choose(cut.id, replacing)) returns swapped {
+    swapped.has_cut(cut) and every choice in sheet.choices {
+      swapped.choices.has(choice) != sheet.ruling_out(cut).has(choice.cut)
+    }
+  }
+
+  chosen_cuts_are_apart(sheet)
+}
+
+// Nobody gets a cut that they didn't ask for.
+pub proof fn no_cut_comes_unasked(sheet: Sheet, change: Change, cut: Cut) {
+  require not sheet.has_cut(cut)
+  claim if sheet.after(change) returns changed {
+    if changed.has_cut(cut) { change is :choose(cut_id, _) and cut_id == cut.id }
+  }
+}
