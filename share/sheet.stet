@@ -97,17 +97,51 @@ pub fn Sheet.after(self, change: Change) -> Sheet {
 // The same choices on a newer chart, as far as it allows. A cut is lost if it's no longer offered,
 // or now competes with one that's listed before it.
 pub fn Sheet.moved_to(self, newer: Chart) -> Sheet {
+  claim never panics
+  claim identical(result.chart, newer) and result.ground_package == @ground_package
+  claim every kept in result.choices {
+    any was in @choices { carries_on(was, kept) }
+  }
+
+  claim every at, was in @choices { result.keeps_or_excuses(was.cut.id, @choices[..at]) }
+
   var moved = Sheet { chart: newer, ground_package: @ground_package }
-  for Choice { cut, packing } in @choices {
-    moved = moved.after(:choose(cut.id, [])) catch _ { continue }
-    moved = moved.after(:repack(cut.id, packing)) catch _ { continue }
+  for done, choice in @choices {
+    invariant identical(moved.chart, newer) and moved.ground_package == @ground_package
+    invariant every kept in moved.choices {
+      any was in @choices[..done] { carries_on(was, kept) }
+    }
+
+    invariant every at in 0..done { moved.keeps_or_excuses(@choices[at].cut.id, @choices[..at]) }
+
+    moved = moved.carrying_on(choice)
   }
 
   moved
 }
 
+// Adds a choice that was made on another chart, as far as this sheet allows.
+fn Sheet.carrying_on(self, was: Choice) -> Sheet {
+  proved require every choice in @choices { choice.cut.id != was.cut.id }
+  claim identical(result.chart, @chart) and result.ground_package == @ground_package
+  claim every choice in @choices { result.choices.has(choice) }
+  claim every kept in result.choices { @choices.has(kept) or carries_on(was, kept) }
+  claim every cut in @chart.cuts {
+    cut.id != was.cut.id
+      or result.has_cut(cut)
+      or any choice in @choices { share_a_section(cut, choice.cut) }
+  }
+
+  chosen = @after(:choose(was.cut.id, [])) catch _ { return self }
+  chosen.after(:repack(was.cut.id, was.packing)) catch _ { chosen }
+}
+
 // The chosen cuts that the other sheet doesn't have.
 pub fn Sheet.lost_in(self, other: Sheet) -> List<Cut> {
+  claim every cut: Cut {
+    result.has(cut) == (@has_cut(cut) and every kept in other.choices { kept.cut.id != cut.id })
+  }
+
   @choices.map(choice => choice.cut).filter(cut => other.choice_of(cut.id) is none)
 }
 

@@ -94,3 +94,70 @@ pub proof fn no_cut_comes_unasked(sheet: Sheet, change: Change, cut: Cut) {
     if changed.has_cut(cut) { change is :choose(cut_id, _) and cut_id == cut.id }
   }
 }
+
+// ## What a newer chart does
+
+// It's the same cut, and it's packed as it was unless it's now sold another way.
+spec fn carries_on(was: Choice, kept: Choice) -> Bool {
+  kept.cut.id == was.cut.id
+    and kept.packing
+      == if was.packing.suits(kept.cut) { was.packing } else { Packing.usual_for(kept.cut) }
+}
+
+// If this cut is still offered, then it's chosen, or else one of the earlier choices has its meat.
+spec fn Sheet.keeps_or_excuses(self, cut_id: Text, earlier: [Choice]) -> Bool {
+  every cut in @chart.cuts {
+    cut.id != cut_id or @has_cut(cut) or any kept in @choices {
+      share_a_section(cut, kept.cut) and any was in earlier { was.cut.id == kept.cut.id }
+    }
+  }
+}
+
+// A customer loses nothing if none of their cuts has been removed or given other sections.
+pub proof fn untouched_cuts_are_kept(sheet: Sheet, newer: Chart) {
+  require every was in sheet.choices {
+    any cut in newer.cuts {
+      cut.id == was.cut.id and cut.section_ids == was.cut.section_ids
+    }
+  }
+
+  claim if sheet.moved_to(newer) returns moved {
+    every was in sheet.choices {
+      any kept in moved.choices { kept.cut.id == was.cut.id }
+    }
+  }
+
+  chosen_cuts_are_apart(sheet)
+  prove every was in sheet.choices {
+    every cut in newer.cuts {
+      cut.id != was.cut.id or cut.section_ids == was.cut.section_ids
+    }
+  }
+
+  prove every at, was in sheet.choices {
+    every earlier in sheet.choices[..at] { not share_a_section(was.cut, earlier.cut) }
+  }
+
+  if sheet.moved_to(newer) returns moved {
+    prove every at, was in sheet.choices {
+      any kept in moved.choices { kept.cut.id == was.cut.id }
+    } by {
+      has_no_excuse(moved, was, sheet.choices[..at])
+    }
+  }
+}
+
+proof fn has_no_excuse(moved: Sheet, was: Choice, earlier: [Choice]) {
+  require moved.keeps_or_excuses(was.cut.id, earlier)
+  require any cut in moved.chart.cuts {
+    cut.id == was.cut.id and cut.section_ids == was.cut.section_ids
+  }
+
+  require every other in earlier {
+    not share_a_section(was.cut, other.cut) and every cut in moved.chart.cuts {
+      cut.id != other.cut.id or cut.section_ids == other.cut.section_ids
+    }
+  }
+
+  claim any kept in moved.choices { kept.cut.id == was.cut.id }
+}
