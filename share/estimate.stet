@@ -1,6 +1,6 @@
 // What a cut sheet is expected to yield from a side, in pounds and packages.
 import ./chart { Chart, Cut, Section, ground_id, total_share }
-import ./measures { Pounds, Share, whole }
+import ./measures { Portion, Pounds, Share, whole }
 import ./packing { Packing }
 import ./sheet { Choice, Sheet, times_used }
 
@@ -18,6 +18,20 @@ pub fn lines(from: Sheet, usable: Usable) -> List<Line> {
     result[i].id == choice.cut.id and result[i].pounds == part_of(usable, choice.cut.share)
   }
 
+  claim every i, choice in from.choices {
+    result[i].name == choice.cut.name
+      and result[i].packing == choice.packing
+      and result[i].has_just_enough_packages(choice.cut.portion)
+  }
+
+  claim result.last() is some(ground)
+    and ground.id == ground_id
+    and ground.packing == :by_weight(from.ground_package)
+    and ground.has_just_enough_packages(from.ground_package)
+
+  // The page finds a line's real weight by its id.
+  claim result.all_distinct(line => line.id)
+
   proof cuts_fit_in_the_side(from, usable)
   var found = from.choices.map(choice => line_for(choice.cut, choice.packing, usable))
   left = Pounds.units(usable.units - found.sum(line => line.pounds.units))
@@ -27,7 +41,21 @@ pub fn lines(from: Sheet, usable: Usable) -> List<Line> {
   found
 }
 
+// The packages hold all of the meat, and one fewer wouldn't. A steak weighs `per_inch` for each
+// inch.
+spec fn Line.has_just_enough_packages(self, per_inch: Portion) -> Bool {
+  match @packing {
+    :by_weight(size) => (@packages - 1) * size.units < @pounds.units <= @packages * size.units
+    :steaks(thickness, count) => {
+      four_packages = per_inch.units * thickness.quarter_inches * count
+      (@packages - 1) * four_packages < 4 * @pounds.units <= @packages * four_packages
+    }
+  }
+}
+
 pub fn line_for(cut: Cut, packing: Packing, usable: Usable) -> Line {
+  claim result.has_just_enough_packages(cut.portion)
+
   pounds = part_of(usable, cut.share)
   packages = packing.package_count(cut.portion, pounds)
   Line { id: cut.id, name: cut.name, packing, pounds, packages }

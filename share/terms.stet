@@ -20,7 +20,17 @@ pub data Side {
 
 pub Side is Json
 
-pub fn Side.usable(self) -> Usable { part_of(@hanging, @usable_share) }
+pub fn Side.usable(self) -> Usable {
+  claim never panics
+
+  // It's that percentage of the hanging weight, rounded down. All three are counted in tenths.
+  claim result.units * 1000 <= @hanging.units * @usable_share.units < (result.units + 1) * 1000
+
+  // Nobody is promised more meat than is on the hook.
+  claim result <= @hanging
+
+  part_of(@hanging, @usable_share)
+}
 
 // An order goes through these from top to bottom.
 pub table Status | title: Str {
