@@ -1,24 +1,47 @@
 // An order as it's saved, and what can be done to one. Who may do each thing is in access.stet.
 import calls
+import server/store
 import ../share/chart { Chart, ground_id }
+import ../share/estimate
 import ../share/sheet { Change, Sheet }
 import ../share/terms { Event, Note, Side, Status, Step }
 import ../share/weights { Weighed, total_pounds }
 
-pub data Order {
-  side: Side,
-  sheet: Sheet,
-  note: Note = "",
-  status: Status = :choosing,
+pub type Order {
+  pub readonly side: Side,
+  pub readonly sheet: Sheet,
+  pub readonly note: Note = "",
+  pub readonly status: Status = :choosing,
   // From when it's locked, this has an entry for each chosen cut, and then for the ground beef.
-  weights: List<Weighed> = [],
-  history: List<Event> = [],
+  pub readonly weights: List<Weighed> = [],
+  pub readonly history: List<Event> = [],
   // This goes up with each change, so that nobody sends or locks an order that they haven't seen.
-  revision: Int = 0,
+  pub readonly revision: Int = 0,
 }
   where total_pounds(weights) <= side.hanging,
     not status.is_weighed()
       or (weights.size == sheet.choices.size + 1 and weights.all(it => it.is_complete()))
+  claim if @status is :choosing | :sent { @weights.is_empty() } else { are_for(@weights, @sheet) }
+
+pub Order is store.Row
+
+fn are_for(entries: [Weighed], cut: Sheet) -> Bool {
+  entries.size == cut.choices.size + 1
+    and (every i in 0..cut.choices.size { entries[i].id == cut.choices[i].cut.id })
+    and entries[cut.choices.size].id == ground_id
+}
+
+// Each line that a customer was promised has a real weight of its own, and there are no others.
+pub proof fn a_ready_order_is_weighed_line_by_line(ready: Order) {
+  require ready.status is :ready | :collected
+  claim if estimate.lines(ready.sheet, ready.side.usable()) returns lines {
+    ready.weights.size == lines.size and every i, entry in ready.weights {
+      entry.id == lines[i].id and entry.pounds is not none and entry.packages is not none
+    }
+  }
+
+  claim ready.weights.sum(entry => entry.pounds?.units else 0) <= ready.side.hanging.units
+}
 
 // Who is changing an order, and when, for its history.
 pub data Stamp { by: Text, at: Moment }

@@ -17,6 +17,44 @@ pub fn t_bone_order() -> Order {
   made
 }
 
+// A T-bone order that has been taken as far as this status.
+pub fn order_at(status: Status) -> Order {
+  var made = t_bone_order()
+  if made.status != status { made.send("", by("Ann")) }
+  if made.status != status { made.lock(by("Sam")) }
+  if made.status != status { made.weigh(entries(19, 220), true, by("Sam")) }
+  if made.status != status { made.collect(by("Sam")) }
+  made
+}
+
+// An order's fields without its conditions, for tests that do what no method would.
+pub data Forged {
+  side: Side,
+  sheet: Sheet,
+  note: Note,
+  status: Status,
+  weights: List<Weighed>,
+  history: List<Event>,
+  revision: Int,
+}
+
+// The revision goes up, unless the edit says otherwise.
+pub fn forged(from: Order, make_edit: fn(edit Forged)) -> Order {
+  var parts = Forged {
+    side: from.side,
+    sheet: from.sheet,
+    note: from.note,
+    status: from.status,
+    weights: from.weights,
+    history: from.history,
+    revision: from.revision + 1,
+  }
+
+  make_edit(edit parts)
+  Forged { side, sheet: cut_sheet, note, status, weights: real, history, revision } = parts
+  Order { side, sheet: cut_sheet, note, status, weights: real, history, revision }
+}
+
 test "a side's usable weight is rounded down" { expect side_tagged("41").usable() == 248.3 }
 
 test "a sent order has to be sent again after a change, but not after one that changes nothing" {
@@ -62,7 +100,7 @@ fn locked_order() -> Order {
   locked
 }
 
-fn entries(t_bone: RealPounds?, ground: RealPounds?) -> List<Weighed> {
+pub fn entries(t_bone: RealPounds?, ground: RealPounds?) -> List<Weighed> {
   [
     Weighed { id: "T-bone", pounds: t_bone, packages: 8 },
     Weighed { id: ground_id, pounds: ground, packages: 200 },

@@ -3,8 +3,7 @@
 import ../share/chart { chart_of, small_chart, t_bone }
 import ../share/sheet { Sheet }
 import ../share/terms { Status }
-import ../share/weights { Weighed }
-import ./order { t_bone_order }
+import ./order { Forged, entries, forged, order_at, t_bone_order }
 
 // Returns whether the rules let this user make the edit. Only "butcher" is one.
 fn is_allowed(user_id: Str, before: State, make_edit: fn(edit State)) -> Bool {
@@ -28,18 +27,26 @@ test "only a butcher changes the chart" {
 // A State in which Ann has one order.
 fn with_order(status: Status) -> State {
   var db = State {}
-  db.orders.insert("1", Private("ann", Order { ..t_bone_order(), status }))
+  db.orders.insert("1", Private("ann", order_at(status)))
   db
 }
 
-fn may_edit_order(user_id: Str, status: Status, make_edit: fn(edit Order)) -> Bool {
-  var edited = Order { ..t_bone_order(), status }
-  make_edit(edit edited)
+fn may_edit_order(user_id: Str, status: Status, make_edit: fn(edit Forged)) -> Bool {
+  edited = forged(order_at(status), make_edit)
   is_allowed(user_id, with_order(status), db => db.orders.put("1", Private("ann", edited)))
 }
 
+// Sets the status, with weights that suit it.
+fn move(edit parts: Forged, status: Status) {
+  if not (parts.status.is_weighed() and status is :locked) {
+    parts.weights = order_at(status).weights
+  }
+
+  parts.status = status
+}
+
 test "an order never passes to another customer" {
-  moved = Private("bo", t_bone_order())
+  moved = Private("bo", forged(t_bone_order(), _ => {}))
   expect not is_allowed(
     each("ann", "bo", "butcher"),
     with_order(:choosing),
@@ -49,12 +56,12 @@ test "an order never passes to another customer" {
 
 test "a customer changes only the choices and the note on their own open order" {
   expect may_edit_order("ann", :sent, it => { it.sheet = Sheet(small_chart) })
-  expect may_edit_order("ann", :choosing, it => { it.status = :sent })
+  expect may_edit_order("ann", :choosing, it => move(edit it, :sent))
   expect not may_edit_order("bo", :choosing, it => { it.note = "Hello" })
-  expect not may_edit_order("ann", :sent, it => { it.status = :locked })
-  expect not may_edit_order("ann", :locked, it => { it.status = :choosing })
+  expect not may_edit_order("ann", :sent, it => move(edit it, :locked))
+  expect not may_edit_order("ann", :locked, it => move(edit it, :choosing))
   expect not may_edit_order("ann", :choosing, it => { it.side.hanging = 900 })
-  expect not may_edit_order("ann", :choosing, it => it.weights.push(Weighed { id: "ground" }))
+  expect not may_edit_order("ann", each(:locked, :ready), it => { it.weights = entries(1, 2) })
   expect not may_edit_order("ann", :choosing, it => {
     it.sheet = it.sheet.moved_to(chart_of([t_bone]))
   })
@@ -68,5 +75,5 @@ test "what's to be cut never changes while an order is locked" {
   expect not may_edit_order(user_id, :locked, it => { it.sheet = Sheet(small_chart) })
   expect not may_edit_order(user_id, :locked, it => { it.note = "Thicker" })
   expect not is_allowed(user_id, with_order(:locked), db => db.orders.remove("1"))
-  expect may_edit_order("butcher", :locked, it => { it.status = :choosing })
+  expect may_edit_order("butcher", :locked, it => move(edit it, :choosing))
 }
