@@ -115,10 +115,71 @@ pub State is saved_state.Stored {
     kept_locks =
       tx.keeps_rule("what's to be cut never changes while an order is locked", locks_hold)
     proved require kept_locks
+
+    starts_unsent = orders.all_changes(before.orders, (_, old_row, new_row) => {
+      (none, some(now)) = (old_row, new_row) else return true
+      now.read(private_rows.read_as(now.owner))?.status == :choosing
+    })
+
+    kept_start = tx.keeps_rule("a new order is open and unsent", starts_unsent)
+    proved require kept_start
+
+    steps_in_order = orders.all_changes(before.orders, (_, old_row, new_row) => {
+      (some(was), some(now)) = (old_row, new_row) else return true
+      is_a_step(
+        was.read(private_rows.read_as(was.owner)) else never,
+        now.read(private_rows.read_as(now.owner)) else never,
+      )
+    })
+
+    kept_steps = tx.keeps_rule(
+      "an order moves one step at a time, and isn't reopened once it has a real weight",
+      steps_in_order,
+    )
+    proved require kept_steps
+
+    weighing_holds = orders.all_changes(before.orders, (_, old_row, new_row) => {
+      (some(was), some(now)) = (old_row, new_row) else return true
+      respects_weighing(
+        was.read(private_rows.read_as(was.owner)) else never,
+        now.read(private_rows.read_as(now.owner)) else never,
+      )
+    })
+
+    kept_weighing = tx.keeps_rule(
+      "a weighed order keeps its side, and one that's picked up keeps its weights",
+      weighing_holds,
+    )
+    proved require kept_weighing
+
+    approvals_hold = orders.all_changes(before.orders, (_, old_row, new_row) => {
+      (some(was), some(now)) = (old_row, new_row) else return true
+      respects_approval(
+        was.read(private_rows.read_as(was.owner)) else never,
+        now.read(private_rows.read_as(now.owner)) else never,
+      )
+    })
+
+    kept_approvals = tx.keeps_rule(
+      "a change of cuts unsends an order, and locking one changes nothing in it",
+      approvals_hold,
+    )
+    proved require kept_approvals
+
+    revisions_rise = orders.all_changes(before.orders, (_, old_row, new_row) => {
+      (some(was), some(now)) = (old_row, new_row) else return true
+      is_revised(
+        was.read(private_rows.read_as(was.owner)) else never,
+        now.read(private_rows.read_as(now.owner)) else never,
+      )
+    })
+
+    kept_revisions = tx.keeps_rule("every change to an order raises its revision", revisions_rise)
+    proved require kept_revisions
   }
 }
 
-// These two spell the statuses out, so that they don't share a mistake with the code they check.
+// These spell the statuses out, so that they don't share a mistake with the code they check.
 fn is_only_choosing(was: Order, now: Order) -> Bool {
   (was.status is :choosing | :sent)
     and (now.status is :choosing | :sent)
@@ -131,3 +192,34 @@ fn respects_lock(was: Order, kept: read Order?) -> Bool {
   if was.status is :choosing | :sent { return true }
   kept is some(now) and now.sheet == was.sheet and now.note == was.note
 }
+
+fn is_a_step(was: Order, now: Order) -> Bool {
+  match was.status {
+    :choosing | :sent => now.status is :choosing | :sent | :locked
+    :locked if now.status is :choosing =>
+      was.weights.all(it => it.pounds is none and it.packages is none)
+    :locked => now.status is :locked | :ready
+    :ready | :collected => now.status is :ready | :collected
+  }
+}
+
+fn respects_weighing(was: Order, now: Order) -> Bool {
+  match was.status {
+    :choosing | :sent | :locked => true
+    :ready => now.side == was.side
+    :collected => now.side == was.side and now.weights == was.weights
+  }
+}
+
+// Sending or locking an order approves it as it stood.
+fn respects_approval(was: Order, now: Order) -> Bool {
+  if (was.status is :choosing | :sent) and now.status is :locked {
+    return now.sheet == was.sheet and now.note == was.note and now.side == was.side
+  }
+
+  now.status is :choosing
+    or (now.sheet.choices == was.sheet.choices
+      and now.sheet.ground_package == was.sheet.ground_package)
+}
+
+fn is_revised(was: Order, now: Order) -> Bool { now.revision > was.revision or now == was }

@@ -3,6 +3,7 @@
 import ../share/chart { chart_of, small_chart, t_bone }
 import ../share/sheet { Sheet }
 import ../share/terms { Status }
+import ../share/weights { Weighed }
 import ./order { Forged, entries, forged, order_at, t_bone_order }
 
 // Returns whether the rules let this user make the edit. Only "butcher" is one.
@@ -55,7 +56,7 @@ test "an order never passes to another customer" {
 }
 
 test "a customer changes only the choices and the note on their own open order" {
-  expect may_edit_order("ann", :sent, it => { it.sheet = Sheet(small_chart) })
+  expect may_edit_order("ann", :choosing, it => { it.sheet = Sheet(small_chart) })
   expect may_edit_order("ann", :choosing, it => move(edit it, :sent))
   expect not may_edit_order("bo", :choosing, it => { it.note = "Hello" })
   expect not may_edit_order("ann", :sent, it => move(edit it, :locked))
@@ -76,4 +77,108 @@ test "what's to be cut never changes while an order is locked" {
   expect not may_edit_order(user_id, :locked, it => { it.note = "Thicker" })
   expect not is_allowed(user_id, with_order(:locked), db => db.orders.remove("1"))
   expect may_edit_order("butcher", :locked, it => move(edit it, :choosing))
+}
+
+test "a weighed order's cuts and note don't change either, and it isn't deleted" {
+  status = each(Status.ready, Status.collected)
+  expect not may_edit_order("butcher", status, it => {
+    it.sheet = it.sheet.after(:repack_ground(2))
+  })
+
+  expect not may_edit_order("butcher", status, it => {
+    it.sheet = it.sheet.moved_to(chart_of([t_bone]))
+  })
+
+  expect not may_edit_order("butcher", status, it => { it.note = "Thicker" })
+  expect not is_allowed("butcher", with_order(status), db => db.orders.remove("1"))
+}
+
+test "a new order is open and unsent" {
+  for status in Status.all {
+    opened = Private("ann", order_at(status))
+    expect is_allowed("butcher", State {}, db => db.orders.put("1", opened))
+      == (status is :choosing)
+  }
+}
+
+fn next_statuses(from: Status) -> List<Status> {
+  Status.all.filter(to => may_edit_order("butcher", from, it => move(edit it, to)))
+}
+
+test next_statuses {
+  :choosing  => [:choosing, :sent, :locked]
+  :sent      => [:choosing, :sent, :locked]
+  :locked    => [:choosing, :locked, :ready]
+  :ready     => [:ready, :collected]
+  :collected => [:ready, :collected]
+}
+
+test "an order isn't reopened once it has a real weight" {
+  begun = each(Weighed { id: "ground", pounds: 0 }, Weighed { id: "ground", packages: 3 })
+  cutting = forged(order_at(:locked), it => { it.weights[1] = begun })
+  reopened = Private("ann", forged(cutting, it => move(edit it, :choosing)))
+  var before = State {}
+  before.orders.insert("1", Private("ann", cutting))
+  expect not is_allowed("butcher", before, db => db.orders.put("1", reopened))
+}
+
+test "a weighed order keeps its side, and one that's picked up keeps its weights" {
+  expect Status.all.filter(status => may_edit_order("butcher", status, it => {
+    it.side.tag = "42"
+  })) == [:choosing, :sent, :locked]
+
+  expect may_edit_order("butcher", each(:locked, :ready), it => { it.weights = entries(1, 2) })
+  status = each(Status.collected, Status.ready)
+  expect not may_edit_order("butcher", :collected, it => {
+    it.status = status
+    it.weights = entries(1, 2)
+  })
+}
+
+test "a change of cuts or packing unsends an order" {
+  changed = t_bone_order().sheet.after(
+    each(
+      :choose("Pot roast", []),
+      :remove("T-bone"),
+      :repack("T-bone", :steaks(:two, 1)),
+      :repack_ground(2),
+    )
+  )
+  for status in [Status.choosing, :sent] {
+    is_saved = may_edit_order("ann", :sent, it => {
+      it.sheet = changed
+      it.status = status
+    })
+
+    expect is_saved == (status is :choosing)
+  }
+
+  expect not may_edit_order("butcher", :sent, it => { it.sheet = changed })
+}
+
+fn may_lock_with(make_edit: fn(edit Forged)) -> Bool {
+  may_edit_order("butcher", :sent, it => {
+    move(edit it, :locked)
+    make_edit(edit it)
+  })
+}
+
+test "locking an order changes nothing in it" {
+  expect may_lock_with(_ => {})
+  expect not may_lock_with(it => { it.sheet = it.sheet.after(:repack_ground(2)) })
+  expect not may_lock_with(it => { it.note = "Thicker" })
+  expect not may_lock_with(it => { it.side.hanging = 900 })
+}
+
+test "every change to an order raises its revision" {
+  (user_id, revision) = (each("ann", "butcher"), t_bone_order().revision)
+  expect may_edit_order(user_id, :choosing, it => { it.revision = revision })
+  for rise in [-1, 0, 1] {
+    is_saved = may_edit_order(user_id, :choosing, it => {
+      it.note = "Thicker"
+      it.revision = revision + rise
+    })
+
+    expect is_saved == (rise > 0)
+  }
 }
