@@ -23,7 +23,7 @@ spec fn Sheet.has_cut(self, cut: Cut) -> Bool {
 // ## What each change does
 
 // Whether `Sheet.after` accepts this change.
-spec fn Sheet.allows(self, change: Change) -> Bool {
+pub spec fn Sheet.allows(self, change: Change) -> Bool {
   match change {
     :choose(cut_id, replacing) => any cut in @chart.cuts {
       cut.id == cut_id and every other in @choices {

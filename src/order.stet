@@ -22,6 +22,9 @@ pub type Order {
     not status.is_weighed()
       or (weights.size == sheet.choices.size + 1 and weights.all(it => it.is_complete()))
   claim if @status is :choosing | :sent { @weights.is_empty() } else { are_for(@weights, @sheet) }
+  claim every method except [lock] {
+    if old @status is :choosing | :sent { @status is :choosing | :sent }
+  }
 
 pub Order is store.Row
 
@@ -63,6 +66,9 @@ pub fn Order.check_open(self) {
 
 // "Sent" means that these very choices were approved, so a change takes that back.
 pub fn Order.change_sheet(edit self, change: Change, stamp: Stamp) {
+  claim succeeds == ((old @status is :choosing | :sent) and (old @sheet).allows(change))
+  claim if succeeds { @sheet == (old @sheet).after(change) and @note == old @note }
+
   @check_open()
   changed = @sheet.after(change)
   if changed == @sheet { return }
@@ -72,6 +78,13 @@ pub fn Order.change_sheet(edit self, change: Change, stamp: Stamp) {
 }
 
 pub fn Order.send(edit self, note: Note, stamp: Stamp) {
+  claim succeeds == (old @status is :choosing | :sent)
+  claim if succeeds {
+    @status is :sent and @note == note and @revision > old @revision
+  }
+
+  claim identical(@sheet, old @sheet) and identical(@side, old @side)
+
   @check_open()
   @note = note
   @status = :sent
@@ -79,6 +92,16 @@ pub fn Order.send(edit self, note: Note, stamp: Stamp) {
 }
 
 pub fn Order.update_chart(edit self, newer: Chart, stamp: Stamp) {
+  // The history, which the customer's page reads, names each cut that this takes off.
+  claim if succeeds {
+    every was in old @sheet.choices {
+      (any kept in @sheet.choices { kept.cut.id == was.cut.id })
+        or (@history.last() is some(event)
+          and event.step is :chart_updated(names)
+          and names.has(was.cut.name))
+    }
+  }
+
   @check_open()
   if newer == @sheet.chart { return }
   moved = @sheet.moved_to(newer)
@@ -108,6 +131,13 @@ pub fn Order.correct_side(edit self, side: Side, stamp: Stamp) {
 
 // A butcher needn't wait for the customer to send it, since the meat can't wait either.
 pub fn Order.lock(edit self, stamp: Stamp) {
+  claim succeeds == (old @status is :choosing | :sent)
+  claim if succeeds {
+    @status is :locked and @weights.all(entry => entry.is_blank()) and @revision > old @revision
+  }
+
+  claim identical(@sheet, old @sheet) and identical(@side, old @side) and @note == old @note
+
   if not @status.is_open() { fail calls.invalid("This order is already locked.") }
   @weights = @sheet.choices.map(choice => Weighed { id: choice.cut.id })
   @weights.push(Weighed { id: ground_id })
@@ -130,6 +160,16 @@ pub fn Order.unlock(edit self, stamp: Stamp) {
 
 // Saves the weights so far, or corrects those of an order that's ready.
 pub fn Order.weigh(edit self, entries: [Weighed], is_finished: Bool, stamp: Stamp) {
+  claim succeeds
+    == ((old @status is :locked | :ready)
+      and are_for(entries, @sheet)
+      and total_pounds(entries) <= @side.hanging
+      and (entries.all(entry => entry.is_complete())
+        or (old @status is :locked and not is_finished)))
+  claim if succeeds {
+    @weights == entries and @status == if is_finished { :ready } else { old @status }
+  }
+
   @check_weighable()
   if entries.map(entry => entry.id) != @weights.map(entry => entry.id) {
     fail calls.invalid("Those weights aren't for this order's cuts.")
