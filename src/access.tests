@@ -4,12 +4,11 @@ import server/scenarios { TestClient, anonymous }
 import server/two_worlds
 import ../share/chart { t_bone }
 import ../share/chart_details { CutDetails }
-import ../share/sheet { Change }
 import ./account { joined, signed_in }
-import ./charts { cut_named, enter_small_chart }
+import ./charts { enter_small_chart }
 import ./main { play }
 import ./order { side_tagged }
-import ./orders { Scene, open_for }
+import ./orders { Scene, each_kind_of_change, open_for }
 import ./people { id_of, invited }
 import ./charts
 import ./shop
@@ -104,16 +103,7 @@ fn set_up_users(name: Str) -> Customer {
 
 // The test can't make up these calls, since their ids and revisions have to agree.
 fn fill_in_order(user: TestClient, id: Str) {
-  (strip, roast) = (cut_named(user, "Strip").id, cut_named(user, "Pot roast").id)
-  changes: List<Change> = [
-    :choose(strip, []),
-    :repack(strip, :steaks(:two, 1)),
-    :repack_ground(2),
-    :choose(roast, []),
-    :repack(roast, :by_weight(2)),
-    :remove(roast),
-  ]
-  for change in changes { user.send(Server.orders.change(id, change)) }
+  for change in each_kind_of_change(user) { user.send(Server.orders.change(id, change)) }
   _ = user.send(Server.orders.send(id, seen(user, id), Edit.of("", "Thank you")))
 }
 

@@ -38,6 +38,19 @@ pub fn Scene.chosen(self) -> List<Text> {
   @saved().sheet.choices.map(choice => Text(choice.cut.name))
 }
 
+// Made in this order, each of these changes a new order.
+pub fn each_kind_of_change(user: TestClient) -> List<Change> {
+  (strip, roast) = (cut_named(user, "Strip").id, cut_named(user, "Pot roast").id)
+  [
+    :choose(strip, []),
+    :repack(strip, :steaks(:two, 1)),
+    :repack_ground(2),
+    :choose(roast, []),
+    :repack(roast, :by_weight(2)),
+    :remove(roast),
+  ]
+}
+
 // Gives each line ten pounds in five packages, and marks the order ready.
 pub fn Scene.finishing(self) -> ExportCall<List<Weighed>> {
   blank = @saved().weights
@@ -93,6 +106,22 @@ test "nobody else can change or send an order, and its customer can't lock or un
     expect ann.send(Server.shop.lock(id, scene.seen())) fails e and e.kind is :forbidden
     scene.lock()
     expect ann.send(Server.shop.unlock(id, scene.seen())) fails e and e.kind is :forbidden
+  })
+}
+
+test "each kind of change works for its own customer, and for no other" {
+  play(() => {
+    (scene, bo) = (Scene(), joined("bo"))
+    _ = open_for(scene.sam, "bo", tag: "42")
+    for change in each_kind_of_change(bo) {
+      (call, before) = (Server.orders.change(scene.id, change), scene.saved())
+      expect bo.send(call) fails e and e.kind is :not_found
+      expect anonymous().send(call) fails e and e.kind is :signed_out
+      expect scene.saved() == before
+      scene.ann.send(call)
+      expect scene.saved().sheet == before.sheet.after(change)
+        and scene.saved().sheet != before.sheet
+    }
   })
 }
 

@@ -1,9 +1,13 @@
 // Proofs about whole calls. Nothing runs these: each makes a call as a browser could, with any
 // saved data and any arguments, and is proved to return true.
-import calls { Edit, Seen }
+import calls { CallError, Edit, Seen }
+import error
 import server/backend { Staff, Tx, User }
+import server/private_rows { Private }
+import ../share/sheet { Change }
 import ../share/terms { Note }
-import ./orders
+import ./order { Order }
+import ./orders { OrderView }
 import ./shop
 import ./state { State }
 
@@ -42,4 +46,68 @@ pub fn sends_only_what_was_seen(
 fn is_open_at(db: State, user: User, id: Text, revision: Int) -> Bool {
   shown = orders.one(user, db, id) catch _ { return false }
   (shown.status is :choosing | :sent) and shown.revision == revision
+}
+
+// ## Customers are kept apart
+
+// Each call by which a customer can name an order. Add a case for any new one.
+pub type Call = one | change(Change) | send(Seen<Int>, Edit<Note>)
+
+type Reply = shown(OrderView) | saved | refused(CallError) | failed(error.Error)
+
+fn reply_to(user: User, edit db: State, edit tx: Tx, id: Text, call: Call) -> Reply {
+  make(user, edit db, edit tx, id, call) catch failure {
+    match failure {
+      CallError(refusal) => :refused(refusal)
+      error.Error(fault) => :failed(fault)
+    }
+  }
+}
+
+fn make(user: User, edit db: State, edit tx: Tx, id: Text, call: Call) -> Reply {
+  match call {
+    :one => return :shown(orders.one(user, db, id))
+    :change(change) => orders.change(user, edit db, edit tx, id, change)
+    :send(seen, note) => { _ = orders.send(user, edit db, edit tx, id, seen, note) }
+  }
+
+  :saved
+}
+
+// Someone else's order is refused, in just the way that it would be if it didn't exist.
+pub fn a_strangers_order_seems_not_to_exist(
+  user: User,
+  edit db: State,
+  edit tx: Tx,
+  id: Text,
+  call: Call,
+) -> ProofOnly<Bool> fails nothing {
+  claim result
+
+  if user.role > 0 or db.orders.get(id)?.owner == user.id { return proof_only(true) }
+  with_it = reply_to(user, edit db, edit tx, id, call)
+  db.orders.remove(id)
+  without_it = reply_to(user, edit db, edit tx, id, call)
+  proof_only(with_it is :refused(_) and identical(with_it, without_it))
+}
+
+// Adding or changing someone else's order makes no difference to any order that a customer opens.
+pub fn a_strangers_order_shows_on_no_other(
+  user: User,
+  edit db: State,
+  edit tx: Tx,
+  asked_id: Text,
+  id: Text,
+  theirs: Private<Order>,
+) -> ProofOnly<Bool> fails nothing {
+  claim result
+
+  if user.role > 0 or theirs.owner == user.id or db.orders.get(id)?.owner == user.id {
+    return proof_only(true)
+  }
+
+  before = reply_to(user, edit db, edit tx, asked_id, :one)
+  db.orders.put(id, theirs)
+  after = reply_to(user, edit db, edit tx, asked_id, :one)
+  proof_only(identical(before, after))
 }
