@@ -122,9 +122,14 @@ test "a choice that's still being saved doesn't show on another order" {
     scene = Scene()
     other = open_for(scene.sam, "ann", tag: "42")
     tab = scene.ann.open_tab("/orders/{scene.id}")
-    tab.set_network(:late_request(10s), only: "/_calls/orders/change")
+    tab.set_network(each(:late_request(10s), :lost_request(2)), only: "/_calls/orders/change")
     tab.click("Choose T-bone")
     tab.click("Orders")
+
+    // The page stays on this order until the choice has been saved.
+    expect tab.is_visible("Saving…") and scene.chosen().is_empty()
+    expect becomes_true(30s, () => tab.count(css("a[href='/orders/{other}']")) > 0)
+    expect scene.chosen() == ["T-bone"]
     tab.click(css("a[href='/orders/{other}']"))
     expect tab.is_visible("Choose T-bone") and tab.count(css(".chosen")) == 0
     wait(15s)

@@ -10,9 +10,8 @@ import ./picker { Picker }
 import ./sheet_table { SheetTable }
 
 pub view Choosing(order: OrderView) {
-  live unsaved = Server.orders.change.pending
-    .filter(call => call.args.id == order.id)
-    .map(call => call.args.change)
+  live unsaved =
+    changes_to(order.id, Server.orders.change.pending.map(call => (call.args.id, call.args.change)))
   live current = with_changes(order.sheet, @unsaved)
 
   <LostCuts order={order}/>
@@ -51,6 +50,11 @@ view LostCuts(order: OrderView) {
       "The butcher's chart has changed, which took {locale.list(@lost)} off this order."
     </p>
   }
+}
+
+// The pending calls are the whole tab's, and each has its order's id.
+fn changes_to(order_id: Str, pending: [(Text, Change)]) -> List<Change> {
+  pending.filter(((id, _)) => id == order_id).map(((_, change)) => change)
 }
 
 // A change that no longer applies is skipped here. The server will refuse it, and say why.
