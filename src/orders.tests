@@ -1,6 +1,5 @@
 // Scenes that call the server directly, as anyone could.
 import calls { ExportCall }
-import tasks
 import server/scenarios { TestClient, anonymous, kill, start }
 import ./account { joined, signed_in }
 import ./charts { cut_named, enter_small_chart }
@@ -152,31 +151,6 @@ test "nobody locks or sends choices that they haven't seen" {
     expect ann.send(Server.orders.send(id, old_screen, Edit.of("", ""))) fails e
       and e.code == "changed_elsewhere"
     expect scene.saved().status is :choosing
-  })
-}
-
-test "when rival cuts are chosen at the same moment, only one of them is saved" {
-  play(() => {
-    scene = Scene()
-    racing = [(copy scene.ann, scene.choosing("T-bone")), (copy scene.sam, scene.choosing("Filet"))]
-    replies = simulate(only: [], () => tasks.map_index(2, i => racing[i].0.post_call(racing[i].1)))
-    expect replies.count(reply => reply.status() == 200) == 1
-    expect scene.chosen() == [if replies[0].status() == 200 { "T-bone" } else { "Filet" }]
-  })
-}
-
-test "when a change races a lock, exactly one of them is saved" {
-  play(() => {
-    scene = Scene()
-    racing = [
-      (copy scene.ann, scene.choosing("T-bone")),
-      (copy scene.sam, Server.shop.lock(scene.id, scene.seen())),
-    ]
-
-    replies = simulate(only: [], () => tasks.map_index(2, i => racing[i].0.post_call(racing[i].1)))
-    (is_changed, is_locked) = (replies[0].status() == 200, replies[1].status() == 200)
-    expect is_changed != is_locked
-    expect (scene.saved().status is :locked) == is_locked and scene.chosen().is_empty() == is_locked
   })
 }
 

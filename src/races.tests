@@ -1,0 +1,159 @@
+// Scenes in which several people act on one order at the same time.
+import calls { Edit, ExportCall, Seen }
+import concurrency_check { Timing }
+import tasks
+import server/scenarios { TestClient, wait }
+import ../share/terms { Status }
+import ./account { signed_in }
+import ./charts { cut_named }
+import ./main { play }
+import ./orders { Scene }
+import ./shop
+
+with scenarios
+
+// How many milliseconds the first caller is ahead. A call takes about five.
+type Lead = Int where -5 <= it <= 5
+
+fn race_two(racing: [(TestClient, ExportCall<()>)], lead: Lead) -> List<scenarios.Reply> {
+  delays = [max(-lead, 0), max(lead, 0)]
+  simulate(only: [], () => tasks.map_index(2, i => {
+    if delays[i] > 0 { wait(1ms * delays[i]) }
+    racing[i].0.post_call(racing[i].1)
+  }))
+}
+
+test "when rival cuts are chosen at the same moment, only one of them is saved" (lead: Lead) {
+  set_time_limit(2m)
+  play(() => {
+    scene = Scene()
+    racing = [(copy scene.ann, scene.choosing("T-bone")), (copy scene.sam, scene.choosing("Filet"))]
+    replies = race_two(racing, lead)
+    expect replies.count(reply => reply.status() == 200) == 1
+    expect scene.chosen() == [if replies[0].status() == 200 { "T-bone" } else { "Filet" }]
+  })
+}
+
+test "when a change races a lock, exactly one of them is saved" (lead: Lead) {
+  set_time_limit(2m)
+  play(() => {
+    scene = Scene()
+    racing = [
+      (copy scene.ann, scene.choosing("T-bone")),
+      (copy scene.sam, Server.shop.lock(scene.id, scene.seen())),
+    ]
+
+    replies = race_two(racing, lead)
+    (is_changed, is_locked) = (replies[0].status() == 200, replies[1].status() == 200)
+    expect is_changed != is_locked
+    expect (scene.saved().status is :locked) == is_locked and scene.chosen().is_empty() == is_locked
+  })
+}
+
+// ## Three people against a plain model
+
+type Move = choose_t_bone | choose_filet | swap_to_filet | remove_filet | send | lock | unlock
+type Moves = List<Move> where 1 <= it.size <= 4
+
+// Each person looks at the order, and then makes a move on what they saw.
+type Request = look | act(Move, seen_revision: Int)
+type Answer = saw(Model) | saved | refused
+
+data Model { cuts: List<Text> = [], status: Status = :choosing, revision: Int = 1 }
+
+fn Model.answer(edit self, request: Request) -> Answer {
+  :act(move, seen) = request else return :saw(self)
+  is_open = @status is not :locked
+  is_allowed = match move {
+    :choose_t_bone => is_open and @cuts != ["Filet"]
+    :choose_filet => is_open and @cuts != ["T-bone"]
+    :swap_to_filet | :remove_filet => is_open
+    :send | :lock => is_open and seen == @revision
+    :unlock => not is_open and seen == @revision
+  }
+
+  if not is_allowed { return :refused }
+  cuts: List<Text> = match move {
+    :choose_t_bone => ["T-bone"]
+    :choose_filet | :swap_to_filet => ["Filet"]
+    :remove_filet => @cuts.filter(name => name != "Filet")
+    :send | :lock | :unlock => copy @cuts
+  }
+
+  if cuts != @cuts or move is :send | :lock | :unlock {
+    @cuts = cuts
+    @status = match move {
+      :send => :sent
+      :lock => :locked
+      else => :choosing
+    }
+
+    @revision += 1
+  }
+
+  :saved
+}
+
+data Ids { order: Text, t_bone: Text, filet: Text }
+
+fn ask(client: TestClient, ids: Ids, request: Request) -> Answer {
+  id = ids.order
+  :act(move, revision) = request else {
+    shown = client.send(Server.orders.one(id)) catch _ { return :refused }
+    cuts = shown.sheet.choices.map(choice => Text(choice.cut.name))
+    return :saw(Model { cuts, status: shown.status, revision: shown.revision })
+  }
+
+  seen = Seen.of(revision)
+  reply = match move {
+    :choose_t_bone => client.post_call(Server.orders.change(id, :choose(ids.t_bone, [])))
+    :choose_filet => client.post_call(Server.orders.change(id, :choose(ids.filet, [])))
+    :swap_to_filet => client.post_call(Server.orders.change(id, :choose(ids.filet, [ids.t_bone])))
+    :remove_filet => client.post_call(Server.orders.change(id, :remove(ids.filet)))
+    :send => client.post_call(Server.orders.send(id, seen, Edit.of("", "")))
+    :lock => client.post_call(Server.shop.lock(id, seen))
+    :unlock => client.post_call(Server.shop.unlock(id, seen))
+  }
+
+  expect reply.status() < 500
+  if reply.status() == 200 { :saved } else { :refused }
+}
+
+test "whatever three people do at once, it's as if they had taken turns" (
+  anns: Moves,
+  sams: Moves,
+  admins: Moves,
+) {
+  set_time_limit(2m)
+  play(() => {
+    Scene { sam, ann, id } = Scene()
+    ids = Ids { order: id, t_bone: cut_named(sam, "T-bone").id, filet: cut_named(sam, "Filet").id }
+    people: List<(TestClient, List<Move>)> = [
+      (ann, anns.map(move => if move is :lock | :unlock { Move.send } else { move })),
+      (sam, sams),
+      (signed_in("admin"), admins),
+    ]
+
+    pace = Timing { gaps: [0s, 0s, 1ms, 4ms] }
+    made = concurrency_check.merge(tasks.map_index(3, i => people[i].1.flat_map(move => {
+      look = concurrency_check.call(Request.look, pace, request => ask(people[i].0, ids, request))
+      some(:saw(shown)) = look.result else panic("they may all see this order")
+      act = concurrency_check.call(
+        Request.act(move, shown.revision),
+        pace,
+        request => ask(people[i].0, ids, request),
+      )
+      [copy look, act]
+    })))
+
+    wait(1s)
+    last = concurrency_check.call(Request.look, pace, request => ask(people[0].0, ids, request))
+    all = made + [last]
+    expect all.all(call => call.result is not none)
+    expect concurrency_check.find_violation(
+      Model {},
+      all,
+      (model, call) => call.result == model.answer(call.request),
+    ) is none
+  })
+}
