@@ -14,6 +14,7 @@ The brief is silent on these, so each has the answer that the app gives today.
 - The estimated pounds add up to the side's usable weight. Whatever isn't chosen is ground beef, and that's never less than nothing.
 - A cut is only ever ruled out by a chosen cut that uses one of its sections.
 - A swap never takes away a cut that I wasn't told about.
+- A change never adds, drops or repacks a cut that it isn't about.
 - No side is promised to two customers at once.
 
 **Customers**
@@ -27,6 +28,7 @@ The brief is silent on these, so each has the answer that the app gives today.
 - I never lock an order that has changed since I looked at it.
 - What's to be cut never changes while an order is locked, even for a butcher.
 - An order isn't ready until every line has its real weight, and those never come to more than the side weighed.
+- An order isn't reopened while it has a real weight. Its side is fixed once it's ready, and so are its weights while it's picked up.
 
 **The admin** is a butcher who also gives out roles. Anyone can join as a customer.
 

@@ -13,21 +13,31 @@ Admins give roles, and can demote or disable each other. Butchers can invite cus
 ## What's proved, and what's only tested
 `stet prove --thorough` proves these:
 
-| Rule | Where |
-|-|-|
-| No section is used by two chosen cuts. | share/sheet.stet |
-| The estimate's lines add up to the usable weight that it's given, and none is negative. Each chosen cut gets its share, rounded down, and ground beef gets the rest. | share/estimate.stet |
-| Choosing a cut never takes off another that wasn't named as one to give up. Which ones the page names is only tested. | share/sheet.stet |
-| No mutation changes the cuts, packing or note of a locked order, or deletes one. That the person is told why is only tested. | src/state.stet |
-| Only a butcher changes the chart, opens, cancels, locks or unlocks an order, or changes its side or real weights. A customer changes no order but their own, and no order passes to another customer. | src/state.stet |
-| One function opens a saved order, and it does so just for that order's customer or a butcher. Only the store's rules and indexes also look inside. | src/access.stet, src/main.stet |
+| Rule | Where the proof stops | Where |
+|-|-|-|
+| No two sections or cuts on a chart share an id, no cut has the ground beef's, and a cut uses only sections that are on the chart. | That their names differ, and that a fair edit is accepted, is only tested. | share/chart.stet, src/chart_edits.stet |
+| No section is used by two chosen cuts. Each chosen cut is on its order's chart, is chosen once, and has a packing that suits it. | The order that they're listed in is only tested. | share/sheet.stet |
+| A change to a sheet does just what it asks, and leaves the other cuts and packing alone. It's refused only for a cut that's missing, a packing that doesn't suit, or a rival that wasn't given up. | The words of a refusal are only tested. | share/sheet.stet, share/sheet_promises.stet |
+| The cuts that are named as ruled out are exactly those that share a section. Just those stand in a choice's way, and a swap takes off just those. | That a card shows those names, and its button sends them, is only tested. | share/sheet_promises.stet |
+| A newer chart adds no cut, and keeps each packing that still suits. It takes a cut off only if that's no longer offered, or competes with an earlier one that's kept. The order's history names each cut that went. | That the page shows them is only tested. | share/sheet.stet, src/order.stet |
+| The usable weight is its share of the hanging weight, rounded down. The estimate's lines add up to the weight that it's given, and none is negative. Each chosen cut gets its share, rounded down, and ground beef gets the rest. Each line has the chosen packing, and just enough packages. | That the page passes in the order's own usable weight, and its totals, are only tested. | share/terms.stet, share/estimate.stet |
+| An open order has no real weights, and any other has an entry for each of its own lines. Weights are accepted exactly when the order is locked or ready, they're for those lines, they don't exceed the hanging weight, and they're complete if it's to be ready. | That the mutation passes on what was typed is only tested. | src/order.stet |
+| No mutation changes the cuts, packing or note of a locked order, or deletes one. An open order accepts any change that its sheet does. | That the mutation passes on the change, and that the person is told why it's refused, is only tested. | src/state.stet, src/order.stet |
+| An order starts unsent, is locked before it's ready, and is ready before it's picked up. It isn't reopened while it has a real weight. Its side is fixed once it's ready, and its weights while it's picked up. | That an unlock, a correction or a pickup is accepted is only tested. | src/state.stet |
+| Every change to an order raises its revision, and a change of cuts or packing unsends it. It's only sent or locked at the revision that the caller gives, and locking leaves its cuts, note and side alone. | That the page gives the revision that it showed is only tested. | src/state.stet, src/promises.stet, src/main.stet |
+| Only a butcher changes the chart, opens, cancels, locks or unlocks an order, or changes its side or real weights. A customer changes no order but their own, and no order passes to another customer. | Signing in and giving roles are only tested. | src/state.stet |
+| One function opens a saved order, and just for its customer or a butcher. Only the store's rules and indexes also look inside. A customer who reads, changes or sends another's order is refused just as if it didn't exist. | That no other reply, such as their list of orders, gives one away is only tested. Nothing checks how long a reply takes. | src/access.stet, src/promises.stet, src/main.stet |
 
-These are checked on every save, and tested: no side is promised twice, a ready order has every line weighed, and the real weights don't exceed the hanging weight.
+The proofs assume that Stet's store works as it says. Those in src/state.stet cover every mutation, including any that's added later.
 
-The rest is only tested, by `stet test --thorough --scripts`. That includes everything the page shows, the number of packages, the refusal to send or lock an order that has changed unseen, the mail, and that no reply tells one customer about another's order. The tests also cover races, lost replies, restarts and crashes.
+These are checked at run time, and tested: no side is promised twice, and only a butcher sets someone else's name. Every order is also checked, however it was changed, for having every line weighed if it's ready, and for real weights that exceed the hanging weight. A chart, a sheet or an order that's read back is checked against the conditions on its type.
+
+The rest is only tested, by `stet test --thorough --scripts`. That includes everything the page shows, and the mail. The tests also cover races, lost replies, restarts and crashes.
+
+The access test reports one case of `orders.change` as not tested. That's `:repack`, for which it never makes up the id of a chosen cut. A scene in src/orders.tests sends every case as a stranger, and the proof in the last row covers them all.
 
 ## The code
-- share/ has the chart, the cut sheet and the estimate, which both the server and the page use.
+- share/ has the chart, the cut sheet and the estimate, which both the server and the page use. sheet_promises.stet says what each change to a sheet has to do.
 - src/ is the server. Start at state.stet for the data and its rules, order.stet for an order's life, and access.stet for who sees what. orders.stet has the customer's calls, and shop.stet and charts.stet the butcher's.
 - site/ is the page, which starts in site/src/app.stet.
 
