@@ -84,6 +84,8 @@ proof fn shares_fit_in_the_sections(choices: [Choice], sections: [Section]) {
   claim choices.sum(choice => choice.cut.share.units) <= total_share(sections)
 
   sum_le(choices, choice => choice.cut.share.units, choice => choice.cut.room_in(sections))
+
+  // Adding up each cut's sections counts a section once for each cut that uses it.
   prove every section in sections {
     section.share.units * times_used(choices, section)
       == choices.sum(choice => if choice.cut.takes(section) { section.share.units } else { 0 })
@@ -98,6 +100,8 @@ proof fn shares_fit_in_the_sections(choices: [Choice], sections: [Section]) {
     choice => choice.cut.room_in(sections),
     section => section.share.units * times_used(choices, section),
   )
+
+  // And that's once at most.
   sum_le(
     sections,
     section => section.share.units * times_used(choices, section),

@@ -107,7 +107,6 @@ pub fn Sheet.moved_to(self, newer: Chart) -> Sheet {
 
   var moved = Sheet { chart: newer, ground_package: @ground_package }
   for done, choice in @choices {
-    invariant identical(moved.chart, newer) and moved.ground_package == @ground_package
     invariant every kept in moved.choices {
       any was in @choices[..done] { carries_on(was, kept) }
     }

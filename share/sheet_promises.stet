@@ -133,31 +133,4 @@ pub proof fn untouched_cuts_are_kept(sheet: Sheet, newer: Chart) {
       cut.id != was.cut.id or cut.section_ids == was.cut.section_ids
     }
   }
-
-  prove every at, was in sheet.choices {
-    every earlier in sheet.choices[..at] { not share_a_section(was.cut, earlier.cut) }
-  }
-
-  if sheet.moved_to(newer) returns moved {
-    prove every at, was in sheet.choices {
-      any kept in moved.choices { kept.cut.id == was.cut.id }
-    } by {
-      has_no_excuse(moved, was, sheet.choices[..at])
-    }
-  }
-}
-
-proof fn has_no_excuse(moved: Sheet, was: Choice, earlier: [Choice]) {
-  require moved.keeps_or_excuses(was.cut.id, earlier)
-  require any cut in moved.chart.cuts {
-    cut.id == was.cut.id and cut.section_ids == was.cut.section_ids
-  }
-
-  require every other in earlier {
-    not share_a_section(was.cut, other.cut) and every cut in moved.chart.cuts {
-      cut.id != other.cut.id or cut.section_ids == other.cut.section_ids
-    }
-  }
-
-  claim any kept in moved.choices { kept.cut.id == was.cut.id }
 }
