@@ -1,8 +1,9 @@
 // Scenes in which a butcher mends an order.
 import calls { Seen }
 import test_tabs { css }
-import server/scenarios { wait }
+import server/scenarios { TestClient, wait }
 import ../share/chart_details { CutDetails }
+import ./account { signed_in }
 import ./charts { cut_named }
 import ./main { play }
 import ./order_screen { sheet_rows }
@@ -29,6 +30,11 @@ test "a corrected weight changes the customer's estimate" {
   })
 }
 
+fn stop_offering(butcher: TestClient, name: Str) {
+  cut = cut_named(butcher, name)
+  butcher.send(Server.charts.remove_cut(cut.id, Seen.of(CutDetails(cut))))
+}
+
 test "an order keeps its chart until it's updated, and then the customer is told what went" {
   play(() => {
     scene = Scene()
@@ -36,8 +42,7 @@ test "an order keeps its chart until it's updated, and then the customer is told
     (tab, ann) =
       (scene.sam.open_tab("/orders/{scene.id}"), scene.ann.open_tab("/orders/{scene.id}"))
     expect not tab.is_visible("Update this order")
-    filet = cut_named(scene.sam, "Filet")
-    scene.sam.send(Server.charts.remove_cut(filet.id, Seen.of(CutDetails(filet))))
+    stop_offering(scene.sam, "Filet")
     wait(5s)
     expect ann.texts(css(".chosen h3")) == ["Strip", "Filet"]
     expect tab.has_text(css(".alert"), "Updating it takes off Filet.")
@@ -52,6 +57,34 @@ test "an order keeps its chart until it's updated, and then the customer is told
     expect ann.has_text(css("form"), "has changed since") and scene.saved().status is :choosing
     ann.click("Send to the butcher")
     expect ann.count(css(".alert")) == 0
+  })
+}
+
+test "an update is stopped once if the chart has just changed what it would take off" {
+  play(() => {
+    (scene, admin) = (Scene(), signed_in("admin"))
+    for name in ["Filet", "Strip"] { scene.ann.send(scene.choosing(name)) }
+    stop_offering(admin, "Pot roast")
+    tab = scene.sam.open_tab("/orders/{scene.id}")
+    expect tab.has_text(css(".alert"), "Updating it keeps every chosen cut.")
+
+    // The other butcher's edit either overtakes the press, or shows a moment before it.
+    is_overtaken = each(true, false)
+    if is_overtaken {
+      tab.set_network(:late_request(2s))
+      tab.click("Update this order")
+    }
+
+    stop_offering(admin, "Filet")
+    wait(15s)
+    if not is_overtaken { tab.click("Update this order") }
+    expect scene.chosen() == ["Strip", "Filet"]
+    expect tab.has_text(css("body"), "has changed since")
+    expect tab.has_text(css(".alert"), "Updating it takes off Filet.")
+
+    tab.set_network(:ok)
+    tab.click("Update this order")
+    expect scene.chosen() == ["Strip"]
   })
 }
 
