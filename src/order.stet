@@ -92,6 +92,10 @@ pub fn Order.send(edit self, note: Note, stamp: Stamp) {
 }
 
 pub fn Order.update_chart(edit self, newer: Chart, stamp: Stamp) {
+  claim if succeeds {
+    @sheet == if newer == old @sheet.chart { old @sheet } else { (old @sheet).moved_to(newer) }
+  }
+
   // The history, which the customer's page reads, names each cut that this takes off.
   claim if succeeds {
     every was in old @sheet.choices {

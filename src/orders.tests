@@ -1,6 +1,7 @@
 // Scenes that call the server directly, as anyone could.
 import calls { ExportCall }
 import server/scenarios { TestClient, anonymous, kill, start }
+import ../share/update_warning { UpdateWarning }
 import ./account { joined, signed_in }
 import ./charts { cut_named, enter_small_chart }
 import ./main { play }
@@ -201,7 +202,8 @@ test "only a butcher corrects, updates or cancels an order, and a locked one isn
     Scene { sam, ann, id } = scene
     heavier = Edit.of(side_tagged("41"), Side { ..side_tagged("41"), hanging: 900 })
     expect ann.send(Server.shop.correct_side(id, heavier)) fails e and e.kind is :forbidden
-    expect ann.send(Server.shop.update_chart(id, scene.seen())) fails e and e.kind is :forbidden
+    warning = Seen.of(UpdateWarning { revision: scene.saved().revision, lost_cuts: [] })
+    expect ann.send(Server.shop.update_chart(id, warning)) fails e and e.kind is :forbidden
     expect ann.send(Server.shop.cancel(id, scene.seen())) fails e and e.kind is :forbidden
     scene.lock()
     expect sam.send(Server.shop.cancel(id, scene.seen())) fails e

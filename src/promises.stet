@@ -6,6 +6,7 @@ import server/backend { Staff, Tx, User }
 import server/private_rows { Private }
 import ../share/sheet { Change }
 import ../share/terms { Note }
+import ../share/update_warning { UpdateWarning }
 import ./order { Order }
 import ./orders { OrderView }
 import ./shop
@@ -41,6 +42,24 @@ pub fn sends_only_what_was_seen(
   is_as_seen = is_open_at(db, user, id, seen.value)
   _ = orders.send(user, edit db, edit tx, id, seen, note) catch _ { return true }
   is_as_seen
+}
+
+// Whatever the chart has become since, an update takes off only cuts that the warning named.
+pub fn updates_only_as_warned(
+  staff: Staff,
+  edit db: State,
+  edit tx: Tx,
+  id: Text,
+  seen: Seen<UpdateWarning>,
+) -> Bool fails nothing {
+  claim result
+
+  before = orders.one(User.of_staff(staff), db, id) catch _ { return true }
+  shop.update_chart(staff, edit db, edit tx, id, seen) catch _ { return true }
+  after = orders.one(User.of_staff(staff), db, id) catch _ { return false }
+  before.sheet.choices.all(was => {
+    seen.value.lost_cuts.has(was.cut) or after.sheet.choices.any(kept => kept.cut.id == was.cut.id)
+  })
 }
 
 fn is_open_at(db: State, user: User, id: Text, revision: Int) -> Bool {

@@ -3,6 +3,7 @@ import calls { Edit, Seen }
 import server/backend { Staff, Tx, User }
 import server/private_rows { Private }
 import ../share/terms { Side, Status }
+import ../share/update_warning { UpdateWarning }
 import ../share/weights { Weighed }
 import ./access { Found }
 import ./account
@@ -68,9 +69,9 @@ export mutation update_chart(
   edit db: State,
   edit tx: Tx,
   id: Text,
-  seen_revision: Seen<Int>,
+  seen: Seen<UpdateWarning>,
 ) {
-  var found = as_seen(db, staff, id, seen_revision)
+  var found = as_seen(db, staff, id, Seen.of(seen.value.revision))
   found.order.update_chart(db.chart, account.stamp(db, tx))
   access.save(edit db, found)
 }

@@ -4,6 +4,7 @@ import icons { Icon }
 import router
 import widgets/dialog
 import widgets/menus { Menu, MenuItem }
+import ../../share/update_warning { UpdateWarning }
 import ../../src/charts
 import ../../src/orders { OrderView }
 import ../../src/shop
@@ -45,24 +46,28 @@ pub view OrderMenu(order: OrderView) {
 // Draws nothing unless the shop's chart is newer than this order's.
 pub view ChartUpdate(order: OrderView) {
   live offered = Server.charts.current()
-  live decision = calls.deciding_on(order.revision)
 
   if @offered is some(offered) and offered != order.sheet.chart {
-    lost = order.sheet.lost_in(order.sheet.moved_to(offered))
-    <div class="alert warning screen-only">
-      <div class="row">
-        <span>
-          "The chart has changed since this order was opened. "
-          if lost.is_empty() {
-            "Updating it keeps every chosen cut."
-          } else {
-            "Updating it takes off {wording.names_of(lost)}."
-          }
-        </span>
-        <button class="small" on.click={await Server.shop.update_chart(order.id, @decision.seen)}>
-          "Update this order"
-        </button>
-      </div>
-    </div>
+    <Warning id={order.id} shown={UpdateWarning(order.revision, order.sheet, offered)}/>
   }
+}
+
+view Warning(id: Str, shown: UpdateWarning) {
+  live decision = calls.deciding_on(shown)
+
+  <div class="alert warning screen-only">
+    <div class="row">
+      <span>
+        "The chart has changed since this order was opened. "
+        if shown.lost_cuts.is_empty() {
+          "Updating it keeps every chosen cut."
+        } else {
+          "Updating it takes off {wording.names_of(shown.lost_cuts)}."
+        }
+      </span>
+      <button class="small" on.click={await Server.shop.update_chart(id, @decision.seen)}>
+        "Update this order"
+      </button>
+    </div>
+  </div>
 }
