@@ -26,6 +26,7 @@ The brief is silent on these, so each has the answer that the app gives today.
 - Only a butcher changes the chart, opens, cancels, locks or unlocks an order, or enters real weights.
 - A butcher sees every order, and can choose cuts for a customer who phones in.
 - I never lock an order that has changed since I looked at it.
+- Bringing an order up to date never takes off a cut that I wasn't warned of.
 - What's to be cut never changes while an order is locked, even for a butcher.
 - An order isn't ready until every line has its real weight, and those never come to more than the side weighed.
 - An order isn't reopened while it has a real weight. Its side is fixed once it's ready, and so are its weights while it's picked up.

@@ -19,7 +19,7 @@ Admins give roles, and can demote or disable each other. Butchers can invite cus
 | No section is used by two chosen cuts. Each chosen cut is on its order's chart, is chosen once, and has a packing that suits it. | The order that they're listed in is only tested. | share/sheet.stet |
 | A change to a sheet does just what it asks, and leaves the other cuts and packing alone. It's refused only for a cut that's missing, a packing that doesn't suit, or a rival that wasn't given up. | The words of a refusal are only tested. | share/sheet.stet, share/sheet_promises.stet |
 | The cuts that are named as ruled out are exactly those that share a section. Just those stand in a choice's way, and a swap takes off just those. | That a card shows those names, and its button sends them, is only tested. | share/sheet_promises.stet |
-| A newer chart adds no cut, and keeps each packing that still suits. It takes a cut off only if that's no longer offered, or competes with an earlier one that's kept. The order's history names each cut that went. | That the page shows them is only tested. | share/sheet.stet, src/order.stet |
+| A newer chart adds no cut, and keeps each packing that still suits. It takes a cut off only if that's no longer offered, or competes with an earlier one that's kept. No cut goes unless the butcher's warning named it, and the order's history names each one that went. | That the page shows the warning and the history is only tested. | share/sheet.stet, src/order.stet, src/promises.stet |
 | The usable weight is its share of the hanging weight, rounded down. The estimate's lines add up to the weight that it's given, and none is negative. Each chosen cut gets its share, rounded down, and ground beef gets the rest. Each line has the chosen packing, and just enough packages. | That the page passes in the order's own usable weight, and its totals, are only tested. | share/terms.stet, share/estimate.stet |
 | An open order has no real weights, and any other has an entry for each of its own lines. Weights are accepted exactly when the order is locked or ready, they're for those lines, they don't exceed the hanging weight, and they're complete if it's to be ready. | That the mutation passes on what was typed is only tested. | src/order.stet |
 | No mutation changes the cuts, packing or note of a locked order, or deletes one. An open order accepts any change that its sheet does. | That the mutation passes on the change, and that the person is told why it's refused, is only tested. | src/state.stet, src/order.stet |

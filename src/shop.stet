@@ -71,7 +71,8 @@ export mutation update_chart(
   id: Text,
   seen: Seen<UpdateWarning>,
 ) {
-  var found = as_seen(db, staff, id, Seen.of(seen.value.revision))
+  var found = access.find(db, User.of_staff(staff), id)
+  seen.check_unchanged(UpdateWarning(found.order.revision, found.order.sheet, db.chart))
   found.order.update_chart(db.chart, account.stamp(db, tx))
   access.save(edit db, found)
 }
