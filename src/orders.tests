@@ -96,6 +96,15 @@ test "a side isn't promised twice, however its tag is typed" {
   })
 }
 
+test "a side isn't promised twice because of a second space in its farm's name" {
+  play(() => {
+    (sam, (_, bo_id)) = (Scene().sam, invited("bo"))
+    same = Side { ..side_tagged("41"), farm: "Hill  Farm" }
+    expect sam.send(Server.shop.open(bo_id, same)) fails e
+      and e.message == "The left side of that animal is already promised to ann."
+  })
+}
+
 test "nobody else can change or send an order, and its customer can't lock or unlock it" {
   play(() => {
     (scene, bo) = (Scene(), joined("bo"))
