@@ -42,6 +42,7 @@ The brief is silent on these, so each has the answer that the app gives today.
 - A butcher can lock an order that hasn't been sent, and can unlock one as long as no real weight is entered. It then has to be sent again.
 - A butcher can correct the real weights until the order is picked up, and can undo a pickup.
 - A side is known by its farm, its tag and its half. Those can be used again once it has been picked up.
+- Two farms, tags, sections or cuts have the same name if they differ only in case, the amount of space between words, a curly apostrophe or characters that can't be seen.
 - An order's history keeps only each person's latest change, sending and weighing, and all of its other steps.
 - Bringing an order up to date with the chart takes off any cut that's no longer offered, or that now competes with one listed before it. The customer is told which.
 - A butcher can correct a side's details until the order is ready, even while it's locked. Canceling an order deletes it, and only works while it isn't locked.

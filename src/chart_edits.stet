@@ -1,9 +1,9 @@
 // Each of these returns the chart with one edit made, or tells the butcher why it can't be. They
 // never panic, so none of them gets as far as a chart that breaks its conditions.
 import calls
-import unicode
 import ../share/chart { Chart, Cut, Section, ground_id, total_share }
 import ../share/measures { Percent, whole }
+import ./spelling
 
 // Adds the section, or replaces the one that has its id.
 pub fn with_section(old_chart: Chart, section: Section) -> Chart {
@@ -82,7 +82,7 @@ pub fn without_cut(old_chart: Chart, cut: Cut) -> Chart {
   Chart(copy old_chart.sections, old_chart.cuts.filter(other => other.id != cut.id))
 }
 
-fn is_same_name(one: Str, other: Str) -> Bool { unicode.name_key(one) == unicode.name_key(other) }
+fn is_same_name(one: Str, other: Str) -> Bool { spelling.key_of(one) == spelling.key_of(other) }
 
 // An edited item keeps its place, and a new one goes last.
 fn put<T: Copy>(items: [T], item: T, is_replaced: fn(T) -> Bool) -> List<T> {

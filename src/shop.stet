@@ -164,8 +164,9 @@ fn as_seen(db: State, staff: Staff, id: Str, seen_revision: Seen<Int>) -> Found 
 }
 
 fn check_side_is_free(db: State, id: Str, side: Side) {
-  if db.orders.find(it => it.side, side_key(side)) is some((other_id, other)) and other_id != id {
-    customer = account.name_of(db, other.owner)
+  for other in db.orders.all_with_key(it => it.side, side_key(side)) {
+    if other.key() == id { continue }
+    customer = account.name_of(db, other.value().owner)
     fail calls.invalid(
       "The {side.half.name} side of that animal is already promised to {customer}."
     )

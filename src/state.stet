@@ -1,6 +1,5 @@
 // What the server saves, and the rules that it follows. Rows are held in memory, and each change is
 // synced to a log on disk before the reply is sent.
-import unicode
 import server/members
 import server/private_rows { Private }
 import server/saved_state
@@ -9,6 +8,7 @@ import ../share/chart { Chart, empty_chart }
 import ../share/terms { Side }
 import ./order { Order }
 import ./roles { Role }
+import ./spelling
 
 // A form shows the message that follows each `where`.
 pub type UserName = Text
@@ -33,14 +33,17 @@ pub data OrderIndexes {
 pub OrderIndexes is store.Indexes<Text, Private<Order>> {
   fn add_keys(edit self, _id: Text, stored: Private<Order>) {
     @customer.add(stored.owner)
-    is_collected = stored.read_for_index(@place).status is :collected
-    @place.add(place_key(is_collected))
+    @place.add(place_key(stored.read_for_index(@place).status is :collected))
 
-    // No side is promised twice. Farms reuse their tags, so one that has left the shop is let go.
-    if not is_collected {
-      @side.add_unique(side_key(stored.read_for_index(@side).side))
-    }
+    // `State.rules` keeps these unique. With `add_unique`, the server wouldn't start on saved
+    // orders whose sides an earlier release told apart.
+    if promised_side(stored.read_for_index(@side)) is some(key) { @side.add(key) }
   }
+}
+
+// Farms reuse their tags, so a side that has left the shop is let go.
+fn promised_side(saved: Order) -> Text? {
+  if saved.status is :collected { none } else { side_key(saved.side) }
 }
 
 pub fn place_key(is_collected: Bool) -> Text {
@@ -48,7 +51,7 @@ pub fn place_key(is_collected: Bool) -> Text {
 }
 
 pub fn side_key(side: Side) -> Text {
-  "{unicode.name_key(side.farm)}\n{unicode.name_key(side.tag)}\n{side.half.name}"
+  "{spelling.key_of(side.farm)}\n{spelling.key_of(side.tag)}\n{side.half.name}"
 }
 
 pub const database = saved_state.Database<State>.new()
@@ -77,6 +80,17 @@ pub State is saved_state.Stored {
 
     only_own_name = names.all_changes(before.names, (member_id, _, _) => member_id == tx.user_id)
     tx.guard_rule("only a butcher can set someone else's name", is_butcher or only_own_name)
+
+    sides_are_free = orders.all_new_values(
+      before.orders,
+      row => promised_side(row.read(private_rows.read_as(row.owner)) else never),
+      promised => {
+        key = promised else return true
+        orders.count_by(it => it.side, key) <= 1
+      },
+    )
+
+    tx.guard_rule("no side is promised twice", sides_are_free)
 
     kept_chart =
       tx.keeps_rule("only a butcher changes the chart", is_butcher or new_chart == before.chart)

@@ -46,6 +46,30 @@ fn move(edit parts: Forged, status: Status) {
   parts.status = status
 }
 
+test "no side is promised twice, until it has been picked up" {
+  second = Private("bo", t_bone_order())
+  for status in Status.all {
+    expect is_allowed("butcher", with_order(status), db => db.orders.put("2", second))
+      == (status is :collected)
+  }
+
+  var both = with_order(:collected)
+  both.orders.insert("2", second)
+  returned = forged(order_at(:collected), it => { it.status = :ready })
+  expect not is_allowed("butcher", both, db => db.orders.put("1", Private("ann", returned)))
+}
+
+test "two saved orders that already share a side can still be changed, and told apart" {
+  var both = with_order(:choosing)
+  both.orders.insert("2", Private("bo", t_bone_order()))
+  (noted, retagged) = (
+    forged(t_bone_order(), it => { it.note = "Thicker" }),
+    forged(t_bone_order(), it => { it.side.tag = "42" }),
+  )
+  expect is_allowed("bo", both, db => db.orders.put("2", Private("bo", noted)))
+  expect is_allowed("butcher", both, db => db.orders.put("2", Private("bo", retagged)))
+}
+
 test "an order never passes to another customer" {
   moved = Private("bo", forged(t_bone_order(), _ => {}))
   expect not is_allowed(
