@@ -1,12 +1,14 @@
 // Scenes that call the server directly, as anyone could.
 import calls { ExportCall }
-import server/scenarios { TestClient, anonymous, kill, start }
+import server/scenarios { TestClient, anonymous, checkpoint, kill, start }
+import ../share/terms { Step }
 import ../share/update_warning { UpdateWarning }
-import ./account { joined, signed_in }
+import ./account { joined, mailed_code, signed_in }
 import ./charts { cut_named, enter_small_chart }
 import ./main { play }
 import ./order { side_tagged }
 import ./people { id_of, invited }
+import ./reset
 import ./shop
 
 with scenarios
@@ -161,6 +163,18 @@ test "nobody locks or sends choices that they haven't seen" {
     expect ann.send(Server.orders.send(id, old_screen, Edit.of("", ""))) fails e
       and e.code == "changed_elsewhere"
     expect scene.saved().status is :choosing
+  })
+}
+
+test "a change by one person stays in the history after one by another of the same name" {
+  play(() => {
+    (scene, since) = (Scene(), checkpoint())
+    signed_in("admin").send(Server.people.invite("ann", "namesake@example.com", :butcher))
+    anonymous().send(Server.reset.set_password(mailed_code("namesake", since), "a-password"))
+    signed_in("namesake").send(scene.choosing("Filet"))
+    scene.ann.send(scene.choosing("Strip"))
+    expect scene.saved().history.map(event => (event.by, event.step))
+      == [("sam", Step.opened), ("ann", Step.changed), ("ann", Step.changed)]
   })
 }
 
