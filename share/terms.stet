@@ -59,8 +59,3 @@ pub type Step =
   | ready
   | collected
   | uncollected
-
-// A line of an order's history. `by` is the person's name.
-pub data Event { step: Step, by: Text, at: Moment }
-
-pub Event is Json

@@ -12,7 +12,9 @@ pub type UserName = state.UserName
 
 pub fn name_of(db: State, user_id: Str) -> Text { db.names.get(user_id) else "" }
 
-pub fn stamp(db: State, tx: Tx) -> Stamp { Stamp { by: name_of(db, tx.user_id), at: tx.now } }
+pub fn stamp(db: State, tx: Tx) -> Stamp {
+  Stamp { by: name_of(db, tx.user_id), by_id: tx.user_id, at: tx.now }
+}
 
 pub data Me { name: Text, is_butcher: Bool, is_admin: Bool }
 

@@ -1,11 +1,17 @@
 // An order as it's saved, and what can be done to one. Who may do each thing is in access.stet.
 import calls
+import json { Json }
 import server/store
 import ../share/chart { Chart, ground_id }
 import ../share/estimate
 import ../share/sheet { Change, Sheet }
-import ../share/terms { Event, Note, Side, Status, Step }
+import ../share/terms { Note, Side, Status, Step }
 import ../share/weights { Weighed, total_pounds }
+
+// `by` is the person's name, and `by_id` their account's id, which early releases didn't save.
+pub data Event { step: Step, by: Text, at: Moment, by_id: Text = "" }
+
+pub Event is Json
 
 pub type Order {
   pub readonly side: Side,
@@ -47,7 +53,7 @@ pub proof fn a_ready_order_is_weighed_line_by_line(ready: Order) {
 }
 
 // Who is changing an order, and when, for its history.
-pub data Stamp { by: Text, at: Moment }
+pub data Stamp { by: Text, by_id: Text, at: Moment }
 
 pub fn Order.new(side: Side, offered: Chart, stamp: Stamp) -> Order {
   var opened = Order { side, sheet: Sheet(offered) }
@@ -226,6 +232,6 @@ fn Order.log(edit self, step: Step, stamp: Stamp) {
     @history.retain(event => event.step != step or event.by != stamp.by)
   }
 
-  @history.push(Event { step, by: stamp.by, at: stamp.at })
+  @history.push(Event { step, by: stamp.by, by_id: stamp.by_id, at: stamp.at })
   @revision += 1
 }

@@ -9,7 +9,9 @@ pub fn side_tagged(tag: Str) -> Side {
   Side { farm: "Hill Farm", tag, hanging: 400.6, cut_on }
 }
 
-pub fn by(name: Str) -> Stamp { Stamp { by: name, at: Moment.epoch() } }
+pub fn by(name: Str) -> Stamp {
+  Stamp { by: name, by_id: name.lower_ascii(), at: Moment.epoch() }
+}
 
 pub fn t_bone_order() -> Order {
   var made = Order(side_tagged("41"), small_chart, by("Sam"))

@@ -2,11 +2,14 @@
 import calls { Edit, Seen }
 import server/backend { Tx, User }
 import ../share/sheet { Change, Sheet }
-import ../share/terms { Event, Note, Side, Status }
+import ../share/terms { Note, Side, Status, Step }
 import ../share/weights { Weighed }
 import ./access { Found }
 import ./account
 import ./state { State }
+
+// `by` is the person's name.
+pub data HistoryLine { step: Step, by: Text, at: Moment }
 
 pub data OrderView {
   key id: Text,
@@ -17,7 +20,7 @@ pub data OrderView {
   note: Note,
   status: Status,
   weights: List<Weighed>,
-  history: List<Event>,
+  history: List<HistoryLine>,
 }
 
 fn shown(db: State, found: Found) -> OrderView {
@@ -31,7 +34,11 @@ fn shown(db: State, found: Found) -> OrderView {
     note: saved.note,
     status: saved.status,
     weights: saved.weights,
-    history: saved.history,
+    history: saved.history.map(event => HistoryLine {
+      step: event.step,
+      by: event.by,
+      at: event.at,
+    }),
   }
 }
 

@@ -1,7 +1,6 @@
 // Scenes that call the server directly, as anyone could.
 import calls { ExportCall }
 import server/scenarios { TestClient, anonymous, checkpoint, kill, start }
-import ../share/terms { Step }
 import ../share/update_warning { UpdateWarning }
 import ./account { joined, mailed_code, signed_in }
 import ./charts { cut_named, enter_small_chart }

@@ -190,6 +190,19 @@ pub State is saved_state.Stored {
 
     kept_revisions = tx.keeps_rule("every change to an order raises its revision", revisions_rise)
     proved require kept_revisions
+
+    histories_hold = orders.all_changes(before.orders, (_, old_row, new_row) => {
+      (some(was), some(now)) = (old_row, new_row) else return true
+      keeps_others_history(
+        was.read(private_rows.read_as(was.owner)) else never,
+        now.read(private_rows.read_as(now.owner)) else never,
+        tx.user_id,
+      )
+    })
+
+    kept_histories =
+      tx.keeps_rule("nobody takes what another did out of an order's history", histories_hold)
+    proved require kept_histories
   }
 }
 
@@ -237,3 +250,7 @@ fn respects_approval(was: Order, now: Order) -> Bool {
 }
 
 fn is_revised(was: Order, now: Order) -> Bool { now.revision > was.revision or now == was }
+
+fn keeps_others_history(was: Order, now: Order, user_id: Str) -> Bool {
+  was.history.all(event => event.by_id == user_id or now.history.has(event))
+}

@@ -206,3 +206,11 @@ test "every change to an order raises its revision" {
     expect is_saved == (rise > 0)
   }
 }
+
+test "nobody takes what another did out of an order's history" {
+  // Sam opened the order, and then Ann changed it.
+  expect may_edit_order("ann", :choosing, it => { _ = it.history.remove(1) })
+  expect not may_edit_order("butcher", :choosing, it => { _ = it.history.remove(1) })
+  expect not may_edit_order("ann", :choosing, it => { _ = it.history.remove(0) })
+  expect not may_edit_order("ann", :choosing, it => { it.history[0].by = "Ann" })
+}

@@ -1,7 +1,7 @@
 // An order as it's read at the cutting table, with what has happened to it.
 import locale
-import ../../share/terms { Event, Step }
-import ../../src/orders { OrderView }
+import ../../share/terms { Step }
+import ../../src/orders { HistoryLine, OrderView }
 import ./overview { Overview }
 import ./sheet_table { SheetTable }
 
@@ -24,7 +24,7 @@ pub view CutSheet(order: OrderView) {
   </div>
 }
 
-view History(events: [Event]) {
+view History(events: [HistoryLine]) {
   <ol class="list history" aria-label="History">
     for i, event in reverse events key i {
       <li>
