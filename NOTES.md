@@ -16,6 +16,7 @@ The brief is silent on these, so each has the answer that the app gives today.
 - A swap never takes away a cut that I wasn't told about.
 - A change never adds, drops or repacks a cut that it isn't about.
 - No side is promised to two customers at once.
+- Nobody takes what someone else did out of an order's history.
 
 **Customers**
 - I see my own orders and the butcher's chart. I can't see or change anyone else's order, or tell that it exists.

@@ -26,6 +26,7 @@ Admins give roles, and can demote or disable each other. Butchers can invite cus
 | An order starts unsent, is locked before it's ready, and is ready before it's picked up. It isn't reopened while it has a real weight. Its side is fixed once it's ready, and its weights while it's picked up. | That an unlock, a correction or a pickup is accepted is only tested. | src/state.stet |
 | Every change to an order raises its revision, and a change of cuts or packing unsends it. It's only sent or locked at the revision that the caller gives, and locking leaves its cuts, note and side alone. | That the page gives the revision that it showed is only tested. | src/state.stet, src/promises.stet, src/main.stet |
 | Only a butcher changes the chart, opens, cancels, locks or unlocks an order, or changes its side or real weights. A customer changes no order but their own, and no order passes to another customer. | Signing in and giving roles are only tested. | src/state.stet |
+| Nobody takes what someone else did out of an order's history, even if they have the same name. | That each step is added to it is only tested. Canceling an order deletes its history. | src/state.stet |
 | One function opens a saved order, and just for its customer or a butcher. Only the store's rules and indexes also look inside. A customer who reads, changes or sends another's order is refused just as if it didn't exist. | That no other reply, such as their list of orders, gives one away is only tested. Nothing checks how long a reply takes. | src/access.stet, src/promises.stet, src/main.stet |
 
 The proofs assume that Stet's store works as it says. Those in src/state.stet cover every mutation, including any that's added later.

@@ -229,7 +229,7 @@ pub fn Order.undo_collect(edit self, stamp: Stamp) {
 // Some steps may be repeated hundreds of times, so only each person's latest is kept.
 fn Order.log(edit self, step: Step, stamp: Stamp) {
   if step is :changed | :sent | :weighed {
-    @history.retain(event => event.step != step or event.by != stamp.by)
+    @history.retain(event => event.step != step or event.by_id != stamp.by_id)
   }
 
   @history.push(Event { step, by: stamp.by, by_id: stamp.by_id, at: stamp.at })
