@@ -60,6 +60,22 @@ test "an order keeps its chart until it's updated, and then the customer is told
   })
 }
 
+test "the customer is told what went, even if the butcher then sends the order for them" {
+  play(() => {
+    scene = Scene()
+    for name in ["Filet", "Strip"] { scene.ann.send(scene.choosing(name)) }
+    stop_offering(scene.sam, "Filet")
+    tab = scene.sam.open_tab("/orders/{scene.id}")
+    tab.click("Update this order")
+    tab.click("Choose for them")
+    tab.click("Send to the butcher")
+    expect scene.saved().status is :sent
+
+    ann = scene.ann.open_tab("/orders/{scene.id}")
+    expect ann.is_visible("The butcher's chart has changed, which took Filet off this order.")
+  })
+}
+
 test "an update is stopped once if the chart has just changed what it would take off" {
   play(() => {
     (scene, admin) = (Scene(), signed_in("admin"))
