@@ -1,13 +1,15 @@
 // Scenes in which a butcher mends an order.
-import calls { Seen }
+import calls { Edit, Seen }
 import test_tabs { css }
 import server/scenarios { TestClient, wait }
 import ../share/chart_details { CutDetails }
+import ../share/update_warning { UpdateWarning }
 import ./account { signed_in }
 import ./charts { cut_named }
 import ./main { play }
 import ./order_screen { sheet_rows }
 import ./orders { Scene }
+import ./shop
 
 with scenarios, test_tabs
 
@@ -73,6 +75,49 @@ test "the customer is told what went, even if the butcher then sends the order f
 
     ann = scene.ann.open_tab("/orders/{scene.id}")
     expect ann.is_visible("The butcher's chart has changed, which took Filet off this order.")
+  })
+}
+
+type Move = ann_sends | sam_sends | ann_repacks | sam_repacks | lock_or_unlock
+type Moves = List<Move> where 1 <= it.size <= 4
+
+fn make_move(scene: Scene, move: Move) {
+  Scene { sam, ann, id } = scene
+  shown = scene.saved()
+  if shown.status is :locked { sam.send(Server.shop.unlock(id, scene.seen())) }
+  mover = if move is :ann_sends | :ann_repacks { ann } else { sam }
+  match move {
+    :ann_sends | :sam_sends => {
+      _ = mover.send(Server.orders.send(id, scene.seen(), Edit.of("", "")))
+    }
+    :ann_repacks | :sam_repacks =>
+      mover.send(Server.orders.change(id, :repack_ground(shown.sheet.ground_package + 1)))
+    :lock_or_unlock => if shown.status is not :locked { scene.lock() }
+  }
+}
+
+test "whatever anyone does, a customer is told of a lost cut until they send the order themselves" (
+  before: Moves,
+  after: Moves,
+) {
+  set_time_limit(2m)
+  play(() => {
+    scene = Scene()
+    scene.ann.send(scene.choosing("Filet"))
+    for move in before.filter(it => it is not :lock_or_unlock) { make_move(scene, move) }
+    stop_offering(scene.sam, "Filet")
+    shown = scene.saved()
+    warning = UpdateWarning(shown.revision, shown.sheet, scene.sam.send(Server.charts.current()))
+    scene.sam.send(Server.shop.update_chart(scene.id, Seen.of(warning)))
+
+    // Filet is no longer offered, so only the notice or a locked order's history can name it.
+    tab = scene.ann.open_tab("/orders/{scene.id}")
+    for at, move in after {
+      make_move(scene, move)
+      wait(5s)
+      expect tab.screen().contains("Filet")
+        == (scene.saved().status is :locked or not after[..at + 1].has(:ann_sends))
+    }
   })
 }
 
