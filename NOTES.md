@@ -45,7 +45,7 @@ The brief is silent on these, so each has the answer that the app gives today.
 - A side is known by its farm, its tag and its half. Those can be used again once it has been picked up.
 - Two farms, tags, sections or cuts have the same name if they differ only in case, the amount of space between words, a curly apostrophe or characters that can't be seen.
 - An order's history keeps only each person's latest change, sending and weighing, and all of its other steps.
-- Bringing an order up to date with the chart takes off any cut that's no longer offered, or that now competes with one listed before it. The customer is told which.
+- Bringing an order up to date with the chart takes off any cut that's no longer offered, or that now competes with one listed before it. The order's page tells the customer which, until they send it themselves.
 - A butcher can correct a side's details until the order is ready, even while it's locked. Canceling an order deletes it, and only works while it isn't locked.
 - Someone who has an order can be disabled, but not deleted.
 - A customer is emailed a link when their order is opened, unlocked or ready.

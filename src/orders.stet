@@ -9,7 +9,7 @@ import ./account
 import ./state { State }
 
 // `by` is the person's name.
-pub data HistoryLine { step: Step, by: Text, at: Moment }
+pub data HistoryLine { step: Step, by: Text, is_by_customer: Bool, at: Moment }
 
 pub data OrderView {
   key id: Text,
@@ -37,6 +37,7 @@ fn shown(db: State, found: Found) -> OrderView {
     history: saved.history.map(event => HistoryLine {
       step: event.step,
       by: event.by,
+      is_by_customer: event.by_id == customer_id,
       at: event.at,
     }),
   }

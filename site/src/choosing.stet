@@ -36,9 +36,10 @@ pub view Choosing(order: OrderView) {
   </Picker>
 }
 
-// Tells the customer what a newer chart has taken off their order, until they send it again.
+// Tells the customer what a newer chart has taken off their order, until they send it themselves.
 view LostCuts(order: OrderView) {
-  live since = order.history.find_last_where(event => event.step is :sent) else 0
+  live since =
+    order.history.find_last_where(event => event.step is :sent and event.is_by_customer) else 0
   live lost = order.history[@since..].flat_map(event => if event.step is :chart_updated(names) {
     names
   } else {
