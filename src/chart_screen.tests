@@ -1,6 +1,9 @@
 // Scenes on the screen where a butcher keeps the chart.
+import calls { Seen }
 import test_tabs { css }
-import server/scenarios
+import server/scenarios { TestClient, wait }
+import ../share/chart_details { SectionDetails }
+import ../share/measures { Name }
 import ./account { joined, signed_in }
 import ./charts { enter_small_chart }
 import ./main { play }
@@ -109,6 +112,32 @@ test "a butcher changes a cut's sections, and removes a cut" {
     tab.click("Remove Strip")
     tab.click("Remove")
     expect tab.texts(css("tbody .cut-name")) == ["Pot roast", "T-bone", "Filet"]
+  })
+}
+
+fn add_section(butcher: TestClient, name: Name) {
+  butcher.send(Server.charts.add_section(SectionDetails { name, primal: :chuck, share: 2 }))
+}
+
+fn remove_section(butcher: TestClient, name: Str) {
+  section = butcher.send(Server.charts.current()).sections.first_where(it => it.name == name)
+    else panic("that section isn't on the chart")
+  butcher.send(Server.charts.remove_section(section.id, Seen.of(SectionDetails(section))))
+}
+
+test "a cut can still be saved after one of its ticked sections has been removed" {
+  play(() => {
+    butcher = signed_in("admin")
+    enter_small_chart(butcher)
+    add_section(butcher, "Neck")
+    tab = butcher.open_tab("/chart")
+    tab.click("Edit Pot roast")
+    tab.type("Name", "Sunday roast")
+    tab.click("Neck 2.0%")
+    remove_section(butcher, "Neck")
+    wait(5s)
+    tab.click("Save")
+    expect tab.texts(css("tbody td"))[..2] == ["Sunday roast", "Shoulder"]
   })
 }
 
