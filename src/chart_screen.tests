@@ -5,7 +5,7 @@ import server/scenarios { TestClient, wait }
 import ../share/chart_details { SectionDetails }
 import ../share/measures { Name }
 import ./account { joined, signed_in }
-import ./charts { enter_small_chart }
+import ./charts { cut_named, enter_small_chart }
 import ./main { play }
 
 with scenarios, test_tabs
@@ -138,6 +138,35 @@ test "a cut can still be saved after one of its ticked sections has been removed
     wait(5s)
     tab.click("Save")
     expect tab.texts(css("tbody td"))[..2] == ["Sunday roast", "Shoulder"]
+  })
+}
+
+test "either form saves just the sections that it shows as ticked, whichever have gone" {
+  set_time_limit(2m)
+  play(() => {
+    butcher = signed_in("admin")
+    enter_small_chart(butcher)
+    spare: List<Name> = ["Neck", "Cheek"]
+    for name in spare { add_section(butcher, name) }
+    tab = butcher.open_tab("/chart")
+    tab.click(each("Add a cut", "Edit Pot roast"))
+    tab.type("Name", "Stew")
+    tab.type("Share of the usable weight (%)", "1")
+    tab.type("Sold as", "packs")
+    tab.type("Pounds in a usual pack", "1")
+    for label in ["Tenderloin 2.0%", "Neck 2.0%", "Cheek 2.0%"] { tab.click(label) }
+
+    for name in spare[..each(0..=2)] {
+      remove_section(butcher, name)
+      wait(5s)
+    }
+
+    ticked = tab.texts(css(".section-boxes label:has(:checked)"))
+    expect ticked.has("Tenderloin 2.0%")
+    tab.click("Save")
+    (saved, stew) = (butcher.send(Server.charts.current()), cut_named(butcher, "Stew"))
+    expect stew.section_ids.size == ticked.size
+    expect saved.sections_of(stew).all(it => ticked.has("{it.name} {it.share}%"))
   })
 }
 
