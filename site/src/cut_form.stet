@@ -48,6 +48,14 @@ view CutFields(offered: Chart, id: Str, edit draft: Draft<CutDetails>, on.cancel
   live ticked = @draft.section_ids.value() else []
   live rivals =
     offered.cuts.filter(cut => cut.id != id and cut.section_ids.any(it => @ticked.has(it)))
+  live still_offered = @ticked.filter(it => offered.sections.any(section => section.id == it))
+
+  // A section that someone removes meanwhile has no box left to untick.
+  task untick_removed {
+    run while @still_offered != @ticked
+
+    @draft.section_ids.set(@still_offered)
+  }
 
   <div class="columns">
     <div class="stack">
