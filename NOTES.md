@@ -7,6 +7,11 @@ The brief is silent on these, so each has the answer that the app gives today.
 - **Where does the usable weight come from?** The butcher enters the side's hanging weight, and the percentage of it that they expect to be usable.
 - **Should a change to the chart reach orders that are already open?** Not by itself. Each order keeps the chart that it was opened with, until the butcher brings it up to date.
 - **Does the cutting date lock an order?** No. Only the butcher does.
+- **Should a customer be emailed when their order is canceled, or brought up to date?** They aren't. So someone who has sent their order only finds out that it has gone, or lost a cut, if they look again.
+- **Should an update warn of more than the cuts that it takes off?** It doesn't. Any edit to a chosen cut, even to its description, unsends the order. If the cut has changed to or from steaks, it also gets the usual packing. Neither the butcher nor the customer is told why.
+- **Should two people's changes to one cut's packing be merged?** They aren't. If one picks the thickness just as another picks the number in a package, the later one's screen wins for both.
+- **Should unlikely real weights be questioned?** Only their total is limited. A line can be 19 pounds in no packages, and the total can be far from the estimate.
+- **Can a side that has been picked up be sold again?** Yes, at once, since farms reuse their tags. Nothing warns that it may be the same animal.
 
 ## Rules that must always hold
 **The meat**

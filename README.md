@@ -16,10 +16,10 @@ Admins give roles, and can demote or disable each other. Butchers can invite cus
 | Rule | Where the proof stops | Where |
 |-|-|-|
 | No two sections or cuts on a chart share an id, no cut has the ground beef's, and a cut uses only sections that are on the chart. | That their names differ, and that a fair edit is accepted, is only tested. | share/chart.stet, src/chart_edits.stet |
-| No section is used by two chosen cuts. Each chosen cut is on its order's chart, is chosen once, and has a packing that suits it. | The order that they're listed in is only tested. | share/sheet.stet |
+| No section is used by two chosen cuts. Each chosen cut is on its order's chart, is chosen once, and has a packing that suits it. | Which packings suit a cut, and the order that cuts are listed in, are only tested. | share/sheet.stet |
 | A change to a sheet does just what it asks, and leaves the other cuts and packing alone. It's refused only for a cut that's missing, a packing that doesn't suit, or a rival that wasn't given up. | The words of a refusal are only tested. | share/sheet.stet, share/sheet_promises.stet |
 | The cuts that are named as ruled out are exactly those that share a section. Just those stand in a choice's way, and a swap takes off just those. | That a card shows those names, and its button sends them, is only tested. | share/sheet_promises.stet |
-| A newer chart adds no cut, and keeps each packing that still suits. It takes a cut off only if that's no longer offered, or competes with an earlier one that's kept. No cut goes unless the butcher's warning named it, and the order's history names each one that went. | That the page shows the warning and the history is only tested. | share/sheet.stet, src/order.stet, src/promises.stet |
+| A newer chart adds no cut, and keeps each packing that still suits. It takes a cut off only if that's no longer offered, or competes with an earlier one that's kept. No cut goes unless the butcher's warning named it, and the order's history names each one that went. | That an update is accepted, and that the page shows the warning and tells the customer, are only tested. | share/sheet.stet, src/order.stet, src/promises.stet |
 | The usable weight is its share of the hanging weight, rounded down. The estimate's lines add up to the weight that it's given, and none is negative. Each chosen cut gets its share, rounded down, and ground beef gets the rest. Each line has the chosen packing, and just enough packages. | That the page passes in the order's own usable weight, and its totals, are only tested. | share/terms.stet, share/estimate.stet |
 | An open order has no real weights, and any other has an entry for each of its own lines. Weights are accepted exactly when the order is locked or ready, they're for those lines, they don't exceed the hanging weight, and they're complete if it's to be ready. | That the mutation passes on what was typed is only tested. | src/order.stet |
 | No mutation changes the cuts, packing or note of a locked order, or deletes one. An open order accepts any change that its sheet does. | That the mutation passes on the change, and that the person is told why it's refused, is only tested. | src/state.stet, src/order.stet |
@@ -31,7 +31,7 @@ Admins give roles, and can demote or disable each other. Butchers can invite cus
 
 The proofs assume that Stet's store works as it says. Those in src/state.stet cover every mutation, including any that's added later.
 
-These are checked at run time, and tested: no side is promised twice, and only a butcher sets someone else's name. Every order is also checked, however it was changed, for having every line weighed if it's ready, and for real weights that exceed the hanging weight. A chart, a sheet or an order that's read back is checked against the conditions on its type.
+These are checked at run time, and tested: no side is promised twice, and only a butcher sets someone else's name. Which spellings count as the same side is only tested. Every order is also checked, however it was changed, for having every line weighed if it's ready, and for real weights that exceed the hanging weight. A chart, a sheet or an order that's read back is checked against the conditions on its type.
 
 The rest is only tested, by `stet test --thorough --scripts`. That includes everything the page shows, and the mail. The tests also cover races, lost replies, restarts and crashes.
 
