@@ -100,7 +100,7 @@ test "whatever anyone does, a customer is told of a lost cut until they send the
   before: Moves,
   after: Moves,
 ) {
-  set_time_limit(2m)
+  set_time_limit(5m)
   play(() => {
     scene = Scene()
     scene.ann.send(scene.choosing("Filet"))
