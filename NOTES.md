@@ -3,15 +3,9 @@
 ## Open questions
 The brief is silent on these, so each has the answer that the app gives today.
 
-- **Can a share be a quarter?** No. An order is one whole side, since the brief has the pounds add up to a side's usable weight.
-- **Where does the usable weight come from?** The butcher enters the side's hanging weight, and the percentage of it that they expect to be usable.
-- **Should a change to the chart reach orders that are already open?** Not by itself. Each order keeps the chart that it was opened with, until the butcher brings it up to date.
-- **Does the cutting date lock an order?** No. Only the butcher does.
 - **Should a customer be emailed when their order is canceled, or brought up to date?** They aren't. So someone who has sent their order only finds out that it has gone, or lost a cut, if they look again.
 - **Should an update warn of more than the cuts that it takes off?** It doesn't. Any edit to a chosen cut, even to its description, unsends the order. If the cut has changed to or from steaks, it also gets the usual packing. Neither the butcher nor the customer is told why.
-- **Should two people's changes to one cut's packing be merged?** They aren't. If one picks the thickness just as another picks the number in a package, the later one's screen wins for both.
 - **Should unlikely real weights be questioned?** Only their total is limited. A line can be 19 pounds in no packages, and the total can be far from the estimate.
-- **Can a side that has been picked up be sold again?** Yes, at once, since farms reuse their tags. Nothing warns that it may be the same animal.
 
 ## Rules that must always hold
 **The meat**
@@ -40,6 +34,10 @@ The brief is silent on these, so each has the answer that the app gives today.
 **The admin** is a butcher who also gives out roles. Anyone can join as a customer.
 
 ## Other rules
+- An order is one whole side. Its usable weight is a percentage of its hanging weight, and the butcher enters both.
+- An order keeps the chart that it was opened with, until a butcher updates it.
+- The cutting date locks nothing. Only a butcher does.
+- If two people change one cut's packing, the later change wins, for both the thickness and the number in a package.
 - Each section has a share of the usable weight, and together they come to 100% at most. The rest is trim, which is always ground. A cut's share can't be more than its sections' shares together.
 - A section that a cut uses can't be removed. No two sections, and no two cuts, have the same name.
 - Weights are in tenths of a pound. The usable weight and each cut's estimate are rounded down, and ground beef gets what the cuts' rounding leaves.
@@ -47,7 +45,7 @@ The brief is silent on these, so each has the answer that the app gives today.
 - A customer can change a sent order until it's locked. Any change to its cuts or packing makes it unsent again. The note is saved when the order is sent.
 - A butcher can lock an order that hasn't been sent, and can unlock one as long as no real weight is entered. It then has to be sent again.
 - A butcher can correct the real weights until the order is picked up, and can undo a pickup.
-- A side is known by its farm, its tag and its half. Those can be used again once it has been picked up.
+- A side is known by its farm, its tag and its half. Once it has been picked up it can be sold again, with no warning, since farms reuse their tags.
 - Two farms, tags, sections or cuts have the same name if they differ only in case, the amount of space between words, a curly apostrophe or characters that can't be seen.
 - An order's history keeps only each person's latest change, sending and weighing, and all of its other steps.
 - Bringing an order up to date with the chart takes off any cut that's no longer offered, or that now competes with one listed before it. The order's page tells the customer which, until they send it themselves.
