@@ -50,6 +50,18 @@ test "a butcher opens an order, and is stopped from promising a side twice" {
   })
 }
 
+test "a blank tag is refused as a tag" {
+  play(() => {
+    scene = Scene()
+    tab = scene.sam.open_tab("/orders/{scene.id}")
+    tab.click("More")
+    tab.click("Correct the side…")
+    tab.type("Animal's tag", " ")
+    tab.click("Save")
+    expect tab.has_text(css("dialog"), "Enter a tag of up to 60 characters.")
+  })
+}
+
 test "the board counts the orders at each step, and marks those that are late" {
   play(() => {
     scene = Scene()
