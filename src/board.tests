@@ -62,6 +62,30 @@ test "a blank tag is refused as a tag" {
   })
 }
 
+test "each field of a side says what it takes, whatever is wrong with it" {
+  play(() => {
+    tab = Scene().sam.open_tab("/")
+    tab.click("Open an order")
+    messages: List<(Text, Text)> = [
+      ("Farm", "Enter a name of up to 60 characters."),
+      ("Animal's tag", "Enter a tag of up to 60 characters."),
+      ("Hanging weight (lb)", "Enter a weight from 10 to 1,500 pounds."),
+      ("Usable share (%)", "Enter a percentage from 0.1 to 100."),
+    ]
+
+    for (name, figure) in [("", "0"), (" ", "-1"), ("4".repeat(61), "1500.1")] {
+      for at, (label, _) in messages {
+        tab.type(label, if at < 2 { name } else { figure })
+      }
+
+      tab.click("Open the order")
+      for (label, message) in messages {
+        expect tab.has_text(css("div:has(> label > [aria-label=\"{label}\"])"), message)
+      }
+    }
+  })
+}
+
 test "the board counts the orders at each step, and marks those that are late" {
   play(() => {
     scene = Scene()
