@@ -6,12 +6,15 @@ import ./measures { Name, Pounds, Share }
 
 pub type Half = left | right
 
+pub type Tag = Text
+  where not it.is_blank() and it.char_count() <= 60, "Enter a tag of up to 60 characters."
+
 pub type HangingWeight = Pounds where 10 <= it <= 1500, "Enter a weight from 10 to 1,500 pounds."
 
 // The half of an animal that an order is for. The farm and the tag identify the animal.
 pub data Side {
   farm: Name,
-  tag: Name,
+  tag: Tag,
   half: Half = :left,
   hanging: HangingWeight,
   usable_share: Share = 62,  // of the hanging weight
