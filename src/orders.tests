@@ -1,6 +1,7 @@
 // Scenes that call the server directly, as anyone could.
 import calls { ExportCall }
 import server/scenarios { TestClient, anonymous, checkpoint, kill, start }
+import ../share/terms { HangingWeight }
 import ../share/update_warning { UpdateWarning }
 import ./account { joined, mailed_code, signed_in }
 import ./charts { cut_named, enter_small_chart }
@@ -24,6 +25,14 @@ pub fn Scene.new() -> Scene {
   ((sam, _), ann) = (invited("sam", :butcher), joined("ann"))
   enter_small_chart(sam)
   id = open_for(sam, "ann")
+  Scene { sam, ann, id }
+}
+
+// The same with the standard chart, and a side that's 62% usable.
+pub fn Scene.standard(hanging: HangingWeight = 400) -> Scene {
+  ((sam, _), ann) = (invited("sam", :butcher), joined("ann"))
+  sam.send(Server.charts.load_standard())
+  id = sam.send(Server.shop.open(id_of(sam, "ann"), Side { ..side_tagged("41"), hanging }))
   Scene { sam, ann, id }
 }
 

@@ -1,6 +1,7 @@
 // Scenes from the cutting table to the pickup.
 import test_tabs { BrowserTab, css }
 import server/scenarios { wait }
+import ../share/weights { Weighed }
 import ./account { signed_in }
 import ./board { board_rows }
 import ./main { play }
@@ -101,5 +102,33 @@ test "an order that's picked up leaves the board, and a mistaken pickup can be u
     tab.click("Undo the pickup")
     tab.click("Orders")
     expect tab.texts(css(".stats dd")) == ["0", "0", "0", "1"]
+  })
+}
+
+test "a line can't be meat in no packages, or packages of no meat" {
+  play(() => {
+    scene = Scene.standard()
+    scene.ann.send(scene.choosing("Chuck roasts"))
+    scene.lock()
+    (blank, tab) = (scene.saved(), scene.sam.open_tab("/orders/{scene.id}"))
+    tab.click("Real weights")
+    enter(tab, "Ground beef", "221", "220")
+    for (pounds, packages, button) in [("19", "0", "Save and mark ready"), ("0", "4", "Save")] {
+      enter(tab, "Chuck roasts", pounds, packages)
+      tab.click(button)
+      expect tab.has_text(css("form"), "both be zero, or neither. Check Chuck roasts.")
+      expect scene.saved() == blank
+    }
+
+    enter(tab, "Chuck roasts", "0", "0")
+    tab.click("Save")
+    expect scene.saved().weights[0] == Weighed { id: "chuck-roasts", pounds: 0, packages: 0 }
+
+    enter(tab, "Chuck roasts", "19", "")
+    tab.click("Save")
+    expect scene.saved().weights[0] == Weighed { id: "chuck-roasts", pounds: 19 }
+    tab.click("Save and mark ready")
+    expect tab.has_text(css("form"), "needs pounds and packages on every line")
+    expect scene.saved().status is :locked
   })
 }
