@@ -166,6 +166,22 @@ pub State is saved_state.Stored {
     )
     proved require kept_weighing
 
+    // Earlier releases saved such lines, so this leaves alone the weights that a change doesn't
+    // touch.
+    weights_are_possible = orders.all_changes(before.orders, (_, old_row, new_row) => {
+      (some(was), some(now)) = (old_row, new_row) else return true
+      saves_possible_weights(
+        was.read(private_rows.read_as(was.owner)) else never,
+        now.read(private_rows.read_as(now.owner)) else never,
+      )
+    })
+
+    kept_weights = tx.keeps_rule(
+      "real weights are never saved with meat in no packages, or packages of no meat",
+      weights_are_possible,
+    )
+    proved require kept_weights
+
     approvals_hold = orders.all_changes(before.orders, (_, old_row, new_row) => {
       (some(was), some(now)) = (old_row, new_row) else return true
       respects_approval(
@@ -236,6 +252,13 @@ fn respects_weighing(was: Order, now: Order) -> Bool {
     :ready => now.side == was.side
     :collected => now.side == was.side and now.weights == was.weights
   }
+}
+
+fn saves_possible_weights(was: Order, now: Order) -> Bool {
+  now.weights == was.weights or now.weights.all(entry => {
+    (some(pounds), some(packages)) = (entry.pounds, entry.packages) else return true
+    (pounds > 0 and packages > 0) or (pounds == 0 and packages == 0)
+  })
 }
 
 // Sending or locking an order approves it as it stood.

@@ -1,10 +1,11 @@
 // These tests break each rule in `State.rules` on purpose. The mutations never do, so nothing else
 // would notice if a rule were weakened or removed.
 import ../share/chart { chart_of, small_chart, t_bone }
+import ../share/measures { Pounds }
 import ../share/sheet { Sheet }
 import ../share/terms { Status }
 import ../share/weights { Weighed }
-import ./order { Forged, entries, forged, order_at, t_bone_order }
+import ./order { Forged, Stamp, entries, forged, order_at, t_bone_order }
 
 // Returns whether the rules let this user make the edit. Only "butcher" is one.
 fn is_allowed(user_id: Str, before: State, make_edit: fn(edit State)) -> Bool {
@@ -157,6 +158,27 @@ test "a weighed order keeps its side, and one that's picked up keeps its weights
     it.status = status
     it.weights = entries(1, 2)
   })
+}
+
+fn may_save(entry: Weighed) -> Bool {
+  may_edit_order("butcher", :locked, it => { it.weights[1] = entry })
+}
+
+test "real weights are never saved with meat in no packages, or packages of no meat" {
+  for (pounds, packages) in [(0, 0), (0, 1), (1, 0), (1, 1)] {
+    entry = Weighed { id: "ground", pounds: Pounds.units(pounds), packages }
+    expect may_save(entry) == (pounds == packages)
+    expect may_save(Weighed { ..entry, pounds: none })
+      and may_save(Weighed { ..entry, packages: none })
+  }
+}
+
+test "an order that an earlier release saved with such a line can still be picked up" {
+  ready = forged(order_at(:ready), it => { it.weights[0].packages = 0 })
+  var before = State {}, collected = copy ready
+  before.orders.insert("1", Private("ann", ready))
+  collected.collect(Stamp { by: "Sam", by_id: "butcher", at: Moment.epoch() })
+  expect is_allowed("butcher", before, db => db.orders.put("1", Private("ann", collected)))
 }
 
 test "a change of cuts or packing unsends an order" {
