@@ -5,7 +5,6 @@ The brief is silent on these, so each has the answer that the app gives today.
 
 - **Should a customer be emailed when their order is canceled, or brought up to date?** They aren't. So someone who has sent their order only finds out that it has gone, or lost a cut, if they look again.
 - **Should an update warn of more than the cuts that it takes off?** It doesn't. Any edit to a chosen cut, even to its description, unsends the order. If the cut has changed to or from steaks, it also gets the usual packing. Neither the butcher nor the customer is told why.
-- **Should unlikely real weights be questioned?** Only their total is limited. A line can be 19 pounds in no packages, and the total can be far from the estimate.
 
 ## Rules that must always hold
 **The meat**
@@ -29,6 +28,7 @@ The brief is silent on these, so each has the answer that the app gives today.
 - Bringing an order up to date never takes off a cut that I wasn't warned of.
 - What's to be cut never changes while an order is locked, even for a butcher.
 - An order isn't ready until every line has its real weight, and those never come to more than the side weighed.
+- Real weights aren't saved if a line has both figures and just one of them is zero. An order that was saved with such a line still opens, and can be picked up.
 - An order isn't reopened while it has a real weight. Its side is fixed once it's ready, and so are its weights while it's picked up.
 
 **The admin** is a butcher who also gives out roles. Anyone can join as a customer.
@@ -44,6 +44,7 @@ The brief is silent on these, so each has the answer that the app gives today.
 - Packages are rounded up, so the last one may be light.
 - A customer can change a sent order until it's locked. Any change to its cuts or packing makes it unsent again. The note is saved when the order is sent.
 - A butcher can lock an order that hasn't been sent, and can unlock one as long as no real weight is entered. It then has to be sent again.
+- A line of real weights can be saved half filled in, and the total can be far from the estimate.
 - A butcher can correct the real weights until the order is picked up, and can undo a pickup.
 - A side is known by its farm, its tag and its half. Once it has been picked up it can be sold again, with no warning, since farms reuse their tags.
 - Two farms, tags, sections or cuts have the same name if they differ only in case, the amount of space between words, a curly apostrophe or characters that can't be seen.

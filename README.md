@@ -21,7 +21,7 @@ Admins give roles, and can demote or disable each other. Butchers can invite cus
 | The cuts that are named as ruled out are exactly those that share a section. Just those stand in a choice's way, and a swap takes off just those. | That a card shows those names, and its button sends them, is only tested. | share/sheet_promises.stet |
 | A newer chart adds no cut, and keeps each packing that still suits. It takes a cut off only if that's no longer offered, or competes with an earlier one that's kept. No cut goes unless the butcher's warning named it, and the order's history names each one that went. | That an update is accepted, and that the page shows the warning and tells the customer, are only tested. | share/sheet.stet, src/order.stet, src/promises.stet |
 | The usable weight is its share of the hanging weight, rounded down. The estimate's lines add up to the weight that it's given, and none is negative. Each chosen cut gets its share, rounded down, and ground beef gets the rest. Each line has the chosen packing, and just enough packages. | That the page passes in the order's own usable weight, and its totals, are only tested. | share/terms.stet, share/estimate.stet |
-| An open order has no real weights, and any other has an entry for each of its own lines. Weights are accepted exactly when the order is locked or ready, they're for those lines, they don't exceed the hanging weight, and they're complete if it's to be ready. | That the mutation passes on what was typed is only tested. | src/order.stet |
+| An open order has no real weights, and any other has an entry for each of its own lines. Weights are accepted exactly when the order is locked or ready, they're for those lines, no line has a zero beside a figure that isn't, they don't exceed the hanging weight, and they're complete if it's to be ready. No mutation saves new weights that have such a line. | That the mutation passes on what was typed, and that a refusal names the cut, are only tested. | src/order.stet, src/state.stet |
 | No mutation changes the cuts, packing or note of a locked order, or deletes one. An open order accepts any change that its sheet does. | That the mutation passes on the change, and that the person is told why it's refused, is only tested. | src/state.stet, src/order.stet |
 | An order starts unsent, is locked before it's ready, and is ready before it's picked up. It isn't reopened while it has a real weight. Its side is fixed once it's ready, and its weights while it's picked up. | That an unlock, a correction or a pickup is accepted is only tested. | src/state.stet |
 | Every change to an order raises its revision, and a change of cuts or packing unsends it. It's only sent or locked at the revision that the caller gives, and locking leaves its cuts, note and side alone. | That the page gives the revision that it showed is only tested. | src/state.stet, src/promises.stet, src/main.stet |

@@ -39,8 +39,9 @@ pub data Cut {
   portion: Portion,  // one steak that's an inch thick, or the usual roast or pack
 }
 
-// The id of an order's last line, which is the ground beef.
+// An order's last line is the ground beef.
 pub const ground_id = "ground"
+pub const ground_name = "Ground beef"
 
 // The conditions after `where` are why no choice of cuts can weigh more than the side.
 pub type Chart { pub readonly sections: List<Section> = [], pub readonly cuts: List<Cut> = [] }

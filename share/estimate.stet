@@ -1,5 +1,5 @@
 // What a cut sheet is expected to yield from a side, in pounds and packages.
-import ./chart { Chart, Cut, Section, ground_id, total_share }
+import ./chart { Chart, Cut, Section, ground_id, ground_name, total_share }
 import ./measures { Portion, Pounds, Share, whole }
 import ./packing { Packing }
 import ./sheet { Choice, Sheet, times_used }
@@ -37,7 +37,7 @@ pub fn lines(from: Sheet, usable: Usable) -> List<Line> {
   left = Pounds.units(usable.units - found.sum(line => line.pounds.units))
   packing = Packing.by_weight(from.ground_package)
   packages = packing.package_count(from.ground_package, left)
-  found.push(Line { id: ground_id, name: "Ground beef", packing, pounds: left, packages })
+  found.push(Line { id: ground_id, name: ground_name, packing, pounds: left, packages })
   found
 }
 

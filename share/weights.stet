@@ -13,6 +13,14 @@ pub Weighed is Json
 pub fn Weighed.is_complete(self) -> Bool { @pounds is not none and @packages is not none }
 pub fn Weighed.is_blank(self) -> Bool { @pounds is none and @packages is none }
 
+// Meat in no packages, or packages of no meat. A line that's half filled in isn't either yet.
+pub fn Weighed.is_impossible(self) -> Bool {
+  claim result == ((@pounds is some(pounds) and pounds > 0 and @packages == 0)
+    or (@packages is some(packages) and packages > 0 and @pounds == 0))
+
+  @is_complete() and (@pounds == 0) != (@packages == 0)
+}
+
 pub fn total_pounds(entries: [Weighed]) -> Pounds {
   Pounds.units(entries.sum(entry => entry.pounds?.units else 0))
 }

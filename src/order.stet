@@ -2,7 +2,7 @@
 import calls
 import json { Json }
 import server/store
-import ../share/chart { Chart, ground_id }
+import ../share/chart { Chart, ground_id, ground_name }
 import ../share/estimate
 import ../share/sheet { Change, Sheet }
 import ../share/terms { Note, Side, Status, Step }
@@ -173,6 +173,7 @@ pub fn Order.weigh(edit self, entries: [Weighed], is_finished: Bool, stamp: Stam
   claim succeeds
     == ((old @status is :locked | :ready)
       and are_for(entries, @sheet)
+      and not entries.any(entry => entry.is_impossible())
       and total_pounds(entries) <= @side.hanging
       and (entries.all(entry => entry.is_complete())
         or (old @status is :locked and not is_finished)))
@@ -183,6 +184,14 @@ pub fn Order.weigh(edit self, entries: [Weighed], is_finished: Bool, stamp: Stam
   @check_weighable()
   if entries.map(entry => entry.id) != @weights.map(entry => entry.id) {
     fail calls.invalid("Those weights aren't for this order's cuts.")
+  }
+
+  impossible = entries.filter(entry => entry.is_impossible())
+  if not impossible.is_empty() {
+    names = impossible.map(entry => Text(@sheet.choice_of(entry.id)?.cut.name else ground_name))
+    fail calls.invalid(
+      "A line's pounds and packages must both be zero, or neither. Check {names.join(", ")}."
+    )
   }
 
   total = total_pounds(entries)

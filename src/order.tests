@@ -105,7 +105,7 @@ fn locked_order() -> Order {
 pub fn entries(t_bone: RealPounds?, ground: RealPounds?) -> List<Weighed> {
   [
     Weighed { id: "T-bone", pounds: t_bone, packages: 8 },
-    Weighed { id: ground_id, pounds: ground, packages: 200 },
+    Weighed { id: ground_id, pounds: ground, packages: if ground == 0 { 0 } else { 200 } },
   ]
 }
 
@@ -130,6 +130,21 @@ test "the real weights can't come to more than the side weighed" {
   cutting.weigh(entries(20, 380.6), false, by("Sam"))
   expect cutting.weigh(entries(20, 380.7), false, by("Sam")) fails e
     and e.message == "That comes to 400.7 lb, but the whole side weighed 400.6 lb."
+}
+
+test "each impossible line is named, on a ready order too, and nothing is saved" {
+  var cutting = order_at(each(:locked, :ready))
+  (before, wrong) = (
+    copy cutting,
+    [
+      Weighed { id: "T-bone", pounds: 19, packages: 0 },
+      Weighed { id: ground_id, pounds: 0, packages: 4 },
+    ],
+  )
+
+  expect cutting.weigh(wrong, each(true, false), by("Sam")) fails e
+    and e.message.ends_with("Check T-bone, Ground beef.")
+  expect cutting == before
 }
 
 test "weights are only taken for the order's own lines, between locking and pickup" {
