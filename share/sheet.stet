@@ -8,6 +8,7 @@ import json { Json }
 import ./chart { Chart, Cut, Section, share_a_section }
 import ./measures { Portion }
 import ./packing { Packing }
+import ./spelling
 
 pub data Choice { cut: Cut, packing: Packing }
 

@@ -113,6 +113,22 @@ spec fn Sheet.keeps_or_excuses(self, cut_id: Text, earlier: [Choice]) -> Bool {
   }
 }
 
+// It's the cut that the customer chose, whatever its description, share and usual weight are now.
+pub spec fn is_as_chosen(was: Cut, now: Cut) -> Bool {
+  now.id == was.id
+    and spelling.key_of(now.name) == spelling.key_of(was.name)
+    and now.style == was.style
+    and (every id in was.section_ids { now.section_ids.has(id) })
+    and (every id in now.section_ids { was.section_ids.has(id) })
+}
+
+// Whether a chart offers every chosen cut as it was chosen.
+pub spec fn Sheet.is_spared_by(self, newer: Chart) -> Bool {
+  every was in @choices {
+    any cut in newer.cuts { is_as_chosen(was.cut, cut) }
+  }
+}
+
 // A customer loses nothing if none of their cuts has been removed or given other sections.
 pub proof fn untouched_cuts_are_kept(sheet: Sheet, newer: Chart) {
   require every was in sheet.choices {

@@ -15,8 +15,9 @@ pub fn Weighed.is_blank(self) -> Bool { @pounds is none and @packages is none }
 
 // Meat in no packages, or packages of no meat. A line that's half filled in isn't either yet.
 pub fn Weighed.is_impossible(self) -> Bool {
-  claim result == ((@pounds is some(pounds) and pounds > 0 and @packages == 0)
-    or (@packages is some(packages) and packages > 0 and @pounds == 0))
+  claim result
+    == ((@pounds is some(pounds) and pounds > 0 and @packages == 0)
+      or (@packages is some(packages) and packages > 0 and @pounds == 0))
 
   @is_complete() and (@pounds == 0) != (@packages == 0)
 }

@@ -3,7 +3,7 @@
 import calls
 import ../share/chart { Chart, Cut, Section, ground_id, total_share }
 import ../share/measures { Percent, whole }
-import ./spelling
+import ../share/spelling
 
 // Adds the section, or replaces the one that has its id.
 pub fn with_section(old_chart: Chart, section: Section) -> Chart {

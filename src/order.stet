@@ -102,6 +102,11 @@ pub fn Order.update_chart(edit self, newer: Chart, stamp: Stamp) {
     @sheet == if newer == old @sheet.chart { old @sheet } else { (old @sheet).moved_to(newer) }
   }
 
+  // The order is unsent if a chosen cut has gone or been altered, and never otherwise.
+  claim if succeeds {
+    @status == if (old @sheet).is_spared_by(newer) { old @status } else { :choosing }
+  }
+
   // The history, which the customer's page reads, names each cut that this takes off.
   claim if succeeds {
     every was in old @sheet.choices {

@@ -5,10 +5,10 @@ import server/private_rows { Private }
 import server/saved_state
 import server/store
 import ../share/chart { Chart, empty_chart }
+import ../share/spelling
 import ../share/terms { Side }
 import ./order { Order }
 import ./roles { Role }
-import ./spelling
 
 // A form shows the message that follows each `where`.
 pub type UserName = Text
