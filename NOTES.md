@@ -19,6 +19,7 @@ The brief is silent on these, so each has the answer that the app gives today.
 **Customers**
 - I see my own orders and the butcher's chart. I can't see or change anyone else's order, or tell that it exists.
 - On my own order, I can change the cuts, the packing and my note, and send it to the butcher. I can't change anything else.
+- An update that neither takes off nor alters one of my cuts never unsends my order.
 - Once the butcher has locked my order, a change to it is refused, however old the screen that it came from.
 
 **Butchers**
@@ -50,6 +51,7 @@ The brief is silent on these, so each has the answer that the app gives today.
 - Two farms, tags, sections or cuts have the same name if they differ only in case, the amount of space between words, a curly apostrophe or characters that can't be seen.
 - An order's history keeps only each person's latest change, sending and weighing, and all of its other steps.
 - Bringing an order up to date with the chart takes off any cut that's no longer offered, or that now competes with one listed before it. The order's page tells the customer which, until they send it themselves.
+- An update *alters* a chosen cut if it keeps it with a different name, set of sections or "Sold as". An update that takes off or alters a chosen cut unsends the order. Any other still brings in new descriptions, shares and usual weights, and leaves the packing as it was chosen.
 - A butcher can correct a side's details until the order is ready, even while it's locked. Canceling an order deletes it, and only works while it isn't locked.
 - Someone who has an order can be disabled, but not deleted.
 - A customer is emailed a link when their order is opened, unlocked or ready.

@@ -145,6 +145,25 @@ pub fn Sheet.lost_in(self, other: Sheet) -> List<Cut> {
   @choices.map(choice => choice.cut).filter(cut => other.choice_of(cut.id) is none)
 }
 
+// A chosen cut that's kept, but with another name, set of sections or way of being sold. `name` is
+// what it was called, and `is_repacked` says that it goes back to the usual packing.
+pub data Alteration { name: Text, new_name: Text, is_repacked: Bool }
+
+// The chosen cuts that the other sheet keeps, but alters.
+pub fn Sheet.altered_in(self, other: Sheet) -> List<Alteration> {
+  @choices.filter_map(was => alteration(was, try other.choice_of(was.cut.id)))
+}
+
+fn alteration(was: Choice, kept: Choice) -> Alteration? {
+  (before, after) = (was.cut, kept.cut)
+  is_same = spelling.key_of(after.name) == spelling.key_of(before.name)
+    and after.style == before.style
+    and before.section_ids.all(id => after.section_ids.has(id))
+    and after.section_ids.all(id => before.section_ids.has(id))
+  if is_same { return none }
+  Alteration { name: before.name, new_name: after.name, is_repacked: kept.packing != was.packing }
+}
+
 fn Sheet.with_cut(self, cut: Cut, replacing: [Text]) -> Sheet {
   proved require @chart.cuts.has(cut) and @choice_of(cut.id) is none
 

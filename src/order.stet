@@ -121,7 +121,8 @@ pub fn Order.update_chart(edit self, newer: Chart, stamp: Stamp) {
   if newer == @sheet.chart { return }
   moved = @sheet.moved_to(newer)
   lost_cuts = @sheet.lost_in(moved).map(cut => Text(cut.name))
-  if moved.choices != @sheet.choices { @status = :choosing }
+  altered_cuts = @sheet.altered_in(moved)
+  if not (lost_cuts.is_empty() and altered_cuts.is_empty()) { @status = :choosing }
   @sheet = moved
   @log(:chart_updated(lost_cuts), stamp)
 }

@@ -1,5 +1,5 @@
 import time
-import ../share/chart { chart_of, small_chart }
+import ../share/chart { Cut, Section, chart_of, small_chart, t_bone }
 import ../share/measures { Pounds }
 import ../share/weights { RealPounds }
 
@@ -102,9 +102,9 @@ fn locked_order() -> Order {
   locked
 }
 
-pub fn entries(t_bone: RealPounds?, ground: RealPounds?) -> List<Weighed> {
+pub fn entries(steaks: RealPounds?, ground: RealPounds?) -> List<Weighed> {
   [
-    Weighed { id: "T-bone", pounds: t_bone, packages: 8 },
+    Weighed { id: "T-bone", pounds: steaks, packages: 8 },
     Weighed { id: ground_id, pounds: ground, packages: if ground == 0 { 0 } else { 200 } },
   ]
 }
@@ -177,6 +177,32 @@ test "a newer chart only unsends an order whose own cuts it changes" {
   expect sent.status is :sent and sent.sheet.chart.cuts.size == 1
   sent.update_chart(chart_of([]), by("Sam"))
   expect sent.status is :choosing and sent.history.last()?.step == :chart_updated(["T-bone"])
+}
+
+fn status_after(newer: Cut) -> Status {
+  var sent = order_at(:sent)
+  sent.update_chart(chart_of([newer]), by("Sam"))
+  expect sent.sheet.choices.map(choice => choice.cut) == [newer]
+  sent.status
+}
+
+test status_after {
+  Cut { ..t_bone, description: "Big", share: 7, portion: 2 }       => :sent
+  Cut { ..t_bone, name: "T-Bone " }                                => :sent
+  Cut { ..t_bone, section_ids: ["tenderloin", "strip-loin", "tenderloin"] } => :sent
+  Cut { ..t_bone, name: "Porterhouse" }                            => :choosing
+  Cut { ..t_bone, style: :packs }                                  => :choosing
+  Cut { ..t_bone, section_ids: ["strip-loin"], share: 5 }          => :choosing
+  Cut { ..t_bone, section_ids: t_bone.section_ids + ["shoulder"] } => :choosing
+}
+
+test "an order stays sent when its cuts are only listed in another order" {
+  var sent = t_bone_order()
+  sent.change_sheet(:choose("Pot roast", []), by("Ann"))
+  sent.send("", by("Ann"))
+  sections = small_chart.sections.map(it => Section { ..it, primal: :rib })
+  sent.update_chart(Chart(sections, copy small_chart.cuts), by("Sam"))
+  expect sent.status is :sent and sent.sheet.choices.map(it => it.cut.id) == ["T-bone", "Pot roast"]
 }
 
 test "a side can be corrected until it's weighed, but not to less than has been cut from it" {

@@ -5,6 +5,7 @@ import server/private_rows { Private }
 import server/saved_state
 import server/store
 import ../share/chart { Chart, empty_chart }
+import ../share/sheet { Choice }
 import ../share/spelling
 import ../share/terms { Side }
 import ./order { Order }
@@ -268,8 +269,20 @@ fn respects_approval(was: Order, now: Order) -> Bool {
   }
 
   now.status is :choosing
-    or (now.sheet.choices == was.sheet.choices
-      and now.sheet.ground_package == was.sheet.ground_package)
+    or (now.sheet.ground_package == was.sheet.ground_package
+      and are_among(now.sheet.choices, was.sheet.choices)
+      and are_among(was.sheet.choices, now.sheet.choices))
+}
+
+// A cut's description, share and usual weight aren't the customer's to approve.
+fn are_among(choices: [Choice], others: [Choice]) -> Bool {
+  choices == others or choices.all(one => others.any(other => {
+    one.cut.id == other.cut.id
+      and one.packing == other.packing
+      and one.cut.style == other.cut.style
+      and one.cut.section_ids.all(id => other.cut.section_ids.has(id))
+      and spelling.key_of(one.cut.name) == spelling.key_of(other.cut.name)
+  }))
 }
 
 fn is_revised(was: Order, now: Order) -> Bool { now.revision > was.revision or now == was }

@@ -1,6 +1,6 @@
 // These tests break each rule in `State.rules` on purpose. The mutations never do, so nothing else
 // would notice if a rule were weakened or removed.
-import ../share/chart { chart_of, small_chart, t_bone }
+import ../share/chart { Cut, chart_of, small_chart, t_bone }
 import ../share/measures { Pounds }
 import ../share/sheet { Sheet }
 import ../share/terms { Status }
@@ -200,6 +200,18 @@ test "a change of cuts or packing unsends an order" {
   }
 
   expect not may_edit_order("butcher", :sent, it => { it.sheet = changed })
+}
+
+fn may_stay_sent_with(cut: Cut) -> Bool {
+  may_edit_order("butcher", :sent, it => { it.sheet = it.sheet.moved_to(chart_of([cut])) })
+}
+
+test "an altered cut unsends an order, and one that's only described or measured anew needn't" {
+  expect may_stay_sent_with(Cut { ..t_bone, description: "Big", share: 7, portion: 2 })
+  expect not may_stay_sent_with(Cut { ..t_bone, name: "Porterhouse" })
+  expect not may_stay_sent_with(Cut { ..t_bone, style: :roasts })
+  expect not may_stay_sent_with(Cut { ..t_bone, section_ids: ["strip-loin"], share: 5 })
+  expect not may_stay_sent_with(Cut { ..t_bone, section_ids: t_bone.section_ids + ["shoulder"] })
 }
 
 fn may_lock_with(make_edit: fn(edit Forged)) -> Bool {
