@@ -32,7 +32,7 @@ test "a corrected weight changes the customer's estimate" {
   })
 }
 
-fn stop_offering(butcher: TestClient, name: Str) {
+pub fn stop_offering(butcher: TestClient, name: Str) {
   cut = cut_named(butcher, name)
   butcher.send(Server.charts.remove_cut(cut.id, Seen.of(CutDetails(cut))))
 }

@@ -1,9 +1,11 @@
 // Scenes in which a butcher edits the standard chart, and then updates Ann's sent order.
 import calls { Edit }
 import test_tabs { css }
-import server/scenarios { TestClient }
+import server/scenarios { TestClient, wait }
 import ../share/chart_details { CutDetails }
+import ./account { signed_in }
 import ./charts { cut_named }
+import ./corrections { stop_offering }
 import ./main { play }
 import ./order_screen { sheet_rows }
 import ./orders { Scene }
@@ -42,5 +44,66 @@ test "a new description and share come in, and leave the order sent" {
     expect sheet_rows(ann)[..2]
       == ["Chuck roasts 3.0 lb each | 22.3 | 8", "Ground beef 1.0 lb each | 225.7 | 226"]
     expect ann.is_visible("For a Sunday.") and ann.count(css(".alert")) == 0
+  })
+}
+
+test "the warning, the history and the notice name what's altered, apart from what's taken off" {
+  play(() => {
+    scene = Scene.standard()
+    scene.ann.send(scene.choosing("Chuck steaks"))
+    scene.ann.send(
+      Server.orders.change(scene.id, :repack("chuck-steaks", :steaks(:one_and_a_half, 4)))
+    )
+    send_with(scene, ["T-bone steaks"])
+    stop_offering(scene.sam, "T-bone steaks")
+    edit_cut(scene.sam, "Chuck steaks", it => {
+      it.style = :roasts
+      it.portion = 3
+    })
+
+    altered = "Chuck steaks (back to the usual packing)"
+    tab = scene.sam.open_tab("/orders/{scene.id}")
+    expect tab.has_text(css(".alert"), "Updating it takes off T-bone steaks, and alters {altered}.")
+    tab.click("Update this order")
+    expect scene.saved().status is :choosing
+    expect sheet_rows(tab)[0] == "Chuck steaks 3.0 lb each | 21.0 | 7"
+    expect tab.texts(css(".history li"))[0].starts_with(
+      "sam brought in the latest chart, which took off T-bone steaks, and altered {altered}"
+    )
+
+    expect scene.ann.open_tab("/orders/{scene.id}").texts(css(".alert")) == [
+      "The butcher's chart has changed, which took T-bone steaks off this order, and altered {altered}.",
+    ]
+  })
+}
+
+test "an update is stopped once if a chosen cut has just been altered" {
+  play(() => {
+    (scene, admin) = (Scene.standard(), signed_in("admin"))
+    scene.ann.send(scene.choosing("Arm roasts"))
+    scene.ann.send(Server.orders.change(scene.id, :repack("arm-roasts", :by_weight(5))))
+    send_with(scene, [])
+    stop_offering(admin, "Osso buco")
+    (sent, tab) = (scene.saved(), scene.sam.open_tab("/orders/{scene.id}"))
+    expect tab.has_text(css(".alert"), "Updating it keeps every chosen cut.")
+
+    // The other butcher's edit either overtakes the press, or shows a moment before it.
+    is_overtaken = each(true, false)
+    if is_overtaken {
+      tab.set_network(:late_request(2s))
+      tab.click("Update this order")
+    }
+
+    edit_cut(admin, "Arm roasts", it => { it.name = "Shoulder roasts" })
+    wait(15s)
+    if not is_overtaken { tab.click("Update this order") }
+    expect scene.saved() == sent
+    expect tab.has_text(css("body"), "has changed since")
+    expect tab.has_text(css(".alert"), "Updating it alters Arm roasts (now Shoulder roasts).")
+
+    tab.set_network(:ok)
+    tab.click("Update this order")
+    expect scene.saved().status is :choosing
+    expect sheet_rows(tab)[0] == "Shoulder roasts 5.0 lb each | 14.8 | 3"
   })
 }
