@@ -129,6 +129,27 @@ pub spec fn Sheet.is_spared_by(self, newer: Chart) -> Bool {
   }
 }
 
+pub spec fn Sheet.has_lost(self, was: Choice) -> Bool {
+  every kept in @choices { kept.cut.id != was.cut.id }
+}
+
+// The cut is here just as it was chosen and packed, or else `told` has its old and new names, and
+// says whether its packing has changed.
+pub spec fn Sheet.keeps_as_told(self, was: Choice, told: [Alteration]) -> Bool {
+  any kept in @choices {
+    kept.cut.id == was.cut.id
+      and if is_as_chosen(was.cut, kept.cut) {
+        kept.packing == was.packing
+      } else {
+        told.has(Alteration {
+          name: was.cut.name,
+          new_name: kept.cut.name,
+          is_repacked: kept.packing != was.packing,
+        })
+      }
+  }
+}
+
 // A customer loses nothing if none of their cuts has been removed or given other sections.
 pub proof fn untouched_cuts_are_kept(sheet: Sheet, newer: Chart) {
   require every was in sheet.choices {

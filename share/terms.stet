@@ -3,6 +3,7 @@ import json { Json }
 import time
 import ./estimate { Usable, part_of }
 import ./measures { Name, Pounds, Share }
+import ./sheet { Alteration }
 
 pub type Half = left | right
 
@@ -54,6 +55,8 @@ pub type Step =
   | opened
   | corrected
   | chart_updated(lost_cuts: List<Text>)
+  // An update that alters a cut. This is a case of its own, since a saved one can't gain a value.
+  | cuts_altered(lost_cuts: List<Text>, altered_cuts: List<Alteration>)
   | changed
   | sent
   | locked
@@ -62,3 +65,14 @@ pub type Step =
   | ready
   | collected
   | uncollected
+
+// The names of the chosen cuts that a step took off, and those that it altered.
+pub table Step.lost_cuts(self) -> List<Text> {
+  :chart_updated(names) or :cuts_altered(names, _) => names
+  _ => []
+}
+
+pub table Step.altered_cuts(self) -> List<Alteration> {
+  :cuts_altered(_, altered) => altered
+  _                         => []
+}

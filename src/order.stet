@@ -107,13 +107,11 @@ pub fn Order.update_chart(edit self, newer: Chart, stamp: Stamp) {
     @status == if (old @sheet).is_spared_by(newer) { old @status } else { :choosing }
   }
 
-  // The history, which the customer's page reads, names each cut that this takes off.
-  claim if succeeds {
-    every was in old @sheet.choices {
-      (any kept in @sheet.choices { kept.cut.id == was.cut.id })
-        or (@history.last() is some(event)
-          and event.step is :chart_updated(names)
-          and names.has(was.cut.name))
+  // The history, which the customer's page reads, names each cut that this takes off or alters.
+  claim if succeeds and newer != old @sheet.chart {
+    @history.last() is some(event) and every was in old @sheet.choices {
+      @sheet.keeps_as_told(was, event.step.altered_cuts())
+        or (@sheet.has_lost(was) and event.step.lost_cuts().has(was.cut.name))
     }
   }
 

@@ -44,22 +44,25 @@ pub fn sends_only_what_was_seen(
   is_as_seen
 }
 
-// Whatever the chart has become since, an update takes off only cuts that the warning named.
+// Whatever the chart has become since, an update takes off or alters only cuts that the warning
+// named, and resets no packing unless the warning said so.
 pub fn updates_only_as_warned(
   staff: Staff,
   edit db: State,
   edit tx: Tx,
   id: Text,
   seen: Seen<UpdateWarning>,
-) -> Bool fails nothing {
+) -> ProofOnly<Bool> fails nothing {
   claim result
 
-  before = orders.one(User.of_staff(staff), db, id) catch _ { return true }
-  shop.update_chart(staff, edit db, edit tx, id, seen) catch _ { return true }
-  after = orders.one(User.of_staff(staff), db, id) catch _ { return false }
-  before.sheet.choices.all(was => {
-    seen.value.lost_cuts.has(was.cut) or after.sheet.choices.any(kept => kept.cut.id == was.cut.id)
-  })
+  before = orders.one(User.of_staff(staff), db, id) catch _ { return proof_only(true) }
+  shop.update_chart(staff, edit db, edit tx, id, seen) catch _ { return proof_only(true) }
+  after = orders.one(User.of_staff(staff), db, id) catch _ { return proof_only(false) }
+  proof_only(
+    every was in before.sheet.choices {
+      seen.value.lost_cuts.has(was.cut) or after.sheet.keeps_as_told(was, seen.value.altered_cuts)
+    }
+  )
 }
 
 fn is_open_at(db: State, user: User, id: Text, revision: Int) -> Bool {

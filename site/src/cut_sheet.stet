@@ -35,16 +35,16 @@ view History(events: [HistoryLine]) {
 }
 
 table deed(step: Step) -> Text {
-  :opened                   => "opened the order"
-  :corrected                => "corrected the side's details"
-  :chart_updated([])        => "brought in the latest chart"
-  :chart_updated(lost_cuts) => "brought in the latest chart, which took off {locale.list(lost_cuts)}"
-  :changed                  => "changed the cuts"
-  :sent                     => "sent it to the butcher"
-  :locked                   => "locked it"
-  :unlocked                 => "unlocked it"
-  :weighed                  => "entered real weights"
-  :ready                    => "marked it ready"
-  :collected                => "marked it picked up"
-  :uncollected              => "marked it not picked up"
+  :opened            => "opened the order"
+  :corrected         => "corrected the side's details"
+  :chart_updated([]) => "brought in the latest chart"
+  :chart_updated(lost_cuts) or :cuts_altered(lost_cuts, _) => "brought in the latest chart, which took off {locale.list(lost_cuts)}"
+  :changed           => "changed the cuts"
+  :sent              => "sent it to the butcher"
+  :locked            => "locked it"
+  :unlocked          => "unlocked it"
+  :weighed           => "entered real weights"
+  :ready             => "marked it ready"
+  :collected         => "marked it picked up"
+  :uncollected       => "marked it not picked up"
 }
