@@ -4,7 +4,6 @@
 The brief is silent on these, so each has the answer that the app gives today.
 
 - **Should a customer be emailed when their order is canceled, or brought up to date?** They aren't. So someone who has sent their order only finds out that it has gone, or lost a cut, if they look again.
-- **Should an update warn of more than the cuts that it takes off?** It doesn't. Any edit to a chosen cut, even to its description, unsends the order. If the cut has changed to or from steaks, it also gets the usual packing. Neither the butcher nor the customer is told why.
 
 ## Rules that must always hold
 **The meat**
@@ -26,7 +25,7 @@ The brief is silent on these, so each has the answer that the app gives today.
 - Only a butcher changes the chart, opens, cancels, locks or unlocks an order, or enters real weights.
 - A butcher sees every order, and can choose cuts for a customer who phones in.
 - I never lock an order that has changed since I looked at it.
-- Bringing an order up to date never takes off a cut that I wasn't warned of.
+- Bringing an order up to date never takes off or alters a cut, or resets its packing, unless I was warned of it.
 - What's to be cut never changes while an order is locked, even for a butcher.
 - An order isn't ready until every line has its real weight, and those never come to more than the side weighed.
 - Real weights aren't saved if a line has both figures and just one of them is zero. An order that was saved with such a line still opens, and can be picked up.
@@ -50,8 +49,10 @@ The brief is silent on these, so each has the answer that the app gives today.
 - A side is known by its farm, its tag and its half. Once it has been picked up it can be sold again, with no warning, since farms reuse their tags.
 - Two farms, tags, sections or cuts have the same name if they differ only in case, the amount of space between words, a curly apostrophe or characters that can't be seen.
 - An order's history keeps only each person's latest change, sending and weighing, and all of its other steps.
-- Bringing an order up to date with the chart takes off any cut that's no longer offered, or that now competes with one listed before it. The order's page tells the customer which, until they send it themselves.
+- Bringing an order up to date with the chart takes off any cut that's no longer offered, or that now competes with one listed before it.
 - An update *alters* a chosen cut if it keeps it with a different name, set of sections or "Sold as". An update that takes off or alters a chosen cut unsends the order. Any other still brings in new descriptions, shares and usual weights, and leaves the packing as it was chosen.
+- An altered cut keeps its packing if that still suits it, and otherwise gets the usual.
+- The butcher's warning, the history and a notice on the order's page name the cuts that are taken off, and then those that are altered, with any new name or reset packing. The notice stays until the customer sends the order themselves. If the warning has gone out of date, the update is stopped.
 - A butcher can correct a side's details until the order is ready, even while it's locked. Canceling an order deletes it, and only works while it isn't locked.
 - Someone who has an order can be disabled, but not deleted.
 - A customer is emailed a link when their order is opened, unlocked or ready.

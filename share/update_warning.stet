@@ -2,9 +2,19 @@
 import ./chart { Chart, Cut }
 import ./sheet { Alteration, Sheet }
 
-// An edit of the chart doesn't raise the order's revision, but it may change which cuts are lost.
-pub data UpdateWarning { revision: Int, lost_cuts: List<Cut>, altered_cuts: List<Alteration> = [] }
+// An edit of the chart doesn't raise the order's revision, but it may change which cuts are lost
+// or altered.
+pub data UpdateWarning { revision: Int, lost_cuts: List<Cut>, altered_cuts: List<Alteration> }
 
 pub fn UpdateWarning.new(revision: Int, current: Sheet, newer: Chart) -> UpdateWarning {
-  UpdateWarning { revision, lost_cuts: current.lost_in(current.moved_to(newer)) }
+  moved = current.moved_to(newer)
+  UpdateWarning {
+    revision,
+    lost_cuts: current.lost_in(moved),
+    altered_cuts: current.altered_in(moved),
+  }
+}
+
+pub fn UpdateWarning.is_harmless(self) -> Bool {
+  @lost_cuts.is_empty() and @altered_cuts.is_empty()
 }

@@ -3,7 +3,6 @@ import calls { Edit, Seen }
 import test_tabs { css }
 import server/scenarios { TestClient, wait }
 import ../share/chart_details { CutDetails }
-import ../share/update_warning { UpdateWarning }
 import ./account { signed_in }
 import ./charts { cut_named }
 import ./main { play }
@@ -106,9 +105,7 @@ test "whatever anyone does, a customer is told of a lost cut until they send the
     scene.ann.send(scene.choosing("Filet"))
     for move in before.filter(it => it is not :lock_or_unlock) { make_move(scene, move) }
     stop_offering(scene.sam, "Filet")
-    shown = scene.saved()
-    warning = UpdateWarning(shown.revision, shown.sheet, scene.sam.send(Server.charts.current()))
-    scene.sam.send(Server.shop.update_chart(scene.id, Seen.of(warning)))
+    scene.update()
 
     // Filet is no longer offered, so only the notice or a locked order's history can name it.
     tab = scene.ann.open_tab("/orders/{scene.id}")

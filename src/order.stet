@@ -122,7 +122,13 @@ pub fn Order.update_chart(edit self, newer: Chart, stamp: Stamp) {
   altered_cuts = @sheet.altered_in(moved)
   if not (lost_cuts.is_empty() and altered_cuts.is_empty()) { @status = :choosing }
   @sheet = moved
-  @log(:chart_updated(lost_cuts), stamp)
+  step: Step = if altered_cuts.is_empty() {
+    :chart_updated(lost_cuts)
+  } else {
+    :cuts_altered(lost_cuts, altered_cuts)
+  }
+
+  @log(step, stamp)
 }
 
 // This works on a locked order too, since a slip may only come to light at the cutting table.

@@ -40,6 +40,13 @@ pub fn Scene.saved(self) -> OrderView { @sam.send(Server.orders.one(@id)) }
 pub fn Scene.seen(self) -> Seen<Int> { Seen.of(@saved().revision) }
 pub fn Scene.lock(self) { @sam.send(Server.shop.lock(@id, @seen())) }
 
+pub fn Scene.warning(self) -> Seen<UpdateWarning> {
+  shown = @saved()
+  Seen.of(UpdateWarning(shown.revision, shown.sheet, @sam.send(Server.charts.current())))
+}
+
+pub fn Scene.update(self) { @sam.send(Server.shop.update_chart(@id, @warning())) }
+
 pub fn Scene.choosing(self, cut_name: Str) -> ExportCall<()> {
   Server.orders.change(@id, :choose(cut_named(@sam, cut_name).id, []))
 }
@@ -233,7 +240,8 @@ test "only a butcher corrects, updates or cancels an order, and a locked one isn
     Scene { sam, ann, id } = scene
     heavier = Edit.of(side_tagged("41"), Side { ..side_tagged("41"), hanging: 900 })
     expect ann.send(Server.shop.correct_side(id, heavier)) fails e and e.kind is :forbidden
-    warning = Seen.of(UpdateWarning { revision: scene.saved().revision, lost_cuts: [] })
+    warning =
+      Seen.of(UpdateWarning { revision: scene.saved().revision, lost_cuts: [], altered_cuts: [] })
     expect ann.send(Server.shop.update_chart(id, warning)) fails e and e.kind is :forbidden
     expect ann.send(Server.shop.cancel(id, scene.seen())) fails e and e.kind is :forbidden
     scene.lock()

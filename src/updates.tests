@@ -2,6 +2,7 @@
 import calls { Edit }
 import test_tabs { css }
 import server/scenarios { TestClient, wait }
+import ../share/chart { Style }
 import ../share/chart_details { CutDetails }
 import ./account { signed_in }
 import ./charts { cut_named }
@@ -105,5 +106,35 @@ test "an update is stopped once if a chosen cut has just been altered" {
     tab.click("Update this order")
     expect scene.saved().status is :choosing
     expect sheet_rows(tab)[0] == "Shoulder roasts 5.0 lb each | 14.8 | 3"
+  })
+}
+
+test "the notice gathers what each update altered, until the customer sends the order" {
+  play(() => {
+    scene = Scene.standard()
+    send_with(scene, ["Chuck roasts", "Arm roasts"])
+    edit_cut(scene.sam, "Arm roasts", it => {
+      it.name = "Arm steaks"
+      it.style = :steaks
+    })
+
+    scene.update()
+    for style in [Style.packs, :roasts] {
+      edit_cut(scene.sam, "Chuck roasts", it => { it.style = style })
+      scene.update()
+    }
+
+    // Neither a harmless update nor the butcher's sending takes it away.
+    stop_offering(scene.sam, "Osso buco")
+    scene.update()
+    _ = scene.sam.send(Server.orders.send(scene.id, scene.seen(), Edit.of("", "")))
+    ann = scene.ann.open_tab("/orders/{scene.id}")
+    expect ann.texts(css(".alert")) == [
+      "The butcher's chart has changed, which altered Arm roasts (now Arm steaks, back to the usual packing) and Chuck roasts.",
+    ]
+
+    send_with(scene, [])
+    wait(5s)
+    expect ann.count(css(".alert")) == 0
   })
 }

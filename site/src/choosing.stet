@@ -8,13 +8,14 @@ import ../../share/sheet { Change, Sheet }
 import ../../src/orders { OrderView }
 import ./picker { Picker }
 import ./sheet_table { SheetTable }
+import ./wording
 
 pub view Choosing(order: OrderView) {
   live unsaved =
     changes_to(order.id, Server.orders.change.pending.map(call => (call.args.id, call.args.change)))
   live current = with_changes(order.sheet, @unsaved)
 
-  <LostCuts order={order}/>
+  <UpdateNotice order={order}/>
   <Picker
     current={@current}
     usable={order.side.usable()}
@@ -36,19 +37,17 @@ pub view Choosing(order: OrderView) {
   </Picker>
 }
 
-// Tells the customer what a newer chart has taken off their order, until they send it themselves.
-view LostCuts(order: OrderView) {
+// Tells the customer what newer charts have taken off or altered, until they send it themselves.
+view UpdateNotice(order: OrderView) {
   live since =
     order.history.find_last_where(event => event.step is :sent and event.is_by_customer) else 0
-  live lost = order.history[@since..].flat_map(event => if event.step is :chart_updated(names) {
-    names
-  } else {
-    []
-  })
+  live lost = order.history[@since..].flat_map(event => event.step.lost_cuts())
+  live altered = order.history[@since..].flat_map(event => event.step.altered_cuts())
 
-  if not @lost.is_empty() {
+  if not (@lost.is_empty() and @altered.is_empty()) {
+    taking_off = if @lost.is_empty() { none } else { "took {locale.list(@lost)} off this order" }
     <p class="alert warning">
-      "The butcher's chart has changed, which took {locale.list(@lost)} off this order."
+      "The butcher's chart has changed, which {wording.update_text(taking_off, "altered", @altered)}."
     </p>
   }
 }

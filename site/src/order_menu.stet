@@ -59,10 +59,15 @@ view Warning(id: Str, shown: UpdateWarning) {
     <div class="row">
       <span>
         "The chart has changed since this order was opened. "
-        if shown.lost_cuts.is_empty() {
+        if shown.is_harmless() {
           "Updating it keeps every chosen cut."
         } else {
-          "Updating it takes off {wording.names_of(shown.lost_cuts)}."
+          taking_off = if shown.lost_cuts.is_empty() {
+            none
+          } else {
+            "takes off {wording.names_of(shown.lost_cuts)}"
+          }
+          "Updating it {wording.update_text(taking_off, "alters", shown.altered_cuts)}."
         }
       </span>
       <button class="small" on.click={await Server.shop.update_chart(id, @decision.seen)}>

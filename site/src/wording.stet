@@ -2,6 +2,7 @@
 import locale
 import ../../share/chart { Chart, Cut }
 import ../../share/packing { Packing }
+import ../../share/sheet { Alteration }
 import ../../share/terms { Side }
 
 // As in "Strip steaks and Filet mignon".
@@ -10,6 +11,25 @@ pub fn names_of(cuts: [Cut]) -> Text { locale.list(cuts.map(cut => Text(cut.name
 // As in "Strip loin + Tenderloin".
 pub fn sections_text(offered: Chart, cut: Cut) -> Text {
   offered.sections_of(cut).map(section => Text(section.name)).join(" + ")
+}
+
+// As in "takes off Filet, and alters Strip". `taking_off` is the first half, if any cut is lost.
+pub fn update_text(taking_off: Text?, verb: Str, altered: [Alteration]) -> Text {
+  var parts = List<Text>()
+  if taking_off is some(words) { parts.push(words) }
+
+  // Several updates may have altered one cut in the same way.
+  named = Set.of(altered.map(alteration_text))
+  if not named.is_empty() { parts.push("{verb} {locale.list(named.keys())}") }
+  parts.join(", and ")
+}
+
+// As in "Arm roasts (now Shoulder steaks, back to the usual packing)".
+fn alteration_text(altered: Alteration) -> Text {
+  var details = List<Text>()
+  if altered.new_name != altered.name { details.push("now {altered.new_name}") }
+  if altered.is_repacked { details.push("back to the usual packing") }
+  if details.is_empty() { altered.name } else { "{altered.name} ({details.join(", ")})" }
 }
 
 pub fn packing_text(packed: Packing) -> Text {
