@@ -1,4 +1,5 @@
 import calls { Edit }
+import test_tabs { css }
 import server/scenarios { Checkpoint, checkpoint, last_as_reply, wait }
 import ./main { play }
 import ./orders { Scene, open_for }
@@ -6,7 +7,15 @@ import ./shop
 
 const to_ann = "MAIL ann@example.com"
 
-fn letters_since(since: Checkpoint) -> Int {
+// A point after all the mail so far has gone.
+pub fn after_the_mail() -> Checkpoint {
+  wait(20s)
+  checkpoint()
+}
+
+pub fn last_letter(since: Checkpoint) -> Text { last_as_reply(since.outgoing_calls(to_ann)).body }
+
+pub fn letters_since(since: Checkpoint) -> Int {
   wait(20s)
   since.outgoing_calls(to_ann).size
 }
@@ -14,13 +23,11 @@ fn letters_since(since: Checkpoint) -> Int {
 test "a customer is told when their order is opened, unlocked and ready" with scenarios {
   play(() => {
     first = Scene()
-    wait(20s)
-    since = checkpoint()
+    since = after_the_mail()
     scene = Scene { ..first, id: open_for(first.sam, "ann", tag: "42") }
     Scene { sam, id, .. } = scene
     expect letters_since(since) == 1
-    expect last_as_reply(since.outgoing_calls(to_ann)).body
-      .contains("https://app.example/orders/{id}")
+    expect last_letter(since).contains("https://app.example/orders/{id}")
 
     scene.lock()
     sam.send(Server.shop.unlock(id, scene.seen()))
@@ -33,6 +40,30 @@ test "a customer is told when their order is opened, unlocked and ready" with sc
     // The second of these is only a correction.
     for _ in 0..2 { _ = sam.send(scene.finishing()) }
     expect letters_since(since) == 3
-    expect last_as_reply(since.outgoing_calls(to_ann)).body.contains("ready to pick up")
+    expect last_letter(since).contains("ready to pick up")
+  })
+}
+
+test "a customer is told of a cancellation, with a link to their own orders"
+    with scenarios, test_tabs {
+  play(() => {
+    scene = Scene.standard()
+    locked = Scene { ..scene, id: open_for(scene.sam, "ann", tag: "42") }
+    locked.lock()
+    (old_screen, since) = (scene.seen(), after_the_mail())
+    scene.ann.send(scene.choosing("Chuck roasts"))
+    expect scene.sam.send(Server.shop.cancel(locked.id, locked.seen())) fails _
+    expect scene.sam.send(Server.shop.cancel(scene.id, old_screen)) fails _
+    expect letters_since(since) == 0
+
+    scene.sam.send(Server.shop.cancel(scene.id, scene.seen()))
+    expect letters_since(since) == 1
+    expect last_letter(since).lines() == [
+      "The butcher has canceled an order of yours. Any others are here:",
+      "",
+      "https://app.example/",
+    ]
+    expect scene.ann.open_tab("/").texts(css(".order-card h2"))
+      == ["Left side of tag 42, from Hill Farm"]
   })
 }

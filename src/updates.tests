@@ -8,6 +8,7 @@ import ./account { signed_in }
 import ./charts { cut_named }
 import ./corrections { stop_offering }
 import ./main { play }
+import ./order_mail { after_the_mail, last_letter, letters_since }
 import ./order_screen { sheet_rows }
 import ./orders { Scene }
 
@@ -36,10 +37,11 @@ test "a new description and share come in, and leave the order sent" {
       it.share = 9
     })
 
+    since = after_the_mail()
     tab.reload()
     expect tab.has_text(css(".alert"), "Updating it keeps every chosen cut.")
     tab.click("Update this order")
-    expect scene.saved().status is :sent
+    expect scene.saved().status is :sent and letters_since(since) == 0
 
     ann = scene.ann.open_tab("/orders/{scene.id}")
     expect sheet_rows(ann)[..2]
@@ -63,10 +65,16 @@ test "the warning, the history and the notice name what's altered, apart from wh
     })
 
     altered = "Chuck steaks (back to the usual packing)"
-    tab = scene.sam.open_tab("/orders/{scene.id}")
+    (since, tab) = (after_the_mail(), scene.sam.open_tab("/orders/{scene.id}"))
     expect tab.has_text(css(".alert"), "Updating it takes off T-bone steaks, and alters {altered}.")
     tab.click("Update this order")
-    expect scene.saved().status is :choosing
+    expect scene.saved().status is :choosing and letters_since(since) == 1
+    expect last_letter(since).lines() == [
+      "The butcher's chart has changed some of your cuts. Check your order, and send it:",
+      "",
+      "https://app.example/orders/{scene.id}",
+    ]
+
     expect sheet_rows(tab)[0] == "Chuck steaks 3.0 lb each | 21.0 | 7"
     expect tab.texts(css(".history li"))[0].starts_with(
       "sam brought in the latest chart, which took off T-bone steaks, and altered {altered}"
@@ -85,6 +93,7 @@ test "an update is stopped once if a chosen cut has just been altered" {
     scene.ann.send(Server.orders.change(scene.id, :repack("arm-roasts", :by_weight(5))))
     send_with(scene, [])
     stop_offering(admin, "Osso buco")
+    since = after_the_mail()
     (sent, tab) = (scene.saved(), scene.sam.open_tab("/orders/{scene.id}"))
     expect tab.has_text(css(".alert"), "Updating it keeps every chosen cut.")
 
@@ -98,13 +107,13 @@ test "an update is stopped once if a chosen cut has just been altered" {
     edit_cut(admin, "Arm roasts", it => { it.name = "Shoulder roasts" })
     wait(15s)
     if not is_overtaken { tab.click("Update this order") }
-    expect scene.saved() == sent
+    expect scene.saved() == sent and letters_since(since) == 0
     expect tab.has_text(css("body"), "has changed since")
     expect tab.has_text(css(".alert"), "Updating it alters Arm roasts (now Shoulder roasts).")
 
     tab.set_network(:ok)
     tab.click("Update this order")
-    expect scene.saved().status is :choosing
+    expect scene.saved().status is :choosing and letters_since(since) == 1
     expect sheet_rows(tab)[0] == "Shoulder roasts 5.0 lb each | 14.8 | 3"
   })
 }
