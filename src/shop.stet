@@ -71,6 +71,13 @@ export mutation update_chart(
   id: Text,
   seen: Seen<UpdateWarning>,
 ) {
+  // The customer gets one letter if the warning named a cut, and otherwise none.
+  claim if succeeds {
+    order_mail.tell.calls.size == if seen.value.lost_cuts.is_empty() and seen.value.altered_cuts.is_empty() { 0 } else { 1 }
+  }
+
+  claim before order_mail.tell(_, to, about, _) { (old db.orders).get(id)?.owner == to and about == id }
+
   var found = access.find(db, User.of_staff(staff), id)
   seen.check_unchanged(UpdateWarning(found.order.revision, found.order.sheet, db.chart))
   found.order.update_chart(db.chart, account.stamp(db, tx))
@@ -78,6 +85,9 @@ export mutation update_chart(
 }
 
 export mutation cancel(staff: Staff, edit db: State, id: Text, seen_revision: Seen<Int>) {
+  claim order_mail.tell.calls.size == if succeeds { 1 } else { 0 }
+  claim before order_mail.tell(_, to, _, _) { (old db.orders).get(id)?.owner == to }
+
   if not as_seen(db, staff, id, seen_revision).order.status.is_open() {
     fail calls.invalid("A locked order can't be canceled.")
   }

@@ -147,3 +147,48 @@ test "the notice gathers what each update altered, until the customer sends the 
     expect ann.count(css(".alert")) == 0
   })
 }
+
+table Tweak | is_told: Bool {
+  describe  | false
+  reshare   | false
+  reweigh   | false
+  retick    | false
+  rename    | true
+  restyle   | true
+  widen     | true
+  remove    | true
+}
+
+fn make_tweak(butcher: TestClient, name: Str, tweak: Tweak) {
+  match tweak {
+    :describe => edit_cut(butcher, name, it => { it.description = "Tasty." })
+    :reshare => edit_cut(butcher, name, it => { it.share = 1 })
+    :reweigh => edit_cut(butcher, name, it => { it.portion = 7 })
+    :retick => edit_cut(butcher, name, it => it.section_ids.reverse())
+    :rename => edit_cut(butcher, name, it => { it.name = "Big steaks" })
+    :restyle => edit_cut(butcher, name, it => { it.style = :packs })
+    :widen => edit_cut(butcher, name, it => it.section_ids.push("flank"))
+    :remove => stop_offering(butcher, name)
+  }
+}
+
+test "whatever the edit, an update unsends and emails just when a chosen cut goes or is altered" {
+  set_time_limit(5m)
+  (tweak, is_chosen, is_sent) = (each(Tweak.all), each(true, false), each(true, false))
+  play(() => {
+    scene = Scene.standard()
+    scene.ann.send(scene.choosing("T-bone steaks"))
+    if is_sent { send_with(scene, []) }
+    make_tweak(scene.sam, if is_chosen { "T-bone steaks" } else { "Round steaks" }, tweak)
+    since = after_the_mail()
+
+    // The second update finds nothing new.
+    for _ in 0..2 { scene.update() }
+    is_told = is_chosen and tweak.is_told
+    expect letters_since(since) == if is_told { 1 } else { 0 }
+    expect (scene.saved().status is :sent) == (is_sent and not is_told)
+    expect scene.saved().history.any(event => {
+      not (event.step.lost_cuts().is_empty() and event.step.altered_cuts().is_empty())
+    }) == is_told
+  })
+}
