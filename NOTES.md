@@ -1,9 +1,10 @@
 # Notes
 
 ## Open questions
-The brief is silent on these, so each has the answer that the app gives today.
+The ticket is silent on these, so each has the answer that the app gives today.
 
-- **Should a customer be emailed when their order is canceled, or brought up to date?** They aren't. So someone who has sent their order only finds out that it has gone, or lost a cut, if they look again.
+- **Does a new capital or space in a cut's name alter it?** No. Names are compared as they read, as they are everywhere else, so the order stays sent and gets the new spelling.
+- **Does a roast or a pack take on a new usual weight?** Not once it's chosen. Its package size is the customer's packing, so an update leaves it. A steak's package count does follow its new weight.
 
 ## Rules that must always hold
 **The meat**
@@ -18,6 +19,7 @@ The brief is silent on these, so each has the answer that the app gives today.
 **Customers**
 - I see my own orders and the butcher's chart. I can't see or change anyone else's order, or tell that it exists.
 - On my own order, I can change the cuts, the packing and my note, and send it to the butcher. I can't change anything else.
+- An update never takes off or alters one of my cuts without warning the butcher, unsending my order and telling me.
 - An update that neither takes off nor alters one of my cuts never unsends my order.
 - Once the butcher has locked my order, a change to it is refused, however old the screen that it came from.
 
@@ -55,4 +57,4 @@ The brief is silent on these, so each has the answer that the app gives today.
 - The butcher's warning, the history and a notice on the order's page name the cuts that are taken off, and then those that are altered, with any new name or reset packing. The notice stays until the customer sends the order themselves. If the warning has gone out of date, the update is stopped.
 - A butcher can correct a side's details until the order is ready, even while it's locked. Canceling an order deletes it, and only works while it isn't locked.
 - Someone who has an order can be disabled, but not deleted.
-- A customer is emailed a link when their order is opened, unlocked or ready.
+- A customer is emailed once, with a link to their order, when it's opened, unlocked or ready, and when an update takes off or alters a chosen cut, even if they hadn't sent it. If it's canceled, the link is to their own orders, which for a butcher is the board. An email holds no details of the order, and a refused action sends none.

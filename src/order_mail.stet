@@ -1,4 +1,4 @@
-// Emails a customer when there's something for them to do. A message holds only a link, so nothing
+// Emails a customer when there's news of their order. A message holds only a link, so nothing
 // that's in an order leaves the site.
 import json { Json }
 import smtp
@@ -8,10 +8,12 @@ import server/mail
 import ./mail_settings { Mailer }
 import ./state { database }
 
-pub table News | subject: Str                  | words: Str {
-  opened       | "Choose how your beef is cut" | "The butcher has weighed your side. Choose your cuts here:"
-  unlocked     | "Your order is open again"    | "The butcher has unlocked your order. Check it, and send it again:"
-  ready        | "Your beef is ready"          | "Your beef is cut and ready to pick up. The weights are here:"
+pub table News | subject: Str                   | words: Str {
+  opened       | "Choose how your beef is cut"  | "The butcher has weighed your side. Choose your cuts here:"
+  unlocked     | "Your order is open again"     | "The butcher has unlocked your order. Check it, and send it again:"
+  updated      | "Your cuts have changed"       | "The butcher's chart has changed some of your cuts. Check your order, and send it:"
+  canceled     | "Your order has been canceled" | "The butcher has canceled an order of yours. Any others are here:"
+  ready        | "Your beef is ready"           | "Your beef is cut and ready to pick up. The weights are here:"
 }
 
 data Letter { news: News, customer_id: Text, order_id: Text }
@@ -40,7 +42,7 @@ fn send(mailer: Mailer, site_url: Href, job: jobs.Job<Letter>) {
   Letter { news, customer_id, order_id } = job.value
   customer = database.members().get(customer_id) else return
   address = smtp.Address.parse_international(customer.name) else return
-  link: Href = "{site_url}/orders/{order_id}"
+  link: Href = if news is :canceled { "{site_url}/" } else { "{site_url}/orders/{order_id}" }
   message = smtp.Mail {
     sender: smtp.Mailbox { name: "", address: mailer.sender },
     to: [smtp.Mailbox { name: "", address }],

@@ -6,7 +6,9 @@ import server/scenarios { TestClient, wait }
 import ../share/terms { Status }
 import ./account { signed_in }
 import ./charts { cut_named }
+import ./corrections { stop_offering }
 import ./main { play }
+import ./order_mail { after_the_mail, letters_since }
 import ./orders { Scene }
 import ./shop
 
@@ -155,5 +157,26 @@ test "whatever three people do at once, it's as if they had taken turns" (
       all,
       (model, call) => call.result == model.answer(call.request),
     ) is none
+  })
+}
+
+test "when two butchers update or cancel an order at once, its customer gets one letter" (
+  lead: Lead,
+) {
+  set_time_limit(2m)
+  play(() => {
+    scene = Scene()
+    scene.ann.send(scene.choosing("Filet"))
+    stop_offering(scene.sam, "Filet")
+    (admin, since) = (signed_in("admin"), after_the_mail())
+    updating = Server.shop.update_chart(scene.id, scene.warning())
+    other = if each(true, false) {
+      copy updating
+    } else {
+      Server.shop.cancel(scene.id, scene.seen())
+    }
+
+    replies = race_two([(copy scene.sam, updating), (admin, other)], lead)
+    expect replies.count(reply => reply.status() == 200) == 1 and letters_since(since) == 1
   })
 }

@@ -76,22 +76,23 @@ export mutation update_chart(
     order_mail.tell.calls.size == if seen.value.lost_cuts.is_empty() and seen.value.altered_cuts.is_empty() { 0 } else { 1 }
   }
 
-  claim before order_mail.tell(_, to, about, _) { (old db.orders).get(id)?.owner == to and about == id }
+  claim before order_mail.tell(_, to, about, news) { (old db.orders).get(id)?.owner == to and about == id and news is :updated }
 
   var found = access.find(db, User.of_staff(staff), id)
-  seen.check_unchanged(UpdateWarning(found.order.revision, found.order.sheet, db.chart))
+  warning = UpdateWarning(found.order.revision, found.order.sheet, db.chart)
+  seen.check_unchanged(warning)
   found.order.update_chart(db.chart, account.stamp(db, tx))
+  if not warning.is_harmless() { order_mail.tell(edit tx, found.customer_id, id, :updated) }
   access.save(edit db, found)
 }
 
-export mutation cancel(staff: Staff, edit db: State, id: Text, seen_revision: Seen<Int>) {
+export mutation cancel(staff: Staff, edit db: State, edit tx: Tx, id: Text, seen_revision: Seen<Int>) {
   claim order_mail.tell.calls.size == if succeeds { 1 } else { 0 }
-  claim before order_mail.tell(_, to, _, _) { (old db.orders).get(id)?.owner == to }
+  claim before order_mail.tell(_, to, _, news) { (old db.orders).get(id)?.owner == to and news is :canceled }
 
-  if not as_seen(db, staff, id, seen_revision).order.status.is_open() {
-    fail calls.invalid("A locked order can't be canceled.")
-  }
-
+  found = as_seen(db, staff, id, seen_revision)
+  if not found.order.status.is_open() { fail calls.invalid("A locked order can't be canceled.") }
+  order_mail.tell(edit tx, found.customer_id, id, :canceled)
   db.orders.remove(id)
 }
 

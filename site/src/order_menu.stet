@@ -18,7 +18,7 @@ pub view OrderMenu(order: OrderView) {
   action cancel() {
     skip if running
 
-    detail = "{order.customer}'s choices will be deleted, and the side will be free again."
+    detail = "{order.customer}'s choices will be deleted, and the side will be free again. They'll be told by email."
     if await dialog.confirm(
       "Cancel this order?",
       detail,
@@ -67,7 +67,8 @@ view Warning(id: Str, shown: UpdateWarning) {
           } else {
             "takes off {wording.names_of(shown.lost_cuts)}"
           }
-          "Updating it {wording.update_text(taking_off, "alters", shown.altered_cuts)}."
+          "Updating it {wording.update_text(taking_off, "alters", shown.altered_cuts)}. "
+          "The customer is then emailed, and asked to check the order and send it."
         }
       </span>
       <button class="small" on.click={await Server.shop.update_chart(id, @decision.seen)}>
