@@ -10,6 +10,7 @@ The ticket is silent on these, so each has the answer that the app gives today.
 **The meat**
 - No section is used by two chosen cuts.
 - The estimated pounds add up to the side's usable weight. Whatever isn't chosen is ground beef, and that's never less than nothing.
+- A one-piece cut is never estimated at more than one package.
 - A cut is only ever ruled out by a chosen cut that uses one of its sections.
 - A swap never takes away a cut that I wasn't told about.
 - A change never adds, drops or repacks a cut that it isn't about.
@@ -44,6 +45,8 @@ The ticket is silent on these, so each has the answer that the app gives today.
 - A section that a cut uses can't be removed. No two sections, and no two cuts, have the same name.
 - Weights are in tenths of a pound. The usable weight and each cut's estimate are rounded down, and ground beef gets what the cuts' rounding leaves.
 - Packages are rounded up, so the last one may be light.
+- A cut that's sold as "One piece" has no usual weight and no packing to choose. It reads "Whole", is estimated at one package, or at none if it comes to 0.0 lb, and is totaled under "Other cuts".
+- On the standard chart, Whole brisket, Brisket point, Brisket flat, Whole tenderloin, Tri-tip and Flank steak are one piece. A saved chart or order only gets that when a butcher changes or updates it.
 - A customer can change a sent order until it's locked. Any change to its cuts or packing makes it unsent again. The note is saved when the order is sent.
 - A butcher can lock an order that hasn't been sent, and can unlock one as long as no real weight is entered. It then has to be sent again.
 - A line of real weights can be saved half filled in, and the total can be far from the estimate.

@@ -25,6 +25,7 @@ pub table Style | title: Str {
   steaks        | "Steaks"
   roasts        | "Roasts"
   packs         | "Packs"
+  one_piece     | "One piece"
 }
 
 pub type Description = Text where it.char_count() <= 200, "Keep this to 200 characters."
@@ -36,8 +37,8 @@ pub data Cut {
   section_ids: List<Text>,
   share: Share,  // of the side's usable weight
   style: Style,
-  portion: Portion,  // one steak that's an inch thick, or the usual roast or pack
-}
+  portion: Portion?,  // one steak that's an inch thick, or the usual roast or pack
+} where (portion is none) == (style is :one_piece)
 
 // An order's last line is the ground beef.
 pub const ground_id = "ground"

@@ -1,4 +1,5 @@
 // What a butcher fills in for a section or a cut, which is all of it but the id.
+import calls
 import ./chart { Cut, Description, Primal, Section, Style }
 import ./measures { Name, Portion, Share }
 
@@ -18,7 +19,7 @@ pub data CutDetails {
   section_ids: List<Text> = [],
   share: Share,
   style: Style = :steaks,
-  portion: Portion,
+  portion: Portion?,
 }
 
 pub fn CutDetails.new(cut: Cut) -> CutDetails {
@@ -28,5 +29,9 @@ pub fn CutDetails.new(cut: Cut) -> CutDetails {
 
 pub fn CutDetails.with_id(self, id: Str) -> Cut {
   CutDetails { name, description, section_ids, share, style, portion } = self
+  if (portion is none) != (style is :one_piece) {
+    fail calls.invalid("A cut has a usual weight unless it's one piece.", field: "portion")
+  }
+
   Cut { id, name, description, section_ids, share, style, portion }
 }

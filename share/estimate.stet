@@ -24,6 +24,11 @@ pub fn lines(from: Sheet, usable: Usable) -> List<Line> {
       and result[i].has_just_enough_packages(choice.cut.portion)
   }
 
+  // One piece of meat is never promised as several.
+  claim every i, choice in from.choices {
+    if choice.cut.style is :one_piece { result[i].packages <= 1 }
+  }
+
   claim result.last() is some(ground)
     and ground.id == ground_id
     and ground.packing == :by_weight(from.ground_package)
@@ -43,17 +48,20 @@ pub fn lines(from: Sheet, usable: Usable) -> List<Line> {
 
 // The packages hold all of the meat, and one fewer wouldn't. A steak weighs `per_inch` for each
 // inch.
-spec fn Line.has_just_enough_packages(self, per_inch: Portion) -> Bool {
+spec fn Line.has_just_enough_packages(self, per_inch: Portion?) -> Bool {
   match @packing {
     :by_weight(size) => (@packages - 1) * size.units < @pounds.units <= @packages * size.units
+    :whole => @packages == if @pounds.units == 0 { 0 } else { 1 }
     :steaks(thickness, count) => {
-      four_packages = per_inch.units * thickness.quarter_inches * count
+      steak = per_inch else return false
+      four_packages = steak.units * thickness.quarter_inches * count
       (@packages - 1) * four_packages < 4 * @pounds.units <= @packages * four_packages
     }
   }
 }
 
 pub fn line_for(cut: Cut, packing: Packing, usable: Usable) -> Line {
+  require packing.suits(cut)
   claim result.has_just_enough_packages(cut.portion)
 
   pounds = part_of(usable, cut.share)

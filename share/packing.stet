@@ -13,31 +13,44 @@ pub table Thickness | title: Str | quarter_inches: Int {
 
 pub type SteakCount = Int where 1 <= it <= 6, "Choose from 1 to 6 steaks."
 
-pub type Packing = steaks(thickness: Thickness, per_package: SteakCount) | by_weight(Portion)
+pub type Packing =
+  | steaks(thickness: Thickness, per_package: SteakCount)
+  | by_weight(Portion)
+  | whole
 
 pub fn Packing.usual_for(cut: Cut) -> Packing {
   claim result.suits(cut)
 
-  if cut.style is :steaks { :steaks(:one, 2) } else { :by_weight(cut.portion) }
+  portion = cut.portion else return :whole
+  if cut.style is :steaks { :steaks(:one, 2) } else { :by_weight(portion) }
 }
 
-pub fn Packing.suits(self, cut: Cut) -> Bool { (self is :steaks(_, _)) == (cut.style is :steaks) }
-
-// What a full package weighs, in fortieths of a pound, since a steak's thickness is in quarters.
-// `portion` is what a steak weighs for each inch.
-fn Packing.fortieths(self, portion: Portion) -> Int {
-  claim result > 0
-
+pub fn Packing.suits(self, cut: Cut) -> Bool {
   match self {
-    :steaks(thickness, per_package) => portion.units * thickness.quarter_inches * per_package
-    :by_weight(weight) => weight.units * 4
+    :steaks(_, _) => cut.style is :steaks
+    :by_weight(_) => cut.style is :roasts | :packs
+    :whole => cut.style is :one_piece
   }
 }
 
-pub fn Packing.package_count(self, portion: Portion, pounds: Pounds) -> Int {
-  // The packages hold all of the meat, and one fewer wouldn't.
-  claim result * @fortieths(portion) >= pounds.units * 4
-  claim (result - 1) * @fortieths(portion) < pounds.units * 4
+// `portion` is what a steak weighs for each inch, which only steaks need.
+pub fn Packing.package_count(self, portion: Portion?, pounds: Pounds) -> Int {
+  match self {
+    :steaks(thickness, per_package) => {
+      per_inch = portion else panic("every steak has a usual weight")
+      packages_for(pounds, per_inch.units * thickness.quarter_inches * per_package)
+    }
+    :by_weight(weight) => packages_for(pounds, weight.units * 4)
+    :whole => if pounds > 0 { 1 } else { 0 }
+  }
+}
 
-  (pounds.units * 4).ceil_div(@fortieths(portion))
+// A full package is weighed in fortieths of a pound, since a steak's thickness is in quarters.
+fn packages_for(pounds: Pounds, fortieths: Int) -> Int {
+  require fortieths > 0
+
+  // The packages hold all of the meat, and one fewer wouldn't.
+  claim (result - 1) * fortieths < pounds.units * 4 <= result * fortieths
+
+  (pounds.units * 4).ceil_div(fortieths)
 }

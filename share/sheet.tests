@@ -58,6 +58,16 @@ test "a cut that's now sold another way gets that way's usual packing" {
   expect sheet_with(["Strip"]).moved_to(as_roast).choices[0].packing == :by_weight(4)
 }
 
+test "one piece is whole, and nothing else is" {
+  as_one = chart_of([Cut { ..pot_roast, style: :one_piece, portion: none }, strip])
+  moved = sheet_with(["Pot roast", "Strip"]).moved_to(as_one)
+  expect moved.choices[0].packing is :whole
+  expect moved.after(:repack("Pot roast", each(:by_weight(2), :steaks(:one, 2)))) fails _
+  expect sheet_with(["Pot roast", "Strip"])
+    .after(:repack(each("Pot roast", "Strip"), :whole)) fails _
+  expect moved.moved_to(small_chart).choices[0].packing == :by_weight(3)
+}
+
 // A sheet's fields, without its conditions.
 data Unchecked { chart: Chart, choices: List<Choice> }
 Unchecked is Json

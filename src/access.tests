@@ -4,8 +4,9 @@ import server/scenarios { TestClient, anonymous }
 import server/two_worlds
 import ../share/chart { t_bone }
 import ../share/chart_details { CutDetails }
+import ../share/update_warning { UpdateWarning }
 import ./account { joined, signed_in }
-import ./charts { enter_small_chart }
+import ./charts { cut_named, enter_small_chart }
 import ./main { play }
 import ./order { side_tagged }
 import ./orders { Scene, each_kind_of_change, open_for }
@@ -58,10 +59,12 @@ test "no customer can tell that another has an order, or what they've chosen" wi
 // two_worlds makes up every other call, but can't find arguments that fit these.
 fn try_the_rest(outsiders: [TestClient], customer_id: Str, order_id: Str = "") {
   details = CutDetails(t_bone)
+  warning = UpdateWarning { revision: 1, lost_cuts: [], altered_cuts: [] }
   for outsider in outsiders {
     _ = outsider.post_call(Server.charts.add_cut(details))
     _ = outsider.post_call(Server.charts.change_cut(t_bone.id, Edit.of(details, details)))
     _ = outsider.post_call(Server.orders.change(order_id, :remove(t_bone.id)))
+    _ = outsider.post_call(Server.shop.update_chart(order_id, Seen.of(warning)))
     _ = outsider.post_call(Server.shop.open(customer_id, side_tagged("43")))
   }
 }
@@ -88,6 +91,7 @@ fn set_up_users(name: Str) -> Customer {
     (invited("clerk-{name}", :butcher), invited("left-{name}", :butcher))
   _ = open_for(admin, "left-{name}", tag: "left-{name}")
   fill_in_order(user, open_for(admin, name, tag: name))
+  add_one_piece(admin)
   Customer {
     people: [user],
     staff: [copy admin, copy clerk],  // They may see every user's data.
@@ -99,6 +103,17 @@ fn set_up_users(name: Str) -> Customer {
     refused: [(signed_out, "/_calls/account/me"), (clerk, only_for_admins)],
     leavers: [(leaver, admin.new_call(Server.people.set_disabled(leaver_id, true)))],
   }
+}
+
+// The test can't make this up, since one piece mustn't have a usual weight.
+fn add_one_piece(butcher: TestClient) {
+  filet = CutDetails(cut_named(butcher, "Filet"))
+  butcher.send(Server.charts.add_cut(CutDetails {
+    ..filet,
+    name: "Piece {butcher.send(Server.charts.current()).cuts.size}",
+    style: :one_piece,
+    portion: none,
+  }))
 }
 
 // The test can't make up these calls, since their ids and revisions have to agree.

@@ -73,10 +73,13 @@ export mutation update_chart(
 ) {
   // The customer gets one letter if the warning named a cut, and otherwise none.
   claim if succeeds {
-    order_mail.tell.calls.size == if seen.value.lost_cuts.is_empty() and seen.value.altered_cuts.is_empty() { 0 } else { 1 }
+    order_mail.tell.calls.size
+      == if seen.value.lost_cuts.is_empty() and seen.value.altered_cuts.is_empty() { 0 } else { 1 }
   }
 
-  claim before order_mail.tell(_, to, about, news) { (old db.orders).get(id)?.owner == to and about == id and news is :updated }
+  claim before order_mail.tell(_, to, about, news) {
+    (old db.orders).get(id)?.owner == to and about == id and news is :updated
+  }
 
   var found = access.find(db, User.of_staff(staff), id)
   warning = UpdateWarning(found.order.revision, found.order.sheet, db.chart)
@@ -86,9 +89,17 @@ export mutation update_chart(
   access.save(edit db, found)
 }
 
-export mutation cancel(staff: Staff, edit db: State, edit tx: Tx, id: Text, seen_revision: Seen<Int>) {
+export mutation cancel(
+  staff: Staff,
+  edit db: State,
+  edit tx: Tx,
+  id: Text,
+  seen_revision: Seen<Int>,
+) {
   claim order_mail.tell.calls.size == if succeeds { 1 } else { 0 }
-  claim before order_mail.tell(_, to, _, news) { (old db.orders).get(id)?.owner == to and news is :canceled }
+  claim before order_mail.tell(_, to, _, news) {
+    (old db.orders).get(id)?.owner == to and news is :canceled
+  }
 
   found = as_seen(db, staff, id, seen_revision)
   if not found.order.status.is_open() { fail calls.invalid("A locked order can't be canceled.") }

@@ -40,10 +40,10 @@ const cuts: List<Cut> = [
   cut("T-bone steaks", ["strip-loin", "tenderloin"], 7.2, :steaks, 1.1, "Two steaks on one bone."),
   cut("Strip steaks", ["strip-loin"], 4, :steaks, 0.7, "The New York strip."),
   cut("Filet mignon", ["tenderloin"], 1.6, :steaks, 0.3, "The tenderloin, in small steaks."),
-  cut("Whole tenderloin", ["tenderloin"], 1.8, :roasts, 5, "For a Wellington."),
+  cut("Whole tenderloin", ["tenderloin"], 1.8, :one_piece, none, "For a Wellington."),
   cut("Sirloin steaks", ["top-sirloin"], 4.2, :steaks, 0.9, "A good weeknight steak."),
   cut("Kabob cubes", ["top-sirloin"], 3.6, :packs, 1, "Ready for skewers."),
-  cut("Tri-tip", ["bottom-sirloin"], 1.1, :roasts, 3, "Grill it whole, and slice it thin."),
+  cut("Tri-tip", ["bottom-sirloin"], 1.1, :one_piece, none, "Grill it whole, and slice it thin."),
   cut("Round steaks", ["top-round", "eye"], 8, :steaks, 2, "Full slices, for Swiss steak."),
   cut("London broil", ["top-round"], 5.5, :roasts, 2, "Marinate, sear and slice."),
   cut("Eye of round roasts", ["eye"], 1.9, :roasts, 2.5, "For roast beef sandwiches."),
@@ -51,12 +51,12 @@ const cuts: List<Cut> = [
   cut("Cube steaks", ["bottom-round"], 3.8, :packs, 1, "Tenderized, for chicken-fried steak."),
   cut("Sirloin tip roasts", ["knuckle"], 3.8, :roasts, 3, "A lean oven roast."),
   cut("Stir-fry strips", ["knuckle"], 3.2, :packs, 1, "Sliced thin, across the grain."),
-  cut("Whole brisket", ["point", "flat"], 4.4, :roasts, 12, "Point and flat, for barbecue."),
-  cut("Brisket point", ["point"], 1.5, :roasts, 4, "The fatty end, for burnt ends."),
-  cut("Brisket flat", ["flat"], 2.4, :roasts, 6, "The lean end, to braise or corn."),
+  cut("Whole brisket", ["point", "flat"], 4.4, :one_piece, none, "Point and flat, for barbecue."),
+  cut("Brisket point", ["point"], 1.5, :one_piece, none, "The fatty end, for burnt ends."),
+  cut("Brisket flat", ["flat"], 2.4, :one_piece, none, "The lean end, to braise or corn."),
   cut("Skirt steak", ["skirt"], 1, :packs, 1.5, "For fajitas."),
   cut("Short ribs", ["short-plate"], 2.8, :packs, 2, "Meaty, and best braised."),
-  cut("Flank steak", ["flank"], 0.8, :packs, 2, "One long, flat steak."),
+  cut("Flank steak", ["flank"], 0.8, :one_piece, none, "One long, flat steak."),
   cut("Osso buco", ["shanks"], 3.4, :packs, 2, "Cross-cut, with the marrow."),
 ]
 
@@ -69,7 +69,7 @@ fn cut(
   section_ids: List<Text>,
   share: Share,
   style: Style,
-  portion: Portion,
+  portion: Portion?,
   description: Description,
 ) -> Cut {
   Cut {

@@ -19,7 +19,7 @@ fn send_with(scene: Scene, cut_names: [Str]) {
   _ = scene.ann.send(Server.orders.send(scene.id, scene.seen(), Edit.of("", "")))
 }
 
-fn edit_cut(butcher: TestClient, name: Str, make_edit: fn(edit CutDetails)) {
+pub fn edit_cut(butcher: TestClient, name: Str, make_edit: fn(edit CutDetails)) {
   cut = cut_named(butcher, name)
   var details = CutDetails(cut)
   make_edit(edit details)

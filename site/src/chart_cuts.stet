@@ -21,7 +21,11 @@ fn CutRow.new(offered: Chart, cut: Cut) -> CutRow {
     uses: wording.sections_text(offered, cut),
     rivals: offered.rivals_of(cut).map(rival => Text(rival.name)).join(", "),
     share: cut.share,
-    sold_as: "{cut.portion} lb {cut.style.name}",
+    sold_as: if cut.portion is some(portion) {
+      "{portion} lb {cut.style.name}"
+    } else {
+      Text(cut.style.title)
+    },
   }
 }
 

@@ -85,11 +85,15 @@ view PackingFields(cut: Cut, packed: Packing, on.pick: Packing) {
       :by_weight(weight) => {
         <SizeSelect
           name={cut.name}
-          sizes={(if cut.style is :roasts { roast_sizes } else { pack_sizes }) + [cut.portion]}
+          sizes={
+            (if cut.style is :roasts { roast_sizes } else { pack_sizes })
+              + [cut.portion else weight]
+          }
           size={weight}
           on.pick={on.pick(:by_weight(value))}
         />
       }
+      :whole => <span class="muted">{wording.packing_text(packed)}</span>
     }
   </div>
 }

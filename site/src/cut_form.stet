@@ -49,12 +49,20 @@ view CutFields(offered: Chart, id: Str, edit draft: Draft<CutDetails>, on.cancel
   live rivals =
     offered.cuts.filter(cut => cut.id != id and cut.section_ids.any(it => @ticked.has(it)))
   live still_offered = @ticked.filter(it => offered.sections.any(section => section.id == it))
+  live asking = portion_label(@draft.style.value() else :steaks)
 
   // A section that someone removes meanwhile has no box left to untick.
   task untick_removed {
     run while @still_offered != @ticked
 
     @draft.section_ids.set(@still_offered)
+  }
+
+  // One piece has no usual weight. What was typed for another style is kept, in case that's a slip.
+  task switch_portion {
+    restart on @asking is none
+
+    @draft.portion.switch(@asking is not none)
   }
 
   <div class="columns">
@@ -82,12 +90,9 @@ view CutFields(offered: Chart, id: Str, edit draft: Draft<CutDetails>, on.cancel
         for style in Style.all { <option value={style.name}>{style.title}</option> }
       </select>
     </label>
-    <Field
-      label={portion_label(@draft.style.value() else :steaks)}
-      inputmode="decimal"
-      value={edit @draft.portion}
-      required
-    />
+    if @asking is some(label) {
+      <Field label={label} inputmode="decimal" value={edit @draft.portion} required/>
+    }
   </div>
   <fieldset name="section_ids">
     <legend>"Sections that it uses"</legend>
@@ -106,8 +111,9 @@ view CutFields(offered: Chart, id: Str, edit draft: Draft<CutDetails>, on.cancel
   </footer>
 }
 
-table portion_label(style: Style) -> Str {
-  :steaks => "Pounds in a 1-inch steak"
-  :roasts => "Pounds in a usual roast"
-  :packs  => "Pounds in a usual pack"
+table portion_label(style: Style) -> Str? {
+  :steaks    => "Pounds in a 1-inch steak"
+  :roasts    => "Pounds in a usual roast"
+  :packs     => "Pounds in a usual pack"
+  :one_piece => none
 }

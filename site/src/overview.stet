@@ -47,14 +47,14 @@ fn Group.new(title: Str, color: Literal, lines: [Line]) -> Group {
 
 fn by_style(current: Sheet, lines: [Line]) -> List<Group> {
   [
-    Group("Steaks", "steaks", lines_of(current, lines, :steaks)),
-    Group("Roasts", "roasts", lines_of(current, lines, :roasts)),
-    Group("Other cuts", "packs", lines_of(current, lines, :packs)),
-    Group("Ground beef", "ground", lines_of(current, lines, none)),
+    Group("Steaks", "steaks", lines_of(current, lines, [:steaks])),
+    Group("Roasts", "roasts", lines_of(current, lines, [:roasts])),
+    Group("Other cuts", "packs", lines_of(current, lines, [:packs, :one_piece])),
+    Group("Ground beef", "ground", lines_of(current, lines, [none])),
   ]
 }
 
 // The ground beef is the one line that has no style.
-fn lines_of(current: Sheet, lines: [Line], style: Style?) -> List<Line> {
-  lines.filter(line => current.choice_of(line.id)?.cut.style == style)
+fn lines_of(current: Sheet, lines: [Line], styles: [Style?]) -> List<Line> {
+  lines.filter(line => styles.has(current.choice_of(line.id)?.cut.style))
 }

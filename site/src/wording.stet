@@ -36,6 +36,7 @@ pub fn packing_text(packed: Packing) -> Text {
   match packed {
     :steaks(thickness, per_package) => "{thickness.title}, {per_package} per package"
     :by_weight(weight) => "{weight} lb each"
+    :whole => "Whole"
   }
 }
 
