@@ -91,7 +91,7 @@ fn set_up_users(name: Str) -> Customer {
     (invited("clerk-{name}", :butcher), invited("left-{name}", :butcher))
   _ = open_for(admin, "left-{name}", tag: "left-{name}")
   fill_in_order(user, open_for(admin, name, tag: name))
-  add_one_piece(admin)
+  add_cuts(admin)
   Customer {
     people: [user],
     staff: [copy admin, copy clerk],  // They may see every user's data.
@@ -105,15 +105,13 @@ fn set_up_users(name: Str) -> Customer {
   }
 }
 
-// The test can't make this up, since one piece mustn't have a usual weight.
-fn add_one_piece(butcher: TestClient) {
+// The test can't make these up, since a cut's style and usual weight have to agree.
+fn add_cuts(butcher: TestClient) {
   filet = CutDetails(cut_named(butcher, "Filet"))
-  butcher.send(Server.charts.add_cut(CutDetails {
-    ..filet,
-    name: "Piece {butcher.send(Server.charts.current()).cuts.size}",
-    style: :one_piece,
-    portion: none,
-  }))
+  for details in [copy filet, CutDetails { ..filet, style: :one_piece, portion: none }] {
+    count = butcher.send(Server.charts.current()).cuts.size
+    butcher.send(Server.charts.add_cut(CutDetails { ..details, name: "Cut {count}" }))
+  }
 }
 
 // The test can't make up these calls, since their ids and revisions have to agree.
