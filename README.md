@@ -19,12 +19,14 @@ Admins give roles, and can demote or disable each other. Butchers can invite cus
 | No section is used by two chosen cuts. Each chosen cut is on its order's chart, is chosen once, and has a packing that suits it. | Which packings suit a cut, and the order that cuts are listed in, are only tested. | share/sheet.stet |
 | A change to a sheet does just what it asks, and leaves the other cuts and packing alone. It's refused only for a cut that's missing, a packing that doesn't suit, or a rival that wasn't given up. | The words of a refusal are only tested. | share/sheet.stet, share/sheet_promises.stet |
 | The cuts that are named as ruled out are exactly those that share a section. Just those stand in a choice's way, and a swap takes off just those. | That a card shows those names, and its button sends them, is only tested. | share/sheet_promises.stet |
-| A newer chart adds no cut, and keeps each packing that still suits. It takes a cut off only if that's no longer offered, or competes with an earlier one that's kept. No cut goes unless the butcher's warning named it, and the order's history names each one that went. | That an update is accepted, and that the page shows the warning and tells the customer, are only tested. | share/sheet.stet, src/order.stet, src/promises.stet |
-| The usable weight is its share of the hanging weight, rounded down. The estimate's lines add up to the weight that it's given, and none is negative. Each chosen cut gets its share, rounded down, and ground beef gets the rest. Each line has the chosen packing, and just enough packages. | That the page passes in the order's own usable weight, and its totals, are only tested. | share/terms.stet, share/estimate.stet |
+| A newer chart adds no cut, and keeps each packing that still suits. It takes a cut off only if that's no longer offered, or competes with an earlier one that's kept. | That an update is accepted is only tested. | share/sheet.stet, src/order.stet |
+| No update takes off a cut, alters one or resets its packing unless the butcher's warning said so, and the order's history says so too. An update unsends the order if a chosen cut goes or is altered, and never otherwise. | Which spellings count as the same name, and that the page shows the warning, the history and the notice, are only tested. | share/sheet_promises.stet, share/update_warning.stet, src/order.stet, src/promises.stet |
+| A cancellation asks for one letter to the order's customer. So does an update whose warning named a cut, and any other asks for none. | That the letter is sent, what it says, and that a refused update sends none, are only tested. | src/shop.stet |
+| The usable weight is its share of the hanging weight, rounded down. The estimate's lines add up to the weight that it's given, and none is negative. Each chosen cut gets its share, rounded down, and ground beef gets the rest. Each line has the chosen packing, and just enough packages. A one-piece cut never has more than one. | That the page passes in the order's own usable weight, its totals, and which standard cuts are one piece, are only tested. | share/terms.stet, share/estimate.stet |
 | An open order has no real weights, and any other has an entry for each of its own lines. Weights are accepted exactly when the order is locked or ready, they're for those lines, no line has a zero beside a figure that isn't, they don't exceed the hanging weight, and they're complete if it's to be ready. No mutation saves new weights that have such a line. | That the mutation passes on what was typed, and that a refusal names the cut, are only tested. | src/order.stet, src/state.stet |
 | No mutation changes the cuts, packing or note of a locked order, or deletes one. An open order accepts any change that its sheet does. | That the mutation passes on the change, and that the person is told why it's refused, is only tested. | src/state.stet, src/order.stet |
 | An order starts unsent, is locked before it's ready, and is ready before it's picked up. It isn't reopened while it has a real weight. Its side is fixed once it's ready, and its weights while it's picked up. | That an unlock, a correction or a pickup is accepted is only tested. | src/state.stet |
-| Every change to an order raises its revision, and a change of cuts or packing unsends it. It's only sent or locked at the revision that the caller gives, and locking leaves its cuts, note and side alone. | That the page gives the revision that it showed is only tested. | src/state.stet, src/promises.stet, src/main.stet |
+| Every change to an order raises its revision, and it's unsent by any change to which cuts are chosen, or to their names, sections, style or packing. It's only sent or locked at the revision that the caller gives, and locking leaves its cuts, note and side alone. | That the page gives the revision that it showed is only tested. | src/state.stet, src/promises.stet, src/main.stet |
 | Only a butcher changes the chart, opens, cancels, locks or unlocks an order, or changes its side or real weights. A customer changes no order but their own, and no order passes to another customer. | Signing in and giving roles are only tested. | src/state.stet |
 | Nobody takes what someone else did out of an order's history, even if they have the same name. | That each step is added to it is only tested. Canceling an order deletes its history. | src/state.stet |
 | One function opens a saved order, and just for its customer or a butcher. Only the store's rules and indexes also look inside. A customer who reads, changes or sends another's order is refused just as if it didn't exist. | That no other reply, such as their list of orders, gives one away is only tested. Nothing checks how long a reply takes. | src/access.stet, src/promises.stet, src/main.stet |
@@ -33,7 +35,7 @@ The proofs assume that Stet's store works as it says. Those in src/state.stet co
 
 These are checked at run time, and tested: no side is promised twice, and only a butcher sets someone else's name. Which spellings count as the same side is only tested. Every order is also checked, however it was changed, for having every line weighed if it's ready, and for real weights that exceed the hanging weight. A chart, a sheet or an order that's read back is checked against the conditions on its type.
 
-The rest is only tested, by `stet test --thorough --scripts`. That includes everything the page shows, and the mail. The tests also cover races, lost replies, restarts and crashes.
+The rest is only tested, by `stet test --thorough --scripts`. That includes everything the page shows, and the rest of the mail. The tests also cover races, lost replies, restarts and crashes.
 
 The access test reports one case of `orders.change` as not tested. That's `:repack`, for which it never makes up the id of a chosen cut. A scene in src/orders.tests sends every case as a stranger, and the proof in the last row covers them all.
 

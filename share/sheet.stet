@@ -151,6 +151,20 @@ pub data Alteration { name: Text, new_name: Text, is_repacked: Bool }
 
 // The chosen cuts that the other sheet keeps, but alters.
 pub fn Sheet.altered_in(self, other: Sheet) -> List<Alteration> {
+  claim every was in @choices {
+    every kept in other.choices {
+      kept.cut.id != was.cut.id or is_as_chosen(was.cut, kept.cut) or result.has(Alteration {
+        name: was.cut.name,
+        new_name: kept.cut.name,
+        is_repacked: kept.packing != was.packing,
+      })
+    }
+  }
+
+  claim result.is_empty() == every was in @choices {
+    every kept in other.choices { kept.cut.id != was.cut.id or is_as_chosen(was.cut, kept.cut) }
+  }
+
   @choices.filter_map(was => alteration(was, try other.choice_of(was.cut.id)))
 }
 

@@ -118,14 +118,24 @@ pub spec fn is_as_chosen(was: Cut, now: Cut) -> Bool {
   now.id == was.id
     and spelling.key_of(now.name) == spelling.key_of(was.name)
     and now.style == was.style
-    and (every id in was.section_ids { now.section_ids.has(id) })
-    and (every id in now.section_ids { was.section_ids.has(id) })
+    and have_same_sections(was, now)
+}
+
+spec fn have_same_sections(one: Cut, other: Cut) -> Bool {
+  (every id in one.section_ids { other.section_ids.has(id) })
+    and (every id in other.section_ids { one.section_ids.has(id) })
 }
 
 // Whether a chart offers every chosen cut as it was chosen.
 pub spec fn Sheet.is_spared_by(self, newer: Chart) -> Bool {
   every was in @choices {
     any cut in newer.cuts { is_as_chosen(was.cut, cut) }
+  }
+}
+
+pub spec fn Sheet.has_as_chosen(self, other: Choice) -> Bool {
+  any choice in @choices {
+    is_as_chosen(other.cut, choice.cut) and choice.packing == other.packing
   }
 }
 
@@ -150,12 +160,45 @@ pub spec fn Sheet.keeps_as_told(self, was: Choice, told: [Alteration]) -> Bool {
   }
 }
 
+// What an update names is all that it does to the chosen cuts.
+pub proof fn a_move_is_as_told(sheet: Sheet, newer: Chart) {
+  claim if sheet.moved_to(newer) returns moved {
+    every was in sheet.choices {
+      moved.keeps_as_told(was, sheet.altered_in(moved))
+        or (moved.has_lost(was) and sheet.lost_in(moved).has(was.cut))
+    }
+  }
+}
+
+pub proof fn a_move_names_nothing_just_if_it_spares_every_cut(sheet: Sheet, newer: Chart) {
+  claim if sheet.moved_to(newer) returns moved {
+    sheet.is_spared_by(newer)
+      == (sheet.lost_in(moved).is_empty() and sheet.altered_in(moved).is_empty())
+  }
+
+  if sheet.is_spared_by(newer) {
+    untouched_cuts_are_kept(sheet, newer)
+    prove every was in sheet.choices {
+      every cut in newer.cuts { cut.id != was.cut.id or is_as_chosen(was.cut, cut) }
+    }
+  }
+}
+
+pub proof fn a_move_that_names_nothing_keeps_the_choices(sheet: Sheet, newer: Chart) {
+  claim if sheet.moved_to(newer) returns moved
+      and sheet.lost_in(moved).is_empty()
+      and sheet.altered_in(moved).is_empty() {
+    (every was in sheet.choices { moved.has_as_chosen(was) })
+      and every kept in moved.choices { sheet.has_as_chosen(kept) }
+  }
+
+  a_move_is_as_told(sheet, newer)
+}
+
 // A customer loses nothing if none of their cuts has been removed or given other sections.
 pub proof fn untouched_cuts_are_kept(sheet: Sheet, newer: Chart) {
   require every was in sheet.choices {
-    any cut in newer.cuts {
-      cut.id == was.cut.id and cut.section_ids == was.cut.section_ids
-    }
+    any cut in newer.cuts { cut.id == was.cut.id and have_same_sections(was.cut, cut) }
   }
 
   claim if sheet.moved_to(newer) returns moved {
@@ -166,8 +209,6 @@ pub proof fn untouched_cuts_are_kept(sheet: Sheet, newer: Chart) {
 
   chosen_cuts_are_apart(sheet)
   prove every was in sheet.choices {
-    every cut in newer.cuts {
-      cut.id != was.cut.id or cut.section_ids == was.cut.section_ids
-    }
+    every cut in newer.cuts { cut.id != was.cut.id or have_same_sections(was.cut, cut) }
   }
 }

@@ -7,6 +7,9 @@ import ./sheet { Alteration, Sheet }
 pub data UpdateWarning { revision: Int, lost_cuts: List<Cut>, altered_cuts: List<Alteration> }
 
 pub fn UpdateWarning.new(revision: Int, current: Sheet, newer: Chart) -> UpdateWarning {
+  claim result.covers(current, current) and result.covers(current, current.moved_to(newer))
+
+  proof sheet.a_move_is_as_told(current, newer)
   moved = current.moved_to(newer)
   UpdateWarning {
     revision,
@@ -17,4 +20,11 @@ pub fn UpdateWarning.new(revision: Int, current: Sheet, newer: Chart) -> UpdateW
 
 pub fn UpdateWarning.is_harmless(self) -> Bool {
   @lost_cuts.is_empty() and @altered_cuts.is_empty()
+}
+
+// Each chosen cut is named as lost, named as altered, or left just as it was chosen and packed.
+pub spec fn UpdateWarning.covers(self, before: Sheet, after: Sheet) -> Bool {
+  every was in before.choices {
+    @lost_cuts.has(was.cut) or after.keeps_as_told(was, @altered_cuts)
+  }
 }

@@ -107,6 +107,12 @@ pub fn Order.update_chart(edit self, newer: Chart, stamp: Stamp) {
     @status == if (old @sheet).is_spared_by(newer) { old @status } else { :choosing }
   }
 
+  // An order that's still sent has just the cuts and the packing that were approved.
+  claim if succeeds and @status is :sent {
+    (every was in old @sheet.choices { @sheet.has_as_chosen(was) })
+      and every kept in @sheet.choices { (old @sheet).has_as_chosen(kept) }
+  }
+
   // The history, which the customer's page reads, names each cut that this takes off or alters.
   claim if succeeds and newer != old @sheet.chart {
     @history.last() is some(event) and every was in old @sheet.choices {
@@ -118,6 +124,9 @@ pub fn Order.update_chart(edit self, newer: Chart, stamp: Stamp) {
   @check_open()
   if newer == @sheet.chart { return }
   moved = @sheet.moved_to(newer)
+  proof sheet.a_move_is_as_told(@sheet, newer)
+  proof sheet.a_move_that_names_nothing_keeps_the_choices(@sheet, newer)
+  proof sheet.a_move_names_nothing_just_if_it_spares_every_cut(@sheet, newer)
   lost_cuts = @sheet.lost_in(moved).map(cut => Text(cut.name))
   altered_cuts = @sheet.altered_in(moved)
   if not (lost_cuts.is_empty() and altered_cuts.is_empty()) { @status = :choosing }

@@ -1,10 +1,10 @@
 // Proofs about whole calls. Nothing runs these: each makes a call as a browser could, with any
-// saved data and any arguments, and is proved to return true.
+// saved data and any arguments, and is proved to return true, or what its claim says.
 import calls { CallError, Edit, Seen }
 import error
 import server/backend { Staff, Tx, User }
 import server/private_rows { Private }
-import ../share/sheet { Change }
+import ../share/sheet { Change, Sheet }
 import ../share/terms { Note }
 import ../share/update_warning { UpdateWarning }
 import ./order { Order }
@@ -45,24 +45,21 @@ pub fn sends_only_what_was_seen(
 }
 
 // Whatever the chart has become since, an update takes off or alters only cuts that the warning
-// named, and resets no packing unless the warning said so.
+// named, and resets no packing unless the warning said so. This returns the sheet from before
+// an update that was accepted, and from after it.
 pub fn updates_only_as_warned(
   staff: Staff,
   edit db: State,
   edit tx: Tx,
   id: Text,
   seen: Seen<UpdateWarning>,
-) -> ProofOnly<Bool> fails nothing {
-  claim result
+) -> (Sheet, Sheet?)? fails nothing {
+  claim if result is some((was, kept)) { kept is some(now) and seen.value.covers(was, now) }
 
-  before = orders.one(User.of_staff(staff), db, id) catch _ { return proof_only(true) }
-  shop.update_chart(staff, edit db, edit tx, id, seen) catch _ { return proof_only(true) }
-  after = orders.one(User.of_staff(staff), db, id) catch _ { return proof_only(false) }
-  proof_only(
-    every was in before.sheet.choices {
-      seen.value.lost_cuts.has(was.cut) or after.sheet.keeps_as_told(was, seen.value.altered_cuts)
-    }
-  )
+  before = orders.one(User.of_staff(staff), db, id) catch _ { return none }
+  shop.update_chart(staff, edit db, edit tx, id, seen) catch _ { return none }
+  after = orders.one(User.of_staff(staff), db, id) catch _ { return (before.sheet, none) }
+  (before.sheet, after.sheet)
 }
 
 fn is_open_at(db: State, user: User, id: Text, revision: Int) -> Bool {

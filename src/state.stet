@@ -5,7 +5,7 @@ import server/private_rows { Private }
 import server/saved_state
 import server/store
 import ../share/chart { Chart, empty_chart }
-import ../share/sheet { Choice }
+import ../share/sheet { Choice, Sheet }
 import ../share/spelling
 import ../share/terms { Side }
 import ./order { Order }
@@ -270,17 +270,20 @@ fn respects_approval(was: Order, now: Order) -> Bool {
 
   now.status is :choosing
     or (now.sheet.ground_package == was.sheet.ground_package
-      and are_among(now.sheet.choices, was.sheet.choices)
-      and are_among(was.sheet.choices, now.sheet.choices))
+      and are_on(now.sheet.choices, was.sheet)
+      and are_on(was.sheet.choices, now.sheet))
 }
 
 // A cut's description, share and usual weight aren't the customer's to approve.
-fn are_among(choices: [Choice], others: [Choice]) -> Bool {
-  choices == others or choices.all(one => others.any(other => {
+fn are_on(choices: [Choice], approved: Sheet) -> Bool {
+  claim result == every choice in choices { approved.has_as_chosen(choice) }
+
+  choices == approved.choices or choices.all(one => approved.choices.any(other => {
     one.cut.id == other.cut.id
       and one.packing == other.packing
       and one.cut.style == other.cut.style
       and one.cut.section_ids.all(id => other.cut.section_ids.has(id))
+      and other.cut.section_ids.all(id => one.cut.section_ids.has(id))
       and spelling.key_of(one.cut.name) == spelling.key_of(other.cut.name)
   }))
 }
