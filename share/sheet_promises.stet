@@ -14,6 +14,16 @@ proof fn chosen_cuts_are_apart(sheet: Sheet) {
       one == other or (one.cut.id != other.cut.id and not share_a_section(one.cut, other.cut))
     }
   }
+
+  prove every other in 0..sheet.choices.size {
+    every one in 0..other {
+      every id in sheet.choices[one].cut.section_ids {
+        not sheet.choices[other].cut.section_ids.has(id)
+      }
+    }
+  } by {
+    no_section_is_used_twice(sheet, id, one, other)
+  }
 }
 
 spec fn Sheet.has_cut(self, cut: Cut) -> Bool {
