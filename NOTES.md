@@ -3,8 +3,8 @@
 ## Open questions
 The ticket is silent on these, so each has the answer that the app gives today.
 
-- **Does a new capital or space in a cut's name alter it?** No. Names are compared as they read, as they are everywhere else, so the order stays sent and gets the new spelling.
-- **Does a roast or a pack take on a new usual weight?** Not once it's chosen. Its package size is the customer's packing, so an update leaves it. A steak's package count does follow its new weight.
+- **Is a first price a rise?** Yes, from $0.00. So pricing an order that was saved without prices unsends it and emails its customer, and is refused once it's locked.
+- **What's the balance of an order that has no bill?** The board leaves it blank, and not "Paid in full", and sorts it last either way.
 
 ## Rules that must always hold
 **The meat**
@@ -17,18 +17,24 @@ The ticket is silent on these, so each has the answer that the app gives today.
 - No side is promised to two customers at once.
 - Nobody takes what someone else did out of an order's history.
 
+**The money**
+- My balance is always my bill's lines, less payments, plus refunds, to the cent, and no other customer can see it.
+- No price that I'm charged rises without unsending my order and telling me, or while it's locked.
+- While an order exists, no payment on it is lost, changed or counted twice. It's never deleted while it holds my money.
+- No more is refunded than has been paid.
+
 **Customers**
 - I see my own orders and the butcher's chart. I can't see or change anyone else's order, or tell that it exists.
 - On my own order, I can change the cuts, the packing and my note, and send it to the butcher. I can't change anything else.
 - An update never takes off or alters one of my cuts without warning the butcher, unsending my order and telling me.
-- An update that neither takes off nor alters one of my cuts never unsends my order.
+- An update or a correction never unsends my order unless it takes off or alters one of my cuts, or raises a price that I'm charged.
 - Once the butcher has locked my order, a change to it is refused, however old the screen that it came from.
 
 **Butchers**
-- Only a butcher changes the chart, opens, cancels, locks or unlocks an order, or enters real weights.
+- Only a butcher changes the chart, sets a price, opens, cancels, locks or unlocks an order, enters real weights, or records a payment or a refund.
 - A butcher sees every order, and can choose cuts for a customer who phones in.
 - I never lock an order that has changed since I looked at it.
-- Bringing an order up to date never takes off or alters a cut, or resets its packing, unless I was warned of it.
+- Bringing an order up to date never takes off or alters a cut, resets its packing or raises a price, unless I was warned of it.
 - What's to be cut never changes while an order is locked, even for a butcher.
 - An order isn't ready until every line has its real weight, and those never come to more than the side weighed.
 - Real weights aren't saved if a line has both figures and just one of them is zero. An order that was saved with such a line still opens, and can be picked up.
@@ -38,7 +44,7 @@ The ticket is silent on these, so each has the answer that the app gives today.
 
 ## Other rules
 - An order is one whole side. Its usable weight is a percentage of its hanging weight, and the butcher enters both.
-- An order keeps the chart that it was opened with, until a butcher updates it.
+- An order keeps the chart that it was opened with, and its fees and extras, until a butcher updates it.
 - The cutting date locks nothing. Only a butcher does.
 - If two people change one cut's packing, the later change wins, for both the thickness and the number in a package.
 - Each section has a share of the usable weight, and together they come to 100% at most. The rest is trim, which is always ground. A cut's share can't be more than its sections' shares together.
@@ -55,9 +61,28 @@ The ticket is silent on these, so each has the answer that the app gives today.
 - Two farms, tags, sections or cuts have the same name if they differ only in case, the amount of space between words, a curly apostrophe or characters that can't be seen.
 - An order's history keeps only each person's latest change, sending and weighing, and all of its other steps.
 - Bringing an order up to date with the chart takes off any cut that's no longer offered, or that now competes with one listed before it.
-- An update *alters* a chosen cut if it keeps it with a different name, set of sections or "Sold as". An update that takes off or alters a chosen cut unsends the order. Any other still brings in new descriptions, shares and usual weights, and leaves the packing as it was chosen.
+- An update *alters* a chosen cut if it keeps it with a different name, set of sections or "Sold as". An update that takes off or alters a chosen cut, or raises a price, unsends the order. Any other still brings in new descriptions, shares, usual weights and prices, and leaves the packing as it was chosen.
+- A new capital or space in a cut's name doesn't alter it. The order stays sent, and gets the new spelling.
+- A chosen roast or pack keeps its package size when its usual weight changes. A steak's package count follows its new weight.
 - An altered cut keeps its packing if that still suits it, and otherwise gets the usual.
-- The butcher's warning, the history and a notice on the order's page name the cuts that are taken off, and then those that are altered, with any new name or reset packing. The notice stays until the customer sends the order themselves. If the warning has gone out of date, the update is stopped.
-- A butcher can correct a side's details until the order is ready, even while it's locked. Canceling an order deletes it, and only works while it isn't locked.
+- The butcher's warning, the history and a notice on the order's page name the cuts that are taken off, then those that are altered, with any new name or reset packing, and then each price that rises, with its old and new figures. The notice stays until the customer sends the order themselves. If the warning has gone out of date, the update is stopped.
+- A butcher can correct a side's details until the order is ready, even while it's locked. Canceling an order deletes it, and only works while it isn't locked and everything paid has been refunded.
 - Someone who has an order can be disabled, but not deleted.
-- A customer is emailed once, with a link to their order, when it's opened, unlocked or ready, and when an update takes off or alters a chosen cut, even if they hadn't sent it. If it's canceled, the link is to their own orders, which for a butcher is the board. An email holds no details of the order, and a refused action sends none.
+- A customer is emailed once, with a link to their order, when it's opened, unlocked or ready, and when an update takes off or alters a chosen cut or a price rises, even if they hadn't sent it. If it's canceled, the link is to their own orders, which for a butcher is the board. An email holds no details of the order, so no amounts, and a refused action sends none.
+
+### Prices and the bill
+- Prices are from $0.00 to $999.99, and start at $0.00. The chart has a cutting fee per hanging pound and a slaughter fee per side, each cut has an extra per pound of that cut, and each side has the beef's price per hanging pound. Loading the standard chart keeps the fees.
+- The bill's lines are Beef, Cutting and wrapping, Slaughter, and each chosen cut's extra. Each shows how it's worked out, and is rounded to the nearest cent, with halves going up. The total is their sum. A line that comes to $0.00 is left out.
+- Until the order is ready, extras go by estimated pounds and the bill is marked "Estimate". From then on they go by real pounds. A corrected weight, hanging or real, changes the bill and isn't a rise.
+- The customer sees the total while choosing, and the whole bill before sending and afterward. A cut's card shows its extra, if it has one. The bill prints with its payments as a receipt, and never with the cut sheet.
+- An order with no charges and no payments shows no bill.
+- A price *rises* when an update raises either fee or the extra of a chosen cut that it keeps, or a correction raises the beef's price, even if the total falls. A lower price, or a higher extra on any other cut, unsends nothing and emails nobody.
+- A correction that raises the beef's price is warned of in its form, and is stopped if the side has changed since. Once the order is locked it's refused, but the price can be lowered until the order is ready.
+
+### Payments
+- A butcher records a payment or a refund of $0.01 to $99,999.99 at any status, with an optional memo of up to 60 characters. No money moves through the portal.
+- The customer and butchers see each one, with who recorded it and when. None can be edited or removed. A payment may exceed the bill.
+- Recording one never changes the order's status, and sends no email. Like any change to an order, it stops the next press of Send, Lock and the like once, on a screen that was already open.
+- The balance reads "Owed" or "In credit" with its amount, or "Paid in full".
+- Marking an order picked up while money is owed asks for confirmation of that amount.
+- Both of the board's lists show the balance, and sort by it from most in credit to most owed, or the reverse. The board totals what's owed on ready and picked-up orders, without subtracting anyone's credit.
