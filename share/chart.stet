@@ -2,6 +2,7 @@
 import bytes { Bytes }
 import json { Json }
 import ./measures { Name, Portion, Share, whole }
+import ./money { Price }
 
 // The parts of the animal, from the shoulder to the tail and then along the belly. Each section is
 // in one, which is where it's listed and drawn.
@@ -38,27 +39,36 @@ pub data Cut {
   share: Share,  // of the side's usable weight
   style: Style,
   portion: Portion?,  // one steak that's an inch thick, or the usual roast or pack
+  extra: Price = 0,   // for each pound of this cut, as for tenderizing
 } where (portion is none) == (style is :one_piece)
 
 // An order's last line is the ground beef.
 pub const ground_id = "ground"
 pub const ground_name = "Ground beef"
 
+// The cutting fee is for each hanging pound, and the slaughter fee for the whole side.
+pub data Fees { cutting: Price = 0, slaughter: Price = 0 }
+
 // The conditions after `where` are why no choice of cuts can weigh more than the side.
-pub type Chart { pub readonly sections: List<Section> = [], pub readonly cuts: List<Cut> = [] }
-  where total_share(sections) <= whole, cuts.all(cut => cut.fits(sections))
+pub type Chart {
+  pub readonly sections: List<Section> = [],
+  pub readonly cuts: List<Cut> = [],
+  pub readonly fees: Fees = Fees {},
+} where total_share(sections) <= whole, cuts.all(cut => cut.fits(sections))
   claim ids_are_sound(@sections, @cuts)
 
 // All of a chart is meant for customers to read.
 pub Chart is Json
 pub Chart is Bytes<bytes.InStore>  // This is `store.Row`, by a name that the page can import.
 
-pub fn Chart.new(take sections: List<Section>, take cuts: List<Cut>) -> Chart {
+pub fn Chart.new(take sections: List<Section>, take cuts: List<Cut>, fees: Fees) -> Chart {
   require total_share(sections) <= whole and cuts.all(cut => cut.fits(sections))
   require ids_are_sound(sections, cuts)
 
-  Chart { sections, cuts }
+  Chart { sections, cuts, fees }
 }
+
+pub fn Chart.with_fees(self, fees: Fees) -> Chart { Chart { ..copy self, fees } }
 
 pub const empty_chart = Chart {}
 

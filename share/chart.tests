@@ -23,7 +23,7 @@ pub const pot_roast = Cut { ..steaks("Pot roast", ["shoulder"], 15, 3), style: :
 
 pub const small_chart = chart_of([t_bone, strip, filet, pot_roast])
 
-pub fn chart_of(cuts: [Cut]) -> Chart { Chart([strip_loin, tenderloin, shoulder], cuts) }
+pub fn chart_of(cuts: [Cut]) -> Chart { Chart([strip_loin, tenderloin, shoulder], cuts, Fees {}) }
 
 // A cut whose id is its name.
 pub fn steaks(name: Name, section_ids: List<Text>, share: Share, portion: Portion) -> Cut {

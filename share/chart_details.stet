@@ -2,6 +2,7 @@
 import calls
 import ./chart { Cut, Description, Primal, Section, Style }
 import ./measures { Name, Portion, Share }
+import ./money { Price }
 
 pub data SectionDetails { name: Name, primal: Primal, share: Share }
 
@@ -20,18 +21,19 @@ pub data CutDetails {
   share: Share,
   style: Style = :steaks,
   portion: Portion?,
+  extra: Price = 0,
 }
 
 pub fn CutDetails.new(cut: Cut) -> CutDetails {
-  Cut { name, description, section_ids, share, style, portion, .. } = cut
-  CutDetails { name, description, section_ids, share, style, portion }
+  Cut { name, description, section_ids, share, style, portion, extra, .. } = cut
+  CutDetails { name, description, section_ids, share, style, portion, extra }
 }
 
 pub fn CutDetails.with_id(self, id: Str) -> Cut {
-  CutDetails { name, description, section_ids, share, style, portion } = self
+  CutDetails { name, description, section_ids, share, style, portion, extra } = self
   if (portion is none) != (style is :one_piece) {
     fail calls.invalid("A cut has a usual weight unless it's one piece.", field: "portion")
   }
 
-  Cut { id, name, description, section_ids, share, style, portion }
+  Cut { id, name, description, section_ids, share, style, portion, extra }
 }

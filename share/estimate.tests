@@ -16,10 +16,11 @@ test "each cut gets its share, rounded down, and the ground beef gets the rest" 
 }
 
 test "cuts can take the whole side" {
-  halves = Chart(["a", "b"].map(id => Section { id, name: "Half", primal: :rib, share: 50 }), [
-    steaks("A", ["a"], 50, 1),
-    steaks("B", ["b"], 50, 1),
-  ])
+  halves = Chart(
+    ["a", "b"].map(id => Section { id, name: "Half", primal: :rib, share: 50 }),
+    [steaks("A", ["a"], 50, 1), steaks("B", ["b"], 50, 1)],
+    chart.Fees {},
+  )
 
   both = Sheet(halves).after(:choose("A", [])).after(:choose("B", []))
   expect summary(both, 200).last() == "Ground beef: 0.0 lb in 0"

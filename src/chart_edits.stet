@@ -9,7 +9,7 @@ import ../share/spelling
 pub fn with_section(old_chart: Chart, section: Section) -> Chart {
   claim never panics
   claim if succeeds {
-    result.sections.has(section) and result.cuts == old_chart.cuts
+    result.sections.has(section) and result.cuts == old_chart.cuts and result.fees == old_chart.fees
   }
 
   others = old_chart.sections.filter(other => other.id != section.id)
@@ -30,11 +30,12 @@ pub fn with_section(old_chart: Chart, section: Section) -> Chart {
     )
   }
 
-  Chart(sections, copy old_chart.cuts)
+  Chart(sections, copy old_chart.cuts, old_chart.fees)
 }
 
 pub fn without_section(old_chart: Chart, section: Section) -> Chart {
   claim never panics
+  claim if succeeds { result.fees == old_chart.fees }
   claim if succeeds {
     every cut in old_chart.cuts { not cut.section_ids.has(section.id) }
   }
@@ -44,7 +45,7 @@ pub fn without_section(old_chart: Chart, section: Section) -> Chart {
     fail calls.invalid("{section.name} is used by {cut.name}. Change or remove that cut first.")
   }
 
-  Chart(sections, copy old_chart.cuts)
+  Chart(sections, copy old_chart.cuts, old_chart.fees)
 }
 
 // Adds the cut, or replaces the one that has its id.
@@ -52,10 +53,10 @@ pub fn with_cut(old_chart: Chart, cut: Cut) -> Chart {
   require cut.id != ground_id  // The server makes the ids, so only a bug could break this.
   claim never panics
   claim if succeeds {
-    result.cuts.has(cut) and result.sections == old_chart.sections
+    result.cuts.has(cut) and result.sections == old_chart.sections and result.fees == old_chart.fees
   }
 
-  Chart { sections, cuts } = old_chart
+  Chart { sections, cuts, fees } = old_chart
   if cuts.any(other => other.id != cut.id and is_same_name(other.name, cut.name)) {
     fail calls.invalid("Another cut has that name.", field: "name")
   }
@@ -73,13 +74,15 @@ pub fn with_cut(old_chart: Chart, cut: Cut) -> Chart {
     fail calls.invalid("Its sections come to only {room}% of the side.", field: "share")
   }
 
-  Chart(sections, put(cuts, cut, other => other.id == cut.id))
+  Chart(sections, put(cuts, cut, other => other.id == cut.id), fees)
 }
 
 pub fn without_cut(old_chart: Chart, cut: Cut) -> Chart {
   claim never panics
+  claim result.fees == old_chart.fees
 
-  Chart(copy old_chart.sections, old_chart.cuts.filter(other => other.id != cut.id))
+  cuts = old_chart.cuts.filter(other => other.id != cut.id)
+  Chart(copy old_chart.sections, cuts, old_chart.fees)
 }
 
 fn is_same_name(one: Str, other: Str) -> Bool { spelling.key_of(one) == spelling.key_of(other) }

@@ -89,7 +89,7 @@ test "a butcher adds a cut, and sees what it competes with" {
 
     expect tab.texts(css("tbody .cut-name"))
       == ["Pot roast", "T-bone", "Strip", "Filet", "Chateaubriand"]
-    expect tab.texts(css("tbody td"))[6..11] == [
+    expect tab.texts(css("tbody td"))[7..12] == [
       "T-bone",
       "Strip loin + Tenderloin",
       "Strip, Filet, Chateaubriand",
@@ -108,7 +108,7 @@ test "a butcher changes a cut's sections, and removes a cut" {
     tab.click("Tenderloin 2.0%")
     tab.type("Share of the usable weight (%)", "5")
     tab.click("Save")
-    expect tab.texts(css("tbody td"))[6..10] == ["T-bone", "Strip loin", "Strip", "5.0%"]
+    expect tab.texts(css("tbody td"))[7..11] == ["T-bone", "Strip loin", "Strip", "5.0%"]
     tab.click("Remove Strip")
     tab.click("Remove")
     expect tab.texts(css("tbody .cut-name")) == ["Pot roast", "T-bone", "Filet"]

@@ -2,7 +2,7 @@
 // its own, so nothing here changes one.
 import calls { Edit, Seen }
 import server/backend { Staff, Tx, User }
-import ../share/chart { Chart, Cut, Section }
+import ../share/chart { Chart, Cut, Fees, Section }
 import ../share/chart_details { CutDetails, SectionDetails }
 import ./chart_edits
 import ./standard_chart { standard_chart }
@@ -18,7 +18,18 @@ export mutation load_standard(_: Staff, edit db: State) {
     fail calls.invalid("The chart has already been started, so it wasn't replaced.")
   }
 
-  db.chart = standard_chart
+  db.chart = standard_chart.with_fees(db.chart.fees)
+}
+
+export mutation change_fees(
+  _: Staff,
+  edit db: State,
+  // allow(mass-assignment): A butcher may set both fees.
+  change: Edit<Fees>,
+) -> Fees {
+  fees = change.over(db.chart.fees)
+  db.chart = db.chart.with_fees(fees)
+  fees
 }
 
 // ## Sections

@@ -82,7 +82,7 @@ test "a butcher isn't asked for the usual weight of one piece, whatever was type
     tab.type("Sold as", "one_piece")
     expect not tab.screen().contains("Pounds in")
     tab.click("Save")
-    expect tab.texts(css("tbody td"))[24..29]
+    expect tab.texts(css("tbody td"))[28..33]
       == ["Chateaubriand", "Tenderloin", "T-bone, Filet", "1.8%", "One piece"]
 
     // It needs one as soon as it's sold another way.
@@ -93,7 +93,7 @@ test "a butcher isn't asked for the usual weight of one piece, whatever was type
     tab.type("Pounds in a usual roast", "2")
     for style in ["one_piece", "roasts"] { tab.type("Sold as", style) }
     tab.click("Save")
-    expect tab.texts(css("tbody td"))[28] == "2.0 lb roasts"
+    expect tab.texts(css("tbody td"))[32] == "2.0 lb roasts"
   })
 }
 

@@ -201,7 +201,7 @@ test "an order stays sent when its cuts are only listed in another order" {
   sent.change_sheet(:choose("Pot roast", []), by("Ann"))
   sent.send("", by("Ann"))
   sections = small_chart.sections.map(it => Section { ..it, primal: :rib })
-  sent.update_chart(Chart(sections, copy small_chart.cuts), by("Sam"))
+  sent.update_chart(Chart(sections, copy small_chart.cuts, small_chart.fees), by("Sam"))
   expect sent.status is :sent and sent.sheet.choices.map(it => it.cut.id) == ["T-bone", "Pot roast"]
 }
 

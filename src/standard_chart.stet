@@ -1,9 +1,9 @@
 // A chart for a new shop to start from. Its shares are typical of a finished steer, and a butcher
 // is expected to correct them from their own yields.
-import ../share/chart { Chart, Cut, Description, Primal, Section, Style }
+import ../share/chart { Chart, Cut, Description, Fees, Primal, Section, Style }
 import ../share/measures { Name, Portion, Share }
 
-pub const standard_chart = Chart(sections, cuts)
+pub const standard_chart = Chart(sections, cuts, Fees {})
 
 const sections: List<Section> = [
   section("chuck-roll", "Chuck roll", :chuck, 11),

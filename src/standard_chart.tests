@@ -6,7 +6,7 @@ import ./chart_edits
 import ./order { side_tagged }
 
 test "a butcher could have entered the standard chart by hand" {
-  var entered = Chart([], [])
+  var entered = Chart([], [], Fees {})
   for next in sections { entered = chart_edits.with_section(entered, next) }
   for next in cuts { entered = chart_edits.with_cut(entered, next) }
   expect entered == standard_chart

@@ -7,11 +7,21 @@ import widgets/dialog
 import ../../share/chart { Chart, Cut, Primal }
 import ../../share/chart_details { CutDetails }
 import ../../share/measures { Percent }
+import ../../share/money { Dollars, dollars_text }
 import ../../src/charts
 import ./cut_form { CutEditor, NewCut }
 import ./wording
 
-data CutRow { id: Text, name: Text, uses: Text, rivals: Text, share: Percent, sold_as: Text }
+data CutRow {
+  id: Text,
+  name: Text,
+  uses: Text,
+  rivals: Text,
+  share: Percent,
+  sold_as: Text,
+  extra: Dollars,
+}
+
 CutRow is fields.Fields
 
 fn CutRow.new(offered: Chart, cut: Cut) -> CutRow {
@@ -26,6 +36,7 @@ fn CutRow.new(offered: Chart, cut: Cut) -> CutRow {
     } else {
       Text(cut.style.title)
     },
+    extra: cut.extra,
   }
 }
 
@@ -41,6 +52,7 @@ pub view CutList(offered: Chart) {
     column("rivals", "Rules out", width: 380, cell_class: "wrap"),
     column("share", "Share"),
     column("sold_as", "Sold as", sortable: false),
+    column("extra", "Extra per lb"),
     data_table.actions_column("Actions", width: 96),
   ]
   live table = data_table.table(@rows, row => row.id, @columns, is_paged: false)
@@ -55,6 +67,7 @@ pub view CutList(offered: Chart) {
     view cell(row, field) {
       match field {
         "share" => "{row.share}%"
+        "extra" => if row.extra > 0 { {dollars_text(row.extra)} }
         "actions" => if offered.cuts.first_where(it => it.id == row.id) is some(cut) {
           <CutButtons cut={cut} on.open={@edited_id = cut.id}/>
         }

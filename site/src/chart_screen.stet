@@ -3,10 +3,15 @@ import icons { Icon }
 import widgets/tabs
 import ../../src/charts
 import ./chart_cuts { CutList }
+import ./chart_fees { FeesForm }
 import ./chart_sections { SectionList }
 import ./layout { Shell }
 
-type Part = cuts | sections
+table Part | title: Str {
+  cuts     | "Cuts"
+  sections | "Sections"
+  fees     | "Fees"
+}
 
 view ChartScreen(edit show: Part = :cuts) at "/chart" in Shell {
   live offered = await Server.charts.to_edit()
@@ -16,7 +21,7 @@ view ChartScreen(edit show: Part = :cuts) at "/chart" in Shell {
     <hgroup>
       <h1>"Chart"</h1>
       <p>
-        "The sections of a side, and the cuts you offer. An order keeps the chart it was opened with."
+        "The sections of a side, the cuts you offer, and your fees. An order keeps the chart it was opened with."
       </p>
     </hgroup>
   </header>
@@ -38,11 +43,13 @@ view ChartScreen(edit show: Part = :cuts) at "/chart" in Shell {
     selected={@show}
     on.select={@show = value}
   >
-    view label(part) {
-      if part is :cuts { "Cuts" } else { "Sections" }
-    }
+    view label(part) { {part.title} }
   </tabs.Tabs>
   <tabs.Panel id="chart">
-    if @show is :cuts { <CutList offered={@offered}/> } else { <SectionList offered={@offered}/> }
+    match @show {
+      :cuts => <CutList offered={@offered}/>
+      :sections => <SectionList offered={@offered}/>
+      :fees => <FeesForm fees={@offered.fees}/>
+    }
   </tabs.Panel>
 }

@@ -3,6 +3,7 @@ import icons { Icon }
 import ../../share/chart { Cut }
 import ../../share/estimate { Usable }
 import ../../share/measures { Portion, Pounds }
+import ../../share/money { dollars_text }
 import ../../share/packing { Packing, Thickness }
 import ../../share/sheet { Change, Sheet }
 import ./wording
@@ -30,6 +31,9 @@ pub view CutCard(current: Sheet, cut: Cut, usable: Usable, on.change: Change, ..
     </div>
     if not cut.description.is_empty() { <p class="muted">{cut.description}</p> }
     <p class="yield">"About {@line.pounds} lb in {wording.packages_text(@line.packages)}"</p>
+    if cut.extra > 0 {
+      <p class="extra">"{dollars_text(cut.extra)} extra per pound"</p>
+    }
     if not @in_the_way.is_empty() {
       <p class="conflict"><Icon name={icons.ban}/>"Ruled out by {wording.names_of(@in_the_way)}"</p>
     } else if not @rivals.is_empty() {

@@ -93,6 +93,7 @@ view CutFields(offered: Chart, id: Str, edit draft: Draft<CutDetails>, on.cancel
     if @asking is some(label) {
       <Field label={label} inputmode="decimal" value={edit @draft.portion} required/>
     }
+    <Field label="Extra per pound ($)" inputmode="decimal" value={edit @draft.extra} required/>
   </div>
   <fieldset name="section_ids">
     <legend>"Sections that it uses"</legend>
