@@ -3,6 +3,7 @@ import json { Json }
 import time
 import ./estimate { Usable, part_of }
 import ./measures { Name, Pounds, Share }
+import ./price_rises { Rise }
 import ./sheet { Alteration }
 
 pub type Half = left | right
@@ -57,6 +58,8 @@ pub type Step =
   | chart_updated(lost_cuts: List<Text>)
   // An update that alters a cut. This is a case of its own, since a saved one can't gain a value.
   | cuts_altered(lost_cuts: List<Text>, altered_cuts: List<Alteration>)
+  // An update that raises a price, whatever else it does.
+  | prices_raised(lost_cuts: List<Text>, altered_cuts: List<Alteration>, rises: List<Rise>)
   | changed
   | sent
   | locked
@@ -68,11 +71,16 @@ pub type Step =
 
 // The names of the chosen cuts that a step took off, and those that it altered.
 pub table Step.lost_cuts(self) -> List<Text> {
-  :chart_updated(names) or :cuts_altered(names, _) => names
+  :chart_updated(names) or :cuts_altered(names, _) or :prices_raised(names, _, _) => names
   _ => []
 }
 
 pub table Step.altered_cuts(self) -> List<Alteration> {
-  :cuts_altered(_, altered) => altered
-  _                         => []
+  :cuts_altered(_, altered) or :prices_raised(_, altered, _) => altered
+  _ => []
+}
+
+pub table Step.rises(self) -> List<Rise> {
+  :prices_raised(_, _, rises) => rises
+  _                           => []
 }

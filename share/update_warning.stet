@@ -1,10 +1,16 @@
 // What a butcher is shown before they bring an order up to date with the chart, and so agrees to.
 import ./chart { Chart, Cut }
+import ./price_rises { Rise }
 import ./sheet { Alteration, Sheet }
 
 // An edit of the chart doesn't raise the order's revision, but it may change which cuts are lost
-// or altered.
-pub data UpdateWarning { revision: Int, lost_cuts: List<Cut>, altered_cuts: List<Alteration> }
+// or altered, and which prices rise.
+pub data UpdateWarning {
+  revision: Int,
+  lost_cuts: List<Cut>,
+  altered_cuts: List<Alteration>,
+  rises: List<Rise> = [],
+}
 
 pub fn UpdateWarning.new(revision: Int, current: Sheet, newer: Chart) -> UpdateWarning {
   claim result.covers(current, current) and result.covers(current, current.moved_to(newer))
@@ -15,16 +21,20 @@ pub fn UpdateWarning.new(revision: Int, current: Sheet, newer: Chart) -> UpdateW
     revision,
     lost_cuts: current.lost_in(moved),
     altered_cuts: current.altered_in(moved),
+    rises: price_rises.between(current, moved),
   }
 }
 
-pub fn UpdateWarning.is_harmless(self) -> Bool {
-  @lost_cuts.is_empty() and @altered_cuts.is_empty()
+pub fn UpdateWarning.names_a_cut(self) -> Bool {
+  not (@lost_cuts.is_empty() and @altered_cuts.is_empty())
 }
 
+pub fn UpdateWarning.is_harmless(self) -> Bool { not @names_a_cut() and @rises.is_empty() }
+
 // Each chosen cut is named as lost, named as altered, or left just as it was chosen and packed.
+// Each price that rises is named too.
 pub spec fn UpdateWarning.covers(self, before: Sheet, after: Sheet) -> Bool {
-  every was in before.choices {
+  price_rises.are_told(before, after, @rises) and every was in before.choices {
     @lost_cuts.has(was.cut) or after.keeps_as_told(was, @altered_cuts)
   }
 }

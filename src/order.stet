@@ -4,6 +4,7 @@ import json { Json }
 import server/store
 import ../share/chart { Chart, ground_id, ground_name }
 import ../share/estimate
+import ../share/price_rises
 import ../share/sheet { Change, Sheet }
 import ../share/terms { Note, Side, Status, Step }
 import ../share/weights { Weighed, total_pounds }
@@ -102,9 +103,15 @@ pub fn Order.update_chart(edit self, newer: Chart, stamp: Stamp) {
     @sheet == if newer == old @sheet.chart { old @sheet } else { (old @sheet).moved_to(newer) }
   }
 
-  // The order is unsent if a chosen cut has gone or been altered, and never otherwise.
+  // The order is unsent if a chosen cut has gone or been altered, or a price has risen, and never
+  // otherwise.
   claim if succeeds {
-    @status == if (old @sheet).is_spared_by(newer) { old @status } else { :choosing }
+    @status
+      == if (old @sheet).is_spared_by(newer) and price_rises.are_told(old @sheet, @sheet, []) {
+        old @status
+      } else {
+        :choosing
+      }
   }
 
   // An order that's still sent has just the cuts and the packing that were approved.
@@ -129,9 +136,15 @@ pub fn Order.update_chart(edit self, newer: Chart, stamp: Stamp) {
   proof sheet.a_move_names_nothing_just_if_it_spares_every_cut(@sheet, newer)
   lost_cuts = @sheet.lost_in(moved).map(cut => Text(cut.name))
   altered_cuts = @sheet.altered_in(moved)
-  if not (lost_cuts.is_empty() and altered_cuts.is_empty()) { @status = :choosing }
+  rises = price_rises.between(@sheet, moved)
+  if not (lost_cuts.is_empty() and altered_cuts.is_empty() and rises.is_empty()) {
+    @status = :choosing
+  }
+
   @sheet = moved
-  step: Step = if altered_cuts.is_empty() {
+  step: Step = if not rises.is_empty() {
+    :prices_raised(lost_cuts, altered_cuts, rises)
+  } else if altered_cuts.is_empty() {
     :chart_updated(lost_cuts)
   } else {
     :cuts_altered(lost_cuts, altered_cuts)

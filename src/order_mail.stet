@@ -8,12 +8,14 @@ import server/mail
 import ./mail_settings { Mailer }
 import ./state { database }
 
-pub table News | subject: Str                   | words: Str {
-  opened       | "Choose how your beef is cut"  | "The butcher has weighed your side. Choose your cuts here:"
-  unlocked     | "Your order is open again"     | "The butcher has unlocked your order. Check it, and send it again:"
-  updated      | "Your cuts have changed"       | "The butcher's chart has changed some of your cuts. Check your order, and send it:"
-  canceled     | "Your order has been canceled" | "The butcher has canceled an order of yours. Any others are here:"
-  ready        | "Your beef is ready"           | "Your beef is cut and ready to pick up. The weights are here:"
+pub table News         | subject: Str                        | words: Str {
+  opened               | "Choose how your beef is cut"       | "The butcher has weighed your side. Choose your cuts here:"
+  unlocked             | "Your order is open again"          | "The butcher has unlocked your order. Check it, and send it again:"
+  updated              | "Your cuts have changed"            | "The butcher's chart has changed some of your cuts. Check your order, and send it:"
+  repriced             | "A price on your order has gone up" | "The butcher has raised a price. Check your order, and send it:"
+  updated_and_repriced | "Your cuts and prices have changed" | "The butcher's chart has changed some of your cuts, and raised a price. Check your order, and send it:"
+  canceled             | "Your order has been canceled"      | "The butcher has canceled an order of yours. Any others are here:"
+  ready                | "Your beef is ready"                | "Your beef is cut and ready to pick up. The weights are here:"
 }
 
 data Letter { news: News, customer_id: Text, order_id: Text }

@@ -1,14 +1,19 @@
 // Scenes in which a butcher sets prices.
 import calls { Edit }
 import test_tabs { css }
-import server/scenarios { TestClient }
+import server/scenarios { TestClient, wait }
 import ../share/chart { Fees }
+import ../share/terms { Side }
 import ./account { joined, signed_in }
 import ./charts { cut_named, enter_small_chart }
 import ./corrections { stop_offering }
 import ./main { play }
+import ./order { side_tagged }
+import ./order_mail { after_the_mail, last_letter, letters_since }
 import ./orders { Scene }
-import ./updates { edit_cut }
+import ./people { id_of, invited }
+import ./updates { edit_cut, send_with }
+import ./shop
 
 with scenarios, test_tabs
 
@@ -16,6 +21,18 @@ fn fees_of(client: TestClient) -> Fees { client.send(Server.charts.current()).fe
 
 pub fn set_fees(butcher: TestClient, fees: Fees) {
   _ = butcher.send(Server.charts.change_fees(Edit.of(fees_of(butcher), fees)))
+}
+
+// Where the ticket's cases start. Ann has sent an order for 9.4 pounds of cube steaks.
+pub fn priced_scene() -> Scene {
+  ((sam, _), ann) = (invited("sam", :butcher), joined("ann"))
+  sam.send(Server.charts.load_standard())
+  set_fees(sam, Fees { cutting: 0.95, slaughter: 60 })
+  edit_cut(sam, "Cube steaks", it => { it.extra = 0.75 })
+  side = Side { ..side_tagged("41"), hanging: 401.3 }
+  scene = Scene { sam, ann, id: sam.send(Server.shop.open(id_of(sam, "ann"), side)) }
+  send_with(scene, ["Cube steaks"])
+  scene
 }
 
 test "the fees start at nothing, and are dollars and cents up to $999.99" {
@@ -82,5 +99,94 @@ test "a cut's extra is set in its form, and is on its card once the order is upd
     ann.reload()
     expect ann.texts(css(".extra")) == ["$0.75 extra per pound"]
     expect ann.texts(css(".cut:has(.extra) h3")) == ["Pot roast"]
+  })
+}
+
+// ## Updates
+
+test "a higher fee is handled as an altered cut is, even if the total falls" {
+  play(() => {
+    scene = priced_scene()
+    set_fees(scene.sam, Fees { cutting: 1.05, slaughter: 10 })
+    edit_cut(scene.sam, "Cube steaks", it => { it.name = "Minute steaks" })
+    (altered, fee) = ("Cube steaks (now Minute steaks)", "the cutting fee from $0.95 to $1.05")
+    (since, tab) = (after_the_mail(), scene.sam.open_tab("/orders/{scene.id}"))
+    ann = scene.ann.open_tab("/orders/{scene.id}")
+    expect tab.has_text(css(".alert"), "Updating it alters {altered}, and raises {fee}.")
+
+    tab.click("Update this order")
+    expect scene.saved().status is :choosing and letters_since(since) == 1
+    expect last_letter(since).lines()[0]
+      == "The butcher's chart has changed some of your cuts, and raised a price. Check your order, and send it:"
+    expect tab.texts(css(".history li"))[0]
+      .starts_with("sam brought in the latest chart, which altered {altered}, and raised {fee}")
+    expect ann.texts(css(".alert")) == [
+      "The butcher's chart has changed, which altered {altered}.",
+      "The butcher has raised {fee}.",
+    ]
+
+    send_with(scene, [])
+    wait(5s)
+    expect ann.count(css(".alert")) == 0
+  })
+}
+
+test "an update is stopped once if a fee has just risen further" {
+  play(() => {
+    (scene, admin) = (priced_scene(), signed_in("admin"))
+    set_fees(scene.sam, Fees { cutting: 1.05, slaughter: 10 })
+    since = after_the_mail()
+    (sent, tab) = (scene.saved(), scene.sam.open_tab("/orders/{scene.id}"))
+
+    // The other butcher's edit either overtakes the press, or shows a moment before it.
+    is_overtaken = each(true, false)
+    if is_overtaken {
+      tab.set_network(:late_request(2s))
+      tab.click("Update this order")
+    }
+
+    set_fees(admin, Fees { cutting: 1.1, slaughter: 10 })
+    wait(15s)
+    if not is_overtaken { tab.click("Update this order") }
+    expect scene.saved() == sent and letters_since(since) == 0
+    expect tab.has_text(css("body"), "has changed since")
+    expect tab.has_text(css(".alert"), "Updating it raises the cutting fee from $0.95 to $1.10.")
+  })
+}
+
+test "a lower fee, and an extra on an unchosen cut, come in without a word" {
+  play(() => {
+    scene = priced_scene()
+    set_fees(scene.sam, Fees { cutting: 0.95, slaughter: 50 })
+    edit_cut(scene.sam, "Stew meat", it => { it.extra = 2 })
+    since = after_the_mail()
+    scene.update()
+    expect scene.saved().status is :sent and letters_since(since) == 0
+    ann = scene.ann.open_tab("/orders/{scene.id}")
+    expect ann.is_visible("$2.00 extra per pound") and ann.count(css(".alert")) == 0
+  })
+}
+
+test "several rises are one email with no amounts, and wait until the order is unlocked" {
+  play(() => {
+    scene = priced_scene()
+    set_fees(scene.sam, Fees { cutting: 0.95, slaughter: 60.01 })
+    edit_cut(scene.sam, "Cube steaks", it => { it.extra = 1 })
+    scene.lock()
+    expect scene.update() fails e and e.code == "locked"
+    scene.sam.send(Server.shop.unlock(scene.id, scene.seen()))
+
+    since = after_the_mail()
+    for _ in 0..2 { scene.update() }
+    expect letters_since(since) == 1
+    expect last_letter(since).lines() == [
+      "The butcher has raised a price. Check your order, and send it:",
+      "",
+      "https://app.example/orders/{scene.id}",
+    ]
+
+    expect scene.ann.open_tab("/orders/{scene.id}").texts(css(".alert")) == [
+      "The butcher has raised the slaughter fee from $60.00 to $60.01 and the extra on Cube steaks from $0.75 to $1.00.",
+    ]
   })
 }

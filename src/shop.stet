@@ -8,7 +8,7 @@ import ../share/weights { Weighed }
 import ./access { Found }
 import ./account
 import ./order { Order }
-import ./order_mail
+import ./order_mail { News }
 import ./state { State, side_key }
 
 pub data Listed { key id: Text, customer: Text, side: Side, cut_count: Int, status: Status }
@@ -71,22 +71,39 @@ export mutation update_chart(
   id: Text,
   seen: Seen<UpdateWarning>,
 ) {
-  // The customer gets one letter if the warning named a cut, and otherwise none.
+  // The customer gets one letter if the warning named a cut or a price, and otherwise none.
   claim if succeeds {
     order_mail.tell.calls.size
-      == if seen.value.lost_cuts.is_empty() and seen.value.altered_cuts.is_empty() { 0 } else { 1 }
+      == if seen.value.lost_cuts.is_empty()
+          and seen.value.altered_cuts.is_empty()
+          and seen.value.rises.is_empty() {
+            0
+          } else {
+            1
+          }
   }
 
   claim before order_mail.tell(_, to, about, news) {
-    (old db.orders).get(id)?.owner == to and about == id and news is :updated
+    (old db.orders).get(id)?.owner == to and about == id and news == news_of(seen.value)
   }
 
   var found = access.find(db, User.of_staff(staff), id)
   warning = UpdateWarning(found.order.revision, found.order.sheet, db.chart)
   seen.check_unchanged(warning)
   found.order.update_chart(db.chart, account.stamp(db, tx))
-  if not warning.is_harmless() { order_mail.tell(edit tx, found.customer_id, id, :updated) }
+  if not warning.is_harmless() {
+    order_mail.tell(edit tx, found.customer_id, id, news_of(warning))
+  }
+
   access.save(edit db, found)
+}
+
+fn news_of(warning: UpdateWarning) -> News {
+  claim result is :updated | :repriced | :updated_and_repriced
+  claim (result is :updated) == warning.rises.is_empty()
+
+  if warning.rises.is_empty() { return :updated }
+  if warning.names_a_cut() { :updated_and_repriced } else { :repriced }
 }
 
 export mutation cancel(

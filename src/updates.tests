@@ -14,7 +14,7 @@ import ./orders { Scene }
 
 with scenarios, test_tabs
 
-fn send_with(scene: Scene, cut_names: [Str]) {
+pub fn send_with(scene: Scene, cut_names: [Str]) {
   for name in cut_names { scene.ann.send(scene.choosing(name)) }
   _ = scene.ann.send(Server.orders.send(scene.id, scene.seen(), Edit.of("", "")))
 }

@@ -37,18 +37,22 @@ pub view Choosing(order: OrderView) {
   </Picker>
 }
 
-// Tells the customer what newer charts have taken off or altered, until they send it themselves.
+// Tells the customer what has been taken off, altered or raised, until they send it themselves.
 view UpdateNotice(order: OrderView) {
   live since =
     order.history.find_last_where(event => event.step is :sent and event.is_by_customer) else 0
   live lost = order.history[@since..].flat_map(event => event.step.lost_cuts())
   live altered = order.history[@since..].flat_map(event => event.step.altered_cuts())
+  live rises = order.history[@since..].flat_map(event => event.step.rises())
 
   if not (@lost.is_empty() and @altered.is_empty()) {
     taking_off = if @lost.is_empty() { none } else { "took {locale.list(@lost)} off this order" }
     <p class="alert warning">
       "The butcher's chart has changed, which {wording.update_text(taking_off, "altered", @altered)}."
     </p>
+  }
+  if wording.rises_text("raised", @rises) is some(raised) {
+    <p class="alert warning">"The butcher has {raised}."</p>
   }
 }
 

@@ -36,22 +36,23 @@ view History(events: [HistoryLine]) {
 }
 
 table deed(step: Step) -> Text {
-  :opened                                  => "opened the order"
-  :corrected                               => "corrected the side's details"
-  :chart_updated([])                       => "brought in the latest chart"
-  :chart_updated(_) or :cuts_altered(_, _) => "brought in the latest chart, which {effects(step)}"
-  :changed                                 => "changed the cuts"
-  :sent                                    => "sent it to the butcher"
-  :locked                                  => "locked it"
-  :unlocked                                => "unlocked it"
-  :weighed                                 => "entered real weights"
-  :ready                                   => "marked it ready"
-  :collected                               => "marked it picked up"
-  :uncollected                             => "marked it not picked up"
+  :opened            => "opened the order"
+  :corrected         => "corrected the side's details"
+  :chart_updated([]) => "brought in the latest chart"
+  :chart_updated(_) or :cuts_altered(_, _) or :prices_raised(_, _, _) => "brought in the latest chart, which {effects(step)}"
+  :changed           => "changed the cuts"
+  :sent              => "sent it to the butcher"
+  :locked            => "locked it"
+  :unlocked          => "unlocked it"
+  :weighed           => "entered real weights"
+  :ready             => "marked it ready"
+  :collected         => "marked it picked up"
+  :uncollected       => "marked it not picked up"
 }
 
 fn effects(update: Step) -> Text {
   lost = update.lost_cuts()
   taking_off = if lost.is_empty() { none } else { "took off {locale.list(lost)}" }
-  wording.update_text(taking_off, "altered", update.altered_cuts())
+  raising = wording.rises_text("raised", update.rises())
+  wording.update_text(taking_off, "altered", update.altered_cuts(), raising)
 }

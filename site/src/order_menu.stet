@@ -67,7 +67,8 @@ view Warning(id: Str, shown: UpdateWarning) {
           } else {
             "takes off {wording.names_of(shown.lost_cuts)}"
           }
-          "Updating it {wording.update_text(taking_off, "alters", shown.altered_cuts)}. "
+          raising = wording.rises_text("raises", shown.rises)
+          "Updating it {wording.update_text(taking_off, "alters", shown.altered_cuts, raising)}. "
           "The customer is then emailed, and asked to check the order and send it."
         }
       </span>

@@ -1,7 +1,9 @@
 // How things are put into words, wherever they're shown.
 import locale
 import ../../share/chart { Chart, Cut }
+import ../../share/money { Charge, dollars_text }
 import ../../share/packing { Packing }
+import ../../share/price_rises { Rise }
 import ../../share/sheet { Alteration }
 import ../../share/terms { Side }
 
@@ -13,14 +15,21 @@ pub fn sections_text(offered: Chart, cut: Cut) -> Text {
   offered.sections_of(cut).map(section => Text(section.name)).join(" + ")
 }
 
-// As in "takes off Filet, and alters Strip". `taking_off` is the first half, if any cut is lost.
-pub fn update_text(taking_off: Text?, verb: Str, altered: [Alteration]) -> Text {
+// As in "takes off Filet, and alters Strip". `taking_off` comes first, if any cut is lost,
+// and `raising` last, if any price rises.
+pub fn update_text(
+  taking_off: Text?,
+  verb: Str,
+  altered: [Alteration],
+  raising: Text? = none,
+) -> Text {
   var parts = List<Text>()
   if taking_off is some(words) { parts.push(words) }
 
   // Several updates may have altered one cut in the same way.
   named = Set.of(altered.map(alteration_text))
   if not named.is_empty() { parts.push("{verb} {locale.list(named.keys())}") }
+  if raising is some(words) { parts.push(words) }
   parts.join(", and ")
 }
 
@@ -30,6 +39,21 @@ fn alteration_text(altered: Alteration) -> Text {
   if altered.new_name != altered.name { details.push("now {altered.new_name}") }
   if altered.is_repacked { details.push("back to the usual packing") }
   if details.is_empty() { altered.name } else { "{altered.name} ({details.join(", ")})" }
+}
+
+// As in "raises the cutting fee from $0.95 to $1.05", or none if nothing rises.
+pub fn rises_text(verb: Str, rises: [Rise]) -> Text? {
+  if rises.is_empty() { return none }
+  named =
+    rises.map(it => "{price_name(it.charge)} from {dollars_text(it.from)} to {dollars_text(it.to)}")
+  "{verb} {locale.list(named)}"
+}
+
+table price_name(charge: Charge) -> Text {
+  :beef            => "the beef's price"
+  :cutting         => "the cutting fee"
+  :slaughter       => "the slaughter fee"
+  :extra(cut_name) => "the extra on {cut_name}"
 }
 
 pub fn packing_text(packed: Packing) -> Text {
