@@ -1,8 +1,13 @@
-// The prices that go up when an order is brought up to date with the chart.
+// The prices that go up when an order is brought up to date with the chart, or its side is
+// corrected.
 import ./money { Charge, Price }
 import ./sheet { Choice, Sheet }
 
 pub data Rise { charge: Charge, from: Price, to: Price }
+
+pub fn of_beef(from: Price, to: Price) -> Rise? {
+  if to > from { Rise { charge: :beef, from, to } } else { none }
+}
 
 // Each fee that's higher on the newer sheet, and then each extra on a cut that both have chosen.
 pub fn between(was: Sheet, now: Sheet) -> List<Rise> {

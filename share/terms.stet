@@ -3,6 +3,7 @@ import json { Json }
 import time
 import ./estimate { Usable, part_of }
 import ./measures { Name, Pounds, Share }
+import ./money { Price }
 import ./price_rises { Rise }
 import ./sheet { Alteration }
 
@@ -21,6 +22,7 @@ pub data Side {
   hanging: HangingWeight,
   usable_share: Share = 62,  // of the hanging weight
   cut_on: time.Date,
+  beef_price: Price = 0,  // for each hanging pound
 }
 
 pub Side is Json
@@ -60,6 +62,8 @@ pub type Step =
   | cuts_altered(lost_cuts: List<Text>, altered_cuts: List<Alteration>)
   // An update that raises a price, whatever else it does.
   | prices_raised(lost_cuts: List<Text>, altered_cuts: List<Alteration>, rises: List<Rise>)
+  // A correction of the side that raises the beef's price.
+  | beef_price_raised(Rise)
   | changed
   | sent
   | locked
@@ -82,5 +86,6 @@ pub table Step.altered_cuts(self) -> List<Alteration> {
 
 pub table Step.rises(self) -> List<Rise> {
   :prices_raised(_, _, rises) => rises
+  :beef_price_raised(rise)    => [rise]
   _                           => []
 }

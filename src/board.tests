@@ -33,6 +33,7 @@ test "a butcher opens an order, and is stopped from promising a side twice" {
     tab.type("Cutting day", "2027-03-05")
     tab.type("Hanging weight (lb)", "395.5")
     tab.type("Usable share (%)", "60")
+    expect tab.value("Beef per hanging pound ($)") == "0.00"
     expect tab.is_visible("That's 237.3 usable pounds.")
     tab.click("Open the order")
     expect tab.is_visible("The left side of that animal is already promised to ann.")

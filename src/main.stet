@@ -24,10 +24,11 @@ import ./state { database }
 // Only access.visible_to can look inside a saved order, apart from the rules, which show nothing.
 claim never uses private_rows.read_as except [access.visible_to, state.State.rules]
 
-// No other mutation can skip these three's checks that the order is as it was seen.
+// No other mutation can skip these four's checks that the order is as it was seen.
 claim never uses order.Order.lock except [shop.lock]
 claim never uses order.Order.send except [orders.send]
 claim never uses order.Order.update_chart except [shop.update_chart]
+claim never uses order.Order.correct_side except [shop.correct_side]
 
 fn main() {
   system.private_file_modes()  // so that this machine's other users can't read what it saves

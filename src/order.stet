@@ -155,6 +155,12 @@ pub fn Order.update_chart(edit self, newer: Chart, stamp: Stamp) {
 
 // This works on a locked order too, since a slip may only come to light at the cutting table.
 pub fn Order.correct_side(edit self, side: Side, stamp: Stamp) {
+  // The order is unsent if the beef's price rises, and never otherwise.
+  claim if succeeds {
+    @side == side
+      and @status == if side.beef_price > old @side.beef_price { :choosing } else { old @status }
+  }
+
   if @status.is_weighed() {
     fail calls.invalid("This side has already been cut and weighed.")
   }
@@ -166,9 +172,19 @@ pub fn Order.correct_side(edit self, side: Side, stamp: Stamp) {
     )
   }
 
+  rise = price_rises.of_beef(@side.beef_price, side.beef_price)
+  if rise is not none and not @status.is_open() {
+    fail calls.invalid("This order is locked, so its price can't be raised.", field: "beef_price")
+  }
+
   if side == @side { return }
   @side = side
-  @log(:corrected, stamp)
+  if rise is some(raised) {
+    @status = :choosing
+    @log(:beef_price_raised(raised), stamp)
+  } else {
+    @log(:corrected, stamp)
+  }
 }
 
 // A butcher needn't wait for the customer to send it, since the meat can't wait either.

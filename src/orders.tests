@@ -239,7 +239,8 @@ test "only a butcher corrects, updates or cancels an order, and a locked one isn
     scene = Scene()
     Scene { sam, ann, id } = scene
     heavier = Edit.of(side_tagged("41"), Side { ..side_tagged("41"), hanging: 900 })
-    expect ann.send(Server.shop.correct_side(id, heavier)) fails e and e.kind is :forbidden
+    expect ann.send(Server.shop.correct_side(id, Seen.of(none), heavier)) fails e
+      and e.kind is :forbidden
     warning =
       Seen.of(UpdateWarning { revision: scene.saved().revision, lost_cuts: [], altered_cuts: [] })
     expect ann.send(Server.shop.update_chart(id, warning)) fails e and e.kind is :forbidden
@@ -255,7 +256,7 @@ test "a correction can't take a side that's promised to someone else" {
     Scene { sam, id, .. } = Scene()
     _ = open_for(sam, "admin", tag: "42")
     expect sam.send(
-      Server.shop.correct_side(id, Edit.of(side_tagged("41"), side_tagged("42")))
+      Server.shop.correct_side(id, Seen.of(none), Edit.of(side_tagged("41"), side_tagged("42")))
     ) fails e and e.message.contains("already promised to Admin")
   })
 }

@@ -1,8 +1,10 @@
 // Scenes in which a butcher sets prices.
-import calls { Edit }
-import test_tabs { css }
+import calls { Edit, ExportCall, Seen }
+import test_tabs { BrowserTab, css }
 import server/scenarios { TestClient, wait }
 import ../share/chart { Fees }
+import ../share/money { Price }
+import ../share/price_rises
 import ../share/terms { Side }
 import ./account { joined, signed_in }
 import ./charts { cut_named, enter_small_chart }
@@ -29,7 +31,7 @@ pub fn priced_scene() -> Scene {
   sam.send(Server.charts.load_standard())
   set_fees(sam, Fees { cutting: 0.95, slaughter: 60 })
   edit_cut(sam, "Cube steaks", it => { it.extra = 0.75 })
-  side = Side { ..side_tagged("41"), hanging: 401.3 }
+  side = Side { ..side_tagged("41"), hanging: 401.3, beef_price: 4.25 }
   scene = Scene { sam, ann, id: sam.send(Server.shop.open(id_of(sam, "ann"), side)) }
   send_with(scene, ["Cube steaks"])
   scene
@@ -188,5 +190,110 @@ test "several rises are one email with no amounts, and wait until the order is u
     expect scene.ann.open_tab("/orders/{scene.id}").texts(css(".alert")) == [
       "The butcher has raised the slaughter fee from $60.00 to $60.01 and the extra on Cube steaks from $0.75 to $1.00.",
     ]
+  })
+}
+
+// ## The beef's price
+
+const beef_field = "Beef per hanging pound ($)"
+
+pub fn repricing(scene: Scene, beef_price: Price) -> ExportCall<Side> {
+  side = scene.saved().side
+  warning = Seen.of(price_rises.of_beef(side.beef_price, beef_price))
+  Server.shop.correct_side(scene.id, warning, Edit.of(side, Side { ..side, beef_price }))
+}
+
+fn correcting(scene: Scene) -> BrowserTab {
+  tab = scene.sam.open_tab("/orders/{scene.id}")
+  tab.click("More")
+  tab.click("Correct the side…")
+  tab
+}
+
+test "a higher price for the beef is warned of, unsends the order and is told to the customer" {
+  play(() => {
+    scene = priced_scene()
+    (since, tab) = (after_the_mail(), correcting(scene))
+    expect tab.value(beef_field) == "4.25" and tab.count(css(".alert")) == 0
+    tab.type(beef_field, "4.50")
+    rise = "the beef's price from $4.25 to $4.50"
+    expect tab.texts(css(".alert")) == [
+      "Saving this raises {rise}. The customer is then emailed, and asked to check the order and send it.",
+    ]
+
+    tab.click("Save")
+    expect scene.saved().status is :choosing and letters_since(since) == 1
+    expect not last_letter(since).contains("$")
+    expect tab.texts(css(".history li"))[0]
+      .starts_with("sam corrected the side's details, which raised {rise}")
+    expect scene.ann.open_tab("/orders/{scene.id}").texts(css(".alert"))
+      == ["The butcher has raised {rise}."]
+  })
+}
+
+test "a lower price for the beef, or a heavier side, leaves the order sent" {
+  play(() => {
+    scene = priced_scene()
+    (since, tab) = (after_the_mail(), correcting(scene))
+    tab.type(beef_field, each("4.24", "4.25"))
+    tab.type("Hanging weight (lb)", "500")
+    expect tab.count(css(".alert")) == 0
+    tab.click("Save")
+    expect scene.saved().side.hanging == 500
+    expect scene.saved().status is :sent and letters_since(since) == 0
+  })
+}
+
+test "a locked order's price can't be raised, but can be lowered until it's ready" {
+  play(() => {
+    scene = priced_scene()
+    scene.lock()
+    (since, tab) = (after_the_mail(), correcting(scene))
+    tab.type(beef_field, "4.50")
+    tab.click("Save")
+    expect tab.has_text(css("dialog"), "This order is locked, so its price can't be raised.")
+    tab.type(beef_field, "4")
+    tab.click("Save")
+    expect scene.saved().side.beef_price == 4
+    expect scene.saved().status is :locked and letters_since(since) == 0
+
+    _ = scene.sam.send(scene.finishing())
+    expect scene.sam.send(repricing(scene, each(3, 5))) fails e
+      and e.message.contains("already been cut")
+  })
+}
+
+test "a correction is stopped if another butcher's has made it a rise" {
+  play(() => {
+    (scene, admin) = (priced_scene(), signed_in("admin"))
+    (since, tab) = (after_the_mail(), correcting(scene))
+    tab.type(beef_field, "4")
+
+    // The other correction either overtakes the press, or shows a moment before it.
+    is_overtaken = each(true, false)
+    if is_overtaken {
+      tab.set_network(:late_request(2s))
+      tab.click("Save")
+    }
+
+    _ = admin.send(repricing(scene, 3.5))
+    wait(15s)
+    if not is_overtaken { tab.click("Save") }
+    expect scene.saved().side.beef_price == 3.5
+    expect scene.saved().status is :sent and letters_since(since) == 0
+    expect tab.has_text(css("dialog"), "raises the beef's price from $3.50 to $4.00.")
+  })
+}
+
+test "the server takes no rise that the butcher wasn't warned of, and none from a customer" {
+  play(() => {
+    scene = priced_scene()
+    (sent, since) = (scene.saved(), after_the_mail())
+    change = Edit.of(sent.side, Side { ..sent.side, beef_price: 4.5 })
+    warning = Seen.of(price_rises.of_beef(each(4, 4.5), 4.5))
+    expect scene.sam.send(Server.shop.correct_side(scene.id, warning, change)) fails e
+      and e.code == "changed_elsewhere"
+    expect scene.ann.send(repricing(scene, 1)) fails e and e.kind is :forbidden
+    expect scene.saved() == sent and letters_since(since) == 0
   })
 }

@@ -2,6 +2,7 @@
 import calls { Edit, Seen }
 import server/backend { Staff, Tx, User }
 import server/private_rows { Private }
+import ../share/price_rises { Rise }
 import ../share/terms { Side, Status }
 import ../share/update_warning { UpdateWarning }
 import ../share/weights { Weighed }
@@ -53,13 +54,28 @@ export mutation correct_side(
   edit db: State,
   edit tx: Tx,
   id: Text,
+  warned_of: Seen<Rise?>,
   // allow(mass-assignment): A butcher may set all of a side.
   change: Edit<Side>,
 ) -> Side {
+  // The customer gets one letter if the warning named a rise, and otherwise none.
+  claim if succeeds {
+    order_mail.tell.calls.size == if warned_of.value is none { 0 } else { 1 }
+  }
+
+  claim before order_mail.tell(_, to, about, news) {
+    (old db.orders).get(id)?.owner == to and about == id and news is :repriced
+  }
+
   var found = access.find(db, User.of_staff(staff), id)
   side = change.over(found.order.side)
   check_side_is_free(db, id, side)
+  rise = price_rises.of_beef(found.order.side.beef_price, side.beef_price)
   found.order.correct_side(side, account.stamp(db, tx))
+
+  // This comes second, since a lock is the more useful thing to be told.
+  warned_of.check_unchanged(rise)
+  if rise is not none { order_mail.tell(edit tx, found.customer_id, id, :repriced) }
   access.save(edit db, found)
   side
 }

@@ -5,6 +5,8 @@ import server/private_rows { Private }
 import server/saved_state
 import server/store
 import ../share/chart { Chart, empty_chart }
+import ../share/money { Charge, Price }
+import ../share/price_rises { Rise }
 import ../share/sheet { Choice, Sheet }
 import ../share/spelling
 import ../share/terms { Side }
@@ -197,6 +199,20 @@ pub State is saved_state.Stored {
     )
     proved require kept_approvals
 
+    prices_hold = orders.all_changes(before.orders, (_, old_row, new_row) => {
+      (some(was), some(now)) = (old_row, new_row) else return true
+      respects_prices(
+        was.read(private_rows.read_as(was.owner)) else never,
+        now.read(private_rows.read_as(now.owner)) else never,
+      )
+    })
+
+    kept_prices = tx.keeps_rule(
+      "a price only rises on an open order, which is then unsent and has that in its history",
+      prices_hold,
+    )
+    proved require kept_prices
+
     revisions_rise = orders.all_changes(before.orders, (_, old_row, new_row) => {
       (some(was), some(now)) = (old_row, new_row) else return true
       is_revised(
@@ -286,6 +302,32 @@ fn are_on(choices: [Choice], approved: Sheet) -> Bool {
       and other.cut.section_ids.all(id => one.cut.section_ids.has(id))
       and spelling.key_of(one.cut.name) == spelling.key_of(other.cut.name)
   }))
+}
+
+// A price may only rise as the step that this change has added to the history says.
+fn respects_prices(was: Order, now: Order) -> Bool {
+  may_rise = (was.status is :choosing | :sent)
+    and now.status is :choosing
+    and now.history.size > was.history.size
+  told: List<Rise> = if may_rise and now.history.last() is some(event) {
+    event.step.rises()
+  } else {
+    []
+  }
+
+  (before, after) = (was.sheet.chart.fees, now.sheet.chart.fees)
+  is_fair(:beef, was.side.beef_price, now.side.beef_price, told)
+    and is_fair(:cutting, before.cutting, after.cutting, told)
+    and is_fair(:slaughter, before.slaughter, after.slaughter, told)
+    and (now.sheet.choices == was.sheet.choices
+      or was.sheet.choices.all(chosen => now.sheet.choices.all(kept => {
+        kept.cut.id != chosen.cut.id
+          or is_fair(:extra(kept.cut.name), chosen.cut.extra, kept.cut.extra, told)
+      })))
+}
+
+fn is_fair(charge: Charge, from: Price, to: Price, told: [Rise]) -> Bool {
+  to <= from or told.has(Rise { charge, from, to })
 }
 
 fn is_revised(was: Order, now: Order) -> Bool { now.revision > was.revision or now == was }

@@ -1,11 +1,11 @@
 // These tests break each rule in `State.rules` on purpose. The mutations never do, so nothing else
 // would notice if a rule were weakened or removed.
-import ../share/chart { Cut, chart_of, small_chart, t_bone }
+import ../share/chart { Cut, Fees, chart_of, small_chart, t_bone }
 import ../share/measures { Pounds }
 import ../share/sheet { Sheet }
-import ../share/terms { Status }
+import ../share/terms { Status, Step }
 import ../share/weights { Weighed }
-import ./order { Forged, Stamp, entries, forged, order_at, t_bone_order }
+import ./order { Event, Forged, Stamp, entries, forged, order_at, t_bone_order }
 
 // Returns whether the rules let this user make the edit. Only "butcher" is one.
 fn is_allowed(user_id: Str, before: State, make_edit: fn(edit State)) -> Bool {
@@ -226,6 +226,39 @@ test "locking an order changes nothing in it" {
   expect not may_lock_with(it => { it.sheet = it.sheet.after(:repack_ground(2)) })
   expect not may_lock_with(it => { it.note = "Thicker" })
   expect not may_lock_with(it => { it.side.hanging = 900 })
+}
+
+// Raises one price from nothing to a dollar.
+fn raise(edit parts: Forged, charge: Charge) {
+  if charge is :beef {
+    parts.side.beef_price = 1
+    return
+  }
+
+  parts.sheet = parts.sheet.moved_to(match charge {
+    :cutting => small_chart.with_fees(Fees { cutting: 1 })
+    :slaughter => small_chart.with_fees(Fees { slaughter: 1 })
+    else => chart_of([Cut { ..t_bone, extra: 1 }])
+  })
+}
+
+fn may_raise(charge: Charge, from: Status, to: Status, told_price: Price?) -> Bool {
+  may_edit_order("butcher", from, it => {
+    raise(edit it, charge)
+    move(edit it, to)
+    if told_price is some(price) {
+      step = Step.prices_raised([], [], [Rise { charge, from: 0, to: price }])
+      it.history.push(Event { step, by: "Sam", at: Moment.epoch() })
+    }
+  })
+}
+
+test "a price only rises on an open order, which is then unsent and has that in its history" {
+  charge = each(Charge.beef, :cutting, :slaughter, :extra("T-bone"))
+  expect may_raise(charge, each(:choosing, :sent), :choosing, 1)
+  expect not may_raise(charge, :sent, :sent, 1)
+  expect not may_raise(charge, :sent, :choosing, each(none, 0.99))
+  expect not may_raise(charge, :locked, each(:locked, :choosing), 1)
 }
 
 test "every change to an order raises its revision" {

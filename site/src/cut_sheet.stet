@@ -36,18 +36,19 @@ view History(events: [HistoryLine]) {
 }
 
 table deed(step: Step) -> Text {
-  :opened            => "opened the order"
-  :corrected         => "corrected the side's details"
-  :chart_updated([]) => "brought in the latest chart"
+  :opened               => "opened the order"
+  :corrected            => "corrected the side's details"
+  :chart_updated([])    => "brought in the latest chart"
   :chart_updated(_) or :cuts_altered(_, _) or :prices_raised(_, _, _) => "brought in the latest chart, which {effects(step)}"
-  :changed           => "changed the cuts"
-  :sent              => "sent it to the butcher"
-  :locked            => "locked it"
-  :unlocked          => "unlocked it"
-  :weighed           => "entered real weights"
-  :ready             => "marked it ready"
-  :collected         => "marked it picked up"
-  :uncollected       => "marked it not picked up"
+  :beef_price_raised(_) => "corrected the side's details, which {effects(step)}"
+  :changed              => "changed the cuts"
+  :sent                 => "sent it to the butcher"
+  :locked               => "locked it"
+  :unlocked             => "unlocked it"
+  :weighed              => "entered real weights"
+  :ready                => "marked it ready"
+  :collected            => "marked it picked up"
+  :uncollected          => "marked it not picked up"
 }
 
 fn effects(update: Step) -> Text {

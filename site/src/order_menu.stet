@@ -69,7 +69,7 @@ view Warning(id: Str, shown: UpdateWarning) {
           }
           raising = wording.rises_text("raises", shown.rises)
           "Updating it {wording.update_text(taking_off, "alters", shown.altered_cuts, raising)}. "
-          "The customer is then emailed, and asked to check the order and send it."
+          {wording.customer_is_told}
         }
       </span>
       <button class="small" on.click={await Server.shop.update_chart(id, @decision.seen)}>

@@ -1,15 +1,18 @@
 // The dialogs where a butcher describes a side, to open an order or to correct one.
+import calls { Seen }
 import editing { Draft }
 import router
 import text_search
 import widgets/combobox { Option, SearchableSelect }
 import widgets/dialog
 import ../../share/estimate { part_of }
+import ../../share/price_rises
 import ../../share/terms { Side }
 import ../../src/orders { OrderView }
 import ../../src/people
 import ../../src/shop
 import ./layout { Field }
+import ./wording
 
 pub view NewOrder(on.close) {
   var draft = Draft<Side>.blank()
@@ -58,17 +61,29 @@ pub view NewOrder(on.close) {
 pub view SideEditor(order: OrderView, on.close) {
   var draft = Draft.of(order.side)
 
+  // A rise on a locked order needs no warning, since it's refused.
+  live rise = if order.status.is_open() and @draft.beef_price.value() is some(typed) {
+    price_rises.of_beef(order.side.beef_price, typed)
+  } else {
+    none
+  }
+
   <dialog.Dialog aria-label="Correct the side" on.close={on.close()}>
     <h2>"Correct the side"</h2>
     <form
       edits={edit @draft}
       key={order.id}
       on.submit={
-        await Server.shop.correct_side(order.id, form)
+        await Server.shop.correct_side(order.id, Seen.of(@rise), form)
         await on.close()
       }
     >
       <SideFields draft={edit @draft}/>
+      if @rise is some(rise) and wording.rises_text("raises", [rise]) is some(raising) {
+        <p class="alert warning" role="status">
+          "Saving this {raising}. {wording.customer_is_told}"
+        </p>
+      }
       <footer>
         <button type="button" on.click={on.close()}>"Cancel"</button>
         <button class="primary">"Save"</button>
@@ -100,6 +115,12 @@ view SideFields(edit draft: Draft<Side>) {
       hint={@usable}
       inputmode="decimal"
       value={edit @draft.usable_share}
+      required
+    />
+    <Field
+      label="Beef per hanging pound ($)"
+      inputmode="decimal"
+      value={edit @draft.beef_price}
       required
     />
   </div>

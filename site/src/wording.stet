@@ -41,6 +41,9 @@ fn alteration_text(altered: Alteration) -> Text {
   if details.is_empty() { altered.name } else { "{altered.name} ({details.join(", ")})" }
 }
 
+pub const customer_is_told =
+  "The customer is then emailed, and asked to check the order and send it."
+
 // As in "raises the cutting fee from $0.95 to $1.05", or none if nothing rises.
 pub fn rises_text(verb: Str, rises: [Rise]) -> Text? {
   if rises.is_empty() { return none }
