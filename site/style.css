@@ -38,16 +38,17 @@ td .row-buttons { display: inline-flex; gap: .25rem }
 dialog.roomy { width: 50rem }
 .cut-name { font-weight: 600 }
 h2.serif { font-family: var(--font-heading); font-size: 1.35rem }
+.running-total { margin: 0; font-weight: 600; font-variant-numeric: tabular-nums }
 #review { scroll-margin-top: calc(var(--look-bars) + 1rem) }
-.sheet-table tr:has(.total) { font-weight: 700 }
-.sheet-table .cut-name { margin-inline-end: .4rem }
-.sheet-table .muted { display: inline-block }
-.sheet-table table { table-layout: auto; width: 100%; min-width: 0 }
-.sheet-table td:first-child { width: 55% }
+:is(.sheet-table, .money-table) tr:has(.total) { font-weight: 700 }
+:is(.sheet-table, .money-table) .cut-name { margin-inline-end: .4rem }
+:is(.sheet-table, .money-table) .muted { display: inline-block }
+:is(.sheet-table, .money-table) table { table-layout: auto; width: 100%; min-width: 0 }
+:is(.sheet-table, .money-table) td:first-child { width: 55% }
 @media screen and (max-width: 40rem) {
-  .sheet-table :is(th, th *) { white-space: normal }
-  .sheet-table :is(th, td) { min-width: 0; padding-inline: .5rem }
-  .sheet-table td { padding-block: .4rem }
+  :is(.sheet-table, .money-table) :is(th, th *) { white-space: normal }
+  :is(.sheet-table, .money-table) :is(th, td) { min-width: 0; padding-inline: .5rem }
+  :is(.sheet-table, .money-table) td { padding-block: .4rem }
 }
 .sheet-table .real { font-weight: 600 }
 

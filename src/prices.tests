@@ -7,6 +7,7 @@ import ../share/money { Price }
 import ../share/price_rises
 import ../share/terms { Side }
 import ./account { joined, signed_in }
+import ./bills { total }
 import ./charts { cut_named, enter_small_chart }
 import ./corrections { stop_offering }
 import ./main { play }
@@ -115,9 +116,11 @@ test "a higher fee is handled as an altered cut is, even if the total falls" {
     (since, tab) = (after_the_mail(), scene.sam.open_tab("/orders/{scene.id}"))
     ann = scene.ann.open_tab("/orders/{scene.id}")
     expect tab.has_text(css(".alert"), "Updating it alters {altered}, and raises {fee}.")
+    expect total(scene) == "$2,153.82"
 
     tab.click("Update this order")
     expect scene.saved().status is :choosing and letters_since(since) == 1
+    expect total(scene) == "$2,143.95"
     expect last_letter(since).lines()[0]
       == "The butcher's chart has changed some of your cuts, and raised a price. Check your order, and send it:"
     expect tab.texts(css(".history li"))[0]
@@ -164,6 +167,7 @@ test "a lower fee, and an extra on an unchosen cut, come in without a word" {
     since = after_the_mail()
     scene.update()
     expect scene.saved().status is :sent and letters_since(since) == 0
+    expect total(scene) == "$2,143.82"
     ann = scene.ann.open_tab("/orders/{scene.id}")
     expect ann.is_visible("$2.00 extra per pound") and ann.count(css(".alert")) == 0
   })
@@ -223,7 +227,7 @@ test "a higher price for the beef is warned of, unsends the order and is told to
 
     tab.click("Save")
     expect scene.saved().status is :choosing and letters_since(since) == 1
-    expect not last_letter(since).contains("$")
+    expect total(scene) == "$2,254.14" and not last_letter(since).contains("$")
     expect tab.texts(css(".history li"))[0]
       .starts_with("sam corrected the side's details, which raised {rise}")
     expect scene.ann.open_tab("/orders/{scene.id}").texts(css(".alert"))

@@ -6,6 +6,7 @@ import widgets/tabs
 import ../../share/terms { Status }
 import ../../src/orders { OrderView }
 import ../../src/shop
+import ./bill_view { BillView, bill_for }
 import ./choosing { Choosing }
 import ./cut_sheet { CutSheet }
 import ./order_menu { ChartUpdate, OrderMenu }
@@ -52,12 +53,13 @@ table Tab   | title: Str {
   cut_sheet | "Cut sheet"
   choices   | "Choose for them"
   weights   | "Real weights"
+  bill      | "Bill"
 }
 
 table tabs_for(status: Status) -> List<Tab> {
-  :choosing or :sent => [:cut_sheet, :choices]
-  :locked or :ready  => [:cut_sheet, :weights]
-  :collected         => [:cut_sheet]
+  :choosing or :sent => [:cut_sheet, :choices, :bill]
+  :locked or :ready  => [:cut_sheet, :weights, :bill]
+  :collected         => [:cut_sheet, :bill]
 }
 
 pub view OrderTabs(order: OrderView) {
@@ -83,6 +85,7 @@ pub view OrderTabs(order: OrderView) {
       :cut_sheet => <CutSheet order={order}/>
       :choices => <Choosing order={order}/>
       :weights => <WeightsForm order={order}/>
+      :bill => <BillView shown={bill_for(order, order.sheet)}/>
     }
   </tabs.Panel>
 }

@@ -4,8 +4,10 @@ import drafts
 import editing { Draft }
 import locale
 import widgets/toasts
+import ../../share/money { dollars_text }
 import ../../share/sheet { Change, Sheet }
 import ../../src/orders { OrderView }
+import ./bill_view { BillView, bill_for }
 import ./picker { Picker }
 import ./sheet_table { SheetTable }
 import ./wording
@@ -14,6 +16,7 @@ pub view Choosing(order: OrderView) {
   live unsaved =
     changes_to(order.id, Server.orders.change.pending.map(call => (call.args.id, call.args.change)))
   live current = with_changes(order.sheet, @unsaved)
+  live billed = bill_for(order, @current)
 
   <UpdateNotice order={order}/>
   <Picker
@@ -22,6 +25,11 @@ pub view Choosing(order: OrderView) {
     on.change={Server.orders.change(order.id, value)}
   >
     view actions() {
+      if not @billed.lines.is_empty() {
+        <p class="row running-total">
+          "Estimated total " <span class="end">{dollars_text(@billed.total())}</span>
+        </p>
+      }
       <div class="row">
         <a class="button" href="#review">"Review and send"</a>
         <small class="muted end" role="status">
@@ -32,6 +40,7 @@ pub view Choosing(order: OrderView) {
     <section id="review" class="card stack">
       <h2 class="serif">"Review and send"</h2>
       <SheetTable current={@current} usable={order.side.usable()}/>
+      <BillView shown={@billed} class="screen-only"/>
       <SendForm order={order} is_saving={not @unsaved.is_empty()}/>
     </section>
   </Picker>

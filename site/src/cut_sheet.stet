@@ -6,7 +6,8 @@ import ./overview { Overview }
 import ./sheet_table { SheetTable }
 import ./wording
 
-pub view CutSheet(order: OrderView) {
+// `children` go under the table.
+pub view CutSheet(order: OrderView, children: view()) {
   live real = order.weights.filter(_ => order.status.is_weighed())
 
   <div class="workbench">
@@ -15,6 +16,7 @@ pub view CutSheet(order: OrderView) {
         <blockquote><small>"Note for the butcher"</small><p>{order.note}</p></blockquote>
       }
       <SheetTable current={order.sheet} usable={order.side.usable()} real={@real}/>
+      children()
     </div>
     <div class="stack screen-only">
       <div class="card stack">

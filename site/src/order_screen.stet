@@ -2,6 +2,7 @@
 import locale
 import ../../src/account
 import ../../src/orders { OrderView }
+import ./bill_view { BillView, bill_for }
 import ./butchers_order { OrderButtons, OrderTabs }
 import ./choosing { Choosing }
 import ./cut_sheet { CutSheet }
@@ -39,7 +40,9 @@ view OrderScreen(id: Text) at "/orders/{id}" in Shell {
   } else if @order.status.is_open() {
     <Choosing order={@order}/>
   } else {
-    <CutSheet order={@order}/>
+    <CutSheet order={@order}>
+      <BillView shown={bill_for(@order, @order.sheet)} class="screen-only"/>
+    </CutSheet>
   }
 }
 

@@ -1,0 +1,69 @@
+// What an order costs. A bill is never saved, so it always follows the order's prices and weights.
+import ./chart { Cut }
+import ./estimate { part_of }
+import ./measures { Pounds }
+import ./money { Charge, Dollars, Price }
+import ./sheet { Sheet }
+import ./terms { Side, Status }
+import ./weights { Weighed }
+
+// The price is for each of the pounds, or for the whole side if there are none.
+pub data Line { charge: Charge, pounds: Pounds?, price: Price, amount: Dollars }
+
+pub data Bill { lines: List<Line>, is_estimate: Bool }
+
+pub fn Bill.new(side: Side, chosen: Sheet, status: Status, real: [Weighed]) -> Bill {
+  claim result.is_estimate == (status is :choosing | :sent | :locked)
+  claim every line in result.lines { line.amount > 0 and line.is_worked_out() }
+  claim result.lines.sum(line => line.amount.units)
+    == cents(side.hanging, side.beef_price)
+      + cents(side.hanging, chosen.chart.fees.cutting)
+      + chosen.chart.fees.slaughter.units
+      + chosen.choices.sum(
+        choice => cents(billed_pounds(choice.cut, side, status, real), choice.cut.extra)
+      )
+
+  fees = chosen.chart.fees
+  var lines: List<Line> = [
+    by_weight(:beef, side.hanging, side.beef_price),
+    by_weight(:cutting, side.hanging, fees.cutting),
+    Line { charge: :slaughter, pounds: none, price: fees.slaughter, amount: fees.slaughter },
+  ]
+
+  for choice in chosen.choices {
+    cut = choice.cut
+    if cut.extra == 0 { continue }
+    lines.push(by_weight(:extra(cut.name), billed_pounds(cut, side, status, real), cut.extra))
+  }
+
+  Bill { lines: lines.filter(line => line.amount > 0), is_estimate: not status.is_weighed() }
+}
+
+pub fn Bill.total(self) -> Dollars { @lines.sum(line => line.amount) }
+
+// Weights that are saved while the order is still locked don't count yet.
+fn billed_pounds(cut: Cut, side: Side, status: Status, real: [Weighed]) -> Pounds {
+  claim if status is :ready | :collected {
+    any entry in real { entry.id == cut.id and entry.pounds == result }
+  } else {
+    result == part_of(side.usable(), cut.share)
+  }
+
+  if not status.is_weighed() { return part_of(side.usable(), cut.share) }
+  real.first_where(entry => entry.id == cut.id)?.pounds
+    else panic("an order that's ready has a real weight for each cut")
+}
+
+fn by_weight(charge: Charge, pounds: Pounds, price: Price) -> Line {
+  Line { charge, pounds, price, amount: Dollars.units((pounds.units * price.units + 5) / 10) }
+}
+
+// The nearest cent, with halves going up. Tenths of a pound times cents are tenths of a cent.
+spec fn cents(pounds: Pounds, price: Price) -> Int {
+  exact = pounds.units * price.units
+  exact / 10 + if exact % 10 >= 5 { 1 } else { 0 }
+}
+
+spec fn Line.is_worked_out(self) -> Bool {
+  @amount.units == if @pounds is some(pounds) { cents(pounds, @price) } else { @price.units }
+}
