@@ -10,6 +10,7 @@ import ./charts { cut_named, enter_small_chart }
 import ./main { play }
 import ./order { side_tagged }
 import ./orders { Scene, each_kind_of_change, open_for }
+import ./payments { paying, refunding }
 import ./people { id_of, invited }
 import ./charts
 import ./shop
@@ -41,7 +42,8 @@ test "only a butcher can tell what a customer's email address is" with scenarios
   })
 }
 
-test "no customer can tell that another has an order, or what they've chosen" with scenarios {
+test "no customer can tell that another has an order, or what they've chosen or paid"
+    with scenarios {
   set_time_limit(5m)
   two_worlds.run(play, worlds => {
     (scene, (bo, bo_id)) = (Scene(), invited("bo"))
@@ -49,6 +51,7 @@ test "no customer can tell that another has an order, or what they've chosen" wi
     (ann_id, choosing) = (id_of(scene.sam, "ann"), scene.choosing("T-bone"))
     _ = worlds.secretly(owner: scene.ann, outsiders: [bo, anonymous()], () => {
       _ = scene.sam.send(Server.shop.open(ann_id, side_tagged("43")))
+      scene.sam.send(paying(scene, 500))
       scene.ann.post_call(choosing)
     })
 
@@ -90,7 +93,9 @@ fn set_up_users(name: Str) -> Customer {
   ((clerk, _), (leaver, leaver_id)) =
     (invited("clerk-{name}", :butcher), invited("left-{name}", :butcher))
   _ = open_for(admin, "left-{name}", tag: "left-{name}")
-  fill_in_order(user, open_for(admin, name, tag: name))
+  scene = Scene { sam: admin, ann: user, id: open_for(admin, name, tag: name) }
+  fill_in_order(user, scene.id)
+  for call in [paying(scene, 500), refunding(scene, 1)] { admin.send(call) }
   add_cuts(admin)
   Customer {
     people: [user],

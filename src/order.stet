@@ -4,6 +4,8 @@ import json { Json }
 import server/store
 import ../share/chart { Chart, ground_id, ground_name }
 import ../share/estimate
+import ../share/money { Dollars, dollars_text }
+import ../share/payments { Payment }
 import ../share/price_rises
 import ../share/sheet { Change, Sheet }
 import ../share/terms { Note, Side, Status, Step }
@@ -14,6 +16,9 @@ pub data Event { step: Step, by: Text, at: Moment, by_id: Text = "" }
 
 pub Event is Json
 
+// A payment or a refund, with who recorded it and when.
+pub data Entry { payment: Payment, by: Text, by_id: Text, at: Moment }
+
 pub type Order {
   pub readonly side: Side,
   pub readonly sheet: Sheet,
@@ -22,6 +27,7 @@ pub type Order {
   // From when it's locked, this has an entry for each chosen cut, and then for the ground beef.
   pub readonly weights: List<Weighed> = [],
   pub readonly history: List<Event> = [],
+  pub readonly payments: List<Entry> = [],  // oldest first
   // This goes up with each change, so that nobody sends or locks an order that they haven't seen.
   pub readonly revision: Int = 0,
 }
@@ -281,6 +287,25 @@ pub fn Order.undo_collect(edit self, stamp: Stamp) {
   if @status is not :collected { fail calls.invalid("This order hasn't been picked up.") }
   @status = :ready
   @log(:uncollected, stamp)
+}
+
+// What's been paid, less refunds.
+pub fn Order.paid(self) -> Dollars { @payments.sum(entry => entry.payment.net()) }
+
+pub fn Order.record(edit self, payment: Payment, stamp: Stamp) {
+  claim succeeds == (payment.kind is :payment or payment.amount <= old @paid())
+  claim if succeeds {
+    @payments == old @payments + [Entry { payment, by: stamp.by, by_id: stamp.by_id, at: stamp.at }]
+  }
+
+  claim identical(self, Order { ..old self, payments: @payments, revision: @revision })
+
+  if payment.kind is :refund and payment.amount > @paid() {
+    fail calls.invalid("There's only {dollars_text(@paid())} to refund.", field: "amount")
+  }
+
+  @payments.push(Entry { payment, by: stamp.by, by_id: stamp.by_id, at: stamp.at })
+  @revision += 1  // so that a pickup is confirmed for the balance as it stands
 }
 
 // Some steps may be repeated hundreds of times, so only each person's latest is kept.

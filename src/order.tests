@@ -37,6 +37,7 @@ pub data Forged {
   status: Status,
   weights: List<Weighed>,
   history: List<Event>,
+  payments: List<Entry>,
   revision: Int,
 }
 
@@ -49,12 +50,23 @@ pub fn forged(from: Order, make_edit: fn(edit Forged)) -> Order {
     status: from.status,
     weights: from.weights,
     history: from.history,
+    payments: from.payments,
     revision: from.revision + 1,
   }
 
   make_edit(edit parts)
-  Forged { side, sheet: cut_sheet, note, status, weights: real, history, revision } = parts
-  Order { side, sheet: cut_sheet, note, status, weights: real, history, revision }
+  Forged {
+    side,
+    sheet: cut_sheet,
+    note,
+    status,
+    weights: real,
+    history,
+    payments: paid,
+    revision,
+  } = parts
+
+  Order { side, sheet: cut_sheet, note, status, weights: real, history, payments: paid, revision }
 }
 
 test "a side's usable weight is rounded down" { expect side_tagged("41").usable() == 248.3 }

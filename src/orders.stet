@@ -1,6 +1,7 @@
 // What a customer can see of their orders, and do to them. A butcher can do the same to anyone's.
 import calls { Edit, Seen }
 import server/backend { Tx, User }
+import ../share/payments { Payment }
 import ../share/sheet { Change, Sheet }
 import ../share/terms { Note, Side, Status, Step }
 import ../share/weights { Weighed }
@@ -10,6 +11,7 @@ import ./state { State }
 
 // `by` is the person's name.
 pub data HistoryLine { step: Step, by: Text, is_by_customer: Bool, at: Moment }
+pub data PaymentLine { payment: Payment, by: Text, at: Moment }
 
 pub data OrderView {
   key id: Text,
@@ -21,6 +23,7 @@ pub data OrderView {
   status: Status,
   weights: List<Weighed>,
   history: List<HistoryLine>,
+  payments: List<PaymentLine>,
 }
 
 fn shown(db: State, found: Found) -> OrderView {
@@ -39,6 +42,11 @@ fn shown(db: State, found: Found) -> OrderView {
       by: event.by,
       is_by_customer: event.by_id == customer_id,
       at: event.at,
+    }),
+    payments: saved.payments.map(entry => PaymentLine {
+      payment: entry.payment,
+      by: entry.by,
+      at: entry.at,
     }),
   }
 }

@@ -15,9 +15,9 @@ import ./shop
 with scenarios
 
 // How many milliseconds the first caller is ahead. A call takes about five.
-type Lead = Int where -5 <= it <= 5
+pub type Lead = Int where -5 <= it <= 5
 
-fn race_two(racing: [(TestClient, ExportCall<()>)], lead: Lead) -> List<scenarios.Reply> {
+pub fn race_two(racing: [(TestClient, ExportCall<()>)], lead: Lead) -> List<scenarios.Reply> {
   delays = [max(-lead, 0), max(lead, 0)]
   simulate(only: [], () => tasks.map_index(2, i => {
     if delays[i] > 0 { wait(1ms * delays[i]) }

@@ -2,6 +2,8 @@
 import calls { Edit, Seen }
 import server/backend { Staff, Tx, User }
 import server/private_rows { Private }
+import ../share/money { dollars_text }
+import ../share/payments { Payment }
 import ../share/price_rises { Rise }
 import ../share/terms { Side, Status }
 import ../share/update_warning { UpdateWarning }
@@ -136,6 +138,12 @@ export mutation cancel(
 
   found = as_seen(db, staff, id, seen_revision)
   if not found.order.status.is_open() { fail calls.invalid("A locked order can't be canceled.") }
+  if found.order.paid() > 0 {
+    fail calls.invalid(
+      "Refund the {dollars_text(found.order.paid())} that's been paid before you cancel this order."
+    )
+  }
+
   order_mail.tell(edit tx, found.customer_id, id, :canceled)
   db.orders.remove(id)
 }
@@ -208,6 +216,23 @@ export mutation undo_collect(
   var found = as_seen(db, staff, id, seen_revision)
   check_side_is_free(db, id, found.order.side)
   found.order.undo_collect(account.stamp(db, tx))
+  access.save(edit db, found)
+}
+
+// This needs no revision, since two butchers may each take a payment at once. If the page has to
+// send it again, the server knows the call and doesn't repeat it.
+export mutation record_payment(
+  staff: Staff,
+  edit db: State,
+  edit tx: Tx,
+  id: Text,
+  // allow(mass-assignment): A butcher may set all of a payment.
+  payment: Payment,
+) {
+  claim order_mail.tell never called
+
+  var found = access.find(db, User.of_staff(staff), id)
+  found.order.record(payment, account.stamp(db, tx))
   access.save(edit db, found)
 }
 

@@ -213,6 +213,25 @@ pub State is saved_state.Stored {
     )
     proved require kept_prices
 
+    payments_hold = orders.all_changes(before.orders, (_, old_row, new_row) => {
+      was = old_row else {
+        now = new_row else return true
+        return (now.read(private_rows.read_as(now.owner)) else never).payments.is_empty()
+      }
+
+      keeps_payments(
+        was.read(private_rows.read_as(was.owner)) else never,
+        if new_row is some(now) { now.read(private_rows.read_as(now.owner)) } else { none },
+        tx.user_id,
+      )
+    })
+
+    kept_payments = tx.keeps_rule(
+      "payments are only added, one at a time, and an order isn't deleted while it holds money",
+      payments_hold,
+    )
+    proved require kept_payments
+
     revisions_rise = orders.all_changes(before.orders, (_, old_row, new_row) => {
       (some(was), some(now)) = (old_row, new_row) else return true
       is_revised(
@@ -245,6 +264,7 @@ fn is_only_choosing(was: Order, now: Order) -> Bool {
     and (now.status is :choosing | :sent)
     and now.side == was.side
     and now.weights == was.weights
+    and now.payments == was.payments
     and now.sheet.chart == was.sheet.chart
 }
 
@@ -328,6 +348,25 @@ fn respects_prices(was: Order, now: Order) -> Bool {
 
 fn is_fair(charge: Charge, from: Price, to: Price, told: [Rise]) -> Bool {
   to <= from or told.has(Rise { charge, from, to })
+}
+
+// A new entry is in the name of whoever made it, refunds no more than is held, and leaves the
+// status alone.
+fn keeps_payments(was: Order, kept: read Order?, user_id: Str) -> Bool {
+  now = kept else return cents_held(was) <= 0
+  if now.payments == was.payments { return true }
+  added = now.payments.last() else return false
+  now.payments[..now.payments.size - 1] == was.payments
+    and added.by_id == user_id
+    and (added.payment.kind is :payment or added.payment.amount.units <= cents_held(was))
+    and now.status == was.status
+}
+
+fn cents_held(saved: Order) -> Int {
+  saved.payments.sum(entry => match entry.payment.kind {
+    :payment => entry.payment.amount.units
+    :refund => -entry.payment.amount.units
+  })
 }
 
 fn is_revised(was: Order, now: Order) -> Bool { now.revision > was.revision or now == was }

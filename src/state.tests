@@ -2,10 +2,11 @@
 // would notice if a rule were weakened or removed.
 import ../share/chart { Cut, Fees, chart_of, small_chart, t_bone }
 import ../share/measures { Pounds }
+import ../share/payments { Amount, Kind, Payment }
 import ../share/sheet { Sheet }
 import ../share/terms { Status, Step }
 import ../share/weights { Weighed }
-import ./order { Event, Forged, Stamp, entries, forged, order_at, t_bone_order }
+import ./order { Entry, Event, Forged, Stamp, entries, forged, order_at, t_bone_order }
 
 // Returns whether the rules let this user make the edit. Only "butcher" is one.
 fn is_allowed(user_id: Str, before: State, make_edit: fn(edit State)) -> Bool {
@@ -259,6 +260,62 @@ test "a price only rises on an open order, which is then unsent and has that in 
   expect not may_raise(charge, :sent, :sent, 1)
   expect not may_raise(charge, :sent, :choosing, each(none, 0.99))
   expect not may_raise(charge, :locked, each(:locked, :choosing), 1)
+}
+
+fn entry_of(kind: Kind, amount: Amount, by_id: Str = "butcher") -> Entry {
+  Entry { payment: Payment { kind, amount }, by: "Sam", by_id, at: Moment.epoch() }
+}
+
+// Ann has paid $500, and had some of it back.
+fn paid_order(refunded: Amount) -> Order {
+  forged(t_bone_order(), it => {
+    it.payments = [entry_of(:payment, 500), entry_of(:refund, refunded)]
+  })
+}
+
+fn may_replace(user_id: Str, was: Order, now: Order?) -> Bool {
+  var before = State {}
+  before.orders.insert("1", Private("ann", was))
+  is_allowed(user_id, before, db => {
+    if now is some(kept) { db.orders.put("1", Private("ann", kept)) } else { db.orders.remove("1") }
+  })
+}
+
+fn may_edit_payments(user_id: Str, make_edit: fn(edit Forged)) -> Bool {
+  may_replace(user_id, paid_order(100), forged(paid_order(100), make_edit))
+}
+
+test "only a butcher adds a payment, in their own name, and refunds no more than is held" {
+  expect may_edit_payments("butcher", it => it.payments.push(entry_of(each(Kind.all), 400)))
+  expect not may_edit_payments("butcher", it => it.payments.push(entry_of(:refund, 400.01)))
+  expect not may_edit_payments(
+    each("ann", "butcher"),
+    it => it.payments.push(entry_of(:payment, 1, by_id: "ann")),
+  )
+  expect not may_edit_payments("butcher", it => {
+    it.payments.push(entry_of(:payment, 1))
+    it.status = :sent
+  })
+}
+
+test "no payment is lost, changed or added twice over" {
+  expect not may_edit_payments("butcher", it => { _ = it.payments.remove(each(0, 1)) })
+  expect not may_edit_payments("butcher", it => it.payments.clear())
+  expect not may_edit_payments("butcher", it => { it.payments[0].payment.memo = "Cash" })
+  expect not may_edit_payments("butcher", it => it.payments.insert(0, entry_of(:payment, 1)))
+  expect not may_edit_payments("butcher", it => it.payments.extend([
+    entry_of(:payment, 1), entry_of(:payment, 1),
+  ]))
+  expect not is_allowed(
+    "butcher",
+    State {},
+    db => db.orders.put("1", Private("ann", paid_order(100))),
+  )
+}
+
+test "an order isn't deleted while it holds a cent" {
+  expect not may_replace("butcher", paid_order(499.99), none)
+  expect may_replace("butcher", paid_order(500), none)
 }
 
 test "every change to an order raises its revision" {
