@@ -3,6 +3,7 @@ import ./chart { Cut }
 import ./estimate { part_of }
 import ./measures { Pounds }
 import ./money { Charge, Dollars, Price }
+import ./payments { Payment }
 import ./sheet { Sheet }
 import ./terms { Side, Status }
 import ./weights { Weighed }
@@ -40,6 +41,21 @@ pub fn Bill.new(side: Side, chosen: Sheet, status: Status, real: [Weighed]) -> B
 }
 
 pub fn Bill.total(self) -> Dollars { @lines.sum(line => line.amount) }
+
+// What's owed, which is below zero for a customer who is in credit. It's none if there are no
+// charges and no payments, and then no bill is shown.
+pub fn Bill.balance(self, paid: [Payment]) -> Dollars? {
+  claim (result is none) == (@lines.is_empty() and paid.is_empty())
+  claim if result is some(owed) {
+    owed.units
+      == @lines.sum(line => line.amount.units)
+        - paid.sum(it => if it.kind is :payment { it.amount.units } else { 0 })
+        + paid.sum(it => if it.kind is :refund { it.amount.units } else { 0 })
+  }
+
+  if @lines.is_empty() and paid.is_empty() { return none }
+  @total() - paid.sum(it => it.net())
+}
 
 // Weights that are saved while the order is still locked don't count yet.
 fn billed_pounds(cut: Cut, side: Side, status: Status, real: [Weighed]) -> Pounds {

@@ -53,3 +53,17 @@ test "a line that comes to nothing is left out, even if it has a price" {
   made = Bill(side_of(400, 0), sheet_at(0.01, Fees {}), :ready, weighed(each(0, 0.4), 0.5))
   expect made.lines == [Line { charge: :extra("Filet"), pounds: 0.5, price: 0.01, amount: 0.01 }]
 }
+
+test "the balance is the total, less payments, plus refunds" {
+  made = Bill(side_of(100, 1), sheet_at(0, Fees {}), :sent, [])
+  (paid, refund) = (Payment { amount: 100.01 }, Payment { kind: :refund, amount: 0.03 })
+  expect made.balance([]) == 100
+    and made.balance([paid]) == -0.01
+    and made.balance([paid, refund]) == 0.02
+}
+
+test "there's no balance until there's a charge or a payment" {
+  free = Bill(side_of(100, 0), sheet_at(0, Fees {}), :sent, [])
+  expect free.balance([]) is none
+  expect free.balance([Payment { amount: 1 }, Payment { kind: :refund, amount: 1 }]) == 0
+}

@@ -1,11 +1,14 @@
-// Scenes in which Ann reads her bill.
+// Scenes in which Ann reads her bill, and a butcher records what she pays.
 import calls { Edit, Seen }
 import test_tabs { BrowserTab, css }
 import server/scenarios { wait }
 import ../share/terms { Side }
 import ../share/weights { RealPounds, Weighed }
+import ./account { joined, signed_in }
 import ./main { play }
+import ./order_mail { after_the_mail, letters_since }
 import ./orders { Scene }
+import ./payments { paying, recorded, refunding }
 import ./prices { priced_scene, repricing }
 import ./shop
 
@@ -100,5 +103,147 @@ test "an order with no charges shows no bill" {
     if each(false, true) { scene.lock() }
     tab = scene.ann.open_tab("/orders/{scene.id}")
     expect tab.count(css(".bill")) == 0 and not tab.screen().contains("$")
+  })
+}
+
+// ## Payments
+
+pub fn balance(tab: BrowserTab) -> Text { tab.texts(css(".balance")).join(" and ") }
+
+fn payment_rows(tab: BrowserTab) -> List<Text> {
+  tab.texts(css(".payments tbody td")).chunks(2).map(row => row.join(" | "))
+}
+
+fn at_the_till(scene: Scene) -> BrowserTab {
+  tab = scene.sam.open_tab("/orders/{scene.id}")
+  tab.click("Bill")
+  tab
+}
+
+fn record(tab: BrowserTab, amount: Str, memo: Str = "") {
+  tab.type("Amount ($)", amount)
+  tab.type("Memo", memo)
+  tab.click("Record")
+}
+
+test "a deposit is recorded once whatever the network does, and Ann sees it" {
+  set_time_limit(2m)
+  play(() => {
+    scene = priced_scene()
+    (since, tab) = (after_the_mail(), at_the_till(scene))
+    expect balance(tab) == "Owed $2,153.82"
+    tab.set_network(each(:lost_reply(1), :lost_request(1), :repeat(5s)))
+    record(tab, "500", memo: "Deposit")
+    wait(45s)
+    expect scene.saved().status is :sent and letters_since(since) == 0
+    expect tab.value("Amount ($)") == "" and tab.value("Memo") == ""
+    for screen in [tab, scene.ann.open_tab("/orders/{scene.id}")] {
+      expect payment_rows(screen)
+        == ["Payment Deposit Recorded by sam, Mar 1, 2027, 9:00 AM | $500.00"]
+      expect balance(screen) == "Owed $1,653.82"
+    }
+  })
+}
+
+test "a deposit isn't recorded again after its reply is lost and the page is reloaded" {
+  play(() => {
+    scene = priced_scene()
+    tab = at_the_till(scene)
+    tab.set_allowed(:dialogs, true)
+    tab.set_network(:lost_reply(100), only: "/_calls/shop/record_payment")
+    record(tab, "500")
+    tab.reload()
+    tab.set_network(:ok)
+    tab.click("Bill")
+    tab.click("Record")
+    wait(45s)
+    expect recorded(scene) == [500]
+  })
+}
+
+test "two equal payments are both recorded" {
+  play(() => {
+    scene = priced_scene()
+    tab = at_the_till(scene)
+    for _ in 0..2 { record(tab, "500") }
+    expect payment_rows(tab).size == 2 and balance(tab) == "Owed $1,153.82"
+  })
+}
+
+test "the form refuses what isn't an amount, a long memo, and a refund of more than was paid" {
+  play(() => {
+    scene = priced_scene()
+    scene.sam.send(paying(scene, 500))
+    tab = at_the_till(scene)
+    for amount in ["", "0.00", "1.005", "-1", "100000"] {
+      record(tab, amount)
+      expect tab.count(css(".field-error")) == 1
+    }
+
+    record(tab, "1", memo: "x".repeat(61))
+    expect tab.texts(css(".field-error")) == ["Keep the memo to 60 characters."]
+    tab.type("Kind", "refund")
+    record(tab, "500.01")
+    expect tab.texts(css(".field-error")) == ["There's only $500.00 to refund."]
+    expect recorded(scene) == [500]
+
+    record(tab, "500")
+    expect recorded(scene) == [500, -500] and tab.value("Kind") == "payment"
+  })
+}
+
+test "a payment on an order with no charges puts it in credit" {
+  play(() => {
+    tab = at_the_till(Scene())
+    expect tab.count(css(".bill")) == 0
+    record(tab, "100")
+    expect charges(tab) == ["Total | $0.00"] and balance(tab) == "In credit $100.00"
+  })
+}
+
+test "the receipt has the bill and every entry, and is only for its customer and the butchers" {
+  play(() => {
+    scene = priced_scene()
+    scene.sam.send(paying(scene, 500))
+    scene.lock()
+    weigh_cubes(scene, 10.3, true)
+    tab = scene.ann.open_tab("/orders/{scene.id}")
+    expect balance(tab) == "Owed $1,654.50" and not tab.is_visible("Record")
+    tab.click("Receipt")
+    wait(24h)
+    signed_in("admin").send(paying(scene, 1700))
+    wait(5s)
+    expect balance(tab) == "In credit $45.50"
+    scene.sam.send(refunding(scene, 45.5))
+    wait(5s)
+    expect tab.texts(css("h1")) == ["Receipt for ann"] and tab.count(css(".sheet-table")) == 0
+    expect charges(tab).size == 5 and balance(tab) == "Paid in full"
+    expect payment_rows(tab) == [
+      "Payment Recorded by sam, Mar 1, 2027, 9:00 AM | $500.00",
+      "Payment Recorded by Admin, Mar 2, 2027, 9:00 AM | $1,700.00",
+      "Refund Recorded by sam, Mar 2, 2027, 9:00 AM | $45.50",
+    ]
+
+    bo = joined("bo").open_tab(tab.address())
+    expect bo.is_visible("There's no such order. It may have been canceled.")
+    expect not bo.received_text().contains("1700")
+  })
+}
+
+test "the cut sheet and the receipt each print without the other, and the bill fits a phone" {
+  play(() => {
+    scene = priced_scene()
+    scene.sam.send(paying(scene, 99_999.99, memo: "W".repeat(60)))
+    scene.lock()
+    tab = scene.ann.open_tab("/orders/{scene.id}")
+    tab.resize(390, 800)
+    expect not tab.overflows_horizontally(css(".charges"))
+      and not tab.overflows_horizontally(css(".payments"))
+
+    tab.set_printing(true)
+    expect tab.screen().contains("Ground beef") and not tab.screen().contains("$")
+    tab.visit("/orders/{scene.id}/receipt")
+    expect tab.is_visible("In credit $97,846.17") and tab.is_visible("Estimate")
+    expect not tab.screen().contains("Ground beef") and not tab.is_visible("Print")
   })
 }

@@ -2,7 +2,7 @@
 import calls { ExportCall }
 import server/scenarios { kill, start }
 import ../share/money { Dollars }
-import ../share/payments { Amount, Payment }
+import ../share/payments { Amount, Memo, Payment }
 import ./account { joined, signed_in }
 import ./main { play }
 import ./order_mail { after_the_mail, letters_since }
@@ -13,8 +13,8 @@ import ./shop
 
 with scenarios
 
-pub fn paying(scene: Scene, amount: Amount) -> ExportCall<()> {
-  Server.shop.record_payment(scene.id, Payment { amount })
+pub fn paying(scene: Scene, amount: Amount, memo: Memo = "") -> ExportCall<()> {
+  Server.shop.record_payment(scene.id, Payment { amount, memo })
 }
 
 pub fn refunding(scene: Scene, amount: Amount) -> ExportCall<()> {

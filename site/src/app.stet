@@ -9,6 +9,7 @@ import ./home_screen
 import ./order_screen
 import ./people_screen
 import ./practice_screen
+import ./receipt_screen
 import ./reset_screens
 import ./welcome { Welcome }
 

@@ -1,26 +1,37 @@
-// An order's bill, with how each line is worked out.
+// An order's bill, with how each line is worked out, and its payments.
 import fields
+import locale
 import extra/data_table { column }
 import ../../share/bill { Bill, Line }
 import ../../share/money { Charge, Dollars, dollars_text }
 import ../../share/sheet { Sheet }
-import ../../src/orders { OrderView }
+import ../../src/orders { OrderView, PaymentLine }
+import ./wording
 
 // `current` is the order's sheet, with any choices that are still being saved.
 pub fn bill_for(order: OrderView, current: Sheet) -> Bill {
   Bill(order.side, current, order.status, order.weights)
 }
 
-// Draws nothing if there's nothing to pay.
-pub view BillView(shown: Bill, ...section) {
-  if not shown.lines.is_empty() {
-    <section class="bill stack" ...>
+pub fn balance_of(order: OrderView, billed: Bill) -> Dollars? {
+  billed.balance(order.payments.map(line => line.payment))
+}
+
+// Draws nothing if there are no charges and no payments.
+pub view BillView(order: OrderView, billed: Bill, is_receipt: Bool = false, ...div) {
+  if balance_of(order, billed) is some(balance) {
+    <div class="bill stack" ...>
       <div class="row">
         <h2 class="serif">"Bill"</h2>
-        if shown.is_estimate { <span class="badge warning">"Estimate"</span> }
+        if billed.is_estimate { <span class="badge warning">"Estimate"</span> }
+        if not is_receipt {
+          <a class="end screen-only" href="/orders/{order.id}/receipt">"Receipt"</a>
+        }
       </div>
-      <Charges shown={shown}/>
-    </section>
+      <Charges billed={billed}/>
+      if not order.payments.is_empty() { <Payments lines={order.payments}/> }
+      <p class="balance">{wording.balance_text(balance)}</p>
+    </div>
   }
 }
 
@@ -48,9 +59,9 @@ table title(charge: Charge) -> Text {
   :extra(cut_name) => cut_name
 }
 
-view Charges(shown: Bill) {
-  live rows = shown.lines.map(line => Row(line))
-    + [Row { id: "total", name: "Total", working: "", amount: shown.total() }]
+view Charges(billed: Bill) {
+  live rows = billed.lines.map(line => Row(line))
+    + [Row { id: "total", name: "Total", working: "", amount: billed.total() }]
   live columns = [
     column("name", "Charge", sortable: false, cell_class: "wrap"),
     column("amount", "Amount", sortable: false),
@@ -63,6 +74,43 @@ view Charges(shown: Bill) {
         <span class="cut-name" class.total={row.id == "total"}>{row.name}</span>
         " "
         <span class="muted">{row.working}</span>
+      } else {
+        {dollars_text(row.amount)}
+      }
+    }
+  </data_table.Table>
+}
+
+data PaymentRow { id: Text, title: Text, memo: Text, recorded: Text, amount: Dollars }
+PaymentRow is fields.Fields
+
+// None is ever removed, so each keeps its position.
+fn PaymentRow.new(position: Int, line: PaymentLine) -> PaymentRow {
+  PaymentRow {
+    id: "{position}",
+    title: line.payment.kind.title,
+    memo: line.payment.memo,
+    recorded: "Recorded by {line.by}, {locale.date_time(line.at)}",
+    amount: line.payment.amount,
+  }
+}
+
+view Payments(lines: [PaymentLine]) {
+  live rows = List.filled_by(lines.size, i => PaymentRow(i, lines[i]))
+  live columns = [
+    column("title", "Payments and refunds", sortable: false, cell_class: "wrap"),
+    column("amount", "Amount", sortable: false),
+  ]
+  live table = data_table.table(@rows, row => row.id, @columns, is_paged: false)
+
+  <data_table.Table table={@table} label="Payments" cards={false} class="money-table payments">
+    view cell(row, field) {
+      if field == "title" {
+        <span class="cut-name">{row.title}</span>
+        " "
+        <span class="memo">{row.memo}</span>
+        " "
+        <small class="muted">{row.recorded}</small>
       } else {
         {dollars_text(row.amount)}
       }

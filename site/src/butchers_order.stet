@@ -10,6 +10,7 @@ import ./bill_view { BillView, bill_for }
 import ./choosing { Choosing }
 import ./cut_sheet { CutSheet }
 import ./order_menu { ChartUpdate, OrderMenu }
+import ./payment_form { PaymentForm }
 import ./weights_form { WeightsForm }
 
 pub view OrderButtons(order: OrderView) {
@@ -85,7 +86,10 @@ pub view OrderTabs(order: OrderView) {
       :cut_sheet => <CutSheet order={order}/>
       :choices => <Choosing order={order}/>
       :weights => <WeightsForm order={order}/>
-      :bill => <BillView shown={bill_for(order, order.sheet)}/>
+      :bill => <div class="workbench">
+        <BillView order={order} billed={bill_for(order, order.sheet)}/>
+        <PaymentForm id={order.id}/>
+      </div>
     }
   </tabs.Panel>
 }

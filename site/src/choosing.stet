@@ -40,7 +40,7 @@ pub view Choosing(order: OrderView) {
     <section id="review" class="card stack">
       <h2 class="serif">"Review and send"</h2>
       <SheetTable current={@current} usable={order.side.usable()}/>
-      <BillView shown={@billed} class="screen-only"/>
+      <BillView order={order} billed={@billed} class="screen-only"/>
       <SendForm order={order} is_saving={not @unsaved.is_empty()}/>
     </section>
   </Picker>

@@ -41,7 +41,7 @@ view OrderScreen(id: Text) at "/orders/{id}" in Shell {
     <Choosing order={@order}/>
   } else {
     <CutSheet order={@order}>
-      <BillView shown={bill_for(@order, @order.sheet)} class="screen-only"/>
+      <BillView order={@order} billed={bill_for(@order, @order.sheet)} class="screen-only"/>
     </CutSheet>
   }
 }

@@ -1,7 +1,7 @@
 // How things are put into words, wherever they're shown.
 import locale
 import ../../share/chart { Chart, Cut }
-import ../../share/money { Charge, dollars_text }
+import ../../share/money { Charge, Dollars, dollars_text }
 import ../../share/packing { Packing }
 import ../../share/price_rises { Rise }
 import ../../share/sheet { Alteration }
@@ -57,6 +57,11 @@ table price_name(charge: Charge) -> Text {
   :cutting         => "the cutting fee"
   :slaughter       => "the slaughter fee"
   :extra(cut_name) => "the extra on {cut_name}"
+}
+
+pub fn balance_text(owed: Dollars) -> Text {
+  if owed == 0 { return "Paid in full" }
+  "{if owed > 0 { "Owed" } else { "In credit" }} {dollars_text(owed.abs())}"
 }
 
 pub fn packing_text(packed: Packing) -> Text {
