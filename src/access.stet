@@ -3,9 +3,10 @@
 import calls
 import server/backend { Staff, User }
 import server/private_rows { Private }
+import ../share/money { Dollars }
 import ./order { Order }
 import ./roles { Role }
-import ./state { State, place_key }
+import ./state { State, due_key, place_key }
 
 pub fn is_butcher(user: User) -> Bool {
   claim result == (user.role >= 1)
@@ -46,4 +47,9 @@ pub fn own_orders(db: State, user: User) -> List<Found> {
 pub fn shops_orders(db: State, staff: Staff, is_collected: Bool) -> List<Found> {
   ids = db.orders.all_with_key(it => it.place, place_key(is_collected)).keys()
   ids.map(id => find(db, User.of_staff(staff), id))
+}
+
+// What's owed on every customer's orders that are ready or picked up.
+pub fn total_owed(db: State, _: Staff) -> Dollars {
+  Dollars.units(db.orders.sum_by(it => it.due, due_key))
 }

@@ -9,7 +9,7 @@ import ./orders { Scene, open_for }
 with scenarios, test_tabs
 
 pub fn board_rows(tab: BrowserTab) -> List<Text> {
-  tab.texts(css("tbody td")).chunks(6).map(row => row.join(" | "))
+  tab.texts(css("tbody td")).chunks(7).map(row => row.join(" | "))
 }
 
 test "a new shop is sent to its chart first" {
@@ -45,8 +45,8 @@ test "a butcher opens an order, and is stopped from promising a side twice" {
     expect bo.is_visible("Right side of tag 41, from Hill Farm")
     tab.click("Orders")
     expect board_rows(tab) == [
-      "bo | Hill Farm 41, right | Mar 5, 2027 | Choosing | 0 | 237.3",
-      "ann | Hill Farm 41, left | Mar 12, 2027 | Choosing | 0 | 248.3",
+      "bo | Hill Farm 41, right | Mar 5, 2027 | Choosing | 0 | 237.3 | ",
+      "ann | Hill Farm 41, left | Mar 12, 2027 | Choosing | 0 | 248.3 | ",
     ]
   })
 }
@@ -95,15 +95,16 @@ test "the board counts the orders at each step, and marks those that are late" {
     scene.lock()
     wait(11 * 24h)
     tab = scene.sam.open_tab("/")
-    expect tab.texts(css(".stats dd")) == ["2", "0", "1", "0"] and not tab.is_visible("Late")
+    expect tab.texts(css(".stats dd")) == ["2", "0", "1", "0", "$0.00"]
+      and not tab.is_visible("Late")
     tab.close()
 
     wait(24h)
     expect board_rows(scene.sam.open_tab("/"))[0]
-      == "ann | Hill Farm 41, left | Mar 12, 2027 Late | Locked | 1 | 248.3"
+      == "ann | Hill Farm 41, left | Mar 12, 2027 Late | Locked | 1 | 248.3 | "
     _ = scene.sam.send(scene.finishing())
     expect board_rows(scene.sam.open_tab("/"))[0]
-      == "ann | Hill Farm 41, left | Mar 12, 2027 | Ready | 1 | 248.3"
+      == "ann | Hill Farm 41, left | Mar 12, 2027 | Ready | 1 | 248.3 | "
   })
 }
 

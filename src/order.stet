@@ -2,6 +2,7 @@
 import calls
 import json { Json }
 import server/store
+import ../share/bill { Bill }
 import ../share/chart { Chart, ground_id, ground_name }
 import ../share/estimate
 import ../share/money { Dollars, dollars_text }
@@ -291,6 +292,20 @@ pub fn Order.undo_collect(edit self, stamp: Stamp) {
 
 // What's been paid, less refunds.
 pub fn Order.paid(self) -> Dollars { @payments.sum(entry => entry.payment.net()) }
+
+// This is none if the order has no bill.
+pub fn Order.balance(self) -> Dollars? {
+  Bill(@side, @sheet, @status, @weights).balance(@payments.map(entry => entry.payment))
+}
+
+// What this order adds to the board's total.
+pub fn Order.cents_due(self) -> Int {
+  // Nobody's credit hides what another customer owes, and an estimate isn't due yet.
+  claim result >= 0
+  claim if @status is :choosing | :sent | :locked { result == 0 }
+
+  if @status.is_weighed() and @balance() is some(owed) and owed > 0 { owed.units } else { 0 }
+}
 
 pub fn Order.record(edit self, payment: Payment, stamp: Stamp) {
   claim succeeds == (payment.kind is :payment or payment.amount <= old @paid())

@@ -2,7 +2,7 @@
 import calls { Edit, Seen }
 import server/backend { Staff, Tx, User }
 import server/private_rows { Private }
-import ../share/money { dollars_text }
+import ../share/money { Dollars, dollars_text }
 import ../share/payments { Payment }
 import ../share/price_rises { Rise }
 import ../share/terms { Side, Status }
@@ -14,7 +14,14 @@ import ./order { Order }
 import ./order_mail { News }
 import ./state { State, side_key }
 
-pub data Listed { key id: Text, customer: Text, side: Side, cut_count: Int, status: Status }
+pub data Listed {
+  key id: Text,
+  customer: Text,
+  side: Side,
+  cut_count: Int,
+  status: Status,
+  balance: Dollars?,
+}
 
 export query board(staff: Staff, db: State, is_collected: Bool) -> List<Listed> {
   access.shops_orders(db, staff, is_collected).map(found => Listed {
@@ -23,8 +30,11 @@ export query board(staff: Staff, db: State, is_collected: Bool) -> List<Listed> 
     side: found.order.side,
     cut_count: found.order.sheet.choices.size,
     status: found.order.status,
+    balance: found.order.balance(),
   })
 }
+
+export query total_owed(staff: Staff, db: State) -> Dollars { access.total_owed(db, staff) }
 
 // Returns the new order's id.
 export mutation open(

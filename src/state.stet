@@ -31,12 +31,14 @@ pub data OrderIndexes {
   customer: store.Index<Text>,
   side: store.Index<Text>,
   place: store.Index<Text>,
+  due: store.Index<Text>,  // This keeps the board's total, so that it needn't read every order.
 }
 
 pub OrderIndexes is store.Indexes<Text, Private<Order>> {
   fn add_keys(edit self, _id: Text, stored: Private<Order>) {
     @customer.add(stored.owner)
     @place.add(place_key(stored.read_for_index(@place).status is :collected))
+    @due.add_amount(due_key, stored.read_for_index(@due).cents_due())
 
     // `State.rules` keeps these unique. With `add_unique`, the server wouldn't start on saved
     // orders whose sides an earlier release told apart.
@@ -48,6 +50,8 @@ pub OrderIndexes is store.Indexes<Text, Private<Order>> {
 fn promised_side(saved: Order) -> Text? {
   if saved.status is :collected { none } else { side_key(saved.side) }
 }
+
+pub const due_key = "due"
 
 pub fn place_key(is_collected: Bool) -> Text {
   if is_collected { "home" } else { "shop" }

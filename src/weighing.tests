@@ -94,14 +94,14 @@ test "an order that's picked up leaves the board, and a mistaken pickup can be u
     tab = scene.sam.open_tab("/orders/{scene.id}")
     tab.click("Mark as picked up")
     tab.click("Orders")
-    expect tab.texts(css(".stats dd")) == ["0", "0", "0", "0"]
+    expect tab.texts(css(".stats dd")) == ["0", "0", "0", "0", "$0.00"]
       and tab.is_visible("There are no orders here.")
     tab.click("Picked up")
-    expect board_rows(tab) == ["ann | Hill Farm 41, left | Mar 12, 2027 | Picked up | 1 | 248.3"]
+    expect board_rows(tab) == ["ann | Hill Farm 41, left | Mar 12, 2027 | Picked up | 1 | 248.3 | "]
     tab.click("ann")
     tab.click("Undo the pickup")
     tab.click("Orders")
-    expect tab.texts(css(".stats dd")) == ["0", "0", "0", "1"]
+    expect tab.texts(css(".stats dd")) == ["0", "0", "0", "1", "$0.00"]
   })
 }
 

@@ -6,11 +6,13 @@ import time
 import extra/data_table { DataTable, FilterOption, column }
 import widgets/tabs
 import ../../share/measures { Pounds }
+import ../../share/money { Dollars, dollars_text }
 import ../../share/terms { Status }
 import ../../src/charts
 import ../../src/shop { Listed }
 import ./calendar
 import ./side_form { NewOrder }
+import ./wording
 
 pub view Board() {
   var is_collected = false
@@ -19,6 +21,7 @@ pub view Board() {
   live offered = Server.charts.current()
   live in_shop = Server.shop.board(false)
   live listed = Server.shop.board(@is_collected)
+  live owed = Server.shop.total_owed()
   live has_no_cuts = @offered?.cuts.is_empty() == true
 
   <header>
@@ -37,7 +40,7 @@ pub view Board() {
       </span>
     </p>
   }
-  <Counts orders={@in_shop else []}/>
+  <Counts orders={@in_shop else []} owed={@owed}/>
   <tabs.Tabs
     id="board"
     aria-label="Orders"
@@ -55,11 +58,17 @@ pub view Board() {
   if @is_opening { <NewOrder on.close={@is_opening = false}/> }
 }
 
-view Counts(orders: [Listed]) {
+view Counts(orders: [Listed], owed: Dollars?) {
   <dl class="stats">
     for status in Status.all if status is not :collected {
       <div><dt>{waiting_for(status)}</dt><dd>"{orders.count(it => it.status == status)}"</dd></div>
     }
+    <div>
+      <dt>"Owed, ready or picked up"</dt>
+      <dd>
+        if owed is some(total) { {dollars_text(total)} }
+      </dd>
+    </div>
   </dl>
 }
 
@@ -78,14 +87,24 @@ data Row {
   usable: Pounds,
   cuts: Int,
   status: Status,
+  balance: Dollars?,
 }
 
 Row is fields.Fields
 
 fn Row.new(listed: Listed) -> Row {
-  Listed { id, customer, side, cut_count, status } = listed
+  Listed { id, customer, side, cut_count, status, balance } = listed
   animal = "{side.farm} {side.tag}, {side.half.name}"
-  Row { id, customer, animal, cut_on: side.cut_on, usable: side.usable(), cuts: cut_count, status }
+  Row {
+    id,
+    customer,
+    animal,
+    cut_on: side.cut_on,
+    usable: side.usable(),
+    cuts: cut_count,
+    status,
+    balance,
+  }
 }
 
 view OrderTable(listed: List<Listed>?, is_collected: Bool) {
@@ -99,6 +118,7 @@ view OrderTable(listed: List<Listed>?, is_collected: Bool) {
     column("status", "Status", options: if is_collected { none } else { @statuses }),
     column("cuts", "Cuts"),
     column("usable", "Usable lb"),
+    column("balance", "Balance"),
   ]
   live rows = listed.map(all => all.map(it => Row(it)))
   live table = data_table.table(
@@ -119,6 +139,7 @@ view OrderTable(listed: List<Listed>?, is_collected: Bool) {
           }
         }
         "status" => <span class="badge {tone(row.status)}">{row.status.title}</span>
+        "balance" => if row.balance is some(owed) { {wording.balance_text(owed)} }
         else => "{@table.cell_text(row, field)}"
       }
     }

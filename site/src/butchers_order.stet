@@ -3,10 +3,11 @@ import calls
 import icons { Icon }
 import widgets/dialog
 import widgets/tabs
+import ../../share/money { dollars_text }
 import ../../share/terms { Status }
 import ../../src/orders { OrderView }
 import ../../src/shop
-import ./bill_view { BillView, bill_for }
+import ./bill_view { BillView, balance_of, bill_for }
 import ./choosing { Choosing }
 import ./cut_sheet { CutSheet }
 import ./order_menu { ChartUpdate, OrderMenu }
@@ -25,6 +26,17 @@ pub view OrderButtons(order: OrderView) {
     await Server.shop.lock(order.id, @decision.seen)
   }
 
+  fn collect() {
+    if balance_of(order, bill_for(order, order.sheet)) is some(owed) and owed > 0 {
+      detail = "{order.customer} still owes {dollars_text(owed)}."
+      if not await dialog.confirm("Mark this order as picked up?", detail, accept: "Mark it") {
+        return
+      }
+    }
+
+    await Server.shop.collect(order.id, @decision.seen)
+  }
+
   <div class="row screen-only">
     if not order.status.is_weighed() { <OrderMenu order={order}/> }
     <button class="ghost" on.click={Window.print()}><Icon name={icons.printer}/>"Print"</button>
@@ -36,10 +48,7 @@ pub view OrderButtons(order: OrderView) {
         <Icon name={icons.lock_open}/>
         "Unlock"
       </button>
-      :ready => <button
-        class="primary"
-        on.click={await Server.shop.collect(order.id, @decision.seen)}
-      >
+      :ready => <button class="primary" on.click={await collect()}>
         <Icon name={icons.package_check}/>
         "Mark as picked up"
       </button>
