@@ -118,7 +118,7 @@ view OrderTable(listed: List<Listed>?, is_collected: Bool) {
     column("status", "Status", options: if is_collected { none } else { @statuses }),
     column("cuts", "Cuts"),
     column("usable", "Usable lb"),
-    column("balance", "Balance"),
+    column("balance", "Balance", searchable: false),
   ]
   live rows = listed.map(all => all.map(it => Row(it)))
   live table = data_table.table(

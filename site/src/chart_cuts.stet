@@ -49,10 +49,10 @@ pub view CutList(offered: Chart) {
   live columns = [
     column("name", "Cut", cell_class: "cut-name"),
     column("uses", "Uses", cell_class: "wrap"),
-    column("rivals", "Rules out", width: 380, cell_class: "wrap"),
-    column("share", "Share"),
+    column("rivals", "Rules out", width: 290, cell_class: "wrap"),
+    column("share", "Share", width: 90),
     column("sold_as", "Sold as", sortable: false),
-    column("extra", "Extra per lb"),
+    column("extra", "Extra per lb", width: 120),
     data_table.actions_column("Actions", width: 96),
   ]
   live table = data_table.table(@rows, row => row.id, @columns, is_paged: false)

@@ -74,6 +74,7 @@ pub view SideEditor(order: OrderView, on.close) {
       edits={edit @draft}
       key={order.id}
       on.submit={
+        // allow(unchecked-edit): The warning follows what's typed, and the form stops a stale side.
         await Server.shop.correct_side(order.id, Seen.of(@rise), form)
         await on.close()
       }
