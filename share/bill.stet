@@ -16,6 +16,20 @@ pub data Bill { lines: List<Line>, is_estimate: Bool }
 pub fn Bill.new(side: Side, chosen: Sheet, status: Status, real: [Weighed]) -> Bill {
   claim result.is_estimate == (status is :choosing | :sent | :locked)
   claim every line in result.lines { line.amount > 0 and line.is_worked_out() }
+  claim every line in result.lines {
+    match line.charge {
+      :beef => line.pounds == side.hanging and line.price == side.beef_price
+      :cutting => line.pounds == side.hanging and line.price == chosen.chart.fees.cutting
+      :slaughter => line.pounds is none and line.price == chosen.chart.fees.slaughter
+      // Nobody pays for a cut that they didn't choose.
+      :extra(name) => any choice in chosen.choices {
+        choice.cut.name == name
+          and line.price == choice.cut.extra
+          and line.pounds == billed_pounds(choice.cut, side, status, real)
+      }
+    }
+  }
+
   claim result.lines.sum(line => line.amount.units)
     == cents(side.hanging, side.beef_price)
       + cents(side.hanging, chosen.chart.fees.cutting)

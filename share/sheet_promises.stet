@@ -105,6 +105,14 @@ pub proof fn no_cut_comes_unasked(sheet: Sheet, change: Change, cut: Cut) {
   }
 }
 
+// A cut that stays chosen is the very same cut, so no change to a sheet moves its extra.
+pub proof fn a_chart_has_one_cut_for_each_id(one: Sheet, other: Sheet) {
+  require identical(one.chart, other.chart)
+  claim every was in one.choices {
+    every kept in other.choices { kept.cut.id != was.cut.id or kept.cut == was.cut }
+  }
+}
+
 // ## What a newer chart does
 
 // It's the same cut, and it's packed as it was unless it's now sold another way.

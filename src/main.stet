@@ -30,6 +30,9 @@ claim never uses order.Order.send except [orders.send]
 claim never uses order.Order.update_chart except [shop.update_chart]
 claim never uses order.Order.correct_side except [shop.correct_side]
 
+// A payment is only ever added by the butcher's call that records it.
+claim never uses order.Order.record except [shop.record_payment]
+
 fn main() {
   system.private_file_modes()  // so that this machine's other users can't read what it saves
   host = settings.host("HOST") else "127.0.0.1"

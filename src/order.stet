@@ -82,9 +82,13 @@ pub fn Order.check_open(self) {
 pub fn Order.change_sheet(edit self, change: Change, stamp: Stamp) {
   claim succeeds == ((old @status is :choosing | :sent) and (old @sheet).allows(change))
   claim if succeeds { @sheet == (old @sheet).after(change) and @note == old @note }
+  claim every was in old @sheet.choices {
+    every kept in @sheet.choices { kept.cut.id != was.cut.id or kept.cut.extra == was.cut.extra }
+  }
 
   @check_open()
   changed = @sheet.after(change)
+  proof sheet.a_chart_has_one_cut_for_each_id(@sheet, changed)
   if changed == @sheet { return }
   @sheet = changed
   @status = :choosing

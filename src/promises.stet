@@ -4,8 +4,10 @@ import calls { CallError, Edit, Seen }
 import error
 import server/backend { Staff, Tx, User }
 import server/private_rows { Private }
+import ../share/payments { Payment }
+import ../share/price_rises { Rise }
 import ../share/sheet { Change, Sheet }
-import ../share/terms { Note }
+import ../share/terms { Note, Side }
 import ../share/update_warning { UpdateWarning }
 import ./order { Order }
 import ./orders { OrderView }
@@ -45,8 +47,8 @@ pub fn sends_only_what_was_seen(
 }
 
 // Whatever the chart has become since, an update takes off or alters only cuts that the warning
-// named, and resets no packing unless the warning said so. This returns the sheet from before
-// an update that was accepted, and from after it.
+// named, and resets no packing and raises no price unless the warning said so. This returns the
+// sheet from before an update that was accepted, and from after it.
 pub fn updates_only_as_warned(
   staff: Staff,
   edit db: State,
@@ -62,9 +64,53 @@ pub fn updates_only_as_warned(
   (before.sheet, after.sheet)
 }
 
+// The same for a correction, whose warning names a rise in the beef's price just if there is one.
+pub fn corrects_only_as_warned(
+  staff: Staff,
+  edit db: State,
+  edit tx: Tx,
+  id: Text,
+  warned_of: Seen<Rise?>,
+  change: Edit<Side>,
+) -> Bool fails nothing {
+  claim result
+
+  before = orders.one(User.of_staff(staff), db, id) catch _ { return true }
+  _ = shop.correct_side(staff, edit db, edit tx, id, warned_of, change) catch _ { return true }
+  after = orders.one(User.of_staff(staff), db, id) catch _ { return false }
+  (from, to) = (before.side.beef_price, after.side.beef_price)
+  if to > from {
+    warned_of.value == Rise { charge: :beef, from, to }
+  } else {
+    warned_of.value is none
+  }
+}
+
 fn is_open_at(db: State, user: User, id: Text, revision: Int) -> Bool {
   shown = orders.one(user, db, id) catch _ { return false }
   (shown.status is :choosing | :sent) and shown.revision == revision
+}
+
+// ## A payment is counted once
+
+// An accepted call shows as one more entry, which is what the butcher typed. `State.rules` keeps
+// the earlier ones as they were.
+pub fn records_just_what_was_entered(
+  staff: Staff,
+  edit db: State,
+  edit tx: Tx,
+  id: Text,
+  payment: Payment,
+) -> Bool fails nothing {
+  claim result
+
+  before = orders.one(User.of_staff(staff), db, id) catch _ { return true }
+  shop.record_payment(staff, edit db, edit tx, id, payment) catch _ {
+    return payment.kind is :refund
+  }
+
+  after = orders.one(User.of_staff(staff), db, id) catch _ { return false }
+  after.payments.size == before.payments.size + 1 and after.payments.last()?.payment == payment
 }
 
 // ## Customers are kept apart
