@@ -1,3 +1,5 @@
+import bytes
+import codec
 import time
 import ../share/chart { Cut, Section, chart_of, small_chart, t_bone }
 import ../share/measures { Pounds }
@@ -226,4 +228,24 @@ test "a side can be corrected until it's weighed, but not to less than has been 
   cutting.weigh(entries(20, 280), true, by("Sam"))
   expect cutting.correct_side(side_tagged("42"), by("Sam")) fails e
     and e.message.contains("already been cut and")
+}
+
+// A row as the last release without prices wrote it.
+const saved_before_prices = [
+  "h2QcJ0HkSaedjrmuy6TNg+IGqR+yLYK5lVbeoQcGD98w8VXYXQ9p5tKs2UBGVC1ib25lGEtGVC1ib25lDMBr",
+  "YmJKc3RyaXAtbG9pbkp0ZW5kZXJsb2luowTfMPFV2F0lXkpTdHJpcCBsb2luGDxKc3RyaXAtbG9pbsCRF0pU",
+  "ZW5kZXJsb2luFEp0ZW5kZXJsb2luwJEXSFNob3VsZGVyGMhIc2hvdWxkZXLAKdehAig1ldvCa2LAyKMChwYP",
+  "3zDxVdhdD2nm0qzZQEZULWJvbmUYS0ZULWJvbmUMwGtiYkpzdHJpcC1sb2luSnRlbmRlcmxvaW4KogMuJNhd",
+  "Pa8YvkZULWJvbmUIGZgIRmdyb3VuZBjIhhoeF1HmXWi3ZLyp1MA6/hmZURmmDxlsAkI0MUlIaWxsIEZhcm1A",
+  "BKQErUK/mEvdg/8AQ1NhbcAQoUNzYW0AQ0FubsCyrkNhbm4AQ1NhbcCFjkNzYW0AQ1NhbcD6pkNzYW3A+qY=",
+]
+
+test "an order saved before there were prices opens as it was, with no bill, and takes a payment" {
+  row = codec.from_base64(saved_before_prices.join("")) else panic("that's base64")
+  var opened = bytes.read_row<Order>(row) else panic("an old order has to open")
+  expect opened.sheet.choices.map(choice => choice.cut) == [t_bone]
+    and opened.side == side_tagged("41")
+  expect opened.status is :ready and opened.weights == entries(19, 220) and opened.balance() is none
+  opened.record(Payment { amount: 100 }, by("Sam"))
+  expect opened.balance() == -100 and opened.status is :ready
 }

@@ -3,11 +3,15 @@ import calls { Edit, ExportCall, Seen }
 import concurrency_check { Timing }
 import tasks
 import server/scenarios { TestClient, wait }
-import ../share/terms { Status }
+import ../share/money { Dollars, Price }
+import ../share/payments { Payment }
+import ../share/price_rises { Rise }
+import ../share/terms { Side, Status }
 import ./account { signed_in }
 import ./charts { cut_named }
 import ./corrections { stop_offering }
 import ./main { play }
+import ./order { side_tagged }
 import ./order_mail { after_the_mail, letters_since }
 import ./orders { Scene }
 import ./shop
@@ -54,14 +58,31 @@ test "when a change races a lock, exactly one of them is saved" (lead: Lead) {
 
 // ## Three people against a plain model
 
-type Move = choose_t_bone | choose_filet | swap_to_filet | remove_filet | send | lock | unlock
+type Move =
+  | choose_t_bone
+  | choose_filet
+  | swap_to_filet
+  | remove_filet
+  | send
+  | lock
+  | unlock
+  | pay
+  | refund
+  | raise_price
+
 type Moves = List<Move> where 1 <= it.size <= 4
 
 // Each person looks at the order, and then makes a move on what they saw.
-type Request = look | act(Move, seen_revision: Int)
+type Request = look | act(Move, seen: Model)
 type Answer = saw(Model) | saved | refused
 
-data Model { cuts: List<Text> = [], status: Status = :choosing, revision: Int = 1 }
+data Model {
+  cuts: List<Text> = [],
+  status: Status = :choosing,
+  revision: Int = 1,
+  paid: Dollars = 0,
+  price: Price = 0,
+}
 
 fn Model.answer(edit self, request: Request) -> Answer {
   :act(move, seen) = request else return :saw(self)
@@ -70,8 +91,11 @@ fn Model.answer(edit self, request: Request) -> Answer {
     :choose_t_bone => is_open and @cuts != ["Filet"]
     :choose_filet => is_open and @cuts != ["T-bone"]
     :swap_to_filet | :remove_filet => is_open
-    :send | :lock => is_open and seen == @revision
-    :unlock => not is_open and seen == @revision
+    :send | :lock => is_open and seen.revision == @revision
+    :unlock => not is_open and seen.revision == @revision
+    :pay => true
+    :refund => @paid >= 150
+    :raise_price => is_open and seen.price == @price
   }
 
   if not is_allowed { return :refused }
@@ -79,10 +103,14 @@ fn Model.answer(edit self, request: Request) -> Answer {
     :choose_t_bone => ["T-bone"]
     :choose_filet | :swap_to_filet => ["Filet"]
     :remove_filet => @cuts.filter(name => name != "Filet")
-    :send | :lock | :unlock => copy @cuts
+    else => copy @cuts
   }
 
-  if cuts != @cuts or move is :send | :lock | :unlock {
+  if move is :raise_price { @price += 1 }
+  if move is :pay | :refund {
+    @paid += if move is :pay { 200 } else { -150 }
+    @revision += 1
+  } else if cuts != @cuts or move is :send | :lock | :unlock | :raise_price {
     @cuts = cuts
     @status = match move {
       :send => :sent
@@ -100,13 +128,14 @@ data Ids { order: Text, t_bone: Text, filet: Text }
 
 fn ask(client: TestClient, ids: Ids, request: Request) -> Answer {
   id = ids.order
-  :act(move, revision) = request else {
+  :act(move, saw) = request else {
     shown = client.send(Server.orders.one(id)) catch _ { return :refused }
     cuts = shown.sheet.choices.map(choice => Text(choice.cut.name))
-    return :saw(Model { cuts, status: shown.status, revision: shown.revision })
+    (paid, price) = (shown.payments.sum(line => line.payment.net()), shown.side.beef_price)
+    return :saw(Model { cuts, status: shown.status, revision: shown.revision, paid, price })
   }
 
-  seen = Seen.of(revision)
+  seen = Seen.of(saw.revision)
   reply = match move {
     :choose_t_bone => client.post_call(Server.orders.change(id, :choose(ids.t_bone, [])))
     :choose_filet => client.post_call(Server.orders.change(id, :choose(ids.filet, [])))
@@ -115,6 +144,18 @@ fn ask(client: TestClient, ids: Ids, request: Request) -> Answer {
     :send => client.post_call(Server.orders.send(id, seen, Edit.of("", "")))
     :lock => client.post_call(Server.shop.lock(id, seen))
     :unlock => client.post_call(Server.shop.unlock(id, seen))
+    :pay => client.post_call(Server.shop.record_payment(id, Payment { amount: 200 }))
+    :refund =>
+      client.post_call(Server.shop.record_payment(id, Payment { kind: :refund, amount: 150 }))
+    :raise_price => {
+      (from, to) = (saw.price, saw.price + 1)
+      side = Side { ..side_tagged("41"), beef_price: from }
+      warning = Seen.of(some(Rise { charge: :beef, from, to }))
+      client.post_call(Server.shop.correct_side(id, warning, Edit.of(side, Side {
+        ..side,
+        beef_price: to,
+      })))
+    }
   }
 
   expect reply.status() < 500
@@ -131,7 +172,14 @@ test "whatever three people do at once, it's as if they had taken turns" (
     Scene { sam, ann, id } = Scene()
     ids = Ids { order: id, t_bone: cut_named(sam, "T-bone").id, filet: cut_named(sam, "Filet").id }
     people: List<(TestClient, List<Move>)> = [
-      (ann, anns.map(move => if move is :lock | :unlock { Move.send } else { move })),
+      (
+        ann,
+        anns.map(move => if move is :lock | :unlock | :pay | :refund | :raise_price {
+          Move.send
+        } else {
+          move
+        }),
+      ),
       (sam, sams),
       (signed_in("admin"), admins),
     ]
@@ -141,7 +189,7 @@ test "whatever three people do at once, it's as if they had taken turns" (
       look = concurrency_check.call(Request.look, pace, request => ask(people[i].0, ids, request))
       some(:saw(shown)) = look.result else panic("they may all see this order")
       act = concurrency_check.call(
-        Request.act(move, shown.revision),
+        Request.act(move, shown),
         pace,
         request => ask(people[i].0, ids, request),
       )
