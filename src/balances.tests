@@ -4,7 +4,7 @@ import server/scenarios { kill, start, wait }
 import ../share/chart { Fees }
 import ../share/money { Dollars }
 import ./account { joined, signed_in }
-import ./bills { weigh_cubes }
+import ./bills { at_the_till, record, weigh_cubes }
 import ./main { play }
 import ./orders { Scene, open_for }
 import ./payments { paying, refunding }
@@ -130,6 +130,16 @@ test "a pickup only asks while money is owed, and can be declined" {
 
     scene.sam.send(paying(scene, each(0.01, 0.02)))
     tab.reload()
+    tab.click("Mark as picked up")
+    expect scene.saved().status is :collected
+  })
+}
+
+test "a butcher takes the last payment and hands the order over, with no question" {
+  play(() => {
+    scene = ready_scene()
+    tab = at_the_till(scene)
+    record(tab, "1654.50")
     tab.click("Mark as picked up")
     expect scene.saved().status is :collected
   })

@@ -114,13 +114,13 @@ fn payment_rows(tab: BrowserTab) -> List<Text> {
   tab.texts(css(".payments tbody td")).chunks(2).map(row => row.join(" | "))
 }
 
-fn at_the_till(scene: Scene) -> BrowserTab {
+pub fn at_the_till(scene: Scene) -> BrowserTab {
   tab = scene.sam.open_tab("/orders/{scene.id}")
   tab.click("Bill")
   tab
 }
 
-fn record(tab: BrowserTab, amount: Str, memo: Str = "") {
+pub fn record(tab: BrowserTab, amount: Str, memo: Str = "") {
   tab.type("Amount ($)", amount)
   tab.type("Memo", memo)
   tab.click("Record")
@@ -245,5 +245,17 @@ test "the cut sheet and the receipt each print without the other, and the bill f
     tab.visit("/orders/{scene.id}/receipt")
     expect tab.is_visible("In credit $97,846.17") and tab.is_visible("Estimate")
     expect not tab.screen().contains("Ground beef") and not tab.is_visible("Print")
+  })
+}
+
+test "a receipt that's longer than the window prints every entry" {
+  set_time_limit(2m)
+  play(() => {
+    scene = Scene()
+    for _ in 0..120 { scene.sam.send(paying(scene, 1)) }
+    tab = scene.ann.open_tab("/orders/{scene.id}/receipt")
+    tab.resize(800, 600)
+    tab.set_printing(true)
+    expect payment_rows(tab).size == 120 and balance(tab) == "In credit $120.00"
   })
 }
