@@ -66,7 +66,7 @@ The ticket is silent on these, so each has the answer that the app gives today.
 - A chosen roast or pack keeps its package size when its usual weight changes. A steak's package count follows its new weight.
 - An altered cut keeps its packing if that still suits it, and otherwise gets the usual.
 - The butcher's warning, the history and a notice on the order's page name the cuts that are taken off, then those that are altered, with any new name or reset packing, and then each price that rises, with its old and new figures. The notice stays until the customer sends the order themselves. If the warning has gone out of date, the update is stopped.
-- A butcher can correct a side's details until the order is ready, even while it's locked. Canceling an order deletes it, and only works while it isn't locked and everything paid has been refunded.
+- A butcher can correct a side's details until the order is ready, even while it's locked, apart from raising its price. Canceling an order deletes it, and only works while it isn't locked and everything paid has been refunded.
 - Someone who has an order can be disabled, but not deleted.
 - A customer is emailed once, with a link to their order, when it's opened, unlocked or ready, and when an update takes off or alters a chosen cut or a price rises, even if they hadn't sent it. If it's canceled, the link is to their own orders, which for a butcher is the board. An email holds no details of the order, so no amounts, and a refused action sends none.
 

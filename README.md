@@ -1,12 +1,12 @@
 # My Half of the Beef
 
-A butcher's portal, written in Stet. The butcher keeps a chart of a side's sections and cuts, and opens an order for each side that's sold. Its customer chooses cuts beside a drawing of the animal, sees what each one rules out and the pounds and packages to expect, and sends the order. The butcher locks it, prints the cut sheet, enters the real weights, and marks it ready and picked up. NOTES.md has the rules.
+A butcher's portal, written in Stet. The butcher keeps a chart of a side's sections and cuts, and opens an order for each side that's sold. Its customer chooses cuts beside a drawing of the animal, sees what each one rules out and the pounds, packages and bill to expect, and sends the order. The butcher locks it, prints the cut sheet, enters the real weights, and marks it ready and picked up. They also record payments and refunds, which print with the bill as a receipt. NOTES.md has the rules.
 
 ## Starting it
 
     ADMIN_EMAIL=you@example.com ADMIN_PASSWORD=a-long-password stet run --watch
 
-Open http://127.0.0.1:8081, sign in, and press **Load the standard chart** under Chart. Its shares are only typical, so correct them from your own yields. Then invite a customer under People, and open their order. Customers can also join by themselves, and `stet run` prints the mail that it would send. The server starts with no settings too, but then has no butcher. It needs Node 22.15 or later.
+Open http://127.0.0.1:8081, sign in, and press **Load the standard chart** under Chart. Its shares are only typical, so correct them from your own yields. Prices start at $0, so set the fees there too, and any cut's extra. Then invite a customer under People, and open their order. Customers can also join by themselves, and `stet run` prints the mail that it would send. The server starts with no settings too, but then has no butcher. It needs Node 22.15 or later.
 
 Admins give roles, and can demote or disable each other. Butchers can invite customers and disable them.
 
@@ -20,16 +20,19 @@ Admins give roles, and can demote or disable each other. Butchers can invite cus
 | A change to a sheet does just what it asks, and leaves the other cuts and packing alone. It's refused only for a cut that's missing, a packing that doesn't suit, or a rival that wasn't given up. | The words of a refusal are only tested. | share/sheet.stet, share/sheet_promises.stet |
 | The cuts that are named as ruled out are exactly those that share a section. Just those stand in a choice's way, and a swap takes off just those. | That a card shows those names, and its button sends them, is only tested. | share/sheet_promises.stet |
 | A newer chart adds no cut, and keeps each packing that still suits. It takes a cut off only if that's no longer offered, or competes with an earlier one that's kept. | That an update is accepted is only tested. | share/sheet.stet, src/order.stet |
-| No update takes off a cut, alters one or resets its packing unless the butcher's warning said so, and the order's history says so too. An update unsends the order if a chosen cut goes or is altered, and never otherwise. | Which spellings count as the same name, and that the page shows the warning, the history and the notice, are only tested. | share/sheet_promises.stet, share/update_warning.stet, src/order.stet, src/promises.stet |
-| A cancellation asks for one letter to the order's customer. So does an update whose warning named a cut, and any other asks for none. | That the letter is sent, what it says, and that a refused update sends none, are only tested. | src/shop.stet |
+| No update takes off a cut, alters one or resets its packing unless the butcher's warning said so, and the order's history says so too. An update unsends the order if a chosen cut goes or is altered, or a price rises, and never otherwise. | Which spellings count as the same name, and that the page shows the warning, the history and the notice, are only tested. | share/sheet_promises.stet, share/update_warning.stet, src/order.stet, src/promises.stet |
+| A cancellation asks for one letter to the order's customer. So does an update or a correction whose warning named a cut or a price, and any other asks for none. Recording a payment asks for none. | That the letter is sent, what it says, and that a refused update or correction sends none, are only tested. | src/shop.stet |
 | The usable weight is its share of the hanging weight, rounded down. The estimate's lines add up to the weight that it's given, and none is negative. Each chosen cut gets its share, rounded down, and ground beef gets the rest. Each line has the chosen packing, and just enough packages. A one-piece cut never has more than one. | That the page passes in the order's own usable weight, its totals, and which standard cuts are one piece, are only tested. | share/terms.stet, share/estimate.stet |
+| Each line of a bill is its own price times its own pounds, to the nearest cent with halves going up, and none is $0.00. The lines add up to the beef, both fees and every chosen cut's extra, and no other cut is charged for. Extras go by the estimate until the order is ready, and then by the cut's real pounds. The balance is the lines, less payments, plus refunds. | That the page and the board pass in the order's own figures and payments, how they show them, the board's total and the question at a pickup are only tested. | share/bill.stet |
+| No mutation raises the beef's price, a fee or the extra on a cut that stays chosen, unless the order was open, is left unsent, and has the old and new prices added to its history. No update or correction raises one that the butcher's warning didn't name. A correction unsends the order just if the beef's price rises. | That the page shows the warning, the history and the notice, and that a lower price is accepted, are only tested. | src/state.stet, share/price_rises.stet, src/order.stet, src/promises.stet |
+| No mutation removes or changes a payment, adds more than one, refunds more than is held, or deletes an order that holds money. Only a butcher adds one, under their own account, and the status stays as it was. A call that's accepted adds just what was entered. A payment is taken at any status, and so is a refund of what's held. | That a call which is sent again is saved only once is up to Stet's server, and is only tested. | src/state.stet, src/order.stet, src/promises.stet |
 | An open order has no real weights, and any other has an entry for each of its own lines. Weights are accepted exactly when the order is locked or ready, they're for those lines, no line has a zero beside a figure that isn't, they don't exceed the hanging weight, and they're complete if it's to be ready. No mutation saves new weights that have such a line. | That the mutation passes on what was typed, and that a refusal names the cut, are only tested. | src/order.stet, src/state.stet |
 | No mutation changes the cuts, packing or note of a locked order, or deletes one. An open order accepts any change that its sheet does. | That the mutation passes on the change, and that the person is told why it's refused, is only tested. | src/state.stet, src/order.stet |
 | An order starts unsent, is locked before it's ready, and is ready before it's picked up. It isn't reopened while it has a real weight. Its side is fixed once it's ready, and its weights while it's picked up. | That an unlock, a correction or a pickup is accepted is only tested. | src/state.stet |
 | Every change to an order raises its revision, and it's unsent by any change to which cuts are chosen, or to their names, sections, style or packing. It's only sent or locked at the revision that the caller gives, and locking leaves its cuts, note and side alone. | That the page gives the revision that it showed is only tested. | src/state.stet, src/promises.stet, src/main.stet |
-| Only a butcher changes the chart, opens, cancels, locks or unlocks an order, or changes its side or real weights. A customer changes no order but their own, and no order passes to another customer. | Signing in and giving roles are only tested. | src/state.stet |
+| Only a butcher changes the chart or a price, opens, cancels, locks or unlocks an order, or changes its side or real weights. A customer changes no order but their own, and no order passes to another customer. | Signing in and giving roles are only tested. | src/state.stet |
 | Nobody takes what someone else did out of an order's history, even if they have the same name. | That each step is added to it is only tested. Canceling an order deletes its history. | src/state.stet |
-| One function opens a saved order, and just for its customer or a butcher. Only the store's rules and indexes also look inside. A customer who reads, changes or sends another's order is refused just as if it didn't exist. | That no other reply, such as their list of orders, gives one away is only tested. Nothing checks how long a reply takes. | src/access.stet, src/promises.stet, src/main.stet |
+| One function opens a saved order, and just for its customer or a butcher. Only the store's rules and indexes also look inside. A customer who reads, changes or sends another's order is refused just as if it didn't exist. | That no other reply, such as their list of orders or the board's total, gives one away is only tested. Nothing checks how long a reply takes. | src/access.stet, src/promises.stet, src/main.stet |
 
 The proofs assume that Stet's store works as it says. Those in src/state.stet cover every mutation, including any that's added later.
 
@@ -40,7 +43,7 @@ The rest is only tested, by `stet test --thorough --scripts`. That includes ever
 The access test reports one case of `orders.change` as not tested. That's `:repack`, for which it never makes up the id of a chosen cut. A scene in src/orders.tests sends every case as a stranger, and the proof in the last row covers them all.
 
 ## The code
-- share/ has the chart, the cut sheet and the estimate, which both the server and the page use. sheet_promises.stet says what each change to a sheet has to do.
+- share/ has the chart, the cut sheet, the estimate and the bill, which both the server and the page use. sheet_promises.stet says what each change to a sheet has to do.
 - src/ is the server. Start at state.stet for the data and its rules, order.stet for an order's life, and access.stet for who sees what. orders.stet has the customer's calls, and shop.stet and charts.stet the butcher's.
 - site/ is the page, which starts in site/src/app.stet.
 
