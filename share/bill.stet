@@ -16,20 +16,7 @@ pub data Bill { lines: List<Line>, is_estimate: Bool }
 pub fn Bill.new(side: Side, chosen: Sheet, status: Status, real: [Weighed]) -> Bill {
   claim result.is_estimate == (status is :choosing | :sent | :locked)
   claim every line in result.lines { line.amount > 0 and line.is_worked_out() }
-  claim every line in result.lines {
-    match line.charge {
-      :beef => line.pounds == side.hanging and line.price == side.beef_price
-      :cutting => line.pounds == side.hanging and line.price == chosen.chart.fees.cutting
-      :slaughter => line.pounds is none and line.price == chosen.chart.fees.slaughter
-      // Nobody pays for a cut that they didn't choose.
-      :extra(name) => any choice in chosen.choices {
-        choice.cut.name == name
-          and line.price == choice.cut.extra
-          and line.pounds == billed_pounds(choice.cut, side, status, real)
-      }
-    }
-  }
-
+  claim every line in result.lines { line.is_for(side, chosen, status, real) }
   claim result.lines.sum(line => line.amount.units)
     == cents(side.hanging, side.beef_price)
       + cents(side.hanging, chosen.chart.fees.cutting)
@@ -45,7 +32,16 @@ pub fn Bill.new(side: Side, chosen: Sheet, status: Status, real: [Weighed]) -> B
     Line { charge: :slaughter, pounds: none, price: fees.slaughter, amount: fees.slaughter },
   ]
 
-  for choice in chosen.choices {
+  spec for_the_side =
+    cents(side.hanging, side.beef_price) + cents(side.hanging, fees.cutting) + fees.slaughter.units
+  for done, choice in chosen.choices {
+    invariant lines.sum(line => line.amount.units)
+      == for_the_side + chosen.choices[..done].sum(
+        it => cents(billed_pounds(it.cut, side, status, real), it.cut.extra)
+      )
+    invariant every line in lines { line.amount >= 0 and line.is_worked_out() }
+    invariant every line in lines { line.is_for(side, chosen, status, real) }
+
     cut = choice.cut
     if cut.extra == 0 { continue }
     lines.push(by_weight(:extra(cut.name), billed_pounds(cut, side, status, real), cut.extra))
@@ -85,6 +81,9 @@ fn billed_pounds(cut: Cut, side: Side, status: Status, real: [Weighed]) -> Pound
 }
 
 fn by_weight(charge: Charge, pounds: Pounds, price: Price) -> Line {
+  require pounds >= 0
+  claim result.is_worked_out() and result.amount >= 0
+
   Line { charge, pounds, price, amount: Dollars.units((pounds.units * price.units + 5) / 10) }
 }
 
@@ -96,4 +95,19 @@ spec fn cents(pounds: Pounds, price: Price) -> Int {
 
 spec fn Line.is_worked_out(self) -> Bool {
   @amount.units == if @pounds is some(pounds) { cents(pounds, @price) } else { @price.units }
+}
+
+// It has the pounds and the price that this order has for its charge.
+spec fn Line.is_for(self, side: Side, chosen: Sheet, status: Status, real: [Weighed]) -> Bool {
+  match @charge {
+    :beef => @pounds == side.hanging and @price == side.beef_price
+    :cutting => @pounds == side.hanging and @price == chosen.chart.fees.cutting
+    :slaughter => @pounds is none and @price == chosen.chart.fees.slaughter
+    // Nobody pays for a cut that they didn't choose.
+    :extra(name) => any choice in chosen.choices {
+      choice.cut.name == name
+        and @price == choice.cut.extra
+        and @pounds == billed_pounds(choice.cut, side, status, real)
+    }
+  }
 }
