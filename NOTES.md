@@ -3,8 +3,8 @@
 ## Open questions
 The ticket is silent on these, so each has the answer that the app gives today.
 
-- **Is a first price a rise?** Yes, from $0.00. So pricing an order that was saved without prices unsends it and emails its customer, and is refused once it's locked.
-- **What's the balance of an order that has no bill?** The board leaves it blank, and not "Paid in full", and sorts it last either way.
+- **Is a cut that was removed from the chart, and then entered again under its old name, the same cut as last time?** No, just as in an update. It's named as no longer offered, and can be chosen by hand.
+- **If two of last time's cuts now use the same section, which is added?** The one that's listed first on last time's order. The other is named as ruled out by it.
 
 ## Rules that must always hold
 **The meat**
@@ -28,6 +28,8 @@ The ticket is silent on these, so each has the answer that the app gives today.
 - On my own order, I can change the cuts, the packing and my note, and send it to the butcher. I can't change anything else.
 - An update never takes off or alters one of my cuts without warning the butcher, unsending my order and telling me.
 - An update or a correction never unsends my order unless it takes off or alters one of my cuts, or raises a price that I'm charged.
+- "Add the cuts from last time" never takes off or repacks a cut that I've chosen, and never changes my earlier order.
+- That button only draws on my own order, and brings over no price, weight or payment. Pressing it twice is the same as pressing it once.
 - Once the butcher has locked my order, a change to it is refused, however old the screen that it came from.
 
 **Butchers**
@@ -70,18 +72,28 @@ The ticket is silent on these, so each has the answer that the app gives today.
 - Someone who has an order can be disabled, but not deleted.
 - A customer is emailed once, with a link to their order, when it's opened, unlocked or ready, and when an update takes off or alters a chosen cut or a price rises, even if they hadn't sent it. If it's canceled, the link is to their own orders, which for a butcher is the board. An email holds no details of the order, so no amounts, and a refused action sends none.
 
+### The cuts from last time
+- *Last time* is the customer's ready or picked-up order with the latest cutting day, or on a tie the one opened later. An open order has the button just if there is one, with its farm, tag and cutting day. A butcher who is choosing for a customer gets that customer's.
+- A press adds each of last time's cuts that's on this order's chart, and isn't ruled out by a chosen cut. It's packed as it was then if that still suits it, and otherwise gets the usual. The ground beef's packing and the note stay.
+- Names, shares and prices come from this order's own chart. A renamed cut is still the same cut.
+- The page then names the cuts that were added, those that are no longer offered, and those that are ruled out, with what rules them out. It doesn't name one that was already chosen.
+- A press that adds a cut unsends the order, and is in the history as "changed the cuts". Any other changes nothing. Neither sends an email.
+- A press is stopped if another order has become last time, and the screen doesn't show that yet.
+
 ### Prices and the bill
 - Prices are from $0.00 to $999.99, and start at $0.00. The chart has a cutting fee per hanging pound and a slaughter fee per side, each cut has an extra per pound of that cut, and each side has the beef's price per hanging pound. Loading the standard chart keeps the fees.
 - The bill's lines are Beef, Cutting and wrapping, Slaughter, and each chosen cut's extra. Each shows how it's worked out, and is rounded to the nearest cent, with halves going up. The total is their sum. A line that comes to $0.00 is left out.
 - Until the order is ready, extras go by estimated pounds and the bill is marked "Estimate". From then on they go by real pounds. A corrected weight, hanging or real, changes the bill and isn't a rise.
 - The customer sees the total while choosing, and the whole bill before sending and afterward. A cut's card shows its extra, if it has one. The bill prints with its payments as a receipt, and never with the cut sheet.
-- An order with no charges and no payments shows no bill.
+- An order with no charges and no payments shows no bill. The board leaves its balance blank, and not "Paid in full", and sorts it last either way.
 - A price *rises* when an update raises either fee or the extra of a chosen cut that it keeps, or a correction raises the beef's price, even if the total falls. A lower price, or a higher extra on any other cut, unsends nothing and emails nobody.
+- A first price is a rise, from $0.00. So pricing an order that was saved without prices unsends it and emails its customer, and is refused once it's locked.
 - A correction that raises the beef's price is warned of in its form, and is stopped if the side has changed since. Once the order is locked it's refused, but the price can be lowered until the order is ready.
 
 ### Payments
 - A butcher records a payment or a refund of $0.01 to $99,999.99 at any status, with an optional memo of up to 60 characters. No money moves through the portal.
 - The customer and butchers see each one, with who recorded it and when. None can be edited or removed. A payment may exceed the bill.
+- Wherever the bill is shown, a payment's amount has a minus sign, and a refund's has none. The balance ends at the same right edge as the amounts.
 - Recording one never changes the order's status, and sends no email. Like any change to an order, it stops the next press of Send, Lock and the like once, on a screen that was already open.
 - The balance reads "Owed" or "In credit" with its amount, or "Paid in full".
 - Marking an order picked up while money is owed asks for confirmation of that amount.
