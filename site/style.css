@@ -50,6 +50,8 @@ h2.serif { font-family: var(--font-heading); font-size: 1.35rem }
   :is(.sheet-table, .money-table) :is(th, td) { min-width: 0; padding-inline: .5rem }
   :is(.sheet-table, .money-table) td { padding-block: .4rem }
 }
+/* The amounts end at the table's edge, as the balance under them does, on a phone and on paper too. */
+.money-table :is(th, td):last-child { padding-inline-end: 0 }
 .sheet-table .real { font-weight: 600 }
 
 @media print { .screen-only { display: none !important } }

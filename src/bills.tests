@@ -110,7 +110,7 @@ test "an order with no charges shows no bill" {
 
 pub fn balance(tab: BrowserTab) -> Text { tab.texts(css(".balance")).join(" and ") }
 
-fn payment_rows(tab: BrowserTab) -> List<Text> {
+pub fn payment_rows(tab: BrowserTab) -> List<Text> {
   tab.texts(css(".payments tbody td")).chunks(2).map(row => row.join(" | "))
 }
 
@@ -139,7 +139,7 @@ test "a deposit is recorded once whatever the network does, and Ann sees it" {
     expect tab.value("Amount ($)") == "" and tab.value("Memo") == ""
     for screen in [tab, scene.ann.open_tab("/orders/{scene.id}")] {
       expect payment_rows(screen)
-        == ["Payment Deposit Recorded by sam, Mar 1, 2027, 9:00 AM | $500.00"]
+        == ["Payment Deposit Recorded by sam, Mar 1, 2027, 9:00 AM | −$500.00"]
       expect balance(screen) == "Owed $1,653.82"
     }
   })
@@ -219,8 +219,8 @@ test "the receipt has the bill and every entry, and is only for its customer and
     expect tab.texts(css("h1")) == ["Receipt for ann"] and tab.count(css(".sheet-table")) == 0
     expect charges(tab).size == 5 and balance(tab) == "Paid in full"
     expect payment_rows(tab) == [
-      "Payment Recorded by sam, Mar 1, 2027, 9:00 AM | $500.00",
-      "Payment Recorded by Admin, Mar 2, 2027, 9:00 AM | $1,700.00",
+      "Payment Recorded by sam, Mar 1, 2027, 9:00 AM | −$500.00",
+      "Payment Recorded by Admin, Mar 2, 2027, 9:00 AM | −$1,700.00",
       "Refund Recorded by sam, Mar 2, 2027, 9:00 AM | $45.50",
     ]
 
@@ -245,6 +245,21 @@ test "the cut sheet and the receipt each print without the other, and the bill f
     tab.visit("/orders/{scene.id}/receipt")
     expect tab.is_visible("In credit $97,846.17") and tab.is_visible("Estimate")
     expect not tab.screen().contains("Ground beef") and not tab.is_visible("Print")
+  })
+}
+
+test "the receipt's balance ends where its amounts do, on any screen and in print" {
+  set_time_limit(2m)
+  play(() => {
+    scene = priced_scene()
+    for call in [paying(scene, 500), refunding(scene, 20)] { scene.sam.send(call) }
+    tab = scene.ann.open_tab("/orders/{scene.id}/receipt")
+    for (width, is_printing) in [(1280, false), (390, false), (1280, true), (390, true)] {
+      tab.resize(width, 800)
+      tab.set_printing(is_printing)
+      edges = tab.bounding_boxes(css(".amount")).map(box => (box.x + box.width).round())
+      expect edges.size == 8 and edges.all(edge => edge == edges[0])
+    }
   })
 }
 

@@ -30,7 +30,7 @@ pub view BillView(order: OrderView, billed: Bill, is_receipt: Bool = false, ...d
       </div>
       <Charges billed={billed}/>
       if not order.payments.is_empty() { <Payments lines={order.payments}/> }
-      <p class="balance">{wording.balance_text(balance)}</p>
+      <p class="balance"><span class="amount">{wording.balance_text(balance)}</span></p>
     </div>
   }
 }
@@ -75,13 +75,13 @@ view Charges(billed: Bill) {
         " "
         <span class="muted">{row.working}</span>
       } else {
-        {dollars_text(row.amount)}
+        <span class="amount">{dollars_text(row.amount)}</span>
       }
     }
   </data_table.Table>
 }
 
-data PaymentRow { id: Text, title: Text, memo: Text, recorded: Text, amount: Dollars }
+data PaymentRow { id: Text, title: Text, memo: Text, recorded: Text, sign: Text, amount: Dollars }
 PaymentRow is fields.Fields
 
 // None is ever removed, so each keeps its position.
@@ -91,6 +91,7 @@ fn PaymentRow.new(position: Int, line: PaymentLine) -> PaymentRow {
     title: line.payment.kind.title,
     memo: line.payment.memo,
     recorded: "Recorded by {line.by}, {locale.date_time(line.at)}",
+    sign: if line.payment.kind is :payment { "−" } else { "" },  // since it comes off the bill
     amount: line.payment.amount,
   }
 }
@@ -112,7 +113,7 @@ view Payments(lines: [PaymentLine]) {
         " "
         <small class="muted">{row.recorded}</small>
       } else {
-        {dollars_text(row.amount)}
+        <span class="amount">{row.sign}{dollars_text(row.amount)}</span>
       }
     }
   </data_table.Table>
