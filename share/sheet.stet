@@ -120,6 +120,16 @@ pub fn Sheet.moved_to(self, newer: Chart) -> Sheet {
   moved
 }
 
+// This sheet, and whichever of an earlier one's cuts it still offers and has the meat for.
+pub fn Sheet.with_cuts_from(self, earlier: Sheet) -> Sheet {
+  var filled = self
+  for was in earlier.choices {
+    if filled.choice_of(was.cut.id) is none { filled = filled.carrying_on(was) }
+  }
+
+  filled
+}
+
 // Adds a choice that was made on another chart, as far as this sheet allows.
 fn Sheet.carrying_on(self, was: Choice) -> Sheet {
   proved require every choice in @choices { choice.cut.id != was.cut.id }
