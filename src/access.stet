@@ -43,6 +43,23 @@ pub fn own_orders(db: State, user: User) -> List<Found> {
   db.orders.all_with_key(it => it.customer, user.id).keys().reversed().map(id => find(db, user, id))
 }
 
+// The order that this one's customer had last time. That's never one of a butcher's own, if they're
+// only choosing for the customer. An order that was opened later has a later id.
+pub fn last_time(db: State, user: User, current: Found) -> Found? {
+  var latest: Found? = none
+  for id in db.orders.all_with_key(it => it.customer, current.customer_id).keys() {
+    found = find(db, user, id)
+    if not found.order.status.is_weighed() { continue }
+    if latest is some(best) and (found.order.side.cut_on, id) < (best.order.side.cut_on, best.id) {
+      continue
+    }
+
+    latest = found
+  }
+
+  latest
+}
+
 // Every customer's orders that have been picked up, or else all those that haven't.
 pub fn shops_orders(db: State, staff: Staff, is_collected: Bool) -> List<Found> {
   ids = db.orders.all_with_key(it => it.place, place_key(is_collected)).keys()

@@ -6,7 +6,9 @@ import ../share/chart { t_bone }
 import ../share/chart_details { CutDetails }
 import ../share/update_warning { UpdateWarning }
 import ./account { joined, signed_in }
+import ./balances { make_ready }
 import ./charts { cut_named, enter_small_chart }
+import ./last_time { pressing }
 import ./main { play }
 import ./order { side_tagged }
 import ./orders { Scene, each_kind_of_change, open_for }
@@ -49,9 +51,11 @@ test "no customer can tell that another has an order, or what they've chosen or 
     (scene, (bo, bo_id)) = (Scene(), invited("bo"))
     _ = open_for(scene.sam, "bo", tag: "42")
     (ann_id, choosing) = (id_of(scene.sam, "ann"), scene.choosing("T-bone"))
+    earlier = Scene { ..scene, id: open_for(scene.sam, "ann", tag: "40") }
     _ = worlds.secretly(owner: scene.ann, outsiders: [bo, anonymous()], () => {
       _ = scene.sam.send(Server.shop.open(ann_id, side_tagged("43")))
       scene.sam.send(paying(scene, 500))
+      make_ready(earlier)
       scene.ann.post_call(choosing)
     })
 
@@ -93,10 +97,16 @@ fn set_up_users(name: Str) -> Customer {
   ((clerk, _), (leaver, leaver_id)) =
     (invited("clerk-{name}", :butcher), invited("left-{name}", :butcher))
   _ = open_for(admin, "left-{name}", tag: "left-{name}")
-  scene = Scene { sam: admin, ann: user, id: open_for(admin, name, tag: name) }
+  earlier = Scene { sam: admin, ann: admin, id: open_for(admin, name, tag: "old-{name}") }
+  scene = Scene { ..earlier, id: open_for(admin, name, tag: name) }
   fill_in_order(user, scene.id)
   for call in [paying(scene, 500), refunding(scene, 1)] { admin.send(call) }
   add_cuts(admin)
+
+  // An order is only weighed once, so the test needs that to come after the user's own calls.
+  admin.send(earlier.choosing("Filet"))
+  make_ready(earlier)
+  _ = admin.send(pressing(scene))
   Customer {
     people: [user],
     staff: [copy admin, copy clerk],  // They may see every user's data.

@@ -27,7 +27,7 @@ fn order_for(scene: Scene, name: Str) -> Scene {
   Scene { ..scene, ann: joined(name), id: open_for(scene.sam, name, tag: name) }
 }
 
-fn make_ready(scene: Scene) {
+pub fn make_ready(scene: Scene) {
   scene.lock()
   _ = scene.sam.send(scene.finishing())
 }

@@ -2,6 +2,7 @@
 import calls
 import json { Json }
 import server/store
+import ../share/additions { Additions }
 import ../share/bill { Bill }
 import ../share/chart { Chart, ground_id, ground_name }
 import ../share/estimate
@@ -78,7 +79,6 @@ pub fn Order.check_open(self) {
   }
 }
 
-// "Sent" means that these very choices were approved, so a change takes that back.
 pub fn Order.change_sheet(edit self, change: Change, stamp: Stamp) {
   claim succeeds == ((old @status is :choosing | :sent) and (old @sheet).allows(change))
   claim if succeeds { @sheet == (old @sheet).after(change) and @note == old @note }
@@ -89,6 +89,22 @@ pub fn Order.change_sheet(edit self, change: Change, stamp: Stamp) {
   @check_open()
   changed = @sheet.after(change)
   proof sheet.a_chart_has_one_cut_for_each_id(@sheet, changed)
+  @set_choices(changed, stamp)
+}
+
+// Only the earlier order's sheet is passed, so its side, weights and payments can't come too.
+pub fn Order.add_cuts_from(edit self, earlier: Sheet, stamp: Stamp) -> Additions {
+  @check_open()
+  changed = @sheet.with_cuts_from(earlier)
+  told = Additions(earlier, @sheet, changed)
+  @set_choices(changed, stamp)
+  told
+}
+
+// "Sent" means that these very choices were approved, so a change takes that back.
+fn Order.set_choices(edit self, changed: Sheet, stamp: Stamp) {
+  proved require @status is :choosing | :sent
+
   if changed == @sheet { return }
   @sheet = changed
   @status = :choosing

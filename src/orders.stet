@@ -1,9 +1,12 @@
 // What a customer can see of their orders, and do to them. A butcher can do the same to anyone's.
 import calls { Edit, Seen }
+import time
 import server/backend { Tx, User }
+import ../share/additions { Additions }
+import ../share/measures { Name }
 import ../share/payments { Payment }
 import ../share/sheet { Change, Sheet }
-import ../share/terms { Note, Side, Status, Step }
+import ../share/terms { Note, Side, Status, Step, Tag }
 import ../share/weights { Weighed }
 import ./access { Found }
 import ./account
@@ -64,6 +67,39 @@ export mutation change(user: User, edit db: State, edit tx: Tx, id: Text, change
   var found = access.find(db, user, id)
   found.order.change_sheet(change, account.stamp(db, tx))
   access.save(edit db, found)
+}
+
+// The order that "Add the cuts from last time" draws on.
+pub data LastTime { id: Text, farm: Name, tag: Tag, cut_on: time.Date }
+
+fn LastTime.new(earlier: Found) -> LastTime {
+  Side { farm, tag, cut_on, .. } = earlier.order.side
+  LastTime { id: earlier.id, farm, tag, cut_on }
+}
+
+// This is none unless the order is open, and its customer has had one before.
+export query last_time(user: User, db: State, id: Text) -> LastTime? {
+  found = access.find(db, user, id)
+  if not found.order.status.is_open() { return none }
+  LastTime(try access.last_time(db, user, found))
+}
+
+// The server finds last time's order itself. `seen` only checks that the screen named that one.
+export mutation add_last_time(
+  user: User,
+  edit db: State,
+  edit tx: Tx,
+  id: Text,
+  seen: Seen<LastTime>,
+) -> Additions {
+  var found = access.find(db, user, id)
+  found.order.check_open()  // This comes first, since a lock is the more useful thing to be told.
+  earlier = access.last_time(db, user, found)
+    else fail calls.invalid("There's no earlier order to add the cuts from.")
+  seen.check_unchanged(LastTime(earlier))
+  told = found.order.add_cuts_from(earlier.order.sheet, account.stamp(db, tx))
+  access.save(edit db, found)
+  told
 }
 
 export mutation send(

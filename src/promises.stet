@@ -10,7 +10,7 @@ import ../share/sheet { Change, Sheet }
 import ../share/terms { Note, Side }
 import ../share/update_warning { UpdateWarning }
 import ./order { Order }
-import ./orders { OrderView }
+import ./orders { LastTime, OrderView }
 import ./shop
 import ./state { State }
 
@@ -116,9 +116,9 @@ pub fn records_just_what_was_entered(
 // ## Customers are kept apart
 
 // Each call by which a customer can name an order. Add a case for any new one.
-pub type Call = one | change(Change) | send(Seen<Int>, Edit<Note>)
+pub type Call = one | last_time | change(Change) | add_last_time(Seen<LastTime>) | send(Seen<Int>, Edit<Note>)
 
-type Reply = shown(OrderView) | saved | refused(CallError) | failed(error.Error)
+type Reply = shown(OrderView) | offered(LastTime?) | saved | refused(CallError) | failed(error.Error)
 
 fn reply_to(user: User, edit db: State, edit tx: Tx, id: Text, call: Call) -> Reply {
   make(user, edit db, edit tx, id, call) catch failure {
@@ -133,6 +133,8 @@ fn make(user: User, edit db: State, edit tx: Tx, id: Text, call: Call) -> Reply 
   match call {
     :one => return :shown(orders.one(user, db, id))
     :change(change) => orders.change(user, edit db, edit tx, id, change)
+    :last_time => return :offered(orders.last_time(user, db, id))
+    :add_last_time(seen) => { _ = orders.add_last_time(user, edit db, edit tx, id, seen) }
     :send(seen, note) => { _ = orders.send(user, edit db, edit tx, id, seen, note) }
   }
 
