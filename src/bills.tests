@@ -110,7 +110,7 @@ test "an order with no charges shows no bill" {
 
 pub fn balance(tab: BrowserTab) -> Text { tab.texts(css(".balance")).join(" and ") }
 
-pub fn payment_rows(tab: BrowserTab) -> List<Text> {
+fn payment_rows(tab: BrowserTab) -> List<Text> {
   tab.texts(css(".payments tbody td")).chunks(2).map(row => row.join(" | "))
 }
 

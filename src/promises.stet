@@ -116,9 +116,19 @@ pub fn records_just_what_was_entered(
 // ## Customers are kept apart
 
 // Each call by which a customer can name an order. Add a case for any new one.
-pub type Call = one | last_time | change(Change) | add_last_time(Seen<LastTime>) | send(Seen<Int>, Edit<Note>)
+pub type Call =
+  | one
+  | last_time
+  | change(Change)
+  | add_last_time(Seen<LastTime>)
+  | send(Seen<Int>, Edit<Note>)
 
-type Reply = shown(OrderView) | offered(LastTime?) | saved | refused(CallError) | failed(error.Error)
+type Reply =
+  | shown(OrderView)
+  | offered(LastTime?)
+  | saved
+  | refused(CallError)
+  | failed(error.Error)
 
 fn reply_to(user: User, edit db: State, edit tx: Tx, id: Text, call: Call) -> Reply {
   make(user, edit db, edit tx, id, call) catch failure {

@@ -5,7 +5,7 @@ import widgets/dialog
 import widgets/tabs
 import ../../share/money { dollars_text }
 import ../../share/terms { Status }
-import ../../src/orders { OrderView }
+import ../../src/orders { LastTime, OrderView }
 import ../../src/shop
 import ./bill_view { BillView, balance_of, bill_for }
 import ./choosing { Choosing }
@@ -72,7 +72,7 @@ table tabs_for(status: Status) -> List<Tab> {
   :collected         => [:cut_sheet, :bill]
 }
 
-pub view OrderTabs(order: OrderView) {
+pub view OrderTabs(order: OrderView, last_time: LastTime?) {
   var picked = Tab.cut_sheet
 
   // The tab that was picked may have gone, as when another butcher locks the order.
@@ -93,7 +93,7 @@ pub view OrderTabs(order: OrderView) {
   <tabs.Panel id="order">
     match @shown {
       :cut_sheet => <CutSheet order={order}/>
-      :choices => <Choosing order={order}/>
+      :choices => <Choosing order={order} last_time={last_time}/>
       :weights => <WeightsForm order={order}/>
       :bill => <div class="workbench">
         <BillView order={order} billed={bill_for(order, order.sheet)}/>

@@ -6,19 +6,23 @@ import locale
 import widgets/toasts
 import ../../share/money { dollars_text }
 import ../../share/sheet { Change, Sheet }
-import ../../src/orders { OrderView }
+import ../../src/orders { LastTime, OrderView }
 import ./bill_view { BillView, bill_for }
+import ./last_time { AddLastTime }
 import ./picker { Picker }
 import ./sheet_table { SheetTable }
 import ./wording
 
-pub view Choosing(order: OrderView) {
+pub view Choosing(order: OrderView, last_time: LastTime?) {
   live unsaved =
     changes_to(order.id, Server.orders.change.pending.map(call => (call.args.id, call.args.change)))
   live current = with_changes(order.sheet, @unsaved)
   live billed = bill_for(order, @current)
+  live is_saving = not @unsaved.is_empty()
+    or Server.orders.add_last_time.pending.any(call => call.args.id == order.id)
 
   <UpdateNotice order={order}/>
+  if last_time is some(earlier) { <AddLastTime id={order.id} earlier={earlier}/> }
   <Picker
     current={@current}
     usable={order.side.usable()}
@@ -33,7 +37,7 @@ pub view Choosing(order: OrderView) {
       <div class="row">
         <a class="button" href="#review">"Review and send"</a>
         <small class="muted end" role="status">
-          if @unsaved.is_empty() { "Choices saved" } else { "Saving…" }
+          if @is_saving { "Saving…" } else { "Choices saved" }
         </small>
       </div>
     }
@@ -41,7 +45,7 @@ pub view Choosing(order: OrderView) {
       <h2 class="serif">"Review and send"</h2>
       <SheetTable current={@current} usable={order.side.usable()}/>
       <BillView order={order} billed={@billed} class="screen-only"/>
-      <SendForm order={order} is_saving={not @unsaved.is_empty()}/>
+      <SendForm order={order} is_saving={@is_saving}/>
     </section>
   </Picker>
 }

@@ -13,6 +13,7 @@ import ./wording
 view OrderScreen(id: Text) at "/orders/{id}" in Shell {
   live me = await Server.account.me()
   live order = await Server.orders.one(id)
+  live last_time = await Server.orders.last_time(id)
 
   <title>"Tag {@order.side.tag}, for {@order.customer}"</title>
   <header>
@@ -36,9 +37,9 @@ view OrderScreen(id: Text) at "/orders/{id}" in Shell {
     <Facts order={@order}/>
   </div>
   if @me.is_butcher {
-    <OrderTabs order={@order}/>
+    <OrderTabs order={@order} last_time={@last_time}/>
   } else if @order.status.is_open() {
-    <Choosing order={@order}/>
+    <Choosing order={@order} last_time={@last_time}/>
   } else {
     <CutSheet order={@order}>
       <BillView order={@order} billed={bill_for(@order, @order.sheet)} class="screen-only"/>

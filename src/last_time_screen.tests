@@ -1,0 +1,197 @@
+// Scenes in which someone presses "Add the cuts from last time". The first six are the ticket's.
+import test_tabs { BrowserTab, css }
+import server/scenarios { wait }
+import ./account { joined }
+import ./balances { make_ready }
+import ./bills { at_the_till, balance, charges, record, total }
+import ./corrections { stop_offering }
+import ./last_time { last_years, order_of, this_years }
+import ./main { play }
+import ./order_mail { after_the_mail, letters_since }
+import ./order_screen { sheet_rows }
+import ./orders { Scene, open_for }
+import ./updates { edit_cut }
+import ./shop
+
+with scenarios, test_tabs
+
+const button = "Add the cuts from last time"
+
+fn anns_tab(scene: Scene) -> BrowserTab { scene.ann.open_tab("/orders/{scene.id}") }
+
+fn outcome(tab: BrowserTab) -> List<Text> { tab.texts(css(".last-time [role=status] p")) }
+
+const all_three: List<Text> = [
+  "Chuck roasts 4.0 lb each | 23.6 | 6",
+  "T-bone steaks 1½ inch, 2 per package | 17.9 | 6",
+  "Cube steaks 1.0 lb each | 9.4 | 10",
+  "Ground beef 1.0 lb each | 197.9 | 198",
+  "Total | 248.8 | 220",
+]
+
+test "one press adds last time's cuts as they were packed, at this order's prices" {
+  set_time_limit(2m)
+  play(() => {
+    earlier = last_years()
+    scene = this_years(earlier)
+    (was, old_bill, since) = (earlier.saved(), charges(anns_tab(earlier)), after_the_mail())
+    tab = anns_tab(scene)
+    expect tab.is_visible("Hill Farm, tag 41, cut on Mar 12, 2026") and outcome(tab).is_empty()
+    tab.click(button)
+    expect outcome(tab) == ["Added Chuck roasts, T-bone steaks, and Cube steaks."]
+    expect sheet_rows(tab) == all_three and total(scene) == "$2,153.82"
+    expect letters_since(since) == 0 and earlier.saved() == was
+
+    old_tab = anns_tab(earlier)
+    expect charges(old_tab) == old_bill and not old_tab.is_visible(button)
+  })
+}
+
+test "chosen cuts stay as they're packed, and a second press leaves the order sent" {
+  set_time_limit(2m)
+  play(() => {
+    scene = this_years(last_years())
+    tab = anns_tab(scene)
+    for target in ["Choose Flank steak", "Choose T-bone steaks", "Send to the butcher"] {
+      tab.click(target)
+    }
+
+    expect scene.saved().status is :sent
+    tab.click(button)
+    expect outcome(tab) == ["Added Chuck roasts and Cube steaks."]
+    expect sheet_rows(tab)[..5] == [
+      "Chuck roasts 4.0 lb each | 23.6 | 6",
+      "T-bone steaks 1 inch, 2 per package | 17.9 | 9",
+      "Cube steaks 1.0 lb each | 9.4 | 10",
+      "Flank steak Whole | 1.9 | 1",
+      "Ground beef 1.0 lb each | 196.0 | 196",
+    ]
+    expect tab.texts(css("[aria-current=step]")) == ["Choosing"]
+
+    tab.click("Send to the butcher")
+    sent = scene.saved()
+    wait(1m)
+    tab.click(button)
+    expect outcome(tab) == ["Nothing was added. There are no more cuts from last time."]
+    expect sent.status is :sent and scene.saved() == sent
+  })
+}
+
+test "a renamed cut is added, one that's now whole gets the usual, and one that's gone is named" {
+  play(() => {
+    earlier = last_years()
+    stop_offering(earlier.sam, "T-bone steaks")
+    edit_cut(earlier.sam, "Chuck roasts", it => {
+      it.style = :one_piece
+      it.portion = none
+    })
+
+    edit_cut(earlier.sam, "Cube steaks", it => { it.name = "Minute steaks" })
+    tab = anns_tab(this_years(earlier))
+    tab.click(button)
+    gone = "T-bone steaks couldn't be added, since that cut is no longer offered."
+    expect outcome(tab) == ["Added Chuck roasts and Minute steaks.", gone]
+    expect sheet_rows(tab)[..3] == [
+      "Chuck roasts Whole | 23.6 | 1",
+      "Minute steaks 1.0 lb each | 9.4 | 10",
+      "Ground beef 1.0 lb each | 215.8 | 216",
+    ]
+
+    tab.click(button)
+    expect outcome(tab) == ["Nothing was added.", gone]
+  })
+}
+
+test "a later order is last time if it's ready, and a first order has no button" {
+  play(() => {
+    (scene, bo) = (this_years(last_years()), joined("bo"))
+    make_ready(order_of(scene, "ann", "52", "2026-09-04", ["Stew meat"]))
+    order_of(scene, "ann", "63", "2026-12-01", ["Short ribs"]).lock()
+    tab = anns_tab(scene)
+    expect tab.is_visible("Hill Farm, tag 52, cut on Sep 4, 2026")
+    tab.click(button)
+    expect outcome(tab) == ["Added Stew meat."] and scene.chosen() == ["Stew meat"]
+    expect sheet_rows(tab)[0] == "Stew meat 1.0 lb each | 12.4 | 13"
+
+    bos = bo.open_tab("/orders/{open_for(scene.sam, "bo", tag: "42")}")
+    expect bos.is_visible("Choose Stew meat") and not bos.is_visible(button)
+  })
+}
+
+test "a butcher who is choosing for Ann adds her cuts, and not their own" {
+  play(() => {
+    scene = this_years(last_years())
+    own = order_of(scene, "sam", "90", "2026-10-01", ["Osso buco"])
+    make_ready(own)
+    scene.sam.send(Server.shop.collect(own.id, own.seen()))
+    tab = scene.sam.open_tab("/orders/{scene.id}")
+    tab.click("Choose for them")
+    expect tab.is_visible("Hill Farm, tag 41, cut on Mar 12, 2026")
+    tab.click(button)
+    expect sheet_rows(tab) == all_three
+    tab.click("Cut sheet")
+    expect tab.texts(css(".history li"))[0].starts_with("sam changed the cuts")
+  })
+}
+
+test "a payment has a minus sign and a refund has none, wherever the bill is shown" {
+  set_time_limit(2m)
+  play(() => {
+    scene = this_years(last_years())
+    anns_tab(scene).click(button)
+    till = at_the_till(scene)
+    record(till, "500")
+    till.type("Kind", "refund")
+    record(till, "20")
+    for tab in [till, anns_tab(scene), scene.ann.open_tab("/orders/{scene.id}/receipt")] {
+      expect tab.texts(css(".payments .amount")) == ["−$500.00", "$20.00"]
+      expect balance(tab) == "Owed $1,673.82"
+    }
+  })
+}
+
+test "choices that are still being saved come first, and rule out last time's rivals" {
+  play(() => {
+    scene = this_years(last_years())
+    tab = anns_tab(scene)
+    tab.set_network(:late_request(2s), only: "/_calls/orders/change")
+    for target in ["Choose Strip steaks", "Choose Filet mignon", button] { tab.click(target) }
+    wait(15s)
+    expect outcome(tab) == [
+      "Added Chuck roasts and Cube steaks.",
+      "T-bone steaks couldn't be added, since the same meat was going to Strip steaks and Filet mignon.",
+    ]
+    expect scene.chosen() == ["Chuck roasts", "Strip steaks", "Filet mignon", "Cube steaks"]
+  })
+}
+
+test "whatever the network does, the added cuts are named, and Send waits for them" {
+  set_time_limit(2m)
+  play(() => {
+    tab = anns_tab(this_years(last_years()))
+    tab.set_network(each(:late_request(2s), :lost_reply(1), :lost_request(1)))
+    tab.click(button)
+    expect tab.is_visible("Saving…") and tab.is_disabled("Send to the butcher")
+    wait(45s)
+    expect outcome(tab) == ["Added Chuck roasts, T-bone steaks, and Cube steaks."]
+    expect tab.is_visible("Choices saved") and sheet_rows(tab) == all_three
+  })
+}
+
+test "a press never draws on an order that the screen didn't name" {
+  play(() => {
+    scene = this_years(last_years())
+    (later, tab) = (order_of(scene, "ann", "52", "2026-09-04", ["Stew meat"]), anns_tab(scene))
+    tab.set_network(:late_request(2s))
+    tab.click(button)
+    make_ready(later)
+    wait(5s)
+    expect tab.has_text(css("body"), "has changed since") and scene.chosen().is_empty()
+
+    tab.set_network(:ok)
+    wait(15s)
+    expect tab.is_visible("Hill Farm, tag 52, cut on Sep 4, 2026")
+    tab.click(button)
+    expect scene.chosen() == ["Stew meat"]
+  })
+}
