@@ -11,6 +11,8 @@ pub view AddLastTime(id: Str, earlier: LastTime) {
 
   fn add() {
     @told = none
+
+    // allow(unchecked-edit): The order is named beside the button, and a press takes nothing away.
     @told = await Server.orders.add_last_time(id, Seen.of(earlier))
   }
 
