@@ -8,12 +8,14 @@ import ../share/payments { Payment }
 import ../share/price_rises { Rise }
 import ../share/terms { Side, Status }
 import ./account { signed_in }
+import ./balances { make_ready }
 import ./charts { cut_named }
 import ./corrections { stop_offering }
+import ./last_time { order_of }
 import ./main { play }
 import ./order { side_tagged }
 import ./order_mail { after_the_mail, letters_since }
-import ./orders { Scene }
+import ./orders { LastTime, Scene }
 import ./shop
 
 with scenarios
@@ -63,6 +65,7 @@ type Move =
   | choose_filet
   | swap_to_filet
   | remove_filet
+  | add_last_time  // which had T-bones
   | send
   | lock
   | unlock
@@ -90,7 +93,7 @@ fn Model.answer(edit self, request: Request) -> Answer {
   is_allowed = match move {
     :choose_t_bone => is_open and @cuts != ["Filet"]
     :choose_filet => is_open and @cuts != ["T-bone"]
-    :swap_to_filet | :remove_filet => is_open
+    :swap_to_filet | :remove_filet | :add_last_time => is_open
     :send | :lock => is_open and seen.revision == @revision
     :unlock => not is_open and seen.revision == @revision
     :pay => true
@@ -103,6 +106,7 @@ fn Model.answer(edit self, request: Request) -> Answer {
     :choose_t_bone => ["T-bone"]
     :choose_filet | :swap_to_filet => ["Filet"]
     :remove_filet => @cuts.filter(name => name != "Filet")
+    :add_last_time if @cuts.is_empty() => ["T-bone"]
     else => copy @cuts
   }
 
@@ -124,7 +128,7 @@ fn Model.answer(edit self, request: Request) -> Answer {
   :saved
 }
 
-data Ids { order: Text, t_bone: Text, filet: Text }
+data Ids { order: Text, t_bone: Text, filet: Text, last_time: LastTime }
 
 fn ask(client: TestClient, ids: Ids, request: Request) -> Answer {
   id = ids.order
@@ -141,6 +145,7 @@ fn ask(client: TestClient, ids: Ids, request: Request) -> Answer {
     :choose_filet => client.post_call(Server.orders.change(id, :choose(ids.filet, [])))
     :swap_to_filet => client.post_call(Server.orders.change(id, :choose(ids.filet, [ids.t_bone])))
     :remove_filet => client.post_call(Server.orders.change(id, :remove(ids.filet)))
+    :add_last_time => client.post_call(Server.orders.add_last_time(id, Seen.of(ids.last_time)))
     :send => client.post_call(Server.orders.send(id, seen, Edit.of("", "")))
     :lock => client.post_call(Server.shop.lock(id, seen))
     :unlock => client.post_call(Server.shop.unlock(id, seen))
@@ -169,8 +174,12 @@ test "whatever three people do at once, it's as if they had taken turns" (
 ) {
   set_time_limit(2m)
   play(() => {
-    Scene { sam, ann, id } = Scene()
-    ids = Ids { order: id, t_bone: cut_named(sam, "T-bone").id, filet: cut_named(sam, "Filet").id }
+    scene = Scene()
+    Scene { sam, ann, id } = scene
+    make_ready(order_of(scene, "ann", "40", "2026-03-12", ["T-bone"]))
+    last_time = ann.send(Server.orders.last_time(id)) else panic("that order is ready")
+    (t_bone, filet) = (cut_named(sam, "T-bone").id, cut_named(sam, "Filet").id)
+    ids = Ids { order: id, t_bone, filet, last_time }
     people: List<(TestClient, List<Move>)> = [
       (
         ann,
