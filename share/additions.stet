@@ -11,14 +11,29 @@ pub data Additions { added: List<Cut>, not_offered: List<Text>, ruled_out: List<
 
 // `after` is `before` with the cuts from `earlier`.
 pub fn Additions.new(earlier: Sheet, before: Sheet, after: Sheet) -> Additions {
-  var not_offered = List<Text>(), ruled_out = List<RuledOut>()
-  for was in earlier.lost_in(after) {
-    if after.chart.cuts.first_where(cut => cut.id == was.id) is some(cut) {
-      ruled_out.push(RuledOut { cut, by: after.ruling_out(cut) })
-    } else {
-      not_offered.push(was.name)
-    }
+  claim every cut: Cut {
+    result.added.has(cut) == (after.has_cut(cut) and before.choice_of(cut.id) is none)
   }
 
-  Additions { added: after.lost_in(before), not_offered, ruled_out }
+  // No cut is left out in silence.
+  claim every was in earlier.choices { not after.has_lost(was) or result.explains(was.cut, after) }
+
+  missing = earlier.lost_in(after)
+  Additions {
+    added: after.lost_in(before),
+    not_offered: missing
+      .filter(was => after.chart.cuts.all(cut => cut.id != was.id))
+      .map(was => Text(was.name)),
+    ruled_out: after.chart.cuts
+      .filter(cut => missing.any(was => was.id == cut.id))
+      .map(cut => RuledOut { cut, by: after.ruling_out(cut) }),
+  }
+}
+
+// Last time's cut is named, along with the true reason that it's not on this sheet.
+spec fn Additions.explains(self, was: Cut, after: Sheet) -> Bool {
+  if every cut in after.chart.cuts { cut.id != was.id } { return @not_offered.has(was.name) }
+  any left in @ruled_out {
+    left.cut.id == was.id and left.by == after.ruling_out(left.cut)
+  }
 }

@@ -115,6 +115,7 @@ test "whatever the chart has become, a press does and says what a plain model do
   expect after.choices.sorted_by(it => it.cut.id[..]) == model.sorted_by(it => it.cut.id[..])
   expect told.added.map(it => it.id).sorted()
     == model[before.choices.size..].map(it => it.cut.id).sorted()
-  expect told.not_offered == gone and told.ruled_out.map(it => it.cut) == blocked
+  expect told.not_offered == gone
+    and told.ruled_out.map(it => it.cut) == offered.cuts.filter(cut => blocked.has(cut))
   expect adding(earlier, after) == (copy after, Additions { ..told, added: [] })
 }

@@ -122,8 +122,19 @@ pub fn Sheet.moved_to(self, newer: Chart) -> Sheet {
 
 // This sheet, and whichever of an earlier one's cuts it still offers and has the meat for.
 pub fn Sheet.with_cuts_from(self, earlier: Sheet) -> Sheet {
+  claim never panics
+  claim result.is_filled_from(self, earlier)
+
+  // If no cut is added, nothing changes at all.
+  claim identical(result, self) or any kept in result.choices { @choice_of(kept.cut.id) is none }
+
   var filled = self
-  for was in earlier.choices {
+  for done, was in earlier.choices {
+    invariant filled.only_adds(self, earlier)
+    invariant every at in 0..done { filled.has_no_room_for(earlier.choices[at].cut.id) }
+    invariant identical(filled, self)
+      or any kept in filled.choices { @choice_of(kept.cut.id) is none }
+
     if filled.choice_of(was.cut.id) is none { filled = filled.carrying_on(was) }
   }
 
@@ -136,6 +147,7 @@ fn Sheet.carrying_on(self, was: Choice) -> Sheet {
   claim identical(result.chart, @chart) and result.ground_package == @ground_package
   claim every choice in @choices { result.choices.has(choice) }
   claim every kept in result.choices { @choices.has(kept) or carries_on(was, kept) }
+  claim identical(result, self) or any kept in result.choices { kept.cut.id == was.cut.id }
   claim every cut in @chart.cuts {
     cut.id != was.cut.id
       or result.has_cut(cut)

@@ -26,7 +26,7 @@ proof fn chosen_cuts_are_apart(sheet: Sheet) {
   }
 }
 
-spec fn Sheet.has_cut(self, cut: Cut) -> Bool {
+pub spec fn Sheet.has_cut(self, cut: Cut) -> Bool {
   any choice in @choices { choice.cut == cut }
 }
 
@@ -229,4 +229,40 @@ pub proof fn untouched_cuts_are_kept(sheet: Sheet, newer: Chart) {
   prove every was in sheet.choices {
     every cut in newer.cuts { cut.id != was.cut.id or have_same_sections(was.cut, cut) }
   }
+}
+
+// ## What the cuts from last time do
+
+// This sheet is `before`, with every cut packed as it was. Any other cut is one of `earlier`'s, as
+// this chart has it, and is packed as it was then if that suits it.
+spec fn Sheet.only_adds(self, before: Sheet, earlier: Sheet) -> Bool {
+  identical(@chart, before.chart)
+    and @ground_package == before.ground_package
+    and (every choice in before.choices { @choices.has(choice) })
+    and every kept in @choices {
+      before.choices.has(kept) or any was in earlier.choices { carries_on(was, kept) }
+    }
+}
+
+// If this cut is offered, then it's chosen already, or a chosen cut has its meat.
+spec fn Sheet.has_no_room_for(self, cut_id: Text) -> Bool {
+  every cut in @chart.cuts {
+    cut.id != cut_id or @has_cut(cut) or any kept in @choices { share_a_section(cut, kept.cut) }
+  }
+}
+
+// It has every one of `earlier`'s cuts that there's room for, and has changed in no other way.
+pub spec fn Sheet.is_filled_from(self, before: Sheet, earlier: Sheet) -> Bool {
+  opaque  // The proofs of the store's rules would get lost in here.
+
+  @only_adds(before, earlier) and every was in earlier.choices { @has_no_room_for(was.cut.id) }
+}
+
+pub proof fn adding_twice_is_adding_once(sheet: Sheet, earlier: Sheet) {
+  claim if sheet.with_cuts_from(earlier) returns once
+      and once.with_cuts_from(earlier) returns twice {
+    identical(twice, once)
+  }
+
+  chosen_cuts_are_apart(sheet.with_cuts_from(earlier).with_cuts_from(earlier))
 }

@@ -46,8 +46,20 @@ pub fn own_orders(db: State, user: User) -> List<Found> {
 // The order that this one's customer had last time. That's never one of a butcher's own, if they're
 // only choosing for the customer. An order that was opened later has a later id.
 pub fn last_time(db: State, user: User, current: Found) -> Found? {
+  claim if succeeds and result is some(found) {
+    is_finished_by(db, user, current.customer_id, found)
+  }
+
+  claim if succeeds {
+    every id: Text { is_no_later(db, user, current.customer_id, id, result) }
+  }
+
   var latest: Found? = none
-  for id in db.orders.all_with_key(it => it.customer, current.customer_id).keys() {
+  ids = db.orders.all_with_key(it => it.customer, current.customer_id).keys()
+  for done, id in ids {
+    invariant if latest is some(best) { is_finished_by(db, user, current.customer_id, best) }
+    invariant every at in 0..done { is_no_later(db, user, current.customer_id, ids[at], latest) }
+
     found = find(db, user, id)
     if not found.order.status.is_weighed() { continue }
     if latest is some(best) and (found.order.side.cut_on, id) < (best.order.side.cut_on, best.id) {
@@ -58,6 +70,29 @@ pub fn last_time(db: State, user: User, current: Found) -> Found? {
   }
 
   latest
+}
+
+// It's one of this customer's saved orders, and is ready or picked up.
+spec fn is_finished_by(db: State, user: User, customer_id: Text, found: Found) -> Bool {
+  db.orders.row(found.id) is some(stored)
+    and stored.owner == customer_id
+    and visible_to(user, stored) is some(saved)
+    and identical(saved, found.order)
+    and found.order.status is :ready | :collected
+}
+
+// If this id is such an order's, it was cut before `latest`, or that same day and opened no later.
+spec fn is_no_later(db: State, user: User, customer_id: Text, id: Text, latest: Found?) -> Bool {
+  opaque
+
+  if db.orders.row(id) is some(stored)
+      and stored.owner == customer_id
+      and visible_to(user, stored) is some(other)
+      and other.status is :ready | :collected {
+    latest is some(best)
+      and (other.side.cut_on < best.order.side.cut_on
+        or (other.side.cut_on == best.order.side.cut_on and id <= best.id))
+  }
 }
 
 // Every customer's orders that have been picked up, or else all those that haven't.

@@ -94,6 +94,31 @@ pub fn Order.change_sheet(edit self, change: Change, stamp: Stamp) {
 
 // Only the earlier order's sheet is passed, so its side, weights and payments can't come too.
 pub fn Order.add_cuts_from(edit self, earlier: Sheet, stamp: Stamp) -> Additions {
+  claim succeeds == (old @status is :choosing | :sent)
+  claim @status == old @status or @status is :choosing
+  claim identical(@sheet.chart, old @sheet.chart)
+  claim if succeeds { @sheet.is_filled_from(old @sheet, earlier) }
+  claim identical(self, Order {
+    ..old self,
+    sheet: @sheet,
+    status: @status,
+    history: @history,
+    revision: @revision,
+  })
+
+  claim if succeeds {
+    if result.added.is_empty() {
+      identical(self, old self)
+    } else {
+      @status is :choosing
+        and @revision > old @revision
+        and @history.last()
+          == Event { step: :changed, by: stamp.by, by_id: stamp.by_id, at: stamp.at }
+    }
+  }
+
+  claim every event in old @history { event.by_id == stamp.by_id or @history.has(event) }
+
   @check_open()
   changed = @sheet.with_cuts_from(earlier)
   told = Additions(earlier, @sheet, changed)

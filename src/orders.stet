@@ -10,6 +10,7 @@ import ../share/terms { Note, Side, Status, Step, Tag }
 import ../share/weights { Weighed }
 import ./access { Found }
 import ./account
+import ./order_mail
 import ./state { State }
 
 // `by` is the person's name.
@@ -92,6 +93,8 @@ export mutation add_last_time(
   id: Text,
   seen: Seen<LastTime>,
 ) -> Additions {
+  claim order_mail.tell never called
+
   var found = access.find(db, user, id)
   found.order.check_open()  // This comes first, since a lock is the more useful thing to be told.
   earlier = access.last_time(db, user, found)

@@ -9,6 +9,7 @@ import ../share/price_rises { Rise }
 import ../share/sheet { Change, Sheet }
 import ../share/terms { Note, Side }
 import ../share/update_warning { UpdateWarning }
+import ./access
 import ./order { Order }
 import ./orders { LastTime, OrderView }
 import ./shop
@@ -111,6 +112,47 @@ pub fn records_just_what_was_entered(
 
   after = orders.one(User.of_staff(staff), db, id) catch _ { return false }
   after.payments.size == before.payments.size + 1 and after.payments.last()?.payment == payment
+}
+
+// ## The cuts from last time
+
+// An accepted press draws on the order that the screen named, which is a finished one of the same
+// customer's, whoever presses. No other order is changed, so nor is that one.
+pub fn adds_only_from_the_customers_own_order(
+  user: User,
+  edit db: State,
+  edit tx: Tx,
+  id: Text,
+  seen: Seen<LastTime>,
+) -> Bool fails nothing {
+  claim db.orders.differs_only_at(old db.orders, id)
+  claim if result {
+    (old db.orders).row(id) is some(was)
+      and db.orders.row(id) is some(now)
+      and (old db.orders).row(seen.value.id) is some(earlier)
+      and earlier.owner == was.owner
+      and has_drawn_on(user, was, now, earlier)
+  }
+
+  _ = orders.add_last_time(user, edit db, edit tx, id, seen) catch _ { return false }
+  true
+}
+
+spec fn has_drawn_on(
+  user: User,
+  before: Private<Order>,
+  after: Private<Order>,
+  source: Private<Order>,
+) -> Bool {
+  access.visible_to(user, before) is some(was)
+    and access.visible_to(user, after) is some(now)
+    and access.visible_to(user, source) is some(earlier)
+    and (earlier.status is :ready | :collected)
+    and now.sheet.is_filled_from(was.sheet, earlier.sheet)
+    and now.side == was.side
+    and now.note == was.note
+    and now.weights == was.weights
+    and now.payments == was.payments
 }
 
 // ## Customers are kept apart

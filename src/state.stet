@@ -330,6 +330,9 @@ fn are_on(choices: [Choice], approved: Sheet) -> Bool {
 
 // A price may only rise as the step that this change has added to the history says.
 fn respects_prices(was: Order, now: Order) -> Bool {
+  // Every price is on the side or the chart, so choosing cuts never raises one.
+  claim if now.side == was.side and identical(now.sheet.chart, was.sheet.chart) { result }
+
   may_rise = (was.status is :choosing | :sent)
     and now.status is :choosing
     and now.history.size > was.history.size
