@@ -1,6 +1,6 @@
 # My Half of the Beef
 
-A butcher's portal, written in Stet. The butcher keeps a chart of a side's sections and cuts, and opens an order for each side that's sold. Its customer chooses cuts beside a drawing of the animal, sees what each one rules out and the pounds, packages and bill to expect, and sends the order. The butcher locks it, prints the cut sheet, enters the real weights, and marks it ready and picked up. They also record payments and refunds, which print with the bill as a receipt. NOTES.md has the rules.
+A butcher's portal, written in Stet. The butcher keeps a chart of a side's sections and cuts, and opens an order for each side that's sold. Its customer chooses cuts beside a drawing of the animal, sees what each one rules out and the pounds, packages and bill to expect, and sends the order. A returning customer can add the cuts that they had last time with one press. The butcher locks it, prints the cut sheet, enters the real weights, and marks it ready and picked up. They also record payments and refunds, which print with the bill as a receipt. NOTES.md has the rules.
 
 ## Starting it
 
@@ -20,6 +20,9 @@ Admins give roles, and can demote or disable each other. Butchers can invite cus
 | A change to a sheet does just what it asks, and leaves the other cuts and packing alone. It's refused only for a cut that's missing, a packing that doesn't suit, or a rival that wasn't given up. | The words of a refusal are only tested. | share/sheet.stet, share/sheet_promises.stet |
 | The cuts that are named as ruled out are exactly those that share a section. Just those stand in a choice's way, and a swap takes off just those. | That a card shows those names, and its button sends them, is only tested. | share/sheet_promises.stet |
 | A newer chart adds no cut, and keeps each packing that still suits. It takes a cut off only if that's no longer offered, or competes with an earlier one that's kept. | That an update is accepted is only tested. | share/sheet.stet, src/order.stet |
+| Last time is one of that customer's ready or picked-up orders, whoever asks, and none of those has a later cutting day, or the same day and a later id. It's only missing if they have none. A press of "Add the cuts from last time" draws on just the order that the caller names, which has to be such an order of the same customer's, and changes no order but the open one. | That a later id means opened later is up to Stet's server. That the page shows the button and names last time's order, and that the call is accepted for that order and no older one, are only tested. | src/access.stet, src/promises.stet |
+| A press keeps every chosen cut and its packing, the ground beef's packing, the note, the side, the chart and the payments, and brings in no real weight. It adds only last time's cuts, as this order's chart has them, and keeps each packing that still suits. It leaves one out only if that's not offered, or a chosen cut has its meat. Adding the same order's cuts again changes nothing. | Which of two cuts that now compete is added, and that a second press finds the same order, are only tested. | share/sheet.stet, share/sheet_promises.stet, src/promises.stet |
+| The answer to a press names just the cuts that were added, and each that was left out, with its reason. If it adds one, the order is unsent and has that in its history. If not, the order is just as it was. Neither asks for a letter. | That no other cut is named as left out, and that the page shows the answer, are only tested. | share/additions.stet, src/order.stet, src/orders.stet |
 | No update takes off a cut, alters one or resets its packing unless the butcher's warning said so, and the order's history says so too. An update unsends the order if a chosen cut goes or is altered, or a price rises, and never otherwise. | Which spellings count as the same name, and that the page shows the warning, the history and the notice, are only tested. | share/sheet_promises.stet, share/update_warning.stet, src/order.stet, src/promises.stet |
 | A cancellation asks for one letter to the order's customer. So does an update or a correction whose warning named a cut or a price, and any other asks for none. Recording a payment asks for none. | That the letter is sent, what it says, and that a refused update or correction sends none, are only tested. | src/shop.stet |
 | The usable weight is its share of the hanging weight, rounded down. The estimate's lines add up to the weight that it's given, and none is negative. Each chosen cut gets its share, rounded down, and ground beef gets the rest. Each line has the chosen packing, and just enough packages. A one-piece cut never has more than one. | That the page passes in the order's own usable weight, its totals, and which standard cuts are one piece, are only tested. | share/terms.stet, share/estimate.stet |
@@ -50,6 +53,7 @@ The access test reports one case of `orders.change` as not tested. That's `:repa
 The page uses Stet's look, data table, dialogs, menus, tabs, toasts, combobox and icons. It leaves out these parts:
 - extra/sortable, since cuts are listed by where they are on the animal, and not by hand.
 - The data table's grid, for the real weights. A form keeps them as a draft, and merges two butchers' entries.
+- Toasts, for what a press of "Add the cuts from last time" did. That stays above the cuts, since the customer may need it while they choose.
 - MultiSelect, for a cut's sections. Checkboxes show every section and its share at once.
 
 ## Putting it online
