@@ -11,39 +11,77 @@ Open http://127.0.0.1:8081, sign in, and press **Load the standard chart** under
 Admins give roles, and can demote or disable each other. Butchers can invite customers and disable them.
 
 ## What's proved, and what's only tested
-`stet prove --thorough` proves these:
+`stet prove --thorough` proves the rules in the tables below. They share these limits:
+- **The page is only tested.** That covers all that it shows, such as a warning, a notice or a total, which figures it works from, and what its buttons send.
+- **Passing a request on is mostly only tested.** A rule that begins with *Always* is proved of every change that the server can save, including any that's added later. Most others are proved of the function that does the work. That the server hands that function what was asked, saves the result and returns its answer is then only tested.
+- **That a fair request is accepted is only tested,** unless the rule says that it's accepted. So are the words of a refusal.
+- **Stet's store is assumed to work as it says.**
 
-| Rule | Where the proof stops | Where |
+### Cuts and the estimate
+| Proved | Only tested | Where |
 |-|-|-|
-| No two sections or cuts on a chart share an id, no cut has the ground beef's, and a cut uses only sections that are on the chart. | That their names differ, and that a fair edit is accepted, is only tested. | share/chart.stet, src/chart_edits.stet |
-| No section is used by two chosen cuts. Each chosen cut is on its order's chart, is chosen once, and has a packing that suits it. | Which packings suit a cut, and the order that cuts are listed in, are only tested. | share/sheet.stet |
-| A change to a sheet does just what it asks, and leaves the other cuts and packing alone. It's refused only for a cut that's missing, a packing that doesn't suit, or a rival that wasn't given up. | The words of a refusal are only tested. | share/sheet.stet, share/sheet_promises.stet |
-| The cuts that are named as ruled out are exactly those that share a section. Just those stand in a choice's way, and a swap takes off just those. | That a card shows those names, and its button sends them, is only tested. | share/sheet_promises.stet |
-| A newer chart adds no cut, and keeps each packing that still suits. It takes a cut off only if that's no longer offered, or competes with an earlier one that's kept. | That an update is accepted is only tested. | share/sheet.stet, src/order.stet |
-| Last time is one of that customer's ready or picked-up orders, whoever asks, and none of those has a later cutting day, or the same day and a later id. It's only missing if they have none. A press of "Add the cuts from last time" draws on just the order that the caller names, which has to be such an order of the same customer's, and changes no order but the open one. | That a later id means opened later is up to Stet's server. That the page shows the button and names last time's order, and that the call is accepted for that order and no older one, are only tested. | src/access.stet, src/promises.stet |
-| A press keeps every chosen cut and its packing, the ground beef's packing, the note, the side, the chart and the payments, and brings in no real weight. It adds only last time's cuts, as this order's chart has them, and keeps each packing that still suits. It leaves one out only if that's not offered, or a chosen cut has its meat. Adding the same order's cuts again changes nothing. | Which of two cuts that now compete is added, and that a second press finds the same order, are only tested. | share/sheet.stet, share/sheet_promises.stet, src/promises.stet |
-| The answer to a press names just the cuts that were added, and each that was left out, with its reason. If it adds one, the order is unsent and has that in its history. If not, the order is just as it was. Neither asks for a letter. | That no other cut is named as left out, and that the page shows the answer, are only tested. | share/additions.stet, src/order.stet, src/orders.stet |
-| No update takes off a cut, alters one or resets its packing unless the butcher's warning said so, and the order's history says so too. An update unsends the order if a chosen cut goes or is altered, or a price rises, and never otherwise. | Which spellings count as the same name, and that the page shows the warning, the history and the notice, are only tested. | share/sheet_promises.stet, share/update_warning.stet, src/order.stet, src/promises.stet |
-| A cancellation asks for one letter to the order's customer. So does an update or a correction whose warning named a cut or a price, and any other asks for none. Recording a payment asks for none. | That the letter is sent, what it says, and that a refused update or correction sends none, are only tested. | src/shop.stet |
-| The usable weight is its share of the hanging weight, rounded down. The estimate's lines add up to the weight that it's given, and none is negative. Each chosen cut gets its share, rounded down, and ground beef gets the rest. Each line has the chosen packing, and just enough packages. A one-piece cut never has more than one. | That the page passes in the order's own usable weight, its totals, and which standard cuts are one piece, are only tested. | share/terms.stet, share/estimate.stet |
-| Each line of a bill is its own price times its own pounds, to the nearest cent with halves going up, and none is $0.00. The lines add up to the beef, both fees and every chosen cut's extra, and no other cut is charged for. Extras go by the estimate until the order is ready, and then by the cut's real pounds. The balance is the lines, less payments, plus refunds. | That the page and the board pass in the order's own figures and payments, how they show them, the board's total and the question at a pickup are only tested. | share/bill.stet |
-| No mutation raises the beef's price, a fee or the extra on a cut that stays chosen, unless the order was open, is left unsent, and has the old and new prices added to its history. No update or correction raises one that the butcher's warning didn't name. A correction unsends the order just if the beef's price rises. | That the page shows the warning, the history and the notice, and that a lower price is accepted, are only tested. | src/state.stet, share/price_rises.stet, src/order.stet, src/promises.stet |
-| No mutation removes or changes a payment, adds more than one, refunds more than is held, or deletes an order that holds money. Only a butcher adds one, under their own account, and the status stays as it was. A call that's accepted adds just what was entered. A payment is taken at any status, and so is a refund of what's held. | That a call which is sent again is saved only once is up to Stet's server, and is only tested. | src/state.stet, src/order.stet, src/promises.stet |
-| An open order has no real weights, and any other has an entry for each of its own lines. Weights are accepted exactly when the order is locked or ready, they're for those lines, no line has a zero beside a figure that isn't, they don't exceed the hanging weight, and they're complete if it's to be ready. No mutation saves new weights that have such a line. | That the mutation passes on what was typed, and that a refusal names the cut, are only tested. | src/order.stet, src/state.stet |
-| No mutation changes the cuts, packing or note of a locked order, or deletes one. An open order accepts any change that its sheet does. | That the mutation passes on the change, and that the person is told why it's refused, is only tested. | src/state.stet, src/order.stet |
-| An order starts unsent, is locked before it's ready, and is ready before it's picked up. It isn't reopened while it has a real weight. Its side is fixed once it's ready, and its weights while it's picked up. | That an unlock, a correction or a pickup is accepted is only tested. | src/state.stet |
-| Every change to an order raises its revision, and it's unsent by any change to which cuts are chosen, or to their names, sections, style or packing. It's only sent or locked at the revision that the caller gives, and locking leaves its cuts, note and side alone. | That the page gives the revision that it showed is only tested. | src/state.stet, src/promises.stet, src/main.stet |
-| Only a butcher changes the chart or a price, opens, cancels, locks or unlocks an order, or changes its side or real weights. A customer changes no order but their own, and no order passes to another customer. | Signing in and giving roles are only tested. | src/state.stet |
-| Nobody takes what someone else did out of an order's history, even if they have the same name. | That each step is added to it is only tested. Canceling an order deletes its history. | src/state.stet |
-| One function opens a saved order, and just for its customer or a butcher. Only the store's rules and indexes also look inside. A customer who reads, changes or sends another's order is refused just as if it didn't exist. | That no other reply, such as their list of orders or the board's total, gives one away is only tested. Nothing checks how long a reply takes. | src/access.stet, src/promises.stet, src/main.stet |
+| No section is used by two chosen cuts. Each chosen cut is on its order's chart, is chosen once, and has a packing that suits it. | Which packings suit a cut, and the order that cuts are listed in. | share/sheet.stet |
+| A change of cuts or packing does just what it asks. An open order accepts it, unless the cut is missing, the packing doesn't suit, or a competing cut wasn't given up. | | share/sheet.stet, share/sheet_promises.stet, src/order.stet |
+| A cut rules out exactly the cuts that share a section with it, and a swap takes off just those. | | share/sheet_promises.stet |
+| The estimate adds up to the usable weight, which is its share of the hanging weight, rounded down. Each chosen cut gets its share, rounded down. Ground beef gets the rest, which is never negative. | | share/terms.stet, share/estimate.stet |
+| Each line has the chosen packing, and just enough packages. A one-piece cut never has more than one. | Which standard cuts are one piece. | share/estimate.stet |
+| A cut uses only sections that are on the chart. Each section and each cut has an id of its own, and no cut has the ground beef's. | That their names differ. | share/chart.stet, src/chart_edits.stet |
 
-The proofs assume that Stet's store works as it says. Those in src/state.stet cover every mutation, including any that's added later.
+### The cuts from last time
+| Proved | Only tested | Where |
+|-|-|-|
+| Last time is the customer's ready or picked-up order with the latest cutting day, whoever asks. It's found whenever they have one. | That a tie goes to the one opened later. It's proved to go to the later id. | src/access.stet |
+| A press draws only on one of that customer's own ready or picked-up orders, and changes no order but the open one. | That it draws on the latest of them. | src/promises.stet |
+| A press keeps every chosen cut and its packing, the ground beef's packing and the note. It brings over no price, weight or payment. | | share/sheet_promises.stet, src/promises.stet |
+| It adds only last time's cuts, each packed as it was if that still suits. It leaves one out only if that isn't on this order's chart, or a chosen cut has its meat. Adding the same order's cuts again changes nothing. | Which of two cuts that now compete is added. | share/sheet.stet, share/sheet_promises.stet |
+| A press that adds a cut unsends the order, and is in its history. Any other leaves the order as it was. Neither sends an email. | | src/order.stet, src/orders.stet |
+| The list of what a press did has just the cuts that were added, and each that was left out. | That the list is drawn up from the right two orders, and that it names no other cut as left out. A cut that isn't on this order's chart is called "no longer offered", even if the shop offers it. | share/additions.stet |
 
-These are checked at run time, and tested: no side is promised twice, and only a butcher sets someone else's name. Which spellings count as the same side is only tested. Every order is also checked, however it was changed, for having every line weighed if it's ready, and for real weights that exceed the hanging weight. A chart, a sheet or an order that's read back is checked against the conditions on its type.
+### Bringing an order up to date with the chart
+| Proved | Only tested | Where |
+|-|-|-|
+| An update adds no cut, and keeps each packing that still suits. It takes a cut off only if that's no longer offered, or competes with an earlier one that's kept. | | share/sheet.stet, src/order.stet |
+| It never takes off a cut, alters one or resets its packing unless the butcher's warning said so. The order's history then says so too. | | share/update_warning.stet, src/order.stet, src/promises.stet |
+| It unsends the order if a chosen cut goes or is altered, or a fee or a chosen cut's extra rises, and never otherwise. | Which spellings count as the same name. | src/order.stet |
+| An update or a correction asks for one email to the customer if its warning named a cut or a price, and otherwise for none. A cancellation asks for one, and a payment for none. | That the email is sent, what it says, and that a refused update or correction sends none. | src/shop.stet |
 
-The rest is only tested, by `stet test --thorough --scripts`. That includes everything the page shows, and the rest of the mail. The tests also cover races, lost replies, restarts and crashes.
+### Money
+| Proved | Only tested | Where |
+|-|-|-|
+| A bill charges for the beef, both fees and each chosen cut's extra, and for nothing else. Each line is right to the nearest cent, with halves going up, and none is $0.00. Extras go by the estimate until the order is ready, and then by real pounds. | | share/bill.stet |
+| The balance is the bill's lines, less payments, plus refunds. | The board's balances and its total. | share/bill.stet |
+| *Always:* the beef's price, a fee or the extra on a cut that stays chosen only rises on an open order. That's then unsent, and its history has the old and new prices. A bill can still grow without any of that, if a weight goes up. | | src/state.stet |
+| No update or correction raises such a price unless the butcher's warning named it. A correction unsends the order just if the beef's price rises. | | share/price_rises.stet, src/order.stet, src/promises.stet |
+| *Always:* no payment or refund is changed or taken off an order, no more is refunded than is held, and an order that holds money isn't deleted. Only a butcher records one, under their own account, and the order's status stays as it was. | That a refund of what's held is accepted. | src/state.stet |
+| A payment is accepted at any status. Recording a payment or a refund adds one entry, which is just what was entered. | That it's saved only once if the page has to send it again. | src/order.stet, src/promises.stet |
 
-The access test reports one case of `orders.change` as not tested. That's `:repack`, for which it never makes up the id of a chosen cut. A scene in src/orders.tests sends every case as a stranger, and the proof in the last row covers them all.
+### Locking, weighing and pickup
+| Proved | Only tested | Where |
+|-|-|-|
+| *Always:* once an order is locked, its cuts, packing and note don't change and it isn't deleted, unless it's unlocked first. Locking it leaves its cuts, note and side alone. | | src/state.stet |
+| *Always:* an order is unsent by any change to which cuts are chosen, or to their names, sections, "Sold as" or packing. | | src/state.stet |
+| An order is only sent or locked if it hasn't changed since the version that the page names. | That the person saw that version. They may not have, as REVIEWS.md shows. | src/state.stet, src/promises.stet, src/main.stet |
+| *Always:* an order starts unsent, is locked before it's ready, and is ready before it's picked up. It isn't unlocked while it has a real weight. Its side is fixed once it's ready, and its weights while it's picked up. | | src/state.stet |
+| Real weights are accepted exactly when the order is locked or ready and they make sense. They have to be for its own lines, come to no more than the hanging weight, and be complete if it's to be ready. No line is saved with a zero beside a figure that isn't zero. An open order has no real weights. | | src/order.stet, src/state.stet |
+
+### Who can do what
+| Proved | Only tested | Where |
+|-|-|-|
+| *Always:* only a butcher changes the chart or a price, opens, cancels, locks or unlocks an order, or changes its side or real weights. A customer changes no order but their own, and no order passes to another customer. | Signing in, and giving roles. | src/state.stet |
+| Only an order's customer or a butcher can read it. A customer who tries to read, change or send another's is refused just as if it didn't exist. | That nothing else, such as their list of orders or the board's total, gives one away. How long a reply takes isn't checked at all. | src/access.stet, src/promises.stet, src/main.stet |
+| *Always:* nobody takes what someone else did out of an order's history, even if they have the same name. Canceling an order does delete its history. | That each step is added to it. | src/state.stet |
+
+### The rest
+These aren't proved, but are checked on every change, and tested:
+- No side is promised twice. Which spellings count as the same side is only tested.
+- Only a butcher sets someone else's name.
+- However an order was changed, its real weights don't exceed the hanging weight, and every line is weighed if it's ready.
+
+A chart, a sheet or an order that's read back from the disk is checked against the conditions on its type.
+
+Everything else is only tested, by `stet test --thorough --scripts`. That includes the rest of the mail, races, lost replies, restarts and crashes.
+
+The access test reports one case of `orders.change` as not tested. That's `:repack`, for which it never makes up the id of a chosen cut. A scene in src/orders.tests sends every case as a stranger, and the proof that another's order is refused covers them all.
 
 ## The code
 - share/ has the chart, the cut sheet, the estimate and the bill, which both the server and the page use. sheet_promises.stet says what each change to a sheet has to do.
