@@ -33,3 +33,44 @@ Each of these was seen, and may be just what you want.
 - **Old screens.** Choices that were made offline were refused after a lock. Two people's notes, and two butchers' weights for one line, brought a question. Weights that were typed before an unlock and a swap didn't land on another cut.
 - **Mail.** Letters outlasted an outage and a restart, and a refused address held up nobody else's.
 - **The page.** Odd years, a distant time zone, a double click on the new button, the board's search, printing, and 200 random steps each as a customer and as a butcher.
+
+## January 9, 2027, a second review, at 0d8b572
+The code is the same as above, so those two bugs still stand. This review looked at accounts, the chart's forms, older releases' data and the built page in Chromium. It found three more.
+
+### Bugs, worst first
+**1. A stranger can pose as a customer's address, and be given their order.**
+- *Input.* A stranger joins as aaa@example.com, with the name `Ann Lee (ann@example.com)` followed by 70 em spaces (U+2003). Ann Lee then joins as ann@example.com. Under **Open an order**, the butcher types `ann@example.com`, presses Enter, and opens the order.
+- *Right answer.* The order is Ann's, or else the butcher can see whose address they've picked. SPEC.md says "Customers see only their own orders". Joining takes a mailed code just so that a stranger can't take someone's address "and be given their records by staff who go by it" (src/account.stet).
+- *What it did.* In a window 1,000 pixels wide, it offered two choices that both read "Ann Lee (ann@example.com)", and Enter took the stranger's. The field, the order's page and the board then all showed Ann's address, and none showed the stranger's. The only hints were a "…" in the field and sideways scroll bars. The stranger got the email, read the order and changed its cuts. Ann had no order. If Ann joins first, the two choices still look alike, but Enter takes hers.
+
+**2. Updating an order lets the butcher lock cuts and a note that they never saw.** This is another way into the first bug above. It needs no slow network and no two things at once, so a cure for that one may miss it.
+- *Input.* Ann has sent an order with Cube steaks, and Sam has it open at the Bill tab. She adds Stew meat, and sends it again with the note "No liver". Eleven minutes later, another butcher rewords the description of Short ribs. Sam presses **Update this order**, and then **Lock the order**.
+- *Right answer.* One of those presses is stopped, and says that the order has changed. NOTES.md says "I never lock an order that has changed since I looked at it". Lock is stopped if the wait is nine minutes, or if Sam records a payment or corrects the side in place of the update.
+- *What it did.* Both went through at the first press. The update said only that it "keeps every chosen cut", and nothing on his screen had named Stew meat or the note.
+
+**3. An order from the first release shows a notice that its customer has already answered.** This only matters if a shop has an open order from that release.
+- *Input.* On a build of 6cec72c, an update takes Flank steak off Ann's order, and she sends it again herself. Today's server is then started on that data.
+- *Right answer.* There's no notice, since NOTES.md says that it stays "until the customer sends the order themselves". That's so for data from d213c2a.
+- *What it did.* Her page says "The butcher's chart has changed, which took Flank steak off this order", and Send is disabled.
+
+### For the owner to decide
+Each of these was seen, and may be just what you want.
+- **Should an order show its customer's address?** Its page, the board and the receipt have only a name, which anyone can choose. And typing the whole of bo@example.com and pressing Enter picked jobo@example.com, who had joined earlier. An order can't be moved to another customer.
+- **Should a notice go once it's no longer so?** A butcher typed $42.50 for $4.25, and put it right. Ann's page still said "The butcher has raised the beef's price from $4.25 to $42.50", above a bill at $4.25. Likewise, it said that Flank steak was taken off after the butcher had put it back. If the butcher sends the order for her, her Send is disabled, so she has to change something to clear the notice.
+- **Should a customer be told of an earlier cutting day, or another animal?** Moving a sent order from March 12 to March 2, and to another farm and tag, left it sent with no email. Her page is what tells her which day to send her choices by.
+- **Should inviting an address again ask first?** Cy Moss had been invited, and had an order with $500 paid. Inviting Di Moss at the same address made that a "Receipt for Di Moss". Inviting a butcher again, with the role left as the form has it, made them a customer.
+- **Should Print always give the cut sheet?** It prints whichever tab is open. Real weights gives every cut and its packing, but not the customer's note. Choose for them gave seven pages, with the estimated total.
+- **Should a double click count as one?** On **Swap** it takes off the old cut and then the new one, so that meat is ground. On **Choose** it adds the cut and takes it off again.
+- **Should Try the cuts follow the chart?** A page that was already open kept a removed cut, and an extra of $0.75 that had become $5.00, until it was opened again.
+- **Should the server take a package size that the page doesn't offer?** A customer who called it directly put 2,394 packs of 0.1 lb on the cut sheet.
+- **Is "Rib eye steaks" the same name as "Ribeye steaks"?** NOTES.md says that a new space doesn't alter a cut, but that update unsent the order and emailed its customer.
+- **Should a disabled customer be emailed?** One was sent "Your beef is ready", with a link that they can't open.
+
+### What else was tried, and was right
+- **Accounts.** An invitation that had expired, was disabled or was sent again, and joining in its place. A butcher couldn't take over an admin's invitation or delete a butcher's. Open screens followed a demotion and a disabling. Of two admins who demoted each other at once, one was left in each of 100 tries.
+- **A shared device.** After a sign-out, neither Back nor the next customer saw the order or its unsent note. A note outlasted an expired session. A payment that was begun in one tab and finished in another left no draft to record again.
+- **The chart's forms.** Two butchers who edited one cut's "Sold as", usual weight and description were stopped and asked. A cancellation was stopped by a change that came while it was asking.
+- **Older data.** Orders at each status from 6cec72c and d213c2a kept every field. The picked-up one gave last time's cuts, and the ready one took a payment and was picked up.
+- **The data folder.** The server refused to start on a log that was halved, had a changed byte or was missing, and on a folder that was in use. It warned of one that was ten bytes short.
+- **A large chart.** With 200 sections, 500 cuts and 200 of them chosen, the slowest call that was timed took a tenth of a second.
+- **The built page.** Twelve screens fitted a width of 360 pixels. A cut sheet of 19 cuts printed whole over two pages from dark mode, and markup in its note stayed as text.
