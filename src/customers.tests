@@ -1,0 +1,83 @@
+// Scenes in which a butcher picks the customer for a new order.
+import test_tabs { BrowserTab, css }
+import server/scenarios { TestClient }
+import ./account { joined }
+import ./main { play }
+import ./people { invited }
+import ./charts
+import ./orders
+
+with scenarios, test_tabs
+
+const posing_as_ann = "Ann Lee (ann@example.com)" + "\u{2003}".repeat(70)
+
+fn new_shop() -> TestClient {
+  (sam, _) = invited("sam", :butcher)
+  sam.send(Server.charts.load_standard())
+  sam
+}
+
+fn opening(butcher: TestClient) -> BrowserTab {
+  tab = butcher.open_tab("/")
+  tab.click("Open an order")
+  tab
+}
+
+// What each choice begins with.
+fn offered(tab: BrowserTab, typed: Str) -> List<Text> {
+  tab.type("Customer", typed)
+  tab.texts(css("[role=option]")).map(choice => Text(choice.cut(' ').0))
+}
+
+fn open_the_order(tab: BrowserTab) {
+  tab.type("Farm", "Hill Farm")
+  tab.type("Animal's tag", "41")
+  tab.type("Cutting day", "2027-03-12")
+  tab.type("Hanging weight (lb)", "401.3")
+  tab.click("Open the order")
+}
+
+fn order_count(customer: TestClient) -> Int { customer.send(Server.orders.mine()).size }
+
+test "an address and Enter pick its owner, and not a stranger or a longer address" {
+  set_time_limit(2m)
+  play(() => {
+    sam = new_shop()
+    (stranger, jobo) = (joined("aaa", called: posing_as_ann), joined("jobo"))
+    (ann, bo) = (joined("ann", called: "Ann Lee"), joined("bo"))
+    (typed, address, owner) =
+      each(("ANN@example.com", "ann@example.com", ann), ("bo@example.com", "bo@example.com", bo))
+    tab = opening(sam)
+    choices = offered(tab, typed)
+    tab.press("enter")
+    picked = tab.value("Customer")
+    open_the_order(tab)
+    expect [owner, stranger, jobo].map(order_count) == [1, 0, 0]
+    expect choices == [address] and picked.starts_with("{address} ")
+    expect tab.is_visible(address)
+  })
+}
+
+test "an address offers nobody until its owner has joined" {
+  play(() => {
+    (sam, _) = (new_shop(), joined("aaa", called: posing_as_ann))
+    tab = opening(sam)
+    expect offered(tab, "ann@example.com").is_empty()
+    expect tab.is_visible("Nobody matches. Invite them from People.")
+  })
+}
+
+test "two people of one name are told apart by their addresses, in a wide or a narrow window" {
+  set_time_limit(2m)
+  play(() => {
+    sam = new_shop()
+    _ = (joined("aaa", called: posing_as_ann), joined("ann", called: "Ann Lee"))
+    (tab, width) = (opening(sam), each(1000, 360))
+    tab.resize(width, 800)
+    expect offered(tab, "Ann Lee") == ["aaa@example.com", "ann@example.com"]
+    expect not tab.overflows_horizontally(css("[role=listbox]"))
+    for box in tab.bounding_boxes(css("[role=option]")) {
+      expect box.x >= 0 and box.x + box.width <= F64(width)
+    }
+  })
+}
