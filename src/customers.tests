@@ -1,5 +1,6 @@
 // Scenes in which a butcher picks the customer for a new order.
 import test_tabs { BrowserTab, css }
+import unicode
 import server/scenarios { TestClient }
 import ./account { joined }
 import ./main { play }
@@ -78,6 +79,51 @@ test "two people of one name are told apart by their addresses, in a wide or a n
     expect not tab.overflows_horizontally(css("[role=listbox]"))
     for box in tab.bounding_boxes(css("[role=option]")) {
       expect box.x >= 0 and box.x + box.width <= F64(width)
+    }
+  })
+}
+
+// ## Whoever has joined, and whatever they're named
+
+// Each of these is in another, or is much like one.
+const addresses: List<Text> = [
+  "bo@example.com",
+  "Bo@example.com.au",
+  "jobo@example.com",
+  "bö@example.com",
+  "bo@example.co",
+]
+
+type Which = Int where 0 <= it < 5
+type Pose = address(Which) | name_first(Which) | address_first(Which) | backwards(Which)
+type Joiners = List<(Which, Pose)> where 2 <= it.size <= 5
+
+table name_for(pose: Pose) -> Text {
+  :address(which)       => addresses[which]
+  :name_first(which)    => "Bo ({addresses[which]})" + "\u{2003}".repeat(70)
+  :address_first(which) => "{addresses[which]} (Bo)"
+  :backwards(which)     => "\u{202E}{addresses[which]}"
+}
+
+test "whatever anyone is named, an address offers just those that begin with it, and picks its own" (
+  joiners: Joiners,
+) {
+  set_time_limit(5m)
+  play(() => {
+    sam = new_shop()
+    for (which, pose) in joiners {
+      sam.send(Server.people.invite(name_for(pose), addresses[which], :customer))
+    }
+
+    (tab, listed) = (opening(sam), Set.of(joiners.map(it => addresses[it.0])).keys())
+    for address in addresses {
+      choices = offered(tab, unicode.upper(address))
+      expect choices.sorted()
+        == listed.filter(it => it.lower_ascii().starts_with(address.lower_ascii())).sorted()
+      if listed.has(address) {
+        tab.press("enter")
+        expect tab.value("Customer").starts_with("{address} ")
+      }
     }
   })
 }
