@@ -33,6 +33,7 @@ The ticket is silent on these, so each has the answer that the app gives today.
 - Once the butcher has locked my order, a change to it is refused, however old the screen that it came from.
 
 **Butchers**
+- Typing a customer's whole address and pressing Enter picks that customer, whatever anyone is named.
 - Only a butcher changes the chart, sets a price, opens, cancels, locks or unlocks an order, enters real weights, or records a payment or a refund.
 - A butcher sees every order, and can choose cuts for a customer who phones in.
 - I never lock an order that has changed since I looked at it.
@@ -45,6 +46,8 @@ The ticket is silent on these, so each has the answer that the app gives today.
 **The admin** is a butcher who also gives out roles. Anyone can join as a customer.
 
 ## Other rules
+- Under Open an order, each choice and the field show the address before the name. A search with an @ matches only the start of an address, in any case, with an exact match first. Any other matches any part of an address or a name.
+- An order's page shows butchers its customer's address, above their name.
 - An order is one whole side. Its usable weight is a percentage of its hanging weight, and the butcher enters both.
 - An order keeps the chart that it was opened with, and its fees and extras, until a butcher updates it.
 - The cutting date locks nothing. Only a butcher does.

@@ -10,9 +10,11 @@ Open http://127.0.0.1:8081, sign in, and press **Load the standard chart** under
 
 Admins give roles, and can demote or disable each other. Butchers can invite customers and disable them.
 
+**Names aren't checked.** Anyone can join under any name, even another customer's, so go by the address when you open an order. Only someone who gets an address's mail can use its account, but look-alike addresses, such as ann@examp1e.com for ann@example.com, are the butcher's to spot.
+
 ## What's proved, and what's only tested
 `stet prove --thorough` proves the rules in the tables below. They share these limits:
-- **The page is only tested.** That covers all that it shows, such as a warning, a notice or a total, which figures it works from, and what its buttons send.
+- **The page is only tested.** That covers all that it shows, such as a warning, a notice or a total, which figures it works from, which customer a search picks, and what its buttons send.
 - **Passing a request on is mostly only tested.** A rule that begins with *Always* is proved of every change that the server can save, including any that's added later. Most others are proved of the function that does the work. That the server hands that function what was asked, saves the result and returns its answer is then only tested.
 - **That a fair request is accepted is only tested,** unless the rule says that it's accepted. So are the words of a refusal.
 - **Stet's store is assumed to work as it says.**

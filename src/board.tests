@@ -27,7 +27,7 @@ test "a butcher opens an order, and is stopped from promising a side twice" {
     tab = scene.sam.open_tab("/")
     tab.click("Open an order")
     tab.type("Customer", "bo@")
-    tab.click("bo (bo@example.com)")
+    tab.click("bo@example.com (bo)")
     tab.type("Farm", "Hill Farm")
     tab.type("Animal's tag", "41")
     tab.type("Cutting day", "2027-03-05")

@@ -59,6 +59,28 @@ test "an address and Enter pick its owner, and not a stranger or a longer addres
   })
 }
 
+test "a customer with a line break in their name can be picked" {
+  play(() => {
+    (sam, ann) = (new_shop(), joined("ann", called: "Ann\r\nLee\u{0}\t"))
+    tab = opening(sam)
+    tab.type("Customer", "ann@example.com")
+    tab.press("enter")
+    open_the_order(tab)
+    expect order_count(ann) == 1
+  })
+}
+
+test "an address doesn't offer one that has a Kelvin sign for its k, or a long s" {
+  play(() => {
+    sam = new_shop()
+    for name in ["\u{212A}risti", "kri\u{17F}ti", "kristi"] {
+      sam.send(Server.people.invite("Kristi", "{name}@example.com", :customer))
+    }
+
+    expect offered(opening(sam), " KRISTI@example.com ") == ["kristi@example.com"]
+  })
+}
+
 test "an address offers nobody until its owner has joined" {
   play(() => {
     (sam, _) = (new_shop(), joined("aaa", called: posing_as_ann))
@@ -79,6 +101,18 @@ test "two people of one name are told apart by their addresses, in a wide or a n
     expect not tab.overflows_horizontally(css("[role=listbox]"))
     for box in tab.bounding_boxes(css("[role=option]")) {
       expect box.x >= 0 and box.x + box.width <= F64(width)
+    }
+  })
+}
+
+test "a long name doesn't push the addresses out of sight under People" {
+  play(() => {
+    (sam, _) = (new_shop(), joined("aaa", called: each(posing_as_ann, "W".repeat(100))))
+    tab = sam.open_tab("/people")
+    for width in [1000, 360] {
+      tab.resize(width, 800)
+      box = tab.bounding_box(css("td", text: "aaa@example.com"))
+      expect box.x + box.width <= F64(width)
     }
   })
 }

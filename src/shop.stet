@@ -12,7 +12,7 @@ import ./access { Found }
 import ./account
 import ./order { Order }
 import ./order_mail { News }
-import ./state { State, side_key }
+import ./state { State, database, side_key }
 
 pub data Listed {
   key id: Text,
@@ -35,6 +35,12 @@ export query board(staff: Staff, db: State, is_collected: Bool) -> List<Listed> 
 }
 
 export query total_owed(staff: Staff, db: State) -> Dollars { access.total_owed(db, staff) }
+
+// Anyone can take any name, so this is what says whose an order is.
+export query customer_address(staff: Staff, id: Text) -> Text {
+  found = access.find(database.state(), User.of_staff(staff), id)
+  database.members().get(found.customer_id)?.name else panic("a customer with an order isn't deleted")
+}
 
 // Returns the new order's id.
 export mutation open(

@@ -2,6 +2,7 @@
 import locale
 import ../../src/account
 import ../../src/orders { OrderView }
+import ../../src/shop
 import ./bill_view { BillView, bill_for }
 import ./butchers_order { OrderButtons, OrderTabs }
 import ./choosing { Choosing }
@@ -18,6 +19,7 @@ view OrderScreen(id: Text) at "/orders/{id}" in Shell {
   <title>"Tag {@order.side.tag}, for {@order.customer}"</title>
   <header>
     <hgroup>
+      if @me.is_butcher { <CustomerAddress id={id}/> }
       <h1>
         if @me.is_butcher { "{@order.customer}" } else { "Your half of the beef" }
       </h1>
@@ -45,6 +47,12 @@ view OrderScreen(id: Text) at "/orders/{id}" in Shell {
       <BillView order={@order} billed={bill_for(@order, @order.sheet)} class="screen-only"/>
     </CutSheet>
   }
+}
+
+view CustomerAddress(id: Str) {
+  live address = Server.shop.customer_address(id)
+
+  <p class="address">{@address else ""}</p>
 }
 
 view Facts(order: OrderView) {

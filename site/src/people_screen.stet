@@ -43,7 +43,7 @@ view PeopleScreen() at "/people" in Shell {
     view cell(row, field) {
       match field {
         "person.name" => {
-          {row.person.name}
+          <span class="name">{row.person.name}</span>
           if row.person.is_invited { <span class="badge beside">"Invited"</span> }
           if row.person.is_disabled { <span class="badge danger beside">"Disabled"</span> }
         }

@@ -3,13 +3,14 @@ import calls { Seen }
 import editing { Draft }
 import router
 import text_search
+import unicode
 import widgets/combobox { Option, SearchableSelect }
 import widgets/dialog
 import ../../share/estimate { part_of }
 import ../../share/price_rises
 import ../../share/terms { Side }
 import ../../src/orders { OrderView }
-import ../../src/people
+import ../../src/people { Person }
 import ../../src/shop
 import ./layout { Field }
 import ./wording
@@ -19,12 +20,7 @@ pub view NewOrder(on.close) {
   var search = ""
 
   live everyone = Server.people.list()
-  live matches = @everyone.map(
-    all => all
-      .filter(person => not person.is_disabled)
-      .map(person => Option { value: person.id, label: "{person.name} ({person.email})" })
-      .filter(option => text_search.contains(option.label, @search))
-  )
+  live matches = @everyone.map(all => choices_for(all, @search))
 
   <dialog.Dialog aria-label="Open an order" on.close={on.close()}>
     <h2>"Open an order"</h2>
@@ -56,6 +52,30 @@ pub view NewOrder(on.close) {
       </footer>
     </form>
   </dialog.Dialog>
+}
+
+// Anyone can take any name, so the address comes first, and no name can answer to an address.
+fn choices_for(everyone: [Person], search: Str) -> List<Option> {
+  choices = everyone
+    .filter(person => not person.is_disabled)
+    .map(person => Option { value: person.id, label: "{person.email} ({person.name})" })
+  if not search.has('@') { return choices.filter(it => text_search.contains(it.label, search)) }
+
+  // An address has no space in it, so the space after one shows that all of it was typed.
+  typed = without_case(unicode.trim(search))
+  choices
+    .filter(it => without_case(it.label).starts_with(typed))
+    .sorted_by(it => not without_case(it.label).starts_with("{typed} "))
+}
+
+// Unicode takes the Kelvin sign for a k, and a long s for an s, but accounts tell them apart.
+fn without_case(address: Str) -> Text {
+  var folded = ""
+  for letter in address.chars {
+    folded.push_char(if letter is '\u{212A}' | '\u{17F}' { letter } else { unicode.fold_char(letter) })
+  }
+
+  folded
 }
 
 pub view SideEditor(order: OrderView, on.close) {
