@@ -1,16 +1,18 @@
 // Scenes in which an order changes under a screen that's already open, before its Lock or Send.
 import calls { Edit }
 import test_tabs { BrowserTab, css }
-import server/scenarios { wait }
+import server/scenarios { TestClient, wait }
 import ../share/chart { Fees }
+import ../share/sheet { Change, Sheet }
 import ./account { signed_in }
 import ./bills { at_the_till, record }
 import ./main { play }
 import ./order_screen { sheet_rows }
 import ./orders { Scene }
 import ./payments { recorded }
-import ./prices { priced_scene, set_fees }
+import ./prices { priced_scene, repricing, set_fees }
 import ./updates { edit_cut }
+import ./shop
 
 with scenarios, test_tabs
 
@@ -108,5 +110,140 @@ test "a send is stopped once just if a price rose while a choice was being saved
     }
 
     expect scene.saved().status is :sent and scene.chosen() == ["Stew meat", "Cube steaks"]
+  })
+}
+
+// ## Whatever happens in between
+
+// What's done away from the screen. `own_phone` is the same person, on another screen.
+type Elsewhere = cut | packing | there_and_back | note | fee | beef_price | own_phone
+
+fn change_elsewhere(scene: Scene, other: TestClient, same: TestClient, what: Elsewhere) {
+  (id, shown) = (scene.id, scene.saved())
+  size = shown.sheet.ground_package
+  match what {
+    :cut => other.send(Server.orders.change(id, toggle(shown.sheet, "osso-buco")))
+    :packing => other.send(Server.orders.change(id, :repack_ground(size + 1)))
+    :there_and_back => for to in [size + 1, size] {
+      other.send(Server.orders.change(id, :repack_ground(to)))
+    }
+    :note => {
+      _ = other.send(Server.orders.send(id, scene.seen(), Edit.of(shown.note, shown.note + "!")))
+    }
+    :fee => {
+      set_fees(scene.sam, Fees { cutting: shown.sheet.chart.fees.cutting + 1, slaughter: 60 })
+      signed_in("admin").send(Server.shop.update_chart(id, scene.warning()))
+    }
+    :beef_price => {
+      _ = signed_in("admin").send(repricing(scene, shown.side.beef_price + 1))
+    }
+    :own_phone => same.send(Server.orders.change(id, :repack_ground(size + 1)))
+  }
+}
+
+fn toggle(current: Sheet, cut_id: Str) -> Change {
+  if current.choice_of(cut_id) is none { :choose(cut_id, []) } else { :remove(cut_id) }
+}
+
+// What's done on the screen. A customer only ever chooses.
+type Here = choose | pay | update | raise_the_beef
+
+fn act_here(scene: Scene, tab: BrowserTab, what: Here) {
+  match what {
+    :choose => tab.click("Choose Stew meat")
+    :pay => {
+      tab.click("Bill")
+      record(tab, "5")
+    }
+    :update => if tab.is_visible("Update this order") { tab.click("Update this order") }
+    :raise_the_beef => {
+      for target in ["More", "Correct the side…"] { tab.click(target) }
+      tab.type("Beef per hanging pound ($)", "{scene.saved().side.beef_price + 2}")
+      tab.click("Save")
+    }
+  }
+}
+
+// When the change elsewhere comes.
+type Timing = during_the_save | while_offline | just_before | long_before
+type Rounds = List<(Here, Elsewhere?, Timing)> where 1 <= it.size <= 3
+
+fn play_round(scene: Scene, tab: BrowserTab, here: Here, timing: Timing, elsewhere: fn()) {
+  if timing is :while_offline { tab.set_network(:offline) }
+  if timing is not :during_the_save { elsewhere() }
+  wait(if timing is :long_before { 11m } else { 5s })
+  if timing is :during_the_save { tab.set_network(:late_request(2s), optional: true) }
+  act_here(scene, tab, here)
+  if timing is :during_the_save { elsewhere() }
+  tab.set_network(:ok)
+  wait(15s)
+  if tab.count(css("dialog")) > 0 { tab.click("Cancel") }  // That correction was stopped.
+}
+
+// Returns whether this press took effect.
+fn goes_through(scene: Scene, tab: BrowserTab, button: Str) -> Bool {
+  before = scene.saved().revision
+  tab.click(button)
+  if tab.count(css("dialog")) > 0 { tab.click("Lock it") }
+  wait(5s)
+  scene.saved().revision > before
+}
+
+test "whatever a butcher does meanwhile, a lock is stopped once just for a change elsewhere" (
+  rounds: Rounds,
+) {
+  set_time_limit(5m)
+  play(() => {
+    scene = priced_scene()
+    tab = scene.sam.open_tab("/orders/{scene.id}")
+    for (here, elsewhere, timing) in rounds {
+      if here is :update {
+        edit_cut(scene.sam, "Cube steaks", it => { it.extra += 1 })
+      }
+
+      wait(5s)
+      tab.click("Choose for them")
+      play_round(scene, tab, here, timing, () => if elsewhere is some(what) {
+        change_elsewhere(scene, scene.ann, scene.sam, what)
+      })
+    }
+
+    if rounds.any(it => it.1 is not none) {
+      expect not goes_through(scene, tab, lock) and says_it_has_changed(tab)
+      expect tab.texts(css("[role=tab][aria-selected=true]")) == ["Cut sheet"]
+    }
+
+    expect goes_through(scene, tab, lock) and scene.saved().status is :locked
+  })
+}
+
+test "whatever happens meanwhile, a send is stopped once just for a change elsewhere" (
+  rounds: Rounds,
+  is_reopened: Bool,
+) {
+  set_time_limit(5m)
+  play(() => {
+    scene = priced_scene()
+    tab = scene.ann.open_tab("/orders/{scene.id}")
+    for (_, elsewhere, timing) in rounds {
+      play_round(scene, tab, :choose, timing, () => if elsewhere is some(what) {
+        change_elsewhere(scene, scene.sam, scene.ann, what)
+      })
+    }
+
+    // This takes the Send button away, and brings a new one.
+    if is_reopened {
+      scene.lock()
+      wait(5s)
+      scene.sam.send(Server.shop.unlock(scene.id, scene.seen()))
+      wait(5s)
+    }
+
+    tab.type("Note for the butcher", "Thank you")
+    if rounds.any(it => it.1 is not none) {
+      expect not goes_through(scene, tab, send) and says_it_has_changed(tab)
+    }
+
+    expect goes_through(scene, tab, send) and scene.saved().status is :sent
   })
 }
