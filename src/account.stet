@@ -2,6 +2,7 @@
 import calls
 import server/backend { Password, Session, Tx, User }
 import ../share/joining { anyone_may_join }
+import ../share/screen { ScreenId }
 import ./access
 import ./account_mail
 import ./order { Stamp }
@@ -12,8 +13,8 @@ pub type UserName = state.UserName
 
 pub fn name_of(db: State, user_id: Str) -> Text { db.names.get(user_id) else "" }
 
-pub fn stamp(db: State, tx: Tx) -> Stamp {
-  Stamp { by: name_of(db, tx.user_id), by_id: tx.user_id, at: tx.now }
+pub fn stamp(db: State, tx: Tx, screen_id: ScreenId? = none) -> Stamp {
+  Stamp { by: name_of(db, tx.user_id), by_id: tx.user_id, at: tx.now, screen_id }
 }
 
 pub data Me { name: Text, is_butcher: Bool, is_admin: Bool }

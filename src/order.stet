@@ -9,9 +9,11 @@ import ../share/estimate
 import ../share/money { Dollars, dollars_text }
 import ../share/payments { Payment }
 import ../share/price_rises
+import ../share/screen { Screen, ScreenId }
 import ../share/sheet { Change, Sheet }
 import ../share/terms { Note, Side, Status, Step }
 import ../share/weights { Weighed, total_pounds }
+import ./edits { Edits }
 
 // `by` is the person's name, and `by_id` their account's id, which early releases didn't save.
 pub data Event { step: Step, by: Text, at: Moment, by_id: Text = "" }
@@ -32,6 +34,7 @@ pub type Order {
   pub readonly payments: List<Entry> = [],  // oldest first
   // This goes up with each change, so that nobody sends or locks an order that they haven't seen.
   pub readonly revision: Int = 0,
+  pub readonly edits: Edits = Edits {},
 }
   where total_pounds(weights) <= side.hanging,
     not status.is_weighed()
@@ -61,8 +64,8 @@ pub proof fn a_ready_order_is_weighed_line_by_line(ready: Order) {
   claim ready.weights.sum(entry => entry.pounds?.units else 0) <= ready.side.hanging.units
 }
 
-// Who is changing an order, and when, for its history.
-pub data Stamp { by: Text, by_id: Text, at: Moment }
+// Who is changing an order, when, and on which screen.
+pub data Stamp { by: Text, by_id: Text, at: Moment, screen_id: ScreenId? = none }
 
 pub fn Order.new(side: Side, offered: Chart, stamp: Stamp) -> Order {
   var opened = Order { side, sheet: Sheet(offered) }
@@ -76,6 +79,15 @@ pub fn Order.check_open(self) {
   if not @status.is_open() {
     fail calls.forbidden("The butcher has locked this order, so that change wasn't saved.")
       .with_code("locked")
+  }
+}
+
+// A caller with no screen has only the check of the revision that they name.
+pub fn Order.check_not_edited_elsewhere(self, by_id: Str, screen: Screen?) {
+  if screen is some(open) and @edits.latest_outside(by_id, open.id) > open.since {
+    fail calls.invalid(
+      "That wasn't saved, because this has changed since you opened it. Please check it and try again."
+    ).with_code("changed_elsewhere")
   }
 }
 
@@ -104,6 +116,7 @@ pub fn Order.add_cuts_from(edit self, earlier: Sheet, stamp: Stamp) -> Additions
     status: @status,
     history: @history,
     revision: @revision,
+    edits: @edits,
   })
 
   claim if succeeds {
@@ -134,6 +147,7 @@ fn Order.set_choices(edit self, changed: Sheet, stamp: Stamp) {
   @sheet = changed
   @status = :choosing
   @log(:changed, stamp)
+  @note_edit(stamp)
 }
 
 pub fn Order.send(edit self, note: Note, stamp: Stamp) {
@@ -145,9 +159,11 @@ pub fn Order.send(edit self, note: Note, stamp: Stamp) {
   claim identical(@sheet, old @sheet) and identical(@side, old @side)
 
   @check_open()
+  is_edit = note != @note
   @note = note
   @status = :sent
   @log(:sent, stamp)
+  if is_edit { @note_edit(stamp) }
 }
 
 pub fn Order.update_chart(edit self, newer: Chart, stamp: Stamp) {
@@ -189,10 +205,8 @@ pub fn Order.update_chart(edit self, newer: Chart, stamp: Stamp) {
   lost_cuts = @sheet.lost_in(moved).map(cut => Text(cut.name))
   altered_cuts = @sheet.altered_in(moved)
   rises = price_rises.between(@sheet, moved)
-  if not (lost_cuts.is_empty() and altered_cuts.is_empty() and rises.is_empty()) {
-    @status = :choosing
-  }
-
+  is_edit = not (lost_cuts.is_empty() and altered_cuts.is_empty() and rises.is_empty())
+  if is_edit { @status = :choosing }
   @sheet = moved
   step: Step = if not rises.is_empty() {
     :prices_raised(lost_cuts, altered_cuts, rises)
@@ -203,6 +217,7 @@ pub fn Order.update_chart(edit self, newer: Chart, stamp: Stamp) {
   }
 
   @log(step, stamp)
+  if is_edit { @note_edit(stamp) }
 }
 
 // This works on a locked order too, since a slip may only come to light at the cutting table.
@@ -234,6 +249,7 @@ pub fn Order.correct_side(edit self, side: Side, stamp: Stamp) {
   if rise is some(raised) {
     @status = :choosing
     @log(:beef_price_raised(raised), stamp)
+    @note_edit(stamp)
   } else {
     @log(:corrected, stamp)
   }
@@ -376,4 +392,9 @@ fn Order.log(edit self, step: Step, stamp: Stamp) {
 
   @history.push(Event { step, by: stamp.by, by_id: stamp.by_id, at: stamp.at })
   @revision += 1
+}
+
+// Call this after `log`, which gives the edit its revision.
+fn Order.note_edit(edit self, stamp: Stamp) {
+  @edits = @edits.after(stamp.by_id, stamp.screen_id, @revision)
 }

@@ -41,6 +41,7 @@ pub data Forged {
   history: List<Event>,
   payments: List<Entry>,
   revision: Int,
+  edits: Edits,
 }
 
 // The revision goes up, unless the edit says otherwise.
@@ -54,6 +55,7 @@ pub fn forged(from: Order, make_edit: fn(edit Forged)) -> Order {
     history: from.history,
     payments: from.payments,
     revision: from.revision + 1,
+    edits: from.edits,
   }
 
   make_edit(edit parts)
@@ -66,9 +68,20 @@ pub fn forged(from: Order, make_edit: fn(edit Forged)) -> Order {
     history,
     payments: paid,
     revision,
+    edits: edited,
   } = parts
 
-  Order { side, sheet: cut_sheet, note, status, weights: real, history, payments: paid, revision }
+  Order {
+    side,
+    sheet: cut_sheet,
+    note,
+    status,
+    weights: real,
+    history,
+    payments: paid,
+    revision,
+    edits: edited,
+  }
 }
 
 test "a side's usable weight is rounded down" { expect side_tagged("41").usable() == 248.3 }

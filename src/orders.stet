@@ -5,6 +5,7 @@ import server/backend { Tx, User }
 import ../share/additions { Additions }
 import ../share/measures { Name }
 import ../share/payments { Payment }
+import ../share/screen { Screen, ScreenId }
 import ../share/sheet { Change, Sheet }
 import ../share/terms { Note, Side, Status, Step, Tag }
 import ../share/weights { Weighed }
@@ -64,9 +65,16 @@ export query one(user: User, db: State, id: Text) -> OrderView {
 }
 
 // This needs no revision. Each change names just what it touches, so those from two devices merge.
-export mutation change(user: User, edit db: State, edit tx: Tx, id: Text, change: Change) {
+export mutation change(
+  user: User,
+  edit db: State,
+  edit tx: Tx,
+  id: Text,
+  change: Change,
+  screen_id: ScreenId? = none,
+) {
   var found = access.find(db, user, id)
-  found.order.change_sheet(change, account.stamp(db, tx))
+  found.order.change_sheet(change, account.stamp(db, tx, screen_id))
   access.save(edit db, found)
 }
 
@@ -92,6 +100,7 @@ export mutation add_last_time(
   edit tx: Tx,
   id: Text,
   seen: Seen<LastTime>,
+  screen_id: ScreenId? = none,
 ) -> Additions {
   claim order_mail.tell never called
 
@@ -100,7 +109,7 @@ export mutation add_last_time(
   earlier = access.last_time(db, user, found)
     else fail calls.invalid("There's no earlier order to add the cuts from.")
   seen.check_unchanged(LastTime(earlier))
-  told = found.order.add_cuts_from(earlier.order.sheet, account.stamp(db, tx))
+  told = found.order.add_cuts_from(earlier.order.sheet, account.stamp(db, tx, screen_id))
   access.save(edit db, found)
   told
 }
@@ -112,12 +121,14 @@ export mutation send(
   id: Text,
   seen_revision: Seen<Int>,
   note: Edit<Note>,
+  screen: Screen? = none,
 ) -> Note {
   var found = access.find(db, user, id)
   found.order.check_open()  // This comes first, since a lock is the more useful thing to be told.
   seen_revision.check_unchanged(found.order.revision)
+  found.order.check_not_edited_elsewhere(user.id, screen)
   new_note = note.over(found.order.note)
-  found.order.send(new_note, account.stamp(db, tx))
+  found.order.send(new_note, account.stamp(db, tx, screen?.id))
   access.save(edit db, found)
   new_note
 }

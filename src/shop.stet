@@ -5,6 +5,7 @@ import server/private_rows { Private }
 import ../share/money { Dollars, dollars_text }
 import ../share/payments { Payment }
 import ../share/price_rises { Rise }
+import ../share/screen { Screen, ScreenId }
 import ../share/terms { Side, Status }
 import ../share/update_warning { UpdateWarning }
 import ../share/weights { Weighed }
@@ -39,7 +40,8 @@ export query total_owed(staff: Staff, db: State) -> Dollars { access.total_owed(
 // Anyone can take any name, so this is what says whose an order is.
 export query customer_address(staff: Staff, id: Text) -> Text {
   found = access.find(database.state(), User.of_staff(staff), id)
-  database.members().get(found.customer_id)?.name else panic("a customer with an order isn't deleted")
+  database.members().get(found.customer_id)?.name
+    else panic("a customer with an order isn't deleted")
 }
 
 // Returns the new order's id.
@@ -75,6 +77,7 @@ export mutation correct_side(
   warned_of: Seen<Rise?>,
   // allow(mass-assignment): A butcher may set all of a side.
   change: Edit<Side>,
+  screen_id: ScreenId? = none,
 ) -> Side {
   // The customer gets one letter if the warning named a rise, and otherwise none.
   claim if succeeds {
@@ -89,7 +92,7 @@ export mutation correct_side(
   side = change.over(found.order.side)
   check_side_is_free(db, id, side)
   rise = price_rises.of_beef(found.order.side.beef_price, side.beef_price)
-  found.order.correct_side(side, account.stamp(db, tx))
+  found.order.correct_side(side, account.stamp(db, tx, screen_id))
 
   // This comes second, since a lock is the more useful thing to be told.
   warned_of.check_unchanged(rise)
@@ -104,6 +107,7 @@ export mutation update_chart(
   edit tx: Tx,
   id: Text,
   seen: Seen<UpdateWarning>,
+  screen_id: ScreenId? = none,
 ) {
   // The customer gets one letter if the warning named a cut or a price, and otherwise none.
   claim if succeeds {
@@ -124,7 +128,7 @@ export mutation update_chart(
   var found = access.find(db, User.of_staff(staff), id)
   warning = UpdateWarning(found.order.revision, found.order.sheet, db.chart)
   seen.check_unchanged(warning)
-  found.order.update_chart(db.chart, account.stamp(db, tx))
+  found.order.update_chart(db.chart, account.stamp(db, tx, screen_id))
   if not warning.is_harmless() {
     order_mail.tell(edit tx, found.customer_id, id, news_of(warning))
   }
@@ -170,8 +174,10 @@ export mutation lock(
   edit tx: Tx,
   id: Text,
   seen_revision: Seen<Int>,
+  screen: Screen? = none,
 ) {
   var found = as_seen(db, staff, id, seen_revision)
+  found.order.check_not_edited_elsewhere(staff.id, screen)
   found.order.lock(account.stamp(db, tx))
   access.save(edit db, found)
 }

@@ -3,9 +3,12 @@ import calls { Edit }
 import test_tabs { BrowserTab, css }
 import server/scenarios { TestClient, wait }
 import ../share/chart { Fees }
+import ../share/measures { Pounds }
+import ../share/screen { Screen }
 import ../share/sheet { Change, Sheet }
 import ./account { signed_in }
 import ./bills { at_the_till, record }
+import ./last_time { last_years, this_years }
 import ./main { play }
 import ./order_screen { sheet_rows }
 import ./orders { Scene }
@@ -88,9 +91,67 @@ test "a lock isn't stopped by the butcher's own payment that's still being saved
     tab = at_the_till(scene)
     tab.set_network(:late_request(2s))
     record(tab, "500")
-    tab.click(lock)
+    expect tab.is_disabled(lock)
     wait(15s)
+    tab.click(lock)
     expect recorded(scene) == [500] and scene.saved().status is :locked
+  })
+}
+
+test "a butcher's own cuts from last time, note, lock and unlock stop nothing" {
+  play(() => {
+    scene = this_years(last_years())
+    tab = scene.sam.open_tab("/orders/{scene.id}")
+    tab.click("Choose for them")
+    tab.click("Add the cuts from last time")
+    tab.type("Note for the butcher", "By phone")
+    for button in [send, lock, "Unlock", send, lock] { expect goes_through(scene, tab, button) }
+  })
+}
+
+test "a lock is stopped only once for a change that overtakes it, and a double click counts as one" {
+  play(() => {
+    scene = priced_scene()
+    tab = at_the_till(scene)
+    is_overtaken = each(true, false)
+    if is_overtaken {
+      tab.set_network(:late_request(2s))
+      tab.click(lock)
+    }
+
+    ann_adds_stew_meat(scene)
+    wait(15s)
+    if not is_overtaken { tab.double_click(lock) }
+    expect scene.saved().status is :sent and tab.is_visible("No liver")
+    expect goes_through(scene, tab, lock)
+  })
+}
+
+test "a lock that fails in an outage doesn't use up its stop" {
+  play(() => {
+    scene = priced_scene()
+    tab = at_the_till(scene)
+    play_round(scene, tab, :pay, :during_the_save, () => ann_adds_stew_meat(scene))
+    tab.set_network(:offline)
+    tab.click(lock)
+    wait(1m)
+    tab.set_network(:ok)
+    wait(15s)
+    expect not goes_through(scene, tab, lock) and tab.is_visible("No liver")
+    expect goes_through(scene, tab, lock)
+  })
+}
+
+test "a customer can't pass an edit off as the butcher's, even with the id of his screen" {
+  play(() => {
+    scene = priced_scene()
+    screen = Screen { id: "till", since: scene.saved().revision }
+    for (client, size) in [(copy scene.ann, 2), (copy scene.sam, 3)] {
+      client.send(Server.orders.change(scene.id, :repack_ground(Pounds(size)), screen.id))
+    }
+
+    expect scene.sam.send(Server.shop.lock(scene.id, scene.seen(), screen)) fails e
+      and e.code == "changed_elsewhere"
   })
 }
 

@@ -4,6 +4,7 @@ import icons { Icon }
 import widgets/dialog
 import widgets/tabs
 import ../../share/money { dollars_text }
+import ../../share/screen { Screen }
 import ../../share/terms { Status }
 import ../../src/orders { LastTime, OrderView }
 import ../../src/shop
@@ -12,10 +13,13 @@ import ./choosing { Choosing }
 import ./cut_sheet { CutSheet }
 import ./order_menu { ChartUpdate, OrderMenu }
 import ./payment_form { PaymentForm }
+import ./this_screen
 import ./weights_form { WeightsForm }
 
-pub view OrderButtons(order: OrderView) {
+// `on.stop` hears that a Lock was stopped, because the order has changed.
+pub view OrderButtons(order: OrderView, screen: Screen, on.stop) {
   live decision = calls.deciding_on(order.revision)
+  live is_saving = this_screen.is_saving or not Server.orders.send.pending.is_empty()
 
   fn lock() {
     if order.status is :choosing {
@@ -23,7 +27,10 @@ pub view OrderButtons(order: OrderView) {
       if not await dialog.confirm("Lock this order?", detail, accept: "Lock it") { return }
     }
 
-    await Server.shop.lock(order.id, @decision.seen)
+    await Server.shop.lock(order.id, @decision.seen, screen) catch error {
+      if this_screen.is_stop(error) { await on.stop() }
+      fail error
+    }
   }
 
   fn collect() {
@@ -41,7 +48,7 @@ pub view OrderButtons(order: OrderView) {
     if not order.status.is_weighed() { <OrderMenu order={order}/> }
     <button class="ghost" on.click={Window.print()}><Icon name={icons.printer}/>"Print"</button>
     match order.status {
-      :choosing | :sent => <button class="primary" on.click={await lock()}>
+      :choosing | :sent => <button class="primary" disabled={@is_saving} on.click={await lock()}>
         <Icon name={icons.lock}/>"Lock the order"
       </button>
       :locked => <button on.click={await Server.shop.unlock(order.id, @decision.seen)}>
@@ -59,11 +66,11 @@ pub view OrderButtons(order: OrderView) {
   </div>
 }
 
-table Tab   | title: Str {
-  cut_sheet | "Cut sheet"
-  choices   | "Choose for them"
-  weights   | "Real weights"
-  bill      | "Bill"
+pub table Tab | title: Str {
+  cut_sheet   | "Cut sheet"
+  choices     | "Choose for them"
+  weights     | "Real weights"
+  bill        | "Bill"
 }
 
 table tabs_for(status: Status) -> List<Tab> {
@@ -72,9 +79,13 @@ table tabs_for(status: Status) -> List<Tab> {
   :collected         => [:cut_sheet, :bill]
 }
 
-pub view OrderTabs(order: OrderView, last_time: LastTime?) {
-  var picked = Tab.cut_sheet
-
+pub view OrderTabs(
+  order: OrderView,
+  last_time: LastTime?,
+  screen: Screen,
+  edit picked: Tab,
+  on.stop,
+) {
   // The tab that was picked may have gone, as when another butcher locks the order.
   live offered = tabs_for(order.status)
   live shown = if @offered.has(@picked) { @picked } else { Tab.cut_sheet }
@@ -93,7 +104,12 @@ pub view OrderTabs(order: OrderView, last_time: LastTime?) {
   <tabs.Panel id="order">
     match @shown {
       :cut_sheet => <CutSheet order={order}/>
-      :choices => <Choosing order={order} last_time={last_time}/>
+      :choices => <Choosing
+        order={order}
+        last_time={last_time}
+        screen={screen}
+        on.stop={await on.stop()}
+      />
       :weights => <WeightsForm order={order}/>
       :bill => <div class="workbench">
         <BillView order={order} billed={bill_for(order, order.sheet)}/>

@@ -5,15 +5,18 @@ import editing { Draft }
 import locale
 import widgets/toasts
 import ../../share/money { dollars_text }
+import ../../share/screen { Screen }
 import ../../share/sheet { Change, Sheet }
 import ../../src/orders { LastTime, OrderView }
 import ./bill_view { BillView, bill_for }
 import ./last_time { AddLastTime }
 import ./picker { Picker }
 import ./sheet_table { SheetTable }
+import ./this_screen
 import ./wording
 
-pub view Choosing(order: OrderView, last_time: LastTime?) {
+// `on.stop` hears that a Send was stopped, because the order has changed.
+pub view Choosing(order: OrderView, last_time: LastTime?, screen: Screen, on.stop) {
   live unsaved =
     changes_to(order.id, Server.orders.change.pending.map(call => (call.args.id, call.args.change)))
   live current = with_changes(order.sheet, @unsaved)
@@ -26,7 +29,7 @@ pub view Choosing(order: OrderView, last_time: LastTime?) {
   <Picker
     current={@current}
     usable={order.side.usable()}
-    on.change={Server.orders.change(order.id, value)}
+    on.change={Server.orders.change(order.id, value, screen.id)}
   >
     view actions() {
       if not @billed.lines.is_empty() {
@@ -45,7 +48,7 @@ pub view Choosing(order: OrderView, last_time: LastTime?) {
       <h2 class="serif">"Review and send"</h2>
       <SheetTable current={@current} usable={order.side.usable()}/>
       <BillView order={order} billed={@billed} class="screen-only"/>
-      <SendForm order={order} is_saving={@is_saving}/>
+      <SendForm order={order} screen={screen} on.stop={await on.stop()}/>
     </section>
   </Picker>
 }
@@ -85,7 +88,7 @@ fn with_changes(saved: Sheet, changes: [Change]) -> Sheet {
 }
 
 // The note goes with the order, so that there's no second button to forget.
-view SendForm(order: OrderView, is_saving: Bool) {
+view SendForm(order: OrderView, screen: Screen, on.stop) {
   var draft = Draft.of(order.note)
   live decision = calls.deciding_on(order.revision)
   live is_sent = order.status is :sent and @draft.text() == order.note
@@ -94,7 +97,11 @@ view SendForm(order: OrderView, is_saving: Bool) {
     edits={edit @draft}
     key={order.id}
     on.submit={
-      await Server.orders.send(order.id, @decision.seen, form)
+      await Server.orders.send(order.id, @decision.seen, form, screen: screen) catch error {
+        if this_screen.is_stop(error) { await on.stop() }
+        fail error
+      }
+
       toasts.show("The order has been sent.", kind: :success)
     }
   >
@@ -108,7 +115,7 @@ view SendForm(order: OrderView, is_saving: Bool) {
     </label>
     <drafts.Autosave name="note"/>
     <footer>
-      <button class="primary" disabled={is_saving or @is_sent}>
+      <button class="primary" disabled={this_screen.is_saving or @is_sent}>
         if @is_sent { "Sent to the butcher" } else { "Send to the butcher" }
       </button>
     </footer>

@@ -4,6 +4,7 @@ import icons { Icon }
 import locale
 import ../../share/additions { Additions }
 import ../../src/orders { LastTime }
+import ./this_screen
 import ./wording
 
 pub view AddLastTime(id: Str, earlier: LastTime) {
@@ -13,7 +14,7 @@ pub view AddLastTime(id: Str, earlier: LastTime) {
     @told = none
 
     // allow(unchecked-edit): The order is named beside the button, and a press takes nothing away.
-    @told = await Server.orders.add_last_time(id, Seen.of(earlier))
+    @told = await Server.orders.add_last_time(id, Seen.of(earlier), this_screen.id)
   }
 
   <div class="last-time screen-only">

@@ -9,6 +9,7 @@ import ../../src/charts
 import ../../src/orders { OrderView }
 import ../../src/shop
 import ./side_form { SideEditor }
+import ./this_screen
 import ./wording
 
 pub view OrderMenu(order: OrderView) {
@@ -72,7 +73,10 @@ view Warning(id: Str, shown: UpdateWarning) {
           {wording.customer_is_told}
         }
       </span>
-      <button class="small" on.click={await Server.shop.update_chart(id, @decision.seen)}>
+      <button
+        class="small"
+        on.click={await Server.shop.update_chart(id, @decision.seen, this_screen.id)}
+      >
         "Update this order"
       </button>
     </div>

@@ -1,20 +1,27 @@
 // One order. Its customer chooses cuts here until it's locked, and then follows it.
 import locale
+import ../../share/screen { Screen }
 import ../../src/account
 import ../../src/orders { OrderView }
 import ../../src/shop
 import ./bill_view { BillView, bill_for }
-import ./butchers_order { OrderButtons, OrderTabs }
+import ./butchers_order { OrderButtons, OrderTabs, Tab }
 import ./choosing { Choosing }
 import ./cut_sheet { CutSheet }
 import ./layout { Shell }
 import ./progress { ButchersNextStep, NextStep, Progress }
+import ./this_screen
 import ./wording
 
 view OrderScreen(id: Text) at "/orders/{id}" in Shell {
   live me = await Server.account.me()
   live order = await Server.orders.one(id)
   live last_time = await Server.orders.last_time(id)
+  var screen = Screen { id: this_screen.id, since: @order.revision }
+  var picked = Tab.cut_sheet
+
+  // The person has been told that the order has changed, which covers all that's now shown.
+  fn note_stop() { @screen.since = @order.revision }
 
   <title>"Tag {@order.side.tag}, for {@order.customer}"</title>
   <header>
@@ -25,7 +32,16 @@ view OrderScreen(id: Text) at "/orders/{id}" in Shell {
       </h1>
       <p>{wording.side_text(@order.side)}</p>
     </hgroup>
-    if @me.is_butcher { <OrderButtons order={@order}/> }
+    if @me.is_butcher {
+      <OrderButtons
+        order={@order}
+        screen={@screen}
+        on.stop={
+          note_stop()
+          @picked = :cut_sheet
+        }
+      />
+    }
   </header>
   <div class="workbench order-summary">
     <div class="stack">
@@ -39,9 +55,15 @@ view OrderScreen(id: Text) at "/orders/{id}" in Shell {
     <Facts order={@order}/>
   </div>
   if @me.is_butcher {
-    <OrderTabs order={@order} last_time={@last_time}/>
+    <OrderTabs
+      order={@order}
+      last_time={@last_time}
+      screen={@screen}
+      picked={edit @picked}
+      on.stop={note_stop()}
+    />
   } else if @order.status.is_open() {
-    <Choosing order={@order} last_time={@last_time}/>
+    <Choosing order={@order} last_time={@last_time} screen={@screen} on.stop={note_stop()}/>
   } else {
     <CutSheet order={@order}>
       <BillView order={@order} billed={bill_for(@order, @order.sheet)} class="screen-only"/>

@@ -13,6 +13,7 @@ import ../../src/orders { OrderView }
 import ../../src/people { Person }
 import ../../src/shop
 import ./layout { Field }
+import ./this_screen
 import ./wording
 
 pub view NewOrder(on.close) {
@@ -59,7 +60,9 @@ fn choices_for(everyone: [Person], search: Str) -> List<Option> {
   choices = everyone
     .filter(person => not person.is_disabled)
     .map(person => Option { value: person.id, label: "{person.email} ({person.name})" })
-  if not search.has('@') { return choices.filter(it => text_search.contains(it.label, search)) }
+  if not search.has('@') {
+    return choices.filter(it => text_search.contains(it.label, search))
+  }
 
   // An address has no space in it, so the space after one shows that all of it was typed.
   typed = without_case(unicode.trim(search))
@@ -72,7 +75,9 @@ fn choices_for(everyone: [Person], search: Str) -> List<Option> {
 fn without_case(address: Str) -> Text {
   var folded = ""
   for letter in address.chars {
-    folded.push_char(if letter is '\u{212A}' | '\u{17F}' { letter } else { unicode.fold_char(letter) })
+    folded.push_char(
+      if letter is '\u{212A}' | '\u{17F}' { letter } else { unicode.fold_char(letter) }
+    )
   }
 
   folded
@@ -95,7 +100,7 @@ pub view SideEditor(order: OrderView, on.close) {
       key={order.id}
       on.submit={
         // allow(unchecked-edit): The warning follows what's typed, and the form stops a stale side.
-        await Server.shop.correct_side(order.id, Seen.of(@rise), form)
+        await Server.shop.correct_side(order.id, Seen.of(@rise), form, screen_id: this_screen.id)
         await on.close()
       }
     >
