@@ -1,12 +1,13 @@
 // Scenes in which a butcher picks the customer for a new order.
 import test_tabs { BrowserTab, css }
 import unicode
-import server/scenarios { TestClient }
+import server/scenarios { TestClient, wait }
 import ./account { joined }
 import ./main { play }
+import ./orders { Scene }
 import ./people { invited }
 import ./charts
-import ./orders
+import ./shop
 
 with scenarios, test_tabs
 
@@ -78,6 +79,22 @@ test "an address doesn't offer one that has a Kelvin sign for its k, or a long s
     }
 
     expect offered(opening(sam), " KRISTI@example.com ") == ["kristi@example.com"]
+  })
+}
+
+test "an order's page shows the address after an outage too, and only to a butcher" {
+  play(() => {
+    scene = Scene()
+    tab = scene.sam.open_tab("/")
+    tab.set_network(:lost_request(100), only: "/_calls/shop/customer_address")
+    tab.click("ann")
+    wait(1m)
+    expect not tab.is_visible("ann@example.com")
+    tab.set_network(:ok)
+    wait(15s)
+    expect tab.is_visible("ann@example.com")
+    expect joined("bo").send(Server.shop.customer_address(scene.id)) fails e
+      and e.kind is :forbidden
   })
 }
 

@@ -72,9 +72,19 @@ view OrderScreen(id: Text) at "/orders/{id}" in Shell {
 }
 
 view CustomerAddress(id: Str) {
-  live address = Server.shop.customer_address(id)
+  var address = ""
 
-  <p class="address">{@address else ""}</p>
+  // An address doesn't change, and as a live value it would be asked for every two seconds.
+  task load {
+    while @address.is_empty() {
+      @address = await Server.shop.customer_address(id) catch _ {
+        await sleep(5s)
+        continue
+      }
+    }
+  }
+
+  <p class="address">{@address}</p>
 }
 
 view Facts(order: OrderView) {
