@@ -1,13 +1,19 @@
 // Scenes in which a butcher mends an order.
 import calls { Edit, Seen }
-import test_tabs { css }
+import test_tabs { BrowserTab, css }
 import server/scenarios { TestClient, wait }
 import ../share/chart_details { CutDetails }
+import ../share/terms { Side, Status }
+import ../share/weights { Weighed }
 import ./account { signed_in }
+import ./bills { total }
+import ./board { board_rows }
 import ./charts { cut_named }
 import ./main { play }
+import ./order_mail { after_the_mail, letters_since }
 import ./order_screen { sheet_rows }
 import ./orders { Scene }
+import ./prices { priced_scene }
 import ./shop
 
 with scenarios, test_tabs
@@ -28,6 +34,100 @@ test "a corrected weight changes the customer's estimate" {
       "Ground beef 1.0 lb each | 286.8 | 287",
       "Total | 310.0 | 297",
     ]
+  })
+}
+
+fn correct(tab: BrowserTab, field: Str, figure: Str) {
+  for target in ["More", "Correct the side…"] { tab.click(target) }
+  tab.type(field, figure)
+  tab.click("Save")
+}
+
+const hanging_field = "Hanging weight (lb)"
+const beef_field = "Beef per hanging pound ($)"
+
+// Ann's side was entered as 1,401.3 lb for 401.3, and her order is ready.
+fn mistyped_scene() -> Scene {
+  scene = priced_scene(hanging: 1401.3)
+  scene.lock()
+  real: List<Weighed> = [
+    Weighed { id: "cube-steaks", pounds: 10, packages: 10 },
+    Weighed { id: "ground", pounds: 240, packages: 240 },
+  ]
+
+  _ = scene.sam.send(Server.shop.weigh(scene.id, Edit.of(scene.saved().weights, real), true))
+  scene
+}
+
+test "a ready order's side is corrected on the same terms as a locked one's" {
+  set_time_limit(2m)
+  play(() => {
+    scene = mistyped_scene()
+    (ready, since, tab) =
+      (scene.saved(), after_the_mail(), scene.sam.open_tab("/orders/{scene.id}"))
+    expect total(scene) == "$7,354.27"
+    correct(tab, hanging_field, "401.3")
+    expect total(scene) == "$2,154.27"
+    expect tab.texts(css(".history li"))[0].starts_with(
+      "sam corrected the side's details, which changed the hanging weight from 1,401.3 lb to 401.3 lb"
+    )
+
+    board = scene.sam.open_tab("/")
+    expect board_rows(board)[0].ends_with("Ready | 1 | 248.8 | Owed $2,154.27")
+    expect board.texts(css(".stats dd"))[4] == "$2,154.27"
+
+    correct(tab, beef_field, "4.00")
+    for (field, figure, refusal) in [
+      (beef_field, "4.25", "This order is locked, so its price can't be raised."),
+      (hanging_field, "249.9", "250.0 lb have already been cut from this side."),
+    ] {
+      correct(tab, field, figure)
+      expect tab.has_text(css("dialog"), refusal)
+      tab.click("Cancel")
+    }
+
+    expect total(scene) == "$2,053.94" and letters_since(since) == 0
+    expect scene.saved().status is :ready and scene.saved().weights == ready.weights
+  })
+}
+
+test "a picked-up order's side is fixed until the pickup is undone" {
+  play(() => {
+    scene = mistyped_scene()
+    scene.sam.send(Server.shop.collect(scene.id, scene.seen()))
+    (was, tab) = (scene.saved(), scene.sam.open_tab("/orders/{scene.id}"))
+    side = was.side
+    for wanted in [
+      Side { ..side, hanging: 401.3 },
+      Side { ..side, beef_price: 4 },
+      Side { ..side, tag: "14" },
+    ] {
+      correction = Server.shop.correct_side(scene.id, Seen.of(none), Edit.of(side, wanted))
+      expect scene.sam.send(correction) fails e and e.message.contains("undo the pickup")
+    }
+
+    expect scene.saved() == was and not tab.is_visible("More")
+    tab.click("Undo the pickup")
+    correct(tab, hanging_field, "401.3")
+    expect total(scene) == "$2,154.27"
+  })
+}
+
+test "the history gives both hanging weights at any status, and a rise that comes with them" {
+  play(() => {
+    (scene, status) = (priced_scene(), each(Status.sent, Status.locked))
+    if status is :locked { scene.lock() }
+    tab = scene.sam.open_tab("/orders/{scene.id}")
+    correct(tab, "Farm", "Dale Farm")
+    expect not tab.texts(css(".history li"))[0].contains("which")
+
+    for target in ["More", "Correct the side…"] { tab.click(target) }
+    tab.type(hanging_field, "410")
+    if status is :sent { tab.type(beef_field, "4.50") }
+    tab.click("Save")
+    line = tab.texts(css(".history li"))[0]
+    expect line.contains("changed the hanging weight from 401.3 lb to 410.0 lb")
+    expect line.contains(", and raised the beef's price from $4.25 to $4.50") == (status is :sent)
   })
 }
 

@@ -5,7 +5,7 @@ import server/scenarios { TestClient, wait }
 import ../share/chart { Fees }
 import ../share/money { Price }
 import ../share/price_rises
-import ../share/terms { Side }
+import ../share/terms { HangingWeight, Side }
 import ./account { joined, signed_in }
 import ./bills { total }
 import ./charts { cut_named, enter_small_chart }
@@ -27,12 +27,12 @@ pub fn set_fees(butcher: TestClient, fees: Fees) {
 }
 
 // Where the ticket's cases start. Ann has sent an order for 9.4 pounds of cube steaks.
-pub fn priced_scene() -> Scene {
+pub fn priced_scene(hanging: HangingWeight = 401.3) -> Scene {
   ((sam, _), ann) = (invited("sam", :butcher), joined("ann"))
   sam.send(Server.charts.load_standard())
   set_fees(sam, Fees { cutting: 0.95, slaughter: 60 })
   edit_cut(sam, "Cube steaks", it => { it.extra = 0.75 })
-  side = Side { ..side_tagged("41"), hanging: 401.3, beef_price: 4.25 }
+  side = Side { ..side_tagged("41"), hanging, beef_price: 4.25 }
   scene = Scene { sam, ann, id: sam.send(Server.shop.open(id_of(sam, "ann"), side)) }
   send_with(scene, ["Cube steaks"])
   scene
