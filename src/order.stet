@@ -222,6 +222,14 @@ pub fn Order.update_chart(edit self, newer: Chart, stamp: Stamp) {
 
 // This works on a locked order too, since a slip may only come to light at the cutting table.
 pub fn Order.correct_side(edit self, side: Side, stamp: Stamp) {
+  // Until the pickup any slip can be put right, short of raising a price that's been locked in, or
+  // making the side lighter than what's been cut from it.
+  claim succeeds
+    == (old @status is not :collected
+      and total_pounds(old @weights) <= side.hanging
+      and ((old @status is :choosing | :sent) or side.beef_price <= old @side.beef_price))
+  claim @weights == old @weights
+
   // The order is unsent if the beef's price rises, and never otherwise.
   claim if succeeds {
     @side == side
