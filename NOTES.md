@@ -44,7 +44,8 @@ The ticket is silent on these, so each has the answer that the app gives today.
 - What's to be cut never changes while an order is locked, even for a butcher.
 - An order isn't ready until every line has its real weight, and those never come to more than the side weighed.
 - Real weights aren't saved if a line has both figures and just one of them is zero. An order that was saved with such a line still opens, and can be picked up.
-- An order isn't reopened while it has a real weight. Its side is fixed once it's ready, and so are its weights while it's picked up.
+- An order isn't reopened while it has a real weight. Its side and its weights are fixed while it's picked up.
+- No correction raises a locked or ready order's price, or changes a picked-up order.
 
 **The admin** is a butcher who also gives out roles. Anyone can join as a customer.
 
@@ -76,7 +77,8 @@ The ticket is silent on these, so each has the answer that the app gives today.
 - A chosen roast or pack keeps its package size when its usual weight changes. A steak's package count follows its new weight.
 - An altered cut keeps its packing if that still suits it, and otherwise gets the usual.
 - The butcher's warning, the history and a notice on the order's page name the cuts that are taken off, then those that are altered, with any new name or reset packing, and then each price that rises, with its old and new figures. The notice stays until the customer sends the order themselves. If the warning has gone out of date, the update is stopped.
-- A butcher can correct a side's details until the order is ready, even while it's locked, apart from raising its price. Canceling an order deletes it, and only works while it isn't locked and everything paid has been refunded.
+- A butcher can correct a side's details unless the order is picked up. One that's locked or ready stays so, with no email, and its side can't be made lighter than its real weights. If the hanging weight changes, the history gives both figures.
+- Canceling an order deletes it, and only works while it isn't locked and everything paid has been refunded.
 - Someone who has an order can be disabled, but not deleted.
 - A customer is emailed once, with a link to their order, when it's opened, unlocked or ready, and when an update takes off or alters a chosen cut or a price rises, even if they hadn't sent it. If it's canceled, the link is to their own orders, which for a butcher is the board. An email holds no details of the order, so no amounts, and a refused action sends none.
 
@@ -96,7 +98,7 @@ The ticket is silent on these, so each has the answer that the app gives today.
 - An order with no charges and no payments shows no bill. The board leaves its balance blank, and not "Paid in full", and sorts it last either way.
 - A price *rises* when an update raises either fee or the extra of a chosen cut that it keeps, or a correction raises the beef's price, even if the total falls. A lower price, or a higher extra on any other cut, unsends nothing and emails nobody.
 - A first price is a rise, from $0.00. So pricing an order that was saved without prices unsends it and emails its customer, and is refused once it's locked.
-- A correction that raises the beef's price is warned of in its form, and is stopped if the side has changed since. Once the order is locked it's refused, but the price can be lowered until the order is ready.
+- A correction that raises the beef's price is warned of in its form, and is stopped if the side has changed since. Once the order is locked it's refused, but the price can be lowered until the order is picked up.
 
 ### Payments
 - A butcher records a payment or a refund of $0.01 to $99,999.99 at any status, with an optional memo of up to 60 characters. No money moves through the portal.

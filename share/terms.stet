@@ -64,6 +64,8 @@ pub type Step =
   | prices_raised(lost_cuts: List<Text>, altered_cuts: List<Alteration>, rises: List<Rise>)
   // A correction of the side that raises the beef's price.
   | beef_price_raised(Rise)
+  // A correction that changes the hanging weight, whatever else it does.
+  | weight_corrected(from: HangingWeight, to: HangingWeight, rise: Rise?)
   | changed
   | sent
   | locked
@@ -86,6 +88,6 @@ pub table Step.altered_cuts(self) -> List<Alteration> {
 
 pub table Step.rises(self) -> List<Rise> {
   :prices_raised(_, _, rises) => rises
-  :beef_price_raised(rise)    => [rise]
+  :beef_price_raised(rise) or :weight_corrected(_, _, some(rise)) => [rise]
   _                           => []
 }

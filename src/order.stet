@@ -220,7 +220,8 @@ pub fn Order.update_chart(edit self, newer: Chart, stamp: Stamp) {
   if is_edit { @note_edit(stamp) }
 }
 
-// This works on a locked order too, since a slip may only come to light at the cutting table.
+// This works until the pickup, since a slip may only come to light at the cutting table or the
+// till.
 pub fn Order.correct_side(edit self, side: Side, stamp: Stamp) {
   // Until the pickup any slip can be put right, short of raising a price that's been locked in, or
   // making the side lighter than what's been cut from it.
@@ -236,8 +237,14 @@ pub fn Order.correct_side(edit self, side: Side, stamp: Stamp) {
       and @status == if side.beef_price > old @side.beef_price { :choosing } else { old @status }
   }
 
-  if @status.is_weighed() {
-    fail calls.invalid("This side has already been cut and weighed.")
+  claim if succeeds and side.hanging != old @side.hanging {
+    @history.last()?.step is some(:weight_corrected(from, to, _))
+      and from == old @side.hanging
+      and to == side.hanging
+  }
+
+  if @status is :collected {
+    fail calls.invalid("This order has been picked up. To correct its side, undo the pickup first.")
   }
 
   if total_pounds(@weights) > side.hanging {
@@ -253,13 +260,19 @@ pub fn Order.correct_side(edit self, side: Side, stamp: Stamp) {
   }
 
   if side == @side { return }
-  @side = side
-  if rise is some(raised) {
-    @status = :choosing
-    @log(:beef_price_raised(raised), stamp)
-    @note_edit(stamp)
+  step: Step = if side.hanging != @side.hanging {
+    :weight_corrected(@side.hanging, side.hanging, rise)
+  } else if rise is some(raised) {
+    :beef_price_raised(raised)
   } else {
-    @log(:corrected, stamp)
+    :corrected
+  }
+
+  @side = side
+  @log(step, stamp)
+  if rise is not none {
+    @status = :choosing
+    @note_edit(stamp)
   }
 }
 

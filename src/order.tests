@@ -232,15 +232,17 @@ test "an order stays sent when its cuts are only listed in another order" {
   expect sent.status is :sent and sent.sheet.choices.map(it => it.cut.id) == ["T-bone", "Pot roast"]
 }
 
-test "a side can be corrected until it's weighed, but not to less than has been cut from it" {
+test "a side can be corrected until it's picked up, but not to less than has been cut from it" {
   var cutting = locked_order()
   cutting.weigh(entries(20, 280), false, by("Sam"))
   cutting.correct_side(Side { ..cutting.side, hanging: 300 }, by("Sam"))
   expect cutting.correct_side(Side { ..cutting.side, hanging: 299.9 }, by("Sam")) fails e
     and e.message == "300.0 lb have already been cut from this side."
   cutting.weigh(entries(20, 280), true, by("Sam"))
-  expect cutting.correct_side(side_tagged("42"), by("Sam")) fails e
-    and e.message.contains("already been cut and")
+  cutting.correct_side(side_tagged("42"), by("Sam"))
+  cutting.collect(by("Sam"))
+  expect cutting.correct_side(side_tagged("43"), by("Sam")) fails e
+    and e.message.contains("has been picked up")
 }
 
 // A row as the last release without prices wrote it.

@@ -248,7 +248,7 @@ test "a lower price for the beef, or a heavier side, leaves the order sent" {
   })
 }
 
-test "a locked order's price can't be raised, but can be lowered until it's ready" {
+test "a locked order's price can't be raised, but can be lowered until it's picked up" {
   play(() => {
     scene = priced_scene()
     scene.lock()
@@ -262,8 +262,11 @@ test "a locked order's price can't be raised, but can be lowered until it's read
     expect scene.saved().status is :locked and letters_since(since) == 0
 
     _ = scene.sam.send(scene.finishing())
+    expect scene.sam.send(repricing(scene, 5)) fails e and e.message.contains("can't be raised")
+    _ = scene.sam.send(repricing(scene, 3.5))
+    scene.sam.send(Server.shop.collect(scene.id, scene.seen()))
     expect scene.sam.send(repricing(scene, each(3, 5))) fails e
-      and e.message.contains("already been cut")
+      and e.message.contains("has been picked up")
   })
 }
 

@@ -167,10 +167,8 @@ pub State is saved_state.Stored {
       )
     })
 
-    kept_weighing = tx.keeps_rule(
-      "a weighed order keeps its side, and one that's picked up keeps its weights",
-      weighing_holds,
-    )
+    kept_weighing =
+      tx.keeps_rule("an order that's picked up keeps its side and its weights", weighing_holds)
     proved require kept_weighing
 
     // Earlier releases saved such lines, so this leaves alone the weights that a change doesn't
@@ -290,7 +288,7 @@ fn is_a_step(was: Order, now: Order) -> Bool {
 fn respects_weighing(was: Order, now: Order) -> Bool {
   match was.status {
     :choosing | :sent | :locked => true
-    :ready => now.side == was.side
+    :ready => now.status is :ready or now.side == was.side
     :collected => now.side == was.side and now.weights == was.weights
   }
 }

@@ -148,10 +148,17 @@ test "an order isn't reopened once it has a real weight" {
   expect not is_allowed("butcher", before, db => db.orders.put("1", reopened))
 }
 
-test "a weighed order keeps its side, and one that's picked up keeps its weights" {
+test "an order that's picked up keeps its side and its weights" {
   expect Status.all.filter(status => may_edit_order("butcher", status, it => {
     it.side.tag = "42"
-  })) == [:choosing, :sent, :locked]
+  })) == [:choosing, :sent, :locked, :ready]
+
+  for (from, to) in [(Status.ready, Status.collected), (Status.collected, Status.ready)] {
+    expect not may_edit_order("butcher", from, it => {
+      it.status = to
+      it.side.tag = "42"
+    })
+  }
 
   expect may_edit_order("butcher", each(:locked, :ready), it => { it.weights = entries(1, 2) })
   status = each(Status.collected, Status.ready)
@@ -260,6 +267,7 @@ test "a price only rises on an open order, which is then unsent and has that in 
   expect not may_raise(charge, :sent, :sent, 1)
   expect not may_raise(charge, :sent, :choosing, each(none, 0.99))
   expect not may_raise(charge, :locked, each(:locked, :choosing), 1)
+  expect not may_raise(charge, :ready, :ready, 1)
 }
 
 fn entry_of(kind: Kind, amount: Amount, by_id: Str = "butcher") -> Entry {

@@ -45,7 +45,7 @@ pub view OrderButtons(order: OrderView, screen: Screen, on.stop) {
   }
 
   <div class="row screen-only">
-    if not order.status.is_weighed() { <OrderMenu order={order}/> }
+    if order.status is not :collected { <OrderMenu order={order}/> }
     <button class="ghost" on.click={Window.print()}><Icon name={icons.printer}/>"Print"</button>
     match order.status {
       :choosing | :sent => <button class="primary" disabled={@is_saving} on.click={await lock()}>

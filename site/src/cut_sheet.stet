@@ -1,5 +1,7 @@
 // An order as it's read at the cutting table, with what has happened to it.
 import locale
+import ../../share/measures { Pounds }
+import ../../share/price_rises { Rise }
 import ../../share/terms { Step }
 import ../../src/orders { HistoryLine, OrderView }
 import ./overview { Overview }
@@ -43,6 +45,7 @@ table deed(step: Step) -> Text {
   :chart_updated([])    => "brought in the latest chart"
   :chart_updated(_) or :cuts_altered(_, _) or :prices_raised(_, _, _) => "brought in the latest chart, which {effects(step)}"
   :beef_price_raised(_) => "corrected the side's details, which {effects(step)}"
+  :weight_corrected(from, to, _) => "corrected the side's details, which {reweighing(from, to, step.rises())}"
   :changed              => "changed the cuts"
   :sent                 => "sent it to the butcher"
   :locked               => "locked it"
@@ -58,4 +61,9 @@ fn effects(update: Step) -> Text {
   taking_off = if lost.is_empty() { none } else { "took off {locale.list(lost)}" }
   raising = wording.rises_text("raised", update.rises())
   wording.update_text(taking_off, "altered", update.altered_cuts(), raising)
+}
+
+fn reweighing(from: Pounds, to: Pounds, rises: [Rise]) -> Text {
+  changed = "changed the hanging weight from {from.text().with_commas()} lb to {to.text().with_commas()} lb"
+  if wording.rises_text("raised", rises) is some(raised) { "{changed}, and {raised}" } else { changed }
 }

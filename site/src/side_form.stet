@@ -86,7 +86,7 @@ fn without_case(address: Str) -> Text {
 pub view SideEditor(order: OrderView, on.close) {
   var draft = Draft.of(order.side)
 
-  // A rise on a locked order needs no warning, since it's refused.
+  // A rise on a locked or ready order needs no warning, since it's refused.
   live rise = if order.status.is_open() and @draft.beef_price.value() is some(typed) {
     price_rises.of_beef(order.side.beef_price, typed)
   } else {
