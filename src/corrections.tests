@@ -207,13 +207,12 @@ test "whatever anyone does, a customer is told of a lost cut until they send the
     stop_offering(scene.sam, "Filet")
     scene.update()
 
-    // Filet is no longer offered, so only the notice or a locked order's history can name it.
     tab = scene.ann.open_tab("/orders/{scene.id}")
     for at, move in after {
       make_move(scene, move)
       wait(5s)
-      expect tab.screen().contains("Filet")
-        == (scene.saved().status is :locked or not after[..at + 1].has(:ann_sends))
+      expect tab.texts(css(".alert")).any(notice => notice.contains("Filet"))
+        == not after[..at + 1].has(:ann_sends)
     }
   })
 }

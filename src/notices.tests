@@ -1,11 +1,17 @@
 // Scenes in which Ann reads the notices of what the butcher has done to her order.
 import test_tabs { BrowserTab, css }
 import server/scenarios { wait }
-import ../share/money { Price }
+import ../share/bill { Bill }
+import ../share/chart { chart_of, filet, strip }
+import ../share/money { Charge, Price }
+import ../share/notice { Notice }
+import ../share/terms { Side }
 import ./corrections { stop_offering }
 import ./main { play }
+import ./order { Order, by, side_tagged }
 import ./orders { Scene }
 import ./prices { priced_scene, repricing }
+import ./stops { toggle }
 import ./updates { edit_cut, send_with }
 import ./shop
 
@@ -86,4 +92,81 @@ test "a notice follows a raised extra to its cut's new name" {
       "The butcher has raised the extra on Minute steaks from $0.75 to $1.00.",
     ]
   })
+}
+
+// ## Against a plain model
+
+type Which = Int where 0 <= it < 2
+type Figure = Int where 0 <= it <= 3
+type Spelling = Int where 0 <= it < 4
+
+const names: List<Text> = ["Strip", "Filet", "FILET", "Medallions"]
+
+// The chart has two cuts that don't compete. Each edit of it is followed by an update.
+type Deed =
+  | beef(Figure)
+  | cutting(Figure)
+  | extra(Which, Figure)
+  | rename(Which, Spelling)
+  | swap_names
+  | enter_again(Which)
+  | choose_or_remove(Which)
+
+type Deeds = List<Deed> where it.size <= 12
+
+// Every price that she's charged, by "beef", "cutting" or its cut's id.
+fn prices_of(saved: Order) -> List<(Text, Charge, Price)> {
+  for_the_side: List<(Text, Charge, Price)> = [
+    ("beef", :beef, saved.side.beef_price),
+    ("cutting", :cutting, saved.sheet.chart.fees.cutting),
+  ]
+
+  for_the_side + saved.sheet.choices.map(it => (it.cut.id, Charge.extra(it.cut.name), it.cut.extra))
+}
+
+fn carry_out(edit saved: Order, deed: Deed) {
+  var cuts = copy saved.sheet.chart.cuts, fees = copy saved.sheet.chart.fees
+  match deed {
+    :beef(figure) => saved.correct_side(Side { ..saved.side, beef_price: Price(figure) }, by("Sam"))
+    :cutting(figure) => fees.cutting = Price(figure)
+    :extra(which, figure) => cuts[which].extra = Price(figure)
+    :rename(which, name) => if names[name].lower_ascii() != cuts[1 - which].name.lower_ascii() {
+      cuts[which].name = names[name]
+    }
+    :swap_names => (cuts[0].name, cuts[1].name) = (cuts[1].name, cuts[0].name)
+    :enter_again(which) => cuts[which].id += "+"
+    :choose_or_remove(which) => saved.change_sheet(toggle(saved.sheet, cuts[which].id), by("Sam"))
+  }
+
+  saved.update_chart(chart_of(cuts).with_fees(fees), by("Sam"))
+}
+
+test "whatever the butcher does, a notice gives each raised price once, from before then to today" (
+  deeds: Deeds,
+) {
+  var saved = Order(side_tagged("41"), chart_of([strip, filet]), by("Sam"))
+  for id in ["Strip", "Filet"] { saved.change_sheet(:choose(id, []), by("Ann")) }
+
+  var before_the_first_rise = Map<Text, Price>()
+  for deed in deeds {
+    before = prices_of(saved)
+    carry_out(edit saved, deed)
+    var expected = List<(Charge, Price, Price)>()
+    for (key, charge, today) in prices_of(saved) {
+      if before.first_where(it => it.0 == key) is some((_, _, was)) and today > was {
+        _ = before_the_first_rise.get_or_insert(key, was)
+      }
+
+      if before_the_first_rise.get(key) is some(from) and today > from {
+        expected.push((charge, from, today))
+      }
+    }
+
+    expect notice_of(saved).rises.map(it => (it.charge, it.from, it.to)) == expected
+  }
+}
+
+fn notice_of(saved: Order) -> Notice {
+  billed = Bill(saved.side, saved.sheet, saved.status, saved.weights)
+  Notice(saved.history.map(event => event.step), saved.status, saved.sheet, billed)
 }

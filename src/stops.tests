@@ -202,7 +202,7 @@ fn change_elsewhere(scene: Scene, other: TestClient, same: TestClient, what: Els
   }
 }
 
-fn toggle(current: Sheet, cut_id: Str) -> Change {
+pub fn toggle(current: Sheet, cut_id: Str) -> Change {
   if current.choice_of(cut_id) is none { :choose(cut_id, []) } else { :remove(cut_id) }
 }
 

@@ -2,7 +2,6 @@
 import calls
 import drafts
 import editing { Draft }
-import locale
 import widgets/toasts
 import ../../share/money { dollars_text }
 import ../../share/screen { Screen }
@@ -13,7 +12,7 @@ import ./last_time { AddLastTime }
 import ./picker { Picker }
 import ./sheet_table { SheetTable }
 import ./this_screen
-import ./wording
+import ./update_notice { UpdateNotice }
 
 // `on.stop` hears that a Send was stopped, because the order has changed.
 pub view Choosing(order: OrderView, last_time: LastTime?, screen: Screen, on.stop) {
@@ -51,25 +50,6 @@ pub view Choosing(order: OrderView, last_time: LastTime?, screen: Screen, on.sto
       <SendForm order={order} screen={screen} on.stop={await on.stop()}/>
     </section>
   </Picker>
-}
-
-// Tells the customer what has been taken off, altered or raised, until they send it themselves.
-view UpdateNotice(order: OrderView) {
-  live since =
-    order.history.find_last_where(event => event.step is :sent and event.is_by_customer) else 0
-  live lost = order.history[@since..].flat_map(event => event.step.lost_cuts())
-  live altered = order.history[@since..].flat_map(event => event.step.altered_cuts())
-  live rises = order.history[@since..].flat_map(event => event.step.rises())
-
-  if not (@lost.is_empty() and @altered.is_empty()) {
-    taking_off = if @lost.is_empty() { none } else { "took {locale.list(@lost)} off this order" }
-    <p class="alert warning">
-      "The butcher's chart has changed, which {wording.update_text(taking_off, "altered", @altered)}."
-    </p>
-  }
-  if wording.rises_text("raised", @rises) is some(raised) {
-    <p class="alert warning">"The butcher has {raised}."</p>
-  }
 }
 
 // The pending calls are the whole tab's, and each has its order's id.

@@ -40,20 +40,20 @@ view History(events: [HistoryLine]) {
 }
 
 table deed(step: Step) -> Text {
-  :opened               => "opened the order"
-  :corrected            => "corrected the side's details"
-  :chart_updated([])    => "brought in the latest chart"
+  :opened                        => "opened the order"
+  :corrected                     => "corrected the side's details"
+  :chart_updated([])             => "brought in the latest chart"
   :chart_updated(_) or :cuts_altered(_, _) or :prices_raised(_, _, _) => "brought in the latest chart, which {effects(step)}"
-  :beef_price_raised(_) => "corrected the side's details, which {effects(step)}"
+  :beef_price_raised(_)          => "corrected the side's details, which {effects(step)}"
   :weight_corrected(from, to, _) => "corrected the side's details, which {reweighing(from, to, step.rises())}"
-  :changed              => "changed the cuts"
-  :sent                 => "sent it to the butcher"
-  :locked               => "locked it"
-  :unlocked             => "unlocked it"
-  :weighed              => "entered real weights"
-  :ready                => "marked it ready"
-  :collected            => "marked it picked up"
-  :uncollected          => "marked it not picked up"
+  :changed                       => "changed the cuts"
+  :sent                          => "sent it to the butcher"
+  :locked                        => "locked it"
+  :unlocked                      => "unlocked it"
+  :weighed                       => "entered real weights"
+  :ready                         => "marked it ready"
+  :collected                     => "marked it picked up"
+  :uncollected                   => "marked it not picked up"
 }
 
 fn effects(update: Step) -> Text {
@@ -64,6 +64,11 @@ fn effects(update: Step) -> Text {
 }
 
 fn reweighing(from: Pounds, to: Pounds, rises: [Rise]) -> Text {
-  changed = "changed the hanging weight from {from.text().with_commas()} lb to {to.text().with_commas()} lb"
-  if wording.rises_text("raised", rises) is some(raised) { "{changed}, and {raised}" } else { changed }
+  changed =
+    "changed the hanging weight from {from.text().with_commas()} lb to {to.text().with_commas()} lb"
+  if wording.rises_text("raised", rises) is some(raised) {
+    "{changed}, and {raised}"
+  } else {
+    changed
+  }
 }
