@@ -45,6 +45,7 @@ Admins give roles, and can demote or disable each other. Butchers can invite cus
 | An update adds no cut, and keeps each packing that still suits. It takes a cut off only if that's no longer offered, or competes with an earlier one that's kept. | | share/sheet.stet, src/order.stet |
 | It never takes off a cut, alters one or resets its packing unless the butcher's warning said so. The order's history then says so too. | | share/update_warning.stet, src/order.stet, src/promises.stet |
 | It unsends the order if a chosen cut goes or is altered, or a fee or a chosen cut's extra rises, and never otherwise. | Which spellings count as the same name. | src/order.stet |
+| Until the pickup, a notice has each cut that was taken off or altered. Any price that it names goes up to the figure that's on the bill today. | Which steps of the history it's drawn from, that it has each raised price once, and that price's old figure. | share/notice.stet |
 | An update or a correction asks for one email to the customer if its warning named a cut or a price, and otherwise for none. A cancellation asks for one, and a payment for none. | That the email is sent, what it says, and that a refused update or correction sends none. | src/shop.stet |
 
 ### Money

@@ -1,7 +1,10 @@
 // What a customer is told has been done to their order, since they last sent it themselves.
 import ./bill { Bill }
+import ./chart { Cut }
+import ./money { Charge, Price }
 import ./price_rises { Rise }
 import ./sheet { Alteration, Sheet }
+import ./spelling
 import ./terms { Status, Step }
 
 pub data Notice {
@@ -11,7 +14,7 @@ pub data Notice {
 }
 
 // `steps` are the history's since then, and the rest is the order as it is today.
-pub fn Notice.new(steps: [Step], status: Status, _current: Sheet, billed: Bill) -> Notice {
+pub fn Notice.new(steps: [Step], status: Status, current: Sheet, billed: Bill) -> Notice {
   // Nothing that the butcher does hides a lost or altered cut, until the order is picked up.
   claim if status is :collected {
     result == Notice {}
@@ -28,10 +31,46 @@ pub fn Notice.new(steps: [Step], status: Status, _current: Sheet, billed: Bill) 
       and any line in billed.lines { line.charge == rise.charge and line.price == rise.to }
   }
 
-  if not status.is_open() { return Notice {} }
+  if status is :collected { return Notice {} }
   Notice {
     lost_cuts: steps.flat_map(step => step.lost_cuts()),
     altered_cuts: steps.flat_map(step => step.altered_cuts()),
-    rises: steps.flat_map(step => step.rises()),
+    rises: billed.lines.filter_map(line => {
+      from = try price_before(line.charge, steps, current)
+      if line.price > from { Rise { charge: line.charge, from, to: line.price } } else { none }
+    }),
   }
+}
+
+// What this price was before the first step that raised it, or none if no step did.
+fn price_before(charge: Charge, steps: [Step], current: Sheet) -> Price? {
+  if charge is :extra(name) {
+    return extra_before((try current.choices.first_where(it => it.cut.name == name)).cut, steps)
+  }
+
+  steps.flat_map(step => step.rises()).first_where(rise => rise.charge == charge)?.from
+}
+
+// A rise that an earlier release saved has no id, so this also follows the cut's name back.
+fn extra_before(cut: Cut, steps: [Step]) -> Price? {
+  var name_then = Text(cut.name), found: Price? = none
+  for step in reverse steps {
+    for rise in step.rises() {
+      :extra(name) = rise.charge else continue
+      is_this_cut = if rise.cut_id is some(id) {
+        id == cut.id
+      } else {
+        spelling.is_same(name, name_then)
+      }
+
+      if is_this_cut { found = rise.from }
+    }
+
+    if step.altered_cuts().first_where(it => spelling.is_same(it.new_name, name_then))
+        is some(altered) {
+      name_then = altered.name
+    }
+  }
+
+  found
 }

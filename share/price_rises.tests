@@ -19,7 +19,7 @@ test "a fee rises by a cent, whatever the other does" {
 
 test "a chosen cut's extra rises under its new name" {
   expect rises_with([Cut { ..filet, name: "Tournedos", extra: 2 }])
-    == [Rise { charge: :extra("Tournedos"), from: 1, to: 2 }]
+    == [Rise { charge: :extra("Tournedos"), from: 1, to: 2, cut_id: "Filet" }]
   expect rises_with([Cut { ..filet, extra: each(0, 1) }]).is_empty()
 }
 

@@ -12,3 +12,5 @@ pub fn key_of(name: Str) -> Text {
 
   unicode.name_key(unicode.words(shown).join(" "))
 }
+
+pub fn is_same(one: Str, other: Str) -> Bool { key_of(one) == key_of(other) }

@@ -13,7 +13,7 @@ pub fn with_section(old_chart: Chart, section: Section) -> Chart {
   }
 
   others = old_chart.sections.filter(other => other.id != section.id)
-  if others.any(other => is_same_name(other.name, section.name)) {
+  if others.any(other => spelling.is_same(other.name, section.name)) {
     fail calls.invalid("Another section has that name.", field: "name")
   }
 
@@ -57,7 +57,7 @@ pub fn with_cut(old_chart: Chart, cut: Cut) -> Chart {
   }
 
   Chart { sections, cuts, fees } = old_chart
-  if cuts.any(other => other.id != cut.id and is_same_name(other.name, cut.name)) {
+  if cuts.any(other => other.id != cut.id and spelling.is_same(other.name, cut.name)) {
     fail calls.invalid("Another cut has that name.", field: "name")
   }
 
@@ -84,8 +84,6 @@ pub fn without_cut(old_chart: Chart, cut: Cut) -> Chart {
   cuts = old_chart.cuts.filter(other => other.id != cut.id)
   Chart(copy old_chart.sections, cuts, old_chart.fees)
 }
-
-fn is_same_name(one: Str, other: Str) -> Bool { spelling.key_of(one) == spelling.key_of(other) }
 
 // An edited item keeps its place, and a new one goes last.
 fn put<T: Copy>(items: [T], item: T, is_replaced: fn(T) -> Bool) -> List<T> {

@@ -5,10 +5,12 @@ import ../share/bill { Bill }
 import ../share/chart { chart_of, filet, strip }
 import ../share/money { Charge, Price }
 import ../share/notice { Notice }
+import ../share/price_rises { Rise }
 import ../share/terms { Side }
+import ../share/weights { Weighed }
 import ./corrections { stop_offering }
 import ./main { play }
-import ./order { Order, by, side_tagged }
+import ./order { Order, by, forged, side_tagged }
 import ./orders { Scene }
 import ./prices { priced_scene, repricing }
 import ./stops { toggle }
@@ -169,4 +171,42 @@ test "whatever the butcher does, a notice gives each raised price once, from bef
 fn notice_of(saved: Order) -> Notice {
   billed = Bill(saved.side, saved.sheet, saved.status, saved.weights)
   Notice(saved.history.map(event => event.step), saved.status, saved.sheet, billed)
+}
+
+test "a rise that an earlier release saved, with no id, is followed through its cut's new names" {
+  var saved = Order(side_tagged("41"), chart_of([strip, filet]), by("Sam"))
+  for id in ["Strip", "Filet"] { saved.change_sheet(:choose(id, []), by("Ann")) }
+  for deed in [
+    Deed.extra(1, 2), :rename(1, 2), :swap_names, :rename(0, 3), :extra(0, 1), :extra(1, 3),
+  ] {
+    carry_out(edit saved, deed)
+  }
+
+  older = forged(
+    saved,
+    it => for edit event in it.history {
+      if event.step is :prices_raised(lost, altered, rises) {
+        event.step = :prices_raised(lost, altered, rises.map(rise => Rise { ..rise, cut_id: none }))
+      }
+    },
+  )
+
+  expect older.history != saved.history
+    and notice_of(older).rises == [
+      Rise { charge: :extra("Medallions"), from: 0, to: 1 },
+      Rise { charge: :extra("Strip"), from: 0, to: 3 },
+    ]
+}
+
+test "a notice leaves out the extra on a cut that yielded nothing" {
+  var saved = Order(side_tagged("41"), chart_of([strip, filet]), by("Sam"))
+  for deed in [Deed.choose_or_remove(0), :extra(0, 1)] { carry_out(edit saved, deed) }
+  saved.lock(by("Sam"))
+  expect notice_of(saved).rises.size == 1
+  saved.weigh(
+    saved.weights.map(it => Weighed { id: it.id, pounds: 0, packages: 0 }),
+    true,
+    by("Sam"),
+  )
+  expect notice_of(saved).rises.is_empty()
 }

@@ -347,12 +347,12 @@ fn respects_prices(was: Order, now: Order) -> Bool {
     and (now.sheet.choices == was.sheet.choices
       or was.sheet.choices.all(chosen => now.sheet.choices.all(kept => {
         kept.cut.id != chosen.cut.id
-          or is_fair(:extra(kept.cut.name), chosen.cut.extra, kept.cut.extra, told)
+          or is_fair(:extra(kept.cut.name), chosen.cut.extra, kept.cut.extra, told, kept.cut.id)
       })))
 }
 
-fn is_fair(charge: Charge, from: Price, to: Price, told: [Rise]) -> Bool {
-  to <= from or told.has(Rise { charge, from, to })
+fn is_fair(charge: Charge, from: Price, to: Price, told: [Rise], cut_id: Text? = none) -> Bool {
+  to <= from or told.has(Rise { charge, from, to, cut_id })
 }
 
 // A new entry is in the name of whoever made it, refunds no more than is held, and leaves the

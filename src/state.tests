@@ -255,7 +255,8 @@ fn may_raise(charge: Charge, from: Status, to: Status, told_price: Price?) -> Bo
     raise(edit it, charge)
     move(edit it, to)
     if told_price is some(price) {
-      step = Step.prices_raised([], [], [Rise { charge, from: 0, to: price }])
+      cut_id: Text? = if charge is :extra(_) { t_bone.id } else { none }
+      step = Step.prices_raised([], [], [Rise { charge, from: 0, to: price, cut_id }])
       it.history.push(Event { step, by: "Sam", at: Moment.epoch() })
     }
   })

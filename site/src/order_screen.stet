@@ -11,6 +11,7 @@ import ./cut_sheet { CutSheet }
 import ./layout { Shell }
 import ./progress { ButchersNextStep, NextStep, Progress }
 import ./this_screen
+import ./update_notice { UpdateNotice }
 import ./wording
 
 view OrderScreen(id: Text) at "/orders/{id}" in Shell {
@@ -65,6 +66,7 @@ view OrderScreen(id: Text) at "/orders/{id}" in Shell {
   } else if @order.status.is_open() {
     <Choosing order={@order} last_time={@last_time} screen={@screen} on.stop={note_stop()}/>
   } else {
+    <UpdateNotice order={@order}/>
     <CutSheet order={@order}>
       <BillView order={@order} billed={bill_for(@order, @order.sheet)} class="screen-only"/>
     </CutSheet>
