@@ -6,7 +6,7 @@ import ../share/update_warning { UpdateWarning }
 import ./account { joined, mailed_code, signed_in }
 import ./charts { cut_named, enter_small_chart }
 import ./main { play }
-import ./order { side_tagged }
+import ./order { Event, forged, side_tagged, t_bone_order }
 import ./people { id_of, invited }
 import ./reset
 import ./shop
@@ -191,6 +191,18 @@ test "a change by one person stays in the history after one by another of the sa
     expect scene.saved().history.map(event => (event.by, event.step))
       == [("sam", Step.opened), ("ann", Step.changed), ("ann", Step.changed)]
   })
+}
+
+test "a step is the customer's by its id, or by its name if it was saved before there were ids" {
+  var db = State {}
+  db.names.put("ann-id", "Ann")
+  (name, by_id) = (each("Ann", "Sam"), each("ann-id", "sam-id", ""))
+  saved = forged(t_bone_order(), it => {
+    it.history = [Event { step: :sent, by: name, by_id, at: Moment.epoch() }]
+  })
+
+  line = shown(db, Found { id: "1", customer_id: "ann-id", order: saved }).history[0]
+  expect line.is_by_customer == ((name, by_id) is (_, "ann-id") | ("Ann", ""))
 }
 
 test "an order is opened once, even if the server crashes or its disk fails" {
