@@ -33,10 +33,11 @@ pub data OrderView {
 
 fn shown(db: State, found: Found) -> OrderView {
   Found { id, customer_id, order: saved } = found
+  customer = account.name_of(db, customer_id)
   OrderView {
     id,
     revision: saved.revision,
-    customer: account.name_of(db, customer_id),
+    customer,
     side: saved.side,
     sheet: saved.sheet,
     note: saved.note,
@@ -45,7 +46,9 @@ fn shown(db: State, found: Found) -> OrderView {
     history: saved.history.map(event => HistoryLine {
       step: event.step,
       by: event.by,
-      is_by_customer: event.by_id == customer_id,
+      // The first release saved only the name.
+      is_by_customer: event.by_id == customer_id
+        or (event.by_id.is_empty() and event.by == customer),
       at: event.at,
     }),
     payments: saved.payments.map(entry => PaymentLine {
