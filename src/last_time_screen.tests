@@ -1,9 +1,12 @@
-// Scenes in which someone presses "Add the cuts from last time". The first six are the ticket's.
+// Scenes in which someone presses "Add the cuts from last time".
 import test_tabs { BrowserTab, css }
-import server/scenarios { wait }
+import server/scenarios { TestClient, wait }
+import ../share/chart { Cut }
+import ../share/chart_details { CutDetails }
 import ./account { joined }
 import ./balances { make_ready }
 import ./bills { at_the_till, balance, charges, record, total }
+import ./charts { cut_named }
 import ./corrections { stop_offering }
 import ./last_time { last_years, order_of, this_years }
 import ./main { play }
@@ -99,6 +102,51 @@ test "a renamed cut is added, one that's now whole gets the usual, and one that'
 
     tab.click(button)
     expect outcome(tab) == ["Nothing was added.", gone]
+  })
+}
+
+fn enter_cut(butcher: TestClient, name: Str, like: Cut) {
+  butcher.send(Server.charts.add_cut(CutDetails { ..CutDetails(like), name }))
+}
+
+test "a cut that's newer than this order's chart is added once the butcher has updated the order" {
+  play(() => {
+    scene = Scene.standard()
+    enter_cut(scene.sam, "Denver steaks", cut_named(scene.sam, "Chuck steaks"))
+    make_ready(order_of(scene, "ann", "52", "2026-09-04", ["Denver steaks", "Stew meat"]))
+    tab = anns_tab(scene)
+    tab.click(button)
+    expect outcome(tab) == [
+      "Added Stew meat.",
+      "Denver steaks couldn't be added, but the butcher can update the order to offer it.",
+    ]
+
+    scene.update()
+    wait(5s)
+    tab.click(button)
+    expect outcome(tab) == ["Added Denver steaks."]
+      and scene.chosen() == ["Denver steaks", "Stew meat"]
+  })
+}
+
+test "a cut that was removed and entered again has been replaced, and can be chosen by hand" {
+  play(() => {
+    earlier = last_years()
+    cubes = cut_named(earlier.sam, "Cube steaks")
+    for name in ["T-bone steaks", "Cube steaks"] { stop_offering(earlier.sam, name) }
+    enter_cut(earlier.sam, "Cube steaks", cubes)
+    scene = this_years(earlier)
+    tab = anns_tab(scene)
+    tab.click(button)
+    expect outcome(tab) == [
+      "Added Chuck roasts.",
+      "T-bone steaks couldn't be added, since that cut is no longer offered.",
+      "Cube steaks couldn't be added, since that cut has been replaced. The new one can be chosen by hand.",
+    ]
+
+    expect scene.chosen() == ["Chuck roasts"]
+    tab.click("Choose Cube steaks")
+    expect scene.chosen() == ["Chuck roasts", "Cube steaks"]
   })
 }
 
