@@ -18,6 +18,9 @@ pub fn Additions.new(earlier: Sheet, before: Sheet, after: Sheet) -> Additions {
   // No cut is left out in silence.
   claim every was in earlier.choices { not after.has_lost(was) or result.explains(was.cut, after) }
 
+  // Nobody is told that a cut is no longer offered, above a card that has its name.
+  claim every name in result.not_offered { not after.chart.has_cut_named(name) }
+
   missing = earlier.lost_in(after)
   Additions {
     added: after.lost_in(before),

@@ -3,6 +3,7 @@ import bytes { Bytes }
 import json { Json }
 import ./measures { Name, Portion, Share, whole }
 import ./money { Price }
+import ./spelling
 
 // The parts of the animal, from the shoulder to the tail and then along the belly. Each section is
 // in one, which is where it's listed and drawn.
@@ -98,6 +99,12 @@ pub fn Cut.fits(self, sections: [Section]) -> Bool { @share.units <= @room_in(se
 // Whether it uses at least one section, and only these.
 pub fn Cut.is_from(self, sections: [Section]) -> Bool {
   not @section_ids.is_empty() and @section_ids.all(id => sections.any(section => section.id == id))
+}
+
+pub fn Chart.has_cut_named(self, name: Str) -> Bool {
+  claim result == any cut in @cuts { spelling.key_of(cut.name) == spelling.key_of(name) }
+
+  @cuts.any(cut => spelling.is_same(cut.name, name))
 }
 
 pub fn Chart.sections_of(self, cut: Cut) -> List<Section> {

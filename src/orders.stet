@@ -107,6 +107,11 @@ export mutation add_last_time(
 ) -> Additions {
   claim order_mail.tell never called
 
+  // Nothing that the shop offers is called "no longer offered".
+  claim if succeeds {
+    every name in result.not_offered { not db.chart.has_cut_named(name) }
+  }
+
   var found = access.find(db, user, id)
   found.order.check_open()  // This comes first, since a lock is the more useful thing to be told.
   earlier = access.last_time(db, user, found)
