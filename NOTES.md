@@ -3,8 +3,8 @@
 ## Open questions
 The ticket is silent on these, so each has the answer that the app gives today.
 
-- **Is a cut that was removed from the chart, and then entered again under its old name, the same cut as last time?** No, just as in an update. It's named as no longer offered, and can be chosen by hand.
-- **If two of last time's cuts now use the same section, which is added?** The one that's listed first on last time's order. The other is named as ruled out by it.
+- **Do the notices come back if a pickup is undone?** Yes, since the order then hasn't been picked up.
+- **Is a customer still charged the extra on a cut that yielded nothing?** No. It isn't on her bill, so her notice leaves its rise out.
 
 ## Rules that must always hold
 **The meat**
@@ -88,8 +88,10 @@ The ticket is silent on these, so each has the answer that the app gives today.
 ### The cuts from last time
 - *Last time* is the customer's ready or picked-up order with the latest cutting day, or on a tie the one opened later. An open order has the button just if there is one, with its farm, tag and cutting day. A butcher who is choosing for a customer gets that customer's.
 - A press adds each of last time's cuts that's on this order's chart, and isn't ruled out by a chosen cut. It's packed as it was then if that still suits it, and otherwise gets the usual. The ground beef's packing and the note stay.
-- Names, shares and prices come from this order's own chart. A renamed cut is still the same cut.
-- The page then names the cuts that were added, those that are no longer offered, and those that are ruled out, with what rules them out. It doesn't name one that was already chosen.
+- Names, shares and prices come from this order's own chart. A renamed cut is still the same cut, and one that was removed and entered again isn't, just as in an update.
+- If two of last time's cuts now use the same section, the one that's listed first on last time's order is added, and rules out the other.
+- The page then names the cuts that were added, and those that are ruled out, with what rules them out. It doesn't name one that was already chosen.
+- A cut that isn't on this order's chart isn't added. If that chart has a cut of its name, the page says that it has been replaced, and can be chosen by hand. Otherwise, if the shop's chart has that cut or one of its name, it says that the butcher can update the order to offer it. Only otherwise is it no longer offered.
 - A press that adds a cut unsends the order, and is in the history as "changed the cuts". Any other changes nothing. Neither sends an email.
 - A press is stopped if another order has become last time, and the screen doesn't show that yet.
 

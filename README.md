@@ -37,7 +37,7 @@ Admins give roles, and can demote or disable each other. Butchers can invite cus
 | A press keeps every chosen cut and its packing, the ground beef's packing and the note. It brings over no price, weight or payment. | | share/sheet_promises.stet, src/promises.stet |
 | It adds only last time's cuts, each packed as it was if that still suits. It leaves one out only if that isn't on this order's chart, or a chosen cut has its meat. Adding the same order's cuts again changes nothing. | Which of two cuts that now compete is added. | share/sheet.stet, share/sheet_promises.stet |
 | A press that adds a cut unsends the order, and is in its history. Any other leaves the order as it was. Neither sends an email. | | src/order.stet, src/orders.stet |
-| The list of what a press did has just the cuts that were added, and each that was left out. | That the list is drawn up from the right two orders, and that it names no other cut as left out. A cut that isn't on this order's chart is called "no longer offered", even if the shop offers it. | share/additions.stet |
+| The list of what a press did has just the cuts that were added, and each that was left out, with its reason. No cut is called "no longer offered" while this order's chart or the shop's has one of its name. | That the list is drawn up from the right two orders, and that it names no other cut as left out, and none twice. Which spellings count as the same name. | share/additions.stet, src/orders.stet |
 
 ### Bringing an order up to date with the chart
 | Proved | Only tested | Where |

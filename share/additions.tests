@@ -2,12 +2,18 @@ import ./chart { chart_of, filet, pot_roast, small_chart, strip, t_bone }
 import ./packing { Packing }
 import ./sheet { Choice, sheet_with }
 
-fn adding(earlier: Sheet, before: Sheet) -> (Sheet, Additions) {
+fn adding(earlier: Sheet, before: Sheet, shops: Chart = small_chart) -> (Sheet, Additions) {
   after = before.with_cuts_from(earlier)
-  (copy after, Additions(earlier, before, after))
+  (copy after, Additions(earlier, before, after, shops))
 }
 
-const nothing = Additions { added: [], not_offered: [], ruled_out: [] }
+const nothing = Additions {
+  added: [],
+  replaced: [],
+  needs_update: [],
+  not_offered: [],
+  ruled_out: [],
+}
 
 test "last time's cuts come packed as they were, and the ground beef's packing doesn't" {
   earlier = sheet_with(["Strip", "Pot roast"])
@@ -36,7 +42,7 @@ test "a cut is known by its id, and not by its name" {
   renamed = Cut { ..filet, name: "Medallions", share: 1, extra: 2 }
   offered = chart_of([Cut { ..strip, id: "entered again" }, renamed])
   (_, told) = adding(sheet_with(["Strip", "Filet"]), Sheet(offered))
-  expect told == Additions { ..nothing, added: [renamed], not_offered: ["Strip"] }
+  expect told == Additions { ..nothing, added: [renamed], replaced: ["Strip"] }
 }
 
 test "an order that was all ground beef adds nothing" {
@@ -47,17 +53,24 @@ test "an order that was all ground beef adds nothing" {
 // ## Against a plain model
 
 // What the butcher has done to one cut since last time.
-type Fate = kept | removed | renamed | in_packs | one_piece | moved_to_the_shoulder
+type Fate = kept | removed | entered_again | renamed | in_packs | one_piece | moved_to_the_shoulder
 
 fn cut_after(cut: Cut, fate: Fate) -> Cut? {
   match fate {
     :kept => cut
     :removed => none
+    :entered_again => Cut { ..cut, id: "{cut.id} again", name: " {cut.name.upper_ascii()}" }
     :renamed => Cut { ..cut, name: "New {cut.name}", extra: 1 }
     :in_packs => Cut { ..cut, style: :packs, portion: 1.5 }
     :one_piece => Cut { ..cut, style: :one_piece, portion: none }
     :moved_to_the_shoulder => Cut { ..cut, section_ids: ["shoulder"] }
   }
+}
+
+type Fates = [Fate; 4]
+
+fn chart_after(fates: Fates) -> Chart {
+  chart_of(List.filled_by(4, i => i).filter_map(i => cut_after(small_chart.cuts[i], fates[i])))
 }
 
 type CutNumber = Int where 0 <= it < 4
@@ -77,23 +90,27 @@ fn filled_in(start: Sheet, numbers: [CutNumber], packings: [Packing]) -> Sheet {
 }
 
 test "whatever the chart has become, a press does and says what a plain model does" (
-  fates: (Fate, Fate, Fate, Fate),
+  fates: Fates,
+  in_the_shop: Fates,
   last_time: List<CutNumber>,
   this_time: List<CutNumber>,
 ) {
-  offered = chart_of(
-    [(t_bone, fates.0), (strip, fates.1), (filet, fates.2), (pot_roast, fates.3)].filter_map(
-      ((cut, fate)) => cut_after(cut, fate)
-    )
-  )
+  (offered, shops) = (chart_after(fates), chart_after(in_the_shop))
   earlier = filled_in(Sheet(small_chart), last_time, [:steaks(:two, 1), :by_weight(4)])
   before = filled_in(Sheet(offered), this_time, [:steaks(:half, 6), :by_weight(5)])
 
-  var model = copy before.choices, gone = List<Text>(), blocked = List<Cut>()
+  var model = copy before.choices, blocked = List<Cut>()
+  var replaced = List<Text>(), newer = List<Text>(), gone = List<Text>()
   for was in earlier.choices {
     if model.any(it => it.cut.id == was.cut.id) { continue }
     cut = offered.cuts.first_where(it => it.id == was.cut.id) else {
-      gone.push(was.cut.name)
+      at = small_chart.cuts.find(was.cut) else panic("last time had the small chart")
+      match (fates[at], in_the_shop[at]) {
+        (:entered_again, _) => replaced.push(was.cut.name)
+        (_, :removed) => gone.push(was.cut.name)
+        else => newer.push(was.cut.name)
+      }
+
       continue
     }
 
@@ -111,11 +128,11 @@ test "whatever the chart has become, a press does and says what a plain model do
     model.push(Choice { cut, packing })
   }
 
-  (after, told) = adding(earlier, before)
+  (after, told) = adding(earlier, before, shops)
   expect after.choices.sorted_by(it => it.cut.id[..]) == model.sorted_by(it => it.cut.id[..])
   expect told.added.map(it => it.id).sorted()
     == model[before.choices.size..].map(it => it.cut.id).sorted()
-  expect told.not_offered == gone
+  expect (told.replaced, told.needs_update, told.not_offered) == (replaced, newer, gone)
     and told.ruled_out.map(it => it.cut) == offered.cuts.filter(cut => blocked.has(cut))
-  expect adding(earlier, after) == (copy after, Additions { ..told, added: [] })
+  expect adding(earlier, after, shops) == (copy after, Additions { ..told, added: [] })
 }

@@ -86,7 +86,7 @@ pub fn Sheet.after(self, change: Change) -> Sheet {
   match change {
     :choose(cut_id, replacing) => {
       cut = @chart.cuts.first_where(cut => cut.id == cut_id)
-        else fail calls.invalid("That cut is no longer offered.")
+        else fail calls.invalid("That cut is no longer on this order's chart.")
       if @choice_of(cut_id) is none { @with_cut(cut, replacing) } else { self }
     }
     :remove(cut_id) => @without(cut_id)

@@ -37,7 +37,8 @@ test "only a cut that's chosen can be packed, and only in its own way" {
     and e.message.contains("no longer")
   expect before.after(:repack("Strip", :by_weight(2))) fails e and e.message.contains("that way")
   expect before.after(:repack("Pot roast", :steaks(:one, 2))) fails _
-  expect before.after(:choose("Wings", [])) fails e and e.message.contains("no longer offered")
+  expect before.after(:choose("Wings", [])) fails e
+    and e.message.contains("no longer on this order's chart")
 }
 
 test "a newer chart keeps the choices and packing that it still allows" {

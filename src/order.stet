@@ -104,8 +104,9 @@ pub fn Order.change_sheet(edit self, change: Change, stamp: Stamp) {
   @set_choices(changed, stamp)
 }
 
-// Only the earlier order's sheet is passed, so its side, weights and payments can't come too.
-pub fn Order.add_cuts_from(edit self, earlier: Sheet, stamp: Stamp) -> Additions {
+// Only the earlier order's sheet is passed, so its side, weights and payments can't come too. The
+// shop's chart is only for saying why a cut was left out.
+pub fn Order.add_cuts_from(edit self, earlier: Sheet, shops: Chart, stamp: Stamp) -> Additions {
   claim succeeds == (old @status is :choosing | :sent)
   claim @status == old @status or @status is :choosing
   claim identical(@sheet.chart, old @sheet.chart)
@@ -134,7 +135,7 @@ pub fn Order.add_cuts_from(edit self, earlier: Sheet, stamp: Stamp) -> Additions
 
   @check_open()
   changed = @sheet.with_cuts_from(earlier)
-  told = Additions(earlier, @sheet, changed)
+  told = Additions(earlier, @sheet, changed, shops)
   @set_choices(changed, stamp)
   told
 }

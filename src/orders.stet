@@ -117,7 +117,7 @@ export mutation add_last_time(
   earlier = access.last_time(db, user, found)
     else fail calls.invalid("There's no earlier order to add the cuts from.")
   seen.check_unchanged(LastTime(earlier))
-  told = found.order.add_cuts_from(earlier.order.sheet, account.stamp(db, tx, screen_id))
+  told = found.order.add_cuts_from(earlier.order.sheet, db.chart, account.stamp(db, tx, screen_id))
   access.save(edit db, found)
   told
 }

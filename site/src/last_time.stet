@@ -33,7 +33,8 @@ pub view AddLastTime(id: Str, earlier: LastTime) {
 }
 
 view Outcome(told: Additions) {
-  live is_complete = told.not_offered.is_empty() and told.ruled_out.is_empty()
+  live is_complete =
+    (told.not_offered + told.replaced + told.needs_update).is_empty() and told.ruled_out.is_empty()
 
   <div
     class="alert"
@@ -49,6 +50,14 @@ view Outcome(told: Additions) {
     }
     for name in told.not_offered {
       <p>"{name} couldn't be added, since that cut is no longer offered."</p>
+    }
+    for name in told.replaced {
+      <p>
+        "{name} couldn't be added, since that cut has been replaced. The new one can be chosen by hand."
+      </p>
+    }
+    for name in told.needs_update {
+      <p>"{name} couldn't be added, but the butcher can update the order to offer it."</p>
     }
     for left in told.ruled_out key left.cut.id {
       <p>
