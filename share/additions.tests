@@ -7,13 +7,7 @@ fn adding(earlier: Sheet, before: Sheet, shops: Chart = small_chart) -> (Sheet, 
   (copy after, Additions(earlier, before, after, shops))
 }
 
-const nothing = Additions {
-  added: [],
-  replaced: [],
-  needs_update: [],
-  not_offered: [],
-  ruled_out: [],
-}
+const nothing = Additions { added: [], absent: [], ruled_out: [] }
 
 test "last time's cuts come packed as they were, and the ground beef's packing doesn't" {
   earlier = sheet_with(["Strip", "Pot roast"])
@@ -42,7 +36,8 @@ test "a cut is known by its id, and not by its name" {
   renamed = Cut { ..filet, name: "Medallions", share: 1, extra: 2 }
   offered = chart_of([Cut { ..strip, id: "entered again" }, renamed])
   (_, told) = adding(sheet_with(["Strip", "Filet"]), Sheet(offered))
-  expect told == Additions { ..nothing, added: [renamed], replaced: ["Strip"] }
+  expect told
+    == Additions { ..nothing, added: [renamed], absent: [Absent { name: "Strip", why: :replaced }] }
 }
 
 test "an order that was all ground beef adds nothing" {
@@ -99,18 +94,18 @@ test "whatever the chart has become, a press does and says what a plain model do
   earlier = filled_in(Sheet(small_chart), last_time, [:steaks(:two, 1), :by_weight(4)])
   before = filled_in(Sheet(offered), this_time, [:steaks(:half, 6), :by_weight(5)])
 
-  var model = copy before.choices, blocked = List<Cut>()
-  var replaced = List<Text>(), newer = List<Text>(), gone = List<Text>()
+  var model = copy before.choices, gone = List<Absent>(), blocked = List<Cut>()
   for was in earlier.choices {
     if model.any(it => it.cut.id == was.cut.id) { continue }
     cut = offered.cuts.first_where(it => it.id == was.cut.id) else {
       at = small_chart.cuts.find(was.cut) else panic("last time had the small chart")
-      match (fates[at], in_the_shop[at]) {
-        (:entered_again, _) => replaced.push(was.cut.name)
-        (_, :removed) => gone.push(was.cut.name)
-        else => newer.push(was.cut.name)
+      why: Absence = match (fates[at], in_the_shop[at]) {
+        (:entered_again, _) => :replaced
+        (_, :removed) => :not_offered
+        else => :needs_update
       }
 
+      gone.push(Absent { name: was.cut.name, why })
       continue
     }
 
@@ -132,7 +127,7 @@ test "whatever the chart has become, a press does and says what a plain model do
   expect after.choices.sorted_by(it => it.cut.id[..]) == model.sorted_by(it => it.cut.id[..])
   expect told.added.map(it => it.id).sorted()
     == model[before.choices.size..].map(it => it.cut.id).sorted()
-  expect (told.replaced, told.needs_update, told.not_offered) == (replaced, newer, gone)
+  expect told.absent == gone
     and told.ruled_out.map(it => it.cut) == offered.cuts.filter(cut => blocked.has(cut))
   expect adding(earlier, after, shops) == (copy after, Additions { ..told, added: [] })
 }

@@ -35,6 +35,11 @@ pub fn find(db: State, user: User, id: Str) -> Found {
 }
 
 pub fn save(edit db: State, take found: Found) {
+  // It reads back as it was saved. Without this, the store's rules lose track of it in a long call.
+  claim db.orders.row(found.id) is some(stored)
+    and stored.read(private_rows.read_as(stored.owner)) is some(saved)
+    and identical(saved, found.order)
+
   db.orders.put(found.id, Private(found.customer_id, found.order))
 }
 

@@ -18,18 +18,23 @@ pub fn Edits.latest_outside(self, by_id: Str, screen_id: ScreenId) -> Int {
 }
 
 pub fn Edits.after(self, by_id: Str, screen_id: ScreenId?, revision: Int) -> Edits {
-  // An edit counts against every screen but its own, for which it hides no earlier one.
-  claim every person: Text {
-    every other: ScreenId {
-      result.latest_outside(person, other)
-        == if person == by_id and screen_id == other {
-          @latest_outside(person, other)
-        } else {
-          revision
-        }
-    }
-  }
-
   elsewhere = if screen_id is some(id) { @latest_outside(by_id, id) } else { @latest }
   Edits { by_id, screen_id, latest: revision, elsewhere }
+}
+
+// An edit counts against every screen but its own, from which it hides no earlier edit.
+pub proof fn an_edit_counts_everywhere_else(
+  was: Edits,
+  by_id: Text,
+  screen_id: ScreenId?,
+  revision: Int,
+  person: Text,
+  open: ScreenId,
+) {
+  claim was.after(by_id, screen_id, revision).latest_outside(person, open)
+    == if person == by_id and screen_id == open {
+      was.latest_outside(person, open)
+    } else {
+      revision
+    }
 }

@@ -132,6 +132,7 @@ pub fn Order.add_cuts_from(edit self, earlier: Sheet, shops: Chart, stamp: Stamp
   }
 
   claim every event in old @history { event.by_id == stamp.by_id or @history.has(event) }
+  claim if succeeds { result.denies_nothing_on(shops) }
 
   @check_open()
   changed = @sheet.with_cuts_from(earlier)
@@ -187,6 +188,15 @@ pub fn Order.update_chart(edit self, newer: Chart, stamp: Stamp) {
   claim if succeeds and @status is :sent {
     (every was in old @sheet.choices { @sheet.has_as_chosen(was) })
       and every kept in @sheet.choices { (old @sheet).has_as_chosen(kept) }
+  }
+
+  // An update is noted as an edit, unless it keeps the choices as they were and raises no price.
+  claim if succeeds {
+    @edits == (old @edits).after(stamp.by_id, stamp.screen_id, @revision)
+      or (@edits == old @edits
+        and price_rises.are_told(old @sheet, @sheet, [])
+        and (every was in old @sheet.choices { @sheet.has_as_chosen(was) })
+        and every kept in @sheet.choices { (old @sheet).has_as_chosen(kept) })
   }
 
   // The history, which the customer's page reads, names each cut that this takes off or alters.

@@ -108,9 +108,7 @@ export mutation add_last_time(
   claim order_mail.tell never called
 
   // Nothing that the shop offers is called "no longer offered".
-  claim if succeeds {
-    every name in result.not_offered { not db.chart.has_cut_named(name) }
-  }
+  claim if succeeds { result.denies_nothing_on(db.chart) }
 
   var found = access.find(db, user, id)
   found.order.check_open()  // This comes first, since a lock is the more useful thing to be told.
@@ -134,7 +132,7 @@ export mutation send(
   var found = access.find(db, user, id)
   found.order.check_open()  // This comes first, since a lock is the more useful thing to be told.
   seen_revision.check_unchanged(found.order.revision)
-  found.order.check_not_edited_elsewhere(user.id, screen)
+  found.order.check_not_edited_elsewhere(tx.user_id, screen)
   new_note = note.over(found.order.note)
   found.order.send(new_note, account.stamp(db, tx, screen?.id))
   access.save(edit db, found)

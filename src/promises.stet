@@ -6,6 +6,7 @@ import server/backend { Staff, Tx, User }
 import server/private_rows { Private }
 import ../share/payments { Payment }
 import ../share/price_rises { Rise }
+import ../share/screen { Screen, ScreenId }
 import ../share/sheet { Change, Sheet }
 import ../share/terms { Note, Side }
 import ../share/update_warning { UpdateWarning }
@@ -17,6 +18,7 @@ import ./state { State }
 
 // ## Nobody approves what they haven't seen
 // `State.rules` has every change raise the revision, so the same revision means the same order.
+// It also has every edit noted, so a screen that's caught up unawares is still stopped for one.
 
 pub fn locks_just_what_was_seen(
   staff: Staff,
@@ -24,11 +26,12 @@ pub fn locks_just_what_was_seen(
   edit tx: Tx,
   id: Text,
   seen: Seen<Int>,
+  screen: Screen?,
 ) -> Bool fails nothing {
   claim result
 
-  is_as_seen = is_open_at(db, User.of_staff(staff), id, seen.value)
-  shop.lock(staff, edit db, edit tx, id, seen) catch _ { return not is_as_seen }
+  is_as_seen = is_open_as_seen(db, User.of_staff(staff), id, seen.value, tx.user_id, screen)
+  shop.lock(staff, edit db, edit tx, id, seen, screen) catch _ { return not is_as_seen }
   is_as_seen
 }
 
@@ -39,11 +42,12 @@ pub fn sends_only_what_was_seen(
   id: Text,
   seen: Seen<Int>,
   note: Edit<Note>,
+  screen: Screen?,
 ) -> Bool fails nothing {
   claim result
 
-  is_as_seen = is_open_at(db, user, id, seen.value)
-  _ = orders.send(user, edit db, edit tx, id, seen, note) catch _ { return true }
+  is_as_seen = is_open_as_seen(db, user, id, seen.value, tx.user_id, screen)
+  _ = orders.send(user, edit db, edit tx, id, seen, note, screen) catch _ { return true }
   is_as_seen
 }
 
@@ -56,11 +60,12 @@ pub fn updates_only_as_warned(
   edit tx: Tx,
   id: Text,
   seen: Seen<UpdateWarning>,
+  screen_id: ScreenId?,
 ) -> (Sheet, Sheet?)? fails nothing {
   claim if result is some((was, kept)) { kept is some(now) and seen.value.covers(was, now) }
 
   before = orders.one(User.of_staff(staff), db, id) catch _ { return none }
-  shop.update_chart(staff, edit db, edit tx, id, seen) catch _ { return none }
+  shop.update_chart(staff, edit db, edit tx, id, seen, screen_id) catch _ { return none }
   after = orders.one(User.of_staff(staff), db, id) catch _ { return (before.sheet, none) }
   (before.sheet, after.sheet)
 }
@@ -73,11 +78,15 @@ pub fn corrects_only_as_warned(
   id: Text,
   warned_of: Seen<Rise?>,
   change: Edit<Side>,
+  screen_id: ScreenId?,
 ) -> Bool fails nothing {
   claim result
 
   before = orders.one(User.of_staff(staff), db, id) catch _ { return true }
-  _ = shop.correct_side(staff, edit db, edit tx, id, warned_of, change) catch _ { return true }
+  _ = shop.correct_side(staff, edit db, edit tx, id, warned_of, change, screen_id) catch _ {
+    return true
+  }
+
   after = orders.one(User.of_staff(staff), db, id) catch _ { return false }
   (from, to) = (before.side.beef_price, after.side.beef_price)
   if to > from {
@@ -87,9 +96,20 @@ pub fn corrects_only_as_warned(
   }
 }
 
-fn is_open_at(db: State, user: User, id: Text, revision: Int) -> Bool {
-  shown = orders.one(user, db, id) catch _ { return false }
-  (shown.status is :choosing | :sent) and shown.revision == revision
+fn is_open_as_seen(
+  db: State,
+  user: User,
+  id: Text,
+  revision: Int,
+  by_id: Text,
+  screen: Screen?,
+) -> Bool {
+  saved = (access.find(db, user, id).order) catch _ { return false }
+  if screen is some(open) and saved.edits.latest_outside(by_id, open.id) > open.since {
+    return false
+  }
+
+  (saved.status is :choosing | :sent) and saved.revision == revision
 }
 
 // ## A payment is counted once
@@ -124,6 +144,7 @@ pub fn adds_only_from_the_customers_own_order(
   edit tx: Tx,
   id: Text,
   seen: Seen<LastTime>,
+  screen_id: ScreenId?,
 ) -> Bool fails nothing {
   claim db.orders.differs_only_at(old db.orders, id)
   claim if result {
@@ -134,7 +155,7 @@ pub fn adds_only_from_the_customers_own_order(
       and has_drawn_on(user, was, now, earlier)
   }
 
-  _ = orders.add_last_time(user, edit db, edit tx, id, seen) catch _ { return false }
+  _ = orders.add_last_time(user, edit db, edit tx, id, seen, screen_id) catch _ { return false }
   true
 }
 
@@ -161,9 +182,9 @@ spec fn has_drawn_on(
 pub type Call =
   | one
   | last_time
-  | change(Change)
-  | add_last_time(Seen<LastTime>)
-  | send(Seen<Int>, Edit<Note>)
+  | change(Change, ScreenId?)
+  | add_last_time(Seen<LastTime>, ScreenId?)
+  | send(Seen<Int>, Edit<Note>, Screen?)
 
 type Reply =
   | shown(OrderView)
@@ -184,10 +205,14 @@ fn reply_to(user: User, edit db: State, edit tx: Tx, id: Text, call: Call) -> Re
 fn make(user: User, edit db: State, edit tx: Tx, id: Text, call: Call) -> Reply {
   match call {
     :one => return :shown(orders.one(user, db, id))
-    :change(change) => orders.change(user, edit db, edit tx, id, change)
+    :change(change, screen_id) => orders.change(user, edit db, edit tx, id, change, screen_id)
     :last_time => return :offered(orders.last_time(user, db, id))
-    :add_last_time(seen) => { _ = orders.add_last_time(user, edit db, edit tx, id, seen) }
-    :send(seen, note) => { _ = orders.send(user, edit db, edit tx, id, seen, note) }
+    :add_last_time(seen, screen_id) => {
+      _ = orders.add_last_time(user, edit db, edit tx, id, seen, screen_id)
+    }
+    :send(seen, note, screen) => {
+      _ = orders.send(user, edit db, edit tx, id, seen, note, screen)
+    }
   }
 
   :saved

@@ -177,7 +177,7 @@ export mutation lock(
   screen: Screen? = none,
 ) {
   var found = as_seen(db, staff, id, seen_revision)
-  found.order.check_not_edited_elsewhere(staff.id, screen)
+  found.order.check_not_edited_elsewhere(tx.user_id, screen)
   found.order.lock(account.stamp(db, tx))
   access.save(edit db, found)
 }

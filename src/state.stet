@@ -245,6 +245,21 @@ pub State is saved_state.Stored {
     kept_revisions = tx.keeps_rule("every change to an order raises its revision", revisions_rise)
     proved require kept_revisions
 
+    edits_are_noted = orders.all_changes(before.orders, (_, old_row, new_row) => {
+      (some(was), some(now)) = (old_row, new_row) else return true
+      notes_any_edit(
+        was.read(private_rows.read_as(was.owner)) else never,
+        now.read(private_rows.read_as(now.owner)) else never,
+        tx.user_id,
+      )
+    })
+
+    kept_edits = tx.keeps_rule(
+      "a change of cuts, packing or note, or a rise, is noted as an edit by whoever made it",
+      edits_are_noted,
+    )
+    proved require kept_edits
+
     histories_hold = orders.all_changes(before.orders, (_, old_row, new_row) => {
       (some(was), some(now)) = (old_row, new_row) else return true
       keeps_others_history(
@@ -306,10 +321,13 @@ fn respects_approval(was: Order, now: Order) -> Bool {
     return now.sheet == was.sheet and now.note == was.note and now.side == was.side
   }
 
-  now.status is :choosing
-    or (now.sheet.ground_package == was.sheet.ground_package
-      and are_on(now.sheet.choices, was.sheet)
-      and are_on(was.sheet.choices, now.sheet))
+  now.status is :choosing or has_same_cuts(was, now)
+}
+
+fn has_same_cuts(was: Order, now: Order) -> Bool {
+  now.sheet.ground_package == was.sheet.ground_package
+    and are_on(now.sheet.choices, was.sheet)
+    and are_on(was.sheet.choices, now.sheet)
 }
 
 // A cut's description, share and usual weight aren't the customer's to approve.
@@ -328,9 +346,6 @@ fn are_on(choices: [Choice], approved: Sheet) -> Bool {
 
 // A price may only rise as the step that this change has added to the history says.
 fn respects_prices(was: Order, now: Order) -> Bool {
-  // Every price is on the side or the chart, so choosing cuts never raises one.
-  claim if now.side == was.side and identical(now.sheet.chart, was.sheet.chart) { result }
-
   may_rise = (was.status is :choosing | :sent)
     and now.status is :choosing
     and now.history.size > was.history.size
@@ -339,6 +354,13 @@ fn respects_prices(was: Order, now: Order) -> Bool {
   } else {
     []
   }
+
+  are_all_fair(was, now, told)
+}
+
+fn are_all_fair(was: Order, now: Order, told: [Rise]) -> Bool {
+  // Every price is on the side or the chart, so choosing cuts never raises one.
+  claim if now.side == was.side and identical(now.sheet.chart, was.sheet.chart) { result }
 
   (before, after) = (was.sheet.chart.fees, now.sheet.chart.fees)
   is_fair(:beef, was.side.beef_price, now.side.beef_price, told)
@@ -375,6 +397,15 @@ fn cents_held(saved: Order) -> Int {
 }
 
 fn is_revised(was: Order, now: Order) -> Bool { now.revision > was.revision or now == was }
+
+// This is what lets a Lock or a Send be stopped for an edit, whichever mutation made it.
+fn notes_any_edit(was: Order, now: Order, user_id: Str) -> Bool {
+  if now.edits == was.edits.after(user_id, now.edits.screen_id, now.revision) { return true }
+  now.edits == was.edits
+    and now.note == was.note
+    and has_same_cuts(was, now)
+    and are_all_fair(was, now, [])
+}
 
 fn keeps_others_history(was: Order, now: Order, user_id: Str) -> Bool {
   was.history.all(event => event.by_id == user_id or now.history.has(event))

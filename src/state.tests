@@ -6,6 +6,7 @@ import ../share/payments { Amount, Kind, Payment }
 import ../share/sheet { Sheet }
 import ../share/terms { Status, Step }
 import ../share/weights { Weighed }
+import ./edits { Edits }
 import ./order { Entry, Event, Forged, Stamp, entries, forged, order_at, t_bone_order }
 
 // Returns whether the rules let this user make the edit. Only "butcher" is one.
@@ -34,8 +35,15 @@ fn with_order(status: Status) -> State {
   db
 }
 
+// A change that raises the revision is noted as an edit, so that only the other rules can refuse
+// it.
 fn may_edit_order(user_id: Str, status: Status, make_edit: fn(edit Forged)) -> Bool {
-  edited = forged(order_at(status), make_edit)
+  was = order_at(status)
+  edited = forged(was, it => {
+    make_edit(edit it)
+    if it.revision > was.revision { it.edits = it.edits.after(user_id, none, it.revision) }
+  })
+
   is_allowed(user_id, with_order(status), db => db.orders.put("1", Private("ann", edited)))
 }
 
@@ -65,7 +73,10 @@ test "two saved orders that already share a side can still be changed, and told 
   var both = with_order(:choosing)
   both.orders.insert("2", Private("bo", t_bone_order()))
   (noted, retagged) = (
-    forged(t_bone_order(), it => { it.note = "Thicker" }),
+    forged(t_bone_order(), it => {
+      it.note = "Thicker"
+      it.edits = it.edits.after("bo", none, it.revision)
+    }),
     forged(t_bone_order(), it => { it.side.tag = "42" }),
   )
   expect is_allowed("bo", both, db => db.orders.put("2", Private("bo", noted)))
@@ -338,6 +349,44 @@ test "every change to an order raises its revision" {
 
     expect is_saved == (rise > 0)
   }
+}
+
+type Edited = cut | packing | note | price
+
+fn may_note(what: Edited, note_it: fn(edit Forged)) -> Bool {
+  may_replace(
+    "butcher",
+    t_bone_order(),
+    forged(t_bone_order(), it => {
+      match what {
+        :cut => it.sheet = it.sheet.after(:remove("T-bone"))
+        :packing => it.sheet = it.sheet.after(:repack_ground(2))
+        :note => it.note = "Thicker"
+        :price => {
+          raise(edit it, :beef)
+          step = Step.beef_price_raised(Rise { charge: :beef, from: 0, to: 1 })
+          it.history.push(Event { step, by: "Sam", at: Moment.epoch() })
+        }
+      }
+
+      note_it(edit it)
+    }),
+  )
+}
+
+test "a change of cuts, packing or note, or a rise, is noted as an edit by whoever made it" {
+  what = each(Edited.all)
+  expect may_note(what, it => { it.edits = it.edits.after("butcher", "till", it.revision) })
+  expect not may_note(what, _ => {})
+  expect not may_note(what, it => { it.edits = it.edits.after("ann", "till", it.revision) })
+  expect not may_note(what, it => {
+    it.edits = it.edits.after("butcher", "till", it.revision - 1)
+  })
+
+  // This would hide Ann's earlier edit from the butcher's screen.
+  expect not may_note(what, it => {
+    it.edits = Edits { by_id: "butcher", screen_id: "till", latest: it.revision }
+  })
 }
 
 test "nobody takes what another did out of an order's history" {

@@ -2,7 +2,7 @@
 import calls { Seen }
 import icons { Icon }
 import locale
-import ../../share/additions { Additions }
+import ../../share/additions { Absence, Additions }
 import ../../src/orders { LastTime }
 import ./this_screen
 import ./wording
@@ -33,8 +33,7 @@ pub view AddLastTime(id: Str, earlier: LastTime) {
 }
 
 view Outcome(told: Additions) {
-  live is_complete =
-    (told.not_offered + told.replaced + told.needs_update).is_empty() and told.ruled_out.is_empty()
+  live is_complete = told.absent.is_empty() and told.ruled_out.is_empty()
 
   <div
     class="alert"
@@ -48,16 +47,8 @@ view Outcome(told: Additions) {
     } else {
       <p>"Nothing was added."</p>
     }
-    for name in told.not_offered {
-      <p>"{name} couldn't be added, since that cut is no longer offered."</p>
-    }
-    for name in told.replaced {
-      <p>
-        "{name} couldn't be added, since that cut has been replaced. The new one can be chosen by hand."
-      </p>
-    }
-    for name in told.needs_update {
-      <p>"{name} couldn't be added, but the butcher can update the order to offer it."</p>
+    for at, left in told.absent key at {
+      <p>"{left.name} couldn't be added, {reason(left.why)}"</p>
     }
     for left in told.ruled_out key left.cut.id {
       <p>
@@ -65,4 +56,10 @@ view Outcome(told: Additions) {
       </p>
     }
   </div>
+}
+
+table reason(why: Absence) -> Str {
+  :replaced     => "since that cut has been replaced. The new one can be chosen by hand."
+  :needs_update => "but the butcher can update the order to offer it."
+  :not_offered  => "since that cut is no longer offered."
 }
