@@ -142,6 +142,17 @@ test "a lock that fails in an outage doesn't use up its stop" {
   })
 }
 
+test "a lock is stopped for the same butcher's choice in another tab" {
+  play(() => {
+    scene = priced_scene()
+    (tab, other) = (at_the_till(scene), scene.sam.open_tab("/orders/{scene.id}", browser: "phone"))
+    other.click("Choose for them")
+    play_round(scene, tab, :pay, :during_the_save, () => other.click("Choose Stew meat"))
+    expect not goes_through(scene, tab, lock) and says_it_has_changed(tab)
+    expect goes_through(scene, tab, lock)
+  })
+}
+
 test "a customer can't pass an edit off as the butcher's, even with the id of his screen" {
   play(() => {
     scene = priced_scene()
