@@ -8,10 +8,12 @@ import ../share/notice { Notice }
 import ../share/price_rises { Rise }
 import ../share/terms { Side }
 import ../share/weights { Weighed }
+import ./account { signed_in }
 import ./corrections { stop_offering }
 import ./main { play }
 import ./order { Order, by, forged, side_tagged }
 import ./orders { Scene }
+import ./people { id_of }
 import ./prices { priced_scene, repricing }
 import ./stops { toggle }
 import ./updates { edit_cut, send_with }
@@ -55,6 +57,16 @@ test "the notices stay above the cut sheet until the order is picked up, and don
     tab.set_printing(false)
     scene.sam.send(Server.shop.collect(scene.id, scene.seen()))
     expect notices(tab).is_empty()
+  })
+}
+
+test "a butcher's own locked order keeps its notices, and other butchers don't see them" {
+  play(() => {
+    scene = changed_scene()
+    signed_in("admin").send(Server.people.set_role(id_of(scene.sam, "ann"), :butcher))
+    scene.lock()
+    expect notices(signed_in("ann").open_tab("/orders/{scene.id}")).size == 2
+    expect notices(scene.sam.open_tab("/orders/{scene.id}")).is_empty()
   })
 }
 
