@@ -77,8 +77,8 @@ The ticket is silent on these, so each has the answer that the app gives today.
 - A new capital or space in a cut's name doesn't alter it. The order stays sent, and gets the new spelling.
 - A chosen roast or pack keeps its package size when its usual weight changes. A steak's package count follows its new weight.
 - An altered cut keeps its packing if that still suits it, and otherwise gets the usual.
-- The butcher's warning, the history and a notice on the order's page name the cuts that are taken off, then those that are altered, with any new name or reset packing, and then each price that rises, with its old and new figures. If the warning has gone out of date, the update is stopped.
-- The notices stay at the top of the customer's page until they send the order themselves, or it's picked up. They don't print with a locked order's cut sheet.
+- The butcher's warning, the history and a notice on the order's page name the cuts that are taken off, then those that are altered, with any new name or reset packing, and then the raised prices, with their old and new figures. If the warning has gone out of date, the update is stopped.
+- The notices stay at the top of the customer's page until they send the order themselves, or it's picked up. They don't print with a locked order's cut sheet. On an open order, even their own, a butcher sees them under Choose for them.
 - A notice gives each raised price once, from its figure before the first of those rises to today's, and under its cut's name today. It leaves one out if today's is no higher, or it's no longer on the bill. The history keeps every rise.
 - A butcher can correct a side's details unless the order is picked up. One that's locked or ready stays so, with no email, and its side can't be made lighter than its real weights. If the hanging weight changes, the history gives both figures.
 - Canceling an order deletes it, and only works while it isn't locked and everything paid has been refunded.

@@ -21,6 +21,7 @@ pub data PaymentLine { payment: Payment, by: Text, at: Moment }
 pub data OrderView {
   key id: Text,
   revision: Int,
+  customer_id: Text,
   customer: Text,
   side: Side,
   sheet: Sheet,
@@ -37,6 +38,7 @@ fn shown(db: State, found: Found) -> OrderView {
   OrderView {
     id,
     revision: saved.revision,
+    customer_id,
     customer,
     side: saved.side,
     sheet: saved.sheet,

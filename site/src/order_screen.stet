@@ -55,6 +55,8 @@ view OrderScreen(id: Text) at "/orders/{id}" in Shell {
     </div>
     <Facts order={@order}/>
   </div>
+  // An open order has its notices above the choices.
+  if @order.customer_id == @me.id and not @order.status.is_open() { <UpdateNotice order={@order}/> }
   if @me.is_butcher {
     <OrderTabs
       order={@order}
@@ -66,7 +68,6 @@ view OrderScreen(id: Text) at "/orders/{id}" in Shell {
   } else if @order.status.is_open() {
     <Choosing order={@order} last_time={@last_time} screen={@screen} on.stop={note_stop()}/>
   } else {
-    <UpdateNotice order={@order}/>
     <CutSheet order={@order}>
       <BillView order={@order} billed={bill_for(@order, @order.sheet)} class="screen-only"/>
     </CutSheet>
