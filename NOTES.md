@@ -65,7 +65,7 @@ The ticket is silent on these, so each has the answer that the app gives today.
 - On the standard chart, Whole brisket, Brisket point, Brisket flat, Whole tenderloin, Tri-tip and Flank steak are one piece. A saved chart or order only gets that when a butcher changes or updates it.
 - A customer can change a sent order until it's locked. Any change to its cuts or packing makes it unsent again. The note is saved when the order is sent.
 - Once the cuts, packing or note change, or a price rises, anywhere but on an order's screen, the next Lock or Send on that screen is stopped once, whatever happened in between and however long ago. The same person's other tab or device counts as somewhere else, and so does a change that was then undone.
-- A stopped Lock brings up the cut sheet. The screen's own changes stop nothing, and Lock and Send are disabled while one is being saved.
+- A stopped Lock brings up the cut sheet. On a butcher's screen, one change can stop both Send and Lock, once each. The screen's own changes stop nothing, and Lock and Send are disabled while one is being saved.
 - A butcher can lock an order that hasn't been sent, and can unlock one as long as no real weight is entered. It then has to be sent again.
 - A line of real weights can be saved half filled in, and the total can be far from the estimate.
 - A butcher can correct the real weights until the order is picked up, and can undo a pickup.
