@@ -17,11 +17,10 @@ pub fn stamp(db: State, tx: Tx, screen_id: ScreenId? = none) -> Stamp {
   Stamp { by: name_of(db, tx.user_id), by_id: tx.user_id, at: tx.now, screen_id }
 }
 
-pub data Me { id: Text, name: Text, is_butcher: Bool, is_admin: Bool }
+pub data Me { name: Text, is_butcher: Bool, is_admin: Bool }
 
 export query me(user: User, db: State) -> Me {
   Me {
-    id: user.id,
     name: name_of(db, user.id),
     is_butcher: access.is_butcher(user),
     is_admin: user.role >= Role.admin.rank(),

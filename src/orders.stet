@@ -21,8 +21,8 @@ pub data PaymentLine { payment: Payment, by: Text, at: Moment }
 pub data OrderView {
   key id: Text,
   revision: Int,
-  customer_id: Text,
   customer: Text,
+  is_mine: Bool,
   side: Side,
   sheet: Sheet,
   note: Note,
@@ -32,14 +32,14 @@ pub data OrderView {
   payments: List<PaymentLine>,
 }
 
-fn shown(db: State, found: Found) -> OrderView {
+fn shown(db: State, reader_id: Str, found: Found) -> OrderView {
   Found { id, customer_id, order: saved } = found
   customer = account.name_of(db, customer_id)
   OrderView {
     id,
     revision: saved.revision,
-    customer_id,
     customer,
+    is_mine: customer_id == reader_id,
     side: saved.side,
     sheet: saved.sheet,
     note: saved.note,
@@ -62,11 +62,11 @@ fn shown(db: State, found: Found) -> OrderView {
 }
 
 export query mine(user: User, db: State) -> List<OrderView> {
-  access.own_orders(db, user).map(found => shown(db, found))
+  access.own_orders(db, user).map(found => shown(db, user.id, found))
 }
 
 export query one(user: User, db: State, id: Text) -> OrderView {
-  shown(db, access.find(db, user, id))
+  shown(db, user.id, access.find(db, user, id))
 }
 
 // This needs no revision. Each change names just what it touches, so those from two devices merge.

@@ -201,7 +201,7 @@ test "a step is the customer's by its id, or by its name if it was saved before 
     it.history = [Event { step: :sent, by: name, by_id, at: Moment.epoch() }]
   })
 
-  line = shown(db, Found { id: "1", customer_id: "ann-id", order: saved }).history[0]
+  line = shown(db, "ann-id", Found { id: "1", customer_id: "ann-id", order: saved }).history[0]
   expect line.is_by_customer == ((name, by_id) is (_, "ann-id") | ("Ann", ""))
 }
 

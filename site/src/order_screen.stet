@@ -56,7 +56,7 @@ view OrderScreen(id: Text) at "/orders/{id}" in Shell {
     <Facts order={@order}/>
   </div>
   // An open order has its notices above the choices.
-  if @order.customer_id == @me.id and not @order.status.is_open() { <UpdateNotice order={@order}/> }
+  if @order.is_mine and not @order.status.is_open() { <UpdateNotice order={@order}/> }
   if @me.is_butcher {
     <OrderTabs
       order={@order}
