@@ -55,6 +55,7 @@ view OrderScreen(id: Text) at "/orders/{id}" in Shell {
     </div>
     <Facts order={@order}/>
   </div>
+
   // An open order has its notices above the choices.
   if @order.is_mine and not @order.status.is_open() { <UpdateNotice order={@order}/> }
   if @me.is_butcher {
