@@ -7,6 +7,11 @@ pub fn sheet_with(cut_ids: [Str]) -> Sheet {
   made
 }
 
+// The change that a press of this cut's button makes, if nothing rules it out.
+pub fn toggle(current: Sheet, cut_id: Str) -> Change {
+  if current.choice_of(cut_id) is none { :choose(cut_id, []) } else { :remove(cut_id) }
+}
+
 fn chosen(from: Sheet) -> List<Text> { from.choices.map(choice => choice.cut.id) }
 
 test "T-bones rule out strip and filet, and either of those rules out T-bones" {

@@ -7,14 +7,14 @@ import ../share/chart_details { CutDetails }
 import ../share/update_warning { UpdateWarning }
 import ./account { joined, signed_in }
 import ./balances { make_ready }
-import ./charts { cut_named, enter_small_chart }
+import ./charts
+import ./helpers/chart_work { cut_named, enter_small_chart }
 import ./last_time { pressing }
 import ./main { play }
 import ./order { side_tagged }
 import ./orders { Scene, each_kind_of_change, open_for }
 import ./payments { paying, refunding }
 import ./people { id_of, invited }
-import ./charts
 import ./shop
 
 // This fails if a user can see or change what's another's, or use what's only for staff. It finds

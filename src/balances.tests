@@ -4,11 +4,13 @@ import server/scenarios { kill, start, wait }
 import ../share/chart { Fees }
 import ../share/money { Dollars }
 import ./account { joined, signed_in }
-import ./bills { at_the_till, record, weigh_cubes }
+import ./bills { at_the_till, weigh_cubes }
+import ./helpers/chart_work { set_fees }
+import ./helpers/tabs { record }
 import ./main { play }
 import ./orders { Scene, open_for }
 import ./payments { paying, refunding }
-import ./prices { priced_scene, set_fees }
+import ./prices { priced_scene }
 import ./shop
 
 with scenarios, test_tabs

@@ -5,18 +5,15 @@ import server/scenarios { wait }
 import ../share/terms { Side }
 import ../share/weights { RealPounds, Weighed }
 import ./account { joined, signed_in }
+import ./helpers/letters { after_the_mail, letters_since }
+import ./helpers/tabs { balance, charges, payment_rows, record }
 import ./main { play }
-import ./order_mail { after_the_mail, letters_since }
 import ./orders { Scene }
 import ./payments { paying, recorded, refunding }
 import ./prices { priced_scene, repricing }
 import ./shop
 
 with scenarios, test_tabs
-
-pub fn charges(tab: BrowserTab) -> List<Text> {
-  tab.texts(css(".charges tbody td")).chunks(2).map(row => row.join(" | "))
-}
 
 // The total on Ann's screen.
 pub fn total(scene: Scene) -> Text {
@@ -108,22 +105,10 @@ test "an order with no charges shows no bill" {
 
 // ## Payments
 
-pub fn balance(tab: BrowserTab) -> Text { tab.texts(css(".balance")).join(" and ") }
-
-fn payment_rows(tab: BrowserTab) -> List<Text> {
-  tab.texts(css(".payments tbody td")).chunks(2).map(row => row.join(" | "))
-}
-
 pub fn at_the_till(scene: Scene) -> BrowserTab {
   tab = scene.sam.open_tab("/orders/{scene.id}")
   tab.click("Bill")
   tab
-}
-
-pub fn record(tab: BrowserTab, amount: Str, memo: Str = "") {
-  tab.type("Amount ($)", amount)
-  tab.type("Memo", memo)
-  tab.click("Record")
 }
 
 test "a deposit is recorded once whatever the network does, and Ann sees it" {

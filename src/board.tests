@@ -1,16 +1,12 @@
 // Scenes on a butcher's screens.
-import test_tabs { BrowserTab, css }
+import test_tabs { css }
 import server/scenarios { wait }
 import ./account { joined, signed_in }
+import ./helpers/tabs { board_rows, sheet_rows }
 import ./main { play }
-import ./order_screen { sheet_rows }
 import ./orders { Scene, open_for }
 
 with scenarios, test_tabs
-
-pub fn board_rows(tab: BrowserTab) -> List<Text> {
-  tab.texts(css("tbody td")).chunks(7).map(row => row.join(" | "))
-}
 
 test "a new shop is sent to its chart first" {
   play(() => {

@@ -5,7 +5,8 @@ import server/scenarios { TestClient, wait }
 import ../share/chart_details { SectionDetails }
 import ../share/measures { Name }
 import ./account { joined, signed_in }
-import ./charts { cut_named, enter_small_chart }
+import ./charts
+import ./helpers/chart_work { cut_named, enter_small_chart }
 import ./main { play }
 
 with scenarios, test_tabs

@@ -1,28 +1,9 @@
-import server/scenarios { TestClient, anonymous }
-import ../share/chart { small_chart }
+import server/scenarios { anonymous }
 import ./account { joined, signed_in }
+import ./helpers/chart_work { cut_named, enter_small_chart }
 import ./main { play }
 
 with scenarios
-
-// Enters the small chart as a butcher would, so the server gives out its own ids.
-pub fn enter_small_chart(butcher: TestClient) {
-  for section in small_chart.sections {
-    butcher.send(Server.charts.add_section(SectionDetails(section)))
-  }
-
-  saved = butcher.send(Server.charts.current()).sections
-  for cut in small_chart.cuts {
-    names = small_chart.sections_of(cut).map(section => section.name)
-    section_ids = saved.filter(section => names.has(section.name)).map(section => section.id)
-    butcher.send(Server.charts.add_cut(CutDetails { ..CutDetails(cut), section_ids }))
-  }
-}
-
-pub fn cut_named(client: TestClient, name: Str) -> Cut {
-  client.send(Server.charts.current()).cuts.first_where(cut => cut.name == name)
-    else panic("that cut isn't on the chart")
-}
 
 test "a customer can read the chart, but can't change it" {
   play(() => {

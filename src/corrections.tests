@@ -1,17 +1,15 @@
 // Scenes in which a butcher mends an order.
 import calls { Edit, Seen }
 import test_tabs { BrowserTab, css }
-import server/scenarios { TestClient, wait }
-import ../share/chart_details { CutDetails }
+import server/scenarios { wait }
 import ../share/terms { Side, Status }
 import ../share/weights { Weighed }
 import ./account { signed_in }
 import ./bills { total }
-import ./board { board_rows }
-import ./charts { cut_named }
+import ./helpers/chart_work { stop_offering }
+import ./helpers/letters { after_the_mail, letters_since }
+import ./helpers/tabs { board_rows, sheet_rows }
 import ./main { play }
-import ./order_mail { after_the_mail, letters_since }
-import ./order_screen { sheet_rows }
 import ./orders { Scene }
 import ./prices { priced_scene }
 import ./shop
@@ -129,11 +127,6 @@ test "the history gives both hanging weights at any status, and a rise that come
     expect line.contains("changed the hanging weight from 401.3 lb to 410.0 lb")
     expect line.contains(", and raised the beef's price from $4.25 to $4.50") == (status is :sent)
   })
-}
-
-pub fn stop_offering(butcher: TestClient, name: Str) {
-  cut = cut_named(butcher, name)
-  butcher.send(Server.charts.remove_cut(cut.id, Seen.of(CutDetails(cut))))
 }
 
 test "an order keeps its chart until it's updated, and then the customer is told what went" {

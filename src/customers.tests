@@ -3,10 +3,10 @@ import test_tabs { BrowserTab, css }
 import unicode
 import server/scenarios { TestClient, wait }
 import ./account { joined }
+import ./charts
 import ./main { play }
 import ./orders { Scene }
 import ./people { invited }
-import ./charts
 import ./shop
 
 with scenarios, test_tabs

@@ -7,16 +7,16 @@ import ../share/chart { Fees }
 import ../share/terms { Side }
 import ./account { joined }
 import ./balances { make_ready }
+import ./charts
+import ./helpers/chart_work { edit_cut, set_fees }
+import ./helpers/letters { after_the_mail, letters_since }
 import ./main { play }
 import ./order { side_tagged }
-import ./order_mail { after_the_mail, letters_since }
 import ./orders { LastTime, Scene }
 import ./payments { paying }
 import ./people { id_of, invited }
-import ./prices { set_fees }
-import ./updates { edit_cut, send_with }
-import ./charts
 import ./shop
+import ./updates { send_with }
 
 with scenarios
 

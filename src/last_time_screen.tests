@@ -1,19 +1,15 @@
 // Scenes in which someone presses "Add the cuts from last time".
 import test_tabs { BrowserTab, css }
-import server/scenarios { TestClient, wait }
-import ../share/chart { Cut }
-import ../share/chart_details { CutDetails }
+import server/scenarios { wait }
 import ./account { joined }
 import ./balances { make_ready }
-import ./bills { at_the_till, balance, charges, record, total }
-import ./charts { cut_named }
-import ./corrections { stop_offering }
+import ./bills { at_the_till, total }
+import ./helpers/chart_work { cut_named, edit_cut, enter_cut, stop_offering }
+import ./helpers/letters { after_the_mail, letters_since }
+import ./helpers/tabs { balance, charges, record, sheet_rows }
 import ./last_time { last_years, order_of, this_years }
 import ./main { play }
-import ./order_mail { after_the_mail, letters_since }
-import ./order_screen { sheet_rows }
 import ./orders { Scene, open_for }
-import ./updates { edit_cut }
 import ./shop
 
 with scenarios, test_tabs
@@ -103,10 +99,6 @@ test "a renamed cut is added, one that's now whole gets the usual, and one that'
     tab.click(button)
     expect outcome(tab) == ["Nothing was added.", gone]
   })
-}
-
-fn enter_cut(butcher: TestClient, name: Str, like: Cut) {
-  butcher.send(Server.charts.add_cut(CutDetails { ..CutDetails(like), name }))
 }
 
 test "a cut that's newer than this order's chart is added once the butcher has updated the order" {

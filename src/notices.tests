@@ -6,18 +6,18 @@ import ../share/chart { chart_of, filet, strip }
 import ../share/money { Charge, Price }
 import ../share/notice { Notice }
 import ../share/price_rises { Rise }
+import ../share/sheet { toggle }
 import ../share/terms { Side }
 import ../share/weights { Weighed }
 import ./account { signed_in }
-import ./corrections { stop_offering }
+import ./helpers/chart_work { edit_cut, stop_offering }
 import ./main { play }
 import ./order { Order, by, forged, side_tagged }
 import ./orders { Scene }
 import ./people { id_of }
 import ./prices { priced_scene, repricing }
-import ./stops { toggle }
-import ./updates { edit_cut, send_with }
 import ./shop
+import ./updates { send_with }
 
 with scenarios, test_tabs
 

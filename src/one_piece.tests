@@ -3,11 +3,11 @@ import test_tabs { css }
 import server/scenarios { wait }
 import ../share/chart_details { CutDetails }
 import ./account { signed_in }
-import ./charts { cut_named, enter_small_chart }
+import ./charts
+import ./helpers/chart_work { cut_named, edit_cut, enter_small_chart }
+import ./helpers/tabs { sheet_rows }
 import ./main { play }
-import ./order_screen { sheet_rows }
 import ./orders { Scene }
-import ./updates { edit_cut }
 
 with scenarios, test_tabs
 

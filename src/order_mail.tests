@@ -1,24 +1,10 @@
 import calls { Edit }
 import test_tabs { css }
-import server/scenarios { Checkpoint, checkpoint, last_as_reply, wait }
+import server/scenarios
+import ./helpers/letters { after_the_mail, last_letter, letters_since }
 import ./main { play }
 import ./orders { Scene, open_for }
 import ./shop
-
-const to_ann = "MAIL ann@example.com"
-
-// A point after all the mail so far has gone.
-pub fn after_the_mail() -> Checkpoint {
-  wait(20s)
-  checkpoint()
-}
-
-pub fn last_letter(since: Checkpoint) -> Text { last_as_reply(since.outgoing_calls(to_ann)).body }
-
-pub fn letters_since(since: Checkpoint) -> Int {
-  wait(20s)
-  since.outgoing_calls(to_ann).size
-}
 
 test "a customer is told when their order is opened, unlocked and ready" with scenarios {
   play(() => {

@@ -1,18 +1,12 @@
 // Scenes on a customer's screens. Ann's side has 248.3 usable pounds, and is to be cut on March 12.
-import test_tabs { BrowserTab, css }
+import test_tabs { css }
 import server/scenarios { becomes_true, wait }
 import ./account { joined }
+import ./helpers/tabs { drawn, sheet_rows }
 import ./main { play }
 import ./orders { Scene, open_for }
-import ./picker { drawn }
 
 with scenarios, test_tabs
-
-// The cut sheet's rows, with a bar between cells.
-pub fn sheet_rows(tab: BrowserTab) -> List<Text> {
-  cells = tab.texts(css(".sheet-table tbody td"))
-  cells.chunks(tab.count(css(".sheet-table thead th"))).map(row => row.join(" | "))
-}
 
 test "a customer fills in their order and sends it" {
   set_time_limit(2m)

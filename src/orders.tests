@@ -4,7 +4,8 @@ import server/scenarios { TestClient, anonymous, checkpoint, kill, start }
 import ../share/terms { HangingWeight }
 import ../share/update_warning { UpdateWarning }
 import ./account { joined, mailed_code, signed_in }
-import ./charts { cut_named, enter_small_chart }
+import ./charts
+import ./helpers/chart_work { cut_named, enter_small_chart }
 import ./main { play }
 import ./order { Event, forged, side_tagged, t_bone_order }
 import ./people { id_of, invited }

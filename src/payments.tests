@@ -4,11 +4,11 @@ import server/scenarios { kill, start }
 import ../share/money { Dollars }
 import ../share/payments { Amount, Memo, Payment }
 import ./account { joined, signed_in }
+import ./helpers/letters { after_the_mail, letters_since }
+import ./helpers/racing { Lead, race_two }
 import ./main { play }
-import ./order_mail { after_the_mail, letters_since }
 import ./orders { Scene }
 import ./prices { priced_scene, repricing }
-import ./races { Lead, race_two }
 import ./shop
 
 with scenarios

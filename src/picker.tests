@@ -2,7 +2,9 @@
 import test_tabs { BrowserTab, css }
 import server/scenarios
 import ./account { joined, signed_in }
-import ./charts { enter_small_chart }
+import ./charts
+import ./helpers/chart_work { enter_small_chart }
+import ./helpers/tabs { drawn }
 import ./main { play }
 
 with scenarios, test_tabs
@@ -10,12 +12,6 @@ with scenarios, test_tabs
 fn practice_tab() -> BrowserTab {
   enter_small_chart(signed_in("admin"))
   joined("ann").open_tab("/try")
-}
-
-// The labels of the drawing's sections that have this class.
-pub fn drawn(tab: BrowserTab, class: Str) -> List<Text> {
-  names: List<Text> = ["Shoulder", "Strip loin", "Tenderloin"]
-  names.filter(name => tab.count(css("rect.{class}[aria-label='{name}']")) > 0)
 }
 
 test "a customer sees what a cut rules out, before and after choosing it" {

@@ -1,30 +1,26 @@
 // Scenes in which a butcher sets prices.
 import calls { Edit, ExportCall, Seen }
 import test_tabs { BrowserTab, css }
-import server/scenarios { TestClient, wait }
+import server/scenarios { wait }
 import ../share/chart { Fees }
 import ../share/money { Price }
 import ../share/price_rises
 import ../share/terms { HangingWeight, Side }
 import ./account { joined, signed_in }
 import ./bills { total }
-import ./charts { cut_named, enter_small_chart }
-import ./corrections { stop_offering }
+import ./charts
+import ./helpers/chart_work {
+  cut_named, edit_cut, enter_small_chart, fees_of, set_fees, stop_offering,
+}
+import ./helpers/letters { after_the_mail, last_letter, letters_since }
 import ./main { play }
 import ./order { side_tagged }
-import ./order_mail { after_the_mail, last_letter, letters_since }
 import ./orders { Scene }
 import ./people { id_of, invited }
-import ./updates { edit_cut, send_with }
 import ./shop
+import ./updates { send_with }
 
 with scenarios, test_tabs
-
-fn fees_of(client: TestClient) -> Fees { client.send(Server.charts.current()).fees }
-
-pub fn set_fees(butcher: TestClient, fees: Fees) {
-  _ = butcher.send(Server.charts.change_fees(Edit.of(fees_of(butcher), fees)))
-}
 
 // Where the ticket's cases start. Ann has sent an order for 9.4 pounds of cube steaks.
 pub fn priced_scene(hanging: HangingWeight = 401.3) -> Scene {

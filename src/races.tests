@@ -1,5 +1,5 @@
 // Scenes in which several people act on one order at the same time.
-import calls { Edit, ExportCall, Seen }
+import calls { Edit, Seen }
 import concurrency_check { Timing }
 import tasks
 import server/scenarios { TestClient, wait }
@@ -9,27 +9,16 @@ import ../share/price_rises { Rise }
 import ../share/terms { Side, Status }
 import ./account { signed_in }
 import ./balances { make_ready }
-import ./charts { cut_named }
-import ./corrections { stop_offering }
+import ./helpers/chart_work { cut_named, stop_offering }
+import ./helpers/letters { after_the_mail, letters_since }
+import ./helpers/racing { Lead, race_two }
 import ./last_time { order_of }
 import ./main { play }
 import ./order { side_tagged }
-import ./order_mail { after_the_mail, letters_since }
 import ./orders { LastTime, Scene }
 import ./shop
 
 with scenarios
-
-// How many milliseconds the first caller is ahead. A call takes about five.
-pub type Lead = Int where -5 <= it <= 5
-
-pub fn race_two(racing: [(TestClient, ExportCall<()>)], lead: Lead) -> List<scenarios.Reply> {
-  delays = [max(-lead, 0), max(lead, 0)]
-  simulate(only: [], () => tasks.map_index(2, i => {
-    if delays[i] > 0 { wait(1ms * delays[i]) }
-    racing[i].0.post_call(racing[i].1)
-  }))
-}
 
 test "when rival cuts are chosen at the same moment, only one of them is saved" (lead: Lead) {
   set_time_limit(2m)

@@ -5,16 +5,16 @@ import server/scenarios { TestClient, wait }
 import ../share/chart { Fees }
 import ../share/measures { Pounds }
 import ../share/screen { Screen }
-import ../share/sheet { Change, Sheet }
+import ../share/sheet { toggle }
 import ./account { signed_in }
-import ./bills { at_the_till, record }
+import ./bills { at_the_till }
+import ./helpers/chart_work { edit_cut, set_fees }
+import ./helpers/tabs { record, sheet_rows }
 import ./last_time { last_years, this_years }
 import ./main { play }
-import ./order_screen { sheet_rows }
 import ./orders { Scene }
 import ./payments { recorded }
-import ./prices { priced_scene, repricing, set_fees }
-import ./updates { edit_cut }
+import ./prices { priced_scene, repricing }
 import ./shop
 
 with scenarios, test_tabs
@@ -211,10 +211,6 @@ fn change_elsewhere(scene: Scene, other: TestClient, same: TestClient, what: Els
     }
     :own_phone => same.send(Server.orders.change(id, :repack_ground(size + 1)))
   }
-}
-
-pub fn toggle(current: Sheet, cut_id: Str) -> Change {
-  if current.choice_of(cut_id) is none { :choose(cut_id, []) } else { :remove(cut_id) }
 }
 
 // What's done on the screen. A customer only ever chooses.

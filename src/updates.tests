@@ -3,13 +3,11 @@ import calls { Edit }
 import test_tabs { css }
 import server/scenarios { TestClient, wait }
 import ../share/chart { Style }
-import ../share/chart_details { CutDetails }
 import ./account { signed_in }
-import ./charts { cut_named }
-import ./corrections { stop_offering }
+import ./helpers/chart_work { edit_cut, stop_offering }
+import ./helpers/letters { after_the_mail, last_letter, letters_since }
+import ./helpers/tabs { sheet_rows }
 import ./main { play }
-import ./order_mail { after_the_mail, last_letter, letters_since }
-import ./order_screen { sheet_rows }
 import ./orders { Scene }
 
 with scenarios, test_tabs
@@ -17,13 +15,6 @@ with scenarios, test_tabs
 pub fn send_with(scene: Scene, cut_names: [Str]) {
   for name in cut_names { scene.ann.send(scene.choosing(name)) }
   _ = scene.ann.send(Server.orders.send(scene.id, scene.seen(), Edit.of("", "")))
-}
-
-pub fn edit_cut(butcher: TestClient, name: Str, make_edit: fn(edit CutDetails)) {
-  cut = cut_named(butcher, name)
-  var details = CutDetails(cut)
-  make_edit(edit details)
-  _ = butcher.send(Server.charts.change_cut(cut.id, Edit.of(CutDetails(cut), details)))
 }
 
 test "a new description and share come in, and leave the order sent" {

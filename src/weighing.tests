@@ -3,9 +3,8 @@ import test_tabs { BrowserTab, css }
 import server/scenarios { wait }
 import ../share/weights { Weighed }
 import ./account { signed_in }
-import ./board { board_rows }
+import ./helpers/tabs { board_rows, sheet_rows }
 import ./main { play }
-import ./order_screen { sheet_rows }
 import ./orders { Scene }
 
 with scenarios, test_tabs
