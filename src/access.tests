@@ -6,14 +6,12 @@ import ../share/chart { t_bone }
 import ../share/chart_details { CutDetails }
 import ../share/update_warning { UpdateWarning }
 import ./account { joined, signed_in }
-import ./balances { make_ready }
 import ./charts
 import ./helpers/chart_work { cut_named, enter_small_chart }
-import ./last_time { pressing }
+import ./helpers/scene { Scene, each_kind_of_change, open_for }
 import ./main { play }
 import ./order { side_tagged }
-import ./orders { Scene, each_kind_of_change, open_for }
-import ./payments { paying, refunding }
+import ./orders
 import ./people { id_of, invited }
 import ./shop
 
@@ -54,8 +52,8 @@ test "no customer can tell that another has an order, or what they've chosen or 
     earlier = Scene { ..scene, id: open_for(scene.sam, "ann", tag: "40") }
     _ = worlds.secretly(owner: scene.ann, outsiders: [bo, anonymous()], () => {
       _ = scene.sam.send(Server.shop.open(ann_id, side_tagged("43")))
-      scene.sam.send(paying(scene, 500))
-      make_ready(earlier)
+      scene.sam.send(scene.paying(500))
+      earlier.make_ready()
       scene.ann.post_call(choosing)
     })
 
@@ -100,13 +98,13 @@ fn set_up_users(name: Str) -> Customer {
   earlier = Scene { sam: admin, ann: admin, id: open_for(admin, name, tag: "old-{name}") }
   scene = Scene { ..earlier, id: open_for(admin, name, tag: name) }
   fill_in_order(user, scene.id)
-  for call in [paying(scene, 500), refunding(scene, 1)] { admin.send(call) }
+  for call in [scene.paying(500), scene.refunding(1)] { admin.send(call) }
   add_cuts(admin)
 
   // An order is only weighed once, so the test needs that to come after the user's own calls.
   admin.send(earlier.choosing("Filet"))
-  make_ready(earlier)
-  _ = admin.send(pressing(scene))
+  earlier.make_ready()
+  _ = admin.send(scene.adding_last_time())
   Customer {
     people: [user],
     staff: [copy admin, copy clerk],  // They may see every user's data.

@@ -4,34 +4,26 @@ import server/scenarios { kill, start, wait }
 import ../share/chart { Fees }
 import ../share/money { Dollars }
 import ./account { joined, signed_in }
-import ./bills { at_the_till, weigh_cubes }
 import ./helpers/chart_work { set_fees }
+import ./helpers/scene { Scene, open_for }
 import ./helpers/tabs { record }
 import ./main { play }
-import ./orders { Scene, open_for }
-import ./payments { paying, refunding }
-import ./prices { priced_scene }
 import ./shop
 
 with scenarios, test_tabs
 
 // Ann's order is ready, and she owes $1,654.50.
 fn ready_scene() -> Scene {
-  scene = priced_scene()
-  scene.sam.send(paying(scene, 500))
+  scene = Scene(:priced)
+  scene.sam.send(scene.paying(500))
   scene.lock()
-  weigh_cubes(scene, 10.3, true)
+  scene.weigh_cubes(10.3, true)
   scene
 }
 
 // An order whose beef is free, so that its bill is $440.57.
 fn order_for(scene: Scene, name: Str) -> Scene {
   Scene { ..scene, ann: joined(name), id: open_for(scene.sam, name, tag: name) }
-}
-
-pub fn make_ready(scene: Scene) {
-  scene.lock()
-  _ = scene.sam.send(scene.finishing())
 }
 
 fn total_owed(board: BrowserTab) -> Text {
@@ -48,8 +40,8 @@ test "the board totals what's owed once it's ready, and subtracts nobody's credi
   play(() => {
     scene = ready_scene()
     (bo, cy) = (order_for(scene, "bo"), order_for(scene, "cy"))
-    make_ready(bo)
-    scene.sam.send(paying(bo, 460.57))
+    bo.make_ready()
+    scene.sam.send(bo.paying(460.57))
     cy.lock()
     board = scene.sam.open_tab("/")
     expect total_owed(board) == "$1,654.50"
@@ -63,9 +55,9 @@ test "the board totals what's owed once it's ready, and subtracts nobody's credi
     expect scene.saved().status is :collected and total_owed(board) == "$1,654.50"
 
     board.click("Picked up")
-    scene.sam.send(paying(scene, 1700))
+    scene.sam.send(scene.paying(1700))
     expect total_owed(board) == "$0.00" and balances(board) == ["ann | In credit $45.50"]
-    scene.sam.send(refunding(scene, 45.5))
+    scene.sam.send(scene.refunding(45.5))
     expect total_owed(board) == "$0.00" and balances(board) == ["ann | Paid in full"]
   })
 }
@@ -73,9 +65,9 @@ test "the board totals what's owed once it's ready, and subtracts nobody's credi
 test "the total follows corrected weights and refunds, outlasts a restart, and is for butchers" {
   play(() => {
     scene = ready_scene()
-    make_ready(order_for(scene, "bo"))
-    weigh_cubes(scene, 12, false)
-    scene.sam.send(refunding(scene, 0.01))
+    order_for(scene, "bo").make_ready()
+    scene.weigh_cubes(12, false)
+    scene.sam.send(scene.refunding(0.01))
     for _ in 0..2 {
       expect scene.sam.send(Server.shop.total_owed()) == 2096.35  // 1,655.78 and 440.57
       kill()
@@ -95,13 +87,13 @@ test "either list sorts by the amount, with credit below nothing and no bill las
     var scenes: List<Scene> = [copy unbilled]
     for (name, paid) in [("bo", 1), ("cy", 120), ("di", 100), ("ed", 90), ("flo", 103)] {
       scenes.push(order_for(unbilled, name))
-      sam.send(paying(scenes[scenes.size - 1], Dollars(paid)))
+      sam.send(scenes[scenes.size - 1].paying(Dollars(paid)))
     }
 
     for scene in scenes {
       if not is_collected { break }
-      make_ready(scene)
-      sam.send(Server.shop.collect(scene.id, scene.seen()))
+      scene.make_ready()
+      scene.collect()
     }
 
     board = sam.open_tab("/")
@@ -123,14 +115,14 @@ test "either list sorts by the amount, with credit below nothing and no bill las
 test "a pickup only asks while money is owed, and can be declined" {
   play(() => {
     scene = ready_scene()
-    scene.sam.send(paying(scene, 1654.49))
+    scene.sam.send(scene.paying(1654.49))
     tab = scene.sam.open_tab("/orders/{scene.id}")
     tab.click("Mark as picked up")
     expect tab.has_text(css("dialog"), "ann still owes $0.01.")
     tab.click("Cancel")
     expect scene.saved().status is :ready
 
-    scene.sam.send(paying(scene, each(0.01, 0.02)))
+    scene.sam.send(scene.paying(each(0.01, 0.02)))
     tab.reload()
     tab.click("Mark as picked up")
     expect scene.saved().status is :collected
@@ -140,7 +132,7 @@ test "a pickup only asks while money is owed, and can be declined" {
 test "a butcher takes the last payment and hands the order over, with no question" {
   play(() => {
     scene = ready_scene()
-    tab = at_the_till(scene)
+    tab = scene.at_the_till()
     record(tab, "1654.50")
     tab.click("Mark as picked up")
     expect scene.saved().status is :collected
@@ -158,7 +150,7 @@ test "a pickup is stopped if more is owed than the butcher was asked about" {
       tab.click("Mark it")
     }
 
-    signed_in("admin").send(refunding(scene, 500))
+    signed_in("admin").send(scene.refunding(500))
     wait(15s)
     if not is_overtaken { tab.click("Mark it") }
     expect tab.has_text(css("body"), "has changed since") and scene.saved().status is :ready

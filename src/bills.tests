@@ -1,42 +1,20 @@
 // Scenes in which Ann reads her bill, and a butcher records what she pays.
 import calls { Edit, Seen }
-import test_tabs { BrowserTab, css }
+import test_tabs { css }
 import server/scenarios { wait }
 import ../share/terms { Side }
-import ../share/weights { RealPounds, Weighed }
 import ./account { joined, signed_in }
 import ./helpers/letters { after_the_mail, letters_since }
+import ./helpers/scene { Scene }
 import ./helpers/tabs { balance, charges, payment_rows, record }
 import ./main { play }
-import ./orders { Scene }
-import ./payments { paying, recorded, refunding }
-import ./prices { priced_scene, repricing }
 import ./shop
 
 with scenarios, test_tabs
 
-// The total on Ann's screen.
-pub fn total(scene: Scene) -> Text {
-  tab = scene.ann.open_tab("/orders/{scene.id}")
-  shown = tab.texts(css(".charges tr:has(.total) td"))[1]
-  tab.close()
-  shown
-}
-
-pub fn weigh_cubes(scene: Scene, pounds: RealPounds, is_finished: Bool) {
-  entries: List<Weighed> = [
-    Weighed { id: "cube-steaks", pounds, packages: 10 },
-    Weighed { id: "ground", pounds: 235, packages: 235 },
-  ]
-
-  _ = scene.sam.send(
-    Server.shop.weigh(scene.id, Edit.of(scene.saved().weights, entries), is_finished)
-  )
-}
-
 test "the bill shows its working, and follows each choice before that's saved" {
   play(() => {
-    scene = priced_scene()
+    scene = Scene(:priced)
     tab = scene.ann.open_tab("/orders/{scene.id}")
     for_the_side: List<Text> = [
       "Beef 401.3 lb × $4.25 | $1,705.53",
@@ -65,32 +43,32 @@ test "the bill shows its working, and follows each choice before that's saved" {
 
 test "an extra goes by real pounds once the order is ready, and follows their correction" {
   play(() => {
-    scene = priced_scene()
+    scene = Scene(:priced)
     scene.lock()
-    weigh_cubes(scene, 10.3, false)
+    scene.weigh_cubes(10.3, false)
     tab = scene.ann.open_tab("/orders/{scene.id}")
     expect charges(tab)[3..] == ["Cube steaks 9.4 lb × $0.75 extra | $7.05", "Total | $2,153.82"]
     expect tab.is_visible("Estimate")
 
-    weigh_cubes(scene, 10.3, true)
+    scene.weigh_cubes(10.3, true)
     wait(5s)
     expect charges(tab)[3..] == ["Cube steaks 10.3 lb × $0.75 extra | $7.73", "Total | $2,154.50"]
     expect not tab.is_visible("Estimate")
-    weigh_cubes(scene, 12, false)
-    expect total(scene) == "$2,155.77"
+    scene.weigh_cubes(12, false)
+    expect scene.total() == "$2,155.77"
   })
 }
 
 test "a corrected hanging weight changes a locked order's bill" {
   play(() => {
-    scene = priced_scene()
+    scene = Scene(:priced)
     scene.lock()
     side = scene.saved().side
     heavier = Edit.of(side, Side { ..side, hanging: 410 })
     _ = scene.sam.send(Server.shop.correct_side(scene.id, Seen.of(none), heavier))
-    expect total(scene) == "$2,199.20"
-    _ = scene.sam.send(repricing(scene, 4))
-    expect total(scene) == "$2,096.70" and scene.saved().status is :locked
+    expect scene.total() == "$2,199.20"
+    _ = scene.sam.send(scene.repricing(4))
+    expect scene.total() == "$2,096.70" and scene.saved().status is :locked
   })
 }
 
@@ -105,17 +83,11 @@ test "an order with no charges shows no bill" {
 
 // ## Payments
 
-pub fn at_the_till(scene: Scene) -> BrowserTab {
-  tab = scene.sam.open_tab("/orders/{scene.id}")
-  tab.click("Bill")
-  tab
-}
-
 test "a deposit is recorded once whatever the network does, and Ann sees it" {
   set_time_limit(2m)
   play(() => {
-    scene = priced_scene()
-    (since, tab) = (after_the_mail(), at_the_till(scene))
+    scene = Scene(:priced)
+    (since, tab) = (after_the_mail(), scene.at_the_till())
     expect balance(tab) == "Owed $2,153.82"
     tab.set_network(each(:lost_reply(1), :lost_request(1), :repeat(5s)))
     record(tab, "500", memo: "Deposit")
@@ -132,8 +104,8 @@ test "a deposit is recorded once whatever the network does, and Ann sees it" {
 
 test "a deposit isn't recorded again after its reply is lost and the page is reloaded" {
   play(() => {
-    scene = priced_scene()
-    tab = at_the_till(scene)
+    scene = Scene(:priced)
+    tab = scene.at_the_till()
     tab.set_allowed(:dialogs, true)
     tab.set_network(:lost_reply(100), only: "/_calls/shop/record_payment")
     record(tab, "500")
@@ -142,14 +114,14 @@ test "a deposit isn't recorded again after its reply is lost and the page is rel
     tab.click("Bill")
     tab.click("Record")
     wait(45s)
-    expect recorded(scene) == [500]
+    expect scene.recorded() == [500]
   })
 }
 
 test "two equal payments are both recorded" {
   play(() => {
-    scene = priced_scene()
-    tab = at_the_till(scene)
+    scene = Scene(:priced)
+    tab = scene.at_the_till()
     for _ in 0..2 { record(tab, "500") }
     expect payment_rows(tab).size == 2 and balance(tab) == "Owed $1,153.82"
   })
@@ -157,9 +129,9 @@ test "two equal payments are both recorded" {
 
 test "the form refuses what isn't an amount, a long memo, and a refund of more than was paid" {
   play(() => {
-    scene = priced_scene()
-    scene.sam.send(paying(scene, 500))
-    tab = at_the_till(scene)
+    scene = Scene(:priced)
+    scene.sam.send(scene.paying(500))
+    tab = scene.at_the_till()
     for amount in ["", "0.00", "1.005", "-1", "100000"] {
       record(tab, amount)
       expect tab.count(css(".field-error")) == 1
@@ -170,16 +142,16 @@ test "the form refuses what isn't an amount, a long memo, and a refund of more t
     tab.type("Kind", "refund")
     record(tab, "500.01")
     expect tab.texts(css(".field-error")) == ["There's only $500.00 to refund."]
-    expect recorded(scene) == [500]
+    expect scene.recorded() == [500]
 
     record(tab, "500")
-    expect recorded(scene) == [500, -500] and tab.value("Kind") == "payment"
+    expect scene.recorded() == [500, -500] and tab.value("Kind") == "payment"
   })
 }
 
 test "a payment on an order with no charges puts it in credit" {
   play(() => {
-    tab = at_the_till(Scene())
+    tab = Scene().at_the_till()
     expect tab.count(css(".bill")) == 0
     record(tab, "100")
     expect charges(tab) == ["Total | $0.00"] and balance(tab) == "In credit $100.00"
@@ -188,18 +160,18 @@ test "a payment on an order with no charges puts it in credit" {
 
 test "the receipt has the bill and every entry, and is only for its customer and the butchers" {
   play(() => {
-    scene = priced_scene()
-    scene.sam.send(paying(scene, 500))
+    scene = Scene(:priced)
+    scene.sam.send(scene.paying(500))
     scene.lock()
-    weigh_cubes(scene, 10.3, true)
+    scene.weigh_cubes(10.3, true)
     tab = scene.ann.open_tab("/orders/{scene.id}")
     expect balance(tab) == "Owed $1,654.50" and not tab.is_visible("Record")
     tab.click("Receipt")
     wait(24h)
-    signed_in("admin").send(paying(scene, 1700))
+    signed_in("admin").send(scene.paying(1700))
     wait(5s)
     expect balance(tab) == "In credit $45.50"
-    scene.sam.send(refunding(scene, 45.5))
+    scene.sam.send(scene.refunding(45.5))
     wait(5s)
     expect tab.texts(css("h1")) == ["Receipt for ann"] and tab.count(css(".sheet-table")) == 0
     expect charges(tab).size == 5 and balance(tab) == "Paid in full"
@@ -217,8 +189,8 @@ test "the receipt has the bill and every entry, and is only for its customer and
 
 test "the cut sheet and the receipt each print without the other, and the bill fits a phone" {
   play(() => {
-    scene = priced_scene()
-    scene.sam.send(paying(scene, 99_999.99, memo: "W".repeat(60)))
+    scene = Scene(:priced)
+    scene.sam.send(scene.paying(99_999.99, memo: "W".repeat(60)))
     scene.lock()
     tab = scene.ann.open_tab("/orders/{scene.id}")
     tab.resize(390, 800)
@@ -236,8 +208,8 @@ test "the cut sheet and the receipt each print without the other, and the bill f
 test "the receipt's balance ends where its amounts do, on any screen and in print" {
   set_time_limit(2m)
   play(() => {
-    scene = priced_scene()
-    for call in [paying(scene, 500), refunding(scene, 20)] { scene.sam.send(call) }
+    scene = Scene(:priced)
+    for call in [scene.paying(500), scene.refunding(20)] { scene.sam.send(call) }
     tab = scene.ann.open_tab("/orders/{scene.id}/receipt")
     for (width, is_printing) in [(1280, false), (390, false), (1280, true), (390, true)] {
       tab.resize(width, 800)
@@ -252,7 +224,7 @@ test "a receipt that's longer than the window prints every entry" {
   set_time_limit(2m)
   play(() => {
     scene = Scene()
-    for _ in 0..120 { scene.sam.send(paying(scene, 1)) }
+    for _ in 0..120 { scene.sam.send(scene.paying(1)) }
     tab = scene.ann.open_tab("/orders/{scene.id}/receipt")
     tab.resize(800, 600)
     tab.set_printing(true)

@@ -2,9 +2,9 @@
 import test_tabs { css }
 import server/scenarios { wait }
 import ./account { joined, signed_in }
+import ./helpers/scene { Scene, open_for }
 import ./helpers/tabs { board_rows, sheet_rows }
 import ./main { play }
-import ./orders { Scene, open_for }
 
 with scenarios, test_tabs
 

@@ -3,15 +3,13 @@ import calls { Edit, Seen }
 import test_tabs { BrowserTab, css }
 import server/scenarios { wait }
 import ../share/terms { Side, Status }
-import ../share/weights { Weighed }
 import ./account { signed_in }
-import ./bills { total }
 import ./helpers/chart_work { stop_offering }
 import ./helpers/letters { after_the_mail, letters_since }
+import ./helpers/scene { Scene }
 import ./helpers/tabs { board_rows, sheet_rows }
 import ./main { play }
-import ./orders { Scene }
-import ./prices { priced_scene }
+import ./orders
 import ./shop
 
 with scenarios, test_tabs
@@ -46,14 +44,9 @@ const beef_field = "Beef per hanging pound ($)"
 
 // Ann's side was entered as 1,401.3 lb for 401.3, and her order is ready.
 fn mistyped_scene() -> Scene {
-  scene = priced_scene(hanging: 1401.3)
+  scene = Scene(:priced, hanging: 1401.3)
   scene.lock()
-  real: List<Weighed> = [
-    Weighed { id: "cube-steaks", pounds: 10, packages: 10 },
-    Weighed { id: "ground", pounds: 240, packages: 240 },
-  ]
-
-  _ = scene.sam.send(Server.shop.weigh(scene.id, Edit.of(scene.saved().weights, real), true))
+  scene.weigh_cubes(10, true, ground: 240)
   scene
 }
 
@@ -63,9 +56,9 @@ test "a ready order's side is corrected on the same terms as a locked one's" {
     scene = mistyped_scene()
     (ready, since, tab) =
       (scene.saved(), after_the_mail(), scene.sam.open_tab("/orders/{scene.id}"))
-    expect total(scene) == "$7,354.27"
+    expect scene.total() == "$7,354.27"
     correct(tab, hanging_field, "401.3")
-    expect total(scene) == "$2,154.27"
+    expect scene.total() == "$2,154.27"
     expect tab.texts(css(".history li"))[0].starts_with(
       "sam corrected the side's details, which changed the hanging weight from 1,401.3 lb to 401.3 lb"
     )
@@ -84,7 +77,7 @@ test "a ready order's side is corrected on the same terms as a locked one's" {
       tab.click("Cancel")
     }
 
-    expect total(scene) == "$2,053.94" and letters_since(since) == 0
+    expect scene.total() == "$2,053.94" and letters_since(since) == 0
     expect scene.saved().status is :ready and scene.saved().weights == ready.weights
   })
 }
@@ -92,7 +85,7 @@ test "a ready order's side is corrected on the same terms as a locked one's" {
 test "a picked-up order's side is fixed until the pickup is undone" {
   play(() => {
     scene = mistyped_scene()
-    scene.sam.send(Server.shop.collect(scene.id, scene.seen()))
+    scene.collect()
     (was, tab) = (scene.saved(), scene.sam.open_tab("/orders/{scene.id}"))
     side = was.side
     for wanted in [
@@ -107,13 +100,13 @@ test "a picked-up order's side is fixed until the pickup is undone" {
     expect scene.saved() == was and not tab.is_visible("More")
     tab.click("Undo the pickup")
     correct(tab, hanging_field, "401.3")
-    expect total(scene) == "$2,154.27"
+    expect scene.total() == "$2,154.27"
   })
 }
 
 test "the history gives both hanging weights at any status, and a rise that comes with them" {
   play(() => {
-    (scene, status) = (priced_scene(), each(Status.sent, Status.locked))
+    (scene, status) = (Scene(:priced), each(Status.sent, Status.locked))
     if status is :locked { scene.lock() }
     tab = scene.sam.open_tab("/orders/{scene.id}")
     correct(tab, "Farm", "Dale Farm")
@@ -176,7 +169,7 @@ type Moves = List<Move> where 1 <= it.size <= 4
 fn make_move(scene: Scene, move: Move) {
   Scene { sam, ann, id } = scene
   shown = scene.saved()
-  if shown.status is :locked { sam.send(Server.shop.unlock(id, scene.seen())) }
+  if shown.status is :locked { scene.unlock() }
   mover = if move is :ann_sends | :ann_repacks { ann } else { sam }
   match move {
     :ann_sends | :sam_sends => {

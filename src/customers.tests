@@ -3,21 +3,15 @@ import test_tabs { BrowserTab, css }
 import unicode
 import server/scenarios { TestClient, wait }
 import ./account { joined }
-import ./charts
+import ./helpers/scene { Scene, sams_shop }
 import ./main { play }
-import ./orders { Scene }
-import ./people { invited }
+import ./orders
+import ./people
 import ./shop
 
 with scenarios, test_tabs
 
 const posing_as_ann = "Ann Lee (ann@example.com)" + "\u{2003}".repeat(70)
-
-fn new_shop() -> TestClient {
-  (sam, _) = invited("sam", :butcher)
-  sam.send(Server.charts.load_standard())
-  sam
-}
 
 fn opening(butcher: TestClient) -> BrowserTab {
   tab = butcher.open_tab("/")
@@ -44,7 +38,7 @@ fn order_count(customer: TestClient) -> Int { customer.send(Server.orders.mine()
 test "an address and Enter pick its owner, and not a stranger or a longer address" {
   set_time_limit(2m)
   play(() => {
-    sam = new_shop()
+    sam = sams_shop(:standard)
     (stranger, jobo) = (joined("aaa", called: posing_as_ann), joined("jobo"))
     (ann, bo) = (joined("ann", called: "Ann Lee"), joined("bo"))
     (typed, address, owner) =
@@ -62,7 +56,7 @@ test "an address and Enter pick its owner, and not a stranger or a longer addres
 
 test "a customer with a line break in their name can be picked" {
   play(() => {
-    (sam, ann) = (new_shop(), joined("ann", called: "Ann\r\nLee\u{0}\t"))
+    (sam, ann) = (sams_shop(:standard), joined("ann", called: "Ann\r\nLee\u{0}\t"))
     tab = opening(sam)
     tab.type("Customer", "ann@example.com")
     tab.press("enter")
@@ -73,7 +67,7 @@ test "a customer with a line break in their name can be picked" {
 
 test "an address doesn't offer one that has a Kelvin sign for its k, or a long s" {
   play(() => {
-    sam = new_shop()
+    sam = sams_shop(:standard)
     for name in ["\u{212A}risti", "kri\u{17F}ti", "kristi"] {
       sam.send(Server.people.invite("Kristi", "{name}@example.com", :customer))
     }
@@ -100,7 +94,7 @@ test "an order's page shows the address after an outage too, and only to a butch
 
 test "an address offers nobody until its owner has joined" {
   play(() => {
-    (sam, _) = (new_shop(), joined("aaa", called: posing_as_ann))
+    (sam, _) = (sams_shop(:standard), joined("aaa", called: posing_as_ann))
     tab = opening(sam)
     expect offered(tab, "ann@example.com").is_empty()
     expect tab.is_visible("Nobody matches. Invite them from People.")
@@ -110,7 +104,7 @@ test "an address offers nobody until its owner has joined" {
 test "two people of one name are told apart by their addresses, in a wide or a narrow window" {
   set_time_limit(2m)
   play(() => {
-    sam = new_shop()
+    sam = sams_shop(:standard)
     _ = (joined("aaa", called: posing_as_ann), joined("ann", called: "Ann Lee"))
     (tab, width) = (opening(sam), each(1000, 360))
     tab.resize(width, 800)
@@ -124,7 +118,7 @@ test "two people of one name are told apart by their addresses, in a wide or a n
 
 test "a long name doesn't push the addresses out of sight under People" {
   play(() => {
-    (sam, _) = (new_shop(), joined("aaa", called: each(posing_as_ann, "W".repeat(100))))
+    (sam, _) = (sams_shop(:standard), joined("aaa", called: each(posing_as_ann, "W".repeat(100))))
     tab = sam.open_tab("/people")
     for width in [1000, 360] {
       tab.resize(width, 800)
@@ -161,7 +155,7 @@ test "whatever anyone is named, an address offers just those that begin with it,
 ) {
   set_time_limit(5m)
   play(() => {
-    sam = new_shop()
+    sam = sams_shop(:standard)
     for (which, pose) in joiners {
       sam.send(Server.people.invite(name_for(pose), addresses[which], :customer))
     }

@@ -2,15 +2,11 @@
 import test_tabs { BrowserTab, css }
 import server/scenarios { wait }
 import ./account { joined }
-import ./balances { make_ready }
-import ./bills { at_the_till, total }
 import ./helpers/chart_work { cut_named, edit_cut, enter_cut, stop_offering }
 import ./helpers/letters { after_the_mail, letters_since }
+import ./helpers/scene { Scene, last_years, open_for, this_years }
 import ./helpers/tabs { balance, charges, record, sheet_rows }
-import ./last_time { last_years, order_of, this_years }
 import ./main { play }
-import ./orders { Scene, open_for }
-import ./shop
 
 with scenarios, test_tabs
 
@@ -38,7 +34,7 @@ test "one press adds last time's cuts as they were packed, at this order's price
     expect tab.is_visible("Hill Farm, tag 41, cut on Mar 12, 2026") and outcome(tab).is_empty()
     tab.click(button)
     expect outcome(tab) == ["Added Chuck roasts, T-bone steaks, and Cube steaks."]
-    expect sheet_rows(tab) == all_three and total(scene) == "$2,153.82"
+    expect sheet_rows(tab) == all_three and scene.total() == "$2,153.82"
     expect letters_since(since) == 0 and earlier.saved() == was
 
     old_tab = anns_tab(earlier)
@@ -103,9 +99,9 @@ test "a renamed cut is added, one that's now whole gets the usual, and one that'
 
 test "a cut that's newer than this order's chart is added once the butcher has updated the order" {
   play(() => {
-    scene = Scene.standard()
+    scene = Scene(:standard)
     enter_cut(scene.sam, "Denver steaks", cut_named(scene.sam, "Chuck steaks"))
-    make_ready(order_of(scene, "ann", "52", "2026-09-04", ["Denver steaks", "Stew meat"]))
+    scene.another("ann", "52", "2026-09-04", ["Denver steaks", "Stew meat"]).make_ready()
     tab = anns_tab(scene)
     tab.click(button)
     expect outcome(tab) == [
@@ -145,8 +141,8 @@ test "a cut that was removed and entered again has been replaced, and can be cho
 test "a later order is last time if it's ready, and a first order has no button" {
   play(() => {
     (scene, bo) = (this_years(last_years()), joined("bo"))
-    make_ready(order_of(scene, "ann", "52", "2026-09-04", ["Stew meat"]))
-    order_of(scene, "ann", "63", "2026-12-01", ["Short ribs"]).lock()
+    scene.another("ann", "52", "2026-09-04", ["Stew meat"]).make_ready()
+    scene.another("ann", "63", "2026-12-01", ["Short ribs"]).lock()
     tab = anns_tab(scene)
     expect tab.is_visible("Hill Farm, tag 52, cut on Sep 4, 2026")
     tab.click(button)
@@ -161,9 +157,9 @@ test "a later order is last time if it's ready, and a first order has no button"
 test "a butcher who is choosing for Ann adds her cuts, and not their own" {
   play(() => {
     scene = this_years(last_years())
-    own = order_of(scene, "sam", "90", "2026-10-01", ["Osso buco"])
-    make_ready(own)
-    scene.sam.send(Server.shop.collect(own.id, own.seen()))
+    own = scene.another("sam", "90", "2026-10-01", ["Osso buco"])
+    own.make_ready()
+    own.collect()
     tab = scene.sam.open_tab("/orders/{scene.id}")
     tab.click("Choose for them")
     expect tab.is_visible("Hill Farm, tag 41, cut on Mar 12, 2026")
@@ -179,7 +175,7 @@ test "a payment has a minus sign and a refund has none, wherever the bill is sho
   play(() => {
     scene = this_years(last_years())
     anns_tab(scene).click(button)
-    till = at_the_till(scene)
+    till = scene.at_the_till()
     record(till, "500")
     till.type("Kind", "refund")
     record(till, "20")
@@ -221,10 +217,10 @@ test "whatever the network does, the added cuts are named, and Send waits for th
 test "a press never draws on an order that the screen didn't name" {
   play(() => {
     scene = this_years(last_years())
-    (later, tab) = (order_of(scene, "ann", "52", "2026-09-04", ["Stew meat"]), anns_tab(scene))
+    (later, tab) = (scene.another("ann", "52", "2026-09-04", ["Stew meat"]), anns_tab(scene))
     tab.set_network(:late_request(2s))
     tab.click(button)
-    make_ready(later)
+    later.make_ready()
     wait(5s)
     expect tab.has_text(css("body"), "has changed since") and scene.chosen().is_empty()
 

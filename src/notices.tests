@@ -11,13 +11,10 @@ import ../share/terms { Side }
 import ../share/weights { Weighed }
 import ./account { signed_in }
 import ./helpers/chart_work { edit_cut, stop_offering }
+import ./helpers/scene { Scene }
 import ./main { play }
 import ./order { Order, by, forged, side_tagged }
-import ./orders { Scene }
 import ./people { id_of }
-import ./prices { priced_scene, repricing }
-import ./shop
-import ./updates { send_with }
 
 with scenarios, test_tabs
 
@@ -28,8 +25,8 @@ fn notices(tab: BrowserTab) -> List<Text> {
 
 // The beef has risen to $5.00, and an update has taken her cube steaks off.
 fn changed_scene() -> Scene {
-  scene = priced_scene()
-  _ = scene.sam.send(repricing(scene, 5))
+  scene = Scene(:priced)
+  _ = scene.sam.send(scene.repricing(5))
   stop_offering(scene.sam, "Cube steaks")
   scene.update()
   scene
@@ -55,7 +52,7 @@ test "the notices stay above the cut sheet until the order is picked up, and don
     tab.set_printing(true)
     expect not tab.screen().contains("$")
     tab.set_printing(false)
-    scene.sam.send(Server.shop.collect(scene.id, scene.seen()))
+    scene.collect()
     expect notices(tab).is_empty()
   })
 }
@@ -73,7 +70,7 @@ test "a butcher's own locked order keeps its notices, and other butchers don't s
 test "a locked order has no notice if its customer sent it herself" {
   play(() => {
     scene = changed_scene()
-    send_with(scene, [])
+    scene.send_with([])
     scene.lock()
     expect notices(scene.ann.open_tab("/orders/{scene.id}")).is_empty()
   })
@@ -81,21 +78,21 @@ test "a locked order has no notice if its customer sent it herself" {
 
 test "a notice goes from the price before the first rise to today's, and the history keeps each" {
   play(() => {
-    scene = priced_scene()
+    scene = Scene(:priced)
     tab = scene.ann.open_tab("/orders/{scene.id}")
-    for price in [Price(42.5), 4.5] { _ = scene.sam.send(repricing(scene, price)) }
+    for price in [Price(42.5), 4.5] { _ = scene.sam.send(scene.repricing(price)) }
     expect notices(tab) == ["The butcher has raised the beef's price from $4.25 to $4.50."]
     scene.lock()
     expect notices(tab) == ["The butcher has raised the beef's price from $4.25 to $4.50."]
     expect tab.has_text(css(".history"), "raised the beef's price from $4.25 to $42.50")
-    _ = scene.sam.send(repricing(scene, 4.25))
+    _ = scene.sam.send(scene.repricing(4.25))
     expect notices(tab).is_empty()
   })
 }
 
 test "a notice follows a raised extra to its cut's new name" {
   play(() => {
-    scene = priced_scene()
+    scene = Scene(:priced)
     edit_cut(scene.sam, "Cube steaks", it => { it.extra = 1 })
     scene.update()
     edit_cut(scene.sam, "Cube steaks", it => { it.name = "Minute steaks" })

@@ -5,15 +5,15 @@ import ../share/chart_details { CutDetails }
 import ./account { signed_in }
 import ./charts
 import ./helpers/chart_work { cut_named, edit_cut, enter_small_chart }
+import ./helpers/scene { Scene }
 import ./helpers/tabs { sheet_rows }
 import ./main { play }
-import ./orders { Scene }
 
 with scenarios, test_tabs
 
 test "a cut that's one piece is in one package, with no packing to choose" {
   play(() => {
-    scene = Scene.standard(hanging: 460)
+    scene = Scene(:standard, hanging: 460)
     for name in ["Whole brisket", "Whole tenderloin", "Tri-tip", "Flank steak"] {
       scene.ann.send(scene.choosing(name))
     }
@@ -45,7 +45,7 @@ test "a cut that's one piece is in one package, with no packing to choose" {
 
 test "an order keeps its brisket as it was saved, until it's made one piece and updated" {
   play(() => {
-    scene = Scene.standard(hanging: 460)
+    scene = Scene(:standard, hanging: 460)
     edit_cut(scene.sam, "Whole brisket", it => {
       it.style = :roasts
       it.portion = 12

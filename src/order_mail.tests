@@ -2,8 +2,8 @@ import calls { Edit }
 import test_tabs { css }
 import server/scenarios
 import ./helpers/letters { after_the_mail, last_letter, letters_since }
+import ./helpers/scene { Scene, open_for }
 import ./main { play }
-import ./orders { Scene, open_for }
 import ./shop
 
 test "a customer is told when their order is opened, unlocked and ready" with scenarios {
@@ -16,7 +16,7 @@ test "a customer is told when their order is opened, unlocked and ready" with sc
     expect last_letter(since).contains("https://app.example/orders/{id}")
 
     scene.lock()
-    sam.send(Server.shop.unlock(id, scene.seen()))
+    scene.unlock()
     scene.lock()
     blank = scene.saved().weights
     _ = sam.send(Server.shop.weigh(id, Edit.of(blank, blank), false))
@@ -33,7 +33,7 @@ test "a customer is told when their order is opened, unlocked and ready" with sc
 test "a customer is told of a cancellation, with a link to their own orders"
     with scenarios, test_tabs {
   play(() => {
-    scene = Scene.standard()
+    scene = Scene(:standard)
     locked = Scene { ..scene, id: open_for(scene.sam, "ann", tag: "42") }
     locked.lock()
     (old_screen, since) = (scene.seen(), after_the_mail())
@@ -42,7 +42,7 @@ test "a customer is told of a cancellation, with a link to their own orders"
     expect scene.sam.send(Server.shop.cancel(scene.id, old_screen)) fails _
     expect letters_since(since) == 0
 
-    scene.sam.send(Server.shop.cancel(scene.id, scene.seen()))
+    scene.sam.send(scene.canceling())
     expect letters_since(since) == 1
     expect last_letter(since).lines() == [
       "The butcher has canceled an order of yours. Any others are here:",

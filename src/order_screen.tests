@@ -2,9 +2,9 @@
 import test_tabs { css }
 import server/scenarios { becomes_true, wait }
 import ./account { joined }
+import ./helpers/scene { Scene, open_for }
 import ./helpers/tabs { drawn, sheet_rows }
 import ./main { play }
-import ./orders { Scene, open_for }
 
 with scenarios, test_tabs
 
@@ -158,8 +158,7 @@ test "nothing on a weighed order is cut off on a phone" {
   play(() => {
     scene = Scene()
     scene.ann.send(scene.choosing("T-bone"))
-    scene.lock()
-    _ = scene.sam.send(scene.finishing())
+    scene.make_ready()
     tab = scene.ann.open_tab("/orders/{scene.id}")
     tab.resize(390, 800)
     expect not tab.overflows_horizontally(css(".sheet-table"))

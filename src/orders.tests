@@ -1,11 +1,9 @@
 // Scenes that call the server directly, as anyone could.
-import calls { ExportCall }
-import server/scenarios { TestClient, anonymous, checkpoint, kill, start }
-import ../share/terms { HangingWeight }
+import server/scenarios { anonymous, checkpoint, kill, start }
 import ../share/update_warning { UpdateWarning }
 import ./account { joined, mailed_code, signed_in }
-import ./charts
-import ./helpers/chart_work { cut_named, enter_small_chart }
+import ./helpers/chart_work { enter_small_chart }
+import ./helpers/scene { Scene, each_kind_of_change, open_for }
 import ./main { play }
 import ./order { Event, forged, side_tagged, t_bone_order }
 import ./people { id_of, invited }
@@ -13,68 +11,6 @@ import ./reset
 import ./shop
 
 with scenarios
-
-// Returns the order's id. Its side has 248.3 usable pounds.
-pub fn open_for(butcher: TestClient, customer: Str, tag: Str = "41") -> Text {
-  butcher.send(Server.shop.open(id_of(butcher, customer), side_tagged(tag)))
-}
-
-// Sam the butcher has entered the small chart, and opened an order for Ann.
-pub data Scene { sam: TestClient, ann: TestClient, id: Text }
-
-pub fn Scene.new() -> Scene {
-  ((sam, _), ann) = (invited("sam", :butcher), joined("ann"))
-  enter_small_chart(sam)
-  id = open_for(sam, "ann")
-  Scene { sam, ann, id }
-}
-
-// The same with the standard chart, and a side that's 62% usable.
-pub fn Scene.standard(hanging: HangingWeight = 400) -> Scene {
-  ((sam, _), ann) = (invited("sam", :butcher), joined("ann"))
-  sam.send(Server.charts.load_standard())
-  id = sam.send(Server.shop.open(id_of(sam, "ann"), Side { ..side_tagged("41"), hanging }))
-  Scene { sam, ann, id }
-}
-
-pub fn Scene.saved(self) -> OrderView { @sam.send(Server.orders.one(@id)) }
-pub fn Scene.seen(self) -> Seen<Int> { Seen.of(@saved().revision) }
-pub fn Scene.lock(self) { @sam.send(Server.shop.lock(@id, @seen())) }
-
-pub fn Scene.warning(self) -> Seen<UpdateWarning> {
-  shown = @saved()
-  Seen.of(UpdateWarning(shown.revision, shown.sheet, @sam.send(Server.charts.current())))
-}
-
-pub fn Scene.update(self) { @sam.send(Server.shop.update_chart(@id, @warning())) }
-
-pub fn Scene.choosing(self, cut_name: Str) -> ExportCall<()> {
-  Server.orders.change(@id, :choose(cut_named(@sam, cut_name).id, []))
-}
-
-pub fn Scene.chosen(self) -> List<Text> {
-  @saved().sheet.choices.map(choice => Text(choice.cut.name))
-}
-
-// Made in this order, each of these changes a new order.
-pub fn each_kind_of_change(user: TestClient) -> List<Change> {
-  (strip, roast) = (cut_named(user, "Strip").id, cut_named(user, "Pot roast").id)
-  [
-    :choose(strip, []),
-    :repack(strip, :steaks(:two, 1)),
-    :repack_ground(2),
-    :choose(roast, []),
-    :repack(roast, :by_weight(2)),
-    :remove(roast),
-  ]
-}
-
-// Gives each line ten pounds in five packages, and marks the order ready.
-pub fn Scene.finishing(self) -> ExportCall<List<Weighed>> {
-  blank = @saved().weights
-  filled = blank.map(entry => Weighed { id: entry.id, pounds: 10, packages: 5 })
-  Server.shop.weigh(@id, Edit.of(blank, filled), true)
-}
 
 test "a customer sees only their own orders, and a butcher sees anyone's" {
   play(() => {
@@ -225,7 +161,7 @@ test "only a butcher enters weights, or marks an order as picked up" {
     expect ann.send(scene.finishing()) fails e and e.kind is :forbidden
     _ = sam.send(scene.finishing())
     expect ann.send(Server.shop.collect(id, scene.seen())) fails e and e.kind is :forbidden
-    sam.send(Server.shop.collect(id, scene.seen()))
+    scene.collect()
     expect ann.send(Server.shop.undo_collect(id, scene.seen())) fails e and e.kind is :forbidden
     expect ann.send(scene.choosing("Filet")) fails e and e.code == "locked"
   })
@@ -235,10 +171,9 @@ test "a tag can be used again once its side has been picked up" {
   play(() => {
     scene = Scene()
     Scene { sam, id, .. } = scene
-    scene.lock()
-    _ = sam.send(scene.finishing())
+    scene.make_ready()
     expect open_for(sam, "ann") fails e and e.message.contains("already promised")
-    sam.send(Server.shop.collect(id, scene.seen()))
+    scene.collect()
     next = open_for(sam, "ann")
     expect sam.send(Server.shop.undo_collect(id, scene.seen())) fails e
       and e.message.contains("already promised")

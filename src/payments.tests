@@ -1,75 +1,57 @@
 // Scenes in which butchers record payments and refunds, by calling the server directly.
-import calls { ExportCall }
 import server/scenarios { kill, start }
-import ../share/money { Dollars }
-import ../share/payments { Amount, Memo, Payment }
 import ./account { joined, signed_in }
 import ./helpers/letters { after_the_mail, letters_since }
 import ./helpers/racing { Lead, race_two }
+import ./helpers/scene { Scene }
 import ./main { play }
-import ./orders { Scene }
-import ./prices { priced_scene, repricing }
-import ./shop
+import ./orders
 
 with scenarios
 
-pub fn paying(scene: Scene, amount: Amount, memo: Memo = "") -> ExportCall<()> {
-  Server.shop.record_payment(scene.id, Payment { amount, memo })
-}
-
-pub fn refunding(scene: Scene, amount: Amount) -> ExportCall<()> {
-  Server.shop.record_payment(scene.id, Payment { kind: :refund, amount })
-}
-
-pub fn recorded(scene: Scene) -> List<Dollars> {
-  scene.saved().payments.map(line => line.payment.net())
-}
-
-fn canceling(scene: Scene) -> ExportCall<()> { Server.shop.cancel(scene.id, scene.seen()) }
-
 test "a payment is taken at any status, leaves that alone, and outlasts every step" {
   play(() => {
-    scene = priced_scene()
+    scene = Scene(:priced)
     Scene { sam, id, .. } = scene
     for step in 0..5 {
       match step {
         0 => {}
-        1 => { _ = sam.send(repricing(scene, 5)) }
+        1 => { _ = sam.send(scene.repricing(5)) }
         2 => scene.lock()
         3 => { _ = sam.send(scene.finishing()) }
-        else => sam.send(Server.shop.collect(id, scene.seen()))
+        else => scene.collect()
       }
 
       (status, since) = (scene.saved().status, after_the_mail())
-      sam.send(paying(scene, 99_999.99))
-      sam.send(refunding(scene, 0.01))
+      sam.send(scene.paying(99_999.99))
+      sam.send(scene.refunding(0.01))
       expect scene.saved().status == status and letters_since(since) == 0
     }
 
     kill()
     start([])
-    expect recorded(scene).size == 10 and recorded(scene).sum(it => it) == 499_999.9
+    expect scene.recorded().size == 10 and scene.recorded().sum(it => it) == 499_999.9
   })
 }
 
 test "an order isn't canceled until everything paid has been refunded" {
   play(() => {
-    scene = priced_scene()
+    scene = Scene(:priced)
     Scene { sam, ann, id } = scene
-    sam.send(paying(scene, 500))
+    sam.send(scene.paying(500))
     since = after_the_mail()
-    expect sam.send(canceling(scene)) fails e
+    expect sam.send(scene.canceling()) fails e
       and e.message == "Refund the $500.00 that's been paid before you cancel this order."
-    expect sam.send(refunding(scene, 500.01)) fails e
+    expect sam.send(scene.refunding(500.01)) fails e
       and e.message == "There's only $500.00 to refund."
 
-    sam.send(refunding(scene, 499.99))
-    expect sam.send(canceling(scene)) fails e and e.message.contains("$0.01")
-    expect sam.send(refunding(scene, 0.02)) fails e and e.message == "There's only $0.01 to refund."
+    sam.send(scene.refunding(499.99))
+    expect sam.send(scene.canceling()) fails e and e.message.contains("$0.01")
+    expect sam.send(scene.refunding(0.02)) fails e and e.message == "There's only $0.01 to refund."
     expect letters_since(since) == 0
 
-    sam.send(refunding(scene, 0.01))
-    sam.send(canceling(scene))
+    sam.send(scene.refunding(0.01))
+    sam.send(scene.canceling())
     expect letters_since(since) == 1
     expect ann.send(Server.orders.one(id)) fails e and e.kind is :not_found
   })
@@ -77,14 +59,14 @@ test "an order isn't canceled until everything paid has been refunded" {
 
 test "a customer records nothing, even on their own order" {
   play(() => {
-    scene = priced_scene()
-    scene.sam.send(paying(scene, 500))
+    scene = Scene(:priced)
+    scene.sam.send(scene.paying(500))
     for customer in [copy scene.ann, joined("bo")] {
-      expect customer.send(paying(scene, 1)) fails e and e.kind is :forbidden
-      expect customer.send(refunding(scene, 1)) fails e and e.kind is :forbidden
+      expect customer.send(scene.paying(1)) fails e and e.kind is :forbidden
+      expect customer.send(scene.refunding(1)) fails e and e.kind is :forbidden
     }
 
-    expect recorded(scene) == [500]
+    expect scene.recorded() == [500]
   })
 }
 
@@ -102,7 +84,7 @@ test "the server takes only whole cents from $0.01 to $99,999.99, and a memo of 
     for amount in ["0.00", "1.005", "-1", "100000"] { expect post_raw(scene, amount, "") == 400 }
     expect post_raw(scene, "1", "é".repeat(61)) == 400
     expect post_raw(scene, "0.01", "é".repeat(60)) == 200
-    expect recorded(scene) == [0.01]
+    expect scene.recorded() == [0.01]
   })
 }
 
@@ -110,9 +92,9 @@ test "a payment is saved once, even if the server crashes or its disk fails" {
   play(() => {
     scene = Scene()
     same_call = scene.sam.with_header("idempotency-key", "deposit")
-    _ = simulate(() => same_call.post_call(paying(scene, 500)))
-    same_call.send(paying(scene, 500))
-    expect recorded(scene) == [500]
+    _ = simulate(() => same_call.post_call(scene.paying(500)))
+    same_call.send(scene.paying(500))
+    expect scene.recorded() == [500]
   })
 }
 
@@ -120,12 +102,12 @@ test "of two refunds at the same moment just one is saved, and of two payments b
   set_time_limit(2m)
   play(() => {
     (scene, admin) = (Scene(), signed_in("admin"))
-    _ = race_two([(copy scene.sam, paying(scene, 250)), (copy admin, paying(scene, 250))], lead)
+    _ = race_two([(copy scene.sam, scene.paying(250)), (copy admin, scene.paying(250))], lead)
     replies =
-      race_two([(copy scene.sam, refunding(scene, 500)), (admin, refunding(scene, 500))], lead)
+      race_two([(copy scene.sam, scene.refunding(500)), (admin, scene.refunding(500))], lead)
     expect replies.count(reply => reply.status() == 200) == 1
-    expect recorded(scene) == [250, 250, -500]
-    scene.sam.send(canceling(scene))
+    expect scene.recorded() == [250, 250, -500]
+    scene.sam.send(scene.canceling())
   })
 }
 
@@ -134,7 +116,7 @@ test "when a payment races a cancellation, exactly one of them is saved" (lead: 
   play(() => {
     scene = Scene()
     replies =
-      race_two([(copy scene.sam, paying(scene, 500)), (signed_in("admin"), canceling(scene))], lead)
+      race_two([(copy scene.sam, scene.paying(500)), (signed_in("admin"), scene.canceling())], lead)
     expect replies.count(reply => reply.status() == 200) == 1
     kept = scene.ann.send(Server.orders.mine())
     expect kept.map(it => it.payments.size) == if replies[0].status() == 200 { [1] } else { [] }

@@ -1,38 +1,21 @@
 // Scenes in which a butcher sets prices.
-import calls { Edit, ExportCall, Seen }
+import calls { Edit, Seen }
 import test_tabs { BrowserTab, css }
 import server/scenarios { wait }
 import ../share/chart { Fees }
-import ../share/money { Price }
 import ../share/price_rises
-import ../share/terms { HangingWeight, Side }
+import ../share/terms { Side }
 import ./account { joined, signed_in }
-import ./bills { total }
 import ./charts
 import ./helpers/chart_work {
   cut_named, edit_cut, enter_small_chart, fees_of, set_fees, stop_offering,
 }
 import ./helpers/letters { after_the_mail, last_letter, letters_since }
+import ./helpers/scene { Scene }
 import ./main { play }
-import ./order { side_tagged }
-import ./orders { Scene }
-import ./people { id_of, invited }
 import ./shop
-import ./updates { send_with }
 
 with scenarios, test_tabs
-
-// Where the ticket's cases start. Ann has sent an order for 9.4 pounds of cube steaks.
-pub fn priced_scene(hanging: HangingWeight = 401.3) -> Scene {
-  ((sam, _), ann) = (invited("sam", :butcher), joined("ann"))
-  sam.send(Server.charts.load_standard())
-  set_fees(sam, Fees { cutting: 0.95, slaughter: 60 })
-  edit_cut(sam, "Cube steaks", it => { it.extra = 0.75 })
-  side = Side { ..side_tagged("41"), hanging, beef_price: 4.25 }
-  scene = Scene { sam, ann, id: sam.send(Server.shop.open(id_of(sam, "ann"), side)) }
-  send_with(scene, ["Cube steaks"])
-  scene
-}
 
 test "the fees start at nothing, and are dollars and cents up to $999.99" {
   play(() => {
@@ -105,18 +88,18 @@ test "a cut's extra is set in its form, and is on its card once the order is upd
 
 test "a higher fee is handled as an altered cut is, even if the total falls" {
   play(() => {
-    scene = priced_scene()
+    scene = Scene(:priced)
     set_fees(scene.sam, Fees { cutting: 1.05, slaughter: 10 })
     edit_cut(scene.sam, "Cube steaks", it => { it.name = "Minute steaks" })
     (altered, fee) = ("Cube steaks (now Minute steaks)", "the cutting fee from $0.95 to $1.05")
     (since, tab) = (after_the_mail(), scene.sam.open_tab("/orders/{scene.id}"))
     ann = scene.ann.open_tab("/orders/{scene.id}")
     expect tab.has_text(css(".alert"), "Updating it alters {altered}, and raises {fee}.")
-    expect total(scene) == "$2,153.82"
+    expect scene.total() == "$2,153.82"
 
     tab.click("Update this order")
     expect scene.saved().status is :choosing and letters_since(since) == 1
-    expect total(scene) == "$2,143.95"
+    expect scene.total() == "$2,143.95"
     expect last_letter(since).lines()[0]
       == "The butcher's chart has changed some of your cuts, and raised a price. Check your order, and send it:"
     expect tab.texts(css(".history li"))[0]
@@ -126,7 +109,7 @@ test "a higher fee is handled as an altered cut is, even if the total falls" {
       "The butcher has raised {fee}.",
     ]
 
-    send_with(scene, [])
+    scene.send_with([])
     wait(5s)
     expect ann.count(css(".alert")) == 0
   })
@@ -134,7 +117,7 @@ test "a higher fee is handled as an altered cut is, even if the total falls" {
 
 test "an update is stopped once if a fee has just risen further" {
   play(() => {
-    (scene, admin) = (priced_scene(), signed_in("admin"))
+    (scene, admin) = (Scene(:priced), signed_in("admin"))
     set_fees(scene.sam, Fees { cutting: 1.05, slaughter: 10 })
     since = after_the_mail()
     (sent, tab) = (scene.saved(), scene.sam.open_tab("/orders/{scene.id}"))
@@ -157,13 +140,13 @@ test "an update is stopped once if a fee has just risen further" {
 
 test "a lower fee, and an extra on an unchosen cut, come in without a word" {
   play(() => {
-    scene = priced_scene()
+    scene = Scene(:priced)
     set_fees(scene.sam, Fees { cutting: 0.95, slaughter: 50 })
     edit_cut(scene.sam, "Stew meat", it => { it.extra = 2 })
     since = after_the_mail()
     scene.update()
     expect scene.saved().status is :sent and letters_since(since) == 0
-    expect total(scene) == "$2,143.82"
+    expect scene.total() == "$2,143.82"
     ann = scene.ann.open_tab("/orders/{scene.id}")
     expect ann.is_visible("$2.00 extra per pound") and ann.count(css(".alert")) == 0
   })
@@ -171,12 +154,12 @@ test "a lower fee, and an extra on an unchosen cut, come in without a word" {
 
 test "several rises are one email with no amounts, and wait until the order is unlocked" {
   play(() => {
-    scene = priced_scene()
+    scene = Scene(:priced)
     set_fees(scene.sam, Fees { cutting: 0.95, slaughter: 60.01 })
     edit_cut(scene.sam, "Cube steaks", it => { it.extra = 1 })
     scene.lock()
     expect scene.update() fails e and e.code == "locked"
-    scene.sam.send(Server.shop.unlock(scene.id, scene.seen()))
+    scene.unlock()
 
     since = after_the_mail()
     for _ in 0..2 { scene.update() }
@@ -197,12 +180,6 @@ test "several rises are one email with no amounts, and wait until the order is u
 
 const beef_field = "Beef per hanging pound ($)"
 
-pub fn repricing(scene: Scene, beef_price: Price) -> ExportCall<Side> {
-  side = scene.saved().side
-  warning = Seen.of(price_rises.of_beef(side.beef_price, beef_price))
-  Server.shop.correct_side(scene.id, warning, Edit.of(side, Side { ..side, beef_price }))
-}
-
 fn correcting(scene: Scene) -> BrowserTab {
   tab = scene.sam.open_tab("/orders/{scene.id}")
   tab.click("More")
@@ -212,7 +189,7 @@ fn correcting(scene: Scene) -> BrowserTab {
 
 test "a higher price for the beef is warned of, unsends the order and is told to the customer" {
   play(() => {
-    scene = priced_scene()
+    scene = Scene(:priced)
     (since, tab) = (after_the_mail(), correcting(scene))
     expect tab.value(beef_field) == "4.25" and tab.count(css(".alert")) == 0
     tab.type(beef_field, "4.50")
@@ -223,7 +200,7 @@ test "a higher price for the beef is warned of, unsends the order and is told to
 
     tab.click("Save")
     expect scene.saved().status is :choosing and letters_since(since) == 1
-    expect total(scene) == "$2,254.14" and not last_letter(since).contains("$")
+    expect scene.total() == "$2,254.14" and not last_letter(since).contains("$")
     expect tab.texts(css(".history li"))[0]
       .starts_with("sam corrected the side's details, which raised {rise}")
     expect scene.ann.open_tab("/orders/{scene.id}").texts(css(".alert"))
@@ -233,7 +210,7 @@ test "a higher price for the beef is warned of, unsends the order and is told to
 
 test "a lower price for the beef, or a heavier side, leaves the order sent" {
   play(() => {
-    scene = priced_scene()
+    scene = Scene(:priced)
     (since, tab) = (after_the_mail(), correcting(scene))
     tab.type(beef_field, each("4.24", "4.25"))
     tab.type("Hanging weight (lb)", "500")
@@ -246,7 +223,7 @@ test "a lower price for the beef, or a heavier side, leaves the order sent" {
 
 test "a locked order's price can't be raised, but can be lowered until it's picked up" {
   play(() => {
-    scene = priced_scene()
+    scene = Scene(:priced)
     scene.lock()
     (since, tab) = (after_the_mail(), correcting(scene))
     tab.type(beef_field, "4.50")
@@ -258,17 +235,17 @@ test "a locked order's price can't be raised, but can be lowered until it's pick
     expect scene.saved().status is :locked and letters_since(since) == 0
 
     _ = scene.sam.send(scene.finishing())
-    expect scene.sam.send(repricing(scene, 5)) fails e and e.message.contains("can't be raised")
-    _ = scene.sam.send(repricing(scene, 3.5))
-    scene.sam.send(Server.shop.collect(scene.id, scene.seen()))
-    expect scene.sam.send(repricing(scene, each(3, 5))) fails e
+    expect scene.sam.send(scene.repricing(5)) fails e and e.message.contains("can't be raised")
+    _ = scene.sam.send(scene.repricing(3.5))
+    scene.collect()
+    expect scene.sam.send(scene.repricing(each(3, 5))) fails e
       and e.message.contains("has been picked up")
   })
 }
 
 test "a correction is stopped if another butcher's has made it a rise" {
   play(() => {
-    (scene, admin) = (priced_scene(), signed_in("admin"))
+    (scene, admin) = (Scene(:priced), signed_in("admin"))
     (since, tab) = (after_the_mail(), correcting(scene))
     tab.type(beef_field, "4")
 
@@ -279,7 +256,7 @@ test "a correction is stopped if another butcher's has made it a rise" {
       tab.click("Save")
     }
 
-    _ = admin.send(repricing(scene, 3.5))
+    _ = admin.send(scene.repricing(3.5))
     wait(15s)
     if not is_overtaken { tab.click("Save") }
     expect scene.saved().side.beef_price == 3.5
@@ -290,13 +267,13 @@ test "a correction is stopped if another butcher's has made it a rise" {
 
 test "the server takes no rise that the butcher wasn't warned of, and none from a customer" {
   play(() => {
-    scene = priced_scene()
+    scene = Scene(:priced)
     (sent, since) = (scene.saved(), after_the_mail())
     change = Edit.of(sent.side, Side { ..sent.side, beef_price: 4.5 })
     warning = Seen.of(price_rises.of_beef(each(4, 4.5), 4.5))
     expect scene.sam.send(Server.shop.correct_side(scene.id, warning, change)) fails e
       and e.code == "changed_elsewhere"
-    expect scene.ann.send(repricing(scene, 1)) fails e and e.kind is :forbidden
+    expect scene.ann.send(scene.repricing(1)) fails e and e.kind is :forbidden
     expect scene.saved() == sent and letters_since(since) == 0
   })
 }

@@ -8,14 +8,13 @@ import ../share/payments { Payment }
 import ../share/price_rises { Rise }
 import ../share/terms { Side, Status }
 import ./account { signed_in }
-import ./balances { make_ready }
 import ./helpers/chart_work { cut_named, stop_offering }
 import ./helpers/letters { after_the_mail, letters_since }
 import ./helpers/racing { Lead, race_two }
-import ./last_time { order_of }
+import ./helpers/scene { Scene }
 import ./main { play }
 import ./order { side_tagged }
-import ./orders { LastTime, Scene }
+import ./orders { LastTime }
 import ./shop
 
 with scenarios
@@ -165,7 +164,7 @@ test "whatever three people do at once, it's as if they had taken turns" (
   play(() => {
     scene = Scene()
     Scene { sam, ann, id } = scene
-    make_ready(order_of(scene, "ann", "40", "2026-03-12", ["T-bone"]))
+    scene.another("ann", "40", "2026-03-12", ["T-bone"]).make_ready()
     last_time = ann.send(Server.orders.last_time(id)) else panic("that order is ready")
     (t_bone, filet) = (cut_named(sam, "T-bone").id, cut_named(sam, "Filet").id)
     ids = Ids { order: id, t_bone, filet, last_time }

@@ -7,14 +7,11 @@ import ../share/measures { Pounds }
 import ../share/screen { Screen }
 import ../share/sheet { toggle }
 import ./account { signed_in }
-import ./bills { at_the_till }
 import ./helpers/chart_work { edit_cut, set_fees }
+import ./helpers/scene { Scene, last_years, this_years }
 import ./helpers/tabs { record, sheet_rows }
-import ./last_time { last_years, this_years }
 import ./main { play }
-import ./orders { Scene }
-import ./payments { recorded }
-import ./prices { priced_scene, repricing }
+import ./orders
 import ./shop
 
 with scenarios, test_tabs
@@ -39,8 +36,8 @@ type Meanwhile = slow_payment | offline_payment | late_update
 test "a lock is stopped once for new cuts and a note, though the butcher has saved something since" {
   set_time_limit(2m)
   play(() => {
-    scene = priced_scene()
-    tab = at_the_till(scene)
+    scene = Scene(:priced)
+    tab = scene.at_the_till()
     match each(Meanwhile.all) {
       :slow_payment => {
         tab.set_network(:late_request(2s))
@@ -63,7 +60,7 @@ test "a lock is stopped once for new cuts and a note, though the butcher has sav
     }
 
     wait(15s)
-    expect recorded(scene) == [500] or scene.saved().history.last()?.step == :chart_updated([])
+    expect scene.recorded() == [500] or scene.saved().history.last()?.step == :chart_updated([])
     tab.click(lock)
     expect scene.saved().status is :sent and says_it_has_changed(tab)
     expect sheet_rows(tab)[0] == "Stew meat 1.0 lb each | 12.4 | 13" and tab.is_visible("No liver")
@@ -74,12 +71,12 @@ test "a lock is stopped once for new cuts and a note, though the butcher has sav
 
 test "a butcher's own payment and update don't stop their lock" {
   play(() => {
-    scene = priced_scene()
-    tab = at_the_till(scene)
+    scene = Scene(:priced)
+    tab = scene.at_the_till()
     record(tab, "500")
     reword_short_ribs("For braising.")
     tab.click("Update this order")
-    expect recorded(scene) == [500] and not tab.is_visible("Update this order")
+    expect scene.recorded() == [500] and not tab.is_visible("Update this order")
     tab.click(lock)
     expect scene.saved().status is :locked
   })
@@ -87,14 +84,14 @@ test "a butcher's own payment and update don't stop their lock" {
 
 test "a lock isn't stopped by the butcher's own payment that's still being saved" {
   play(() => {
-    scene = priced_scene()
-    tab = at_the_till(scene)
+    scene = Scene(:priced)
+    tab = scene.at_the_till()
     tab.set_network(:late_request(2s))
     record(tab, "500")
     expect tab.is_disabled(lock)
     wait(15s)
     tab.click(lock)
-    expect recorded(scene) == [500] and scene.saved().status is :locked
+    expect scene.recorded() == [500] and scene.saved().status is :locked
   })
 }
 
@@ -111,8 +108,8 @@ test "a butcher's own cuts from last time, note, lock and unlock stop nothing" {
 
 test "a lock is stopped only once for a change that overtakes it, and a double click counts as one" {
   play(() => {
-    scene = priced_scene()
-    tab = at_the_till(scene)
+    scene = Scene(:priced)
+    tab = scene.at_the_till()
     is_overtaken = each(true, false)
     if is_overtaken {
       tab.set_network(:late_request(2s))
@@ -129,8 +126,8 @@ test "a lock is stopped only once for a change that overtakes it, and a double c
 
 test "a lock that fails in an outage doesn't use up its stop" {
   play(() => {
-    scene = priced_scene()
-    tab = at_the_till(scene)
+    scene = Scene(:priced)
+    tab = scene.at_the_till()
     play_round(scene, tab, :pay, :during_the_save, () => ann_adds_stew_meat(scene))
     tab.set_network(:offline)
     tab.click(lock)
@@ -144,8 +141,8 @@ test "a lock that fails in an outage doesn't use up its stop" {
 
 test "a lock is stopped for the same butcher's choice in another tab" {
   play(() => {
-    scene = priced_scene()
-    (tab, other) = (at_the_till(scene), scene.sam.open_tab("/orders/{scene.id}", browser: "phone"))
+    scene = Scene(:priced)
+    (tab, other) = (scene.at_the_till(), scene.sam.open_tab("/orders/{scene.id}", browser: "phone"))
     other.click("Choose for them")
     play_round(scene, tab, :pay, :during_the_save, () => other.click("Choose Stew meat"))
     expect not goes_through(scene, tab, lock) and says_it_has_changed(tab)
@@ -155,7 +152,7 @@ test "a lock is stopped for the same butcher's choice in another tab" {
 
 test "a customer can't pass an edit off as the butcher's, even with the id of his screen" {
   play(() => {
-    scene = priced_scene()
+    scene = Scene(:priced)
     screen = Screen { id: "till", since: scene.saved().revision }
     for (client, size) in [(copy scene.ann, 2), (copy scene.sam, 3)] {
       client.send(Server.orders.change(scene.id, :repack_ground(Pounds(size)), screen.id))
@@ -168,7 +165,7 @@ test "a customer can't pass an edit off as the butcher's, even with the id of hi
 
 test "a send is stopped once just if a price rose while a choice was being saved" {
   play(() => {
-    (scene, is_raised) = (priced_scene(), each(true, false))
+    (scene, is_raised) = (Scene(:priced), each(true, false))
     set_fees(scene.sam, Fees { cutting: 2, slaughter: 60 })
     tab = scene.ann.open_tab("/orders/{scene.id}")
     tab.set_network(:late_request(2s))
@@ -207,7 +204,7 @@ fn change_elsewhere(scene: Scene, other: TestClient, same: TestClient, what: Els
       signed_in("admin").send(Server.shop.update_chart(id, scene.warning()))
     }
     :beef_price => {
-      _ = signed_in("admin").send(repricing(scene, shown.side.beef_price + 1))
+      _ = signed_in("admin").send(scene.repricing(shown.side.beef_price + 1))
     }
     :own_phone => same.send(Server.orders.change(id, :repack_ground(size + 1)))
   }
@@ -262,7 +259,7 @@ test "whatever a butcher does meanwhile, a lock is stopped once just for a chang
 ) {
   set_time_limit(5m)
   play(() => {
-    scene = priced_scene()
+    scene = Scene(:priced)
     tab = scene.sam.open_tab("/orders/{scene.id}")
     for (here, elsewhere, timing) in rounds {
       if here is :update {
@@ -291,7 +288,7 @@ test "whatever happens meanwhile, a send is stopped once just for a change elsew
 ) {
   set_time_limit(5m)
   play(() => {
-    scene = priced_scene()
+    scene = Scene(:priced)
     tab = scene.ann.open_tab("/orders/{scene.id}")
     for (_, elsewhere, timing) in rounds {
       play_round(scene, tab, :choose, timing, () => if elsewhere is some(what) {
@@ -303,7 +300,7 @@ test "whatever happens meanwhile, a send is stopped once just for a change elsew
     if is_reopened {
       scene.lock()
       wait(5s)
-      scene.sam.send(Server.shop.unlock(scene.id, scene.seen()))
+      scene.unlock()
       wait(5s)
     }
 

@@ -6,21 +6,17 @@ import ../share/chart { Style }
 import ./account { signed_in }
 import ./helpers/chart_work { edit_cut, stop_offering }
 import ./helpers/letters { after_the_mail, last_letter, letters_since }
+import ./helpers/scene { Scene }
 import ./helpers/tabs { sheet_rows }
 import ./main { play }
-import ./orders { Scene }
+import ./orders
 
 with scenarios, test_tabs
 
-pub fn send_with(scene: Scene, cut_names: [Str]) {
-  for name in cut_names { scene.ann.send(scene.choosing(name)) }
-  _ = scene.ann.send(Server.orders.send(scene.id, scene.seen(), Edit.of("", "")))
-}
-
 test "a new description and share come in, and leave the order sent" {
   play(() => {
-    scene = Scene.standard()
-    send_with(scene, ["Chuck roasts"])
+    scene = Scene(:standard)
+    scene.send_with(["Chuck roasts"])
     tab = scene.sam.open_tab("/orders/{scene.id}")
     expect sheet_rows(tab)[0] == "Chuck roasts 3.0 lb each | 23.5 | 8"
     edit_cut(scene.sam, "Chuck roasts", it => {
@@ -43,12 +39,12 @@ test "a new description and share come in, and leave the order sent" {
 
 test "the warning, the history and the notice name what's altered, apart from what's taken off" {
   play(() => {
-    scene = Scene.standard()
+    scene = Scene(:standard)
     scene.ann.send(scene.choosing("Chuck steaks"))
     scene.ann.send(
       Server.orders.change(scene.id, :repack("chuck-steaks", :steaks(:one_and_a_half, 4)))
     )
-    send_with(scene, ["T-bone steaks"])
+    scene.send_with(["T-bone steaks"])
     stop_offering(scene.sam, "T-bone steaks")
     edit_cut(scene.sam, "Chuck steaks", it => {
       it.style = :roasts
@@ -79,10 +75,10 @@ test "the warning, the history and the notice name what's altered, apart from wh
 
 test "an update is stopped once if a chosen cut has just been altered" {
   play(() => {
-    (scene, admin) = (Scene.standard(), signed_in("admin"))
+    (scene, admin) = (Scene(:standard), signed_in("admin"))
     scene.ann.send(scene.choosing("Arm roasts"))
     scene.ann.send(Server.orders.change(scene.id, :repack("arm-roasts", :by_weight(5))))
-    send_with(scene, [])
+    scene.send_with([])
     stop_offering(admin, "Osso buco")
     since = after_the_mail()
     (sent, tab) = (scene.saved(), scene.sam.open_tab("/orders/{scene.id}"))
@@ -111,8 +107,8 @@ test "an update is stopped once if a chosen cut has just been altered" {
 
 test "the notice gathers what each update altered, until the customer sends the order" {
   play(() => {
-    scene = Scene.standard()
-    send_with(scene, ["Chuck roasts", "Arm roasts"])
+    scene = Scene(:standard)
+    scene.send_with(["Chuck roasts", "Arm roasts"])
     edit_cut(scene.sam, "Arm roasts", it => {
       it.name = "Arm steaks"
       it.style = :steaks
@@ -133,7 +129,7 @@ test "the notice gathers what each update altered, until the customer sends the 
       "The butcher's chart has changed, which altered Arm roasts (now Arm steaks, back to the usual packing) and Chuck roasts.",
     ]
 
-    send_with(scene, [])
+    scene.send_with([])
     wait(5s)
     expect ann.count(css(".alert")) == 0
   })
@@ -167,9 +163,9 @@ test "whatever the edit, an update unsends and emails just when a chosen cut goe
   set_time_limit(5m)
   (tweak, is_chosen, is_sent) = (each(Tweak.all), each(true, false), each(true, false))
   play(() => {
-    scene = Scene.standard()
+    scene = Scene(:standard)
     scene.ann.send(scene.choosing("T-bone steaks"))
-    if is_sent { send_with(scene, []) }
+    if is_sent { scene.send_with([]) }
     make_tweak(scene.sam, if is_chosen { "T-bone steaks" } else { "Round steaks" }, tweak)
     since = after_the_mail()
 

@@ -3,9 +3,9 @@ import test_tabs { BrowserTab, css }
 import server/scenarios { wait }
 import ../share/weights { Weighed }
 import ./account { signed_in }
+import ./helpers/scene { Scene }
 import ./helpers/tabs { board_rows, sheet_rows }
 import ./main { play }
-import ./orders { Scene }
 
 with scenarios, test_tabs
 
@@ -106,7 +106,7 @@ test "an order that's picked up leaves the board, and a mistaken pickup can be u
 
 test "a line can't be meat in no packages, or packages of no meat" {
   play(() => {
-    scene = Scene.standard()
+    scene = Scene(:standard)
     scene.ann.send(scene.choosing("Chuck roasts"))
     scene.lock()
     (blank, tab) = (scene.saved(), scene.sam.open_tab("/orders/{scene.id}"))
