@@ -6,7 +6,7 @@ import ../share/money { Dollars }
 import ./account { joined, signed_in }
 import ./helpers/chart_work { set_fees }
 import ./helpers/scene { Scene, open_for }
-import ./helpers/tabs { record }
+import ./helpers/tabs { press_just_after, record, says_it_has_changed }
 import ./main { play }
 import ./shop
 
@@ -47,7 +47,7 @@ test "the board totals what's owed once it's ready, and subtracts nobody's credi
     expect total_owed(board) == "$1,654.50"
     expect balances(board) == ["ann | Owed $1,654.50", "bo | In credit $20.00", "cy | Owed $440.57"]
 
-    tab = scene.sam.open_tab("/orders/{scene.id}")
+    tab = scene.sams_tab()
     tab.click("Mark as picked up")
     expect tab.has_text(css("dialog"), "ann still owes $1,654.50.")
       and scene.saved().status is :ready
@@ -116,7 +116,7 @@ test "a pickup only asks while money is owed, and can be declined" {
   play(() => {
     scene = ready_scene()
     scene.sam.send(scene.paying(1654.49))
-    tab = scene.sam.open_tab("/orders/{scene.id}")
+    tab = scene.sams_tab()
     tab.click("Mark as picked up")
     expect tab.has_text(css("dialog"), "ann still owes $0.01.")
     tab.click("Cancel")
@@ -142,18 +142,10 @@ test "a butcher takes the last payment and hands the order over, with no questio
 test "a pickup is stopped if more is owed than the butcher was asked about" {
   play(() => {
     scene = ready_scene()
-    tab = scene.sam.open_tab("/orders/{scene.id}")
+    tab = scene.sams_tab()
     tab.click("Mark as picked up")
-    is_overtaken = each(true, false)
-    if is_overtaken {
-      tab.set_network(:late_request(2s))
-      tab.click("Mark it")
-    }
-
-    signed_in("admin").send(scene.refunding(500))
-    wait(15s)
-    if not is_overtaken { tab.click("Mark it") }
-    expect tab.has_text(css("body"), "has changed since") and scene.saved().status is :ready
+    press_just_after(tab, "Mark it", () => signed_in("admin").send(scene.refunding(500)))
+    expect says_it_has_changed(tab) and scene.saved().status is :ready
     tab.click("Mark as picked up")
     expect tab.has_text(css("dialog"), "ann still owes $2,154.50.")
   })

@@ -15,7 +15,7 @@ with scenarios, test_tabs
 test "the bill shows its working, and follows each choice before that's saved" {
   play(() => {
     scene = Scene(:priced)
-    tab = scene.ann.open_tab("/orders/{scene.id}")
+    tab = scene.anns_tab()
     for_the_side: List<Text> = [
       "Beef 401.3 lb × $4.25 | $1,705.53",
       "Cutting and wrapping 401.3 lb × $0.95 | $381.24",
@@ -35,7 +35,7 @@ test "the bill shows its working, and follows each choice before that's saved" {
       wait(15s)
     }
 
-    sam = scene.sam.open_tab("/orders/{scene.id}")
+    sam = scene.sams_tab()
     sam.click("Bill")
     expect charges(sam) == charges(tab)
   })
@@ -46,7 +46,7 @@ test "an extra goes by real pounds once the order is ready, and follows their co
     scene = Scene(:priced)
     scene.lock()
     scene.weigh_cubes(10.3, false)
-    tab = scene.ann.open_tab("/orders/{scene.id}")
+    tab = scene.anns_tab()
     expect charges(tab)[3..] == ["Cube steaks 9.4 lb × $0.75 extra | $7.05", "Total | $2,153.82"]
     expect tab.is_visible("Estimate")
 
@@ -76,7 +76,7 @@ test "an order with no charges shows no bill" {
   play(() => {
     scene = Scene()
     if each(false, true) { scene.lock() }
-    tab = scene.ann.open_tab("/orders/{scene.id}")
+    tab = scene.anns_tab()
     expect tab.count(css(".bill")) == 0 and not tab.screen().contains("$")
   })
 }
@@ -94,7 +94,7 @@ test "a deposit is recorded once whatever the network does, and Ann sees it" {
     wait(45s)
     expect scene.saved().status is :sent and letters_since(since) == 0
     expect tab.value("Amount ($)") == "" and tab.value("Memo") == ""
-    for screen in [tab, scene.ann.open_tab("/orders/{scene.id}")] {
+    for screen in [tab, scene.anns_tab()] {
       expect payment_rows(screen)
         == ["Payment Deposit Recorded by sam, Mar 1, 2027, 9:00 AM | −$500.00"]
       expect balance(screen) == "Owed $1,653.82"
@@ -164,7 +164,7 @@ test "the receipt has the bill and every entry, and is only for its customer and
     scene.sam.send(scene.paying(500))
     scene.lock()
     scene.weigh_cubes(10.3, true)
-    tab = scene.ann.open_tab("/orders/{scene.id}")
+    tab = scene.anns_tab()
     expect balance(tab) == "Owed $1,654.50" and not tab.is_visible("Record")
     tab.click("Receipt")
     wait(24h)
@@ -192,7 +192,7 @@ test "the cut sheet and the receipt each print without the other, and the bill f
     scene = Scene(:priced)
     scene.sam.send(scene.paying(99_999.99, memo: "W".repeat(60)))
     scene.lock()
-    tab = scene.ann.open_tab("/orders/{scene.id}")
+    tab = scene.anns_tab()
     tab.resize(390, 800)
     expect not tab.overflows_horizontally(css(".charges"))
       and not tab.overflows_horizontally(css(".payments"))
@@ -210,7 +210,7 @@ test "the receipt's balance ends where its amounts do, on any screen and in prin
   play(() => {
     scene = Scene(:priced)
     for call in [scene.paying(500), scene.refunding(20)] { scene.sam.send(call) }
-    tab = scene.ann.open_tab("/orders/{scene.id}/receipt")
+    tab = scene.anns_receipt()
     for (width, is_printing) in [(1280, false), (390, false), (1280, true), (390, true)] {
       tab.resize(width, 800)
       tab.set_printing(is_printing)
@@ -225,7 +225,7 @@ test "a receipt that's longer than the window prints every entry" {
   play(() => {
     scene = Scene()
     for _ in 0..120 { scene.sam.send(scene.paying(1)) }
-    tab = scene.ann.open_tab("/orders/{scene.id}/receipt")
+    tab = scene.anns_receipt()
     tab.resize(800, 600)
     tab.set_printing(true)
     expect payment_rows(tab).size == 120 and balance(tab) == "In credit $120.00"

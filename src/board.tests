@@ -3,7 +3,9 @@ import test_tabs { css }
 import server/scenarios { wait }
 import ./account { joined, signed_in }
 import ./helpers/scene { Scene, open_for }
-import ./helpers/tabs { board_rows, sheet_rows }
+import ./helpers/tabs {
+  beef_field, board_rows, correct, hanging_field, says_it_has_changed, sheet_rows,
+}
 import ./main { play }
 
 with scenarios, test_tabs
@@ -27,9 +29,9 @@ test "a butcher opens an order, and is stopped from promising a side twice" {
     tab.type("Farm", "Hill Farm")
     tab.type("Animal's tag", "41")
     tab.type("Cutting day", "2027-03-05")
-    tab.type("Hanging weight (lb)", "395.5")
+    tab.type(hanging_field, "395.5")
     tab.type("Usable share (%)", "60")
-    expect tab.value("Beef per hanging pound ($)") == "0.00"
+    expect tab.value(beef_field) == "0.00"
     expect tab.is_visible("That's 237.3 usable pounds.")
     tab.click("Open the order")
     expect tab.is_visible("The left side of that animal is already promised to ann.")
@@ -50,11 +52,8 @@ test "a butcher opens an order, and is stopped from promising a side twice" {
 test "a blank tag is refused as a tag" {
   play(() => {
     scene = Scene()
-    tab = scene.sam.open_tab("/orders/{scene.id}")
-    tab.click("More")
-    tab.click("Correct the side…")
-    tab.type("Animal's tag", " ")
-    tab.click("Save")
+    tab = scene.sams_tab()
+    correct(tab, "Animal's tag", " ")
     expect tab.has_text(css("dialog"), "Enter a tag of up to 60 characters.")
   })
 }
@@ -66,7 +65,7 @@ test "each field of a side says what it takes, whatever is wrong with it" {
     messages: List<(Text, Text)> = [
       ("Farm", "Enter a name of up to 60 characters."),
       ("Animal's tag", "Enter a tag of up to 60 characters."),
-      ("Hanging weight (lb)", "Enter a weight from 10 to 1,500 pounds."),
+      (hanging_field, "Enter a weight from 10 to 1,500 pounds."),
       ("Usable share (%)", "Enter a percentage from 0.1 to 100."),
     ]
 
@@ -107,7 +106,7 @@ test "the board counts the orders at each step, and marks those that are late" {
 test "a butcher takes an order by phone, locks it, and unlocks it" {
   play(() => {
     scene = Scene()
-    (tab, ann) = (scene.sam.open_tab("/"), scene.ann.open_tab("/orders/{scene.id}"))
+    (tab, ann) = (scene.sam.open_tab("/"), scene.anns_tab())
     tab.click("ann")
     tab.click("Choose for them")
     tab.click("Choose T-bone")
@@ -128,12 +127,12 @@ test "a butcher takes an order by phone, locks it, and unlocks it" {
 test "a lock is stopped once if the customer has just changed the order" {
   play(() => {
     scene = Scene()
-    tab = scene.sam.open_tab("/orders/{scene.id}")
+    tab = scene.sams_tab()
     tab.click("Lock the order")
     scene.ann.send(scene.choosing("Filet"))
     wait(5s)
     tab.click("Lock it")
-    expect tab.has_text(css("body"), "has changed since") and scene.saved().status is :choosing
+    expect says_it_has_changed(tab) and scene.saved().status is :choosing
     tab.click("Lock the order")
     tab.click("Lock it")
     expect scene.saved().status is :locked

@@ -1,13 +1,16 @@
 // Scenes in which a butcher mends an order.
 import calls { Edit, Seen }
-import test_tabs { BrowserTab, css }
+import test_tabs { css }
 import server/scenarios { wait }
 import ../share/terms { Side, Status }
 import ./account { signed_in }
 import ./helpers/chart_work { stop_offering }
 import ./helpers/letters { after_the_mail, letters_since }
 import ./helpers/scene { Scene }
-import ./helpers/tabs { board_rows, sheet_rows }
+import ./helpers/tabs {
+  beef_field, board_rows, correct, hanging_field, press_just_after, says_it_has_changed, sheet_rows,
+  start_correction,
+}
 import ./main { play }
 import ./orders
 import ./shop
@@ -18,12 +21,8 @@ test "a corrected weight changes the customer's estimate" {
   play(() => {
     scene = Scene()
     scene.ann.send(scene.choosing("T-bone"))
-    (tab, ann) =
-      (scene.sam.open_tab("/orders/{scene.id}"), scene.ann.open_tab("/orders/{scene.id}"))
-    tab.click("More")
-    tab.click("Correct the side…")
-    tab.type("Hanging weight (lb)", "500")
-    tab.click("Save")
+    (tab, ann) = (scene.sams_tab(), scene.anns_tab())
+    correct(tab, hanging_field, "500")
     wait(5s)
     expect sheet_rows(ann) == [
       "T-bone 1 inch, 2 per package | 23.2 | 10",
@@ -32,15 +31,6 @@ test "a corrected weight changes the customer's estimate" {
     ]
   })
 }
-
-fn correct(tab: BrowserTab, field: Str, figure: Str) {
-  for target in ["More", "Correct the side…"] { tab.click(target) }
-  tab.type(field, figure)
-  tab.click("Save")
-}
-
-const hanging_field = "Hanging weight (lb)"
-const beef_field = "Beef per hanging pound ($)"
 
 // Ann's side was entered as 1,401.3 lb for 401.3, and her order is ready.
 fn mistyped_scene() -> Scene {
@@ -54,8 +44,7 @@ test "a ready order's side is corrected on the same terms as a locked one's" {
   set_time_limit(2m)
   play(() => {
     scene = mistyped_scene()
-    (ready, since, tab) =
-      (scene.saved(), after_the_mail(), scene.sam.open_tab("/orders/{scene.id}"))
+    (ready, since, tab) = (scene.saved(), after_the_mail(), scene.sams_tab())
     expect scene.total() == "$7,354.27"
     correct(tab, hanging_field, "401.3")
     expect scene.total() == "$2,154.27"
@@ -86,7 +75,7 @@ test "a picked-up order's side is fixed until the pickup is undone" {
   play(() => {
     scene = mistyped_scene()
     scene.collect()
-    (was, tab) = (scene.saved(), scene.sam.open_tab("/orders/{scene.id}"))
+    (was, tab) = (scene.saved(), scene.sams_tab())
     side = was.side
     for wanted in [
       Side { ..side, hanging: 401.3 },
@@ -108,12 +97,11 @@ test "the history gives both hanging weights at any status, and a rise that come
   play(() => {
     (scene, status) = (Scene(:priced), each(Status.sent, Status.locked))
     if status is :locked { scene.lock() }
-    tab = scene.sam.open_tab("/orders/{scene.id}")
+    tab = scene.sams_tab()
     correct(tab, "Farm", "Dale Farm")
     expect not tab.texts(css(".history li"))[0].contains("which")
 
-    for target in ["More", "Correct the side…"] { tab.click(target) }
-    tab.type(hanging_field, "410")
+    start_correction(tab, [(hanging_field, "410")])
     if status is :sent { tab.type(beef_field, "4.50") }
     tab.click("Save")
     line = tab.texts(css(".history li"))[0]
@@ -126,8 +114,7 @@ test "an order keeps its chart until it's updated, and then the customer is told
   play(() => {
     scene = Scene()
     for name in ["Filet", "Strip"] { scene.ann.send(scene.choosing(name)) }
-    (tab, ann) =
-      (scene.sam.open_tab("/orders/{scene.id}"), scene.ann.open_tab("/orders/{scene.id}"))
+    (tab, ann) = (scene.sams_tab(), scene.anns_tab())
     expect not tab.is_visible("Update this order")
     stop_offering(scene.sam, "Filet")
     wait(5s)
@@ -152,13 +139,13 @@ test "the customer is told what went, even if the butcher then sends the order f
     scene = Scene()
     for name in ["Filet", "Strip"] { scene.ann.send(scene.choosing(name)) }
     stop_offering(scene.sam, "Filet")
-    tab = scene.sam.open_tab("/orders/{scene.id}")
+    tab = scene.sams_tab()
     tab.click("Update this order")
     tab.click("Choose for them")
     tab.click("Send to the butcher")
     expect scene.saved().status is :sent
 
-    ann = scene.ann.open_tab("/orders/{scene.id}")
+    ann = scene.anns_tab()
     expect ann.is_visible("The butcher's chart has changed, which took Filet off this order.")
   })
 }
@@ -193,7 +180,7 @@ test "whatever anyone does, a customer is told of a lost cut until they send the
     stop_offering(scene.sam, "Filet")
     scene.update()
 
-    tab = scene.ann.open_tab("/orders/{scene.id}")
+    tab = scene.anns_tab()
     for at, move in after {
       make_move(scene, move)
       wait(5s)
@@ -208,21 +195,11 @@ test "an update is stopped once if the chart has just changed what it would take
     (scene, admin) = (Scene(), signed_in("admin"))
     for name in ["Filet", "Strip"] { scene.ann.send(scene.choosing(name)) }
     stop_offering(admin, "Pot roast")
-    tab = scene.sam.open_tab("/orders/{scene.id}")
+    tab = scene.sams_tab()
     expect tab.has_text(css(".alert"), "Updating it keeps every chosen cut.")
-
-    // The other butcher's edit either overtakes the press, or shows a moment before it.
-    is_overtaken = each(true, false)
-    if is_overtaken {
-      tab.set_network(:late_request(2s))
-      tab.click("Update this order")
-    }
-
-    stop_offering(admin, "Filet")
-    wait(15s)
-    if not is_overtaken { tab.click("Update this order") }
+    press_just_after(tab, "Update this order", () => stop_offering(admin, "Filet"))
     expect scene.chosen() == ["Strip", "Filet"]
-    expect tab.has_text(css("body"), "has changed since")
+    expect says_it_has_changed(tab)
     expect tab.has_text(css(".alert"), "Updating it takes off Filet.")
 
     tab.set_network(:ok)
@@ -234,8 +211,7 @@ test "an update is stopped once if the chart has just changed what it would take
 test "a canceled order goes from both screens" {
   play(() => {
     scene = Scene()
-    (tab, ann) =
-      (scene.sam.open_tab("/orders/{scene.id}"), scene.ann.open_tab("/orders/{scene.id}"))
+    (tab, ann) = (scene.sams_tab(), scene.anns_tab())
     tab.click("More")
     tab.click("Cancel the order…")
     tab.click("Cancel the order")

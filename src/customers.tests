@@ -4,6 +4,7 @@ import unicode
 import server/scenarios { TestClient, wait }
 import ./account { joined }
 import ./helpers/scene { Scene, sams_shop }
+import ./helpers/tabs { hanging_field }
 import ./main { play }
 import ./orders
 import ./people
@@ -29,7 +30,7 @@ fn open_the_order(tab: BrowserTab) {
   tab.type("Farm", "Hill Farm")
   tab.type("Animal's tag", "41")
   tab.type("Cutting day", "2027-03-12")
-  tab.type("Hanging weight (lb)", "401.3")
+  tab.type(hanging_field, "401.3")
   tab.click("Open the order")
 }
 

@@ -5,14 +5,12 @@ import ./account { joined }
 import ./helpers/chart_work { cut_named, edit_cut, enter_cut, stop_offering }
 import ./helpers/letters { after_the_mail, letters_since }
 import ./helpers/scene { Scene, last_years, open_for, this_years }
-import ./helpers/tabs { balance, charges, record, sheet_rows }
+import ./helpers/tabs { balance, charges, record, says_it_has_changed, sheet_rows }
 import ./main { play }
 
 with scenarios, test_tabs
 
 const button = "Add the cuts from last time"
-
-fn anns_tab(scene: Scene) -> BrowserTab { scene.ann.open_tab("/orders/{scene.id}") }
 
 fn outcome(tab: BrowserTab) -> List<Text> { tab.texts(css(".last-time [role=status] p")) }
 
@@ -29,15 +27,15 @@ test "one press adds last time's cuts as they were packed, at this order's price
   play(() => {
     earlier = last_years()
     scene = this_years(earlier)
-    (was, old_bill, since) = (earlier.saved(), charges(anns_tab(earlier)), after_the_mail())
-    tab = anns_tab(scene)
+    (was, old_bill, since) = (earlier.saved(), charges(earlier.anns_tab()), after_the_mail())
+    tab = scene.anns_tab()
     expect tab.is_visible("Hill Farm, tag 41, cut on Mar 12, 2026") and outcome(tab).is_empty()
     tab.click(button)
     expect outcome(tab) == ["Added Chuck roasts, T-bone steaks, and Cube steaks."]
     expect sheet_rows(tab) == all_three and scene.total() == "$2,153.82"
     expect letters_since(since) == 0 and earlier.saved() == was
 
-    old_tab = anns_tab(earlier)
+    old_tab = earlier.anns_tab()
     expect charges(old_tab) == old_bill and not old_tab.is_visible(button)
   })
 }
@@ -46,7 +44,7 @@ test "chosen cuts stay as they're packed, and a second press leaves the order se
   set_time_limit(2m)
   play(() => {
     scene = this_years(last_years())
-    tab = anns_tab(scene)
+    tab = scene.anns_tab()
     for target in ["Choose Flank steak", "Choose T-bone steaks", "Send to the butcher"] {
       tab.click(target)
     }
@@ -82,7 +80,7 @@ test "a renamed cut is added, one that's now whole gets the usual, and one that'
     })
 
     edit_cut(earlier.sam, "Cube steaks", it => { it.name = "Minute steaks" })
-    tab = anns_tab(this_years(earlier))
+    tab = this_years(earlier).anns_tab()
     tab.click(button)
     gone = "T-bone steaks couldn't be added, since that cut is no longer offered."
     expect outcome(tab) == ["Added Chuck roasts and Minute steaks.", gone]
@@ -102,7 +100,7 @@ test "a cut that's newer than this order's chart is added once the butcher has u
     scene = Scene(:standard)
     enter_cut(scene.sam, "Denver steaks", cut_named(scene.sam, "Chuck steaks"))
     scene.another("ann", "52", "2026-09-04", ["Denver steaks", "Stew meat"]).make_ready()
-    tab = anns_tab(scene)
+    tab = scene.anns_tab()
     tab.click(button)
     expect outcome(tab) == [
       "Added Stew meat.",
@@ -124,7 +122,7 @@ test "a cut that was removed and entered again has been replaced, and can be cho
     for name in ["T-bone steaks", "Cube steaks"] { stop_offering(earlier.sam, name) }
     enter_cut(earlier.sam, "Cube steaks", cubes)
     scene = this_years(earlier)
-    tab = anns_tab(scene)
+    tab = scene.anns_tab()
     tab.click(button)
     expect outcome(tab) == [
       "Added Chuck roasts.",
@@ -143,7 +141,7 @@ test "a later order is last time if it's ready, and a first order has no button"
     (scene, bo) = (this_years(last_years()), joined("bo"))
     scene.another("ann", "52", "2026-09-04", ["Stew meat"]).make_ready()
     scene.another("ann", "63", "2026-12-01", ["Short ribs"]).lock()
-    tab = anns_tab(scene)
+    tab = scene.anns_tab()
     expect tab.is_visible("Hill Farm, tag 52, cut on Sep 4, 2026")
     tab.click(button)
     expect outcome(tab) == ["Added Stew meat."] and scene.chosen() == ["Stew meat"]
@@ -160,7 +158,7 @@ test "a butcher who is choosing for Ann adds her cuts, and not their own" {
     own = scene.another("sam", "90", "2026-10-01", ["Osso buco"])
     own.make_ready()
     own.collect()
-    tab = scene.sam.open_tab("/orders/{scene.id}")
+    tab = scene.sams_tab()
     tab.click("Choose for them")
     expect tab.is_visible("Hill Farm, tag 41, cut on Mar 12, 2026")
     tab.click(button)
@@ -174,12 +172,12 @@ test "a payment has a minus sign and a refund has none, wherever the bill is sho
   set_time_limit(2m)
   play(() => {
     scene = this_years(last_years())
-    anns_tab(scene).click(button)
+    scene.anns_tab().click(button)
     till = scene.at_the_till()
     record(till, "500")
     till.type("Kind", "refund")
     record(till, "20")
-    for tab in [till, anns_tab(scene), scene.ann.open_tab("/orders/{scene.id}/receipt")] {
+    for tab in [till, scene.anns_tab(), scene.anns_receipt()] {
       expect tab.texts(css(".payments .amount")) == ["−$500.00", "$20.00"]
       expect balance(tab) == "Owed $1,673.82"
     }
@@ -189,7 +187,7 @@ test "a payment has a minus sign and a refund has none, wherever the bill is sho
 test "choices that are still being saved come first, and rule out last time's rivals" {
   play(() => {
     scene = this_years(last_years())
-    tab = anns_tab(scene)
+    tab = scene.anns_tab()
     tab.set_network(:late_request(2s), only: "/_calls/orders/change")
     for target in ["Choose Strip steaks", "Choose Filet mignon", button] { tab.click(target) }
     wait(15s)
@@ -204,7 +202,7 @@ test "choices that are still being saved come first, and rule out last time's ri
 test "whatever the network does, the added cuts are named, and Send waits for them" {
   set_time_limit(2m)
   play(() => {
-    tab = anns_tab(this_years(last_years()))
+    tab = this_years(last_years()).anns_tab()
     tab.set_network(each(:late_request(2s), :lost_reply(1), :lost_request(1)))
     tab.click(button)
     expect tab.is_visible("Saving…") and tab.is_disabled("Send to the butcher")
@@ -217,12 +215,12 @@ test "whatever the network does, the added cuts are named, and Send waits for th
 test "a press never draws on an order that the screen didn't name" {
   play(() => {
     scene = this_years(last_years())
-    (later, tab) = (scene.another("ann", "52", "2026-09-04", ["Stew meat"]), anns_tab(scene))
+    (later, tab) = (scene.another("ann", "52", "2026-09-04", ["Stew meat"]), scene.anns_tab())
     tab.set_network(:late_request(2s))
     tab.click(button)
     later.make_ready()
     wait(5s)
-    expect tab.has_text(css("body"), "has changed since") and scene.chosen().is_empty()
+    expect says_it_has_changed(tab) and scene.chosen().is_empty()
 
     tab.set_network(:ok)
     wait(15s)

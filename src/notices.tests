@@ -37,7 +37,7 @@ test "the notices stay above the cut sheet until the order is picked up, and don
   play(() => {
     scene = changed_scene()
     scene.lock()
-    tab = scene.ann.open_tab("/orders/{scene.id}")
+    tab = scene.anns_tab()
     both: List<Text> = [
       "The butcher's chart has changed, which took Cube steaks off this order.",
       "The butcher has raised the beef's price from $4.25 to $5.00.",
@@ -62,8 +62,8 @@ test "a butcher's own locked order keeps its notices, and other butchers don't s
     scene = changed_scene()
     signed_in("admin").send(Server.people.set_role(id_of(scene.sam, "ann"), :butcher))
     scene.lock()
-    expect notices(signed_in("ann").open_tab("/orders/{scene.id}")).size == 2
-    expect notices(scene.sam.open_tab("/orders/{scene.id}")).is_empty()
+    expect notices(signed_in("ann").open_tab(scene.address())).size == 2
+    expect notices(scene.sams_tab()).is_empty()
   })
 }
 
@@ -72,14 +72,14 @@ test "a locked order has no notice if its customer sent it herself" {
     scene = changed_scene()
     scene.send_with([])
     scene.lock()
-    expect notices(scene.ann.open_tab("/orders/{scene.id}")).is_empty()
+    expect notices(scene.anns_tab()).is_empty()
   })
 }
 
 test "a notice goes from the price before the first rise to today's, and the history keeps each" {
   play(() => {
     scene = Scene(:priced)
-    tab = scene.ann.open_tab("/orders/{scene.id}")
+    tab = scene.anns_tab()
     for price in [Price(42.5), 4.5] { _ = scene.sam.send(scene.repricing(price)) }
     expect notices(tab) == ["The butcher has raised the beef's price from $4.25 to $4.50."]
     scene.lock()
@@ -98,7 +98,7 @@ test "a notice follows a raised extra to its cut's new name" {
     edit_cut(scene.sam, "Cube steaks", it => { it.name = "Minute steaks" })
     scene.update()
     scene.lock()
-    expect notices(scene.ann.open_tab("/orders/{scene.id}")) == [
+    expect notices(scene.anns_tab()) == [
       "The butcher's chart has changed, which altered Cube steaks (now Minute steaks).",
       "The butcher has raised the extra on Minute steaks from $0.75 to $1.00.",
     ]

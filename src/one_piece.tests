@@ -18,7 +18,7 @@ test "a cut that's one piece is in one package, with no packing to choose" {
       scene.ann.send(scene.choosing(name))
     }
 
-    tab = scene.ann.open_tab("/orders/{scene.id}")
+    tab = scene.anns_tab()
     expect sheet_rows(tab) == [
       "Whole tenderloin Whole | 5.1 | 1",
       "Tri-tip Whole | 3.1 | 1",
@@ -37,7 +37,7 @@ test "a cut that's one piece is in one package, with no packing to choose" {
       == ["0.0 lb", "0.0 lb", "22.9 lb", "262.3 lb", "285.2 lb"]
 
     scene.lock()
-    butcher = scene.sam.open_tab("/orders/{scene.id}")
+    butcher = scene.sams_tab()
     butcher.click("Real weights")
     expect butcher.is_visible("Whole. Expect 12.5 lb in 1 package.")
   })
@@ -57,7 +57,7 @@ test "an order keeps its brisket as it was saved, until it's made one piece and 
     tab.click("Edit Whole brisket")
     tab.type("Sold as", "one_piece")
     tab.click("Save")
-    tab.visit("/orders/{scene.id}")
+    tab.visit(scene.address())
     expect sheet_rows(tab)[0] == "Whole brisket 12.0 lb each | 12.5 | 2"
     expect tab.has_text(
       css(".alert"),

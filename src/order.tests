@@ -123,12 +123,6 @@ test "the history keeps each person's latest change, however many they make" {
     == [("Sam", Step.opened), ("Sam", Step.changed), ("Ann", Step.changed), ("Ann", Step.sent)]
 }
 
-fn locked_order() -> Order {
-  var locked = t_bone_order()
-  locked.lock(by("Sam"))
-  locked
-}
-
 pub fn entries(steaks: RealPounds?, ground: RealPounds?) -> List<Weighed> {
   [
     Weighed { id: "T-bone", pounds: steaks, packages: 8 },
@@ -137,7 +131,7 @@ pub fn entries(steaks: RealPounds?, ground: RealPounds?) -> List<Weighed> {
 }
 
 test "an order isn't ready until every line is weighed, and then stays so" {
-  var cutting = locked_order()
+  var cutting = order_at(:locked)
   cutting.weigh(entries(19, none), false, by("Sam"))
   expect cutting.status is :locked
   expect cutting.weigh(entries(19, none), true, by("Sam")) fails e
@@ -153,7 +147,7 @@ test "an order isn't ready until every line is weighed, and then stays so" {
 }
 
 test "the real weights can't come to more than the side weighed" {
-  var cutting = locked_order()
+  var cutting = order_at(:locked)
   cutting.weigh(entries(20, 380.6), false, by("Sam"))
   expect cutting.weigh(entries(20, 380.7), false, by("Sam")) fails e
     and e.message == "That comes to 400.7 lb, but the whole side weighed 400.6 lb."
@@ -175,7 +169,7 @@ test "each impossible line is named, on a ready order too, and nothing is saved"
 }
 
 test "weights are only taken for the order's own lines, between locking and pickup" {
-  var open = t_bone_order(), cutting = locked_order()
+  var open = t_bone_order(), cutting = order_at(:locked)
   expect open.weigh([], true, by("Sam")) fails e and e.message.contains("Lock this order")
   expect cutting.weigh(entries(1, 2).reversed(), true, by("Sam")) fails e
     and e.message.contains("aren't for")
@@ -189,7 +183,7 @@ test "weights are only taken for the order's own lines, between locking and pick
 }
 
 test "an order can't be unlocked once its cutting has begun" {
-  var cutting = locked_order()
+  var cutting = order_at(:locked)
   blank = copy cutting.weights
   cutting.weigh(entries(19, none), false, by("Sam"))
   expect cutting.unlock(by("Sam")) fails e and e.message.contains("clear its real weights")
@@ -233,7 +227,7 @@ test "an order stays sent when its cuts are only listed in another order" {
 }
 
 test "a side can be corrected until it's picked up, but not to less than has been cut from it" {
-  var cutting = locked_order()
+  var cutting = order_at(:locked)
   cutting.weigh(entries(20, 280), false, by("Sam"))
   cutting.correct_side(Side { ..cutting.side, hanging: 300 }, by("Sam"))
   expect cutting.correct_side(Side { ..cutting.side, hanging: 299.9 }, by("Sam")) fails e

@@ -45,7 +45,7 @@ test "a customer fills in their order and sends it" {
 test "a choice from an old screen is refused once the order is locked" {
   play(() => {
     scene = Scene()
-    tab = scene.ann.open_tab("/orders/{scene.id}")
+    tab = scene.anns_tab()
     tab.click("Choose Strip")
 
     // Her page would take the picker away on hearing of the lock, so the lock overtakes her click.
@@ -64,7 +64,7 @@ test "a choice from an old screen is refused once the order is locked" {
 test "a note that a lock cuts short isn't saved, but can still be read" {
   play(() => {
     scene = Scene()
-    tab = scene.ann.open_tab("/orders/{scene.id}")
+    tab = scene.anns_tab()
     tab.type("Note for the butcher", "Keep the oxtail")
     tab.set_network(:late_request(2s))
     tab.click("Send to the butcher")
@@ -81,8 +81,7 @@ test "a note that a lock cuts short isn't saved, but can still be read" {
 test "a choice on one device doesn't silently undo one from another" {
   play(() => {
     scene = Scene()
-    address = "/orders/{scene.id}"
-    (laptop, phone) = (scene.ann.open_tab(address), scene.ann.open_tab(address, browser: "phone"))
+    (laptop, phone) = (scene.anns_tab(), scene.ann.open_tab(scene.address(), browser: "phone"))
     phone.set_network(:late_request(2s))
     phone.click("Choose Filet")
     laptop.click("Choose T-bone")
@@ -96,7 +95,7 @@ test "quick choices are all saved, in order, whatever the network does" {
   set_time_limit(2m)
   play(() => {
     scene = Scene()
-    tab = scene.ann.open_tab("/orders/{scene.id}")
+    tab = scene.anns_tab()
     tab.set_network(each(:lost_request(1), :lost_reply(1), :repeat(5s)))
     tab.click("Choose T-bone")
     tab.click("Swap to Strip")
@@ -115,7 +114,7 @@ test "a choice that's still being saved doesn't show on another order" {
   play(() => {
     scene = Scene()
     other = open_for(scene.sam, "ann", tag: "42")
-    tab = scene.ann.open_tab("/orders/{scene.id}")
+    tab = scene.anns_tab()
     tab.set_network(each(:late_request(10s), :lost_request(2)), only: "/_calls/orders/change")
     tab.click("Choose T-bone")
     tab.click("Orders")
@@ -134,7 +133,7 @@ test "a choice that's still being saved doesn't show on another order" {
 test "a choice that can't be saved is taken back" {
   play(() => {
     scene = Scene()
-    tab = scene.ann.open_tab("/orders/{scene.id}")
+    tab = scene.anns_tab()
     tab.set_network(:offline)
     tab.click("Choose T-bone")
     expect tab.is_visible("Saving…")
@@ -147,7 +146,7 @@ test "an order stays open when its cutting day has passed" {
   play(() => {
     scene = Scene()
     wait(12 * 24h)
-    tab = scene.ann.open_tab("/orders/{scene.id}")
+    tab = scene.anns_tab()
     expect tab.is_visible("This was due to be cut on Mar 12, so please send your choices soon.")
     tab.click("Choose T-bone")
     expect scene.chosen() == ["T-bone"]
@@ -159,7 +158,7 @@ test "nothing on a weighed order is cut off on a phone" {
     scene = Scene()
     scene.ann.send(scene.choosing("T-bone"))
     scene.make_ready()
-    tab = scene.ann.open_tab("/orders/{scene.id}")
+    tab = scene.anns_tab()
     tab.resize(390, 800)
     expect not tab.overflows_horizontally(css(".sheet-table"))
   })
@@ -169,7 +168,7 @@ test "another customer has nothing to see, even with the address" {
   play(() => {
     (scene, tab) = (Scene(), joined("bo").open_tab("/"))
     expect tab.is_visible("Try the cuts meanwhile")
-    tab.visit("/orders/{scene.id}")
+    tab.visit(scene.address())
     expect tab.is_visible("There's no such order. It may have been canceled.")
     expect not tab.received_text().contains("Hill Farm")
   })

@@ -1,6 +1,6 @@
 // Scenes in which a butcher sets prices.
 import calls { Edit, Seen }
-import test_tabs { BrowserTab, css }
+import test_tabs { css }
 import server/scenarios { wait }
 import ../share/chart { Fees }
 import ../share/price_rises
@@ -12,6 +12,9 @@ import ./helpers/chart_work {
 }
 import ./helpers/letters { after_the_mail, last_letter, letters_since }
 import ./helpers/scene { Scene }
+import ./helpers/tabs {
+  beef_field, correct, hanging_field, press_just_after, says_it_has_changed, start_correction,
+}
 import ./main { play }
 import ./shop
 
@@ -75,7 +78,7 @@ test "a cut's extra is set in its form, and is on its card once the order is upd
     edit_cut(scene.sam, "Pot roast", it => { it.description = "Tied." })
     expect cut_named(scene.ann, "Pot roast").extra == 0.75
 
-    ann = scene.ann.open_tab("/orders/{scene.id}")
+    ann = scene.anns_tab()
     expect ann.count(css(".extra")) == 0
     scene.update()
     ann.reload()
@@ -92,8 +95,8 @@ test "a higher fee is handled as an altered cut is, even if the total falls" {
     set_fees(scene.sam, Fees { cutting: 1.05, slaughter: 10 })
     edit_cut(scene.sam, "Cube steaks", it => { it.name = "Minute steaks" })
     (altered, fee) = ("Cube steaks (now Minute steaks)", "the cutting fee from $0.95 to $1.05")
-    (since, tab) = (after_the_mail(), scene.sam.open_tab("/orders/{scene.id}"))
-    ann = scene.ann.open_tab("/orders/{scene.id}")
+    (since, tab) = (after_the_mail(), scene.sams_tab())
+    ann = scene.anns_tab()
     expect tab.has_text(css(".alert"), "Updating it alters {altered}, and raises {fee}.")
     expect scene.total() == "$2,153.82"
 
@@ -120,20 +123,14 @@ test "an update is stopped once if a fee has just risen further" {
     (scene, admin) = (Scene(:priced), signed_in("admin"))
     set_fees(scene.sam, Fees { cutting: 1.05, slaughter: 10 })
     since = after_the_mail()
-    (sent, tab) = (scene.saved(), scene.sam.open_tab("/orders/{scene.id}"))
+    (sent, tab) = (scene.saved(), scene.sams_tab())
+    press_just_after(tab, "Update this order", () => set_fees(admin, Fees {
+      cutting: 1.1,
+      slaughter: 10,
+    }))
 
-    // The other butcher's edit either overtakes the press, or shows a moment before it.
-    is_overtaken = each(true, false)
-    if is_overtaken {
-      tab.set_network(:late_request(2s))
-      tab.click("Update this order")
-    }
-
-    set_fees(admin, Fees { cutting: 1.1, slaughter: 10 })
-    wait(15s)
-    if not is_overtaken { tab.click("Update this order") }
     expect scene.saved() == sent and letters_since(since) == 0
-    expect tab.has_text(css("body"), "has changed since")
+    expect says_it_has_changed(tab)
     expect tab.has_text(css(".alert"), "Updating it raises the cutting fee from $0.95 to $1.10.")
   })
 }
@@ -147,7 +144,7 @@ test "a lower fee, and an extra on an unchosen cut, come in without a word" {
     scene.update()
     expect scene.saved().status is :sent and letters_since(since) == 0
     expect scene.total() == "$2,143.82"
-    ann = scene.ann.open_tab("/orders/{scene.id}")
+    ann = scene.anns_tab()
     expect ann.is_visible("$2.00 extra per pound") and ann.count(css(".alert")) == 0
   })
 }
@@ -170,7 +167,7 @@ test "several rises are one email with no amounts, and wait until the order is u
       "https://app.example/orders/{scene.id}",
     ]
 
-    expect scene.ann.open_tab("/orders/{scene.id}").texts(css(".alert")) == [
+    expect scene.anns_tab().texts(css(".alert")) == [
       "The butcher has raised the slaughter fee from $60.00 to $60.01 and the extra on Cube steaks from $0.75 to $1.00.",
     ]
   })
@@ -178,19 +175,11 @@ test "several rises are one email with no amounts, and wait until the order is u
 
 // ## The beef's price
 
-const beef_field = "Beef per hanging pound ($)"
-
-fn correcting(scene: Scene) -> BrowserTab {
-  tab = scene.sam.open_tab("/orders/{scene.id}")
-  tab.click("More")
-  tab.click("Correct the side…")
-  tab
-}
-
 test "a higher price for the beef is warned of, unsends the order and is told to the customer" {
   play(() => {
     scene = Scene(:priced)
-    (since, tab) = (after_the_mail(), correcting(scene))
+    (since, tab) = (after_the_mail(), scene.sams_tab())
+    start_correction(tab, [])
     expect tab.value(beef_field) == "4.25" and tab.count(css(".alert")) == 0
     tab.type(beef_field, "4.50")
     rise = "the beef's price from $4.25 to $4.50"
@@ -203,17 +192,15 @@ test "a higher price for the beef is warned of, unsends the order and is told to
     expect scene.total() == "$2,254.14" and not last_letter(since).contains("$")
     expect tab.texts(css(".history li"))[0]
       .starts_with("sam corrected the side's details, which raised {rise}")
-    expect scene.ann.open_tab("/orders/{scene.id}").texts(css(".alert"))
-      == ["The butcher has raised {rise}."]
+    expect scene.anns_tab().texts(css(".alert")) == ["The butcher has raised {rise}."]
   })
 }
 
 test "a lower price for the beef, or a heavier side, leaves the order sent" {
   play(() => {
     scene = Scene(:priced)
-    (since, tab) = (after_the_mail(), correcting(scene))
-    tab.type(beef_field, each("4.24", "4.25"))
-    tab.type("Hanging weight (lb)", "500")
+    (since, tab) = (after_the_mail(), scene.sams_tab())
+    start_correction(tab, [(beef_field, each("4.24", "4.25")), (hanging_field, "500")])
     expect tab.count(css(".alert")) == 0
     tab.click("Save")
     expect scene.saved().side.hanging == 500
@@ -225,9 +212,8 @@ test "a locked order's price can't be raised, but can be lowered until it's pick
   play(() => {
     scene = Scene(:priced)
     scene.lock()
-    (since, tab) = (after_the_mail(), correcting(scene))
-    tab.type(beef_field, "4.50")
-    tab.click("Save")
+    (since, tab) = (after_the_mail(), scene.sams_tab())
+    correct(tab, beef_field, "4.50")
     expect tab.has_text(css("dialog"), "This order is locked, so its price can't be raised.")
     tab.type(beef_field, "4")
     tab.click("Save")
@@ -246,19 +232,9 @@ test "a locked order's price can't be raised, but can be lowered until it's pick
 test "a correction is stopped if another butcher's has made it a rise" {
   play(() => {
     (scene, admin) = (Scene(:priced), signed_in("admin"))
-    (since, tab) = (after_the_mail(), correcting(scene))
-    tab.type(beef_field, "4")
-
-    // The other correction either overtakes the press, or shows a moment before it.
-    is_overtaken = each(true, false)
-    if is_overtaken {
-      tab.set_network(:late_request(2s))
-      tab.click("Save")
-    }
-
-    _ = admin.send(scene.repricing(3.5))
-    wait(15s)
-    if not is_overtaken { tab.click("Save") }
+    (since, tab) = (after_the_mail(), scene.sams_tab())
+    start_correction(tab, [(beef_field, "4")])
+    press_just_after(tab, "Save", () => { _ = admin.send(scene.repricing(3.5)) })
     expect scene.saved().side.beef_price == 3.5
     expect scene.saved().status is :sent and letters_since(since) == 0
     expect tab.has_text(css("dialog"), "raises the beef's price from $3.50 to $4.00.")

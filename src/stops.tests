@@ -9,7 +9,7 @@ import ../share/sheet { toggle }
 import ./account { signed_in }
 import ./helpers/chart_work { edit_cut, set_fees }
 import ./helpers/scene { Scene, last_years, this_years }
-import ./helpers/tabs { record, sheet_rows }
+import ./helpers/tabs { beef_field, correct, record, says_it_has_changed, sheet_rows }
 import ./main { play }
 import ./orders
 import ./shop
@@ -28,8 +28,6 @@ fn reword_short_ribs(description: Str) {
   edit_cut(signed_in("admin"), "Short ribs", it => { it.description = description })
   wait(5s)
 }
-
-fn says_it_has_changed(tab: BrowserTab) -> Bool { tab.has_text(css("body"), "has changed since") }
 
 type Meanwhile = slow_payment | offline_payment | late_update
 
@@ -98,7 +96,7 @@ test "a lock isn't stopped by the butcher's own payment that's still being saved
 test "a butcher's own cuts from last time, note, lock and unlock stop nothing" {
   play(() => {
     scene = this_years(last_years())
-    tab = scene.sam.open_tab("/orders/{scene.id}")
+    tab = scene.sams_tab()
     tab.click("Choose for them")
     tab.click("Add the cuts from last time")
     tab.type("Note for the butcher", "By phone")
@@ -142,7 +140,7 @@ test "a lock that fails in an outage doesn't use up its stop" {
 test "a lock is stopped for the same butcher's choice in another tab" {
   play(() => {
     scene = Scene(:priced)
-    (tab, other) = (scene.at_the_till(), scene.sam.open_tab("/orders/{scene.id}", browser: "phone"))
+    (tab, other) = (scene.at_the_till(), scene.sam.open_tab(scene.address(), browser: "phone"))
     other.click("Choose for them")
     play_round(scene, tab, :pay, :during_the_save, () => other.click("Choose Stew meat"))
     expect not goes_through(scene, tab, lock) and says_it_has_changed(tab)
@@ -167,7 +165,7 @@ test "a send is stopped once just if a price rose while a choice was being saved
   play(() => {
     (scene, is_raised) = (Scene(:priced), each(true, false))
     set_fees(scene.sam, Fees { cutting: 2, slaughter: 60 })
-    tab = scene.ann.open_tab("/orders/{scene.id}")
+    tab = scene.anns_tab()
     tab.set_network(:late_request(2s))
     tab.click("Choose Stew meat")
     if is_raised { scene.update() }
@@ -221,11 +219,7 @@ fn act_here(scene: Scene, tab: BrowserTab, what: Here) {
       record(tab, "5")
     }
     :update => if tab.is_visible("Update this order") { tab.click("Update this order") }
-    :raise_the_beef => {
-      for target in ["More", "Correct the side…"] { tab.click(target) }
-      tab.type("Beef per hanging pound ($)", "{scene.saved().side.beef_price + 2}")
-      tab.click("Save")
-    }
+    :raise_the_beef => correct(tab, beef_field, "{scene.saved().side.beef_price + 2}")
   }
 }
 
@@ -260,7 +254,7 @@ test "whatever a butcher does meanwhile, a lock is stopped once just for a chang
   set_time_limit(5m)
   play(() => {
     scene = Scene(:priced)
-    tab = scene.sam.open_tab("/orders/{scene.id}")
+    tab = scene.sams_tab()
     for (here, elsewhere, timing) in rounds {
       if here is :update {
         edit_cut(scene.sam, "Cube steaks", it => { it.extra += 1 })
@@ -289,7 +283,7 @@ test "whatever happens meanwhile, a send is stopped once just for a change elsew
   set_time_limit(5m)
   play(() => {
     scene = Scene(:priced)
-    tab = scene.ann.open_tab("/orders/{scene.id}")
+    tab = scene.anns_tab()
     for (_, elsewhere, timing) in rounds {
       play_round(scene, tab, :choose, timing, () => if elsewhere is some(what) {
         change_elsewhere(scene, scene.sam, scene.ann, what)

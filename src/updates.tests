@@ -7,7 +7,7 @@ import ./account { signed_in }
 import ./helpers/chart_work { edit_cut, stop_offering }
 import ./helpers/letters { after_the_mail, last_letter, letters_since }
 import ./helpers/scene { Scene }
-import ./helpers/tabs { sheet_rows }
+import ./helpers/tabs { press_just_after, says_it_has_changed, sheet_rows }
 import ./main { play }
 import ./orders
 
@@ -17,7 +17,7 @@ test "a new description and share come in, and leave the order sent" {
   play(() => {
     scene = Scene(:standard)
     scene.send_with(["Chuck roasts"])
-    tab = scene.sam.open_tab("/orders/{scene.id}")
+    tab = scene.sams_tab()
     expect sheet_rows(tab)[0] == "Chuck roasts 3.0 lb each | 23.5 | 8"
     edit_cut(scene.sam, "Chuck roasts", it => {
       it.description = "For a Sunday."
@@ -30,7 +30,7 @@ test "a new description and share come in, and leave the order sent" {
     tab.click("Update this order")
     expect scene.saved().status is :sent and letters_since(since) == 0
 
-    ann = scene.ann.open_tab("/orders/{scene.id}")
+    ann = scene.anns_tab()
     expect sheet_rows(ann)[..2]
       == ["Chuck roasts 3.0 lb each | 22.3 | 8", "Ground beef 1.0 lb each | 225.7 | 226"]
     expect ann.is_visible("For a Sunday.") and ann.count(css(".alert")) == 0
@@ -52,7 +52,7 @@ test "the warning, the history and the notice name what's altered, apart from wh
     })
 
     altered = "Chuck steaks (back to the usual packing)"
-    (since, tab) = (after_the_mail(), scene.sam.open_tab("/orders/{scene.id}"))
+    (since, tab) = (after_the_mail(), scene.sams_tab())
     expect tab.has_text(css(".alert"), "Updating it takes off T-bone steaks, and alters {altered}.")
     tab.click("Update this order")
     expect scene.saved().status is :choosing and letters_since(since) == 1
@@ -67,7 +67,7 @@ test "the warning, the history and the notice name what's altered, apart from wh
       "sam brought in the latest chart, which took off T-bone steaks, and altered {altered}"
     )
 
-    expect scene.ann.open_tab("/orders/{scene.id}").texts(css(".alert")) == [
+    expect scene.anns_tab().texts(css(".alert")) == [
       "The butcher's chart has changed, which took T-bone steaks off this order, and altered {altered}.",
     ]
   })
@@ -81,21 +81,14 @@ test "an update is stopped once if a chosen cut has just been altered" {
     scene.send_with([])
     stop_offering(admin, "Osso buco")
     since = after_the_mail()
-    (sent, tab) = (scene.saved(), scene.sam.open_tab("/orders/{scene.id}"))
+    (sent, tab) = (scene.saved(), scene.sams_tab())
     expect tab.has_text(css(".alert"), "Updating it keeps every chosen cut.")
+    press_just_after(tab, "Update this order", () => edit_cut(admin, "Arm roasts", it => {
+      it.name = "Shoulder roasts"
+    }))
 
-    // The other butcher's edit either overtakes the press, or shows a moment before it.
-    is_overtaken = each(true, false)
-    if is_overtaken {
-      tab.set_network(:late_request(2s))
-      tab.click("Update this order")
-    }
-
-    edit_cut(admin, "Arm roasts", it => { it.name = "Shoulder roasts" })
-    wait(15s)
-    if not is_overtaken { tab.click("Update this order") }
     expect scene.saved() == sent and letters_since(since) == 0
-    expect tab.has_text(css("body"), "has changed since")
+    expect says_it_has_changed(tab)
     expect tab.has_text(css(".alert"), "Updating it alters Arm roasts (now Shoulder roasts).")
 
     tab.set_network(:ok)
@@ -124,7 +117,7 @@ test "the notice gathers what each update altered, until the customer sends the 
     stop_offering(scene.sam, "Osso buco")
     scene.update()
     _ = scene.sam.send(Server.orders.send(scene.id, scene.seen(), Edit.of("", "")))
-    ann = scene.ann.open_tab("/orders/{scene.id}")
+    ann = scene.anns_tab()
     expect ann.texts(css(".alert")) == [
       "The butcher's chart has changed, which altered Arm roasts (now Arm steaks, back to the usual packing) and Chuck roasts.",
     ]

@@ -24,8 +24,7 @@ fn enter(tab: BrowserTab, line: Str, pounds: Str, packages: Str) {
 test "a butcher enters the real weights, and the customer sees them once they're all in" {
   play(() => {
     scene = locked_scene()
-    (tab, ann) =
-      (scene.sam.open_tab("/orders/{scene.id}"), scene.ann.open_tab("/orders/{scene.id}"))
+    (tab, ann) = (scene.sams_tab(), scene.anns_tab())
     tab.click("Real weights")
     expect tab.is_visible("1 inch, 2 per package. Expect 18.6 lb in 8 packages.")
     enter(tab, "T-bone", "19.4", "9")
@@ -54,7 +53,7 @@ test "a butcher enters the real weights, and the customer sees them once they're
 test "weights that aren't saved yet survive a look at the cut sheet, and a reload" {
   play(() => {
     scene = locked_scene()
-    tab = scene.sam.open_tab("/orders/{scene.id}")
+    tab = scene.sams_tab()
     tab.click("Real weights")
     enter(tab, "T-bone", "19.4", "9")
     tab.click("Cut sheet")
@@ -69,8 +68,7 @@ test "weights that aren't saved yet survive a look at the cut sheet, and a reloa
 test "two butchers weigh different lines at once, and both are kept" {
   play(() => {
     scene = locked_scene()
-    address = "/orders/{scene.id}"
-    (saw, grinder) = (scene.sam.open_tab(address), signed_in("admin").open_tab(address))
+    (saw, grinder) = (scene.sams_tab(), signed_in("admin").open_tab(scene.address()))
     saw.click("Real weights")
     grinder.click("Real weights")
     enter(saw, "T-bone", "19.4", "9")
@@ -90,7 +88,7 @@ test "an order that's picked up leaves the board, and a mistaken pickup can be u
   play(() => {
     scene = locked_scene()
     _ = scene.sam.send(scene.finishing())
-    tab = scene.sam.open_tab("/orders/{scene.id}")
+    tab = scene.sams_tab()
     tab.click("Mark as picked up")
     tab.click("Orders")
     expect tab.texts(css(".stats dd")) == ["0", "0", "0", "0", "$0.00"]
@@ -109,7 +107,7 @@ test "a line can't be meat in no packages, or packages of no meat" {
     scene = Scene(:standard)
     scene.ann.send(scene.choosing("Chuck roasts"))
     scene.lock()
-    (blank, tab) = (scene.saved(), scene.sam.open_tab("/orders/{scene.id}"))
+    (blank, tab) = (scene.saved(), scene.sams_tab())
     tab.click("Real weights")
     enter(tab, "Ground beef", "221", "220")
     for (pounds, packages, button) in [("19", "0", "Save and mark ready"), ("0", "4", "Save")] {

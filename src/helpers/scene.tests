@@ -196,15 +196,20 @@ pub fn each_kind_of_change(user: TestClient) -> List<Change> {
 
 // ## Screens
 
+pub fn Scene.address(self) -> Text { "/orders/{@id}" }
+pub fn Scene.sams_tab(self) -> BrowserTab { @sam.open_tab(@address()) }
+pub fn Scene.anns_tab(self) -> BrowserTab { @ann.open_tab(@address()) }
+pub fn Scene.anns_receipt(self) -> BrowserTab { @ann.open_tab("{@address()}/receipt") }
+
 pub fn Scene.at_the_till(self) -> BrowserTab {
-  tab = @sam.open_tab("/orders/{@id}")
+  tab = @sams_tab()
   tab.click("Bill")
   tab
 }
 
 // The total on Ann's screen.
 pub fn Scene.total(self) -> Text {
-  tab = @ann.open_tab("/orders/{@id}")
+  tab = @anns_tab()
   shown = tab.texts(css(".charges tr:has(.total) td"))[1]
   tab.close()
   shown

@@ -1,5 +1,6 @@
 // Reading a tab's tables, and filling in its forms.
 import test_tabs { BrowserTab, css }
+import server/scenarios { wait }
 
 // The cut sheet's rows, with a bar between cells.
 pub fn sheet_rows(tab: BrowserTab) -> List<Text> {
@@ -31,4 +32,35 @@ pub fn record(tab: BrowserTab, amount: Str, memo: Str = "") {
   tab.type("Amount ($)", amount)
   tab.type("Memo", memo)
   tab.click("Record")
+}
+
+pub const hanging_field = "Hanging weight (lb)"
+pub const beef_field = "Beef per hanging pound ($)"
+
+// Opens "Correct the side" on a butcher's tab, and types in these fields.
+pub fn start_correction(tab: BrowserTab, typed: [(Str, Str)]) {
+  for target in ["More", "Correct the side…"] { tab.click(target) }
+  for (field, figure) in typed { tab.type(field, figure) }
+}
+
+pub fn correct(tab: BrowserTab, field: Str, figure: Str) {
+  start_correction(tab, [(field, figure)])
+  tab.click("Save")
+}
+
+// The test is run twice. The other change either overtakes the press, or shows a moment before it.
+pub fn press_just_after(tab: BrowserTab, button: Str, other_change: fn()) {
+  is_overtaken = each(true, false)
+  if is_overtaken {
+    tab.set_network(:late_request(2s))
+    tab.click(button)
+  }
+
+  other_change()
+  wait(15s)
+  if not is_overtaken { tab.click(button) }
+}
+
+pub fn says_it_has_changed(tab: BrowserTab) -> Bool {
+  tab.has_text(css("body"), "has changed since")
 }
