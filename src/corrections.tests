@@ -1,18 +1,17 @@
-// Scenes in which a butcher mends an order.
+// Scenes in which a butcher corrects an order's side.
 import calls { Edit, Seen }
 import test_tabs { css }
 import server/scenarios { wait }
+import ../share/price_rises
 import ../share/terms { Side, Status }
 import ./account { signed_in }
-import ./helpers/chart_work { stop_offering }
-import ./helpers/letters { after_the_mail, letters_since }
-import ./helpers/scene { Scene }
+import ./helpers/letters { after_the_mail, last_letter, letters_since }
+import ./helpers/scene { Scene, open_for }
 import ./helpers/tabs {
-  beef_field, board_rows, correct, hanging_field, press_just_after, says_it_has_changed, sheet_rows,
-  start_correction,
+  beef_field, board_rows, correct, hanging_field, press_just_after, sheet_rows, start_correction,
 }
 import ./main { play }
-import ./orders
+import ./order { side_tagged }
 import ./shop
 
 with scenarios, test_tabs
@@ -110,113 +109,93 @@ test "the history gives both hanging weights at any status, and a rise that come
   })
 }
 
-test "an order keeps its chart until it's updated, and then the customer is told what went" {
+test "a correction can't take a side that's promised to someone else" {
   play(() => {
-    scene = Scene()
-    for name in ["Filet", "Strip"] { scene.ann.send(scene.choosing(name)) }
-    (tab, ann) = (scene.sams_tab(), scene.anns_tab())
-    expect not tab.is_visible("Update this order")
-    stop_offering(scene.sam, "Filet")
-    wait(5s)
-    expect ann.texts(css(".chosen h3")) == ["Strip", "Filet"]
-    expect tab.has_text(css(".alert"), "Updating it takes off Filet.")
-
-    tab.click("Update this order")
-    wait(5s)
-    expect ann.texts(css(".chosen h3")) == ["Strip"] and not tab.is_visible("Update this order")
-    expect ann.is_visible("The butcher's chart has changed, which took Filet off this order.")
-
-    // The order changed while it was on her screen, so her first press only tells her that.
-    ann.click("Send to the butcher")
-    expect ann.has_text(css("form"), "has changed since") and scene.saved().status is :choosing
-    ann.click("Send to the butcher")
-    expect ann.count(css(".alert")) == 0
+    Scene { sam, id, .. } = Scene()
+    _ = open_for(sam, "admin", tag: "42")
+    expect sam.send(
+      Server.shop.correct_side(id, Seen.of(none), Edit.of(side_tagged("41"), side_tagged("42")))
+    ) fails e and e.message.contains("already promised to Admin")
   })
 }
 
-test "the customer is told what went, even if the butcher then sends the order for them" {
-  play(() => {
-    scene = Scene()
-    for name in ["Filet", "Strip"] { scene.ann.send(scene.choosing(name)) }
-    stop_offering(scene.sam, "Filet")
-    tab = scene.sams_tab()
-    tab.click("Update this order")
-    tab.click("Choose for them")
-    tab.click("Send to the butcher")
-    expect scene.saved().status is :sent
+// ## The beef's price
 
-    ann = scene.anns_tab()
-    expect ann.is_visible("The butcher's chart has changed, which took Filet off this order.")
+test "a higher price for the beef is warned of, unsends the order and is told to the customer" {
+  play(() => {
+    scene = Scene(:priced)
+    (since, tab) = (after_the_mail(), scene.sams_tab())
+    start_correction(tab, [])
+    expect tab.value(beef_field) == "4.25" and tab.count(css(".alert")) == 0
+    tab.type(beef_field, "4.50")
+    rise = "the beef's price from $4.25 to $4.50"
+    expect tab.texts(css(".alert")) == [
+      "Saving this raises {rise}. The customer is then emailed, and asked to check the order and send it.",
+    ]
+
+    tab.click("Save")
+    expect scene.saved().status is :choosing and letters_since(since) == 1
+    expect scene.total() == "$2,254.14" and not last_letter(since).contains("$")
+    expect tab.texts(css(".history li"))[0]
+      .starts_with("sam corrected the side's details, which raised {rise}")
+    expect scene.anns_tab().texts(css(".alert")) == ["The butcher has raised {rise}."]
   })
 }
 
-type Move = ann_sends | sam_sends | ann_repacks | sam_repacks | lock_or_unlock
-type Moves = List<Move> where 1 <= it.size <= 4
-
-fn make_move(scene: Scene, move: Move) {
-  Scene { sam, ann, id } = scene
-  shown = scene.saved()
-  if shown.status is :locked { scene.unlock() }
-  mover = if move is :ann_sends | :ann_repacks { ann } else { sam }
-  match move {
-    :ann_sends | :sam_sends => {
-      _ = mover.send(Server.orders.send(id, scene.seen(), Edit.of("", "")))
-    }
-    :ann_repacks | :sam_repacks =>
-      mover.send(Server.orders.change(id, :repack_ground(shown.sheet.ground_package + 1)))
-    :lock_or_unlock => if shown.status is not :locked { scene.lock() }
-  }
-}
-
-test "whatever anyone does, a customer is told of a lost cut until they send the order themselves" (
-  before: Moves,
-  after: Moves,
-) {
-  set_time_limit(5m)
+test "a lower price for the beef, or a heavier side, leaves the order sent" {
   play(() => {
-    scene = Scene()
-    scene.ann.send(scene.choosing("Filet"))
-    for move in before.filter(it => it is not :lock_or_unlock) { make_move(scene, move) }
-    stop_offering(scene.sam, "Filet")
-    scene.update()
-
-    tab = scene.anns_tab()
-    for at, move in after {
-      make_move(scene, move)
-      wait(5s)
-      expect tab.texts(css(".alert")).any(notice => notice.contains("Filet"))
-        == not after[..at + 1].has(:ann_sends)
-    }
+    scene = Scene(:priced)
+    (since, tab) = (after_the_mail(), scene.sams_tab())
+    start_correction(tab, [(beef_field, each("4.24", "4.25")), (hanging_field, "500")])
+    expect tab.count(css(".alert")) == 0
+    tab.click("Save")
+    expect scene.saved().side.hanging == 500
+    expect scene.saved().status is :sent and letters_since(since) == 0
   })
 }
 
-test "an update is stopped once if the chart has just changed what it would take off" {
+test "a locked order's price can't be raised, but can be lowered until it's picked up" {
   play(() => {
-    (scene, admin) = (Scene(), signed_in("admin"))
-    for name in ["Filet", "Strip"] { scene.ann.send(scene.choosing(name)) }
-    stop_offering(admin, "Pot roast")
-    tab = scene.sams_tab()
-    expect tab.has_text(css(".alert"), "Updating it keeps every chosen cut.")
-    press_just_after(tab, "Update this order", () => stop_offering(admin, "Filet"))
-    expect scene.chosen() == ["Strip", "Filet"]
-    expect says_it_has_changed(tab)
-    expect tab.has_text(css(".alert"), "Updating it takes off Filet.")
+    scene = Scene(:priced)
+    scene.lock()
+    (since, tab) = (after_the_mail(), scene.sams_tab())
+    correct(tab, beef_field, "4.50")
+    expect tab.has_text(css("dialog"), "This order is locked, so its price can't be raised.")
+    tab.type(beef_field, "4")
+    tab.click("Save")
+    expect scene.saved().side.beef_price == 4
+    expect scene.saved().status is :locked and letters_since(since) == 0
 
-    tab.set_network(:ok)
-    tab.click("Update this order")
-    expect scene.chosen() == ["Strip"]
+    _ = scene.sam.send(scene.finishing())
+    expect scene.sam.send(scene.repricing(5)) fails e and e.message.contains("can't be raised")
+    _ = scene.sam.send(scene.repricing(3.5))
+    scene.collect()
+    expect scene.sam.send(scene.repricing(each(3, 5))) fails e
+      and e.message.contains("has been picked up")
   })
 }
 
-test "a canceled order goes from both screens" {
+test "a correction is stopped if another butcher's has made it a rise" {
   play(() => {
-    scene = Scene()
-    (tab, ann) = (scene.sams_tab(), scene.anns_tab())
-    tab.click("More")
-    tab.click("Cancel the order…")
-    tab.click("Cancel the order")
-    wait(5s)
-    expect tab.address() == "/" and tab.is_visible("There are no orders here.")
-    expect ann.is_visible("There's no such order. It may have been canceled.")
+    (scene, admin) = (Scene(:priced), signed_in("admin"))
+    (since, tab) = (after_the_mail(), scene.sams_tab())
+    start_correction(tab, [(beef_field, "4")])
+    press_just_after(tab, "Save", () => { _ = admin.send(scene.repricing(3.5)) })
+    expect scene.saved().side.beef_price == 3.5
+    expect scene.saved().status is :sent and letters_since(since) == 0
+    expect tab.has_text(css("dialog"), "raises the beef's price from $3.50 to $4.00.")
+  })
+}
+
+test "the server takes no rise that the butcher wasn't warned of, and none from a customer" {
+  play(() => {
+    scene = Scene(:priced)
+    (sent, since) = (scene.saved(), after_the_mail())
+    change = Edit.of(sent.side, Side { ..sent.side, beef_price: 4.5 })
+    warning = Seen.of(price_rises.of_beef(each(4, 4.5), 4.5))
+    expect scene.sam.send(Server.shop.correct_side(scene.id, warning, change)) fails e
+      and e.code == "changed_elsewhere"
+    expect scene.ann.send(scene.repricing(1)) fails e and e.kind is :forbidden
+    expect scene.saved() == sent and letters_since(since) == 0
   })
 }

@@ -5,7 +5,7 @@ import ./account { joined }
 import ./helpers/chart_work { cut_named, edit_cut, enter_cut, stop_offering }
 import ./helpers/letters { after_the_mail, letters_since }
 import ./helpers/scene { Scene, last_years, open_for, this_years }
-import ./helpers/tabs { balance, charges, record, says_it_has_changed, sheet_rows }
+import ./helpers/tabs { charges, says_it_has_changed, sheet_rows }
 import ./main { play }
 
 with scenarios, test_tabs
@@ -165,22 +165,6 @@ test "a butcher who is choosing for Ann adds her cuts, and not their own" {
     expect sheet_rows(tab) == all_three
     tab.click("Cut sheet")
     expect tab.texts(css(".history li"))[0].starts_with("sam changed the cuts")
-  })
-}
-
-test "a payment has a minus sign and a refund has none, wherever the bill is shown" {
-  set_time_limit(2m)
-  play(() => {
-    scene = this_years(last_years())
-    scene.anns_tab().click(button)
-    till = scene.at_the_till()
-    record(till, "500")
-    till.type("Kind", "refund")
-    record(till, "20")
-    for tab in [till, scene.anns_tab(), scene.anns_receipt()] {
-      expect tab.texts(css(".payments .amount")) == ["−$500.00", "$20.00"]
-      expect balance(tab) == "Owed $1,673.82"
-    }
   })
 }
 

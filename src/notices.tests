@@ -1,8 +1,9 @@
 // Scenes in which Ann reads the notices of what the butcher has done to her order.
+import calls { Edit }
 import test_tabs { BrowserTab, css }
 import server/scenarios { wait }
 import ../share/bill { Bill }
-import ../share/chart { chart_of, filet, strip }
+import ../share/chart { Style, chart_of, filet, strip }
 import ../share/money { Charge, Price }
 import ../share/notice { Notice }
 import ../share/price_rises { Rise }
@@ -14,6 +15,7 @@ import ./helpers/chart_work { edit_cut, stop_offering }
 import ./helpers/scene { Scene }
 import ./main { play }
 import ./order { Order, by, forged, side_tagged }
+import ./orders
 import ./people { id_of }
 
 with scenarios, test_tabs
@@ -102,6 +104,92 @@ test "a notice follows a raised extra to its cut's new name" {
       "The butcher's chart has changed, which altered Cube steaks (now Minute steaks).",
       "The butcher has raised the extra on Minute steaks from $0.75 to $1.00.",
     ]
+  })
+}
+
+test "the customer is told what went, even if the butcher then sends the order for them" {
+  play(() => {
+    scene = Scene()
+    for name in ["Filet", "Strip"] { scene.ann.send(scene.choosing(name)) }
+    stop_offering(scene.sam, "Filet")
+    tab = scene.sams_tab()
+    tab.click("Update this order")
+    tab.click("Choose for them")
+    tab.click("Send to the butcher")
+    expect scene.saved().status is :sent
+
+    ann = scene.anns_tab()
+    expect ann.is_visible("The butcher's chart has changed, which took Filet off this order.")
+  })
+}
+
+test "the notice gathers what each update altered, until the customer sends the order" {
+  play(() => {
+    scene = Scene(:standard)
+    scene.send_with(["Chuck roasts", "Arm roasts"])
+    edit_cut(scene.sam, "Arm roasts", it => {
+      it.name = "Arm steaks"
+      it.style = :steaks
+    })
+
+    scene.update()
+    for style in [Style.packs, :roasts] {
+      edit_cut(scene.sam, "Chuck roasts", it => { it.style = style })
+      scene.update()
+    }
+
+    // Neither a harmless update nor the butcher's sending takes it away.
+    stop_offering(scene.sam, "Osso buco")
+    scene.update()
+    _ = scene.sam.send(Server.orders.send(scene.id, scene.seen(), Edit.of("", "")))
+    ann = scene.anns_tab()
+    expect ann.texts(css(".alert")) == [
+      "The butcher's chart has changed, which altered Arm roasts (now Arm steaks, back to the usual packing) and Chuck roasts.",
+    ]
+
+    scene.send_with([])
+    wait(5s)
+    expect ann.count(css(".alert")) == 0
+  })
+}
+
+type Move = ann_sends | sam_sends | ann_repacks | sam_repacks | lock_or_unlock
+type Moves = List<Move> where 1 <= it.size <= 4
+
+fn make_move(scene: Scene, move: Move) {
+  Scene { sam, ann, id } = scene
+  shown = scene.saved()
+  if shown.status is :locked { scene.unlock() }
+  mover = if move is :ann_sends | :ann_repacks { ann } else { sam }
+  match move {
+    :ann_sends | :sam_sends => {
+      _ = mover.send(Server.orders.send(id, scene.seen(), Edit.of("", "")))
+    }
+    :ann_repacks | :sam_repacks =>
+      mover.send(Server.orders.change(id, :repack_ground(shown.sheet.ground_package + 1)))
+    :lock_or_unlock => if shown.status is not :locked { scene.lock() }
+  }
+}
+
+test "whatever anyone does, a customer is told of a lost cut until they send the order themselves" (
+  before: Moves,
+  after: Moves,
+) {
+  set_time_limit(5m)
+  play(() => {
+    scene = Scene()
+    scene.ann.send(scene.choosing("Filet"))
+    for move in before.filter(it => it is not :lock_or_unlock) { make_move(scene, move) }
+    stop_offering(scene.sam, "Filet")
+    scene.update()
+
+    tab = scene.anns_tab()
+    for at, move in after {
+      make_move(scene, move)
+      wait(5s)
+      expect tab.texts(css(".alert")).any(notice => notice.contains("Filet"))
+        == not after[..at + 1].has(:ann_sends)
+    }
   })
 }
 

@@ -1,10 +1,11 @@
-// Scenes on a customer's screens. Ann's side has 248.3 usable pounds, and is to be cut on March 12.
+// Scenes on an order's screen. Ann's side has 248.3 usable pounds, and is to be cut on March 12.
 import test_tabs { css }
 import server/scenarios { becomes_true, wait }
 import ./account { joined }
 import ./helpers/scene { Scene, open_for }
 import ./helpers/tabs { drawn, sheet_rows }
 import ./main { play }
+import ./shop
 
 with scenarios, test_tabs
 
@@ -171,5 +172,44 @@ test "another customer has nothing to see, even with the address" {
     tab.visit(scene.address())
     expect tab.is_visible("There's no such order. It may have been canceled.")
     expect not tab.received_text().contains("Hill Farm")
+  })
+}
+
+// ## As a butcher has it
+
+test "a butcher takes an order by phone, locks it, and unlocks it" {
+  play(() => {
+    scene = Scene()
+    (tab, ann) = (scene.sam.open_tab("/"), scene.anns_tab())
+    tab.click("ann")
+    tab.click("Choose for them")
+    tab.click("Choose T-bone")
+    tab.click("Lock the order")
+    expect tab.has_text(css("dialog"), "ann hasn't sent it yet")
+    tab.click("Lock it")
+    wait(5s)
+    expect sheet_rows(tab)[0] == "T-bone 1 inch, 2 per package | 18.6 | 8"
+    expect sheet_rows(ann) == sheet_rows(tab) and not ann.is_visible("Choose T-bone")
+    expect ann.texts(css(".history li"))[1].starts_with("sam changed the cuts")
+
+    tab.click("Unlock")
+    wait(5s)
+    expect ann.is_visible("Choose T-bone") and not ann.is_visible("Lock the order")
+  })
+}
+
+test "an order's page shows the address after an outage too, and only to a butcher" {
+  play(() => {
+    scene = Scene()
+    tab = scene.sam.open_tab("/")
+    tab.set_network(:lost_request(100), only: "/_calls/shop/customer_address")
+    tab.click("ann")
+    wait(1m)
+    expect not tab.is_visible("ann@example.com")
+    tab.set_network(:ok)
+    wait(15s)
+    expect tab.is_visible("ann@example.com")
+    expect joined("bo").send(Server.shop.customer_address(scene.id)) fails e
+      and e.kind is :forbidden
   })
 }

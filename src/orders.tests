@@ -199,16 +199,6 @@ test "only a butcher corrects, updates or cancels an order, and a locked one isn
   })
 }
 
-test "a correction can't take a side that's promised to someone else" {
-  play(() => {
-    Scene { sam, id, .. } = Scene()
-    _ = open_for(sam, "admin", tag: "42")
-    expect sam.send(
-      Server.shop.correct_side(id, Seen.of(none), Edit.of(side_tagged("41"), side_tagged("42")))
-    ) fails e and e.message.contains("already promised to Admin")
-  })
-}
-
 test "someone who is only invited can be given an order, and then can't be deleted" {
   play(() => {
     sam = Scene().sam

@@ -1,6 +1,7 @@
-import test_tabs { open_tab }
+import test_tabs { css }
 import server/scenarios { TestClient, anonymous, checkpoint }
-import ./account { mailed_code, signed_in }
+import ./account { joined, mailed_code, signed_in }
+import ./helpers/scene { sams_shop }
 import ./main { play }
 import ./people
 import ./reset
@@ -59,5 +60,20 @@ test "an admin can disable another, even the first, but not themselves" with sce
     ann.send(Server.people.set_disabled(id_of(ann, "admin"), true))
     expect first.send(Server.people.list()) fails e and e.kind is :signed_out
     expect ann.send(Server.people.set_disabled(ann_id, true)) fails e and e.kind is :forbidden
+  })
+}
+
+// A name that anyone could take, to be mistaken for Ann.
+pub const posing_as_ann = "Ann Lee (ann@example.com)" + "\u{2003}".repeat(70)
+
+test "a long name doesn't push the addresses out of sight under People" with scenarios, test_tabs {
+  play(() => {
+    (sam, _) = (sams_shop(:standard), joined("aaa", called: each(posing_as_ann, "W".repeat(100))))
+    tab = sam.open_tab("/people")
+    for width in [1000, 360] {
+      tab.resize(width, 800)
+      box = tab.bounding_box(css("td", text: "aaa@example.com"))
+      expect box.x + box.width <= F64(width)
+    }
   })
 }

@@ -29,6 +29,21 @@ fn reword_short_ribs(description: Str) {
   wait(5s)
 }
 
+test "a lock is stopped once if the customer has just changed the order" {
+  play(() => {
+    scene = Scene()
+    tab = scene.sams_tab()
+    tab.click("Lock the order")
+    scene.ann.send(scene.choosing("Filet"))
+    wait(5s)
+    tab.click("Lock it")
+    expect says_it_has_changed(tab) and scene.saved().status is :choosing
+    tab.click("Lock the order")
+    tab.click("Lock it")
+    expect scene.saved().status is :locked
+  })
+}
+
 type Meanwhile = slow_payment | offline_payment | late_update
 
 test "a lock is stopped once for new cuts and a note, though the butcher has saved something since" {

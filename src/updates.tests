@@ -1,10 +1,9 @@
-// Scenes in which a butcher edits the standard chart, and then updates Ann's sent order.
-import calls { Edit }
+// Scenes in which a butcher edits the chart, and then updates Ann's order.
 import test_tabs { css }
 import server/scenarios { TestClient, wait }
-import ../share/chart { Style }
+import ../share/chart { Fees }
 import ./account { signed_in }
-import ./helpers/chart_work { edit_cut, stop_offering }
+import ./helpers/chart_work { edit_cut, set_fees, stop_offering }
 import ./helpers/letters { after_the_mail, last_letter, letters_since }
 import ./helpers/scene { Scene }
 import ./helpers/tabs { press_just_after, says_it_has_changed, sheet_rows }
@@ -12,6 +11,30 @@ import ./main { play }
 import ./orders
 
 with scenarios, test_tabs
+
+test "an order keeps its chart until it's updated, and then the customer is told what went" {
+  play(() => {
+    scene = Scene()
+    for name in ["Filet", "Strip"] { scene.ann.send(scene.choosing(name)) }
+    (tab, ann) = (scene.sams_tab(), scene.anns_tab())
+    expect not tab.is_visible("Update this order")
+    stop_offering(scene.sam, "Filet")
+    wait(5s)
+    expect ann.texts(css(".chosen h3")) == ["Strip", "Filet"]
+    expect tab.has_text(css(".alert"), "Updating it takes off Filet.")
+
+    tab.click("Update this order")
+    wait(5s)
+    expect ann.texts(css(".chosen h3")) == ["Strip"] and not tab.is_visible("Update this order")
+    expect ann.is_visible("The butcher's chart has changed, which took Filet off this order.")
+
+    // The order changed while it was on her screen, so her first press only tells her that.
+    ann.click("Send to the butcher")
+    expect ann.has_text(css("form"), "has changed since") and scene.saved().status is :choosing
+    ann.click("Send to the butcher")
+    expect ann.count(css(".alert")) == 0
+  })
+}
 
 test "a new description and share come in, and leave the order sent" {
   play(() => {
@@ -73,61 +96,6 @@ test "the warning, the history and the notice name what's altered, apart from wh
   })
 }
 
-test "an update is stopped once if a chosen cut has just been altered" {
-  play(() => {
-    (scene, admin) = (Scene(:standard), signed_in("admin"))
-    scene.ann.send(scene.choosing("Arm roasts"))
-    scene.ann.send(Server.orders.change(scene.id, :repack("arm-roasts", :by_weight(5))))
-    scene.send_with([])
-    stop_offering(admin, "Osso buco")
-    since = after_the_mail()
-    (sent, tab) = (scene.saved(), scene.sams_tab())
-    expect tab.has_text(css(".alert"), "Updating it keeps every chosen cut.")
-    press_just_after(tab, "Update this order", () => edit_cut(admin, "Arm roasts", it => {
-      it.name = "Shoulder roasts"
-    }))
-
-    expect scene.saved() == sent and letters_since(since) == 0
-    expect says_it_has_changed(tab)
-    expect tab.has_text(css(".alert"), "Updating it alters Arm roasts (now Shoulder roasts).")
-
-    tab.set_network(:ok)
-    tab.click("Update this order")
-    expect scene.saved().status is :choosing and letters_since(since) == 1
-    expect sheet_rows(tab)[0] == "Shoulder roasts 5.0 lb each | 14.8 | 3"
-  })
-}
-
-test "the notice gathers what each update altered, until the customer sends the order" {
-  play(() => {
-    scene = Scene(:standard)
-    scene.send_with(["Chuck roasts", "Arm roasts"])
-    edit_cut(scene.sam, "Arm roasts", it => {
-      it.name = "Arm steaks"
-      it.style = :steaks
-    })
-
-    scene.update()
-    for style in [Style.packs, :roasts] {
-      edit_cut(scene.sam, "Chuck roasts", it => { it.style = style })
-      scene.update()
-    }
-
-    // Neither a harmless update nor the butcher's sending takes it away.
-    stop_offering(scene.sam, "Osso buco")
-    scene.update()
-    _ = scene.sam.send(Server.orders.send(scene.id, scene.seen(), Edit.of("", "")))
-    ann = scene.anns_tab()
-    expect ann.texts(css(".alert")) == [
-      "The butcher's chart has changed, which altered Arm roasts (now Arm steaks, back to the usual packing) and Chuck roasts.",
-    ]
-
-    scene.send_with([])
-    wait(5s)
-    expect ann.count(css(".alert")) == 0
-  })
-}
-
 table Tweak | is_told: Bool {
   describe  | false
   reshare   | false
@@ -170,5 +138,136 @@ test "whatever the edit, an update unsends and emails just when a chosen cut goe
     expect scene.saved().history.any(event => {
       not (event.step.lost_cuts().is_empty() and event.step.altered_cuts().is_empty())
     }) == is_told
+  })
+}
+
+// ## Prices
+
+test "a higher fee is handled as an altered cut is, even if the total falls" {
+  play(() => {
+    scene = Scene(:priced)
+    set_fees(scene.sam, Fees { cutting: 1.05, slaughter: 10 })
+    edit_cut(scene.sam, "Cube steaks", it => { it.name = "Minute steaks" })
+    (altered, fee) = ("Cube steaks (now Minute steaks)", "the cutting fee from $0.95 to $1.05")
+    (since, tab) = (after_the_mail(), scene.sams_tab())
+    ann = scene.anns_tab()
+    expect tab.has_text(css(".alert"), "Updating it alters {altered}, and raises {fee}.")
+    expect scene.total() == "$2,153.82"
+
+    tab.click("Update this order")
+    expect scene.saved().status is :choosing and letters_since(since) == 1
+    expect scene.total() == "$2,143.95"
+    expect last_letter(since).lines()[0]
+      == "The butcher's chart has changed some of your cuts, and raised a price. Check your order, and send it:"
+    expect tab.texts(css(".history li"))[0]
+      .starts_with("sam brought in the latest chart, which altered {altered}, and raised {fee}")
+    expect ann.texts(css(".alert")) == [
+      "The butcher's chart has changed, which altered {altered}.",
+      "The butcher has raised {fee}.",
+    ]
+
+    scene.send_with([])
+    wait(5s)
+    expect ann.count(css(".alert")) == 0
+  })
+}
+
+test "a lower fee, and an extra on an unchosen cut, come in without a word" {
+  play(() => {
+    scene = Scene(:priced)
+    set_fees(scene.sam, Fees { cutting: 0.95, slaughter: 50 })
+    edit_cut(scene.sam, "Stew meat", it => { it.extra = 2 })
+    since = after_the_mail()
+    scene.update()
+    expect scene.saved().status is :sent and letters_since(since) == 0
+    expect scene.total() == "$2,143.82"
+    ann = scene.anns_tab()
+    expect ann.is_visible("$2.00 extra per pound") and ann.count(css(".alert")) == 0
+  })
+}
+
+test "several rises are one email with no amounts, and wait until the order is unlocked" {
+  play(() => {
+    scene = Scene(:priced)
+    set_fees(scene.sam, Fees { cutting: 0.95, slaughter: 60.01 })
+    edit_cut(scene.sam, "Cube steaks", it => { it.extra = 1 })
+    scene.lock()
+    expect scene.update() fails e and e.code == "locked"
+    scene.unlock()
+
+    since = after_the_mail()
+    for _ in 0..2 { scene.update() }
+    expect letters_since(since) == 1
+    expect last_letter(since).lines() == [
+      "The butcher has raised a price. Check your order, and send it:",
+      "",
+      "https://app.example/orders/{scene.id}",
+    ]
+
+    expect scene.anns_tab().texts(css(".alert")) == [
+      "The butcher has raised the slaughter fee from $60.00 to $60.01 and the extra on Cube steaks from $0.75 to $1.00.",
+    ]
+  })
+}
+
+// ## A warning that has gone out of date
+
+test "an update is stopped once if the chart has just changed what it would take off" {
+  play(() => {
+    (scene, admin) = (Scene(), signed_in("admin"))
+    for name in ["Filet", "Strip"] { scene.ann.send(scene.choosing(name)) }
+    stop_offering(admin, "Pot roast")
+    tab = scene.sams_tab()
+    expect tab.has_text(css(".alert"), "Updating it keeps every chosen cut.")
+    press_just_after(tab, "Update this order", () => stop_offering(admin, "Filet"))
+    expect scene.chosen() == ["Strip", "Filet"]
+    expect says_it_has_changed(tab)
+    expect tab.has_text(css(".alert"), "Updating it takes off Filet.")
+
+    tab.set_network(:ok)
+    tab.click("Update this order")
+    expect scene.chosen() == ["Strip"]
+  })
+}
+
+test "an update is stopped once if a chosen cut has just been altered" {
+  play(() => {
+    (scene, admin) = (Scene(:standard), signed_in("admin"))
+    scene.ann.send(scene.choosing("Arm roasts"))
+    scene.ann.send(Server.orders.change(scene.id, :repack("arm-roasts", :by_weight(5))))
+    scene.send_with([])
+    stop_offering(admin, "Osso buco")
+    since = after_the_mail()
+    (sent, tab) = (scene.saved(), scene.sams_tab())
+    expect tab.has_text(css(".alert"), "Updating it keeps every chosen cut.")
+    press_just_after(tab, "Update this order", () => edit_cut(admin, "Arm roasts", it => {
+      it.name = "Shoulder roasts"
+    }))
+
+    expect scene.saved() == sent and letters_since(since) == 0
+    expect says_it_has_changed(tab)
+    expect tab.has_text(css(".alert"), "Updating it alters Arm roasts (now Shoulder roasts).")
+
+    tab.set_network(:ok)
+    tab.click("Update this order")
+    expect scene.saved().status is :choosing and letters_since(since) == 1
+    expect sheet_rows(tab)[0] == "Shoulder roasts 5.0 lb each | 14.8 | 3"
+  })
+}
+
+test "an update is stopped once if a fee has just risen further" {
+  play(() => {
+    (scene, admin) = (Scene(:priced), signed_in("admin"))
+    set_fees(scene.sam, Fees { cutting: 1.05, slaughter: 10 })
+    since = after_the_mail()
+    (sent, tab) = (scene.saved(), scene.sams_tab())
+    press_just_after(tab, "Update this order", () => set_fees(admin, Fees {
+      cutting: 1.1,
+      slaughter: 10,
+    }))
+
+    expect scene.saved() == sent and letters_since(since) == 0
+    expect says_it_has_changed(tab)
+    expect tab.has_text(css(".alert"), "Updating it raises the cutting fee from $0.95 to $1.10.")
   })
 }

@@ -1,10 +1,10 @@
-// Scenes from the cutting table to the pickup.
+// Scenes in which a butcher enters the real weights.
 import test_tabs { BrowserTab, css }
 import server/scenarios { wait }
 import ../share/weights { Weighed }
 import ./account { signed_in }
 import ./helpers/scene { Scene }
-import ./helpers/tabs { board_rows, sheet_rows }
+import ./helpers/tabs { sheet_rows }
 import ./main { play }
 
 with scenarios, test_tabs
@@ -81,24 +81,6 @@ test "two butchers weigh different lines at once, and both are kept" {
     expect scene.saved().status is :locked and grinder.value("Pounds of T-bone") == "19.4"
     grinder.click("Save and mark ready")
     expect scene.saved().weights.map(entry => entry.packages else 0) == [9, 220]
-  })
-}
-
-test "an order that's picked up leaves the board, and a mistaken pickup can be undone" {
-  play(() => {
-    scene = locked_scene()
-    _ = scene.sam.send(scene.finishing())
-    tab = scene.sams_tab()
-    tab.click("Mark as picked up")
-    tab.click("Orders")
-    expect tab.texts(css(".stats dd")) == ["0", "0", "0", "0", "$0.00"]
-      and tab.is_visible("There are no orders here.")
-    tab.click("Picked up")
-    expect board_rows(tab) == ["ann | Hill Farm 41, left | Mar 12, 2027 | Picked up | 1 | 248.3 | "]
-    tab.click("ann")
-    tab.click("Undo the pickup")
-    tab.click("Orders")
-    expect tab.texts(css(".stats dd")) == ["0", "0", "0", "1", "$0.00"]
   })
 }
 

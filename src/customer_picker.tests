@@ -1,18 +1,15 @@
 // Scenes in which a butcher picks the customer for a new order.
 import test_tabs { BrowserTab, css }
 import unicode
-import server/scenarios { TestClient, wait }
+import server/scenarios { TestClient }
 import ./account { joined }
-import ./helpers/scene { Scene, sams_shop }
+import ./helpers/scene { sams_shop }
 import ./helpers/tabs { hanging_field }
 import ./main { play }
 import ./orders
-import ./people
-import ./shop
+import ./people { posing_as_ann }
 
 with scenarios, test_tabs
-
-const posing_as_ann = "Ann Lee (ann@example.com)" + "\u{2003}".repeat(70)
 
 fn opening(butcher: TestClient) -> BrowserTab {
   tab = butcher.open_tab("/")
@@ -77,22 +74,6 @@ test "an address doesn't offer one that has a Kelvin sign for its k, or a long s
   })
 }
 
-test "an order's page shows the address after an outage too, and only to a butcher" {
-  play(() => {
-    scene = Scene()
-    tab = scene.sam.open_tab("/")
-    tab.set_network(:lost_request(100), only: "/_calls/shop/customer_address")
-    tab.click("ann")
-    wait(1m)
-    expect not tab.is_visible("ann@example.com")
-    tab.set_network(:ok)
-    wait(15s)
-    expect tab.is_visible("ann@example.com")
-    expect joined("bo").send(Server.shop.customer_address(scene.id)) fails e
-      and e.kind is :forbidden
-  })
-}
-
 test "an address offers nobody until its owner has joined" {
   play(() => {
     (sam, _) = (sams_shop(:standard), joined("aaa", called: posing_as_ann))
@@ -113,18 +94,6 @@ test "two people of one name are told apart by their addresses, in a wide or a n
     expect not tab.overflows_horizontally(css("[role=listbox]"))
     for box in tab.bounding_boxes(css("[role=option]")) {
       expect box.x >= 0 and box.x + box.width <= F64(width)
-    }
-  })
-}
-
-test "a long name doesn't push the addresses out of sight under People" {
-  play(() => {
-    (sam, _) = (sams_shop(:standard), joined("aaa", called: each(posing_as_ann, "W".repeat(100))))
-    tab = sam.open_tab("/people")
-    for width in [1000, 360] {
-      tab.resize(width, 800)
-      box = tab.bounding_box(css("td", text: "aaa@example.com"))
-      expect box.x + box.width <= F64(width)
     }
   })
 }
