@@ -212,62 +212,40 @@ test "several rises are one email with no amounts, and wait until the order is u
 
 // ## A warning that has gone out of date
 
-test "an update is stopped once if the chart has just changed what it would take off" {
-  play(() => {
-    (scene, admin) = (Scene(), signed_in("admin"))
-    for name in ["Filet", "Strip"] { scene.ann.send(scene.choosing(name)) }
-    stop_offering(admin, "Pot roast")
-    tab = scene.sams_tab()
-    expect tab.has_text(css(".alert"), "Updating it keeps every chosen cut.")
-    press_just_after(tab, "Update this order", () => stop_offering(admin, "Filet"))
-    expect scene.chosen() == ["Strip", "Filet"]
-    expect says_it_has_changed(tab)
-    expect tab.has_text(css(".alert"), "Updating it takes off Filet.")
-
-    tab.set_network(:ok)
-    tab.click("Update this order")
-    expect scene.chosen() == ["Strip"]
-  })
+// What another butcher has just done to the chart, and what Sam's warning says before and after.
+table Meanwhile | before: Str                                  | after: Str {
+  removed       | "keeps every chosen cut"                     | "takes off Cube steaks"
+  altered       | "keeps every chosen cut"                     | "alters Arm roasts (now Shoulder roasts)"
+  repriced      | "raises the cutting fee from $0.95 to $1.05" | "raises the cutting fee from $0.95 to $1.10"
 }
 
-test "an update is stopped once if a chosen cut has just been altered" {
+test "an update is stopped once if the chart has just changed what it takes off, alters or raises" {
+  set_time_limit(5m)
+  (meanwhile, is_sent) = (each(Meanwhile.all), each(true, false))
   play(() => {
-    (scene, admin) = (Scene(:standard), signed_in("admin"))
+    (scene, admin) = (Scene(:priced), signed_in("admin"))
     scene.ann.send(scene.choosing("Arm roasts"))
     scene.ann.send(Server.orders.change(scene.id, :repack("arm-roasts", :by_weight(5))))
-    scene.send_with([])
+    if is_sent { scene.send_with([]) }
     stop_offering(admin, "Osso buco")
-    since = after_the_mail()
-    (sent, tab) = (scene.saved(), scene.sams_tab())
-    expect tab.has_text(css(".alert"), "Updating it keeps every chosen cut.")
-    press_just_after(tab, "Update this order", () => edit_cut(admin, "Arm roasts", it => {
-      it.name = "Shoulder roasts"
-    }))
+    if meanwhile is :repriced { set_fees(admin, Fees { cutting: 1.05, slaughter: 10 }) }
+    (since, was, tab) = (after_the_mail(), scene.saved(), scene.sams_tab())
+    expect tab.has_text(css(".alert"), "Updating it {meanwhile.before}.")
 
-    expect scene.saved() == sent and letters_since(since) == 0
-    expect says_it_has_changed(tab)
-    expect tab.has_text(css(".alert"), "Updating it alters Arm roasts (now Shoulder roasts).")
+    press_just_after(tab, "Update this order", () => match meanwhile {
+      :removed => stop_offering(admin, "Cube steaks")
+      :altered => edit_cut(admin, "Arm roasts", it => { it.name = "Shoulder roasts" })
+      :repriced => set_fees(admin, Fees { cutting: 1.1, slaughter: 10 })
+    })
+
+    expect scene.saved() == was and letters_since(since) == 0 and says_it_has_changed(tab)
+    expect tab.has_text(css(".alert"), "Updating it {meanwhile.after}.")
 
     tab.set_network(:ok)
     tab.click("Update this order")
     expect scene.saved().status is :choosing and letters_since(since) == 1
-    expect sheet_rows(tab)[0] == "Shoulder roasts 5.0 lb each | 14.8 | 3"
-  })
-}
-
-test "an update is stopped once if a fee has just risen further" {
-  play(() => {
-    (scene, admin) = (Scene(:priced), signed_in("admin"))
-    set_fees(scene.sam, Fees { cutting: 1.05, slaughter: 10 })
-    since = after_the_mail()
-    (sent, tab) = (scene.saved(), scene.sams_tab())
-    press_just_after(tab, "Update this order", () => set_fees(admin, Fees {
-      cutting: 1.1,
-      slaughter: 10,
-    }))
-
-    expect scene.saved() == sent and letters_since(since) == 0
-    expect says_it_has_changed(tab)
-    expect tab.has_text(css(".alert"), "Updating it raises the cutting fee from $0.95 to $1.10.")
+    roasts = if meanwhile is :altered { "Shoulder roasts" } else { "Arm roasts" }
+    expect scene.chosen() == if meanwhile is :removed { [roasts] } else { [roasts, "Cube steaks"] }
+    expect sheet_rows(tab)[0] == "{roasts} 5.0 lb each | 14.9 | 3"
   })
 }
