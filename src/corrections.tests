@@ -7,7 +7,10 @@ import ../share/terms { Side, Status }
 import ./account { signed_in }
 import ./helpers/letters { after_the_mail, last_letter, letters_since }
 import ./helpers/scene { Scene, open_for }
-import ./helpers/tabs { beef_field, board_rows, correct, hanging_field, press_just_after, sheet_rows, start_correction }
+import ./helpers/tabs {
+  beef_field, board_rows, correct, hanging_field, notices, press_just_after, sheet_rows,
+  start_correction,
+}
 import ./main { play }
 import ./order { side_tagged }
 import ./shop
@@ -149,6 +152,21 @@ test "a lower price for the beef, or a heavier side, leaves the order sent" {
     tab.click("Save")
     expect scene.saved().side.hanging == 500
     expect scene.saved().status is :sent and letters_since(since) == 0
+  })
+}
+
+test "a price that was lowered rises from there, though it stays below the first" {
+  play(() => {
+    scene = Scene(:priced)
+    (since, tab) = (after_the_mail(), scene.sams_tab())
+    correct(tab, beef_field, "3.00")
+    expect scene.saved().status is :sent and letters_since(since) == 0
+
+    correct(tab, beef_field, "4.00")
+    expect scene.saved().status is :choosing and letters_since(since) == 1
+    expect scene.total() == "$2,053.49"
+    expect notices(scene.anns_tab())
+      == ["The butcher has raised the beef's price from $3.00 to $4.00."]
   })
 }
 

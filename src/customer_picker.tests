@@ -7,7 +7,7 @@ import ./helpers/scene { sams_shop }
 import ./helpers/tabs { hanging_field }
 import ./main { play }
 import ./orders
-import ./people { posing_as_ann }
+import ./people { id_of, posing_as_ann }
 
 with scenarios, test_tabs
 
@@ -71,6 +71,35 @@ test "an address doesn't offer one that has a Kelvin sign for its k, or a long s
     }
 
     expect offered(opening(sam), " KRISTI@example.com ") == ["kristi@example.com"]
+  })
+}
+
+test "a word is found in any address or name, an address only at its start, and nobody disabled" {
+  play(() => {
+    sam = sams_shop(:standard)
+    for (name, called) in [("bo", "Bo Lee"), ("leeann", "Cy Moss"), ("di", "Di Lee")] {
+      _ = joined(name, called: called)
+    }
+
+    sam.send(Server.people.set_disabled(id_of(sam, "di"), true))
+    tab = opening(sam)
+    expect offered(tab, "lee") == ["bo@example.com", "leeann@example.com"]
+    for typed in ["@example.com", "di@example.com"] { expect offered(tab, typed).is_empty() }
+  })
+}
+
+test "a picked customer is still offered while their name is deleted from the field" {
+  play(() => {
+    (sam, _) = (sams_shop(:standard), joined("bo", called: "Bo Lee"))
+    sam.send(Server.people.invite("Bo Lee", "bo@example.com.au", :customer))
+    tab = opening(sam)
+    for rest in ["(Bo Lee)", "(bo l", "("] {
+      expect offered(tab, "bo@example.com {rest}") == ["bo@example.com"]
+    }
+
+    for typed in ["bo@example.com (Cy", "bo@example.com Bo", "bo@example (Bo"] {
+      expect offered(tab, typed).is_empty()
+    }
   })
 }
 

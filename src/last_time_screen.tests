@@ -5,7 +5,7 @@ import ./account { joined }
 import ./helpers/chart_work { cut_named, edit_cut, enter_cut, stop_offering }
 import ./helpers/letters { after_the_mail, letters_since }
 import ./helpers/scene { Scene, last_years, open_for, this_years }
-import ./helpers/tabs { charges, says_it_has_changed, sheet_rows }
+import ./helpers/tabs { charges, correct, says_it_has_changed, sheet_rows }
 import ./main { play }
 
 with scenarios, test_tabs
@@ -149,6 +149,21 @@ test "a later order is last time if it's ready, and a first order has no button"
 
     bos = bo.open_tab("/orders/{open_for(scene.sam, "bo", tag: "42")}")
     expect bos.is_visible("Choose Stew meat") and not bos.is_visible(button)
+  })
+}
+
+test "last time follows a corrected cutting day" {
+  play(() => {
+    scene = this_years(last_years())
+    later = scene.another("ann", "52", "2026-09-04", ["Stew meat"])
+    later.make_ready()
+    tab = scene.anns_tab()
+    expect tab.is_visible("Hill Farm, tag 52, cut on Sep 4, 2026")
+
+    correct(later.sams_tab(), "Cutting day", "2025-09-04")
+    wait(5s)
+    expect later.saved().status is :ready
+    expect tab.is_visible("Hill Farm, tag 41, cut on Mar 12, 2026")
   })
 }
 

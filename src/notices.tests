@@ -1,6 +1,6 @@
 // Scenes in which Ann reads the notices of what the butcher has done to her order.
 import calls { Edit }
-import test_tabs { BrowserTab, css }
+import test_tabs { css }
 import server/scenarios { wait }
 import ../share/bill { Bill }
 import ../share/chart { Style, chart_of, filet, strip }
@@ -12,18 +12,15 @@ import ../share/terms { Side }
 import ../share/weights { Weighed }
 import ./account { signed_in }
 import ./helpers/chart_work { edit_cut, stop_offering }
+import ./helpers/letters { after_the_mail, letters_since }
 import ./helpers/scene { Scene }
+import ./helpers/tabs { beef_field, hanging_field, notices, start_correction }
 import ./main { play }
 import ./order { Order, by, forged, side_tagged }
 import ./orders
 import ./people { id_of }
 
 with scenarios, test_tabs
-
-fn notices(tab: BrowserTab) -> List<Text> {
-  wait(5s)
-  tab.texts(css(".alert"))
-}
 
 // The beef has risen to $5.00, and an update has taken her cube steaks off.
 fn changed_scene() -> Scene {
@@ -56,6 +53,26 @@ test "the notices stay above the cut sheet until the order is picked up, and don
     tab.set_printing(false)
     scene.collect()
     expect notices(tab).is_empty()
+  })
+}
+
+test "a rise that came with a heavier side is told until the pickup, and again if that's undone" {
+  play(() => {
+    scene = Scene(:priced)
+    (since, tab) = (after_the_mail(), scene.sams_tab())
+    start_correction(tab, [(hanging_field, "410.0"), (beef_field, "4.50")])
+    tab.click("Save")
+    expect scene.saved().status is :choosing and scene.total() == "$2,301.70"
+    expect letters_since(since) == 1
+
+    (ann, notice) =
+      (scene.anns_tab(), "The butcher has raised the beef's price from $4.25 to $4.50.")
+    expect notices(ann) == [notice]
+    scene.make_ready()
+    scene.collect()
+    expect notices(ann).is_empty()
+    scene.sams_tab().click("Undo the pickup")
+    expect notices(ann) == [notice]
   })
 }
 

@@ -24,6 +24,8 @@ fn ann_adds_stew_meat(scene: Scene) {
   _ = scene.ann.send(Server.orders.send(scene.id, scene.seen(), Edit.of("", "No liver")))
 }
 
+fn shown_tab(tab: BrowserTab) -> List<Text> { tab.texts(css("[role=tab][aria-selected=true]")) }
+
 fn reword_short_ribs(description: Str) {
   edit_cut(signed_in("admin"), "Short ribs", it => { it.description = description })
   wait(5s)
@@ -79,6 +81,23 @@ test "a lock is stopped once for new cuts and a note, though the butcher has sav
     expect sheet_rows(tab)[0] == "Stew meat 1.0 lb each | 12.4 | 13" and tab.is_visible("No liver")
     tab.click(lock)
     expect scene.saved().status is :locked
+  })
+}
+
+test "one change stops a butcher's Send and then their Lock, once each" {
+  play(() => {
+    scene = Scene(:priced)
+    tab = scene.sams_tab()
+    tab.click("Choose for them")
+    scene.ann.send(scene.choosing("Stew meat"))
+    wait(5s)
+    expect not goes_through(scene, tab, send) and scene.saved().status is :choosing
+    expect goes_through(scene, tab, send) and scene.saved().status is :sent
+    expect shown_tab(tab) == ["Choose for them"]
+
+    expect not goes_through(scene, tab, lock) and scene.saved().status is :sent
+    expect shown_tab(tab) == ["Cut sheet"]
+    expect goes_through(scene, tab, lock) and scene.saved().status is :locked
   })
 }
 
@@ -284,7 +303,7 @@ test "whatever a butcher does meanwhile, a lock is stopped once just for a chang
 
     if rounds.any(it => it.1 is not none) {
       expect not goes_through(scene, tab, lock) and says_it_has_changed(tab)
-      expect tab.texts(css("[role=tab][aria-selected=true]")) == ["Cut sheet"]
+      expect shown_tab(tab) == ["Cut sheet"]
     }
 
     expect goes_through(scene, tab, lock) and scene.saved().status is :locked

@@ -6,7 +6,7 @@ import ./account { signed_in }
 import ./helpers/chart_work { edit_cut, set_fees, stop_offering }
 import ./helpers/letters { after_the_mail, last_letter, letters_since }
 import ./helpers/scene { Scene }
-import ./helpers/tabs { press_just_after, says_it_has_changed, sheet_rows }
+import ./helpers/tabs { notices, press_just_after, says_it_has_changed, sheet_rows }
 import ./main { play }
 import ./orders
 
@@ -96,6 +96,22 @@ test "the warning, the history and the notice name what's altered, apart from wh
   })
 }
 
+test "capitals and a second space leave a cut as it was, and a space within a word alters it" {
+  play(() => {
+    scene = Scene(:priced)
+    scene.send_with(["Ribeye steaks"])
+    since = after_the_mail()
+    edit_cut(scene.sam, "Ribeye steaks", it => { it.name = "RIBEYE  steaks" })
+    scene.update()
+    expect scene.saved().status is :sent and letters_since(since) == 0
+    expect scene.chosen() == ["RIBEYE  steaks", "Cube steaks"]
+
+    edit_cut(scene.sam, "RIBEYE  steaks", it => { it.name = "Rib eye steaks" })
+    scene.update()
+    expect scene.saved().status is :choosing and letters_since(since) == 1
+  })
+}
+
 table Tweak | is_told: Bool {
   describe  | false
   reshare   | false
@@ -169,6 +185,41 @@ test "a higher fee is handled as an altered cut is, even if the total falls" {
     scene.send_with([])
     wait(5s)
     expect ann.count(css(".alert")) == 0
+  })
+}
+
+test "one update takes off a cut, alters one and raises two prices, and is told in that order" {
+  play(() => {
+    scene = Scene(:priced)
+    scene.send_with(["T-bone steaks"])
+    stop_offering(scene.sam, "T-bone steaks")
+    edit_cut(scene.sam, "Cube steaks", it => {
+      it.name = "Minute steaks"
+      it.extra = 1
+    })
+
+    set_fees(scene.sam, Fees { cutting: 1.05, slaughter: 60 })
+    altered = "Cube steaks (now Minute steaks)"
+    prices =
+      "the cutting fee from $0.95 to $1.05 and the extra on Minute steaks from $0.75 to $1.00"
+    (since, tab) = (after_the_mail(), scene.sams_tab())
+    expect tab.has_text(
+      css(".alert"),
+      "Updating it takes off T-bone steaks, and alters {altered}, and raises {prices}.",
+    )
+
+    tab.click("Update this order")
+    expect tab.texts(css(".history li"))[0].starts_with(
+      "sam brought in the latest chart, which took off T-bone steaks, and altered {altered}, and raised {prices}"
+    )
+
+    expect notices(scene.anns_tab()) == [
+      "The butcher's chart has changed, which took T-bone steaks off this order, and altered {altered}.",
+      "The butcher has raised {prices}.",
+    ]
+
+    expect letters_since(since) == 1 and scene.saved().status is :choosing
+    expect scene.total() == "$2,196.30"
   })
 }
 

@@ -28,6 +28,12 @@ pub fn payment_rows(tab: BrowserTab) -> List<Text> {
 
 pub fn balance(tab: BrowserTab) -> Text { tab.texts(css(".balance")).join(" and ") }
 
+// Those that a page shows once it has caught up.
+pub fn notices(tab: BrowserTab) -> List<Text> {
+  wait(5s)
+  tab.texts(css(".alert"))
+}
+
 pub fn record(tab: BrowserTab, amount: Str, memo: Str = "") {
   tab.type("Amount ($)", amount)
   tab.type("Memo", memo)
