@@ -25,7 +25,7 @@ Admins give roles, and can demote or disable each other. Butchers can invite cus
 | No section is used by two chosen cuts. Each chosen cut is on its order's chart, is chosen once, and has a packing that suits it. | Which packings suit a cut, and the order that cuts are listed in. | share/sheet.stet |
 | A change of cuts or packing does just what it asks. An open order accepts it, unless the cut is missing, the packing doesn't suit, or a competing cut wasn't given up. | | share/sheet.stet, share/sheet_promises.stet, src/order.stet |
 | A cut rules out exactly the cuts that share a section with it, and a swap takes off just those. | | share/sheet_promises.stet |
-| The estimate adds up to the usable weight, which is its share of the hanging weight, rounded down. Each chosen cut gets its share, rounded down. Ground beef gets the rest, which is never negative. | | share/terms.stet, share/estimate.stet |
+| The estimate adds up to the usable weight, which is its share of the hanging weight, rounded down. Each chosen cut gets its share, rounded down. Ground beef gets the rest, which is never negative. | | share/side.stet, share/estimate.stet |
 | Each line has the chosen packing, and just enough packages. A one-piece cut never has more than one. | Which standard cuts are one piece. | share/estimate.stet |
 | A cut uses only sections that are on the chart. Each section and each cut has an id of its own, and no cut has the ground beef's. | That their names differ. | share/chart.stet, src/chart_edits.stet |
 

@@ -5,7 +5,8 @@ import ./measures { Pounds }
 import ./money { Charge, Dollars, Price }
 import ./payments { Payment }
 import ./sheet { Sheet }
-import ./terms { Side, Status }
+import ./side { Side }
+import ./status { Status }
 import ./weights { Weighed }
 
 // The price is for each of the pounds, or for the whole side if there are none.
@@ -47,7 +48,10 @@ pub fn Bill.new(side: Side, chosen: Sheet, status: Status, real: [Weighed]) -> B
     lines.push(by_weight(:extra(cut.name), billed_pounds(cut, side, status, real), cut.extra))
   }
 
-  Bill { lines: lines.filter(line => line.amount > 0), is_estimate: not status.is_weighed() }
+  Bill {
+    lines: lines.filter(line => line.amount > 0),
+    is_estimate: not status.is_ready_or_collected(),
+  }
 }
 
 pub fn Bill.total(self) -> Dollars { @lines.sum(line => line.amount) }
@@ -75,7 +79,7 @@ fn billed_pounds(cut: Cut, side: Side, status: Status, real: [Weighed]) -> Pound
     result == part_of(side.usable(), cut.share)
   }
 
-  if not status.is_weighed() { return part_of(side.usable(), cut.share) }
+  if not status.is_ready_or_collected() { return part_of(side.usable(), cut.share) }
   real.first_where(entry => entry.id == cut.id)?.pounds
     else panic("an order that's ready has a real weight for each cut")
 }

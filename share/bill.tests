@@ -1,6 +1,6 @@
 import time
 import ./chart { Fees, chart_of, filet, pot_roast, strip }
-import ./terms { HangingWeight }
+import ./side { HangingWeight }
 
 fn side_of(hanging: HangingWeight, beef_price: Price) -> Side {
   cut_on = time.Date.of(2027, 3, 12) else panic("that's a date")

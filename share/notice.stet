@@ -1,11 +1,12 @@
 // What a customer is told has been done to their order, since they last sent it themselves.
 import ./bill { Bill }
 import ./chart { Cut }
+import ./history { Step }
 import ./money { Charge, Price }
 import ./price_rises { Rise }
 import ./sheet { Alteration, Sheet }
 import ./spelling
-import ./terms { Status, Step }
+import ./status { Status }
 
 pub data Notice {
   lost_cuts: List<Text> = [],

@@ -66,7 +66,7 @@ pub fn last_time(db: State, user: User, current: Found) -> Found? {
     invariant every at in 0..done { is_no_later(db, user, current.customer_id, ids[at], latest) }
 
     found = find(db, user, id)
-    if not found.order.status.is_weighed() { continue }
+    if not found.order.status.is_ready_or_collected() { continue }
     if latest is some(best) and (found.order.side.cut_on, id) < (best.order.side.cut_on, best.id) {
       continue
     }

@@ -2,7 +2,7 @@
 import calls { Edit, Seen }
 import test_tabs { css }
 import server/scenarios { wait }
-import ../share/terms { Side }
+import ../share/side { Side }
 import ./account { joined, signed_in }
 import ./helpers/scene { Scene }
 import ./helpers/tabs { balance, charges, payment_rows }

@@ -3,7 +3,8 @@ import calls { Edit, Seen }
 import test_tabs { css }
 import server/scenarios { wait }
 import ../share/price_rises
-import ../share/terms { Side, Status }
+import ../share/side { Side }
+import ../share/status { Status }
 import ./account { signed_in }
 import ./helpers/letters { after_the_mail, last_letter, letters_since }
 import ./helpers/scene { Scene, open_for }

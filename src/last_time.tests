@@ -2,7 +2,7 @@
 import calls { Edit, ExportCall, Seen }
 import server/scenarios { TestClient, anonymous }
 import ../share/additions { Additions }
-import ../share/terms { Side }
+import ../share/side { Side }
 import ./account { joined }
 import ./helpers/chart_work { edit_cut }
 import ./helpers/letters { after_the_mail, letters_since }

@@ -8,7 +8,7 @@ import ../share/money { Charge, Price }
 import ../share/notice { Notice }
 import ../share/price_rises { Rise }
 import ../share/sheet { toggle }
-import ../share/terms { Side }
+import ../share/side { Side }
 import ../share/weights { Weighed }
 import ./account { signed_in }
 import ./helpers/chart_work { edit_cut, stop_offering }

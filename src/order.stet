@@ -6,12 +6,15 @@ import ../share/additions { Additions }
 import ../share/bill { Bill }
 import ../share/chart { Chart, ground_id, ground_name }
 import ../share/estimate
+import ../share/history { Step }
 import ../share/money { Dollars, dollars_text }
+import ../share/note { Note }
 import ../share/payments { Payment }
 import ../share/price_rises
 import ../share/screen { Screen, ScreenId }
 import ../share/sheet { Change, Sheet }
-import ../share/terms { Note, Side, Status, Step }
+import ../share/side { Side }
+import ../share/status { Status }
 import ../share/weights { Weighed, total_pounds }
 import ./edits { Edits }
 
@@ -37,7 +40,7 @@ pub type Order {
   pub readonly edits: Edits = Edits {},
 }
   where total_pounds(weights) <= side.hanging,
-    not status.is_weighed()
+    not status.is_ready_or_collected()
       or (weights.size == sheet.choices.size + 1 and weights.all(it => it.is_complete()))
   claim if @status is :choosing | :sent { @weights.is_empty() } else { are_for(@weights, @sheet) }
   claim every method except [lock] {
@@ -397,7 +400,8 @@ pub fn Order.cents_due(self) -> Int {
   claim result >= 0
   claim if @status is :choosing | :sent | :locked { result == 0 }
 
-  if @status.is_weighed() and @balance() is some(owed) and owed > 0 { owed.units } else { 0 }
+  if not @status.is_ready_or_collected() { return 0 }
+  if @balance() is some(owed) and owed > 0 { owed.units } else { 0 }
 }
 
 pub fn Order.record(edit self, payment: Payment, stamp: Stamp) {

@@ -3,11 +3,14 @@ import calls { Edit, Seen }
 import time
 import server/backend { Tx, User }
 import ../share/additions { Additions }
+import ../share/history { Step }
 import ../share/measures { Name }
+import ../share/note { Note }
 import ../share/payments { Payment }
 import ../share/screen { Screen, ScreenId }
 import ../share/sheet { Change, Sheet }
-import ../share/terms { Note, Side, Status, Step, Tag }
+import ../share/side { Side, Tag }
+import ../share/status { Status }
 import ../share/weights { Weighed }
 import ./access { Found }
 import ./account

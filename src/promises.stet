@@ -4,11 +4,12 @@ import calls { CallError, Edit, Seen }
 import error
 import server/backend { Staff, Tx, User }
 import server/private_rows { Private }
+import ../share/note { Note }
 import ../share/payments { Payment }
 import ../share/price_rises { Rise }
 import ../share/screen { Screen, ScreenId }
 import ../share/sheet { Change, Sheet }
-import ../share/terms { Note, Side }
+import ../share/side { Side }
 import ../share/update_warning { UpdateWarning }
 import ./access
 import ./order { Order }

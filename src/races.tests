@@ -6,7 +6,8 @@ import server/scenarios { TestClient, wait }
 import ../share/money { Dollars, Price }
 import ../share/payments { Payment }
 import ../share/price_rises { Rise }
-import ../share/terms { Side, Status }
+import ../share/side { Side }
+import ../share/status { Status }
 import ./account { signed_in }
 import ./helpers/chart_work { cut_named, stop_offering }
 import ./helpers/letters { after_the_mail, letters_since }

@@ -6,7 +6,8 @@ import ../share/money { Dollars, dollars_text }
 import ../share/payments { Payment }
 import ../share/price_rises { Rise }
 import ../share/screen { Screen, ScreenId }
-import ../share/terms { Side, Status }
+import ../share/side { Side }
+import ../share/status { Status }
 import ../share/update_warning { UpdateWarning }
 import ../share/weights { Weighed }
 import ./access { Found }

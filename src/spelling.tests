@@ -1,7 +1,7 @@
 // A name is the same name however it was typed or pasted, wherever two mustn't be the same.
 import ../share/chart { Chart, Cut, Section, small_chart, steaks }
 import ../share/measures { Name }
-import ../share/terms { Side }
+import ../share/side { Side }
 import ./chart_edits { with_cut, with_section }
 import ./order { side_tagged }
 import ./state { side_key }

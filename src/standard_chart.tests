@@ -1,7 +1,7 @@
 import ../share/estimate
 import ../share/measures { Pounds }
 import ../share/sheet { Sheet }
-import ../share/terms { HangingWeight, Side }
+import ../share/side { HangingWeight, Side }
 import ./chart_edits
 import ./order { side_tagged }
 

@@ -8,8 +8,8 @@ import ../share/chart { Chart, empty_chart }
 import ../share/money { Charge, Price }
 import ../share/price_rises { Rise }
 import ../share/sheet { Choice, Sheet }
+import ../share/side { Side }
 import ../share/spelling
-import ../share/terms { Side }
 import ./order { Order }
 import ./roles { Role }
 

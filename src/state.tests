@@ -1,10 +1,11 @@
 // These tests break each rule in `State.rules` on purpose. The mutations never do, so nothing else
 // would notice if a rule were weakened or removed.
 import ../share/chart { Cut, Fees, chart_of, small_chart, t_bone }
+import ../share/history { Step }
 import ../share/measures { Pounds }
 import ../share/payments { Amount, Kind, Payment }
 import ../share/sheet { Sheet }
-import ../share/terms { Status, Step }
+import ../share/status { Status }
 import ../share/weights { Weighed }
 import ./edits { Edits }
 import ./order { Entry, Event, Forged, Stamp, entries, forged, order_at, t_bone_order }
@@ -49,7 +50,7 @@ fn may_edit_order(user_id: Str, status: Status, make_edit: fn(edit Forged)) -> B
 
 // Sets the status, with weights that suit it.
 fn move(edit parts: Forged, status: Status) {
-  if not (parts.status.is_weighed() and status is :locked) {
+  if not (parts.status.is_ready_or_collected() and status is :locked) {
     parts.weights = order_at(status).weights
   }
 

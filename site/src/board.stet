@@ -7,7 +7,7 @@ import extra/data_table { DataTable, FilterOption, column }
 import widgets/tabs
 import ../../share/measures { Pounds }
 import ../../share/money { Dollars, dollars_text }
-import ../../share/terms { Status }
+import ../../share/status { Status }
 import ../../src/charts
 import ../../src/shop { Listed }
 import ./calendar
@@ -134,7 +134,7 @@ view OrderTable(listed: List<Listed>?, is_collected: Bool) {
         "customer" => <a class="row-link" href="/orders/{row.id}">{row.customer}</a>
         "cut_on" => {
           {locale.date(row.cut_on)}
-          if not row.status.is_weighed() and calendar.has_passed(row.cut_on) {
+          if not row.status.is_ready_or_collected() and calendar.has_passed(row.cut_on) {
             " " <span class="badge danger beside">"Late"</span>
           }
         }

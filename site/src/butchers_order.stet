@@ -5,7 +5,7 @@ import widgets/dialog
 import widgets/tabs
 import ../../share/money { dollars_text }
 import ../../share/screen { Screen }
-import ../../share/terms { Status }
+import ../../share/status { Status }
 import ../../src/orders { LastTime, OrderView }
 import ../../src/shop
 import ./bill_view { BillView, balance_of, bill_for }

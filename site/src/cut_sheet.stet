@@ -1,8 +1,8 @@
 // An order as it's read at the cutting table, with what has happened to it.
 import locale
+import ../../share/history { Step }
 import ../../share/measures { Pounds }
 import ../../share/price_rises { Rise }
-import ../../share/terms { Step }
 import ../../src/orders { HistoryLine, OrderView }
 import ./overview { Overview }
 import ./sheet_table { SheetTable }
@@ -10,7 +10,7 @@ import ./wording
 
 // `children` go under the table.
 pub view CutSheet(order: OrderView, children: view()) {
-  live real = order.weights.filter(_ => order.status.is_weighed())
+  live real = order.weights.filter(_ => order.status.is_ready_or_collected())
 
   <div class="workbench">
     <div class="stack">

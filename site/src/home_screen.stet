@@ -1,6 +1,6 @@
 // The first screen, which lists a customer's own orders, or all of them for a butcher.
 import icons { Icon }
-import ../../share/terms { Status }
+import ../../share/status { Status }
 import ../../src/account
 import ../../src/orders { OrderView }
 import ./board { Board }

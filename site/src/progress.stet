@@ -1,7 +1,7 @@
 // How far an order has come, and what happens next.
 import icons { Icon }
 import locale
-import ../../share/terms { Status }
+import ../../share/status { Status }
 import ../../src/orders { OrderView }
 import ./calendar
 

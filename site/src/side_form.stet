@@ -8,7 +8,7 @@ import widgets/combobox { Option, SearchableSelect }
 import widgets/dialog
 import ../../share/estimate { part_of }
 import ../../share/price_rises
-import ../../share/terms { Side }
+import ../../share/side { Side }
 import ../../src/orders { OrderView }
 import ../../src/people { Person }
 import ../../src/shop

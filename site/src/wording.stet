@@ -5,7 +5,7 @@ import ../../share/money { Charge, Dollars, dollars_text }
 import ../../share/packing { Packing }
 import ../../share/price_rises { Rise }
 import ../../share/sheet { Alteration }
-import ../../share/terms { Side }
+import ../../share/side { Side }
 
 // As in "Strip steaks and Filet mignon".
 pub fn names_of(cuts: [Cut]) -> Text { locale.list(cuts.map(cut => Text(cut.name))) }

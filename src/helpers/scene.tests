@@ -9,7 +9,7 @@ import ../../share/money { Dollars, Price }
 import ../../share/payments { Amount, Memo, Payment }
 import ../../share/price_rises
 import ../../share/sheet { Change }
-import ../../share/terms { HangingWeight, Side }
+import ../../share/side { HangingWeight, Side }
 import ../../share/update_warning { UpdateWarning }
 import ../../share/weights { RealPounds, Weighed }
 import ../account { joined }
