@@ -9,9 +9,10 @@ import ../../share/status { Status }
 import ../../src/orders { LastTime, OrderView }
 import ../../src/shop
 import ./bill_view { BillView, balance_of, bill_for }
+import ./chart_update { ChartUpdate }
 import ./choosing { Choosing }
 import ./cut_sheet { CutSheet }
-import ./order_menu { ChartUpdate, OrderMenu }
+import ./order_menu { OrderMenu }
 import ./payment_form { PaymentForm }
 import ./this_screen
 import ./weights_form { WeightsForm }

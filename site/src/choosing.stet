@@ -8,8 +8,8 @@ import ../../share/screen { Screen }
 import ../../share/sheet { Change, Sheet }
 import ../../src/orders { LastTime, OrderView }
 import ./bill_view { BillView, bill_for }
+import ./cut_picker { CutPicker }
 import ./last_time { AddLastTime }
-import ./picker { Picker }
 import ./sheet_table { SheetTable }
 import ./this_screen
 import ./update_notice { UpdateNotice }
@@ -25,7 +25,7 @@ pub view Choosing(order: OrderView, last_time: LastTime?, screen: Screen, on.sto
 
   <UpdateNotice order={order}/>
   if last_time is some(earlier) { <AddLastTime id={order.id} earlier={earlier}/> }
-  <Picker
+  <CutPicker
     current={@current}
     usable={order.side.usable()}
     on.change={Server.orders.change(order.id, value, screen.id)}
@@ -49,7 +49,7 @@ pub view Choosing(order: OrderView, last_time: LastTime?, screen: Screen, on.sto
       <BillView order={order} billed={@billed} class="screen-only"/>
       <SendForm order={order} screen={screen} on.stop={await on.stop()}/>
     </section>
-  </Picker>
+  </CutPicker>
 }
 
 // The pending calls are the whole tab's, and each has its order's id.

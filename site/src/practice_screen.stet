@@ -3,8 +3,8 @@ import ../../share/chart { Chart }
 import ../../share/estimate { Usable }
 import ../../share/sheet { Sheet }
 import ../../src/charts
+import ./cut_picker { CutPicker }
 import ./layout { Shell }
-import ./picker { Picker }
 
 const typical_side: Usable = 250
 
@@ -30,9 +30,9 @@ view PracticeScreen() at "/try" in Shell {
 view Practice(offered: Chart) {
   var trial = Sheet(offered)
 
-  <Picker current={@trial} usable={typical_side} on.change={@trial = @trial.after(value)}>
+  <CutPicker current={@trial} usable={typical_side} on.change={@trial = @trial.after(value)}>
     view actions() {
       <button on.click={@trial = Sheet(offered)}>"Start over"</button>
     }
-  </Picker>
+  </CutPicker>
 }

@@ -2,26 +2,19 @@
 import calls { Seen }
 import editing { Draft }
 import router
-import text_search
-import unicode
-import widgets/combobox { Option, SearchableSelect }
 import widgets/dialog
 import ../../share/estimate { part_of }
 import ../../share/price_rises
 import ../../share/side { Side }
 import ../../src/orders { OrderView }
-import ../../src/people { Person }
 import ../../src/shop
+import ./customer_picker { CustomerPicker }
 import ./layout { Field }
 import ./this_screen
 import ./wording
 
 pub view NewOrder(on.close) {
   var draft = Draft<Side>.blank()
-  var search = ""
-
-  live everyone = Server.people.list()
-  live matches = @everyone.map(all => choices_for(all, @search))
 
   <dialog.Dialog aria-label="Open an order" on.close={on.close()}>
     <h2>"Open an order"</h2>
@@ -33,19 +26,7 @@ pub view NewOrder(on.close) {
         router.push("/orders/{id}")
       }
     >
-      <div class="customer">
-        <label for="customer">"Customer"</label>
-        <SearchableSelect
-          id="customer"
-          name="customer_id"
-          placeholder="Search by name or email"
-          options={@matches}
-          mode={:auto_highlight}
-          no_options="Nobody matches. Invite them from People."
-          on.search={@search = value}
-          required
-        />
-      </div>
+      <CustomerPicker name="customer_id"/>
       <SideFields draft={edit @draft}/>
       <footer>
         <button type="button" on.click={on.close()}>"Cancel"</button>
@@ -53,34 +34,6 @@ pub view NewOrder(on.close) {
       </footer>
     </form>
   </dialog.Dialog>
-}
-
-// Anyone can take any name, so the address comes first, and no name can answer to an address.
-fn choices_for(everyone: [Person], search: Str) -> List<Option> {
-  choices = everyone
-    .filter(person => not person.is_disabled)
-    .map(person => Option { value: person.id, label: "{person.email} ({person.name})" })
-  if not search.has('@') {
-    return choices.filter(it => text_search.contains(it.label, search))
-  }
-
-  // An address has no space in it, so the space after one shows that all of it was typed.
-  typed = without_case(unicode.trim(search))
-  choices
-    .filter(it => without_case(it.label).starts_with(typed))
-    .sorted_by(it => not without_case(it.label).starts_with("{typed} "))
-}
-
-// Unicode takes the Kelvin sign for a k, and a long s for an s, but accounts tell them apart.
-fn without_case(address: Str) -> Text {
-  var folded = ""
-  for letter in address.chars {
-    folded.push_char(
-      if letter is '\u{212A}' | '\u{17F}' { letter } else { unicode.fold_char(letter) }
-    )
-  }
-
-  folded
 }
 
 pub view SideEditor(order: OrderView, on.close) {

@@ -7,7 +7,7 @@ import ./cut_card { CutCard, SizeSelect, pack_sizes }
 import ./overview { Overview }
 
 // `children` follow the last of the cuts, and `actions` go under the totals.
-pub view Picker(
+pub view CutPicker(
   current: Sheet,
   usable: Usable,
   on.change: Change,
