@@ -1,28 +1,23 @@
 // What a customer is told has been done to their order, since they last sent it themselves.
 import ./bill { Bill }
 import ./chart { Cut }
-import ./history { Step }
+import ./effects { Effects }
+import ./history { HistoryLine }
 import ./money { Charge, Price }
 import ./price_rises { Rise }
-import ./sheet { Alteration, Sheet }
+import ./sheet { Sheet }
 import ./spelling
 import ./status { Status }
 
-pub data Notice {
-  lost_cuts: List<Text> = [],
-  altered_cuts: List<Alteration> = [],
-  rises: List<Rise> = [],
-}
-
-// `steps` are the history's since then, and the rest is the order as it is today.
-pub fn Notice.new(steps: [Step], status: Status, current: Sheet, billed: Bill) -> Notice {
+// `history` is all of the order's, and the rest is the order as it is today.
+pub fn for_order(history: [HistoryLine], status: Status, current: Sheet, billed: Bill) -> Effects {
   // Nothing that the butcher does hides a lost or altered cut, until the order is picked up.
   claim if status is :collected {
-    result == Notice {}
+    result == Effects {}
   } else {
-    every step in steps {
-      (every name in step.lost_cuts() { result.lost_cuts.has(name) })
-        and every altered in step.altered_cuts() { result.altered_cuts.has(altered) }
+    every done in since_sent(history) {
+      (every name in done.lost_cuts { result.lost_cuts.has(name) })
+        and every altered in done.altered_cuts { result.altered_cuts.has(altered) }
     }
   }
 
@@ -32,10 +27,11 @@ pub fn Notice.new(steps: [Step], status: Status, current: Sheet, billed: Bill) -
       and any line in billed.lines { line.charge == rise.charge and line.price == rise.to }
   }
 
-  if status is :collected { return Notice {} }
-  Notice {
-    lost_cuts: steps.flat_map(step => step.lost_cuts()),
-    altered_cuts: steps.flat_map(step => step.altered_cuts()),
+  if status is :collected { return Effects {} }
+  steps = since_sent(history)
+  Effects {
+    lost_cuts: steps.flat_map(step => step.lost_cuts),
+    altered_cuts: steps.flat_map(step => step.altered_cuts),
     rises: billed.lines.filter_map(line => {
       from = try price_before(line.charge, steps, current)
       if line.price > from { Rise { charge: line.charge, from, to: line.price } } else { none }
@@ -43,20 +39,26 @@ pub fn Notice.new(steps: [Step], status: Status, current: Sheet, billed: Bill) -
   }
 }
 
+// What each step has done since the customer, and not a butcher, last sent the order.
+fn since_sent(history: [HistoryLine]) -> List<Effects> {
+  sent_at = history.find_last_where(line => line.step is :sent and line.is_by_customer) else 0
+  history[sent_at..].map(line => line.step.effects())
+}
+
 // What this price was before the first step that raised it, or none if no step did.
-fn price_before(charge: Charge, steps: [Step], current: Sheet) -> Price? {
+fn price_before(charge: Charge, steps: [Effects], current: Sheet) -> Price? {
   if charge is :extra(name) {
     return extra_before((try current.choices.first_where(it => it.cut.name == name)).cut, steps)
   }
 
-  steps.flat_map(step => step.rises()).first_where(rise => rise.charge == charge)?.from
+  steps.flat_map(step => step.rises).first_where(rise => rise.charge == charge)?.from
 }
 
 // A rise that an earlier release saved has no id, so this also follows the cut's name back.
-fn extra_before(cut: Cut, steps: [Step]) -> Price? {
+fn extra_before(cut: Cut, steps: [Effects]) -> Price? {
   var name_then = Text(cut.name), found: Price? = none
   for step in reverse steps {
-    for rise in step.rises() {
+    for rise in step.rises {
       :extra(name) = rise.charge else continue
       is_this_cut = if rise.cut_id is some(id) {
         id == cut.id
@@ -67,7 +69,7 @@ fn extra_before(cut: Cut, steps: [Step]) -> Price? {
       if is_this_cut { found = rise.from }
     }
 
-    if step.altered_cuts().first_where(it => spelling.is_same(it.new_name, name_then))
+    if step.altered_cuts.first_where(it => spelling.is_same(it.new_name, name_then))
         is some(altered) {
       name_then = altered.name
     }

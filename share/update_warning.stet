@@ -1,10 +1,14 @@
 // What a butcher is shown before they bring an order up to date with the chart, and so agrees to.
 import ./chart { Chart, Cut }
+import ./effects { Effects }
 import ./price_rises { Rise }
 import ./sheet { Alteration, Sheet }
 
 // An edit of the chart doesn't raise the order's revision, but it may change which cuts are lost
 // or altered, and which prices rise.
+//
+// Read it through `effects`. It doesn't simply hold one, since tabs that are open during a deploy
+// send these very fields, and `covers` needs each lost cut and not just its name.
 pub data UpdateWarning {
   revision: Int,
   lost_cuts: List<Cut>,
@@ -25,11 +29,13 @@ pub fn UpdateWarning.new(revision: Int, current: Sheet, newer: Chart) -> UpdateW
   }
 }
 
-pub fn UpdateWarning.names_a_cut(self) -> Bool {
-  not (@lost_cuts.is_empty() and @altered_cuts.is_empty())
+pub fn UpdateWarning.effects(self) -> Effects {
+  Effects {
+    lost_cuts: @lost_cuts.map(cut => Text(cut.name)),
+    altered_cuts: @altered_cuts,
+    rises: @rises,
+  }
 }
-
-pub fn UpdateWarning.is_harmless(self) -> Bool { not @names_a_cut() and @rises.is_empty() }
 
 // Each chosen cut is named as lost, named as altered, or left just as it was chosen and packed.
 // Each price that rises is named too.

@@ -4,8 +4,10 @@ import test_tabs { css }
 import server/scenarios { wait }
 import ../share/bill { Bill }
 import ../share/chart { Style, chart_of, filet, strip }
+import ../share/effects { Effects }
+import ../share/history { HistoryLine }
 import ../share/money { Charge, Price }
-import ../share/notice { Notice }
+import ../share/notice
 import ../share/price_rises { Rise }
 import ../share/sheet { toggle }
 import ../share/side { Side }
@@ -65,14 +67,14 @@ test "a rise that came with a heavier side is told until the pickup, and again i
     expect scene.saved().status is :choosing and scene.total() == "$2,301.70"
     expect letters_since(since) == 1
 
-    (ann, notice) =
+    (ann, raised) =
       (scene.anns_tab(), "The butcher has raised the beef's price from $4.25 to $4.50.")
-    expect notices(ann) == [notice]
+    expect notices(ann) == [raised]
     scene.make_ready()
     scene.collect()
     expect notices(ann).is_empty()
     scene.sams_tab().click("Undo the pickup")
-    expect notices(ann) == [notice]
+    expect notices(ann) == [raised]
   })
 }
 
@@ -204,7 +206,7 @@ test "whatever anyone does, a customer is told of a lost cut until they send the
     for at, move in after {
       make_move(scene, move)
       wait(5s)
-      expect tab.texts(css(".alert")).any(notice => notice.contains("Filet"))
+      expect tab.texts(css(".alert")).any(it => it.contains("Filet"))
         == not after[..at + 1].has(:ann_sends)
     }
   })
@@ -282,9 +284,16 @@ test "whatever the butcher does, a notice gives each raised price once, from bef
   }
 }
 
-fn notice_of(saved: Order) -> Notice {
+fn notice_of(saved: Order) -> Effects {
   billed = Bill(saved.side, saved.sheet, saved.status, saved.weights)
-  Notice(saved.history.map(event => event.step), saved.status, saved.sheet, billed)
+  lines = saved.history.map(it => HistoryLine {
+    step: it.step,
+    by: it.by,
+    is_by_customer: it.by == "Ann",
+    at: it.at,
+  })
+
+  notice.for_order(lines, saved.status, saved.sheet, billed)
 }
 
 test "a rise that an earlier release saved, with no id, is followed through its cut's new names" {

@@ -5,6 +5,7 @@ import server/store
 import ../share/additions { Additions }
 import ../share/bill { Bill }
 import ../share/chart { Chart, ground_id, ground_name }
+import ../share/effects { Effects }
 import ../share/estimate
 import ../share/history { Step }
 import ../share/money { Dollars, dollars_text }
@@ -205,8 +206,8 @@ pub fn Order.update_chart(edit self, newer: Chart, stamp: Stamp) {
   // The history, which the customer's page reads, names each cut that this takes off or alters.
   claim if succeeds and newer != old @sheet.chart {
     @history.last() is some(event) and every was in old @sheet.choices {
-      @sheet.keeps_as_told(was, event.step.altered_cuts())
-        or (@sheet.has_lost(was) and event.step.lost_cuts().has(was.cut.name))
+      @sheet.keeps_as_told(was, event.step.effects().altered_cuts)
+        or (@sheet.has_lost(was) and event.step.effects().lost_cuts.has(was.cut.name))
     }
   }
 
@@ -216,22 +217,13 @@ pub fn Order.update_chart(edit self, newer: Chart, stamp: Stamp) {
   proof sheet.a_move_is_as_told(@sheet, newer)
   proof sheet.a_move_that_names_nothing_keeps_the_choices(@sheet, newer)
   proof sheet.a_move_names_nothing_just_if_it_spares_every_cut(@sheet, newer)
-  lost_cuts = @sheet.lost_in(moved).map(cut => Text(cut.name))
-  altered_cuts = @sheet.altered_in(moved)
-  rises = price_rises.between(@sheet, moved)
-  is_edit = not (lost_cuts.is_empty() and altered_cuts.is_empty() and rises.is_empty())
-  if is_edit { @status = :choosing }
+  done = Effects.of_update(@sheet, moved)
   @sheet = moved
-  step: Step = if not rises.is_empty() {
-    :prices_raised(lost_cuts, altered_cuts, rises)
-  } else if altered_cuts.is_empty() {
-    :chart_updated(lost_cuts)
-  } else {
-    :cuts_altered(lost_cuts, altered_cuts)
+  @log(Step.of_update(done), stamp)
+  if not done.is_empty() {
+    @status = :choosing
+    @note_edit(stamp)
   }
-
-  @log(step, stamp)
-  if is_edit { @note_edit(stamp) }
 }
 
 // This works until the pickup, since a slip may only come to light at the cutting table or the
@@ -274,14 +266,7 @@ pub fn Order.correct_side(edit self, side: Side, stamp: Stamp) {
   }
 
   if side == @side { return }
-  step: Step = if side.hanging != @side.hanging {
-    :weight_corrected(@side.hanging, side.hanging, rise)
-  } else if rise is some(raised) {
-    :beef_price_raised(raised)
-  } else {
-    :corrected
-  }
-
+  step = Step.of_correction(@side.hanging, side.hanging, rise)
   @side = side
   @log(step, stamp)
   if rise is not none {

@@ -3,7 +3,7 @@ import calls { Edit, Seen }
 import time
 import server/backend { Tx, User }
 import ../share/additions { Additions }
-import ../share/history { Step }
+import ../share/history { HistoryLine }
 import ../share/measures { Name }
 import ../share/note { Note }
 import ../share/payments { Payment }
@@ -18,7 +18,6 @@ import ./order_mail
 import ./state { State }
 
 // `by` is the person's name.
-pub data HistoryLine { step: Step, by: Text, is_by_customer: Bool, at: Moment }
 pub data PaymentLine { payment: Payment, by: Text, at: Moment }
 
 pub data OrderView {

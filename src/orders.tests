@@ -1,5 +1,6 @@
 // Scenes that call the server directly, as anyone could.
 import server/scenarios { anonymous, checkpoint, kill, start }
+import ../share/history { Step }
 import ../share/update_warning { UpdateWarning }
 import ./account { joined, mailed_code, signed_in }
 import ./helpers/chart_work { enter_small_chart }

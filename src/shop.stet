@@ -2,6 +2,7 @@
 import calls { Edit, Seen }
 import server/backend { Staff, Tx, User }
 import server/private_rows { Private }
+import ../share/effects { Effects }
 import ../share/money { Dollars, dollars_text }
 import ../share/payments { Payment }
 import ../share/price_rises { Rise }
@@ -123,26 +124,27 @@ export mutation update_chart(
   }
 
   claim before order_mail.tell(_, to, about, news) {
-    (old db.orders).get(id)?.owner == to and about == id and news == news_of(seen.value)
+    (old db.orders).get(id)?.owner == to and about == id and news == news_of(seen.value.effects())
   }
 
   var found = access.find(db, User.of_staff(staff), id)
   warning = UpdateWarning(found.order.revision, found.order.sheet, db.chart)
   seen.check_unchanged(warning)
   found.order.update_chart(db.chart, account.stamp(db, tx, screen_id))
-  if not warning.is_harmless() {
-    order_mail.tell(edit tx, found.customer_id, id, news_of(warning))
+  done = warning.effects()
+  if not done.is_empty() {
+    order_mail.tell(edit tx, found.customer_id, id, news_of(done))
   }
 
   access.save(edit db, found)
 }
 
-fn news_of(warning: UpdateWarning) -> News {
+fn news_of(done: Effects) -> News {
   claim result is :updated | :repriced | :updated_and_repriced
-  claim (result is :updated) == warning.rises.is_empty()
+  claim (result is :updated) == done.rises.is_empty()
 
-  if warning.rises.is_empty() { return :updated }
-  if warning.names_a_cut() { :updated_and_repriced } else { :repriced }
+  if done.rises.is_empty() { return :updated }
+  if done.has_a_cut() { :updated_and_repriced } else { :repriced }
 }
 
 export mutation cancel(

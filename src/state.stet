@@ -350,7 +350,7 @@ fn respects_prices(was: Order, now: Order) -> Bool {
     and now.status is :choosing
     and now.history.size > was.history.size
   told: List<Rise> = if may_rise and now.history.last() is some(event) {
-    event.step.rises()
+    event.step.effects().rises
   } else {
     []
   }

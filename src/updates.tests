@@ -151,9 +151,8 @@ test "whatever the edit, an update unsends and emails just when a chosen cut goe
     is_told = is_chosen and tweak.is_told
     expect letters_since(since) == if is_told { 1 } else { 0 }
     expect (scene.saved().status is :sent) == (is_sent and not is_told)
-    expect scene.saved().history.any(event => {
-      not (event.step.lost_cuts().is_empty() and event.step.altered_cuts().is_empty())
-    }) == is_told
+    steps = scene.saved().history.map(event => event.step.effects())
+    expect steps.any(it => not (it.lost_cuts.is_empty() and it.altered_cuts.is_empty())) == is_told
   })
 }
 

@@ -23,17 +23,11 @@ view Warning(id: Str, shown: UpdateWarning) {
     <div class="row">
       <span>
         "The chart has changed since this order was opened. "
-        if shown.is_harmless() {
-          "Updating it keeps every chosen cut."
-        } else {
-          taking_off = if shown.lost_cuts.is_empty() {
-            none
-          } else {
-            "takes off {wording.names_of(shown.lost_cuts)}"
-          }
-          raising = wording.rises_text("raises", shown.rises)
-          "Updating it {wording.update_text(taking_off, "alters", shown.altered_cuts, raising)}. "
+        if wording.effects_text(shown.effects(), :warning) is some(effects) {
+          "Updating it {effects}. "
           {wording.customer_is_told}
+        } else {
+          "Updating it keeps every chosen cut."
         }
       </span>
       <button

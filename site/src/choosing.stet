@@ -10,9 +10,9 @@ import ../../src/orders { LastTime, OrderView }
 import ./bill_view { BillView, bill_for }
 import ./cut_picker { CutPicker }
 import ./last_time { AddLastTime }
+import ./notices { Notices }
 import ./sheet_table { SheetTable }
 import ./this_screen
-import ./update_notice { UpdateNotice }
 
 // `on.stop` hears that a Send was stopped, because the order has changed.
 pub view Choosing(order: OrderView, last_time: LastTime?, screen: Screen, on.stop) {
@@ -23,7 +23,7 @@ pub view Choosing(order: OrderView, last_time: LastTime?, screen: Screen, on.sto
   live is_saving = not @unsaved.is_empty()
     or Server.orders.add_last_time.pending.any(call => call.args.id == order.id)
 
-  <UpdateNotice order={order}/>
+  <Notices order={order}/>
   if last_time is some(earlier) { <AddLastTime id={order.id} earlier={earlier}/> }
   <CutPicker
     current={@current}

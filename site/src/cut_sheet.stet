@@ -1,9 +1,7 @@
 // An order as it's read at the cutting table, with what has happened to it.
 import locale
-import ../../share/history { Step }
-import ../../share/measures { Pounds }
-import ../../share/price_rises { Rise }
-import ../../src/orders { HistoryLine, OrderView }
+import ../../share/history { HistoryLine, Step }
+import ../../src/orders { OrderView }
 import ./overview { Overview }
 import ./sheet_table { SheetTable }
 import ./wording
@@ -33,42 +31,33 @@ view History(events: [HistoryLine]) {
   <ol class="list history" aria-label="History">
     for i, event in reverse events key i {
       <li>
-        <div>"{event.by} {deed(event.step)}"<small>{locale.date_time(event.at)}</small></div>
+        <div>"{event.by} {step_text(event.step)}"<small>{locale.date_time(event.at)}</small></div>
       </li>
     }
   </ol>
 }
 
-table deed(step: Step) -> Text {
-  :opened                        => "opened the order"
-  :corrected                     => "corrected the side's details"
-  :chart_updated([])             => "brought in the latest chart"
-  :chart_updated(_) or :cuts_altered(_, _) or :prices_raised(_, _, _) => "brought in the latest chart, which {effects(step)}"
-  :beef_price_raised(_)          => "corrected the side's details, which {effects(step)}"
-  :weight_corrected(from, to, _) => "corrected the side's details, which {reweighing(from, to, step.rises())}"
-  :changed                       => "changed the cuts"
-  :sent                          => "sent it to the butcher"
-  :locked                        => "locked it"
-  :unlocked                      => "unlocked it"
-  :weighed                       => "entered real weights"
-  :ready                         => "marked it ready"
-  :collected                     => "marked it picked up"
-  :uncollected                   => "marked it not picked up"
+// As in "corrected the side's details, which raised the beef's price from $4.25 to $4.50".
+fn step_text(step: Step) -> Text {
+  done = wording.and_also(reweighing(step), wording.effects_text(step.effects(), :history))
+  if done is some(words) { "{deed(step)}, which {words}" } else { deed(step) }
 }
 
-fn effects(update: Step) -> Text {
-  lost = update.lost_cuts()
-  taking_off = if lost.is_empty() { none } else { "took off {locale.list(lost)}" }
-  raising = wording.rises_text("raised", update.rises())
-  wording.update_text(taking_off, "altered", update.altered_cuts(), raising)
+table deed(step: Step) -> Str {
+  :opened      => "opened the order"
+  :corrected or :beef_price_raised(..) or :weight_corrected(..) => "corrected the side's details"
+  :chart_updated(..) or :cuts_altered(..) or :prices_raised(..) => "brought in the latest chart"
+  :changed     => "changed the cuts"
+  :sent        => "sent it to the butcher"
+  :locked      => "locked it"
+  :unlocked    => "unlocked it"
+  :weighed     => "entered real weights"
+  :ready       => "marked it ready"
+  :collected   => "marked it picked up"
+  :uncollected => "marked it not picked up"
 }
 
-fn reweighing(from: Pounds, to: Pounds, rises: [Rise]) -> Text {
-  changed =
-    "changed the hanging weight from {from.text().with_commas()} lb to {to.text().with_commas()} lb"
-  if wording.rises_text("raised", rises) is some(raised) {
-    "{changed}, and {raised}"
-  } else {
-    changed
-  }
+fn reweighing(step: Step) -> Text? {
+  (from, to) = try step.hanging_weights()
+  "changed the hanging weight from {from.text().with_commas()} lb to {to.text().with_commas()} lb"
 }

@@ -9,9 +9,9 @@ import ./butchers_order { OrderButtons, OrderTabs, Tab }
 import ./choosing { Choosing }
 import ./cut_sheet { CutSheet }
 import ./layout { Shell }
+import ./notices { Notices }
 import ./progress { ButchersNextStep, NextStep, Progress }
 import ./this_screen
-import ./update_notice { UpdateNotice }
 import ./wording
 
 view OrderScreen(id: Text) at "/orders/{id}" in Shell {
@@ -57,7 +57,7 @@ view OrderScreen(id: Text) at "/orders/{id}" in Shell {
   </div>
 
   // An open order has its notices above the choices.
-  if @order.is_mine and not @order.status.is_open() { <UpdateNotice order={@order}/> }
+  if @order.is_mine and not @order.status.is_open() { <Notices order={@order}/> }
   if @me.is_butcher {
     <OrderTabs
       order={@order}

@@ -58,7 +58,7 @@ pub view SideEditor(order: OrderView, on.close) {
       }
     >
       <SideFields draft={edit @draft}/>
-      if @rise is some(rise) and wording.rises_text("raises", [rise]) is some(raising) {
+      if @rise is some(rise) and wording.rises_text([rise], :warning) is some(raising) {
         <p class="alert warning" role="status">
           "Saving this {raising}. {wording.customer_is_told}"
         </p>

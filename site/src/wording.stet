@@ -1,6 +1,7 @@
 // How things are put into words, wherever they're shown.
 import locale
 import ../../share/chart { Chart, Cut }
+import ../../share/effects { Effects }
 import ../../share/money { Charge, Dollars, dollars_text }
 import ../../share/packing { Packing }
 import ../../share/price_rises { Rise }
@@ -15,22 +16,43 @@ pub fn sections_text(offered: Chart, cut: Cut) -> Text {
   offered.sections_of(cut).map(section => Text(section.name)).join(" + ")
 }
 
-// As in "takes off Filet, and alters Strip". `taking_off` comes first, if any cut is lost,
-// and `raising` last, if any price rises.
-pub fn update_text(
-  taking_off: Text?,
-  verb: Str,
-  altered: [Alteration],
-  raising: Text? = none,
-) -> Text {
-  var parts = List<Text>()
-  if taking_off is some(words) { parts.push(words) }
+// Where an update's or a correction's effects are told. A warning comes before they've happened.
+pub table Voice | alters: Str | raises: Str {
+  warning       | "alters"    | "raises"
+  history       | "altered"   | "raised"
+  notice        | "altered"   | "raised"
+}
+
+table Voice.takes_off(self, names: Str) -> Text {
+  :warning | _ => "takes off {names}"
+  :history | _ => "took off {names}"
+  :notice  | _ => "took {names} off this order"
+}
+
+// As in "takes off Filet, and alters Strip, and raises the cutting fee from $0.95 to $1.05".
+pub fn effects_text(done: Effects, voice: Voice) -> Text? {
+  and_also(cuts_text(done, voice), rises_text(done.rises, voice))
+}
+
+// The part of that about cuts, or none if no cut is lost or altered.
+pub fn cuts_text(done: Effects, voice: Voice) -> Text? {
+  lost = done.lost_cuts
 
   // Several updates may have altered one cut in the same way.
-  named = Set.of(altered.map(alteration_text))
-  if not named.is_empty() { parts.push("{verb} {locale.list(named.keys())}") }
-  if raising is some(words) { parts.push(words) }
-  parts.join(", and ")
+  altered = Set.of(done.altered_cuts.map(alteration_text)).keys()
+  and_also(
+    if lost.is_empty() { none } else { voice.takes_off(locale.list(lost)) },
+    if altered.is_empty() { none } else { "{voice.alters} {locale.list(altered)}" },
+  )
+}
+
+// Whichever of two clauses there are.
+pub fn and_also(first: Text?, second: Text?) -> Text? {
+  match (first, second) {
+    (some(one), some(other)) => "{one}, and {other}"
+    (some(_), none) => first
+    (none, _) => second
+  }
 }
 
 // As in "Arm roasts (now Shoulder steaks, back to the usual packing)".
@@ -45,11 +67,11 @@ pub const customer_is_told =
   "The customer is then emailed, and asked to check the order and send it."
 
 // As in "raises the cutting fee from $0.95 to $1.05", or none if nothing rises.
-pub fn rises_text(verb: Str, rises: [Rise]) -> Text? {
+pub fn rises_text(rises: [Rise], voice: Voice) -> Text? {
   if rises.is_empty() { return none }
   named =
     rises.map(it => "{price_name(it.charge)} from {dollars_text(it.from)} to {dollars_text(it.to)}")
-  "{verb} {locale.list(named)}"
+  "{voice.raises} {locale.list(named)}"
 }
 
 table price_name(charge: Charge) -> Text {
