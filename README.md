@@ -64,7 +64,7 @@ Admins give roles, and can demote or disable each other. Butchers can invite cus
 | *Always:* once an order is locked, its cuts, packing and note don't change and it isn't deleted, unless it's unlocked first. Locking it leaves its cuts, note and side alone. | | src/state.stet |
 | *Always:* an order is unsent by any change to which cuts are chosen, or to their names, sections, "Sold as" or packing. | | src/state.stet |
 | An order is only sent or locked if it hasn't changed since the version that the page names. | Which version the page names. | src/state.stet, src/promises.stet, src/main.stet |
-| *Always:* a change to an order's cuts, packing or note, or a rise, is noted under whoever made it, and counts against every screen but one of that person's. No later change hides it. A Lock or a Send from a screen is refused while such a change counts against it, if that came after the version that the screen says it was opened or last stopped at. A Lock of an open order at its latest version is otherwise accepted. | That the page names its screen and that version rightly, so that it's stopped just once, and not for its own changes. That a stopped Lock brings up the cut sheet. | src/state.stet, src/edits.stet, src/promises.stet |
+| *Always:* a change to an order's cuts, packing or note, or a rise, is noted under whoever made it, and counts against every screen but one of that person's. No later change hides it. A Lock or a Send from a screen is refused while such a change counts against it, if that came after the version that the screen says it was opened or last stopped at. A Lock of an open order at its latest version is otherwise accepted. | That the page names its screen and that version rightly, so that it's stopped just once, and not for its own changes. That a stopped Lock brings up the cut sheet. | src/state.stet, share/stops.stet, src/promises.stet |
 | *Always:* an order starts unsent, is locked before it's ready, and is ready before it's picked up. It isn't unlocked while it has a real weight. Its side and its weights are fixed while it's picked up. | | src/state.stet |
 | A side's correction is accepted exactly when the order isn't picked up, the side is no lighter than its real weights, and the price doesn't rise on a locked or ready order. It leaves the real weights alone. If it changes the hanging weight, the history has both figures. | That it's also refused for a side that's promised to someone else. | src/order.stet |
 | Real weights are accepted exactly when the order is locked or ready and they make sense. They have to be for its own lines, come to no more than the hanging weight, and be complete if it's to be ready. No line is saved with a zero beside a figure that isn't zero. An open order has no real weights. | | src/order.stet, src/state.stet |

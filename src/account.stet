@@ -2,7 +2,7 @@
 import calls
 import server/backend { Password, Session, Tx, User }
 import ../share/joining { anyone_may_join }
-import ../share/screen { ScreenId }
+import ../share/stops { ScreenId }
 import ./access
 import ./account_mail
 import ./order { Stamp }

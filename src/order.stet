@@ -12,12 +12,11 @@ import ../share/money { Dollars, dollars_text }
 import ../share/note { Note }
 import ../share/payments { Payment }
 import ../share/price_rises
-import ../share/screen { Screen, ScreenId }
 import ../share/sheet { Change, Sheet }
 import ../share/side { Side }
 import ../share/status { Status }
+import ../share/stops { Amendments, Screen, ScreenId }
 import ../share/weights { Weighed, total_pounds }
-import ./edits { Edits }
 
 // `by` is the person's name, and `by_id` their account's id, which early releases didn't save.
 pub data Event { step: Step, by: Text, at: Moment, by_id: Text = "" }
@@ -38,7 +37,7 @@ pub type Order {
   pub readonly payments: List<Entry> = [],  // oldest first
   // This goes up with each change, so that nobody sends or locks an order that they haven't seen.
   pub readonly revision: Int = 0,
-  pub readonly edits: Edits = Edits {},
+  pub readonly amendments: Amendments = Amendments {},
 }
   where total_pounds(weights) <= side.hanging,
     not status.is_ready_or_collected()
@@ -48,7 +47,7 @@ pub type Order {
     if old @status is :choosing | :sent { @status is :choosing | :sent }
   }
 
-pub Order is store.Row
+pub Order is store.Row { amendments as "edits" }
 
 fn are_for(entries: [Weighed], cut: Sheet) -> Bool {
   entries.size == cut.choices.size + 1
@@ -86,9 +85,9 @@ pub fn Order.check_open(self) {
   }
 }
 
-// A caller with no screen has only the check of the revision that they name.
-pub fn Order.check_not_edited_elsewhere(self, by_id: Str, screen: Screen?) {
-  if screen is some(open) and @edits.latest_outside(by_id, open.id) > open.since {
+// This is the second check in share/stops.stet. A caller with no screen has only the first.
+pub fn Order.check_not_amended_elsewhere(self, by_id: Str, screen: Screen?) {
+  if screen is some(open) and @amendments.latest_outside(by_id, open.id) > open.since {
     fail calls.invalid(
       "That wasn't saved, because this has changed since you opened it. Please check it and try again."
     ).with_code("changed_elsewhere")
@@ -121,7 +120,7 @@ pub fn Order.add_cuts_from(edit self, earlier: Sheet, shops: Chart, stamp: Stamp
     status: @status,
     history: @history,
     revision: @revision,
-    edits: @edits,
+    amendments: @amendments,
   })
 
   claim if succeeds {
@@ -153,7 +152,7 @@ fn Order.set_choices(edit self, changed: Sheet, stamp: Stamp) {
   @sheet = changed
   @status = :choosing
   @log(:changed, stamp)
-  @note_edit(stamp)
+  @note_amendment(stamp)
 }
 
 pub fn Order.send(edit self, note: Note, stamp: Stamp) {
@@ -165,11 +164,11 @@ pub fn Order.send(edit self, note: Note, stamp: Stamp) {
   claim identical(@sheet, old @sheet) and identical(@side, old @side)
 
   @check_open()
-  is_edit = note != @note
+  is_amended = note != @note
   @note = note
   @status = :sent
   @log(:sent, stamp)
-  if is_edit { @note_edit(stamp) }
+  if is_amended { @note_amendment(stamp) }
 }
 
 pub fn Order.update_chart(edit self, newer: Chart, stamp: Stamp) {
@@ -194,10 +193,11 @@ pub fn Order.update_chart(edit self, newer: Chart, stamp: Stamp) {
       and every kept in @sheet.choices { (old @sheet).has_as_chosen(kept) }
   }
 
-  // An update is noted as an edit, unless it keeps the choices as they were and raises no price.
+  // An update is noted as an amendment, unless it keeps the choices as they were and raises no
+  // price.
   claim if succeeds {
-    @edits == (old @edits).after(stamp.by_id, stamp.screen_id, @revision)
-      or (@edits == old @edits
+    @amendments == (old @amendments).after(stamp.by_id, stamp.screen_id, @revision)
+      or (@amendments == old @amendments
         and price_rises.are_told(old @sheet, @sheet, [])
         and (every was in old @sheet.choices { @sheet.has_as_chosen(was) })
         and every kept in @sheet.choices { (old @sheet).has_as_chosen(kept) })
@@ -222,7 +222,7 @@ pub fn Order.update_chart(edit self, newer: Chart, stamp: Stamp) {
   @log(Step.of_update(done), stamp)
   if not done.is_empty() {
     @status = :choosing
-    @note_edit(stamp)
+    @note_amendment(stamp)
   }
 }
 
@@ -271,7 +271,7 @@ pub fn Order.correct_side(edit self, side: Side, stamp: Stamp) {
   @log(step, stamp)
   if rise is not none {
     @status = :choosing
-    @note_edit(stamp)
+    @note_amendment(stamp)
   }
 }
 
@@ -415,7 +415,7 @@ fn Order.log(edit self, step: Step, stamp: Stamp) {
   @revision += 1
 }
 
-// Call this after `log`, which gives the edit its revision.
-fn Order.note_edit(edit self, stamp: Stamp) {
-  @edits = @edits.after(stamp.by_id, stamp.screen_id, @revision)
+// Call this after `log`, which gives the amendment its revision.
+fn Order.note_amendment(edit self, stamp: Stamp) {
+  @amendments = @amendments.after(stamp.by_id, stamp.screen_id, @revision)
 }

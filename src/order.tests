@@ -41,7 +41,7 @@ pub data Forged {
   history: List<Event>,
   payments: List<Entry>,
   revision: Int,
-  edits: Edits,
+  amendments: Amendments,
 }
 
 // The revision goes up, unless the edit says otherwise.
@@ -55,7 +55,7 @@ pub fn forged(from: Order, make_edit: fn(edit Forged)) -> Order {
     history: from.history,
     payments: from.payments,
     revision: from.revision + 1,
-    edits: from.edits,
+    amendments: from.amendments,
   }
 
   make_edit(edit parts)
@@ -68,7 +68,7 @@ pub fn forged(from: Order, make_edit: fn(edit Forged)) -> Order {
     history,
     payments: paid,
     revision,
-    edits: edited,
+    amendments,
   } = parts
 
   Order {
@@ -80,7 +80,7 @@ pub fn forged(from: Order, make_edit: fn(edit Forged)) -> Order {
     history,
     payments: paid,
     revision,
-    edits: edited,
+    amendments,
   }
 }
 
@@ -257,4 +257,22 @@ test "an order saved before there were prices opens as it was, with no bill, and
   expect opened.status is :ready and opened.weights == entries(19, 220) and opened.balance() is none
   opened.record(Payment { amount: 100 }, by("Sam"))
   expect opened.balance() == -100 and opened.status is :ready
+}
+
+// A row that was written while `amendments` was called `edits`.
+const saved_with_edits = [
+  "iWQcHzwzPSdB5EmnnY65rsukzYPiBqkfsi2DuZVlwFbeoQgGD98w8VXYXQ9pebXm0qzZQEZULWJvbmUYS0ZU",
+  "LWJvbmUMAMBrYmJKc3RyaXAtbG9pbkp0ZW5kZXJsb2lughch9iEAAKME3zDxVdhdJV5KU3RyaXAgbG9pbhg8",
+  "SnN0cmlwLWxvaW7AkRdKVGVuZGVybG9pbhRKdGVuZGVybG9pbsCRF0hTaG91bGRlchjISHNob3VsZGVywCnX",
+  "oQIoNZXbwmtiwMijAogGD98w8VXYXQ9pebXm0qzZQEZULWJvbmUYS0ZULWJvbmUMAMBrYmJKc3RyaXAtbG9p",
+  "bkp0ZW5kZXJsb2luCmCENgOd0Zz8g/8DAkR0aWxsQ3NhbWCHaA0aHhdR5l1ot2S8qdQYyMA6/hmZURmmDxls",
+  "AkI0MUlIaWxsIEZhcm1AA6MErUK/mEvdg/8AQ1NhbcAQoUNzYW0AQ0FubsCyrkNhbm4AQ1NhbcF7QoRhCrgV",
+  "Vs+74xjIAODAANFDc2FtwKBT",
+]
+
+test "an order's amendments are read under the name that they were first saved by" {
+  row = codec.from_base64(saved_with_edits.join("")) else panic("that's base64")
+  opened = bytes.read_row<Order>(row) else panic("an old order has to open")
+  expect opened.amendments
+    == Amendments { by_id: "sam", screen_id: "till", latest: 3, elsewhere: 2 }
 }

@@ -7,10 +7,10 @@ import ../share/history { HistoryLine }
 import ../share/measures { Name }
 import ../share/note { Note }
 import ../share/payments { Payment }
-import ../share/screen { Screen, ScreenId }
 import ../share/sheet { Change, Sheet }
 import ../share/side { Side, Tag }
 import ../share/status { Status }
+import ../share/stops { Screen, ScreenId }
 import ../share/weights { Weighed }
 import ./access { Found }
 import ./account
@@ -136,7 +136,7 @@ export mutation send(
   var found = access.find(db, user, id)
   found.order.check_open()  // This comes first, since a lock is the more useful thing to be told.
   seen_revision.check_unchanged(found.order.revision)
-  found.order.check_not_edited_elsewhere(tx.user_id, screen)
+  found.order.check_not_amended_elsewhere(tx.user_id, screen)
   new_note = note.over(found.order.note)
   found.order.send(new_note, account.stamp(db, tx, screen?.id))
   access.save(edit db, found)

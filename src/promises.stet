@@ -7,9 +7,9 @@ import server/private_rows { Private }
 import ../share/note { Note }
 import ../share/payments { Payment }
 import ../share/price_rises { Rise }
-import ../share/screen { Screen, ScreenId }
 import ../share/sheet { Change, Sheet }
 import ../share/side { Side }
+import ../share/stops { Screen, ScreenId }
 import ../share/update_warning { UpdateWarning }
 import ./access
 import ./order { Order }
@@ -19,7 +19,8 @@ import ./state { State }
 
 // ## Nobody approves what they haven't seen
 // `State.rules` has every change raise the revision, so the same revision means the same order.
-// It also has every edit noted, so a screen that's caught up unawares is still stopped for one.
+// It also has every amendment noted, so a screen that's caught up unawares is still stopped for
+// one.
 
 pub fn locks_just_what_was_seen(
   staff: Staff,
@@ -106,7 +107,7 @@ fn is_open_as_seen(
   screen: Screen?,
 ) -> Bool {
   saved = (access.find(db, user, id).order) catch _ { return false }
-  if screen is some(open) and saved.edits.latest_outside(by_id, open.id) > open.since {
+  if screen is some(open) and saved.amendments.latest_outside(by_id, open.id) > open.since {
     return false
   }
 

@@ -6,9 +6,9 @@ import ../share/effects { Effects }
 import ../share/money { Dollars, dollars_text }
 import ../share/payments { Payment }
 import ../share/price_rises { Rise }
-import ../share/screen { Screen, ScreenId }
 import ../share/side { Side }
 import ../share/status { Status }
+import ../share/stops { Screen, ScreenId }
 import ../share/update_warning { UpdateWarning }
 import ../share/weights { Weighed }
 import ./access { Found }
@@ -180,7 +180,7 @@ export mutation lock(
   screen: Screen? = none,
 ) {
   var found = as_seen(db, staff, id, seen_revision)
-  found.order.check_not_edited_elsewhere(tx.user_id, screen)
+  found.order.check_not_amended_elsewhere(tx.user_id, screen)
   found.order.lock(account.stamp(db, tx))
   access.save(edit db, found)
 }

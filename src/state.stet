@@ -245,20 +245,20 @@ pub State is saved_state.Stored {
     kept_revisions = tx.keeps_rule("every change to an order raises its revision", revisions_rise)
     proved require kept_revisions
 
-    edits_are_noted = orders.all_changes(before.orders, (_, old_row, new_row) => {
+    amendments_are_noted = orders.all_changes(before.orders, (_, old_row, new_row) => {
       (some(was), some(now)) = (old_row, new_row) else return true
-      notes_any_edit(
+      notes_any_amendment(
         was.read(private_rows.read_as(was.owner)) else never,
         now.read(private_rows.read_as(now.owner)) else never,
         tx.user_id,
       )
     })
 
-    kept_edits = tx.keeps_rule(
-      "a change of cuts, packing or note, or a rise, is noted as an edit by whoever made it",
-      edits_are_noted,
+    kept_amendments = tx.keeps_rule(
+      "a change of cuts, packing or note, or a rise, is noted as an amendment by whoever made it",
+      amendments_are_noted,
     )
-    proved require kept_edits
+    proved require kept_amendments
 
     histories_hold = orders.all_changes(before.orders, (_, old_row, new_row) => {
       (some(was), some(now)) = (old_row, new_row) else return true
@@ -398,10 +398,13 @@ fn cents_held(saved: Order) -> Int {
 
 fn is_revised(was: Order, now: Order) -> Bool { now.revision > was.revision or now == was }
 
-// This is what lets a Lock or a Send be stopped for an edit, whichever mutation made it.
-fn notes_any_edit(was: Order, now: Order, user_id: Str) -> Bool {
-  if now.edits == was.edits.after(user_id, now.edits.screen_id, now.revision) { return true }
-  now.edits == was.edits
+// This is what lets a Lock or a Send be stopped for an amendment, whichever mutation made it.
+fn notes_any_amendment(was: Order, now: Order, user_id: Str) -> Bool {
+  if now.amendments == was.amendments.after(user_id, now.amendments.screen_id, now.revision) {
+    return true
+  }
+
+  now.amendments == was.amendments
     and now.note == was.note
     and has_same_cuts(was, now)
     and are_all_fair(was, now, [])

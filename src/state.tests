@@ -6,8 +6,8 @@ import ../share/measures { Pounds }
 import ../share/payments { Amount, Kind, Payment }
 import ../share/sheet { Sheet }
 import ../share/status { Status }
+import ../share/stops { Amendments }
 import ../share/weights { Weighed }
-import ./edits { Edits }
 import ./order { Entry, Event, Forged, Stamp, entries, forged, order_at, t_bone_order }
 
 // Returns whether the rules let this user make the edit. Only "butcher" is one.
@@ -36,13 +36,15 @@ fn with_order(status: Status) -> State {
   db
 }
 
-// A change that raises the revision is noted as an edit, so that only the other rules can refuse
-// it.
+// A change that raises the revision is noted as an amendment, so that only the other rules can
+// refuse it.
 fn may_edit_order(user_id: Str, status: Status, make_edit: fn(edit Forged)) -> Bool {
   was = order_at(status)
   edited = forged(was, it => {
     make_edit(edit it)
-    if it.revision > was.revision { it.edits = it.edits.after(user_id, none, it.revision) }
+    if it.revision > was.revision {
+      it.amendments = it.amendments.after(user_id, none, it.revision)
+    }
   })
 
   is_allowed(user_id, with_order(status), db => db.orders.put("1", Private("ann", edited)))
@@ -76,7 +78,7 @@ test "two saved orders that already share a side can still be changed, and told 
   (noted, retagged) = (
     forged(t_bone_order(), it => {
       it.note = "Thicker"
-      it.edits = it.edits.after("bo", none, it.revision)
+      it.amendments = it.amendments.after("bo", none, it.revision)
     }),
     forged(t_bone_order(), it => { it.side.tag = "42" }),
   )
@@ -352,9 +354,9 @@ test "every change to an order raises its revision" {
   }
 }
 
-type Edited = cut | packing | note | price
+type Amended = cut | packing | note | price
 
-fn may_note(what: Edited, note_it: fn(edit Forged)) -> Bool {
+fn may_note(what: Amended, note_it: fn(edit Forged)) -> Bool {
   may_replace(
     "butcher",
     t_bone_order(),
@@ -375,18 +377,24 @@ fn may_note(what: Edited, note_it: fn(edit Forged)) -> Bool {
   )
 }
 
-test "a change of cuts, packing or note, or a rise, is noted as an edit by whoever made it" {
-  what = each(Edited.all)
-  expect may_note(what, it => { it.edits = it.edits.after("butcher", "till", it.revision) })
-  expect not may_note(what, _ => {})
-  expect not may_note(what, it => { it.edits = it.edits.after("ann", "till", it.revision) })
-  expect not may_note(what, it => {
-    it.edits = it.edits.after("butcher", "till", it.revision - 1)
+test "a change of cuts, packing or note, or a rise, is noted as an amendment by whoever made it" {
+  what = each(Amended.all)
+  expect may_note(what, it => {
+    it.amendments = it.amendments.after("butcher", "till", it.revision)
   })
 
-  // This would hide Ann's earlier edit from the butcher's screen.
+  expect not may_note(what, _ => {})
   expect not may_note(what, it => {
-    it.edits = Edits { by_id: "butcher", screen_id: "till", latest: it.revision }
+    it.amendments = it.amendments.after("ann", "till", it.revision)
+  })
+
+  expect not may_note(what, it => {
+    it.amendments = it.amendments.after("butcher", "till", it.revision - 1)
+  })
+
+  // This would hide Ann's earlier amendment from the butcher's screen.
+  expect not may_note(what, it => {
+    it.amendments = Amendments { by_id: "butcher", screen_id: "till", latest: it.revision }
   })
 }
 

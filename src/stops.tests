@@ -4,8 +4,8 @@ import test_tabs { BrowserTab, css }
 import server/scenarios { TestClient, wait }
 import ../share/chart { Fees }
 import ../share/measures { Pounds }
-import ../share/screen { Screen }
 import ../share/sheet { toggle }
+import ../share/stops { Screen }
 import ./account { signed_in }
 import ./helpers/chart_work { edit_cut, set_fees }
 import ./helpers/scene { Scene, last_years, this_years }
@@ -182,7 +182,7 @@ test "a lock is stopped for the same butcher's choice in another tab" {
   })
 }
 
-test "a customer can't pass an edit off as the butcher's, even with the id of his screen" {
+test "a customer can't pass an amendment off as the butcher's, even with the id of his screen" {
   play(() => {
     scene = Scene(:priced)
     screen = Screen { id: "till", since: scene.saved().revision }

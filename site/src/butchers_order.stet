@@ -4,23 +4,19 @@ import icons { Icon }
 import widgets/dialog
 import widgets/tabs
 import ../../share/money { dollars_text }
-import ../../share/screen { Screen }
 import ../../share/status { Status }
-import ../../src/orders { LastTime, OrderView }
+import ../../src/orders { OrderView }
 import ../../src/shop
 import ./bill_view { BillView, balance_of, bill_for }
 import ./chart_update { ChartUpdate }
-import ./choosing { Choosing }
 import ./cut_sheet { CutSheet }
 import ./order_menu { OrderMenu }
 import ./payment_form { PaymentForm }
 import ./this_screen
 import ./weights_form { WeightsForm }
 
-// `on.stop` hears that a Lock was stopped, because the order has changed.
-pub view OrderButtons(order: OrderView, screen: Screen, on.stop) {
+pub view OrderButtons(order: OrderView, stopping: this_screen.stopping) {
   live decision = calls.deciding_on(order.revision)
-  live is_saving = this_screen.is_saving or not Server.orders.send.pending.is_empty()
 
   fn lock() {
     if order.status is :choosing {
@@ -28,9 +24,8 @@ pub view OrderButtons(order: OrderView, screen: Screen, on.stop) {
       if not await dialog.confirm("Lock this order?", detail, accept: "Lock it") { return }
     }
 
-    await Server.shop.lock(order.id, @decision.seen, screen) catch error {
-      if this_screen.is_stop(error) { await on.stop() }
-      fail error
+    await Server.shop.lock(order.id, @decision.seen, stopping.screen) catch error {
+      fail stopping.refused(:lock, error)
     }
   }
 
@@ -49,7 +44,11 @@ pub view OrderButtons(order: OrderView, screen: Screen, on.stop) {
     if order.status is not :collected { <OrderMenu order={order}/> }
     <button class="ghost" on.click={Window.print()}><Icon name={icons.printer}/>"Print"</button>
     match order.status {
-      :choosing | :sent => <button class="primary" disabled={@is_saving} on.click={await lock()}>
+      :choosing | :sent => <button
+        class="primary"
+        disabled={this_screen.lock_must_wait}
+        on.click={await lock()}
+      >
         <Icon name={icons.lock}/>"Lock the order"
       </button>
       :locked => <button on.click={await Server.shop.unlock(order.id, @decision.seen)}>
@@ -80,13 +79,8 @@ table tabs_for(status: Status) -> List<Tab> {
   :collected         => [:cut_sheet, :bill]
 }
 
-pub view OrderTabs(
-  order: OrderView,
-  last_time: LastTime?,
-  screen: Screen,
-  edit picked: Tab,
-  on.stop,
-) {
+// `choices` goes under Choose for them.
+pub view OrderTabs(order: OrderView, edit picked: Tab, choices: view()) {
   // The tab that was picked may have gone, as when another butcher locks the order.
   live offered = tabs_for(order.status)
   live shown = if @offered.has(@picked) { @picked } else { Tab.cut_sheet }
@@ -105,12 +99,7 @@ pub view OrderTabs(
   <tabs.Panel id="order">
     match @shown {
       :cut_sheet => <CutSheet order={order}/>
-      :choices => <Choosing
-        order={order}
-        last_time={last_time}
-        screen={screen}
-        on.stop={await on.stop()}
-      />
+      :choices => choices()
       :weights => <WeightsForm order={order}/>
       :bill => <div class="workbench">
         <BillView order={order} billed={bill_for(order, order.sheet)}/>

@@ -4,7 +4,6 @@ import drafts
 import editing { Draft }
 import widgets/toasts
 import ../../share/money { dollars_text }
-import ../../share/screen { Screen }
 import ../../share/sheet { Change, Sheet }
 import ../../src/orders { LastTime, OrderView }
 import ./bill_view { BillView, bill_for }
@@ -14,13 +13,12 @@ import ./notices { Notices }
 import ./sheet_table { SheetTable }
 import ./this_screen
 
-// `on.stop` hears that a Send was stopped, because the order has changed.
-pub view Choosing(order: OrderView, last_time: LastTime?, screen: Screen, on.stop) {
+pub view Choosing(order: OrderView, last_time: LastTime?, stopping: this_screen.stopping) {
   live unsaved =
     changes_to(order.id, Server.orders.change.pending.map(call => (call.args.id, call.args.change)))
   live current = with_changes(order.sheet, @unsaved)
   live billed = bill_for(order, @current)
-  live is_saving = not @unsaved.is_empty()
+  live has_unsaved_choices = not @unsaved.is_empty()
     or Server.orders.add_last_time.pending.any(call => call.args.id == order.id)
 
   <Notices order={order}/>
@@ -28,7 +26,7 @@ pub view Choosing(order: OrderView, last_time: LastTime?, screen: Screen, on.sto
   <CutPicker
     current={@current}
     usable={order.side.usable()}
-    on.change={Server.orders.change(order.id, value, screen.id)}
+    on.change={Server.orders.change(order.id, value, this_screen.id)}
   >
     view actions() {
       if not @billed.lines.is_empty() {
@@ -39,7 +37,7 @@ pub view Choosing(order: OrderView, last_time: LastTime?, screen: Screen, on.sto
       <div class="row">
         <a class="button" href="#review">"Review and send"</a>
         <small class="muted end" role="status">
-          if @is_saving { "Saving…" } else { "Choices saved" }
+          if @has_unsaved_choices { "Saving…" } else { "Choices saved" }
         </small>
       </div>
     }
@@ -47,7 +45,7 @@ pub view Choosing(order: OrderView, last_time: LastTime?, screen: Screen, on.sto
       <h2 class="serif">"Review and send"</h2>
       <SheetTable current={@current} usable={order.side.usable()}/>
       <BillView order={order} billed={@billed} class="screen-only"/>
-      <SendForm order={order} screen={screen} on.stop={await on.stop()}/>
+      <SendForm order={order} stopping={stopping}/>
     </section>
   </CutPicker>
 }
@@ -68,7 +66,7 @@ fn with_changes(saved: Sheet, changes: [Change]) -> Sheet {
 }
 
 // The note goes with the order, so that there's no second button to forget.
-view SendForm(order: OrderView, screen: Screen, on.stop) {
+view SendForm(order: OrderView, stopping: this_screen.stopping) {
   var draft = Draft.of(order.note)
   live decision = calls.deciding_on(order.revision)
   live is_sent = order.status is :sent and @draft.text() == order.note
@@ -77,9 +75,13 @@ view SendForm(order: OrderView, screen: Screen, on.stop) {
     edits={edit @draft}
     key={order.id}
     on.submit={
-      await Server.orders.send(order.id, @decision.seen, form, screen: screen) catch error {
-        if this_screen.is_stop(error) { await on.stop() }
-        fail error
+      await Server.orders.send(
+        order.id,
+        @decision.seen,
+        form,
+        screen: stopping.screen,
+      ) catch error {
+        fail stopping.refused(:send, error)
       }
 
       toasts.show("The order has been sent.", kind: :success)
@@ -95,7 +97,7 @@ view SendForm(order: OrderView, screen: Screen, on.stop) {
     </label>
     <drafts.Autosave name="note"/>
     <footer>
-      <button class="primary" disabled={this_screen.is_saving or @is_sent}>
+      <button class="primary" disabled={this_screen.send_must_wait or @is_sent}>
         if @is_sent { "Sent to the butcher" } else { "Send to the butcher" }
       </button>
     </footer>

@@ -1,6 +1,5 @@
 // One order. Its customer chooses cuts here until it's locked, and then follows it.
 import locale
-import ../../share/screen { Screen }
 import ../../src/account
 import ../../src/orders { OrderView }
 import ../../src/shop
@@ -18,11 +17,8 @@ view OrderScreen(id: Text) at "/orders/{id}" in Shell {
   live me = await Server.account.me()
   live order = await Server.orders.one(id)
   live last_time = await Server.orders.last_time(id)
-  var screen = Screen { id: this_screen.id, since: @order.revision }
   var picked = Tab.cut_sheet
-
-  // The person has been told that the order has changed, which covers all that's now shown.
-  fn note_stop() { @screen.since = @order.revision }
+  live stopping = this_screen.stopping(() => @order.revision, on.stopped_lock: @picked = :cut_sheet)
 
   <title>"Tag {@order.side.tag}, for {@order.customer}"</title>
   <header>
@@ -34,14 +30,7 @@ view OrderScreen(id: Text) at "/orders/{id}" in Shell {
       <p>{wording.side_text(@order.side)}</p>
     </hgroup>
     if @me.is_butcher {
-      <OrderButtons
-        order={@order}
-        screen={@screen}
-        on.stop={
-          note_stop()
-          @picked = :cut_sheet
-        }
-      />
+      <OrderButtons order={@order} stopping={@stopping}/>
     }
   </header>
   <div class="workbench order-summary">
@@ -59,15 +48,13 @@ view OrderScreen(id: Text) at "/orders/{id}" in Shell {
   // An open order has its notices above the choices.
   if @order.is_mine and not @order.status.is_open() { <Notices order={@order}/> }
   if @me.is_butcher {
-    <OrderTabs
-      order={@order}
-      last_time={@last_time}
-      screen={@screen}
-      picked={edit @picked}
-      on.stop={note_stop()}
-    />
+    <OrderTabs order={@order} picked={edit @picked}>
+      view choices() {
+        <Choosing order={@order} last_time={@last_time} stopping={@stopping}/>
+      }
+    </OrderTabs>
   } else if @order.status.is_open() {
-    <Choosing order={@order} last_time={@last_time} screen={@screen} on.stop={note_stop()}/>
+    <Choosing order={@order} last_time={@last_time} stopping={@stopping}/>
   } else {
     <CutSheet order={@order}>
       <BillView order={@order} billed={bill_for(@order, @order.sheet)} class="screen-only"/>
