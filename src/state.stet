@@ -81,16 +81,17 @@ pub State is saved_state.Stored {
 
   // This runs after every change, whichever mutation, job or sign-up made it. If a rule is broken,
   // nothing is saved. `stet prove` shows that no change breaks a rule that has a `proved require`.
+  // The prover needs that line, and each rule has its own so that a failed proof names the rule.
   fn rules(before: State, after: State, edit tx: saved_state.Tx) {
     State { names, chart: new_chart, orders } = after
-    is_butcher = tx.role >= Role.butcher.rank()
+    (user_id, is_butcher) = (tx.user_id, tx.role >= Role.butcher.rank())
 
-    only_own_name = names.all_changes(before.names, (member_id, _, _) => member_id == tx.user_id)
+    only_own_name = names.all_changes(before.names, (member_id, _, _) => member_id == user_id)
     tx.guard_rule("only a butcher can set someone else's name", is_butcher or only_own_name)
 
     sides_are_free = orders.all_new_values(
       before.orders,
-      row => promised_side(row.read(private_rows.read_as(row.owner)) else never),
+      row => promised_side(order_in(row)),
       promised => {
         key = promised else return true
         orders.count_by(it => it.side, key) <= 1
@@ -112,11 +113,7 @@ pub State is saved_state.Stored {
 
     only_own_choices = orders.all_changes(before.orders, (_, old_row, new_row) => {
       (some(was), some(now)) = (old_row, new_row) else return false
-      was.owner == tx.user_id
-        and is_only_choosing(
-          was.read(private_rows.read_as(was.owner)) else never,
-          now.read(private_rows.read_as(now.owner)) else never,
-        )
+      was.owner == user_id and is_only_choosing(order_in(was), order_in(now))
     })
 
     kept_own_choices = tx.keeps_rule(
@@ -125,157 +122,113 @@ pub State is saved_state.Stored {
     )
     proved require kept_own_choices
 
-    locks_hold = orders.all_changes(before.orders, (_, old_row, new_row) => {
-      was = old_row else return true
-      respects_lock(
-        was.read(private_rows.read_as(was.owner)) else never,
-        if new_row is some(now) { now.read(private_rows.read_as(now.owner)) } else { none },
-      )
-    })
-
-    kept_locks =
-      tx.keeps_rule("what's to be cut never changes while an order is locked", locks_hold)
-    proved require kept_locks
-
-    starts_unsent = orders.all_changes(before.orders, (_, old_row, new_row) => {
-      (none, some(now)) = (old_row, new_row) else return true
-      now.read(private_rows.read_as(now.owner))?.status == :choosing
-    })
-
-    kept_start = tx.keeps_rule("a new order is open and unsent", starts_unsent)
+    kept_start =
+      tx.keeps_rule("a new order is open and unsent", all_touched(before, after, starts_unsent))
     proved require kept_start
 
-    steps_in_order = orders.all_changes(before.orders, (_, old_row, new_row) => {
-      (some(was), some(now)) = (old_row, new_row) else return true
-      is_a_step(
-        was.read(private_rows.read_as(was.owner)) else never,
-        now.read(private_rows.read_as(now.owner)) else never,
-      )
-    })
-
     kept_steps = tx.keeps_rule(
-      "an order moves one step at a time, and isn't reopened once it has a real weight",
-      steps_in_order,
+      "an order moves one step at a time",
+      all_changed(before, after, moves_one_step_at_most),
     )
     proved require kept_steps
 
-    weighing_holds = orders.all_changes(before.orders, (_, old_row, new_row) => {
-      (some(was), some(now)) = (old_row, new_row) else return true
-      respects_weighing(
-        was.read(private_rows.read_as(was.owner)) else never,
-        now.read(private_rows.read_as(now.owner)) else never,
-      )
-    })
-
-    kept_weighing =
-      tx.keeps_rule("an order that's picked up keeps its side and its weights", weighing_holds)
-    proved require kept_weighing
-
-    // Earlier releases saved such lines, so this leaves alone the weights that a change doesn't
-    // touch.
-    weights_are_possible = orders.all_changes(before.orders, (_, old_row, new_row) => {
-      (some(was), some(now)) = (old_row, new_row) else return true
-      saves_possible_weights(
-        was.read(private_rows.read_as(was.owner)) else never,
-        now.read(private_rows.read_as(now.owner)) else never,
-      )
-    })
-
-    kept_weights = tx.keeps_rule(
-      "real weights are never saved with meat in no packages, or packages of no meat",
-      weights_are_possible,
-    )
-    proved require kept_weights
-
-    approvals_hold = orders.all_changes(before.orders, (_, old_row, new_row) => {
-      (some(was), some(now)) = (old_row, new_row) else return true
-      respects_approval(
-        was.read(private_rows.read_as(was.owner)) else never,
-        now.read(private_rows.read_as(now.owner)) else never,
-      )
-    })
-
     kept_approvals = tx.keeps_rule(
-      "a change of cuts unsends an order, and locking one changes nothing in it",
-      approvals_hold,
+      "a change of cuts unsends an order",
+      all_changed(before, after, is_unsent_if_its_cuts_change),
     )
     proved require kept_approvals
 
-    prices_hold = orders.all_changes(before.orders, (_, old_row, new_row) => {
-      (some(was), some(now)) = (old_row, new_row) else return true
-      respects_prices(
-        was.read(private_rows.read_as(was.owner)) else never,
-        now.read(private_rows.read_as(now.owner)) else never,
-      )
-    })
+    kept_locking = tx.keeps_rule(
+      "locking an order changes nothing in it",
+      all_changed(before, after, is_locked_as_it_stood),
+    )
+    proved require kept_locking
+
+    kept_locks = tx.keeps_rule(
+      "what's to be cut never changes while an order is locked",
+      all_touched(before, after, keeps_locked_cuts_and_note),
+    )
+    proved require kept_locks
+
+    kept_cutting = tx.keeps_rule(
+      "an order isn't reopened once it has a real weight",
+      all_changed(before, after, is_only_reopened_unweighed),
+    )
+    proved require kept_cutting
+
+    kept_weights = tx.keeps_rule(
+      "real weights are never saved with meat in no packages, or packages of no meat",
+      all_changed(before, after, saves_possible_weights),
+    )
+    proved require kept_weights
+
+    kept_pickups = tx.keeps_rule(
+      "an order that's picked up keeps its side and its weights",
+      all_changed(before, after, keeps_picked_up_side_and_weights),
+    )
+    proved require kept_pickups
 
     kept_prices = tx.keeps_rule(
       "a price only rises on an open order, which is then unsent and has that in its history",
-      prices_hold,
+      all_changed(before, after, only_raises_prices_openly),
     )
     proved require kept_prices
 
-    payments_hold = orders.all_changes(before.orders, (_, old_row, new_row) => {
-      was = old_row else {
-        now = new_row else return true
-        return (now.read(private_rows.read_as(now.owner)) else never).payments.is_empty()
-      }
-
-      keeps_payments(
-        was.read(private_rows.read_as(was.owner)) else never,
-        if new_row is some(now) { now.read(private_rows.read_as(now.owner)) } else { none },
-        tx.user_id,
-      )
-    })
-
     kept_payments = tx.keeps_rule(
       "payments are only added, one at a time, and an order isn't deleted while it holds money",
-      payments_hold,
+      all_touched(before, after, (was, now) => only_adds_payments(was, now, user_id)),
     )
     proved require kept_payments
 
-    revisions_rise = orders.all_changes(before.orders, (_, old_row, new_row) => {
-      (some(was), some(now)) = (old_row, new_row) else return true
-      is_revised(
-        was.read(private_rows.read_as(was.owner)) else never,
-        now.read(private_rows.read_as(now.owner)) else never,
-      )
-    })
-
-    kept_revisions = tx.keeps_rule("every change to an order raises its revision", revisions_rise)
+    kept_revisions = tx.keeps_rule(
+      "every change to an order raises its revision",
+      all_changed(before, after, raises_its_revision),
+    )
     proved require kept_revisions
-
-    amendments_are_noted = orders.all_changes(before.orders, (_, old_row, new_row) => {
-      (some(was), some(now)) = (old_row, new_row) else return true
-      notes_any_amendment(
-        was.read(private_rows.read_as(was.owner)) else never,
-        now.read(private_rows.read_as(now.owner)) else never,
-        tx.user_id,
-      )
-    })
 
     kept_amendments = tx.keeps_rule(
       "a change of cuts, packing or note, or a rise, is noted as an amendment by whoever made it",
-      amendments_are_noted,
+      all_changed(before, after, (was, now) => notes_any_amendment(was, now, user_id)),
     )
     proved require kept_amendments
 
-    histories_hold = orders.all_changes(before.orders, (_, old_row, new_row) => {
-      (some(was), some(now)) = (old_row, new_row) else return true
-      keeps_others_history(
-        was.read(private_rows.read_as(was.owner)) else never,
-        now.read(private_rows.read_as(now.owner)) else never,
-        tx.user_id,
-      )
-    })
-
-    kept_histories =
-      tx.keeps_rule("nobody takes what another did out of an order's history", histories_hold)
+    kept_histories = tx.keeps_rule(
+      "nobody takes what another did out of an order's history",
+      all_changed(before, after, (was, now) => keeps_others_history(was, now, user_id)),
+    )
     proved require kept_histories
   }
 }
 
+// Whether this holds of each order that was changed, from how it was to how it is now.
+fn all_changed(before: State, after: State, holds: fn(Order, Order) -> Bool) -> Bool {
+  after.orders.all_changes(before.orders, (_, old_row, new_row) => {
+    (some(was), some(now)) = (old_row, new_row) else return true
+    holds(order_in(was), order_in(now))
+  })
+}
+
+// The same, but also of each order that was added or deleted, which is none before or after.
+fn all_touched(before: State, after: State, holds: fn(read Order?, read Order?) -> Bool) -> Bool {
+  after.orders.all_changes(
+    before.orders,
+    (_, old_row, new_row) => holds(
+      if old_row is some(was) { order_in(was) } else { none },
+      if new_row is some(now) { order_in(now) } else { none },
+    ),
+  )
+}
+
+// Only the rules may use this, as a claim in main.stet checks.
+fn order_in(row: Private<Order>) -> read Order {
+  from row
+
+  row.read(private_rows.read_as(row.owner)) else never
+}
+
+// ## What each rule asks of one order
 // These spell the statuses out, so that they don't share a mistake with the code they check.
+
 fn is_only_choosing(was: Order, now: Order) -> Bool {
   (was.status is :choosing | :sent)
     and (now.status is :choosing | :sent)
@@ -285,42 +238,20 @@ fn is_only_choosing(was: Order, now: Order) -> Bool {
     and now.sheet.chart == was.sheet.chart
 }
 
-fn respects_lock(was: Order, kept: read Order?) -> Bool {
-  if was.status is :choosing | :sent { return true }
-  kept is some(now) and now.sheet == was.sheet and now.note == was.note
+fn starts_unsent(earlier: read Order?, kept: read Order?) -> Bool {
+  (none, some(now)) = (earlier, kept) else return true
+  now.status is :choosing
 }
 
-fn is_a_step(was: Order, now: Order) -> Bool {
+fn moves_one_step_at_most(was: Order, now: Order) -> Bool {
   match was.status {
     :choosing | :sent => now.status is :choosing | :sent | :locked
-    :locked if now.status is :choosing =>
-      was.weights.all(it => it.pounds is none and it.packages is none)
-    :locked => now.status is :locked | :ready
+    :locked => now.status is :choosing | :locked | :ready
     :ready | :collected => now.status is :ready | :collected
   }
 }
 
-fn respects_weighing(was: Order, now: Order) -> Bool {
-  match was.status {
-    :choosing | :sent | :locked => true
-    :ready => now.status is :ready or now.side == was.side
-    :collected => now.side == was.side and now.weights == was.weights
-  }
-}
-
-fn saves_possible_weights(was: Order, now: Order) -> Bool {
-  now.weights == was.weights or now.weights.all(entry => {
-    (some(pounds), some(packages)) = (entry.pounds, entry.packages) else return true
-    (pounds > 0 and packages > 0) or (pounds == 0 and packages == 0)
-  })
-}
-
-// Sending or locking an order approves it as it stood.
-fn respects_approval(was: Order, now: Order) -> Bool {
-  if (was.status is :choosing | :sent) and now.status is :locked {
-    return now.sheet == was.sheet and now.note == was.note and now.side == was.side
-  }
-
+fn is_unsent_if_its_cuts_change(was: Order, now: Order) -> Bool {
   now.status is :choosing or has_same_cuts(was, now)
 }
 
@@ -344,8 +275,40 @@ fn are_on(choices: [Choice], approved: Sheet) -> Bool {
   }))
 }
 
+fn is_locked_as_it_stood(was: Order, now: Order) -> Bool {
+  if not ((was.status is :choosing | :sent) and now.status is :locked) { return true }
+  now.sheet == was.sheet and now.note == was.note and now.side == was.side
+}
+
+fn keeps_locked_cuts_and_note(earlier: read Order?, kept: read Order?) -> Bool {
+  was = earlier else return true
+  if was.status is :choosing | :sent { return true }
+  kept is some(now) and now.sheet == was.sheet and now.note == was.note
+}
+
+fn is_only_reopened_unweighed(was: Order, now: Order) -> Bool {
+  if not (was.status is :locked and now.status is :choosing) { return true }
+  was.weights.all(it => it.pounds is none and it.packages is none)
+}
+
+// Earlier releases saved impossible lines, so this passes any weights that a change leaves alone.
+fn saves_possible_weights(was: Order, now: Order) -> Bool {
+  now.weights == was.weights or now.weights.all(entry => {
+    (some(pounds), some(packages)) = (entry.pounds, entry.packages) else return true
+    (pounds > 0 and packages > 0) or (pounds == 0 and packages == 0)
+  })
+}
+
+fn keeps_picked_up_side_and_weights(was: Order, now: Order) -> Bool {
+  match was.status {
+    :choosing | :sent | :locked => true
+    :ready => now.status is :ready or now.side == was.side
+    :collected => now.side == was.side and now.weights == was.weights
+  }
+}
+
 // A price may only rise as the step that this change has added to the history says.
-fn respects_prices(was: Order, now: Order) -> Bool {
+fn only_raises_prices_openly(was: Order, now: Order) -> Bool {
   may_rise = (was.status is :choosing | :sent)
     and now.status is :choosing
     and now.history.size > was.history.size
@@ -379,7 +342,8 @@ fn is_fair(charge: Charge, from: Price, to: Price, told: [Rise], cut_id: Text? =
 
 // A new entry is in the name of whoever made it, refunds no more than is held, and leaves the
 // status alone.
-fn keeps_payments(was: Order, kept: read Order?, user_id: Str) -> Bool {
+fn only_adds_payments(earlier: read Order?, kept: read Order?, user_id: Str) -> Bool {
+  was = earlier else return kept?.payments.is_empty() != false  // A new order has none.
   now = kept else return cents_held(was) <= 0
   if now.payments == was.payments { return true }
   added = now.payments.last() else return false
@@ -396,7 +360,7 @@ fn cents_held(saved: Order) -> Int {
   })
 }
 
-fn is_revised(was: Order, now: Order) -> Bool { now.revision > was.revision or now == was }
+fn raises_its_revision(was: Order, now: Order) -> Bool { now.revision > was.revision or now == was }
 
 // This is what lets a Lock or a Send be stopped for an amendment, whichever mutation made it.
 fn notes_any_amendment(was: Order, now: Order, user_id: Str) -> Bool {
