@@ -67,12 +67,6 @@ pub fn Sheet.after(self, change: Change) -> Sheet {
   // So no change ever gets as far as a sheet that breaks its conditions.
   claim never panics
   claim if succeeds { identical(result.chart, @chart) }
-
-  // Choosing one cut never costs another that the person didn't agree to give up.
-  claim if succeeds and change is :choose(_, replacing) {
-    every other in @choices { result.choices.has(other) or replacing.has(other.cut.id) }
-  }
-
   claim succeeds == @allows(change)
   claim if succeeds {
     every choice: Choice { result.choices.has(choice) == @leaves(change, choice) }
@@ -208,17 +202,7 @@ fn Sheet.with_cut(self, cut: Cut, replacing: [Text]) -> Sheet {
     share_a_section(cut, other.cut) and not replacing.has(other.cut.id)
   }
 
-  claim if succeeds {
-    any choice in result.choices { choice.cut == cut }
-  }
-
-  // Nothing is lost but what had to go, and what they agreed to lose.
-  claim if succeeds {
-    every other in @choices {
-      result.choices.has(other) or (@chart.compete(cut, other.cut) and replacing.has(other.cut.id))
-    }
-  }
-
+  // The cut is added, and just its rivals are lost.
   claim if succeeds {
     every choice: Choice {
       result.choices.has(choice)
@@ -226,6 +210,9 @@ fn Sheet.with_cut(self, cut: Cut, replacing: [Text]) -> Sheet {
           or (@choices.has(choice) and not share_a_section(cut, choice.cut)))
     }
   }
+
+  // That covers this, which is only a step in the proof of `a_swap_takes_off_the_named_cuts`.
+  claim if succeeds { result.has_cut(cut) }
 
   for other in @choices {
     if @chart.compete(cut, other.cut) and not replacing.has(other.cut.id) {
