@@ -111,14 +111,14 @@ pub State is saved_state.Stored {
     kept_customer = tx.keeps_rule("an order never passes to another customer", same_customer)
     proved require kept_customer
 
-    only_own_choices = orders.all_changes(before.orders, (_, old_row, new_row) => {
+    only_own_choices = is_butcher or orders.all_changes(before.orders, (_, old_row, new_row) => {
       (some(was), some(now)) = (old_row, new_row) else return false
       was.owner == user_id and is_only_choosing(order_in(was), order_in(now))
     })
 
     kept_own_choices = tx.keeps_rule(
       "a customer changes only the choices and the note on their own open order",
-      is_butcher or only_own_choices,
+      only_own_choices,
     )
     proved require kept_own_choices
 
@@ -127,8 +127,10 @@ pub State is saved_state.Stored {
     proved require kept_start
 
     kept_steps = tx.keeps_rule(
-      "an order moves one step at a time",
-      all_changed(before, after, moves_one_step_at_most),
+      "an order moves one step at a time, and isn't reopened once it has a real weight",
+      all_changed(before, after, (was, now) => {
+        moves_one_step_at_most(was, now) and is_only_reopened_unweighed(was, now)
+      }),
     )
     proved require kept_steps
 
@@ -149,12 +151,6 @@ pub State is saved_state.Stored {
       all_touched(before, after, keeps_locked_cuts_and_note),
     )
     proved require kept_locks
-
-    kept_cutting = tx.keeps_rule(
-      "an order isn't reopened once it has a real weight",
-      all_changed(before, after, is_only_reopened_unweighed),
-    )
-    proved require kept_cutting
 
     kept_weights = tx.keeps_rule(
       "real weights are never saved with meat in no packages, or packages of no meat",
@@ -251,6 +247,11 @@ fn moves_one_step_at_most(was: Order, now: Order) -> Bool {
   }
 }
 
+fn is_only_reopened_unweighed(was: Order, now: Order) -> Bool {
+  if not (was.status is :locked and now.status is :choosing) { return true }
+  was.weights.all(it => it.pounds is none and it.packages is none)
+}
+
 fn is_unsent_if_its_cuts_change(was: Order, now: Order) -> Bool {
   now.status is :choosing or has_same_cuts(was, now)
 }
@@ -284,11 +285,6 @@ fn keeps_locked_cuts_and_note(earlier: read Order?, kept: read Order?) -> Bool {
   was = earlier else return true
   if was.status is :choosing | :sent { return true }
   kept is some(now) and now.sheet == was.sheet and now.note == was.note
-}
-
-fn is_only_reopened_unweighed(was: Order, now: Order) -> Bool {
-  if not (was.status is :locked and now.status is :choosing) { return true }
-  was.weights.all(it => it.pounds is none and it.packages is none)
 }
 
 // Earlier releases saved impossible lines, so this passes any weights that a change leaves alone.
