@@ -10,7 +10,7 @@
 - No side is promised to two customers at once.
 
 ### An order's life
-- **Stopped presses.** Nobody locks or sends an order that has changed since they looked at it. Once its cuts, packing or note change, or a price rises, anywhere but on one screen, that screen's next Lock and next Send are each stopped once, whatever happened in between and however long ago. The same person's other tab or device is somewhere else, and a change that was undone still counts.
+- **Stopped presses.** Nobody locks or sends an order that has changed since they looked at it. So on a screen that was already open, a change from elsewhere, even a payment, stops the next press of Send, Lock or the like once. If it was to the cuts, packing or note, or was a rise, Lock and Send are stopped whatever happened in between and however long ago, even if it was undone. The same person's other tab or device counts as elsewhere. One change can stop both Send and Lock, once each, and a stopped Lock brings up the cut sheet. A screen's own changes stop nothing, and both buttons are disabled while one is being saved.
 - **Updates and rises.** No update takes off or alters a chosen cut or resets its packing, and no price that a customer is charged rises, without warning the butcher, unsending the order and telling the customer. An update or a correction never unsends an order for anything else, and no price rises once the order is locked.
 - **A locked order.** What's to be cut never changes while an order is locked, even for a butcher, and however old the screen that the change came from. It isn't reopened while it has a real weight.
 - **Real weights.** An order isn't ready until every line has its real weight, and those never come to more than the side weighed. They aren't saved if a line has both figures and just one of them is zero, though an order that was saved with such a line still opens, and can be picked up.
@@ -44,7 +44,6 @@
 - An order's page shows butchers its customer's address, above their name. Someone who has an order can be disabled, but not deleted.
 - A customer can change a sent order until it's locked. The note is saved when the order is sent.
 - If two people change one cut's packing, the later change wins, for both the thickness and the number in a package.
-- A screen's own changes stop nothing, and its Lock and Send are disabled while one is being saved. Anyone else's change, even a payment, stops the next Send, Lock, pickup or the like once. A stopped Lock brings up the cut sheet.
 - An order's history keeps only each person's latest change, sending and weighing, and all of its other steps.
 
 ### The cuts from last time
@@ -62,12 +61,10 @@
 - The butcher's warning, the history and the customer's notices name the cuts that are taken off, then those that are altered, with any new name or reset packing, and then the raised prices, with their old and new figures. A correction's warning is in its form. If a warning has gone out of date, its update or correction is stopped.
 - The notices stay at the top of the customer's page until they send the order themselves, or it's picked up. They come back if the pickup is undone. They don't print with a locked order's cut sheet. On an open order, even their own, a butcher sees them under Choose for them.
 - A notice gives each raised price once, from its figure before the first of those rises to today's, and under its cut's name today. It leaves one out if today's is no higher, or if it isn't on the bill, as the extra on a cut that yielded nothing isn't. The history keeps every rise.
-- A correction leaves a locked or ready order so.
 
-### Locking, weighing and canceling
+### Locking and weighing
 - The cutting day locks nothing. Only a butcher does, and they can lock an order that hasn't been sent. An unlocked order has to be sent again.
 - A line of real weights can be saved half filled in, and the total can be far from the estimate.
-- Canceling an order deletes it.
 
 ### Bills and payments
 - Each of the bill's lines shows how it's worked out, and the total is their sum. Until the order is ready, the bill is marked "Estimate".

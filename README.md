@@ -1,97 +1,91 @@
 # My Half of the Beef
 
-A butcher's portal, written in Stet. The butcher keeps a chart of a side's sections and cuts, and opens an order for each side that's sold. Its customer chooses cuts beside a drawing of the animal, sees what each one rules out and the pounds, packages and bill to expect, and sends the order. A returning customer can add the cuts that they had last time with one press. The butcher locks it, prints the cut sheet, enters the real weights, and marks it ready and picked up. They also record payments and refunds, which print with the bill as a receipt. NOTES.md has the rules.
+This is a portal for a butcher who sells beef by the side. The butcher keeps a chart of a side's sections and of the cuts that can be taken from them. Each customer chooses their cuts beside a drawing of the animal, and sees which other cuts each choice rules out, and what pounds, packages and bill to expect. Whatever they don't choose becomes ground beef. The butcher then locks the order, cuts it, enters the real weights and hands it over. Payments are recorded here too, but no money moves through the portal.
 
-## Starting it
+It's written in Stet. SPEC.md is the owner's brief, and NOTES.md has the finer rules.
 
-    ADMIN_EMAIL=you@example.com ADMIN_PASSWORD=a-long-password stet run --watch
+## An example, from starting the server to a pickup
+You need Stet, and Node 22.15 or later. Start the server in this folder:
 
-Open http://127.0.0.1:8081, sign in, and press **Load the standard chart** under Chart. Its shares are only typical, so correct them from your own yields. Prices start at $0, so set the fees there too, and any cut's extra. Then invite a customer under People, and open their order. Customers can also join by themselves, and `stet run` prints the mail that it would send. The server starts with no settings too, but then has no butcher. It needs Node 22.15 or later.
+    ADMIN_EMAIL=you@example.com ADMIN_PASSWORD=a-long-password stet run
 
+1. **Set up the chart.** Open http://127.0.0.1:8080, and sign in with that address and password. You're the admin, who is also a butcher. Under **Chart**, press **Load the standard chart**. Its shares are only typical, so a real shop should correct them from its own yields.
+2. **Set the prices,** which all start at $0.00. Edit Cube steaks, and give it an extra of 0.75 per pound. Under **Fees**, save a cutting fee of 0.95 per hanging pound, and a slaughter fee of 60 per side.
+3. **Add a customer.** In a private window, open the same address, press **Create an account**, and join as Ann, at ann@example.com. The server prints the mail that it would send, so her code is in your terminal. You could also invite her under **People**.
+4. **Open her order.** Back in your own window, press **Open an order** under **Orders**, and pick ann@example.com. Enter Hill Farm, tag 41, any cutting day, a hanging weight of 401.3 lb, and 4.25 for the beef per hanging pound. At 62%, that's 248.8 usable pounds. Press **Open the order**.
+5. **Choose the cuts.** As Ann, press **Choose your cuts**, and choose T-bone steaks. That rules out Strip steaks, Filet mignon and Whole tenderloin. Choose Cube steaks too. She can expect 17.9 lb of T-bones, 9.4 lb of cube steaks and 221.5 lb of ground beef, for $2,153.82. Press **Send to the butcher**.
+6. **Lock it.** As the butcher, press **Lock the order**. If you had it open while Ann was choosing, your first press only tells you that it has changed, so press again. **Print** then gives the cut sheet.
+7. **Weigh it.** Under **Real weights**, enter 18.2 lb in 9 packages for the T-bones, 10.3 lb in 10 for the cube steaks, and 219 lb in 219 for the ground beef. Press **Save and mark ready**, which emails Ann.
+8. **Hand it over.** **Bill** now shows $1,705.53 for the beef, $381.24 for cutting and wrapping, $60.00 for slaughter, and $7.73 for the extra on the real 10.3 lb of cube steaks. That comes to $2,154.50. Record a payment of 2154.50, and the balance reads "Paid in full". Press **Mark as picked up**.
+
+Ann's next order will offer to add the cuts from last time with one press. src/readme.tests plays this example, and checks its figures.
+
+The server starts with no settings too, but then has no butcher. While you work on the code, add `--watch`, and open http://127.0.0.1:8081.
+
+## What a butcher should know
 Admins give roles, and can demote or disable each other. Butchers can invite customers and disable them.
 
 **Names aren't checked.** Anyone can join under any name, even another customer's, so go by the address when you open an order. Only someone who gets an address's mail can use its account, but look-alike addresses, such as ann@examp1e.com for ann@example.com, are the butcher's to spot.
 
+These limits are easy to trip on:
+- Nobody is emailed when you make a side heavier, change its cutting day or its animal, or choose cuts for a customer. Tell them yourself.
+- Canceling an order deletes it, along with its history and its refunded payments. Print the receipt first if you need a record.
+- Tags 41 and 041 are different animals, so the portal would let you promise the same side under each.
+- Inviting an address whose invitation is still pending replaces that person's name and role.
+- Print gives the tab that's open, so pick Cut sheet before you print for the cutting table.
+- Updating an order to the latest chart takes seconds once hundreds of cuts are chosen on it.
+
 ## What's proved, and what's only tested
-`stet prove --thorough` proves the rules in the tables below. They share these limits:
-- **The page is only tested.** That covers all that it shows, such as a warning, a notice or a total, which figures it works from, which customer a search picks, and what its buttons send.
-- **Passing a request on is mostly only tested.** A rule that begins with *Always* is proved of every change that the server can save, including any that's added later. Most others are proved of the function that does the work. That the server hands that function what was asked, saves the result and returns its answer is then only tested.
-- **That a fair request is accepted is only tested,** unless the rule says that it's accepted. So are the words of a refusal.
-- **Stet's store is assumed to work as it says.**
+`stet prove --thorough` proves rules for every input, and `stet test --thorough --scripts` runs the tests.
 
-### Cuts and the estimate
-| Proved | Only tested | Where |
-|-|-|-|
-| No section is used by two chosen cuts. Each chosen cut is on its order's chart, is chosen once, and has a packing that suits it. | Which packings suit a cut, and the order that cuts are listed in. | share/sheet.stet |
-| A change of cuts or packing does just what it asks. An open order accepts it, unless the cut is missing, the packing doesn't suit, or a competing cut wasn't given up. | | share/sheet.stet, share/sheet_promises.stet, src/order.stet |
-| A cut rules out exactly the cuts that share a section with it, and a swap takes off just those. | | share/sheet_promises.stet |
-| The estimate adds up to the usable weight, which is its share of the hanging weight, rounded down. Each chosen cut gets its share, rounded down. Ground beef gets the rest, which is never negative. | | share/side.stet, share/estimate.stet |
-| Each line has the chosen packing, and just enough packages. A one-piece cut never has more than one. | Which standard cuts are one piece. | share/estimate.stet |
-| A cut uses only sections that are on the chart. Each section and each cut has an id of its own, and no cut has the ground beef's. | That their names differ. | share/chart.stet, src/chart_edits.stet |
+### The brief's rules
+- **No section is used by two chosen cuts.** That's proved. So is that a cut rules out exactly the cuts that share a section with it, and that a swap takes off just those.
+- **The estimated pounds add up to the side's usable weight.** That's proved. The usable weight is its percentage of the hanging weight, and each chosen cut gets its share of that. Both are rounded down, and ground beef gets the rest, which is never negative.
+- **Customers see only their own orders.** It's proved that only an order's customer or a butcher can read it, and that another customer who tries to read, change or send it is refused just as if it didn't exist. That nothing else gives an order away, such as a customer's list or the board's total, is only tested. How long a reply takes isn't checked at all.
+- **A change from an old screen is refused once the order is locked.** It's proved that no change the server can save alters a locked order's cuts, packing or note, or deletes it, unless it's unlocked first.
 
-### The cuts from last time
-| Proved | Only tested | Where |
-|-|-|-|
-| Last time is the customer's ready or picked-up order with the latest cutting day, whoever asks. It's found whenever they have one. | That a tie goes to the one opened later. It's proved to go to the later id. | src/access.stet |
-| A press draws only on one of that customer's own ready or picked-up orders, and changes no order but the open one. | That it draws on the latest of them. | src/promises.stet |
-| A press keeps every chosen cut and its packing, the ground beef's packing and the note. It brings over no price, weight or payment. | | share/sheet_promises.stet, src/promises.stet |
-| It adds only last time's cuts, each packed as it was if that still suits. It leaves one out only if that isn't on this order's chart, or a chosen cut has its meat. Adding the same order's cuts again changes nothing. | Which of two cuts that now compete is added. | share/sheet.stet, share/sheet_promises.stet |
-| A press that adds a cut unsends the order, and is in its history. Any other leaves the order as it was. Neither sends an email. | | src/order.stet, src/orders.stet |
-| The list of what a press did has just the cuts that were added, and each that was left out, with its reason. No cut is called "no longer offered" while this order's chart or the shop's has one of its name. | That the list is drawn up from the right two orders, and that it names no other cut as left out, and none twice. Which spellings count as the same name. | share/additions.stet, src/orders.stet |
+### Where the proofs stop
+The page is only tested. That covers all that it shows, such as a warning, a notice or a total, which customer a search picks, and what its buttons send. Signing in, giving roles, sending mail and its words, races, lost replies, restarts and crashes are only tested too. Stet's store is assumed to work as it says.
 
-### Bringing an order up to date with the chart
-| Proved | Only tested | Where |
-|-|-|-|
-| An update adds no cut, and keeps each packing that still suits. It takes a cut off only if that's no longer offered, or competes with an earlier one that's kept. | | share/sheet.stet, src/order.stet |
-| It never takes off a cut, alters one or resets its packing unless the butcher's warning said so. The order's history then says so too. | | share/update_warning.stet, src/order.stet, src/promises.stet |
-| It unsends the order if a chosen cut goes or is altered, or a fee or a chosen cut's extra rises, and never otherwise. | Which spellings count as the same name. | src/order.stet |
-| Until the pickup, a notice has each cut that was taken off or altered. Any price that it names goes up to the figure that's on the bill today. | Which steps of the history it's drawn from, that it has each raised price once, and that price's old figure. | share/notice.stet |
-| An update or a correction asks for one email to the customer if its warning named a cut or a price, and otherwise for none. A cancellation asks for one, and a payment for none. | That the email is sent, what it says, and that a refused update or correction sends none. | src/shop.stet |
+Most rules below are proved of the function that does the work. That the server passes it the request, saves the result and returns its answer is then only tested. So are the words of a refusal, and that a fair request is accepted, unless the rule says that it is.
 
-### Money
-| Proved | Only tested | Where |
-|-|-|-|
-| A bill charges for the beef, both fees and each chosen cut's extra, and for nothing else. Each line is right to the nearest cent, with halves going up, and none is $0.00. Extras go by the estimate until the order is ready, and then by real pounds. | | share/bill.stet |
-| The balance is the bill's lines, less payments, plus refunds. | The board's balances and its total. | share/bill.stet |
-| *Always:* the beef's price, a fee or the extra on a cut that stays chosen only rises on an open order. That's then unsent, and its history has the old and new prices. A bill can still grow without any of that, if a weight goes up. | | src/state.stet |
-| No update or correction raises such a price unless the butcher's warning named it. A correction unsends the order just if the beef's price rises. | | share/price_rises.stet, src/order.stet, src/promises.stet |
-| *Always:* no payment or refund is changed or taken off an order, no more is refunded than is held, and an order that holds money isn't deleted. Only a butcher records one, under their own account, and the order's status stays as it was. | That a refund of what's held is accepted. | src/state.stet |
-| A payment is accepted at any status. Recording a payment or a refund adds one entry, which is just what was entered. | That it's saved only once if the page has to send it again. | src/order.stet, src/promises.stet |
+### Proved of every change that the server can save
+These also cover any call that's added later.
+- Only a butcher changes the chart or a price, opens, cancels, locks or unlocks an order, changes its side or real weights, or records money. A customer changes no order but their own, and no order passes to another customer.
+- An order starts unsent, is locked before it's ready, and is ready before it's picked up. Locking it leaves its cuts, note and side alone, and it isn't unlocked while it has a real weight. Its side and weights are fixed while it's picked up.
+- An order is unsent by any change to which cuts are chosen, or to their names, sections, "Sold as" or packing.
+- The beef's price, a fee or the extra on a cut that stays chosen only rises on an open order. That's then unsent, and its history has both prices. A bill can still grow if a weight goes up.
+- No payment or refund is changed or removed, no more is refunded than is held, and an order that holds money isn't deleted. Each is recorded under the butcher's own account, and leaves the status alone.
+- No line of real weights is saved with a zero beside a figure that isn't zero.
+- Nobody takes what someone else did out of an order's history, short of canceling the order. That each step is added to it is only tested.
 
-### Locking, weighing and pickup
-| Proved | Only tested | Where |
-|-|-|-|
-| *Always:* once an order is locked, its cuts, packing and note don't change and it isn't deleted, unless it's unlocked first. Locking it leaves its cuts, note and side alone. | | src/state.stet |
-| *Always:* an order is unsent by any change to which cuts are chosen, or to their names, sections, "Sold as" or packing. | | src/state.stet |
-| An order is only sent or locked if it hasn't changed since the version that the page names. | Which version the page names. | src/state.stet, src/promises.stet, src/main.stet |
-| *Always:* a change to an order's cuts, packing or note, or a rise, is noted under whoever made it, and counts against every screen but one of that person's. No later change hides it. A Lock or a Send from a screen is refused while such a change counts against it, if that came after the version that the screen says it was opened or last stopped at. A Lock of an open order at its latest version is otherwise accepted. | That the page names its screen and that version rightly, so that it's stopped just once, and not for its own changes. That a stopped Lock brings up the cut sheet. | src/state.stet, share/stops.stet, src/promises.stet |
-| *Always:* an order starts unsent, is locked before it's ready, and is ready before it's picked up. It isn't unlocked while it has a real weight. Its side and its weights are fixed while it's picked up. | | src/state.stet |
-| A side's correction is accepted exactly when the order isn't picked up, the side is no lighter than its real weights, and the price doesn't rise on a locked or ready order. It leaves the real weights alone. If it changes the hanging weight, the history has both figures. | That it's also refused for a side that's promised to someone else. | src/order.stet |
-| Real weights are accepted exactly when the order is locked or ready and they make sense. They have to be for its own lines, come to no more than the hanging weight, and be complete if it's to be ready. No line is saved with a zero beside a figure that isn't zero. An open order has no real weights. | | src/order.stet, src/state.stet |
+### Proved of each job
+**Choosing.** A change of cuts or packing does just what it asks. An open order accepts it, unless the cut is missing, the packing doesn't suit, or a competing cut wasn't given up. Each chosen cut is on the order's chart, is chosen once, and has a packing that suits it. Each line has just enough packages, so the last may be light, and a one-piece cut never has more than one. A cut uses only sections that are on the chart, and no two cuts or sections share an id. Which packings suit a cut, the order that cuts are listed in, and that their names differ are only tested.
 
-### Who can do what
-| Proved | Only tested | Where |
-|-|-|-|
-| *Always:* only a butcher changes the chart or a price, opens, cancels, locks or unlocks an order, or changes its side or real weights. A customer changes no order but their own, and no order passes to another customer. | Signing in, and giving roles. | src/state.stet |
-| Only an order's customer or a butcher can read it. A customer who tries to read, change or send another's is refused just as if it didn't exist. | That nothing else, such as their list of orders or the board's total, gives one away. How long a reply takes isn't checked at all. | src/access.stet, src/promises.stet, src/main.stet |
-| *Always:* nobody takes what someone else did out of an order's history, even if they have the same name. Canceling an order does delete its history. | That each step is added to it. | src/state.stet |
+**The cuts from last time.** Last time is the customer's ready or picked-up order with the latest cutting day, and is found whenever they have one. A press draws only on one of their own such orders, and changes only the open one. It keeps every chosen cut, all packing and the note, and brings over no price, weight or payment. It adds each of that order's cuts unless it's missing from this chart or ruled out, packed as it was if that still suits, and otherwise as usual. A press that adds a cut unsends the order, any other changes nothing, and neither sends an email. Each cut that was added or left out is listed, with its reason. It's only tested that a press draws on the latest order, that a tie goes to the one opened later, and that the list is made from the right orders and names nothing else.
 
-### The rest
-These aren't proved, but are checked on every change, and tested:
-- No side is promised twice. Which spellings count as the same side is only tested.
-- Only a butcher sets someone else's name.
-- However an order was changed, its real weights don't exceed the hanging weight, and every line is weighed if it's ready.
+**Updates.** An update adds no cut, and keeps each packing that still suits. It takes a cut off only if that's no longer offered, or competes with an earlier one that's kept. It takes off, alters or repacks no cut, and raises no price, unless the butcher's warning said so, and the history then says so too. It unsends the order just if a chosen cut goes or is altered or a price rises. It asks for one email if its warning named a cut or a price, and otherwise for none. Which spellings count as the same name is only tested.
 
-A chart, a sheet or an order that's read back from the disk is checked against the conditions on its type.
+**Corrections.** A side's correction is accepted exactly when the order isn't picked up, the side is no lighter than its real weights, and the price doesn't rise on a locked or ready order. It leaves the real weights alone, and the history has both figures if it changes the hanging weight. If the beef's price rises, the warning named that, the order is unsent and one email is asked for. Otherwise the status stays as it was, with no email. That it's also refused for a side that's promised to someone else is only tested.
 
-Everything else is only tested, by `stet test --thorough --scripts`. That includes the rest of the mail, races, lost replies, restarts and crashes.
+**Notices.** Until the pickup, a notice has each cut that was taken off or altered, and any price that it names goes up to the figure on today's bill. Which steps of the history it's drawn from, that it has each raised price once, and that price's old figure are only tested.
+
+**Locking and sending.** An order is only sent or locked at the version that the page names. Either is refused if its cuts, packing or note changed, or a price rose, on another screen since the version that this screen says it was opened or last stopped at. No later change hides such a one. A Lock of an open order is otherwise accepted. That the page names its screen and those versions rightly, so that it's stopped just once, is only tested.
+
+**Weighing.** Real weights are accepted exactly when the order is locked or ready, and they're for its own lines, have no lone zero, come to no more than the hanging weight, and are complete if it's to be ready.
+
+**Money.** A bill charges for the beef, both fees and each chosen cut's extra, and for nothing else. Each line is right to the nearest cent, with halves going up, and none is $0.00. Extras go by the estimate until the order is ready, and then by real pounds. The balance is those lines, less payments, plus refunds. A payment is accepted at any status, adds just the entry that was typed, and sends no email, while a cancellation asks for one. The board's balances and total, that a refund of what's held is accepted, and that a payment is saved once if the page has to send it again are only tested.
+
+### Checked on every change, but not proved
+The server refuses any change that would promise a side twice, or let a customer set someone else's name. However an order was changed, it checks that the real weights don't exceed the hanging weight, and that every line is weighed if it's ready. A chart, a sheet or an order that's read back from the disk is checked against the conditions on its type.
 
 The access test reports one case of `orders.change` as not tested. That's `:repack`, for which it never makes up the id of a chosen cut. A scene in src/orders.tests sends every case as a stranger, and the proof that another's order is refused covers them all.
 
 ## The code
-- share/ has the chart, the cut sheet, the estimate and the bill, which both the server and the page use. sheet_promises.stet says what each change to a sheet has to do.
-- src/ is the server. Start at state.stet for the data and its rules, order.stet for an order's life, and access.stet for who sees what. orders.stet has the customer's calls, and shop.stet and charts.stet the butcher's.
+- share/ has what both the server and the page use, such as the chart, the cut sheet, the estimate and the bill. sheet_promises.stet says what each change to a sheet has to do, effects.stet is what an update did, and stops.stet tells how a Lock or a Send is stopped.
+- src/ is the server. Start at state.stet for the data and its rules, order.stet for an order's life, and access.stet for who sees what. orders.stet has the customer's calls, and shop.stet and charts.stet the butcher's. promises.stet has the proofs about whole calls.
 - site/ is the page, which starts in site/src/app.stet.
+- Each .tests file has one subject. The scenes in src/ run the real page against the real server, and src/helpers/ has what they share.
 
 The page uses Stet's look, data table, dialogs, menus, tabs, toasts, combobox and icons. It leaves out these parts:
 - extra/sortable, since cuts are listed by where they are on the animal, and not by hand.

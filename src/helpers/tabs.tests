@@ -34,6 +34,11 @@ pub fn notices(tab: BrowserTab) -> List<Text> {
   tab.texts(css(".alert"))
 }
 
+pub fn enter_weight(tab: BrowserTab, line: Str, pounds: Str, packages: Str) {
+  tab.type("Pounds of {line}", pounds)
+  tab.type("Packages of {line}", packages)
+}
+
 pub fn record(tab: BrowserTab, amount: Str, memo: Str = "") {
   tab.type("Amount ($)", amount)
   tab.type("Memo", memo)
