@@ -3,11 +3,11 @@ import test_tabs { BrowserTab, css }
 import unicode
 import server/scenarios { TestClient }
 import ./account { joined }
-import ./helpers/scene { sams_shop }
+import ./helpers/scene { posing_as_ann, sams_shop }
 import ./helpers/tabs { hanging_field }
 import ./main { play }
 import ./orders
-import ./people { id_of, posing_as_ann }
+import ./people { id_of }
 
 with scenarios, test_tabs
 

@@ -21,6 +21,14 @@ pub fn t_bone_order() -> Order {
   made
 }
 
+// The real weights for a T-bone order.
+pub fn entries(steaks: RealPounds?, ground: RealPounds?) -> List<Weighed> {
+  [
+    Weighed { id: "T-bone", pounds: steaks, packages: 8 },
+    Weighed { id: ground_id, pounds: ground, packages: if ground == 0 { 0 } else { 200 } },
+  ]
+}
+
 // A T-bone order that has been taken as far as this status.
 pub fn order_at(status: Status) -> Order {
   var made = t_bone_order()
@@ -121,13 +129,6 @@ test "the history keeps each person's latest change, however many they make" {
 
   expect busy.history.map(event => (event.by, event.step))
     == [("Sam", Step.opened), ("Sam", Step.changed), ("Ann", Step.changed), ("Ann", Step.sent)]
-}
-
-pub fn entries(steaks: RealPounds?, ground: RealPounds?) -> List<Weighed> {
-  [
-    Weighed { id: "T-bone", pounds: steaks, packages: 8 },
-    Weighed { id: ground_id, pounds: ground, packages: if ground == 0 { 0 } else { 200 } },
-  ]
 }
 
 test "an order isn't ready until every line is weighed, and then stays so" {

@@ -1,7 +1,7 @@
 import test_tabs { css }
 import server/scenarios { TestClient, anonymous, checkpoint }
 import ./account { joined, mailed_code, signed_in }
-import ./helpers/scene { sams_shop }
+import ./helpers/scene { posing_as_ann, sams_shop }
 import ./main { play }
 import ./people
 import ./reset
@@ -62,9 +62,6 @@ test "an admin can disable another, even the first, but not themselves" with sce
     expect ann.send(Server.people.set_disabled(ann_id, true)) fails e and e.kind is :forbidden
   })
 }
-
-// A name that anyone could take, to be mistaken for Ann.
-pub const posing_as_ann = "Ann Lee (ann@example.com)" + "\u{2003}".repeat(70)
 
 test "a long name doesn't push the addresses out of sight under People" with scenarios, test_tabs {
   play(() => {

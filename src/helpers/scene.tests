@@ -22,11 +22,12 @@ import ./chart_work { cut_named, edit_cut, enter_small_chart, set_fees }
 
 // ## Setting up
 
-// Which chart the shop has, and what Ann's side weighs and costs. 62% of it is usable.
+// Which chart the shop has, and what Ann's side weighs and costs. 62% of it is usable. The small
+// chart is in share/chart.tests, and `priced` is the standard one after `set_prices`.
 pub table Setup | hanging: HangingWeight | beef_price: Price {
-  small         | 400.6                  | 0  // the four cuts in share/chart.tests
+  small         | 400.6                  | 0
   standard      | 400                    | 0
-  priced        | 401.3                  | 4.25  // the standard chart, with the prices in `set_prices`
+  priced        | 401.3                  | 4.25
 }
 
 // Returns Sam, who has no customers yet.
@@ -41,6 +42,9 @@ fn set_prices(butcher: TestClient) {
   set_fees(butcher, Fees { cutting: 0.95, slaughter: 60 })
   edit_cut(butcher, "Cube steaks", it => { it.extra = 0.75 })
 }
+
+// A name that anyone could take, to be mistaken for Ann.
+pub const posing_as_ann = "Ann Lee (ann@example.com)" + "\u{2003}".repeat(70)
 
 // `id` is the order's.
 pub data Scene { sam: TestClient, ann: TestClient, id: Text }
