@@ -8,7 +8,10 @@ import ../share/status { Status }
 import ./account { signed_in }
 import ./helpers/letters { after_the_mail, last_letter, letters_since }
 import ./helpers/scene { Scene, open_for }
-import ./helpers/tabs { beef_field, board_rows, correct, hanging_field, notices, press_just_after, sheet_rows, start_correction }
+import ./helpers/tabs {
+  beef_field, board_rows, correct, hanging_field, notices, press_just_after, sheet_rows,
+  start_correction,
+}
 import ./main { play }
 import ./order { side_tagged }
 import ./shop

@@ -5,7 +5,9 @@ import server/scenarios
 import ../share/chart { Fees }
 import ./account { joined, signed_in }
 import ./charts
-import ./helpers/chart_work { cut_named, edit_cut, enter_small_chart, fees_of, set_fees, stop_offering }
+import ./helpers/chart_work {
+  cut_named, edit_cut, enter_small_chart, fees_of, set_fees, stop_offering,
+}
 import ./helpers/scene { Scene }
 import ./main { play }
 

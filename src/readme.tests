@@ -2,7 +2,10 @@
 import test_tabs { css, open_tab }
 import server/scenarios { wait }
 import ./account { join_by_form, sign_in_by_form }
-import ./helpers/tabs { balance, beef_field, charges, enter_weight, hanging_field, record, says_it_has_changed, sheet_rows }
+import ./helpers/tabs {
+  balance, beef_field, charges, enter_weight, hanging_field, record, says_it_has_changed,
+  sheet_rows,
+}
 import ./main { play }
 
 test "README's example goes from a new shop to a pickup, with the figures that it gives"
